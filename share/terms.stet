@@ -1,0 +1,34 @@
+// What an offer is made of. A form shows the message that follows each `where`.
+
+// US dollars, exact to the cent.
+pub type Money = Decimal(2)
+
+// These limits are far above any real offer. They keep the ranking's arithmetic exact.
+pub type Cost = Money where 0 < it <= 100_000_000, "Enter an amount from $0.01 to $100,000,000."
+pub type Beds = Int where 1 <= it <= 1_000, "Enter from 1 to 1,000 beds."
+pub type Months = Int where 1 <= it <= 120, "Enter from 1 to 120 months."
+
+pub type Name = Text
+  where not it.is_blank() and it.char_count() <= 80, "Enter a name of up to 80 characters."
+
+pub type Repair = Text
+  where not it.is_blank() and it.char_count() <= 2_000,
+    "Describe the repair in up to 2,000 characters."
+
+pub table PropertyKind | label: Str {
+  guesthouse           | "Guesthouse"
+  apartment            | "Spare apartment"
+}
+
+// An owner's side of the bargain: these beds for these months, if the office pays for this repair.
+pub data Terms {
+  property: Name,
+  kind: PropertyKind,
+  area: Name,
+  repair: Repair,
+  estimate: Cost,
+  beds: Beds,
+  months: Months,
+}
+
+pub fn Terms.bed_months(self) -> Int { @beds * @months }

@@ -1,0 +1,73 @@
+import test_tabs { BrowserTab, css, open_tab }
+import server/scenarios { anonymous, kill, start, wait }
+import ./account { join_by_form, joined }
+import ./main { play }
+import ./samples { officer, palm_court }
+
+with scenarios
+
+fn fill_in_offer(tab: BrowserTab) {
+  tab.click("Make an offer")
+  tab.type("Property name", "Palm Court")
+  tab.type("Kind", "Guesthouse")
+  tab.type("Town or district", "Marigot")
+  tab.type("What needs repairing", "Replace the roof.")
+  tab.type("Your estimate in dollars", "12000.50")
+  tab.type("Beds", "8")
+  tab.type("Months", "6")
+}
+
+test "an owner joins and makes an offer" with test_tabs {
+  play(() => {
+    tab = open_tab("/")
+    join_by_form(tab, "ann")
+    expect tab.is_visible("You haven't made an offer yet.")
+    fill_in_offer(tab)
+    tab.click("Send the offer")
+    expect tab.texts(css(".cards p")) == ["8 beds for 6 months, for a $12,000.50 repair"]
+  })
+}
+
+test "a mistake in an offer is explained, and what was typed stays" with test_tabs {
+  play(() => {
+    tab = joined("ann").open_tab("/")
+    fill_in_offer(tab)
+    tab.type("Beds", "0")
+    tab.type("Your estimate in dollars", "-5")
+    tab.click("Send the offer")
+    expect tab.is_visible("Enter from 1 to 1,000 beds.")
+    expect tab.is_visible("Enter an amount from $0.01 to $100,000,000.")
+    expect tab.value("Property name") == "Palm Court"
+  })
+}
+
+test "an offer is made once, whatever the network does" with test_tabs {
+  play(() => {
+    ann = joined("ann")
+    tab = ann.open_tab("/")
+    fill_in_offer(tab)
+    tab.set_network(each(:lost_request(1), :lost_reply(1), :repeat(5s)))
+    tab.click("Send the offer")
+    wait(45s)
+    expect ann.send(Server.offers.mine()).size == 1
+  })
+}
+
+test "offers are numbered in order, through a restart" {
+  play(() => {
+    (ann, bo) = (joined("ann"), joined("bo"))
+    expect ann.send(Server.offers.make(palm_court)) == 1
+    kill()
+    start([])
+    expect bo.send(Server.offers.make(palm_court)) == 2
+    expect ann.send(Server.offers.make(palm_court)) == 3
+    expect ann.send(Server.offers.mine()).map(offer => offer.number) == [3, 1]
+  })
+}
+
+test "neither a visitor nor an officer can make an offer" {
+  play(() => {
+    expect anonymous().send(Server.offers.make(palm_court)) fails e and e.kind is :signed_out
+    expect officer("olga").send(Server.offers.make(palm_court)) fails e and e.kind is :forbidden
+  })
+}
