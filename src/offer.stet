@@ -1,4 +1,125 @@
-// An offer as it's saved.
-import ../share/terms { Terms }
+// An offer as it's saved, and the steps that take it from one stage to the next. Who may take a
+// step is in access.stet, and whether there's money for it is in fund.stet.
+import calls
+import time
+import ../share/stage { Action, Deal, Stage }
+import ../share/terms { Cost, Months, Terms }
 
-pub data Offer { owner_id: Text, terms: Terms, made_at: Moment }
+// `revision` goes up with each step, so that a decision can say which offer it was made on.
+pub data Offer {
+  owner_id: Text,
+  terms: Terms,
+  made_at: Moment,
+  stage: Stage = :submitted,
+  revision: Int = 1,
+}
+
+pub type Step =
+  | revise(Terms)
+  | withdraw
+  | agree
+  | decline
+  | check_estimate(Cost)
+  | accept
+  | counter(Months)
+  | take_back
+  | turn_down
+  | set_opening(time.Date?)
+  | cancel
+
+pub table Step.action(self) -> Action {
+  :revise(_)         => :revise
+  :withdraw          => :withdraw
+  :agree             => :agree
+  :decline           => :decline
+  :check_estimate(_) => :check_estimate
+  :accept            => :accept
+  :counter(_)        => :counter
+  :take_back         => :take_back
+  :turn_down         => :turn_down
+  :set_opening(_)    => :set_opening
+  :cancel            => :cancel
+}
+
+// Returns the offer as the step leaves it, or fails with a reason for the person who took it.
+pub fn Offer.after(self, step: Step, now: Moment) -> Offer {
+  // Nothing that the office does changes what the owner has offered.
+  claim if succeeds and step is not :revise(_) | :agree { result.terms == @terms }
+
+  // An owner can always say yes to a counter, and is then bound to just what it asked.
+  claim if step is :agree and @stage is :countered(cost, months) {
+    succeeds
+      and result.terms == Terms { ..@terms, months }
+      and result.stage == :accepted(Deal { cost, made_at: now })
+  }
+
+  // An owner can always say no, which leaves the offer as it was before the counter.
+  claim if step is :decline and @stage is :countered(cost, _) {
+    succeeds and result.stage == :checked(cost)
+  }
+
+  claim if step is :counter(months) {
+    succeeds == (@stage is :checked(_) and months > @terms.months)
+  }
+
+  check_allows(@stage, step.action())
+  var next = Offer { ..self, revision: @revision + 1 }
+  match (step, @stage) {
+    (:revise(terms), _) => (next.terms, next.stage) = (terms, :submitted)
+    (:check_estimate(cost), _) => next.stage = :checked(cost)
+    (:accept, :checked(cost)) => next.stage = :accepted(Deal { cost, made_at: now })
+    (:counter(months), :checked(cost)) => {
+      if months <= @terms.months {
+        fail calls.invalid("Ask for more than the {@terms.months} offered.", field: "months")
+      }
+
+      next.stage = :countered(cost, months)
+    }
+    (:agree, :countered(cost, months)) => {
+      next.terms.months = months
+      next.stage = :accepted(Deal { cost, made_at: now })
+    }
+    (:decline | :take_back, :countered(cost, _)) => next.stage = :checked(cost)
+    (:set_opening(opens), :accepted(deal)) => {
+      if opens is some(day) { check_opening(day, deal, now) }
+      next.stage = :accepted(Deal { ..deal, opens })
+    }
+    (:withdraw, _) => next.stage = :withdrawn
+    (:turn_down, _) => next.stage = :turned_down
+    (:cancel, _) => next.stage = :canceled
+    else => panic("the stage allows the step")
+  }
+
+  next
+}
+
+fn check_allows(stage: Stage, action: Action) {
+  if not stage.allows(action) {
+    fail calls.invalid("You can't do that now. {standing(stage)}")
+  }
+}
+
+fn standing(stage: Stage) -> Str {
+  match stage {
+    :submitted => "This offer's estimate hasn't been checked yet."
+    :checked(_) => "This offer is waiting for the office to decide."
+    :countered(_, _) => "This offer is waiting for its owner to answer a counter."
+    :accepted(deal) if deal.opens is none => "This offer has been accepted."
+    :accepted(_) => "This offer has been accepted, and its beds have an opening day."
+    :withdrawn => "This offer has been withdrawn."
+    :turned_down => "This offer has been turned down."
+    :canceled => "This agreement has been canceled."
+  }
+}
+
+// An earlier day would count months as served before the deal was made. The server doesn't know the
+// office's time zone, so it allows for any.
+fn check_opening(day: time.Date, deal: Deal, now: Moment) {
+  if day < time.date(deal.made_at - 12h) {
+    fail calls.invalid("The beds can't open before the offer was accepted.", field: "day")
+  }
+
+  if time.days_between(time.date(now), day) > 366 {
+    fail calls.invalid("Choose a day within the next year.", field: "day")
+  }
+}

@@ -1,0 +1,68 @@
+// Where an offer stands, and what can be done to it there.
+import time
+import ./terms { Cost, Money, Months }
+
+// Each `cost` is the checked estimate. A counter's `months` are kept here, apart from the owner's
+// terms, since they bind nobody until the owner agrees.
+pub type Stage =
+  | submitted
+  | checked(cost: Cost)
+  | countered(cost: Cost, months: Months)
+  | accepted(Deal)
+  | withdrawn
+  | turned_down
+  | canceled
+
+// `opens` is the first night of the lodging, once the repair is far enough along to know it.
+pub data Deal { cost: Cost, made_at: Moment, opens: time.Date? = none }
+
+pub fn Stage.checked_cost(self) -> Cost? {
+  match self {
+    :checked(cost) | :countered(cost, _) => cost
+    :accepted(deal) => deal.cost
+    else => none
+  }
+}
+
+// What the office has promised to pay.
+pub fn Stage.accepted_cost(self) -> Money {
+  claim if self is :accepted(deal) { result == deal.cost } else { result == 0 }
+
+  if self is :accepted(deal) { deal.cost } else { 0 }
+}
+
+// What's set aside until the owner answers a counter.
+pub fn Stage.held_cost(self) -> Money {
+  claim if self is :countered(cost, _) { result == cost } else { result == 0 }
+
+  if self is :countered(cost, _) { cost } else { 0 }
+}
+
+pub fn Stage.is_undecided(self) -> Bool { self is :submitted | :checked(_) | :countered(_, _) }
+
+pub type Party = owner | office
+
+pub table Action | party: Party {
+  revise         | :owner
+  withdraw       | :owner
+  agree          | :owner
+  decline        | :owner
+  check_estimate | :office
+  accept         | :office
+  counter        | :office
+  take_back      | :office
+  turn_down      | :office
+  set_opening    | :office
+  cancel         | :office
+}
+
+pub fn Stage.allows(self, action: Action) -> Bool {
+  match action {
+    :revise | :check_estimate | :turn_down => self is :submitted | :checked(_)
+    :withdraw => @is_undecided()
+    :accept | :counter => self is :checked(_)
+    :agree | :decline | :take_back => self is :countered(_, _)
+    :set_opening => self is :accepted(_)
+    :cancel => self is :accepted(deal) and deal.opens is none
+  }
+}
