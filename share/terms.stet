@@ -3,6 +3,14 @@
 // US dollars, exact to the cent.
 pub type Money = Decimal(2)
 
+// Leaves out the cents if there are none.
+pub fn dollars(amount: Money) -> Text {
+  (whole, cents) = (amount.units / 100, amount.units % 100)
+  if cents == 0 { "${whole.with_commas()}" } else { "${whole.with_commas()}.{cents.zero_pad(2)}" }
+}
+
+expect dollars(1_234_567) == "$1,234,567" and dollars(0.05) == "$0.05" and dollars(0) == "$0"
+
 // These limits are far above any real offer. They keep the ranking's arithmetic exact.
 pub type Cost = Money where 0 < it <= 100_000_000, "Enter an amount from $0.01 to $100,000,000."
 pub type Beds = Int where 1 <= it <= 1_000, "Enter from 1 to 1,000 beds."

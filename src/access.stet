@@ -1,21 +1,60 @@
 // Who may see and do what. Queries and mutations get their rows from these functions, and don't
 // test the user themselves.
 import calls
-import server/backend { User }
+import server/backend { Tx, User }
+import ../share/stage { Action, Party }
 import ./offer { Offer }
 import ./roles { Role }
 import ./state { State }
 
-pub fn is_officer(user: User) -> Bool { user.role >= Role.officer.rank() }
+// Who is asking. Only this module can make one, so an export can't ask as someone else.
+pub check Caller { id: Text, is_officer: Bool }
+
+pub fn reader(user: User) -> Caller {
+  Caller { id: user.id, is_officer: user.role >= Role.officer.rank() }
+}
+
+pub fn writer(tx: Tx) -> Caller {
+  Caller { id: tx.user_id, is_officer: tx.role >= Role.officer.rank() }
+}
+
+// Which side of this offer the caller is on, if any. An officer is only the owner of their own.
+fn Caller.party(self, offer: Offer) -> Party? {
+  claim (result == :owner) == (@id == offer.owner_id)
+  claim (result == :office) == (@is_officer and @id != offer.owner_id)
+
+  if @id == offer.owner_id { :owner } else if @is_officer { :office } else { none }
+}
 
 // An officer sees every rival's price, so they can't bid too.
-pub fn check_may_offer(user: User) {
-  if is_officer(user) {
+pub fn Caller.check_may_offer(self) {
+  if @is_officer {
     fail calls.forbidden("Officers decide on offers, so they can't make one.")
   }
 }
 
-// The user's own offers with their numbers, oldest first.
-pub fn own_offers(db: State, user: User) -> List<(Int, Offer)> {
-  db.offers.all_with_key(it => it.owner, user.id).to_list()
+pub fn Caller.check_is_officer(self) {
+  if not @is_officer { fail calls.forbidden("Only an officer can do that.") }
+}
+
+// The caller's own offers with their numbers, oldest first.
+pub fn Caller.own_offers(self, db: State) -> List<(Int, Offer)> {
+  db.offers.all_with_key(it => it.owner, @id).to_list()
+}
+
+// Another owner gets the same answer as for an offer that doesn't exist.
+pub fn Caller.offer(self, db: State, number: Int) -> Offer {
+  claim if succeeds { @is_officer or result.owner_id == @id }
+
+  if db.offers.get(number) is some(offer) and @party(offer) is not none { return offer }
+  fail calls.not_found("We can't find that offer.")
+}
+
+pub fn Caller.offer_to_change(self, db: State, number: Int, action: Action) -> Offer {
+  offer = @offer(db, number)
+  if @party(offer) == action.party { return offer }
+  fail calls.forbidden(match action.party {
+    :owner => "Only the offer's owner can do that."
+    :office => "This is your own offer, so another officer has to do that."
+  })
 }

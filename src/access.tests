@@ -1,9 +1,15 @@
+import calls { Edit }
 import server/access_test { Customer }
-import server/scenarios { anonymous }
+import server/scenarios { TestClient, anonymous }
 import server/two_worlds
+import ../share/terms { Terms }
 import ./account { joined, signed_in }
 import ./main { play }
 import ./people { invited }
+import ./samples { checked_offer, palm_court, seen }
+import ./budget
+import ./decisions
+import ./answers
 
 // This fails if a user can see or change what's another's, or use what's only for staff. It finds
 // each export by itself.
@@ -43,11 +49,23 @@ fn set_up_users(name: Str) -> Customer {
   expect signed_out.post("/_calls/sign_out", "").status() == 204
   ((clerk, _), (leaver, leaver_id)) =
     (invited("clerk-{name}", :officer), invited("left-{name}", :officer))
+  make_offers(user, name, admin)
   Customer {
     people: [user],
     staff: [copy admin, copy clerk],  // They may see every user's data.
-    staff_only: ["/_calls/people/*"],
+    staff_only: ["/_calls/budget/*", "/_calls/decisions/*", "/_calls/people/*"],
     refused: [(signed_out, "/_calls/account/my_name"), (clerk, only_for_admins)],
     leavers: [(leaver, admin.new_call(Server.people.set_disabled(leaver_id, true)))],
   }
+}
+
+// Leaves an offer at each stage that an owner can act on.
+fn make_offers(owner: TestClient, name: Str, admin: TestClient) {
+  budget = admin.send(Server.budget.current()).budget
+  _ = admin.send(Server.budget.set(Edit.of(budget, budget + 100_000)))
+  terms = Terms { ..palm_court, property: "{name}'s house" }
+  numbers = [1, 2, 3, 4].map(_ => checked_offer(owner, admin, 9_000, terms: terms))
+  for number in numbers[1..] { admin.send(Server.decisions.counter(seen(owner, number), 9)) }
+  owner.send(Server.answers.agree(seen(owner, numbers[1])))
+  owner.send(Server.answers.decline(seen(owner, numbers[2])))
 }

@@ -1,5 +1,5 @@
 // An offer as it's saved, and the steps that take it from one stage to the next. Who may take a
-// step is in access.stet, and whether there's money for it is in fund.stet.
+// step is in access.stet, and whether there's money for it is in spending.stet.
 import calls
 import time
 import ../share/stage { Action, Deal, Stage }

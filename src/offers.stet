@@ -1,22 +1,26 @@
 // Making offers, and reading them.
 import server/backend { Tx, User }
+import ../share/stage { Stage }
 import ../share/terms { Terms }
 import ./access
 import ./offer { Offer }
 import ./state { State }
 
-pub data Summary { key number: Int, terms: Terms }
+pub data Summary { key number: Int, revision: Int, terms: Terms, stage: Stage }
 
 // Gives the newest first.
 export query mine(user: User, db: State) -> List<Summary> {
-  access.own_offers(db, user)
-    .reversed()
-    .map(((number, offer)) => Summary { number, terms: offer.terms })
+  access.reader(user).own_offers(db).reversed().map(((number, offer)) => Summary {
+    number,
+    revision: offer.revision,
+    terms: offer.terms,
+    stage: offer.stage,
+  })
 }
 
 // Returns the new offer's number.
-export mutation make(user: User, edit db: State, edit tx: Tx, terms: Terms) -> Int {
-  access.check_may_offer(user)
+export mutation make(edit db: State, edit tx: Tx, terms: Terms) -> Int {
+  access.writer(tx).check_may_offer()
   number = db.offers.size() + 1
   db.offers.insert(number, Offer { owner_id: tx.user_id, terms, made_at: tx.now })
   number

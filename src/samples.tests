@@ -1,7 +1,13 @@
 // Offers and people for the tests to share.
+import calls { Edit, Seen }
 import server/scenarios { TestClient }
-import ../share/terms { Terms }
+import ../share/fund { Budget }
+import ../share/terms { Cost, Terms }
 import ./people { invited }
+import ./steps { Version }
+import ./budget
+import ./offers
+import ./decisions
 
 // $12,000 for 48 bed-months is $250 for each.
 pub const palm_court = Terms {
@@ -15,3 +21,28 @@ pub const palm_court = Terms {
 }
 
 pub fn officer(name: Str) -> TestClient { invited(name, :officer).0 }
+
+// A new officer, who has set the budget.
+pub fn officer_with(budget: Budget) -> TestClient {
+  olga = officer("olga")
+  _ = olga.send(Server.budget.set(Edit.of(0, budget)))
+  olga
+}
+
+// The offer as it is now, for a decision.
+pub fn seen(owner: TestClient, number: Int) -> Seen<Version> {
+  listed = owner.send(Server.offers.mine()).first_where(it => it.number == number)
+  Seen.of(Version { number, revision: listed?.revision else 0 })
+}
+
+// Makes an offer and has it checked at `cost`. Returns its number.
+pub fn checked_offer(
+  owner: TestClient,
+  checker: TestClient,
+  cost: Cost,
+  terms: Terms = palm_court,
+) -> Int {
+  number = owner.send(Server.offers.make(terms))
+  checker.send(Server.decisions.check_estimate(seen(owner, number), cost))
+  number
+}

@@ -3,7 +3,9 @@
 import server/members
 import server/saved_state
 import server/store
+import ../share/fund { Fund }
 import ./offer { Offer }
+import ./offer_rules
 import ./roles { Role }
 
 // A form shows the message that follows each `where`.
@@ -22,6 +24,7 @@ pub type State {
 
   // By number. Offers are numbered from 1 in the order that they're made.
   pub offers: store.Table<Int, Offer, store.InMemory, OfferIndexes> = store.Table(),
+  pub fund: Fund = Fund {},
 }
 
 pub State is store.Tables
@@ -47,19 +50,84 @@ pub State is saved_state.Stored {
   // This runs after every change, whichever mutation, job or sign-up made it. If a rule is broken,
   // nothing is saved. `stet prove` shows that no change breaks one that has a `proved require`.
   fn rules(before: State, after: State, edit tx: saved_state.Tx) {
-    State { names, offers } = after
+    State { names, offers, fund } = after
     is_officer = tx.role >= Role.officer.rank()
 
     only_own_name = names.all_changes(before.names, (member_id, _, _) => member_id == tx.user_id)
     tx.guard_rule("only an officer can set someone else's name", only_own_name or is_officer)
 
-    made_by_owner = offers.all_changes(before.offers, (_, was, now) => match (was, now) {
-      (none, some(made)) => made.owner_id == tx.user_id
-      (some(earlier), some(later)) => later.owner_id == earlier.owner_id
-      (_, none) => false
-    })
+    kept_budget = tx.keeps_rule(
+      "only an officer sets the budget",
+      is_officer or fund.budget == before.fund.budget,
+    )
+    proved require kept_budget
 
-    kept_owner = tx.keeps_rule("an offer is made by its owner, and stays theirs", made_by_owner)
+    kept_owner = tx.keeps_rule(
+      "an offer is made by its owner, and stays theirs",
+      offers.all_changes(before.offers, (_, was, now) => match (was, now) {
+        (none, some(made)) => made.owner_id == tx.user_id and made.stage is :submitted
+        (some(earlier), some(later)) => later.owner_id == earlier.owner_id
+        (_, none) => false
+      }),
+    )
     proved require kept_owner
+
+    author = offer_rules.Author { id: tx.user_id, is_officer }
+    kept_terms = tx.keeps_rule(
+      "only its owner changes an offer's terms, or adds months to it",
+      all_edits(before, after, (was, now) => offer_rules.respects_terms(was, now, author)),
+    )
+    proved require kept_terms
+
+    kept_checks = tx.keeps_rule(
+      "a checked estimate comes from another officer, and is for the offer as they checked it",
+      all_edits(before, after, (was, now) => offer_rules.respects_check(was, now, author)),
+    )
+    proved require kept_checks
+
+    kept_consent = tx.keeps_rule(
+      "a deal needs both the office and the owner",
+      all_edits(before, after, (was, now) => offer_rules.has_consent(was, now, author)),
+    )
+    proved require kept_consent
+
+    kept_deals = tx.keeps_rule(
+      "what was accepted can only be canceled whole, by an officer",
+      all_edits(before, after, (was, now) => offer_rules.respects_deal(was, now, author)),
+    )
+    proved require kept_deals
   }
+
+  // These are proved too, and a release tests them on the rows that it starts with.
+  fn invariants(before: State, after: State, edit checks: saved_state.Checks) {
+    State { offers, fund, .. } = after
+
+    kept_accepted = checks.keeps_rule(
+      "the fund's total of accepted repairs is right",
+      offers.total_change(before.offers, offer => offer.stage.accepted_cost().units)
+        == i128(fund.accepted.units) - i128(before.fund.accepted.units),
+    )
+    proved require kept_accepted
+
+    kept_held = checks.keeps_rule(
+      "the fund's total of held money is right",
+      offers.total_change(before.offers, offer => offer.stage.held_cost().units)
+        == i128(fund.held.units) - i128(before.fund.held.units),
+    )
+    proved require kept_held
+
+    kept_within_budget = checks.keeps_rule(
+      "accepted repairs and held money never exceed the budget",
+      fund == before.fund or fund.accepted + fund.held <= fund.budget,
+    )
+    proved require kept_within_budget
+  }
+}
+
+// Whether `rule` allows each edit to an offer that was already there.
+fn all_edits(before: State, after: State, rule: fn(Offer, Offer) -> Bool) -> Bool {
+  after.offers.all_changes(before.offers, (_, was, now) => match (was, now) {
+    (some(earlier), some(later)) => rule(earlier, later)
+    else => true
+  })
 }

@@ -1,8 +1,9 @@
 // The first screen, with an owner's offers.
 import icons { Icon }
+import ../../share/terms { dollars }
 import ../../src/offers { Summary }
 import ./layout { Shell }
-import ./wording { dollars, lodging }
+import ./wording { lodging }
 
 view HomeScreen() at "/" in Shell {
   live mine = await Server.offers.mine()

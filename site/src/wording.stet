@@ -1,11 +1,4 @@
 // How amounts are written, so that every screen writes them alike.
-import locale
-import ../../share/terms { Money }
-
-// Leaves out the cents if there are none.
-pub fn dollars(amount: Money) -> Text {
-  locale.money(amount, "USD", decimals: if amount.units % 100 == 0 { 0 } else { 2 })
-}
 
 pub fn beds(count: Int) -> Text { count.with_noun("bed", "beds") }
 pub fn months(count: Int) -> Text { count.with_noun("month", "months") }

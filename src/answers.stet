@@ -1,0 +1,13 @@
+// What an owner decides about their offer.
+import calls { Seen }
+import server/backend { Tx }
+import ./state { State }
+import ./steps { Version, decide }
+
+export mutation agree(edit db: State, edit tx: Tx, seen: Seen<Version>) {
+  decide(edit db, edit tx, seen, :agree)
+}
+
+export mutation decline(edit db: State, edit tx: Tx, seen: Seen<Version>) {
+  decide(edit db, edit tx, seen, :decline)
+}

@@ -1,0 +1,50 @@
+// What `State.rules` asks of each edit to an offer. These judge the code in offer.stet and
+// access.stet, so they're written apart from it and don't call it.
+import ../share/terms { Terms }
+import ./offer { Offer }
+
+pub data Author { id: Text, is_officer: Bool }
+
+fn Author.owns(self, offer: Offer) -> Bool { @id == offer.owner_id }
+fn Author.may_judge(self, offer: Offer) -> Bool { @is_officer and @id != offer.owner_id }
+
+// Whether the offer went from a counter to a deal on just what the counter asked.
+fn is_agreement(was: Offer, now: Offer) -> Bool {
+  was.stage is :countered(cost, months)
+    and now.stage is :accepted(deal)
+    and deal.cost == cost
+    and now.terms == Terms { ..was.terms, months }
+}
+
+pub fn respects_terms(was: Offer, now: Offer, author: Author) -> Bool {
+  now.terms == was.terms or author.owns(was)
+}
+
+pub fn respects_check(was: Offer, now: Offer, author: Author) -> Bool {
+  cost = now.stage.checked_cost() else return true
+  (was.stage.checked_cost() == cost or author.may_judge(was))
+    and (now.terms == was.terms or is_agreement(was, now))
+}
+
+pub fn has_consent(was: Offer, now: Offer, author: Author) -> Bool {
+  if now.stage == was.stage { return true }
+  match (was.stage, now.stage) {
+    (:checked(checked), :countered(cost, months)) =>
+      author.may_judge(was) and cost == checked and months > was.terms.months
+    (:checked(checked), :accepted(deal)) =>
+      author.may_judge(was) and deal.cost == checked and now.terms == was.terms
+    (:countered(_, _), :accepted(_)) => author.owns(was) and is_agreement(was, now)
+    (:accepted(_), :accepted(_)) => true
+    (_, :countered(_, _) | :accepted(_)) => false
+    // An offer that has been withdrawn can't be brought back and then accepted.
+    (:withdrawn | :turned_down | :canceled, _) => false
+    else => true
+  }
+}
+
+pub fn respects_deal(was: Offer, now: Offer, author: Author) -> Bool {
+  :accepted(deal) = was.stage else return true
+  author.may_judge(was)
+    and now.terms == was.terms
+    and (now.stage is :canceled or (now.stage is :accepted(kept) and kept.cost == deal.cost))
+}

@@ -1,0 +1,99 @@
+import calls { Edit }
+import tasks
+import server/scenarios { kill, start }
+import ./account { joined }
+import ./main { play }
+import ./samples { checked_offer, officer, officer_with, seen }
+import ./decisions
+import ./budget
+import ./answers
+
+with scenarios
+
+test "the last cent can be spent, and no more" {
+  play(() => {
+    (ann, olga) = (joined("ann"), officer_with(10_000))
+    (too_dear, exact) = (checked_offer(ann, olga, 10_000.01), checked_offer(ann, olga, 10_000))
+    expect olga.send(Server.decisions.accept(seen(ann, too_dear))) fails e
+      and e.message == "This repair costs $10,000.01, but only $10,000 of the budget remains."
+    olga.send(Server.decisions.accept(seen(ann, exact)))
+    expect olga.send(Server.budget.current()) == Fund { budget: 10_000, accepted: 10_000 }
+  })
+}
+
+test "a counter holds its money through a restart, so the owner's yes can't be refused" {
+  play(() => {
+    (ann, olga) = (joined("ann"), officer_with(10_000))
+    (first, second) = (checked_offer(ann, olga, 6_000), checked_offer(ann, olga, 6_000))
+    olga.send(Server.decisions.counter(seen(ann, first), 9))
+    kill()
+    start([])
+    expect olga.send(Server.decisions.accept(seen(ann, second))) fails _
+    expect olga.send(Server.decisions.counter(seen(ann, second), 9)) fails _
+    expect olga.send(Server.budget.set(Edit.of(10_000, 5_999))) fails e
+      and e.message.contains("can't be less than the $6,000")
+    ann.send(Server.answers.agree(seen(ann, first)))
+    expect olga.send(Server.budget.current()) == Fund { budget: 10_000, accepted: 6_000 }
+  })
+}
+
+test "a counter that's declined frees its money" {
+  play(() => {
+    (ann, olga) = (joined("ann"), officer_with(10_000))
+    number = checked_offer(ann, olga, 6_000)
+    olga.send(Server.decisions.counter(seen(ann, number), 9))
+    ann.send(Server.answers.decline(seen(ann, number)))
+    expect olga.send(Server.budget.current()) == Fund { budget: 10_000 }
+  })
+}
+
+test "four officers accept or counter at once, with money for two, and just two succeed" {
+  set_time_limit(2m)
+  play(() => {
+    simulate(only: [], () => {
+      ann = joined("ann")
+      officers = [officer_with(10_000), officer("omar"), officer("opal"), officer("otis")]
+      versions = officers.map(it => seen(ann, checked_offer(ann, it, 4_000)))
+      replies = tasks.map_index(4, i => {
+        if i % 2 == 0 {
+          return officers[i].post_call(Server.decisions.accept(versions[i]))
+        }
+
+        officers[i].post_call(Server.decisions.counter(versions[i], 9))
+      })
+
+      expect replies.count(reply => reply.status() == 200) == 2
+      expect replies.count(reply => reply.contains("only $2,000 of the budget remains")) == 2
+      expect officers[0].send(Server.budget.current()).remaining() == 2_000
+    })
+  })
+}
+
+test "one officer cuts the budget as another accepts, and just one succeeds" {
+  play(() => {
+    simulate(only: [], () => {
+      (ann, olga, omar) = (joined("ann"), officer_with(10_000), officer("omar"))
+      version = seen(ann, checked_offer(ann, olga, 8_000))
+      replies = tasks.map_index(2, i => {
+        if i == 0 { return olga.post_call(Server.decisions.accept(version)) }
+        omar.post_call(Server.budget.set(Edit.of(10_000, 5_000)))
+      })
+
+      expect replies.count(reply => reply.status() == 200) == 1
+      fund = olga.send(Server.budget.current())
+      expect fund == Fund { budget: 5_000 } or fund == Fund { budget: 10_000, accepted: 8_000 }
+    })
+  })
+}
+
+test "two officers accept the same offer at once, and it's paid for once" {
+  play(() => {
+    simulate(only: [], () => {
+      (ann, officers) = (joined("ann"), [officer_with(10_000), officer("omar")])
+      version = seen(ann, checked_offer(ann, officers[0], 4_000))
+      replies = tasks.map_index(2, i => officers[i].post_call(Server.decisions.accept(version)))
+      expect replies.count(reply => reply.status() == 200) == 1
+      expect officers[0].send(Server.budget.current()).accepted == 4_000
+    })
+  })
+}
