@@ -1,4 +1,5 @@
 // What an offer is made of. A form shows the message that follows each `where`.
+import json { Json }
 
 // US dollars, exact to the cent.
 pub type Money = Decimal(2)
@@ -40,3 +41,18 @@ pub data Terms {
 }
 
 pub fn Terms.bed_months(self) -> Int { @beds * @months }
+
+pub type Address = Text
+  where not it.is_blank() and it.char_count() <= 200, "Enter an address of up to 200 characters."
+
+pub type Phone = Text
+  where it.bytes.any(byte => byte.is_digit()) and it.char_count() <= 40, "Enter a phone number."
+
+// Where a damaged and perhaps empty house is, and how to reach its owner.
+pub data Contact { address: Address, phone: Phone }
+
+// The owner sets all of it, and whoever may see it is sent all of it.
+pub Contact is Json
+
+// All that an owner fills in.
+pub data Details { terms: Terms, contact: Contact }

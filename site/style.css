@@ -11,6 +11,16 @@
 .card > h2 { display: flex; align-items: center; gap: 0.5rem }
 .card > h2 > svg { color: var(--primary-text) }
 .cards { display: grid; grid-template-columns: repeat(auto-fill, minmax(min(20rem, 100%), 1fr)); gap: 1rem; padding: 0; list-style: none }
+.cards > li { position: relative }
+.cards > li:hover { border-color: var(--primary) }
+.cover { color: inherit; text-decoration: none }
+.cover::after { content: ""; position: absolute; inset: 0 }
+.written { white-space: pre-wrap; overflow-wrap: anywhere }
+.facts { display: grid; grid-template-columns: auto 1fr; gap: 0.4rem 1rem; overflow-wrap: anywhere }
+.facts dt { color: var(--muted-foreground); font-weight: normal }
+.facts dd { margin: 0 }
+.with-aside { display: grid; gap: 1rem; align-items: start; grid-template-columns: minmax(0, 1fr) }
+@media (min-width: 56rem) { .with-aside { grid-template-columns: minmax(0, 1fr) 21rem } }
 
 .sign-in { width: 100%; max-width: 24rem; margin-inline: auto }
 .signed-out { visibility: hidden }

@@ -2,7 +2,9 @@
 // test the user themselves.
 import calls
 import server/backend { Tx, User }
+import server/private_rows { Private }
 import ../share/stage { Action, Party }
+import ../share/terms { Contact }
 import ./offer { Offer }
 import ./roles { Role }
 import ./state { State }
@@ -19,7 +21,7 @@ pub fn writer(tx: Tx) -> Caller {
 }
 
 // Which side of this offer the caller is on, if any. An officer is only the owner of their own.
-fn Caller.party(self, offer: Offer) -> Party? {
+pub fn Caller.party(self, offer: Offer) -> Party? {
   claim (result == :owner) == (@id == offer.owner_id)
   claim (result == :office) == (@is_officer and @id != offer.owner_id)
 
@@ -57,4 +59,21 @@ pub fn Caller.offer_to_change(self, db: State, number: Int, action: Action) -> O
     :owner => "Only the offer's owner can do that."
     :office => "This is your own offer, so another officer has to do that."
   })
+}
+
+// The page offers these, so it shows only what `offer_to_change` and the stage would allow.
+pub fn Caller.actions(self, offer: Offer) -> List<Action> {
+  Action.all.filter(action => @party(offer) == action.party and offer.stage.allows(action))
+}
+
+// A private row belongs to the owner of the offer that it's about.
+pub fn Caller.open<T: Copy + Owned>(self, stored: Private<T>) -> T {
+  claim if succeeds { @is_officer or stored.owner == @id }
+
+  if not @is_officer and stored.owner != @id { fail calls.not_found() }
+  stored.read(private_rows.read_as(stored.owner)) else panic("that's its owner's reader")
+}
+
+pub fn Caller.contact(self, db: State, number: Int) -> Contact {
+  @open(db.contacts.get(number) else fail calls.not_found())
 }

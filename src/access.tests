@@ -2,14 +2,15 @@ import calls { Edit }
 import server/access_test { Customer }
 import server/scenarios { TestClient, anonymous }
 import server/two_worlds
-import ../share/terms { Terms }
+import ../share/terms { Contact, Details, Terms }
 import ./account { joined, signed_in }
 import ./main { play }
 import ./people { invited }
-import ./samples { checked_offer, palm_court, seen }
+import ./samples { checked_offer, details, palm_court, seen }
 import ./budget
 import ./decisions
 import ./answers
+import ./offers
 
 // This fails if a user can see or change what's another's, or use what's only for staff. It finds
 // each export by itself.
@@ -32,6 +33,30 @@ test "only officers can tell what an owner's email address is" with scenarios {
       outsiders: [bo, anonymous()],
       () => admin.post_call(Server.people.invite("Ann", "ann@example.com", :owner)),
       () => admin.post_call(Server.people.invite("Ann", "amy@example.com", :owner)),
+    )
+  })
+}
+
+test "another owner learns nothing of what's in an offer" with scenarios {
+  set_time_limit(5m)
+  two_worlds.run(play, worlds => {
+    (ann, bo) = (joined("ann"), joined("bo"))
+    other = Details {
+      terms: Terms {
+        ..palm_court,
+        property: "Sea View",
+        repair: "Rewire it.",
+        estimate: 700,
+        beds: 2,
+      },
+      contact: Contact { address: "9 Hill Street", phone: "555 0199" },
+    }
+
+    _ = worlds.secretly_either(
+      owner: ann,
+      outsiders: [bo, anonymous()],
+      () => ann.post_call(Server.offers.make(details())),
+      () => ann.post_call(Server.offers.make(other)),
     )
   })
 }

@@ -1,7 +1,8 @@
-// Making offers, and reading them.
+// An owner's offers.
 import server/backend { Tx, User }
+import server/private_rows { Private }
 import ../share/stage { Stage }
-import ../share/terms { Terms }
+import ../share/terms { Details, Terms }
 import ./access
 import ./offer { Offer }
 import ./state { State }
@@ -19,9 +20,11 @@ export query mine(user: User, db: State) -> List<Summary> {
 }
 
 // Returns the new offer's number.
-export mutation make(edit db: State, edit tx: Tx, terms: Terms) -> Int {
+// allow(mass-assignment): the owner chooses every field of a Contact.
+export mutation make(edit db: State, edit tx: Tx, details: Details) -> Int {
   access.writer(tx).check_may_offer()
   number = db.offers.size() + 1
-  db.offers.insert(number, Offer { owner_id: tx.user_id, terms, made_at: tx.now })
+  db.offers.insert(number, Offer { owner_id: tx.user_id, terms: details.terms, made_at: tx.now })
+  db.contacts.insert(number, Private(tx.user_id, details.contact))
   number
 }

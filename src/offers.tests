@@ -2,7 +2,7 @@ import test_tabs { BrowserTab, css, open_tab }
 import server/scenarios { anonymous, kill, start, wait }
 import ./account { join_by_form, joined }
 import ./main { play }
-import ./samples { officer, palm_court }
+import ./samples { details, officer }
 
 with scenarios
 
@@ -11,8 +11,10 @@ fn fill_in_offer(tab: BrowserTab) {
   tab.type("Property name", "Palm Court")
   tab.type("Kind", "Guesthouse")
   tab.type("Town or district", "Marigot")
+  tab.type("Street address", "14 Bay Road")
+  tab.type("Phone", "555 0142")
   tab.type("What needs repairing", "Replace the roof.")
-  tab.type("Your estimate in dollars", "12000.50")
+  tab.type("Your estimate in dollars", "12,000.50")
   tab.type("Beds", "8")
   tab.type("Months", "6")
 }
@@ -24,6 +26,9 @@ test "an owner joins and makes an offer" with test_tabs {
     expect tab.is_visible("You haven't made an offer yet.")
     fill_in_offer(tab)
     tab.click("Send the offer")
+    expect tab.address() == "/offers/1" and tab.is_visible("Not checked yet")
+    expect tab.texts(css(".facts dd")) == ["ann", "555 0142", "14 Bay Road"]
+    tab.click("My offers")
     expect tab.texts(css(".cards p")) == ["8 beds for 6 months, for a $12,000.50 repair"]
   })
 }
@@ -56,18 +61,18 @@ test "an offer is made once, whatever the network does" with test_tabs {
 test "offers are numbered in order, through a restart" {
   play(() => {
     (ann, bo) = (joined("ann"), joined("bo"))
-    expect ann.send(Server.offers.make(palm_court)) == 1
+    expect ann.send(Server.offers.make(details())) == 1
     kill()
     start([])
-    expect bo.send(Server.offers.make(palm_court)) == 2
-    expect ann.send(Server.offers.make(palm_court)) == 3
+    expect bo.send(Server.offers.make(details())) == 2
+    expect ann.send(Server.offers.make(details())) == 3
     expect ann.send(Server.offers.mine()).map(offer => offer.number) == [3, 1]
   })
 }
 
 test "neither a visitor nor an officer can make an offer" {
   play(() => {
-    expect anonymous().send(Server.offers.make(palm_court)) fails e and e.kind is :signed_out
-    expect officer("olga").send(Server.offers.make(palm_court)) fails e and e.kind is :forbidden
+    expect anonymous().send(Server.offers.make(details())) fails e and e.kind is :signed_out
+    expect officer("olga").send(Server.offers.make(details())) fails e and e.kind is :forbidden
   })
 }

@@ -6,6 +6,7 @@ import ./account_mail
 import ./answers
 import ./budget
 import ./decisions
+import ./offer_page
 import ./offers
 import ./people
 import ./reset
@@ -24,6 +25,7 @@ pub fn add(edit router: backend.Router) {
   answers.add_routes(edit router)
   budget.add_routes(edit router)
   decisions.add_routes(edit router)
+  offer_page.add_routes(edit router)
   offers.add_routes(edit router)
   people.add_routes(edit router)
   reset.add_routes(edit router)

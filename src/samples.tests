@@ -2,12 +2,13 @@
 import calls { Edit, Seen }
 import server/scenarios { TestClient }
 import ../share/fund { Budget }
-import ../share/terms { Cost, Terms }
+import ../share/terms { Contact, Cost, Details, Terms }
 import ./people { invited }
 import ./steps { Version }
 import ./budget
 import ./offers
 import ./decisions
+import ./offer_page
 
 // $12,000 for 48 bed-months is $250 for each.
 pub const palm_court = Terms {
@@ -20,6 +21,10 @@ pub const palm_court = Terms {
   months: 6,
 }
 
+pub fn details(terms: Terms = palm_court) -> Details {
+  Details { terms, contact: Contact { address: "14 Bay Road", phone: "555 0142" } }
+}
+
 pub fn officer(name: Str) -> TestClient { invited(name, :officer).0 }
 
 // A new officer, who has set the budget.
@@ -30,9 +35,8 @@ pub fn officer_with(budget: Budget) -> TestClient {
 }
 
 // The offer as it is now, for a decision.
-pub fn seen(owner: TestClient, number: Int) -> Seen<Version> {
-  listed = owner.send(Server.offers.mine()).first_where(it => it.number == number)
-  Seen.of(Version { number, revision: listed?.revision else 0 })
+pub fn seen(reader: TestClient, number: Int) -> Seen<Version> {
+  Seen.of(reader.send(Server.offer_page.get(number)).version)
 }
 
 // Makes an offer and has it checked at `cost`. Returns its number.
@@ -42,7 +46,7 @@ pub fn checked_offer(
   cost: Cost,
   terms: Terms = palm_court,
 ) -> Int {
-  number = owner.send(Server.offers.make(terms))
+  number = owner.send(Server.offers.make(details(terms: terms)))
   checker.send(Server.decisions.check_estimate(seen(owner, number), cost))
   number
 }

@@ -1,9 +1,11 @@
 // What the server saves, and the rules that it follows. Rows are held in memory, and each change is
 // synced to a log on disk before the reply is sent.
 import server/members
+import server/private_rows { Private }
 import server/saved_state
 import server/store
 import ../share/fund { Fund }
+import ../share/terms { Contact }
 import ./offer { Offer }
 import ./offer_rules
 import ./roles { Role }
@@ -24,6 +26,7 @@ pub type State {
 
   // By number. Offers are numbered from 1 in the order that they're made.
   pub offers: store.Table<Int, Offer, store.InMemory, OfferIndexes> = store.Table(),
+  pub contacts: store.Table<Int, Private<Contact>> = store.Table(),  // by offer
   pub fund: Fund = Fund {},
 }
 
@@ -50,7 +53,7 @@ pub State is saved_state.Stored {
   // This runs after every change, whichever mutation, job or sign-up made it. If a rule is broken,
   // nothing is saved. `stet prove` shows that no change breaks one that has a `proved require`.
   fn rules(before: State, after: State, edit tx: saved_state.Tx) {
-    State { names, offers, fund } = after
+    State { names, offers, contacts, fund } = after
     is_officer = tx.role >= Role.officer.rank()
 
     only_own_name = names.all_changes(before.names, (member_id, _, _) => member_id == tx.user_id)
@@ -71,6 +74,14 @@ pub State is saved_state.Stored {
       }),
     )
     proved require kept_owner
+
+    kept_contacts = tx.keeps_rule(
+      "only its owner changes an offer's address or phone number",
+      contacts.all_changes(before.contacts, (number, _, now) => {
+        now?.owner == tx.user_id and offers.get(number)?.owner_id == tx.user_id
+      }),
+    )
+    proved require kept_contacts
 
     author = offer_rules.Author { id: tx.user_id, is_officer }
     kept_terms = tx.keeps_rule(

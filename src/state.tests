@@ -47,6 +47,16 @@ test "an offer is made by its owner, and stays theirs" {
   expect not is_allowed("ann", db => db.offers.remove(1))
 }
 
+test "only its owner changes an offer's address or phone number" {
+  contact = Contact { address: "9 Hill Street", phone: "555 0199" }
+  expect is_allowed("ann", db => db.contacts.put(1, Private("ann", contact)))
+  expect not is_allowed(
+    "bo",
+    officer,
+    db => db.contacts.put(1, Private(each("ann", "bo"), contact)),
+  )
+}
+
 test "only an officer sets the budget" {
   expect is_allowed("olga", officer, db => db.fund.budget = 5)
   expect not is_allowed("ann", db => db.fund.budget = 5)

@@ -3,6 +3,7 @@ import icons { Icon }
 import ../../share/terms { dollars }
 import ../../src/offers { Summary }
 import ./layout { Shell }
+import ./stage_badge { StageBadge }
 import ./wording { lodging }
 
 view HomeScreen() at "/" in Shell {
@@ -25,7 +26,10 @@ view OfferCard(offer: Summary) {
   live terms = offer.terms
 
   <li class="card stack">
-    <h2>{@terms.property}</h2>
+    <div class="row">
+      <h2><a class="cover" href="/offers/{offer.number}">{@terms.property}</a></h2>
+      <StageBadge stage={offer.stage} class="end"/>
+    </div>
     <p>"{lodging(@terms.beds, @terms.months)}, for a {dollars(@terms.estimate)} repair"</p>
   </li>
 }

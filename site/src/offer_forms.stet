@@ -2,12 +2,12 @@
 import editing { Draft }
 import icons { Icon }
 import router
-import ../../share/terms { PropertyKind, Terms }
+import ../../share/terms { Details, PropertyKind }
 import ../../src/offers
 import ./layout { Field, Shell }
 
 view NewOffer() at "/new" in Shell {
-  var draft = Draft<Terms>.blank()
+  var draft = Draft<Details>.blank()
 
   <title>"New offer"</title>
   <hgroup class="narrow-form">
@@ -19,53 +19,64 @@ view NewOffer() at "/new" in Shell {
     edits={edit @draft}
     key={0}
     on.submit={
-      _ = await Server.offers.make(form)
+      number = await Server.offers.make(form)
       form.reset()
-      router.push("/")
+      router.push("/offers/{number}")
     }
   >
-    <TermsFields terms={edit @draft}/>
+    <DetailsFields details={edit @draft}/>
     <footer><button class="primary">"Send the offer"</button></footer>
   </form>
 }
 
-view TermsFields(edit terms: Draft<Terms>) {
-  <section class="card stack">
+view DetailsFields(edit details: Draft<Details>) {
+  <div class="card stack">
     <h2><Icon name={icons.house}/>"Your property"</h2>
-    <Field label="Property name" value={edit @terms.property} required/>
+    <Field label="Property name" value={edit @details.terms.property} required/>
     <div class="pair">
       <div>
         <label>
           "Kind"
-          <select value={edit @terms.kind} required>
+          <select value={edit @details.terms.kind} required>
             <option value="">"Choose…"</option>
             for kind in PropertyKind.all { <option value={kind.name}>{kind.label}</option> }
           </select>
         </label>
       </div>
-      <Field label="Town or district" value={edit @terms.area} required/>
+      <Field label="Town or district" value={edit @details.terms.area} required/>
     </div>
-  </section>
-  <section class="card stack">
+    <div class="pair">
+      <Field label="Street address" value={edit @details.contact.address} required/>
+      <Field
+        label="Phone"
+        type="tel"
+        autocomplete="tel"
+        value={edit @details.contact.phone}
+        required
+      />
+    </div>
+    <p class="muted">"Only you and the recovery office can see your offer."</p>
+  </div>
+  <div class="card stack">
     <h2><Icon name={icons.hammer}/>"The repair"</h2>
     <div>
       <label>
-        "What needs repairing" <textarea value={edit @terms.repair} required></textarea>
+        "What needs repairing" <textarea value={edit @details.terms.repair} required></textarea>
       </label>
     </div>
     <Field
       label="Your estimate in dollars"
       hint="An officer will check this figure."
       inputmode="decimal"
-      value={edit @terms.estimate}
+      value={edit @details.terms.estimate}
       required
     />
-  </section>
-  <section class="card stack">
+  </div>
+  <div class="card stack">
     <h2><Icon name={icons.bed_double}/>"What you offer in return"</h2>
     <div class="pair">
-      <Field label="Beds" inputmode="numeric" value={edit @terms.beds} required/>
-      <Field label="Months" inputmode="numeric" value={edit @terms.months} required/>
+      <Field label="Beds" inputmode="numeric" value={edit @details.terms.beds} required/>
+      <Field label="Months" inputmode="numeric" value={edit @details.terms.months} required/>
     </div>
-  </section>
+  </div>
 }

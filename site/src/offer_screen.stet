@@ -1,0 +1,70 @@
+// One offer, as its owner or an officer sees it.
+import icons { Icon }
+import locale
+import ../../share/ranking { nearest_rate }
+import ../../share/terms { dollars }
+import ../../src/offer_page { OfferPage }
+import ./layout { Shell }
+import ./stage_badge { StageBadge }
+import ./wording
+
+view OfferScreen(number: Int) at "/offers/{number}" in Shell {
+  live offer = await Server.offer_page.get(number)
+  live terms = @offer.details.terms
+
+  <title>{@terms.property}</title>
+  <header>
+    <hgroup>
+      <h1>{@terms.property}</h1>
+      <p>
+        "Offer {number} · {@terms.kind.label} in {@terms.area} · Made {locale.moment_date(@offer.made_at)}"
+      </p>
+    </hgroup>
+    <StageBadge stage={@offer.stage}/>
+  </header>
+  <Figures offer={@offer}/>
+  <div class="with-aside">
+    <div class="stack">
+      <div class="card stack">
+        <h2><Icon name={icons.hammer}/>"The repair"</h2>
+        <p class="written">{@terms.repair}</p>
+      </div>
+    </div>
+    <aside class="stack"><OwnerCard offer={@offer}/></aside>
+  </div>
+}
+
+view Figures(offer: OfferPage) {
+  live terms = offer.details.terms
+  live cost = offer.stage.checked_cost()
+
+  <dl class="stats">
+    <div>
+      <dt>"Shelter"</dt>
+      <dd>{wording.bed_months(@terms.bed_months())}</dd>
+      <dd>{wording.lodging(@terms.beds, @terms.months)}</dd>
+    </div>
+    <div><dt>"Owner's estimate"</dt><dd>{dollars(@terms.estimate)}</dd></div>
+    if @cost is some(cost) {
+      <div><dt>"Checked estimate"</dt><dd>{dollars(cost)}</dd></div>
+      <div>
+        <dt>"Per bed per month"</dt>
+        <dd>{wording.rate(nearest_rate(cost, @terms.beds, @terms.months))}</dd>
+      </div>
+    }
+  </dl>
+}
+
+view OwnerCard(offer: OfferPage) {
+  <div class="card stack">
+    <h2><Icon name={icons.user}/>"Owner"</h2>
+    <dl class="facts">
+      <dt>"Name"</dt>
+      <dd>{offer.owner_name}</dd>
+      <dt>"Phone"</dt>
+      <dd>{offer.details.contact.phone}</dd>
+      <dt>"Address"</dt>
+      <dd>{offer.details.contact.address}</dd>
+    </dl>
+  </div>
+}
