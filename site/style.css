@@ -22,6 +22,13 @@
 .with-aside { display: grid; gap: 1rem; align-items: start; grid-template-columns: minmax(0, 1fr) }
 @media (min-width: 56rem) { .with-aside { grid-template-columns: minmax(0, 1fr) 21rem } }
 
+.timeline { list-style: none; margin: 0; padding: 0; overflow-wrap: anywhere }
+.timeline > li { position: relative; margin: 0 0 0 0.3rem; padding: 0 0 1rem 1.25rem; border-left: 2px solid var(--border) }
+.timeline > li:last-child { border-color: transparent; padding-bottom: 0 }
+.timeline > li::before { content: ""; position: absolute; left: -6px; top: 0.35rem; width: 10px; height: 10px; border-radius: 50%; background: var(--primary) }
+.timeline > .is-message::before { background: var(--muted-foreground) }
+blockquote.written { margin: 0.4rem 0 0; padding: 0.5rem 0.75rem; width: fit-content; border: 0; border-radius: var(--radius); background: var(--muted); color: inherit }
+
 .sign-in { width: 100%; max-width: 24rem; margin-inline: auto }
 .signed-out { visibility: hidden }
 .sign-in-again { width: 26rem; border: 0; background: none; box-shadow: none }

@@ -7,7 +7,7 @@ import ../share/stage { Action, Party }
 import ../share/terms { Contact }
 import ./offer { Offer }
 import ./roles { Role }
-import ./state { State }
+import ./state { Event, State }
 
 // Who is asking. Only this module can make one, so an export can't ask as someone else.
 pub check Caller { id: Text, is_officer: Bool }
@@ -76,4 +76,8 @@ pub fn Caller.open<T: Copy + Owned>(self, stored: Private<T>) -> T {
 
 pub fn Caller.contact(self, db: State, number: Int) -> Contact {
   @open(db.contacts.get(number) else fail calls.not_found())
+}
+
+pub fn Caller.events(self, db: State, number: Int) -> List<Event> {
+  db.history.all().under(number).values().map(stored => @open(stored))
 }

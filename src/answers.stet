@@ -1,6 +1,7 @@
 // What an owner decides about their offer.
 import calls { Seen }
 import server/backend { Tx }
+import ../share/events { Note }
 import ./state { State }
 import ./steps { Version, decide }
 
@@ -8,6 +9,6 @@ export mutation agree(edit db: State, edit tx: Tx, seen: Seen<Version>) {
   decide(edit db, edit tx, seen, :agree)
 }
 
-export mutation decline(edit db: State, edit tx: Tx, seen: Seen<Version>) {
-  decide(edit db, edit tx, seen, :decline)
+export mutation decline(edit db: State, edit tx: Tx, seen: Seen<Version>, note: Note = "") {
+  decide(edit db, edit tx, seen, :decline, note: note)
 }

@@ -1,6 +1,7 @@
 // What an officer does to an offer.
 import calls { Seen }
 import server/backend { Staff, Tx }
+import ../share/events { Note }
 import ../share/terms { Cost, Months }
 import ./state { State }
 import ./steps { Version, decide }
@@ -11,8 +12,9 @@ export mutation check_estimate(
   edit tx: Tx,
   seen: Seen<Version>,
   cost: Cost,
+  note: Note = "",
 ) {
-  decide(edit db, edit tx, seen, :check_estimate(cost))
+  decide(edit db, edit tx, seen, :check_estimate(cost), note: note)
 }
 
 export mutation accept(_: Staff, edit db: State, edit tx: Tx, seen: Seen<Version>) {
@@ -26,6 +28,7 @@ export mutation counter(
   edit tx: Tx,
   seen: Seen<Version>,
   months: Months,
+  note: Note = "",
 ) {
-  decide(edit db, edit tx, seen, :counter(months))
+  decide(edit db, edit tx, seen, :counter(months), note: note)
 }

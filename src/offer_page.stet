@@ -4,6 +4,7 @@ import ../share/stage { Action, Party, Stage }
 import ../share/terms { Details }
 import ./access
 import ./account
+import ./history { Entry }
 import ./state { State }
 import ./steps { Version }
 
@@ -16,6 +17,7 @@ pub data OfferPage {
   made_at: Moment,
   party: Party,
   actions: List<Action>,
+  history: List<Entry>,
 }
 
 export query get(user: User, db: State, number: Int) -> OfferPage {
@@ -29,5 +31,6 @@ export query get(user: User, db: State, number: Int) -> OfferPage {
     made_at: offer.made_at,
     party: caller.party(offer) else panic("only a party gets the offer"),
     actions: caller.actions(offer),
+    history: history.entries(db, caller, number),
   }
 }

@@ -4,6 +4,7 @@ import server/private_rows { Private }
 import ../share/stage { Stage }
 import ../share/terms { Details, Terms }
 import ./access
+import ./history
 import ./offer { Offer }
 import ./state { State }
 
@@ -24,7 +25,9 @@ export query mine(user: User, db: State) -> List<Summary> {
 export mutation make(edit db: State, edit tx: Tx, details: Details) -> Int {
   access.writer(tx).check_may_offer()
   number = db.offers.size() + 1
-  db.offers.insert(number, Offer { owner_id: tx.user_id, terms: details.terms, made_at: tx.now })
+  offer = Offer { owner_id: tx.user_id, terms: details.terms, made_at: tx.now }
+  history.record(edit db, tx, number, offer, :made)
+  db.offers.insert(number, offer)
   db.contacts.insert(number, Private(tx.user_id, details.contact))
   number
 }

@@ -6,6 +6,7 @@ import ./account_mail
 import ./answers
 import ./budget
 import ./decisions
+import ./history
 import ./offer_page
 import ./offers
 import ./people
@@ -25,6 +26,7 @@ pub fn add(edit router: backend.Router) {
   answers.add_routes(edit router)
   budget.add_routes(edit router)
   decisions.add_routes(edit router)
+  history.add_routes(edit router)
   offer_page.add_routes(edit router)
   offers.add_routes(edit router)
   people.add_routes(edit router)

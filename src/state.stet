@@ -4,8 +4,10 @@ import server/members
 import server/private_rows { Private }
 import server/saved_state
 import server/store
-import ../share/fund { Fund }
-import ../share/terms { Contact }
+import ../share/events { Happening, Note }
+import ../share/fund { Budget, Fund }
+import ../share/stage { Stage }
+import ../share/terms { Contact, Terms }
 import ./offer { Offer }
 import ./offer_rules
 import ./roles { Role }
@@ -20,6 +22,18 @@ pub OfferIndexes is store.Indexes<Int, Offer> {
   fn add_keys(edit self, _number: Int, offer: Offer) { @owner.add(offer.owner_id) }
 }
 
+// Something that happened to an offer. `terms` and `stage` are as it left them.
+pub data Event {
+  at: Moment,
+  author_id: Text,
+  what: Happening,
+  note: Note,
+  terms: Terms,
+  stage: Stage,
+}
+
+pub data BudgetChange { at: Moment, author_id: Text, budget: Budget }
+
 pub type State {
   // By user id. Show these to others, and not email addresses.
   pub names: store.Table<Text, UserName> = store.Table(),
@@ -27,7 +41,11 @@ pub type State {
   // By number. Offers are numbered from 1 in the order that they're made.
   pub offers: store.Table<Int, Offer, store.InMemory, OfferIndexes> = store.Table(),
   pub contacts: store.Table<Int, Private<Contact>> = store.Table(),  // by offer
+
+  // By offer, and then in order from 0.
+  pub history: store.Table<(Int, Int), Private<Event>> = store.Table(),
   pub fund: Fund = Fund {},
+  pub budget_changes: store.Table<Int, BudgetChange> = store.Table(),  // in order from 0
 }
 
 pub State is store.Tables
@@ -53,7 +71,7 @@ pub State is saved_state.Stored {
   // This runs after every change, whichever mutation, job or sign-up made it. If a rule is broken,
   // nothing is saved. `stet prove` shows that no change breaks one that has a `proved require`.
   fn rules(before: State, after: State, edit tx: saved_state.Tx) {
-    State { names, offers, contacts, fund } = after
+    State { names, offers, contacts, history, fund, budget_changes } = after
     is_officer = tx.role >= Role.officer.rank()
 
     only_own_name = names.all_changes(before.names, (member_id, _, _) => member_id == tx.user_id)
@@ -107,6 +125,23 @@ pub State is saved_state.Stored {
       all_edits(before, after, (was, now) => offer_rules.respects_deal(was, now, author)),
     )
     proved require kept_deals
+
+    kept_recording = tx.keeps_rule(
+      "every change to an offer or the budget is recorded",
+      offers.all_changes(before.offers, (number, _, _) => {
+        history.count_under(number) > before.history.count_under(number)
+      })
+        and (fund.budget == before.fund.budget
+          or budget_changes.size() > before.budget_changes.size()),
+    )
+    proved require kept_recording
+
+    kept_record = tx.keeps_rule(
+      "the record is never rewritten",
+      history.all_old_rows(before.history, _ => false)
+        and budget_changes.all_old_rows(before.budget_changes, _ => false),
+    )
+    proved require kept_record
   }
 
   // These are proved too, and a release tests them on the rows that it starts with.

@@ -11,19 +11,30 @@ fn anns_offer() -> Offer {
 }
 
 // Returns whether the rules let `user_id` make this edit, starting from a State in which Ann has
-// one offer at the stage `from`.
+// one offer at the stage `from`. Unless `is_recorded` is false, the edit is put on the record, so
+// that it's judged by the other rules.
 fn is_allowed(
   user_id: Str,
   role: Int = 0,
   from: Stage = :submitted,
+  is_recorded: Bool = true,
   make_edit: fn(edit State),
 ) -> Bool {
   var before = State { fund: Fund { budget: 20_000 } }
   put_offer(edit before, from)
+  add_to_record(edit before, 0)
   var after = copy before, tx = saved_state.fake_tx(user_id, Moment.epoch(), role)
   make_edit(edit after)
+  if is_recorded { add_to_record(edit after, 1) }
   saved_state.run_rules(before, after, edit tx)
   tx.broken_rule is none
+}
+
+fn add_to_record(edit db: State, position: Int) {
+  (at, author_id) = (Moment.epoch(), "ann")
+  event = Event { at, author_id, what: :made, note: "", terms: palm_court, stage: :submitted }
+  for number in [1, 2] { db.history.put((number, position), Private("ann", event)) }
+  db.budget_changes.put(position, BudgetChange { at, author_id, budget: 20_000 })
 }
 
 // Saves Ann's offer at this stage, with totals to match.
@@ -125,4 +136,16 @@ test "nothing takes the fund over its budget, or out of step with the offers" {
   expect not is_allowed("olga", officer, from: accepted(900), db => db.fund.budget = 899.99)
   expect not is_allowed("olga", officer, from: accepted(900), db => db.fund.accepted = 0)
   expect not is_allowed("olga", officer, from: :countered(900, 7), db => db.fund.held = 0)
+}
+
+test "every change is recorded, and the record is never rewritten" {
+  expect not is_allowed(
+    "olga",
+    officer,
+    is_recorded: false,
+    db => put_offer(edit db, :checked(900)),
+  )
+  expect not is_allowed("olga", officer, is_recorded: false, db => db.fund.budget = 5)
+  expect not is_allowed("olga", officer, db => db.history.remove((1, 0)))
+  expect not is_allowed("olga", officer, db => db.budget_changes.remove(0))
 }

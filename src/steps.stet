@@ -1,7 +1,9 @@
 // The one way in which a saved offer changes.
 import calls { Seen }
 import server/backend { Tx }
+import ../share/events { Note }
 import ./access
+import ./history
 import ./offer { Step }
 import ./spending
 import ./state { State }
@@ -10,20 +12,21 @@ import ./state { State }
 pub data Version { number: Int, revision: Int }
 
 // Takes a step unless the offer has changed since the person saw it.
-pub fn decide(edit db: State, edit tx: Tx, seen: Seen<Version>, step: Step) {
+pub fn decide(edit db: State, edit tx: Tx, seen: Seen<Version>, step: Step, note: Note = "") {
   number = seen.value.number
   offer = access.writer(tx).offer_to_change(db, number, step.action())
   seen.check_unchanged(
     Version { number, revision: offer.revision },
     message: "This offer has changed since you saw it. Look at it again before you decide.",
   )
-  apply(edit db, edit tx, number, step)
+  apply(edit db, edit tx, number, step, note)
 }
 
 // The store runs one change at a time, so the money that this finds is still there when it saves.
-pub fn apply(edit db: State, edit tx: Tx, number: Int, step: Step) {
+pub fn apply(edit db: State, edit tx: Tx, number: Int, step: Step, note: Note) {
   was = access.writer(tx).offer_to_change(db, number, step.action())
   now = was.after(step, tx.now)
   db.fund = spending.after_move(db.fund, was.stage, now.stage)
+  history.record(edit db, tx, number, now, :step(step.action()), note: note)
   db.offers.put(number, now)
 }

@@ -4,6 +4,7 @@ import locale
 import ../../share/ranking { nearest_rate }
 import ../../share/terms { dollars }
 import ../../src/offer_page { OfferPage }
+import ./history_card { HistoryCard }
 import ./layout { Shell }
 import ./stage_badge { StageBadge }
 import ./wording
@@ -29,6 +30,7 @@ view OfferScreen(number: Int) at "/offers/{number}" in Shell {
         <h2><Icon name={icons.hammer}/>"The repair"</h2>
         <p class="written">{@terms.repair}</p>
       </div>
+      <HistoryCard offer={@offer}/>
     </div>
     <aside class="stack"><OwnerCard offer={@offer}/></aside>
   </div>

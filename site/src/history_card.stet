@@ -1,0 +1,71 @@
+// All that has happened to an offer, and a form to write to the other side.
+import icons { Icon }
+import locale
+import ../../share/stage { Action }
+import ../../share/terms { dollars }
+import ../../src/history { Entry }
+import ../../src/offer_page { OfferPage }
+import ./wording { lodging, months }
+
+pub view HistoryCard(offer: OfferPage) {
+  <div class="card stack">
+    <h2><Icon name={icons.messages_square}/>"History and messages"</h2>
+    <ol class="timeline">
+      for i, entry in offer.history key i {
+        <li class.is-message={entry.what is :message}>
+          <p><strong>{entry.author}</strong>" {describe(entry)}"</p>
+          <small class="muted">{locale.date_time(entry.at)}</small>
+          if not entry.note.is_blank() { <blockquote class="written">{entry.note}</blockquote> }
+        </li>
+      }
+    </ol>
+    <form
+      on.submit={
+        await Server.history.write(offer.version.number, form)
+        form.reset()
+      }
+    >
+      <div>
+        <label>
+          if offer.party is :owner { "Write to the office" } else { "Write to the owner" }
+          <textarea name="message" required></textarea>
+        </label>
+      </div>
+      <div class="row"><button class="end"><Icon name={icons.send}/>"Send"</button></div>
+    </form>
+  </div>
+}
+
+fn describe(entry: Entry) -> Text {
+  match entry.what {
+    :made => "offered {asked(entry)}."
+    :message => "wrote:"
+    :step(action) => describe_step(action, entry)
+  }
+}
+
+fn describe_step(action: Action, entry: Entry) -> Text {
+  offered = lodging(entry.terms.beds, entry.terms.months)
+  cost = entry.stage.checked_cost().map(it => dollars(it)) else ""
+  match (action, entry.stage) {
+    (:revise, _) => "edited the offer: {asked(entry)}."
+    (:withdraw, _) => "withdrew the offer."
+    (:agree, _) => "agreed to {offered}, so the {cost} repair is accepted."
+    (:decline, _) => "declined the extra months."
+    (:check_estimate, _) => "checked the estimate at {cost}."
+    (:accept, _) => "accepted {offered}, for a {cost} repair."
+    (:counter, :countered(_, longer)) =>
+      "asked for {months(longer)} instead of {entry.terms.months}."
+    (:counter, _) => panic("a counter leaves the offer countered")
+    (:take_back, _) => "took back the counter."
+    (:turn_down, _) => "turned down the offer."
+    (:set_opening, :accepted(deal)) if deal.opens is some(day) =>
+      "set the opening day to {locale.date(day)}."
+    (:set_opening, _) => "cleared the opening day."
+    (:cancel, _) => "canceled the agreement."
+  }
+}
+
+fn asked(entry: Entry) -> Text {
+  "{lodging(entry.terms.beds, entry.terms.months)}, for a {dollars(entry.terms.estimate)} repair"
+}

@@ -1,0 +1,44 @@
+// The record of each offer, and the messages that its owner and the office add to it.
+import server/backend { Tx }
+import server/private_rows { Private }
+import ../share/events { Happening, Message, Note }
+import ../share/stage { Stage }
+import ../share/terms { Terms }
+import ./access { Caller }
+import ./account
+import ./offer { Offer }
+import ./state { Event, State }
+
+// An event as it's shown. `terms` and `stage` are as the event left them.
+pub data Entry { at: Moment, author: Text, what: Happening, note: Text, terms: Terms, stage: Stage }
+
+pub fn record(edit db: State, tx: Tx, number: Int, offer: Offer, what: Happening, note: Note = "") {
+  event = Event {
+    at: tx.now,
+    author_id: tx.user_id,
+    what,
+    note,
+    terms: offer.terms,
+    stage: offer.stage,
+  }
+
+  db.history.insert((number, db.history.count_under(number)), Private(offer.owner_id, event))
+}
+
+// Gives the oldest first.
+pub fn entries(db: State, caller: Caller, number: Int) -> List<Entry> {
+  caller.events(db, number).map(event => Entry {
+    at: event.at,
+    author: account.name_of(db, event.author_id),
+    what: event.what,
+    note: event.note,
+    terms: event.terms,
+    stage: event.stage,
+  })
+}
+
+// A message doesn't change the offer, so it doesn't stop a decision that's being made.
+export mutation write(edit db: State, edit tx: Tx, number: Int, message: Message) {
+  offer = access.writer(tx).offer(db, number)
+  record(edit db, tx, number, offer, :message, note: message)
+}

@@ -1,0 +1,45 @@
+import test_tabs { css }
+import server/scenarios { becomes_true }
+import ./account { joined }
+import ./main { play }
+import ./samples { checked_offer, officer_with, seen }
+import ./decisions
+import ./answers
+
+with scenarios
+
+test "the history says who did what, with the figures of the time" with test_tabs {
+  play(() => {
+    (ann, olga) = (joined("ann"), officer_with(20_000))
+    number = checked_offer(ann, olga, 10_000)
+    olga.send(Server.decisions.counter(seen(olga, number), 12, "Families need a full year."))
+    ann.send(Server.answers.decline(seen(ann, number), "I could do nine."))
+    olga.send(Server.decisions.counter(seen(olga, number), 9))
+    ann.send(Server.answers.agree(seen(ann, number)))
+    tab = ann.open_tab("/offers/{number}")
+    expect tab.texts(css(".timeline p")) == [
+      "ann offered 8 beds for 6 months, for a $12,000 repair.",
+      "olga checked the estimate at $10,000.",
+      "olga asked for 12 months instead of 6.",
+      "ann declined the extra months.",
+      "olga asked for 9 months instead of 6.",
+      "ann agreed to 8 beds for 9 months, so the $10,000 repair is accepted.",
+    ]
+    expect tab.texts(css("blockquote")) == ["Families need a full year.", "I could do nine."]
+  })
+}
+
+test "an owner and the office write to each other, and nobody else can join in" with test_tabs {
+  play(() => {
+    (ann, olga) = (joined("ann"), officer_with(20_000))
+    number = checked_offer(ann, olga, 10_000)
+    before_message = seen(olga, number)
+    (home, office) = (ann.open_tab("/offers/{number}"), olga.open_tab("/offers/{number}"))
+    home.type("Write to the office", "The gate is open.")
+    home.click("Send")
+    expect becomes_true(2s, () => office.is_visible("The gate is open."))
+    expect home.value("Write to the office") == ""
+    expect joined("bo").send(Server.history.write(number, "Hello")) fails e and e.kind is :not_found
+    olga.send(Server.decisions.accept(before_message))
+  })
+}
