@@ -3,7 +3,11 @@
 /* The blue of the tarpaulins that cover damaged roofs. */
 @palette { color: #1763a6; gray: warm }
 
-:root { --font-heading: "Iowan Old Style", Charter, Georgia, serif }
+:root {
+  --font-heading: "Iowan Old Style", Charter, Georgia, serif;
+  --fits: light-dark(#1f8a5b, #4cc38a);
+  --held: light-dark(#e09b1a, #f0b44c);
+}
 
 .account-link { color: inherit; text-decoration: none; flex-wrap: nowrap; --gap: 0.5rem }
 .narrow-form { width: 100%; max-width: 42rem; margin-inline: auto }

@@ -3,6 +3,7 @@ import calls { CallError }
 import site
 import ./layout { Layout }
 import ./account_screen
+import ./budget_screen
 import ./home_screen
 import ./offer_forms
 import ./offer_screen

@@ -51,6 +51,7 @@ pub view Shell(children: view()) in Layout {
 view OfficeLinks() {
   <nav>
     <a href="/" aria-current={current("")}><Icon name={icons.list_ordered}/>"Board"</a>
+    <a href="/budget" aria-current={current("budget")}><Icon name={icons.wallet}/>"Budget"</a>
     <a href="/people" aria-current={current("people")}><Icon name={icons.users}/>"People"</a>
   </nav>
 }

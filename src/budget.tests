@@ -1,0 +1,41 @@
+import test_tabs { css }
+import server/scenarios
+import ./account { joined }
+import ./decisions
+import ./main { play }
+import ./samples { checked_offer, officer, officer_with, seen }
+
+with scenarios
+
+test "an officer sets the budget, and sees where it has gone" with test_tabs {
+  play(() => {
+    (ann, olga) = (joined("ann"), officer("olga"))
+    tab = olga.open_tab("/budget")
+    expect tab.is_visible("Nobody has set the budget yet.")
+    tab.type("Total budget in dollars", "40,000")
+    tab.click("Save the budget")
+    olga.send(Server.decisions.accept(seen(olga, checked_offer(ann, olga, 10_000))))
+    olga.send(Server.decisions.counter(seen(olga, checked_offer(ann, olga, 5_000.25)), 9))
+    tab.reload()
+    expect tab.texts(css(".stats dd")) == ["$40,000", "$10,000", "$5,000.25", "$24,999.75"]
+    expect tab.attribute(css(".fund-bar .accepted"), "style") == "width: 25%;"
+    expect tab.attribute(css(".fund-bar .held"), "style") == "width: 12.5%;"
+
+    tab.type("Total budget in dollars", "15000")
+    tab.click("Save the budget")
+    expect tab.has_text(css("form"), "The budget can't be less than the $15,000.25")
+    tab.type("Total budget in dollars", "15000.25")
+    tab.click("Save the budget")
+    expect tab.texts(css(".timeline p"))
+      == ["olga set it to $15,000.25.", "olga set it to $40,000."]
+  })
+}
+
+test "an officer can't undo another's change to the budget unseen" {
+  play(() => {
+    (olga, omar) = (officer_with(40_000), officer("omar"))
+    expect omar.send(Server.budget.set(Edit.of(0, 10_000))) fails e
+      and e.code == "changed_elsewhere"
+    expect olga.send(Server.budget.current()).budget == 40_000
+  })
+}
