@@ -26,6 +26,15 @@
 .with-aside { display: grid; gap: 1rem; align-items: start; grid-template-columns: minmax(0, 1fr) }
 @media (min-width: 56rem) { .with-aside { grid-template-columns: minmax(0, 1fr) 21rem } }
 
+.two-lines { display: grid; justify-items: start; gap: 0.1rem; padding-block: 0.25rem }
+.two-lines > small { color: var(--muted-foreground); font-weight: normal }
+a.property { color: inherit; font-weight: 600; text-decoration: none; overflow-wrap: anywhere }
+a.property:hover { text-decoration: underline }
+.placed { display: flex; align-items: center; gap: 0.75rem }
+.place { flex: none; display: grid; place-items: center; min-width: 1.9rem; height: 1.9rem; border-radius: 999px; font-weight: 600; background: var(--muted); color: var(--muted-foreground) }
+.place.fits { background: var(--fits); color: var(--background) }
+tr:has(.place.fits) { --row-background: color-mix(in srgb, var(--fits) 6%, var(--card)) }
+
 .timeline { list-style: none; margin: 0; padding: 0; overflow-wrap: anywhere }
 .timeline > li { position: relative; margin: 0 0 0 0.3rem; padding: 0 0 1rem 1.25rem; border-left: 2px solid var(--border) }
 .timeline > li:last-child { border-color: transparent; padding-bottom: 0 }

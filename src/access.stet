@@ -3,6 +3,7 @@
 import calls
 import server/backend { Tx, User }
 import server/private_rows { Private }
+import ../share/ranking { Bid, Ranked, rank }
 import ../share/stage { Action, Party }
 import ../share/terms { Contact }
 import ./offer { Offer }
@@ -80,4 +81,22 @@ pub fn Caller.contact(self, db: State, number: Int) -> Contact {
 
 pub fn Caller.events(self, db: State, number: Int) -> List<Event> {
   db.history.all().under(number).values().map(stored => @open(stored))
+}
+
+// ## What only officers see
+
+pub check Office {}
+
+pub fn Caller.office(self) -> Office? {
+  if @is_officer { Office {} } else { none }
+}
+
+pub fn Office.unchecked(self, db: State) -> List<(Int, Offer)> {
+  db.offers.all_by(it => it.unchecked).to_list()
+}
+
+pub fn Office.ranking(self, db: State) -> List<Ranked> { rank(bids(db), db.fund.remaining()) }
+
+fn bids(db: State) -> List<Bid> {
+  db.offers.all_by(it => it.ranked).to_list().filter_map(((number, offer)) => offer.bid(number))
 }

@@ -2,6 +2,7 @@
 // step is in access.stet, and whether there's money for it is in spending.stet.
 import calls
 import time
+import ../share/ranking { Bid }
 import ../share/stage { Action, Deal, Stage }
 import ../share/terms { Cost, Months, Terms }
 
@@ -91,6 +92,23 @@ pub fn Offer.after(self, step: Step, now: Moment) -> Offer {
   }
 
   next
+}
+
+// The offer as it's ranked, or none if it isn't.
+pub fn Offer.bid(self, number: Int) -> Bid? {
+  claim (result is not none) == (@stage is :checked(_) | :countered(_, _))
+
+  // Neither the owner's estimate nor a counter's months can move an offer in the ranking.
+  claim if result is some(bid) {
+    bid.cost == @stage.checked_cost() and bid.beds == @terms.beds and bid.months == @terms.months
+  }
+
+  (beds, months) = (@terms.beds, @terms.months)
+  match @stage {
+    :checked(cost) => Bid { number, cost, beds, months }
+    :countered(cost, _) => Bid { number, cost, beds, months, is_held: true }
+    else => none
+  }
 }
 
 fn check_allows(stage: Stage, action: Action) {

@@ -2,7 +2,7 @@
 import calls { Edit, Seen }
 import server/scenarios { TestClient }
 import ../share/fund { Budget }
-import ../share/terms { Contact, Cost, Details, Terms }
+import ../share/terms { Beds, Contact, Cost, Details, Months, Name, Terms }
 import ./people { invited }
 import ./steps { Version }
 import ./budget
@@ -49,4 +49,19 @@ pub fn checked_offer(
   number = owner.send(Server.offers.make(details(terms: terms)))
   checker.send(Server.decisions.check_estimate(seen(owner, number), cost))
   number
+}
+
+// These come to $500, $250, $100 and $250 per bed per month, so they rank 3, 2, 4, 1.
+pub fn four_offers(owner: TestClient, checker: TestClient) {
+  offers: List<(Name, Beds, Months, Cost)> = [
+    ("Garden Flat", 2, 3, 3_000),
+    ("Hill House", 8, 6, 12_000),
+    ("Sea View", 20, 10, 20_000),
+    ("Old Mill", 2, 12, 6_000),
+  ]
+
+  for (property, beds, months, cost) in offers {
+    terms = Terms { ..palm_court, property, beds, months, estimate: 500 }
+    _ = checked_offer(owner, checker, cost, terms: terms)
+  }
 }

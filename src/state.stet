@@ -16,10 +16,19 @@ import ./roles { Role }
 pub type UserName = Text
   where not it.is_blank() and it.char_count() <= 100, "Enter a name of up to 100 characters."
 
-pub data OfferIndexes { owner: store.Index<Text> }
+// The last two are keyed by the offer's number, so a walk of one gives the oldest first.
+pub data OfferIndexes {
+  owner: store.Index<Text>,
+  unchecked: store.Index<Int>,
+  ranked: store.Index<Int>,
+}
 
 pub OfferIndexes is store.Indexes<Int, Offer> {
-  fn add_keys(edit self, _number: Int, offer: Offer) { @owner.add(offer.owner_id) }
+  fn add_keys(edit self, number: Int, offer: Offer) {
+    @owner.add(offer.owner_id)
+    if offer.stage is :submitted { @unchecked.add(number) }
+    if offer.stage is :checked(_) | :countered(_, _) { @ranked.add(number) }
+  }
 }
 
 // Something that happened to an offer. `terms` and `stage` are as it left them.

@@ -1,24 +1,35 @@
-// The first screen, with an owner's offers.
+// The first screen is the board for an officer, and an owner's own offers for anyone else.
 import icons { Icon }
 import ../../share/terms { dollars }
+import ../../src/board
 import ../../src/offers { Summary }
+import ./board_view { BoardView, Pile }
 import ./layout { Shell }
 import ./stage_badge { StageBadge }
 import ./wording { lodging }
 
-view HomeScreen() at "/" in Shell {
+view HomeScreen(edit show: Pile = :ranking) at "/" in Shell {
+  live overview = await Server.board.overview()
   live mine = await Server.offers.mine()
 
+  if @overview is some(overview) {
+    <BoardView board={overview} pile={edit @show}/>
+  } else {
+    <MyOffers offers={@mine}/>
+  }
+}
+
+view MyOffers(offers: List<Summary>) {
   <title>"My offers"</title>
   <header>
     <h1>"My offers"</h1>
     <a class="button primary" href="/new"><Icon name={icons.plus}/>"Make an offer"</a>
   </header>
-  if @mine.is_empty() {
+  if offers.is_empty() {
     <p class="empty">"You haven't made an offer yet."</p>
   }
   <ul class="cards">
-    for offer in @mine { <OfferCard offer={offer}/> }
+    for offer in offers { <OfferCard offer={offer}/> }
   </ul>
 }
 

@@ -1,0 +1,61 @@
+// The ranking. Its order is the point of it, so it can't be sorted another way.
+import icons { Icon }
+import extra/data_table { column }
+import ../../share/terms { dollars }
+import ../../src/board { Placed }
+import ./offer_cells { LodgingCell, PropertyCell }
+import ./wording
+
+pub view RankingTable(rows: List<Placed>) {
+  live columns = [
+    column("offer.property", "Offer", sortable: false, cell_class: "wrap"),
+    column("offer.beds", "Shelter", sortable: false),
+    column("cost", "Checked estimate", sortable: false),
+    column("rate", "Per bed per month", sortable: false),
+    column("mark", "Money", sortable: false),
+  ]
+  live table = data_table.table(rows, row => "{row.offer.number}", @columns)
+
+  <data_table.Table
+    table={@table}
+    label="Ranking"
+    empty="Offers are ranked here once their estimates are checked."
+  >
+    view cell(row, field) {
+      match field {
+        "offer.property" => {
+          <div class="placed">
+            <span class="place" class.fits={row.mark is :fits}>{row.place}</span>
+            <PropertyCell offer={row.offer}/>
+          </div>
+        }
+        "offer.beds" => <LodgingCell offer={row.offer}/>
+        "cost" => <span class="cost">{dollars(row.cost)}</span>
+        "rate" => <strong class="rate">{wording.rate(row.rate)}</strong>
+        else => <MarkCell row={row}/>
+      }
+    }
+  </data_table.Table>
+  if @table.page_count > 1 { <data_table.Footer table={@table}/> }
+}
+
+view MarkCell(row: Placed) {
+  <div class="two-lines mark">
+    match row.mark {
+      :fits => {
+        <span class="badge success"><Icon name={icons.check}/>"Fits"</span>
+        <small>"Leaves {dollars(row.money_left - row.cost)}"</small>
+      }
+      :too_dear => {
+        <span class="badge">"Doesn't fit"</span>
+        <small>"{dollars(row.cost - row.money_left)} short"</small>
+      }
+      :held => {
+        <span class="badge warning"><Icon name={icons.hourglass}/>"Held"</span>
+        if row.offer.stage is :countered(_, longer) {
+          <small>"Asked for {wording.months(longer)}"</small>
+        }
+      }
+    }
+  </div>
+}
