@@ -35,6 +35,13 @@ a.property:hover { text-decoration: underline }
 .place.fits { background: var(--fits); color: var(--background) }
 tr:has(.place.fits) { --row-background: color-mix(in srgb, var(--fits) 6%, var(--card)) }
 
+.next-step { display: flex; flex-wrap: wrap; align-items: center; justify-content: space-between; gap: 0.75rem 1.5rem; border-inline-start: 4px solid var(--primary) }
+.next-step > p { flex: 1 1 22rem; margin: 0; font-size: 1.05rem }
+.actions { --gap: 0.5rem }
+td .actions { flex-wrap: nowrap }
+/* A dialog that's opened from a table's cell would otherwise inherit the cell's style. */
+dialog.decision { width: 32rem; white-space: normal; text-align: start; font-weight: normal; overflow-wrap: anywhere }
+
 .timeline { list-style: none; margin: 0; padding: 0; overflow-wrap: anywhere }
 .timeline > li { position: relative; margin: 0 0 0 0.3rem; padding: 0 0 1rem 1.25rem; border-left: 2px solid var(--border) }
 .timeline > li:last-child { border-color: transparent; padding-bottom: 0 }

@@ -10,6 +10,7 @@ import ./decisions
 import ./history
 import ./offer_page
 import ./offers
+import ./outlook
 import ./people
 import ./reset
 import ./state { database }
@@ -31,6 +32,7 @@ pub fn add(edit router: backend.Router) {
   history.add_routes(edit router)
   offer_page.add_routes(edit router)
   offers.add_routes(edit router)
+  outlook.add_routes(edit router)
   people.add_routes(edit router)
   reset.add_routes(edit router)
   backend.add_sign_out(edit router, database)

@@ -36,7 +36,7 @@ pub fn officer_with(budget: Budget) -> TestClient {
 
 // The offer as it is now, for a decision.
 pub fn seen(reader: TestClient, number: Int) -> Seen<Version> {
-  Seen.of(reader.send(Server.offer_page.get(number)).version)
+  Seen.of(Version { number, revision: reader.send(Server.offer_page.get(number)).listed.revision })
 }
 
 // Makes an offer and has it checked at `cost`. Returns its number.

@@ -21,7 +21,7 @@ pub view HistoryCard(offer: OfferPage) {
     </ol>
     <form
       on.submit={
-        await Server.history.write(offer.version.number, form)
+        await Server.history.write(offer.listed.number, form)
         form.reset()
       }
     >

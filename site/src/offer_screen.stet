@@ -6,6 +6,7 @@ import ../../share/terms { dollars }
 import ../../src/offer_page { OfferPage }
 import ./history_card { HistoryCard }
 import ./layout { Shell }
+import ./next_step { NextStep }
 import ./stage_badge { StageBadge }
 import ./wording
 
@@ -18,11 +19,12 @@ view OfferScreen(number: Int) at "/offers/{number}" in Shell {
     <hgroup>
       <h1>{@terms.property}</h1>
       <p>
-        "Offer {number} · {@terms.kind.label} in {@terms.area} · Made {locale.moment_date(@offer.made_at)}"
+        "Offer {number} · {@terms.kind.label} in {@terms.area} · Made {locale.moment_date(@offer.listed.made_at)}"
       </p>
     </hgroup>
-    <StageBadge stage={@offer.stage}/>
+    <StageBadge stage={@offer.listed.stage}/>
   </header>
+  <NextStep offer={@offer}/>
   <Figures offer={@offer}/>
   <div class="with-aside">
     <div class="stack">
@@ -38,7 +40,7 @@ view OfferScreen(number: Int) at "/offers/{number}" in Shell {
 
 view Figures(offer: OfferPage) {
   live terms = offer.details.terms
-  live cost = offer.stage.checked_cost()
+  live cost = offer.listed.stage.checked_cost()
 
   <dl class="stats">
     <div>
@@ -62,7 +64,7 @@ view OwnerCard(offer: OfferPage) {
     <h2><Icon name={icons.user}/>"Owner"</h2>
     <dl class="facts">
       <dt>"Name"</dt>
-      <dd>{offer.owner_name}</dd>
+      <dd>{offer.listed.owner_name}</dd>
       <dt>"Phone"</dt>
       <dd>{offer.details.contact.phone}</dd>
       <dt>"Address"</dt>

@@ -1,8 +1,10 @@
 // The ranking. Its order is the point of it, so it can't be sorted another way.
 import icons { Icon }
 import extra/data_table { column }
+import ../../share/stage { Action }
 import ../../share/terms { dollars }
 import ../../src/board { Placed }
+import ./action_buttons { ActionButtons }
 import ./offer_cells { LodgingCell, PropertyCell }
 import ./wording
 
@@ -13,6 +15,7 @@ pub view RankingTable(rows: List<Placed>) {
     column("cost", "Checked estimate", sortable: false),
     column("rate", "Per bed per month", sortable: false),
     column("mark", "Money", sortable: false),
+    data_table.actions_column("Decide", width: 176),
   ]
   live table = data_table.table(rows, row => "{row.offer.number}", @columns)
 
@@ -32,7 +35,8 @@ pub view RankingTable(rows: List<Placed>) {
         "offer.beds" => <LodgingCell offer={row.offer}/>
         "cost" => <span class="cost">{dollars(row.cost)}</span>
         "rate" => <strong class="rate">{wording.rate(row.rate)}</strong>
-        else => <MarkCell row={row}/>
+        "mark" => <MarkCell row={row}/>
+        else => <DecideCell row={row}/>
       }
     }
   </data_table.Table>
@@ -58,4 +62,12 @@ view MarkCell(row: Placed) {
       }
     }
   </div>
+}
+
+view DecideCell(row: Placed) {
+  if row.offer.is_own {
+    <small class="muted">"Your own offer"</small>
+  } else if row.mark is not :held {
+    <ActionButtons offer={row.offer} actions={[Action.accept, Action.counter]} is_small={true}/>
+  }
 }

@@ -1,0 +1,36 @@
+// What an offer is waiting for, in the reader's terms, with the buttons for what they can do.
+import ../../share/stage { Action }
+import ../../share/terms { dollars }
+import ../../src/offer_page { OfferPage }
+import ./action_buttons { ActionButtons }
+import ./wording { months }
+
+pub view NextStep(offer: OfferPage) {
+  <div class="card next-step">
+    <p role="status">{for_office(offer)}</p>
+    <ActionButtons offer={offer.listed} actions={offer.actions} main={main_action(offer)}/>
+  </div>
+}
+
+fn main_action(offer: OfferPage) -> Action? {
+  match offer.listed.stage {
+    :submitted => :check_estimate
+    :checked(_) => :accept
+    :countered(_, _) => :agree
+    :accepted(deal) if deal.opens is none => :set_opening
+    else => none
+  }
+}
+
+fn for_office(offer: OfferPage) -> Text {
+  match offer.listed.stage {
+    :submitted => "This offer joins the ranking once its estimate is checked."
+    :checked(_) => "This offer is in the ranking."
+    :countered(cost, longer) =>
+      "The owner has been asked for {months(longer)}. {dollars(cost)} is held until they answer."
+    :accepted(_) => "This offer is accepted."
+    :withdrawn => "The owner withdrew this offer."
+    :turned_down => "The office turned down this offer."
+    :canceled => "The office canceled this agreement."
+  }
+}

@@ -1,0 +1,117 @@
+// The dialogs in which an officer checks, accepts or counters an offer.
+import calls { Seen }
+import locale
+import widgets/toasts
+import ../../share/ranking { nearest_rate }
+import ../../share/terms { Cost, Months, dollars }
+import ../../src/decisions
+import ../../src/listing { Listed }
+import ../../src/outlook { Outlook }
+import ../../src/steps { Version }
+import ./decision_dialog { DecisionDialog, NoteField }
+import ./layout { Field }
+import ./wording { lodging, rate }
+
+pub view CheckDialog(offer: Listed, seen: Seen<Version>, on.close) {
+  <DecisionDialog
+    title="Check the estimate for {offer.property}"
+    confirm="Save the check"
+    on.close={on.close()}
+    on.submit={
+      await Server.decisions.check_estimate(seen, form)
+      toasts.show("{offer.property} is in the ranking.", kind: :success)
+      on.close()
+    }
+  >
+    <p>
+      "The owner offers {lodging(offer.beds, offer.months)}, and estimates {dollars(offer.estimate)}."
+    </p>
+    <Field
+      label="Checked estimate in dollars"
+      hint="This is the figure that's ranked, and that comes out of the budget."
+      name="cost"
+      inputmode="decimal"
+      value="{offer.stage.checked_cost() else offer.estimate}"
+      required
+      autofocus
+    />
+    <NoteField label="Note for the owner (optional)"/>
+  </DecisionDialog>
+}
+
+pub view AcceptDialog(offer: Listed, cost: Cost, seen: Seen<Version>, on.close) {
+  live ahead = Server.outlook.of_offer(offer.number, offer.months)
+  live outlook = @ahead else none
+
+  <DecisionDialog
+    title="Accept {offer.property}?"
+    confirm="Accept for {dollars(cost)}"
+    is_blocked={@outlook is some(outlook) and cost > outlook.remaining}
+    on.close={on.close()}
+    on.submit={
+      await Server.decisions.accept(seen)
+      toasts.show("{offer.property} is accepted.", kind: :success)
+      on.close()
+    }
+  >
+    <p>
+      "The office pays for the repair, and gets {lodging(offer.beds, offer.months)}. That's {rate(nearest_rate(cost, offer.beds, offer.months))} per bed per month."
+    </p>
+    if @outlook is some(outlook) { <MoneyOutlook cost={cost} outlook={outlook}/> }
+  </DecisionDialog>
+}
+
+pub view CounterDialog(offer: Listed, cost: Cost, seen: Seen<Version>, on.close) {
+  var months: Months? = Months.of(offer.months + 1)
+  live asked = @months else offer.months
+  live latest = Server.outlook.of_offer(offer.number, @asked)
+  live ahead = calls.keep_previous(@latest)
+  live outlook = @ahead.value else none
+
+  <DecisionDialog
+    title="Ask {offer.property} for more months"
+    confirm="Send the counter"
+    is_blocked={@outlook is some(outlook) and cost > outlook.remaining}
+    on.close={on.close()}
+    on.submit={
+      await Server.decisions.counter(seen, form)
+      toasts.show("The counter has gone to {offer.owner_name}.", kind: :success)
+      on.close()
+    }
+  >
+    <p>
+      "The owner offers {lodging(offer.beds, offer.months)}. If they agree to more, the repair is accepted at once. Its {dollars(cost)} is held until they answer."
+    </p>
+    <Field
+      label="Months in all"
+      name="months"
+      type="number"
+      value={edit @months}
+      required
+      autofocus
+    />
+    if @outlook is some(outlook) {
+      if @asked > offer.months {
+        <p class="alert" role="status" aria-busy={@ahead.is_stale}>
+          "That would be {rate(nearest_rate(cost, offer.beds, @asked))} per bed per month, which ranks number {outlook.place}."
+        </p>
+      }
+      <MoneyOutlook cost={cost} outlook={outlook}/>
+    }
+    <NoteField label="Note for the owner (optional)"/>
+  </DecisionDialog>
+}
+
+view MoneyOutlook(cost: Cost, outlook: Outlook) {
+  if cost > outlook.remaining {
+    <p class="alert danger">
+      "This repair costs {dollars(cost)}, but only {dollars(outlook.remaining)} of the budget remains."
+    </p>
+  } else if outlook.pushed_out.is_empty() {
+    <p class="muted">"This leaves {dollars(outlook.remaining - cost)} of the budget."</p>
+  } else {
+    <p class="alert warning">
+      "This leaves {dollars(outlook.remaining - cost)} of the budget, so {locale.list(outlook.pushed_out)} would no longer fit."
+    </p>
+  }
+}

@@ -1,0 +1,130 @@
+import test_tabs { css }
+import server/scenarios { wait }
+import ./account { joined, signed_in }
+import ./main { play }
+import ./people { invited }
+import ./samples { checked_offer, details, four_offers, officer, officer_with, seen }
+import ./offers
+import ./budget
+
+with scenarios, test_tabs
+
+test "an officer checks an estimate, and accepts the offer from the ranking" {
+  play(() => {
+    (ann, olga) = (joined("ann"), officer_with(30_000))
+    _ = ann.send(Server.offers.make(details()))
+    tab = olga.open_tab("/?show=to_check")
+    tab.click("Review Palm Court")
+    tab.click("Check the estimate")
+    tab.type("Checked estimate in dollars", "9,600")
+    tab.click("Save the check")
+    tab.click("Board")
+    tab.click("Accept Palm Court")
+    expect tab.has_text(
+      css("dialog"),
+      "gets 8 beds for 6 months. That's $200.00 per bed per month.",
+    )
+    expect tab.is_visible("This leaves $20,400 of the budget.")
+    tab.click("Accept for $9,600")
+    expect tab.is_visible("Palm Court is accepted.") and tab.count(css("dialog")) == 0
+    expect tab.texts(css(".stats dd"))[..4] == ["$30,000", "$9,600", "$0", "$20,400"]
+  })
+}
+
+test "an officer who goes out of order is told which offers would lose their mark" {
+  play(() => {
+    (ann, olga) = (joined("ann"), officer_with(30_000))
+    four_offers(ann, olga)
+    tab = olga.open_tab("/")
+    tab.click("Accept Hill House")
+    expect tab.is_visible("This leaves $18,000 of the budget, so Sea View would no longer fit.")
+  })
+}
+
+test "a counter shows the rate and the place that it would give" {
+  play(() => {
+    (ann, olga) = (joined("ann"), officer_with(30_000))
+    four_offers(ann, olga)
+    tab = olga.open_tab("/")
+    tab.click("Counter Garden Flat")
+    expect tab.is_visible("That would be $375.00 per bed per month, which ranks number 4.")
+
+    // It would tie with two others, and was made before them.
+    tab.type("Months in all", "6")
+    expect tab.is_visible("That would be $250.00 per bed per month, which ranks number 2.")
+    tab.type("Months in all", "3")
+    tab.click("Send the counter")
+    expect tab.is_visible("Ask for more than the 3 offered.")
+    tab.type("Months in all", "6")
+    tab.click("Send the counter")
+    expect tab.is_visible("Asked for 6 months") and not tab.is_visible("Accept Garden Flat")
+  })
+}
+
+test "an officer whose colleague has just spent the money is told what remains" {
+  play(() => {
+    (ann, olga, omar) = (joined("ann"), officer_with(30_000), officer("omar"))
+    four_offers(ann, olga)
+    tab = olga.open_tab("/")
+    tab.click("Accept Sea View")
+    tab.set_network(:late_request(2s))
+    tab.click("Accept for $20,000")
+    omar.send(Server.decisions.accept(seen(omar, 2)))
+    wait(10s)
+    expect tab.has_text(
+      css(".form-error"),
+      "costs $20,000, but only $18,000 of the budget remains.",
+    )
+    expect tab.is_disabled("Accept for $20,000")
+    expect omar.send(Server.budget.current()).accepted == 12_000
+  })
+}
+
+test "an officer doesn't accept at an estimate that a colleague has just changed" {
+  play(() => {
+    (ann, olga, omar) = (joined("ann"), officer_with(30_000), officer("omar"))
+    number = checked_offer(ann, olga, 8_000)
+    as_it_was = seen(olga, number)
+    tab = olga.open_tab("/")
+    tab.click("Accept Palm Court")
+    omar.send(Server.decisions.check_estimate(as_it_was, 28_000))
+    wait(2s)
+    tab.click("Accept for $28,000")
+    expect tab.has_text(css("dialog"), "has changed since")
+    expect olga.send(Server.decisions.accept(as_it_was)) fails e and e.code == "changed_elsewhere"
+    expect omar.send(Server.budget.current()).accepted == 0
+  })
+}
+
+test "an offer is paid for once, whatever the network does" {
+  play(() => {
+    (ann, olga) = (joined("ann"), officer_with(30_000))
+    tab = olga.open_tab("/offers/{checked_offer(ann, olga, 8_000)}")
+    tab.click("Accept")
+    tab.set_network(each(:lost_request(1), :lost_reply(1), :repeat(5s)))
+    tab.click("Accept for $8,000")
+    wait(45s)
+    expect olga.send(Server.budget.current()).accepted == 8_000
+    expect tab.count(css("dialog")) == 0 and tab.count(css(".timeline li")) == 3
+  })
+}
+
+test "an owner who becomes an officer can't decide their own offer" {
+  play(() => {
+    ((ann, ann_id), olga) = (invited("ann"), officer_with(30_000))
+    number = checked_offer(ann, olga, 8_000)
+    expect ann.send(Server.decisions.accept(seen(ann, number))) fails e and e.kind is :forbidden
+
+    signed_in("admin").send(Server.people.set_role(ann_id, :officer))
+    tab = ann.open_tab("/")
+    expect tab.is_visible("Your own offer") and not tab.is_visible("Accept Palm Court")
+    version = seen(ann, number)
+    for call in [
+      Server.decisions.accept(version),
+      Server.decisions.counter(version, 9),
+      Server.decisions.check_estimate(version, 1),
+    ] {
+      expect ann.send(call) fails e and e.message.contains("another officer has to do that")
+    }
+  })
+}
