@@ -42,14 +42,15 @@ pub fn Stage.is_undecided(self) -> Bool { self is :submitted | :checked(_) | :co
 
 pub type Party = owner | office
 
+// A page shows their buttons in this order.
 pub table Action | party: Party {
-  revise         | :owner
-  withdraw       | :owner
   agree          | :owner
   decline        | :owner
-  check_estimate | :office
+  revise         | :owner
+  withdraw       | :owner
   accept         | :office
   counter        | :office
+  check_estimate | :office
   take_back      | :office
   turn_down      | :office
   set_opening    | :office

@@ -12,3 +12,7 @@ export mutation agree(edit db: State, edit tx: Tx, seen: Seen<Version>) {
 export mutation decline(edit db: State, edit tx: Tx, seen: Seen<Version>, note: Note = "") {
   decide(edit db, edit tx, seen, :decline, note: note)
 }
+
+export mutation withdraw(edit db: State, edit tx: Tx, seen: Seen<Version>, note: Note = "") {
+  decide(edit db, edit tx, seen, :withdraw, note: note)
+}

@@ -32,3 +32,29 @@ export mutation counter(
 ) {
   decide(edit db, edit tx, seen, :counter(months), note: note)
 }
+
+export mutation take_back(
+  _: Staff,
+  edit db: State,
+  edit tx: Tx,
+  seen: Seen<Version>,
+  note: Note = "",
+) {
+  decide(edit db, edit tx, seen, :take_back, note: note)
+}
+
+export mutation turn_down(_: Staff, edit db: State, edit tx: Tx, seen: Seen<Version>, note: Note) {
+  check_has_reason(note)
+  decide(edit db, edit tx, seen, :turn_down, note: note)
+}
+
+export mutation cancel(_: Staff, edit db: State, edit tx: Tx, seen: Seen<Version>, note: Note) {
+  check_has_reason(note)
+  decide(edit db, edit tx, seen, :cancel, note: note)
+}
+
+fn check_has_reason(note: Str) {
+  if note.is_blank() {
+    fail calls.invalid("Give the owner a reason.", field: "note")
+  }
+}

@@ -6,6 +6,7 @@ import ./people { invited }
 import ./samples { checked_offer, details, four_offers, officer, officer_with, seen }
 import ./offers
 import ./budget
+import ./answers
 
 with scenarios, test_tabs
 
@@ -126,5 +127,48 @@ test "an owner who becomes an officer can't decide their own offer" {
     ] {
       expect ann.send(call) fails e and e.message.contains("another officer has to do that")
     }
+  })
+}
+
+test "an officer takes back a counter, and turns the offer down with a reason" {
+  play(() => {
+    (ann, olga) = (joined("ann"), officer_with(30_000))
+    olga.send(Server.decisions.counter(seen(olga, checked_offer(ann, olga, 9_000)), 9))
+    tab = olga.open_tab("/offers/1")
+    tab.click("Take back the counter")
+    tab.click("Take it back")
+    expect olga.send(Server.budget.current()).held == 0
+    expect olga.send(Server.decisions.turn_down(seen(olga, 1), " ")) fails e
+      and e.message == "Give the owner a reason."
+    tab.click("Turn down")
+    tab.type("Reason, for the owner", "It's in the flood zone.")
+    tab.click("Turn it down")
+    home = ann.open_tab("/offers/1")
+    expect home.is_visible("Turned down") and home.is_visible("It's in the flood zone.")
+  })
+}
+
+test "canceling an agreement puts its money back" {
+  play(() => {
+    (ann, olga) = (joined("ann"), officer_with(30_000))
+    olga.send(Server.decisions.accept(seen(olga, checked_offer(ann, olga, 9_000))))
+    tab = olga.open_tab("/offers/1")
+    tab.click("Cancel the agreement")
+    tab.type("Reason, for the owner", "The house was sold.")
+    tab.click("Cancel it")
+    expect tab.is_visible("Canceled") and olga.send(Server.budget.current()).remaining() == 30_000
+  })
+}
+
+test "an officer who is about to accept is told that the owner has withdrawn" {
+  play(() => {
+    (ann, olga) = (joined("ann"), officer_with(30_000))
+    tab = olga.open_tab("/offers/{checked_offer(ann, olga, 9_000)}")
+    tab.click("Accept")
+    ann.send(Server.answers.withdraw(seen(ann, 1)))
+    wait(2s)
+    expect tab.has_text(css("dialog"), "Palm Court is now Withdrawn")
+    tab.click("Look at it again")
+    expect tab.is_visible("The owner withdrew this offer.") and tab.count(css("dialog")) == 0
   })
 }

@@ -1,9 +1,13 @@
 // The buttons for what a person can do to an offer, and the dialogs that they open.
-import calls
+import calls { Seen }
+import widgets/dialog
 import ../../share/stage { Action }
 import ../../src/listing { Listed }
 import ../../src/steps { Version }
 import ./office_dialogs { AcceptDialog, CheckDialog, CounterDialog }
+import ./owner_dialogs { AgreeDialog }
+import ./reason_dialog { ReasonDialog, Refusal }
+import ./stage_badge { StageBadge }
 
 // `main` is the one to stand out. The decision is declared here, and not in a dialog, so that it
 // also notices a change that came just before the dialog opened.
@@ -15,8 +19,6 @@ pub view ActionButtons(
 ) {
   live decision = calls.deciding_on(Version { number: offer.number, revision: offer.revision })
   var opened: Action? = none
-
-  fn close() { @opened = none }
 
   <div class="row actions">
     for action in actions key action {
@@ -31,25 +33,58 @@ pub view ActionButtons(
     }
   </div>
 
-  seen = @decision.seen
-
-  match (@opened, offer.stage.checked_cost()) {
-    (some(:check_estimate), _) => <CheckDialog offer={offer} seen={seen} on.close={close()}/>
-    (some(:accept), some(cost)) => <AcceptDialog
-      offer={offer}
-      cost={cost}
-      seen={seen}
-      on.close={close()}
-    />
-    (some(:counter), some(cost)) => <CounterDialog
+  if @opened is some(action) {
+    <ActionDialog
       key={offer.number}
+      action={action}
+      offer={offer}
+      seen={@decision.seen}
+      on.close={@opened = none}
+    />
+  }
+}
+
+view ActionDialog(action: Action, offer: Listed, seen: Seen<Version>, on.close) {
+  match (action, offer.stage) {
+    (:check_estimate, _) => <CheckDialog offer={offer} seen={seen} on.close={on.close()}/>
+    (:accept, :checked(cost)) => <AcceptDialog
       offer={offer}
       cost={cost}
       seen={seen}
-      on.close={close()}
+      on.close={on.close()}
     />
-    else => {}
+    (:counter, :checked(cost)) => <CounterDialog
+      offer={offer}
+      cost={cost}
+      seen={seen}
+      on.close={on.close()}
+    />
+    (:agree, :countered(cost, longer)) => <AgreeDialog
+      offer={offer}
+      cost={cost}
+      longer={longer}
+      seen={seen}
+      on.close={on.close()}
+    />
+    else => {
+      if Refusal.from_name(action.name) is some(refusal) {
+        <ReasonDialog refusal={refusal} seen={seen} on.close={on.close()}/>
+      } else {
+        <OvertakenDialog offer={offer} on.close={on.close()}/>
+      }
+    }
   }
+}
+
+// Takes the place of a dialog whose decision someone else has made impossible.
+view OvertakenDialog(offer: Listed, on.close) {
+  <dialog.Dialog class="decision" aria-label="This offer has changed" on.close={on.close()}>
+    <form on.submit={on.close()}>
+      <h2>"This offer has changed"</h2>
+      <p>"{offer.property} is now " <StageBadge stage={offer.stage}/></p>
+      <footer><button class="primary">"Look at it again"</button></footer>
+    </form>
+  </dialog.Dialog>
 }
 
 table label(action: Action) -> Str {

@@ -6,7 +6,7 @@ import ../../src/offers { Summary }
 import ./board_view { BoardView, Pile }
 import ./layout { Shell }
 import ./stage_badge { StageBadge }
-import ./wording { lodging }
+import ./wording { lodging, months }
 
 view HomeScreen(edit show: Pile = :ranking) at "/" in Shell {
   live overview = await Server.board.overview()
@@ -42,5 +42,8 @@ view OfferCard(offer: Summary) {
       <StageBadge stage={offer.stage} class="end"/>
     </div>
     <p>"{lodging(@terms.beds, @terms.months)}, for a {dollars(@terms.estimate)} repair"</p>
+    if offer.stage is :countered(_, longer) {
+      <p class="alert warning">"The office asks for {months(longer)}. Please answer."</p>
+    }
   </li>
 }

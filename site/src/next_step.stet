@@ -3,11 +3,13 @@ import ../../share/stage { Action }
 import ../../share/terms { dollars }
 import ../../src/offer_page { OfferPage }
 import ./action_buttons { ActionButtons }
-import ./wording { months }
+import ./wording { lodging, months }
 
 pub view NextStep(offer: OfferPage) {
   <div class="card next-step">
-    <p role="status">{for_office(offer)}</p>
+    <p role="status">
+      if offer.party is :owner { {for_owner(offer)} } else { {for_office(offer)} }
+    </p>
     <ActionButtons offer={offer.listed} actions={offer.actions} main={main_action(offer)}/>
   </div>
 }
@@ -32,5 +34,18 @@ fn for_office(offer: OfferPage) -> Text {
     :withdrawn => "The owner withdrew this offer."
     :turned_down => "The office turned down this offer."
     :canceled => "The office canceled this agreement."
+  }
+}
+
+fn for_owner(offer: OfferPage) -> Text {
+  terms = offer.details.terms
+  match offer.listed.stage {
+    :submitted => "The office has your offer. An officer will check your estimate next."
+    :checked(_) => "Your offer is in the ranking."
+    :countered(cost, longer) => "The office will pay for the {dollars(cost)} repair if you offer {months(longer)} instead of {terms.months}. You aren't bound unless you agree."
+    :accepted(deal) => "The office will pay for the {dollars(deal.cost)} repair, and you'll provide {lodging(terms.beds, terms.months)}."
+    :withdrawn => "You withdrew this offer."
+    :turned_down => "The office turned down this offer. Its reason is in the history below."
+    :canceled => "The office canceled this agreement. Its reason is in the history below."
   }
 }

@@ -20,7 +20,7 @@ pub view CheckDialog(offer: Listed, seen: Seen<Version>, on.close) {
     on.submit={
       await Server.decisions.check_estimate(seen, form)
       toasts.show("{offer.property} is in the ranking.", kind: :success)
-      on.close()
+      await on.close()
     }
   >
     <p>
@@ -51,7 +51,7 @@ pub view AcceptDialog(offer: Listed, cost: Cost, seen: Seen<Version>, on.close) 
     on.submit={
       await Server.decisions.accept(seen)
       toasts.show("{offer.property} is accepted.", kind: :success)
-      on.close()
+      await on.close()
     }
   >
     <p>
@@ -76,7 +76,7 @@ pub view CounterDialog(offer: Listed, cost: Cost, seen: Seen<Version>, on.close)
     on.submit={
       await Server.decisions.counter(seen, form)
       toasts.show("The counter has gone to {offer.owner_name}.", kind: :success)
-      on.close()
+      await on.close()
     }
   >
     <p>

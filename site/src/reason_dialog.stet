@@ -1,0 +1,52 @@
+// The dialog for each way of saying no, which takes nothing but a note.
+import calls { Seen }
+import ../../share/events { Note }
+import ../../src/answers
+import ../../src/decisions
+import ../../src/steps { Version }
+import ./decision_dialog { DecisionDialog, NoteField }
+
+pub table Refusal | title: Str                  | confirm: Str          | needs_reason: Bool {
+  decline         | "Decline the extra months?" | "Decline the counter" | false
+  withdraw        | "Withdraw this offer?"      | "Withdraw the offer"  | false
+  take_back       | "Take back the counter?"    | "Take it back"        | false
+  turn_down       | "Turn down this offer?"     | "Turn it down"        | true
+  cancel          | "Cancel this agreement?"    | "Cancel it"           | true
+}
+
+table consequence(refusal: Refusal) -> Str {
+  :decline   => "Your offer stays in the ranking as you made it, but money is no longer held for it."
+  :withdraw  => "It leaves the ranking for good. You can make a new offer later."
+  :take_back => "The offer stays in the ranking as its owner made it, and the held money is freed."
+  :turn_down => "It leaves the ranking for good. Its owner can make a new offer."
+  :cancel    => "The owner is released, and the money goes back into the budget. This can't be undone."
+}
+
+pub view ReasonDialog(refusal: Refusal, seen: Seen<Version>, on.close) {
+  <DecisionDialog
+    title={refusal.title}
+    confirm={refusal.confirm}
+    is_destructive={refusal is :withdraw | :turn_down | :cancel}
+    on.close={on.close()}
+    on.submit={
+      await send(refusal, seen, form)
+      await on.close()
+    }
+  >
+    <p>{consequence(refusal)}</p>
+    <NoteField
+      label={if refusal.needs_reason { "Reason, for the owner" } else { "Note (optional)" }}
+      required={refusal.needs_reason}
+    />
+  </DecisionDialog>
+}
+
+fn send(refusal: Refusal, seen: Seen<Version>, note: Note) {
+  match refusal {
+    :decline => await Server.answers.decline(seen, note)
+    :withdraw => await Server.answers.withdraw(seen, note)
+    :take_back => await Server.decisions.take_back(seen, note)
+    :turn_down => await Server.decisions.turn_down(seen, note)
+    :cancel => await Server.decisions.cancel(seen, note)
+  }
+}

@@ -1,0 +1,88 @@
+import test_tabs { css }
+import server/scenarios { wait }
+import ../share/fund { Fund }
+import ./account { joined }
+import ./main { play }
+import ./samples { checked_offer, officer_with, seen }
+import ./decisions
+import ./offer_page
+import ./board
+
+with scenarios, test_tabs
+
+test "an owner agrees to a counter, and only then has the extra months" {
+  play(() => {
+    (ann, olga) = (joined("ann"), officer_with(30_000))
+    olga.send(Server.decisions.counter(seen(olga, checked_offer(ann, olga, 9_000)), 9))
+    tab = ann.open_tab("/")
+    expect tab.is_visible("The office asks for 9 months. Please answer.")
+    tab.click("Palm Court")
+    expect tab.is_visible("8 beds for 6 months") and tab.is_visible("$187.50")
+    expect tab.texts(css(".actions > *")) == ["Agree", "Decline", "Withdraw"]
+    tab.click("Agree")
+    tab.click("Agree to 9 months")
+    expect tab.is_visible("8 beds for 9 months") and tab.is_visible("$125.00")
+    expect tab.is_visible("Accepted") and tab.count(css(".actions > *")) == 0
+    expect ann.send(Server.answers.withdraw(seen(ann, 1))) fails e
+      and e.message == "You can't do that now. This offer has been accepted."
+  })
+}
+
+test "an owner declines, and the offer can still be accepted as they made it" {
+  play(() => {
+    (ann, olga) = (joined("ann"), officer_with(30_000))
+    olga.send(Server.decisions.counter(seen(olga, checked_offer(ann, olga, 9_000)), 9))
+    tab = ann.open_tab("/offers/1")
+    tab.click("Decline")
+    tab.type("Note (optional)", "I need the rooms by fall.")
+    tab.click("Decline the counter")
+    expect tab.is_visible("Ranked") and tab.is_visible("I need the rooms by fall.")
+    olga.send(Server.decisions.accept(seen(olga, 1)))
+    expect ann.send(Server.offer_page.get(1)).details.terms.months == 6
+  })
+}
+
+test "an owner's yes to 9 months doesn't bind them to a later counter for 24" {
+  play(() => {
+    (ann, olga) = (joined("ann"), officer_with(30_000))
+    olga.send(Server.decisions.counter(seen(olga, checked_offer(ann, olga, 9_000)), 9))
+    tab = ann.open_tab("/offers/1")
+    tab.click("Agree")
+    tab.set_network(:late_request(2s))
+    tab.click("Agree to 9 months")
+    olga.send(Server.decisions.take_back(seen(olga, 1)))
+    olga.send(Server.decisions.counter(seen(olga, 1), 24))
+    wait(10s)
+    expect tab.has_text(css("dialog"), "This offer has changed since you saw it.")
+    expect ann.send(Server.offer_page.get(1)).listed.stage == :countered(9_000, 24)
+  })
+}
+
+test "nobody answers for an owner" {
+  play(() => {
+    (ann, bo, olga) = (joined("ann"), joined("bo"), officer_with(30_000))
+    olga.send(Server.decisions.counter(seen(olga, checked_offer(ann, olga, 9_000)), 9))
+    version = seen(ann, 1)
+    for call in [
+      Server.answers.agree(version),
+      Server.answers.decline(version),
+      Server.answers.withdraw(version),
+    ] {
+      expect olga.send(call) fails e and e.message == "Only the offer's owner can do that."
+      expect bo.send(call) fails e and e.kind is :not_found
+    }
+  })
+}
+
+test "withdrawing a countered offer frees its money" {
+  play(() => {
+    (ann, olga) = (joined("ann"), officer_with(30_000))
+    olga.send(Server.decisions.counter(seen(olga, checked_offer(ann, olga, 9_000)), 9))
+    tab = ann.open_tab("/offers/1")
+    tab.click("Withdraw")
+    tab.click("Withdraw the offer")
+    expect tab.is_visible("You withdrew this offer.")
+    board = olga.send(Server.board.overview()) else panic("she's an officer")
+    expect board.fund == Fund { budget: 30_000 } and board.ranking.is_empty()
+  })
+}
