@@ -1,4 +1,5 @@
 // An owner's offers.
+import calls { Edit }
 import server/backend { Tx, User }
 import server/private_rows { Private }
 import ../share/stage { Stage }
@@ -7,6 +8,7 @@ import ./access
 import ./history
 import ./offer { Offer }
 import ./state { State }
+import ./steps
 
 pub data Summary { key number: Int, revision: Int, terms: Terms, stage: Stage }
 
@@ -30,4 +32,23 @@ export mutation make(edit db: State, edit tx: Tx, details: Details) -> Int {
   db.offers.insert(number, offer)
   db.contacts.insert(number, Private(tx.user_id, details.contact))
   number
+}
+
+// A new phone number changes nothing that was checked or agreed, so it can be given at any stage.
+// allow(mass-assignment): the owner chooses every field of a Contact.
+export mutation revise(edit db: State, edit tx: Tx, number: Int, change: Edit<Details>) -> Details {
+  caller = access.writer(tx)
+  offer = caller.offer_to_change(db, number, :revise)
+  saved = Details { terms: offer.terms, contact: caller.contact(db, number) }
+  details = change.over(saved)
+  if details == saved { return details }
+
+  if details.terms == saved.terms and details.contact.address == saved.contact.address {
+    history.record(edit db, tx, number, offer, :new_phone)
+  } else {
+    steps.apply(edit db, edit tx, number, :revise(details.terms), "")
+  }
+
+  db.contacts.put(number, Private(tx.user_id, details.contact))
+  details
 }

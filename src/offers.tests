@@ -2,7 +2,9 @@ import test_tabs { BrowserTab, css, open_tab }
 import server/scenarios { anonymous, kill, start, wait }
 import ./account { join_by_form, joined }
 import ./main { play }
-import ./samples { details, officer }
+import ./samples { checked_offer, details, officer, officer_with, palm_court, seen }
+import ./decisions
+import ./offer_page
 
 with scenarios
 
@@ -74,5 +76,58 @@ test "neither a visitor nor an officer can make an offer" {
   play(() => {
     expect anonymous().send(Server.offers.make(details())) fails e and e.kind is :signed_out
     expect officer("olga").send(Server.offers.make(details())) fails e and e.kind is :forbidden
+  })
+}
+
+test "an edit sends an offer back to be checked, unless it's only a new phone number"
+    with test_tabs {
+  play(() => {
+    (ann, olga) = (joined("ann"), officer_with(30_000))
+    tab = ann.open_tab("/offers/{checked_offer(ann, olga, 9_000)}")
+    tab.click("Edit")
+    tab.type("Phone", "555 0199")
+    tab.click("Save changes")
+    expect tab.is_visible("Ranked") and tab.is_visible("555 0199")
+
+    as_checked = seen(olga, 1)
+    tab.click("Edit")
+    tab.type(each("Beds", "Street address"), "3")
+    tab.click("Save changes")
+    expect tab.is_visible("Not checked yet") and not tab.is_visible("Checked estimate")
+    expect olga.send(Server.decisions.accept(as_checked)) fails e and e.code == "changed_elsewhere"
+  })
+}
+
+test "once an offer is accepted, only its phone number can be changed" with test_tabs {
+  play(() => {
+    (ann, olga) = (joined("ann"), officer_with(30_000))
+    olga.send(Server.decisions.accept(seen(olga, checked_offer(ann, olga, 9_000))))
+    (shorter, moved) =
+      (details(terms: Terms { ..palm_court, months: 1 }), details(address: "Elsewhere"))
+    for changed in [shorter, moved] {
+      change = Server.offers.revise(1, Edit.of(details(), changed))
+      expect ann.send(change) fails e and e.message.contains("This offer has been accepted.")
+      expect olga.send(change) fails e and e.kind is :forbidden
+    }
+
+    tab = ann.open_tab("/offers/1")
+    tab.click("Change your phone number")
+    expect not tab.is_visible("Beds")
+    tab.type("Phone", "555 0199")
+    tab.click("Save changes")
+    expect tab.is_visible("Accepted") and tab.is_visible("ann gave a new phone number.")
+  })
+}
+
+test "an owner whose offer is countered while they edit it is told so" with test_tabs {
+  play(() => {
+    (ann, olga) = (joined("ann"), officer_with(30_000))
+    tab = ann.open_tab("/offers/{checked_offer(ann, olga, 9_000)}/edit")
+    tab.type("Months", "2")
+    olga.send(Server.decisions.counter(seen(olga, 1), 9))
+    wait(2s)
+    tab.click("Save changes")
+    expect tab.has_text(css("form"), "waiting for its owner to answer a counter")
+    expect ann.send(Server.offer_page.get(1)).details == details()
   })
 }

@@ -2,7 +2,7 @@
 import calls { Edit, Seen }
 import server/scenarios { TestClient }
 import ../share/fund { Budget }
-import ../share/terms { Beds, Contact, Cost, Details, Months, Name, Terms }
+import ../share/terms { Address, Beds, Contact, Cost, Details, Months, Name, Terms }
 import ./people { invited }
 import ./steps { Version }
 import ./budget
@@ -21,8 +21,8 @@ pub const palm_court = Terms {
   months: 6,
 }
 
-pub fn details(terms: Terms = palm_court) -> Details {
-  Details { terms, contact: Contact { address: "14 Bay Road", phone: "555 0142" } }
+pub fn details(terms: Terms = palm_court, address: Address = "14 Bay Road") -> Details {
+  Details { terms, contact: Contact { address, phone: "555 0142" } }
 }
 
 pub fn officer(name: Str) -> TestClient { invited(name, :officer).0 }

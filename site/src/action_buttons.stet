@@ -1,5 +1,6 @@
 // The buttons for what a person can do to an offer, and the dialogs that they open.
 import calls { Seen }
+import router
 import widgets/dialog
 import ../../share/stage { Action }
 import ../../src/listing { Listed }
@@ -26,7 +27,13 @@ pub view ActionButtons(
         class.primary={main == action}
         class.small={is_small}
         aria-label={if is_small { "{label(action)} {offer.property}" }}
-        on.click={@opened = action}
+        on.click={
+          if action is :revise {
+            router.push("/offers/{offer.number}/edit")
+          } else {
+            @opened = action
+          }
+        }
       >
         {label(action)}
       </button>

@@ -40,6 +40,7 @@ fn describe(entry: Entry) -> Text {
   match entry.what {
     :made => "offered {asked(entry)}."
     :message => "wrote:"
+    :new_phone => "gave a new phone number."
     :step(action) => describe_step(action, entry)
   }
 }

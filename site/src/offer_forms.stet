@@ -1,8 +1,9 @@
-// The form in which an owner makes an offer.
+// The forms in which an owner makes an offer and edits it.
 import editing { Draft }
 import icons { Icon }
 import router
-import ../../share/terms { Details, PropertyKind }
+import ../../share/terms { Details, Phone, PropertyKind }
+import ../../src/offer_page
 import ../../src/offers
 import ./layout { Field, Shell }
 
@@ -29,6 +30,53 @@ view NewOffer() at "/new" in Shell {
   </form>
 }
 
+view EditOffer(number: Int) at "/offers/{number}/edit" in Shell {
+  live offer = await Server.offer_page.get(number)
+  var draft = Draft.of(@offer.details)
+
+  <title>"Edit {@offer.listed.property}"</title>
+  <h1 class="narrow-form">"Edit {@offer.listed.property}"</h1>
+  <form
+    class="narrow-form"
+    edits={edit @draft}
+    key={number}
+    on.submit={
+      await Server.offers.revise(number, form)
+      router.push("/offers/{number}")
+    }
+  >
+    if @offer.listed.stage is :checked(_) {
+      <p class="alert warning">
+        "If you change anything but your phone number, your offer leaves the ranking until an officer has checked it again."
+      </p>
+    }
+    if @offer.actions.has(:revise) {
+      <DetailsFields details={edit @draft}/>
+    } else {
+      <div class="card stack">
+        <p>"Only the phone number can be changed now."</p>
+        <PhoneField phone={edit @draft.contact.phone}/>
+      </div>
+    }
+    <footer>
+      <button
+        type="button"
+        on.click={
+          form.reset()
+          router.push("/offers/{number}")
+        }
+      >
+        "Cancel"
+      </button>
+      <button class="primary">"Save changes"</button>
+    </footer>
+  </form>
+}
+
+view PhoneField(edit phone: Draft<Phone>) {
+  <Field label="Phone" type="tel" autocomplete="tel" value={edit @phone} required/>
+}
+
 view DetailsFields(edit details: Draft<Details>) {
   <div class="card stack">
     <h2><Icon name={icons.house}/>"Your property"</h2>
@@ -47,13 +95,7 @@ view DetailsFields(edit details: Draft<Details>) {
     </div>
     <div class="pair">
       <Field label="Street address" value={edit @details.contact.address} required/>
-      <Field
-        label="Phone"
-        type="tel"
-        autocomplete="tel"
-        value={edit @details.contact.phone}
-        required
-      />
+      <PhoneField phone={edit @details.contact.phone}/>
     </div>
     <p class="muted">"Only you and the recovery office can see your offer."</p>
   </div>

@@ -70,5 +70,8 @@ view OwnerCard(offer: OfferPage) {
       <dt>"Address"</dt>
       <dd>{offer.details.contact.address}</dd>
     </dl>
+    if offer.party is :owner {
+      <a href="/offers/{offer.listed.number}/edit">"Change your phone number"</a>
+    }
   </div>
 }
