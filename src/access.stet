@@ -3,7 +3,7 @@
 import calls
 import server/backend { Tx, User }
 import server/private_rows { Private }
-import ../share/ranking { Bid, Ranked, rank }
+import ../share/ranking { Mark, Ranked, rank }
 import ../share/stage { Action, Party }
 import ../share/terms { Contact }
 import ./offer { Offer }
@@ -83,6 +83,18 @@ pub fn Caller.events(self, db: State, number: Int) -> List<Event> {
   db.history.all().under(number).values().map(stored => @open(stored))
 }
 
+pub data Standing { place: Int, mark: Mark }
+
+// This is all that an owner learns from the other offers and the budget.
+pub fn Caller.standing(self, db: State, number: Int) -> Standing? {
+  if @offer(db, number).bid(number) is none { return none }
+  for index, row in ranking(db) {
+    if row.bid.number == number { return Standing { place: index + 1, mark: row.mark } }
+  }
+
+  panic("every bid is ranked")
+}
+
 // ## What only officers see
 
 pub check Office {}
@@ -95,8 +107,9 @@ pub fn Office.unchecked(self, db: State) -> List<(Int, Offer)> {
   db.offers.all_by(it => it.unchecked).to_list()
 }
 
-pub fn Office.ranking(self, db: State) -> List<Ranked> { rank(bids(db), db.fund.remaining()) }
+pub fn Office.ranking(self, db: State) -> List<Ranked> { ranking(db) }
 
-fn bids(db: State) -> List<Bid> {
-  db.offers.all_by(it => it.ranked).to_list().filter_map(((number, offer)) => offer.bid(number))
+fn ranking(db: State) -> List<Ranked> {
+  offers = db.offers.all_by(it => it.ranked).to_list()
+  rank(offers.filter_map(((number, offer)) => offer.bid(number)), db.fund.remaining())
 }

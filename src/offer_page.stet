@@ -2,7 +2,7 @@
 import server/backend { User }
 import ../share/stage { Action, Party }
 import ../share/terms { Details }
-import ./access
+import ./access { Standing }
 import ./history { Entry }
 import ./listing { Listed, listed }
 import ./state { State }
@@ -26,4 +26,9 @@ export query get(user: User, db: State, number: Int) -> OfferPage {
     actions: caller.actions(offer),
     history: history.entries(db, caller, number),
   }
+}
+
+// This is a query of its own because it's the only part of the page that depends on other offers.
+export query standing(user: User, db: State, number: Int) -> Standing? {
+  access.reader(user).standing(db, number)
 }

@@ -1,14 +1,19 @@
 // What an offer is waiting for, in the reader's terms, with the buttons for what they can do.
 import ../../share/stage { Action }
 import ../../share/terms { dollars }
+import ../../src/access { Standing }
 import ../../src/offer_page { OfferPage }
 import ./action_buttons { ActionButtons }
 import ./wording { lodging, months }
 
-pub view NextStep(offer: OfferPage) {
+pub view NextStep(offer: OfferPage, standing: Standing?) {
   <div class="card next-step">
     <p role="status">
-      if offer.party is :owner { {for_owner(offer)} } else { {for_office(offer)} }
+      if offer.party is :owner {
+        {for_owner(offer, standing)}
+      } else {
+        {for_office(offer, standing)}
+      }
     </p>
     <ActionButtons offer={offer.listed} actions={offer.actions} main={main_action(offer)}/>
   </div>
@@ -24,10 +29,10 @@ fn main_action(offer: OfferPage) -> Action? {
   }
 }
 
-fn for_office(offer: OfferPage) -> Text {
+fn for_office(offer: OfferPage, standing: Standing?) -> Text {
   match offer.listed.stage {
     :submitted => "This offer joins the ranking once its estimate is checked."
-    :checked(_) => "This offer is in the ranking."
+    :checked(_) => "This offer is {ranked(standing)}."
     :countered(cost, longer) =>
       "The owner has been asked for {months(longer)}. {dollars(cost)} is held until they answer."
     :accepted(_) => "This offer is accepted."
@@ -37,15 +42,26 @@ fn for_office(offer: OfferPage) -> Text {
   }
 }
 
-fn for_owner(offer: OfferPage) -> Text {
+fn for_owner(offer: OfferPage, standing: Standing?) -> Text {
   terms = offer.details.terms
   match offer.listed.stage {
     :submitted => "The office has your offer. An officer will check your estimate next."
-    :checked(_) => "Your offer is in the ranking."
+    :checked(_) => "Your offer is {ranked(standing)}. That can change until the office decides."
     :countered(cost, longer) => "The office will pay for the {dollars(cost)} repair if you offer {months(longer)} instead of {terms.months}. You aren't bound unless you agree."
     :accepted(deal) => "The office will pay for the {dollars(deal.cost)} repair, and you'll provide {lodging(terms.beds, terms.months)}."
     :withdrawn => "You withdrew this offer."
     :turned_down => "The office turned down this offer. Its reason is in the history below."
     :canceled => "The office canceled this agreement. Its reason is in the history below."
   }
+}
+
+fn ranked(standing: Standing?) -> Text {
+  Standing { place, mark } = standing else return "in the ranking"
+  reach = if mark is :too_dear {
+    "but the remaining money doesn't reach it"
+  } else {
+    "and fits the remaining money"
+  }
+
+  "number {place} in the ranking, {reach}"
 }

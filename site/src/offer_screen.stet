@@ -12,6 +12,7 @@ import ./wording
 
 view OfferScreen(number: Int) at "/offers/{number}" in Shell {
   live offer = await Server.offer_page.get(number)
+  live standing = await Server.offer_page.standing(number)
   live terms = @offer.details.terms
 
   <title>{@terms.property}</title>
@@ -24,7 +25,7 @@ view OfferScreen(number: Int) at "/offers/{number}" in Shell {
     </hgroup>
     <StageBadge stage={@offer.listed.stage}/>
   </header>
-  <NextStep offer={@offer}/>
+  <NextStep offer={@offer} standing={@standing}/>
   <Figures offer={@offer}/>
   <div class="with-aside">
     <div class="stack">
