@@ -6,13 +6,21 @@ import ../share/stage { Stage }
 import ../share/terms { Terms }
 import ./access { Caller }
 import ./account
+import ./notices
 import ./offer { Offer }
 import ./state { Event, State }
 
 // An event as it's shown. `terms` and `stage` are as the event left them.
 pub data Entry { at: Moment, author: Text, what: Happening, note: Text, terms: Terms, stage: Stage }
 
-pub fn record(edit db: State, tx: Tx, number: Int, offer: Offer, what: Happening, note: Note = "") {
+pub fn record(
+  edit db: State,
+  edit tx: Tx,
+  number: Int,
+  offer: Offer,
+  what: Happening,
+  note: Note = "",
+) {
   event = Event {
     at: tx.now,
     author_id: tx.user_id,
@@ -23,6 +31,7 @@ pub fn record(edit db: State, tx: Tx, number: Int, offer: Offer, what: Happening
   }
 
   db.history.insert((number, db.history.count_under(number)), Private(offer.owner_id, event))
+  if tx.user_id != offer.owner_id { notices.tell_owner(edit tx, offer.owner_id, number, what) }
 }
 
 // Gives the oldest first.
@@ -40,5 +49,5 @@ pub fn entries(db: State, caller: Caller, number: Int) -> List<Entry> {
 // A message doesn't change the offer, so it doesn't stop a decision that's being made.
 export mutation write(edit db: State, edit tx: Tx, number: Int, message: Message) {
   offer = access.writer(tx).offer(db, number)
-  record(edit db, tx, number, offer, :message, note: message)
+  record(edit db, edit tx, number, offer, :message, note: message)
 }

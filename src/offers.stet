@@ -28,7 +28,7 @@ export mutation make(edit db: State, edit tx: Tx, details: Details) -> Int {
   access.writer(tx).check_may_offer()
   number = db.offers.size() + 1
   offer = Offer { owner_id: tx.user_id, terms: details.terms, made_at: tx.now }
-  history.record(edit db, tx, number, offer, :made)
+  history.record(edit db, edit tx, number, offer, :made)
   db.offers.insert(number, offer)
   db.contacts.insert(number, Private(tx.user_id, details.contact))
   number
@@ -44,7 +44,7 @@ export mutation revise(edit db: State, edit tx: Tx, number: Int, change: Edit<De
   if details == saved { return details }
 
   if details.terms == saved.terms and details.contact.address == saved.contact.address {
-    history.record(edit db, tx, number, offer, :new_phone)
+    history.record(edit db, edit tx, number, offer, :new_phone)
   } else {
     steps.apply(edit db, edit tx, number, :revise(details.terms), "")
   }
