@@ -2,6 +2,7 @@
 // test the user themselves.
 import calls
 import server/backend { Tx, User }
+import server/backend_uploads { SavedFile }
 import server/private_rows { Private }
 import ../share/ranking { Mark, Ranked, rank }
 import ../share/stage { Action, Party }
@@ -81,6 +82,15 @@ pub fn Caller.contact(self, db: State, number: Int) -> Contact {
 
 pub fn Caller.events(self, db: State, number: Int) -> List<Event> {
   db.history.all().under(number).values().map(stored => @open(stored))
+}
+
+pub fn Caller.photo_ids(self, db: State, number: Int) -> List<Text> {
+  _ = @offer(db, number)
+  db.photos.all().under(number).keys().map(key => key.1)
+}
+
+pub fn Caller.photo(self, db: State, number: Int, id: Str) -> SavedFile {
+  @open(db.photos.get((number, id)) else fail calls.not_found())
 }
 
 pub data Standing { place: Int, mark: Mark }

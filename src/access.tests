@@ -6,11 +6,12 @@ import ../share/terms { Contact, Details, Terms }
 import ./account { joined, signed_in }
 import ./main { play }
 import ./people { invited }
-import ./samples { checked_offer, details, palm_court, seen }
+import ./samples { checked_offer, details, palm_court, picture, seen }
 import ./budget
 import ./decisions
 import ./answers
 import ./offers
+import ./photos
 
 // This fails if a user can see or change what's another's, or use what's only for staff. It finds
 // each export by itself.
@@ -93,6 +94,7 @@ fn make_offers(owner: TestClient, name: Str, admin: TestClient) {
   terms = Terms { ..palm_court, property: "{name}'s house" }
   numbers = [1, 2, 3, 4, 5].map(_ => checked_offer(owner, admin, 9_000, terms: terms))
   for number in numbers[1..] { admin.send(Server.decisions.counter(seen(owner, number), 9)) }
+  owner.send(Server.photos.add(owner.send(Server.offers.make(details(terms: terms))), picture()))
   owner.send(Server.answers.agree(seen(owner, numbers[1])))
   owner.send(Server.answers.withdraw(seen(owner, numbers[3])))
   owner.send(Server.answers.decline(seen(owner, numbers[2])))

@@ -14,6 +14,7 @@ pub data OfferPage {
   party: Party,
   actions: List<Action>,
   history: List<Entry>,
+  photo_ids: List<Text>,
 }
 
 export query get(user: User, db: State, number: Int) -> OfferPage {
@@ -25,6 +26,7 @@ export query get(user: User, db: State, number: Int) -> OfferPage {
     party: caller.party(offer) else panic("only a party gets the offer"),
     actions: caller.actions(offer),
     history: history.entries(db, caller, number),
+    photo_ids: caller.photo_ids(db, number),
   }
 }
 

@@ -1,6 +1,7 @@
 // The server's routes.
 import server/backend
 import server/http
+import server/verbs { Verbs }
 import ./account
 import ./account_mail
 import ./answers
@@ -13,6 +14,7 @@ import ./offer_page
 import ./offers
 import ./outlook
 import ./people
+import ./photos
 import ./reset
 import ./state { database }
 
@@ -35,7 +37,9 @@ pub fn add(edit router: backend.Router) {
   offers.add_routes(edit router)
   outlook.add_routes(edit router)
   people.add_routes(edit router)
+  photos.add_routes(edit router)
   reset.add_routes(edit router)
+  router.stream("GET /photos/:number/:id", photos.send)
   backend.add_sign_out(edit router, database)
   router.background(() => account_mail.send_codes(database))
   router.background(() => account_mail.send_links(database))

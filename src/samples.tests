@@ -1,5 +1,6 @@
 // Offers and people for the tests to share.
 import calls { Edit, Seen }
+import codec
 import server/scenarios { TestClient }
 import ../share/fund { Budget }
 import ../share/terms { Address, Beds, Contact, Cost, Details, Months, Name, Terms }
@@ -64,4 +65,12 @@ pub fn four_offers(owner: TestClient, checker: TestClient) {
     terms = Terms { ..palm_court, property, beds, months, estimate: 500 }
     _ = checked_offer(owner, checker, cost, terms: terms)
   }
+}
+
+// A PNG of one pixel.
+pub fn picture() -> calls.Upload<12_000_000> {
+  bytes = codec.from_base64(
+    "iVBORw0KGgoAAAANSUhEUgAAAAEAAAABCAYAAAAfFcSJAAAADUlEQVR42mOcOXPmfwAGMgLMH9nVWQAAAABJRU5ErkJggg=="
+  ) else panic("that's base64")
+  calls.Upload { client_file_name: "roof.png", client_content_type: "image/png", bytes }
 }

@@ -1,5 +1,7 @@
 // What the server saves, and the rules that it follows. Rows are held in memory, and each change is
 // synced to a log on disk before the reply is sent.
+import server/attachments
+import server/backend_uploads { SavedFile }
 import server/members
 import server/private_rows { Private }
 import server/saved_state
@@ -53,6 +55,7 @@ pub type State {
 
   // By offer, and then in order from 0.
   pub history: store.Table<(Int, Int), Private<Event>> = store.Table(),
+  pub photos: store.Table<(Int, Text), Private<SavedFile>> = store.Table(),  // by offer and id
   pub fund: Fund = Fund {},
   pub budget_changes: store.Table<Int, BudgetChange> = store.Table(),  // in order from 0
 }
@@ -70,17 +73,21 @@ pub const store_options: saved_state.Options = saved_state.Options {
     // the rest, so say that in your README.
     top_role: Role.admin.rank(),
   },
+
+  // Anyone can join, so nobody may be able to fill the disk alone.
+  files: attachments.Options { max_bytes_per_owner: 500_000_000, max_files_per_owner: 200 },
 }
 
 pub State is saved_state.Stored {
   keeps_members = true
   keeps_jobs = true
+  keeps_files = true
   staff_role = Role.officer.rank()  // The lowest rank for an export that takes `Staff`.
 
   // This runs after every change, whichever mutation, job or sign-up made it. If a rule is broken,
   // nothing is saved. `stet prove` shows that no change breaks one that has a `proved require`.
   fn rules(before: State, after: State, edit tx: saved_state.Tx) {
-    State { names, offers, contacts, history, fund, budget_changes } = after
+    State { names, offers, contacts, history, photos, fund, budget_changes } = after
     is_officer = tx.role >= Role.officer.rank()
 
     only_own_name = names.all_changes(before.names, (member_id, _, _) => member_id == tx.user_id)
@@ -109,6 +116,15 @@ pub State is saved_state.Stored {
       }),
     )
     proved require kept_contacts
+
+    kept_photos = tx.keeps_rule(
+      "only its owner changes an offer's photos",
+      photos.all_changes(
+        before.photos,
+        ((number, _), _, _) => offers.get(number)?.owner_id == tx.user_id,
+      ),
+    )
+    proved require kept_photos
 
     author = offer_rules.Author { id: tx.user_id, is_officer }
     kept_terms = tx.keeps_rule(

@@ -41,6 +41,8 @@ fn describe(entry: Entry) -> Text {
     :made => "offered {asked(entry)}."
     :message => "wrote:"
     :new_phone => "gave a new phone number."
+    :photo_added => "added a photo."
+    :photo_removed => "removed a photo."
     :step(action) => describe_step(action, entry)
   }
 }

@@ -7,6 +7,7 @@ import ../../src/offer_page { OfferPage }
 import ./history_card { HistoryCard }
 import ./layout { Shell }
 import ./next_step { NextStep }
+import ./repair_card { RepairCard }
 import ./stage_badge { StageBadge }
 import ./wording
 
@@ -29,10 +30,7 @@ view OfferScreen(number: Int) at "/offers/{number}" in Shell {
   <Figures offer={@offer}/>
   <div class="with-aside">
     <div class="stack">
-      <div class="card stack">
-        <h2><Icon name={icons.hammer}/>"The repair"</h2>
-        <p class="written">{@terms.repair}</p>
-      </div>
+      <RepairCard offer={@offer}/>
       <HistoryCard offer={@offer}/>
     </div>
     <aside class="stack"><OwnerCard offer={@offer}/></aside>

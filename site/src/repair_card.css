@@ -1,0 +1,5 @@
+.photos { display: grid; grid-template-columns: repeat(auto-fill, minmax(8.5rem, 1fr)); gap: 0.5rem; margin: 0; padding: 0; list-style: none }
+.photos li { position: relative; margin: 0 }
+.photos img { display: block; width: 100%; aspect-ratio: 4 / 3; object-fit: cover; border-radius: var(--radius) }
+.photos button { position: absolute; inset: 0.3rem 0.3rem auto auto }
+.photo-drop { padding: 1rem; min-height: 0 }

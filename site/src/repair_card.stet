@@ -1,0 +1,59 @@
+// The stated repair, with the owner's photos of it.
+import icons { Icon }
+import uploads
+import ../../share/photo_limits { max_photos, may_add_photos, may_remove_photos }
+import ../../src/offer_page { OfferPage }
+import ../../src/photos
+
+pub view RepairCard(offer: OfferPage) {
+  live number = offer.listed.number
+  live is_owner = offer.party is :owner
+
+  <div class="card stack">
+    <h2><Icon name={icons.hammer}/>"The repair"</h2>
+    <p class="written">{offer.details.terms.repair}</p>
+    if not offer.photo_ids.is_empty() {
+      <ul class="photos">
+        for i, id in offer.photo_ids key id {
+          <li>
+            <a href="/photos/{@number}/{id}" target="_blank">
+              <img src="/photos/{@number}/{id}" alt="Photo {i + 1}" loading="lazy"/>
+            </a>
+            if @is_owner and may_remove_photos(offer.listed.stage) {
+              <button
+                class="icon small"
+                aria-label="Remove photo {i + 1}"
+                on.click={await Server.photos.remove(@number, id)}
+              >
+                <Icon name={icons.x}/>
+              </button>
+            }
+          </li>
+        }
+      </ul>
+    }
+    if @is_owner and may_add_photos(offer.listed.stage) {
+      if offer.photo_ids.size < max_photos { <PhotoDrop number={@number}/> }
+      <uploads.UploadList group="{@number}"/>
+    }
+  </div>
+}
+
+view PhotoDrop(number: Int) {
+  <uploads.DropZone class="empty photo-drop" on.files={for file in value { attach(file, number) }}>
+    <p>"Photos of the damage help the office to check your estimate."</p>
+    <uploads.FileButton
+      accept="image/jpeg,image/png,image/webp"
+      on.files={for file in value { attach(file, number) }}
+    >
+      <Icon name={icons.camera}/>
+      "Add photos"
+    </uploads.FileButton>
+  </uploads.DropZone>
+}
+
+action attach(file: File, number: Int) {
+  overlap if running
+
+  _ = await uploads.send(file, () => await Server.photos.add(number, file), group: "{number}")
+}

@@ -1,0 +1,53 @@
+import test_tabs { css }
+import server/scenarios { anonymous }
+import ./account { joined }
+import ./main { play }
+import ./samples { checked_offer, details, officer, picture, seen }
+import ./offers
+import ./offer_page
+import ./answers
+
+with scenarios
+
+test "an owner adds a photo and removes it" with test_tabs {
+  play(() => {
+    ann = joined("ann")
+    tab = ann.open_tab("/offers/{ann.send(Server.offers.make(details()))}")
+    tab.add_file("roof.png", "image/png", picture().bytes)
+    tab.add_file("notes.png", "image/png", "<script>".bytes)
+    tab.drop_files(css(".photo-drop p"), ["roof.png", "notes.png"])
+    expect tab.count(css(".photos img")) == 1
+    expect tab.has_text(css(".uploads"), "Choose a JPEG, PNG, GIF or WebP picture.")
+    tab.click("Remove photo 1")
+    expect tab.count(css(".photos img")) == 0 and tab.is_visible("ann removed a photo.")
+  })
+}
+
+test "only the owner and officers see a photo, and only the owner adds one" {
+  play(() => {
+    (ann, bo, olga) = (joined("ann"), joined("bo"), officer("olga"))
+    number = ann.send(Server.offers.make(details()))
+    ann.send(Server.photos.add(number, picture()))
+    id = copy ann.send(Server.offer_page.get(number)).photo_ids[0]
+    path: Text = "/photos/{number}/{id}"
+    expect [ann, olga, bo, anonymous()].map(it => it.get(path).status()) == [200, 200, 404, 401]
+    expect bo.send(Server.photos.add(number, picture())) fails e and e.kind is :not_found
+    expect olga.send(Server.photos.add(number, picture())) fails e and e.kind is :forbidden
+    expect olga.send(Server.photos.remove(number, id)) fails e and e.kind is :forbidden
+  })
+}
+
+test "an offer has up to eight photos, which stay once it's checked" {
+  play(() => {
+    (ann, olga) = (joined("ann"), officer("olga"))
+    number = checked_offer(ann, olga, 9_000)
+    for _ in 0..8 { ann.send(Server.photos.add(number, picture())) }
+    expect ann.send(Server.photos.add(number, picture())) fails e and e.message.contains("up to 8")
+    id = copy ann.send(Server.offer_page.get(number)).photo_ids[0]
+    expect ann.send(Server.photos.remove(number, id)) fails e
+      and e.message.contains("stay on the record")
+    ann.send(Server.answers.withdraw(seen(ann, number)))
+    expect ann.send(Server.photos.add(number, picture())) fails e
+      and e.message == "This offer is closed."
+  })
+}
