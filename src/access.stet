@@ -37,10 +37,6 @@ pub fn Caller.check_may_offer(self) {
   }
 }
 
-pub fn Caller.check_is_officer(self) {
-  if not @is_officer { fail calls.forbidden("Only an officer can do that.") }
-}
-
 // The caller's own offers with their numbers, oldest first.
 pub fn Caller.own_offers(self, db: State) -> List<(Int, Offer)> {
   db.offers.all_with_key(it => it.owner, @id).to_list()
@@ -112,6 +108,12 @@ pub check Office {}
 pub fn Caller.office(self) -> Office? {
   if @is_officer { Office {} } else { none }
 }
+
+pub fn Caller.as_office(self) -> Office {
+  @office() else fail calls.forbidden("Only an officer can do that.")
+}
+
+pub fn Office.all_offers(self, db: State) -> List<(Int, Offer)> { db.offers.all().to_list() }
 
 pub fn Office.unchecked(self, db: State) -> List<(Int, Offer)> {
   db.offers.all_by(it => it.unchecked).to_list()

@@ -22,7 +22,7 @@ export query changes(_: Staff, db: State) -> List<ListedChange> {
 
 // An Edit can't undo another officer's change unseen.
 export mutation set(_: Staff, edit db: State, edit tx: Tx, budget: Edit<Budget>) -> Budget {
-  access.writer(tx).check_is_officer()
+  _ = access.writer(tx).as_office()
   amount = budget.over(db.fund.budget)
   if amount == db.fund.budget { return amount }
   db.fund = spending.with_budget(db.fund, amount)

@@ -1,5 +1,6 @@
 // What an officer does to an offer.
 import calls { Seen }
+import time
 import server/backend { Staff, Tx }
 import ../share/events { Note }
 import ../share/terms { Cost, Months }
@@ -46,6 +47,17 @@ export mutation take_back(
 export mutation turn_down(_: Staff, edit db: State, edit tx: Tx, seen: Seen<Version>, note: Note) {
   check_has_reason(note)
   decide(edit db, edit tx, seen, :turn_down, note: note)
+}
+
+// None clears a day that was set by mistake.
+export mutation set_opening(
+  _: Staff,
+  edit db: State,
+  edit tx: Tx,
+  seen: Seen<Version>,
+  day: time.Date?,
+) {
+  decide(edit db, edit tx, seen, :set_opening(day))
 }
 
 export mutation cancel(_: Staff, edit db: State, edit tx: Tx, seen: Seen<Version>, note: Note) {

@@ -1,5 +1,4 @@
 // What accepting or countering an offer would do, for an officer to see before they decide.
-import calls
 import server/backend { User }
 import ../share/ranking { Bid, Ranked, rank }
 import ../share/terms { Money, Months }
@@ -12,7 +11,7 @@ pub data Outlook { remaining: Money, place: Int, pushed_out: List<Text> }
 
 export query of_offer(user: User, db: State, number: Int, months: Months) -> Outlook? {
   caller = access.reader(user)
-  office = caller.office() else fail calls.forbidden("Only an officer can do that.")
+  office = caller.as_office()
   ranking = office.ranking(db)
   chosen = (try ranking.first_where(row => row.bid.number == number and not row.bid.is_held)).bid
   remaining = db.fund.remaining()

@@ -16,6 +16,7 @@ import ./outlook
 import ./people
 import ./photos
 import ./reset
+import ./shelter
 import ./state { database }
 
 // To keep one user from filling the server, add `calls_per_tenant` (`stet doc OVERLOAD`).
@@ -39,6 +40,7 @@ pub fn add(edit router: backend.Router) {
   people.add_routes(edit router)
   photos.add_routes(edit router)
   reset.add_routes(edit router)
+  shelter.add_routes(edit router)
   router.stream("GET /photos/:number/:id", photos.send)
   backend.add_sign_out(edit router, database)
   router.background(() => account_mail.send_codes(database))

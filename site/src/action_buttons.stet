@@ -5,7 +5,7 @@ import widgets/dialog
 import ../../share/stage { Action }
 import ../../src/listing { Listed }
 import ../../src/steps { Version }
-import ./office_dialogs { AcceptDialog, CheckDialog, CounterDialog }
+import ./office_dialogs { AcceptDialog, CheckDialog, CounterDialog, OpeningDialog }
 import ./owner_dialogs { AgreeDialog }
 import ./reason_dialog { ReasonDialog, Refusal }
 import ./stage_badge { StageBadge }
@@ -63,6 +63,12 @@ view ActionDialog(action: Action, offer: Listed, seen: Seen<Version>, on.close) 
     (:counter, :checked(cost)) => <CounterDialog
       offer={offer}
       cost={cost}
+      seen={seen}
+      on.close={on.close()}
+    />
+    (:set_opening, :accepted(deal)) => <OpeningDialog
+      offer={offer}
+      deal={deal}
       seen={seen}
       on.close={on.close()}
     />

@@ -9,6 +9,7 @@ import ./offer_forms
 import ./offer_screen
 import ./people_screen
 import ./reset_screens
+import ./shelter_screen
 import ./sign_in { SignInForm }
 
 // The page's settings.

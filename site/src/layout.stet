@@ -51,6 +51,9 @@ pub view Shell(children: view()) in Layout {
 view OfficeLinks() {
   <nav>
     <a href="/" aria-current={current("")}><Icon name={icons.list_ordered}/>"Board"</a>
+    <a href="/shelter" aria-current={current("shelter")}>
+      <Icon name={icons.bed_double}/>"Shelter"
+    </a>
     <a href="/budget" aria-current={current("budget")}><Icon name={icons.wallet}/>"Budget"</a>
     <a href="/people" aria-current={current("people")}><Icon name={icons.users}/>"People"</a>
   </nav>

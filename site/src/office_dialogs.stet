@@ -1,8 +1,9 @@
-// The dialogs in which an officer checks, accepts or counters an offer.
+// The dialogs in which an officer checks, accepts or counters an offer, or says when its beds open.
 import calls { Seen }
 import locale
 import widgets/toasts
 import ../../share/ranking { nearest_rate }
+import ../../share/stage { Deal }
 import ../../share/terms { Cost, Months, dollars }
 import ../../src/decisions
 import ../../src/listing { Listed }
@@ -99,6 +100,27 @@ pub view CounterDialog(offer: Listed, cost: Cost, seen: Seen<Version>, on.close)
       <MoneyOutlook cost={cost} outlook={outlook}/>
     }
     <NoteField label="Note for the owner (optional)"/>
+  </DecisionDialog>
+}
+
+pub view OpeningDialog(offer: Listed, deal: Deal, seen: Seen<Version>, on.close) {
+  <DecisionDialog
+    title="When do the beds at {offer.property} open?"
+    confirm="Save the day"
+    on.close={on.close()}
+    on.submit={
+      await Server.decisions.set_opening(seen, form)
+      await on.close()
+    }
+  >
+    <Field
+      label="First night"
+      hint="The agreed months count from this day. Leave it blank if the repair has no end in sight."
+      name="day"
+      type="date"
+      value={deal.opens.map(day => "{day}") else ""}
+      autofocus
+    />
   </DecisionDialog>
 }
 

@@ -1,5 +1,6 @@
 // How amounts are written, so that every screen writes them alike.
 import locale
+import ../../share/nights { Nights }
 import ../../share/terms { Money }
 
 // A rate always has its cents, so that a column of them lines up.
@@ -15,3 +16,5 @@ pub fn bed_months(count: Int) -> Text {
 pub fn lodging(bed_count: Int, month_count: Int) -> Text {
   "{beds(bed_count)} for {months(month_count)}"
 }
+
+pub fn span(nights: Nights) -> Text { "{locale.date(nights.first)} to {locale.date(nights.last)}" }

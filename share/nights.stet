@@ -1,0 +1,13 @@
+// The nights that an agreement covers.
+import time
+import ./terms { Months }
+
+pub data Nights { first: time.Date, last: time.Date }
+
+// The months are calendar months, so six from March 5 end with the night of September 4.
+pub fn Nights.new(opens: time.Date, months: Months) -> Nights {
+  last = opens.plus_months(months)?.plus_days(-1) else panic("an opening day is within a year")
+  Nights { first: opens, last }
+}
+
+pub fn Nights.has(self, day: time.Date) -> Bool { @first <= day <= @last }

@@ -1,0 +1,61 @@
+import test_tabs { css }
+import time
+import server/scenarios { TestClient }
+import ./account { joined }
+import ./main { play }
+import ./samples { checked_offer, four_offers, officer_with, seen }
+import ./decisions
+import ./answers
+
+with scenarios, test_tabs
+
+// Accepts three of the four offers, and gives two of those an opening day. Today is March 1.
+pub fn three_agreements() -> TestClient {
+  (ann, olga) = (joined("ann"), officer_with(50_000))
+  four_offers(ann, olga)
+  olga.send(Server.decisions.counter(seen(olga, 1), 4))
+  ann.send(Server.answers.agree(seen(ann, 1)))
+  for number in [2, 3] { olga.send(Server.decisions.accept(seen(olga, number))) }
+  olga.send(Server.decisions.set_opening(seen(olga, 1), time.Date.parse("2027-03-01")))
+  olga.send(Server.decisions.set_opening(seen(olga, 2), time.Date.parse("2027-04-15")))
+  olga
+}
+
+test "the shelter screen adds up the agreements, with the months that were agreed" {
+  play(() => {
+    tab = three_agreements().open_tab("/shelter")
+    expect tab.texts(css(".stats dd")) == ["2", "20", "256", "$35,000", "$136.72 per bed per month"]
+    expect tab.texts(css(".nights"))
+      == ["Mar 1, 2027 to Jun 30, 2027", "Apr 15, 2027 to Oct 14, 2027", "Awaiting repair"]
+    expect tab.texts(css(".chart span"))[..2] == ["Apr", "May"]
+    expect tab.texts(css(".chart strong"))
+      == ["2", "10", "10", "8", "8", "8", "8", "0", "0", "0", "0", "0"]
+    expect tab.attribute(css(".chart li:nth-child(4) i"), "style") == "height: 80%;"
+  })
+}
+
+test "with no agreements, the shelter screen says so" {
+  play(() => {
+    tab = officer_with(1).open_tab("/shelter")
+    expect tab.is_visible("No offer has been accepted yet.")
+    expect tab.texts(css(".stats dd")) == ["0", "0", "0", "$0"]
+  })
+}
+
+test "an officer sets the opening day, but not to before the deal" {
+  play(() => {
+    (ann, olga) = (joined("ann"), officer_with(30_000))
+    olga.send(Server.decisions.accept(seen(olga, checked_offer(ann, olga, 9_000))))
+    tab = olga.open_tab("/offers/1")
+    tab.click("Set the opening day")
+    tab.type("First night", "2027-02-01")
+    tab.click("Save the day")
+    expect tab.is_visible("The beds can't open before the offer was accepted.")
+    tab.type("First night", "2027-03-20")
+    tab.click("Save the day")
+    expect not tab.is_visible("Cancel the agreement")
+    expect olga.send(Server.decisions.cancel(seen(olga, 1), "Oops")) fails e
+      and e.message.contains("its beds have an opening day")
+    expect ann.open_tab("/offers/1").has_text(css(".next-step"), "Mar 20, 2027 to Sep 19, 2027")
+  })
+}
