@@ -80,6 +80,12 @@ pub fn Caller.events(self, db: State, number: Int) -> List<Event> {
   db.history.all().under(number).values().map(stored => @open(stored))
 }
 
+// Whoever may see an offer may see the rest of its owner's.
+pub fn Caller.same_owners_offers(self, db: State, number: Int) -> List<(Int, Offer)> {
+  owner_id = @offer(db, number).owner_id
+  db.offers.all_with_key(it => it.owner, owner_id).to_list().filter(row => row.0 != number)
+}
+
 pub fn Caller.photo_ids(self, db: State, number: Int) -> List<Text> {
   _ = @offer(db, number)
   db.photos.all().under(number).keys().map(key => key.1)

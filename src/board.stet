@@ -42,3 +42,8 @@ export query overview(user: User, db: State) -> Board? {
   to_check = office.unchecked(db).map(((number, offer)) => listed(db, caller, number, offer))
   Board { fund: db.fund, ranking, to_check }
 }
+
+export query all_offers(user: User, db: State) -> List<Listed> {
+  caller = access.reader(user)
+  caller.as_office().all_offers(db).map(((number, offer)) => listed(db, caller, number, offer))
+}

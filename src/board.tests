@@ -61,3 +61,25 @@ test "a countered offer is ranked on its owner's months, and the marks follow th
 test "an owner isn't sent the board" {
   play(() => { expect joined("ann").send(Server.board.overview()) is none })
 }
+
+test "officers search all the offers, including those that are closed" with test_tabs {
+  play(() => {
+    (ann, olga) = (joined("ann"), officer_with(30_000))
+    tab = olga.open_tab("/offers")
+    expect tab.is_visible("Nobody has made an offer yet.")
+    four_offers(ann, olga)
+    ann.send(Server.answers.withdraw(seen(ann, 2)))
+    _ = joined("zed").send(Server.offers.make(details()))
+    tab.reload()
+    expect tab.texts(css(".property"))
+      == ["Palm Court", "Old Mill", "Sea View", "Hill House", "Garden Flat"]
+    expect tab.texts(css(".cost")) == ["—", "$6,000", "$20,000", "—", "$3,000"]
+    tab.type("Search", "zed")
+    expect becomes_true(2s, () => tab.texts(css(".property")) == ["Palm Court"])
+    tab.visit("/offers?filter=status:Withdrawn")
+    expect tab.texts(css(".property")) == ["Hill House"]
+    tab.click("Hill House")
+    expect tab.texts(css(".other-offers a")) == ["Garden Flat", "Sea View", "Old Mill"]
+    expect ann.open_tab("/offers").is_visible("Only an officer can do that.")
+  })
+}

@@ -15,6 +15,7 @@ pub data OfferPage {
   actions: List<Action>,
   history: List<Entry>,
   photo_ids: List<Text>,
+  other_offers: List<Listed>,
 }
 
 export query get(user: User, db: State, number: Int) -> OfferPage {
@@ -27,6 +28,8 @@ export query get(user: User, db: State, number: Int) -> OfferPage {
     actions: caller.actions(offer),
     history: history.entries(db, caller, number),
     photo_ids: caller.photo_ids(db, number),
+    other_offers: caller.same_owners_offers(db, number)
+      .map(row => listed(db, caller, row.0, row.1)),
   }
 }
 

@@ -59,3 +59,17 @@ test "an officer sets the opening day, but not to before the deal" {
     expect ann.open_tab("/offers/1").has_text(css(".next-step"), "Mar 20, 2027 to Sep 19, 2027")
   })
 }
+
+test "the agreements download as a spreadsheet" {
+  play(() => {
+    tab = three_agreements().open_tab("/shelter")
+    tab.click("Download")
+    lines = tab.downloads()[0].text().replace("\"", "").lines().map(line => Text(line))
+    expect lines.size == 4
+
+    // The ' keeps a spreadsheet from taking the phone number for a quantity.
+    expect lines[1]
+      == "1,Garden Flat,Marigot,14 Bay Road,ann,'555 0142,2,4,3000.00,375.00,2027-03-01,2027-06-30"
+    expect lines[3].ends_with(",20,10,20000.00,100.00,,")
+  })
+}

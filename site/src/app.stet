@@ -7,6 +7,7 @@ import ./budget_screen
 import ./home_screen
 import ./offer_forms
 import ./offer_screen
+import ./offers_screen
 import ./people_screen
 import ./reset_screens
 import ./shelter_screen

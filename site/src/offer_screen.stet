@@ -3,6 +3,7 @@ import icons { Icon }
 import locale
 import ../../share/ranking { nearest_rate }
 import ../../share/terms { dollars }
+import ../../src/listing { Listed }
 import ../../src/offer_page { OfferPage }
 import ./history_card { HistoryCard }
 import ./layout { Shell }
@@ -33,7 +34,10 @@ view OfferScreen(number: Int) at "/offers/{number}" in Shell {
       <RepairCard offer={@offer}/>
       <HistoryCard offer={@offer}/>
     </div>
-    <aside class="stack"><OwnerCard offer={@offer}/></aside>
+    <aside class="stack">
+      <OwnerCard offer={@offer}/>
+      if not @offer.other_offers.is_empty() { <OtherOffers offers={@offer.other_offers}/> }
+    </aside>
   </div>
 }
 
@@ -72,5 +76,20 @@ view OwnerCard(offer: OfferPage) {
     if offer.party is :owner {
       <a href="/offers/{offer.listed.number}/edit">"Change your phone number"</a>
     }
+  </div>
+}
+
+// An officer needs these in view so as not to pay for the same repair twice.
+view OtherOffers(offers: List<Listed>) {
+  <div class="card stack">
+    <h2><Icon name={icons.house}/>"From the same owner"</h2>
+    <ul class="list other-offers">
+      for offer in offers {
+        <li>
+          <div><a class="property" href="/offers/{offer.number}">{offer.property}</a></div>
+          <StageBadge stage={offer.stage}/>
+        </li>
+      }
+    </ul>
   </div>
 }

@@ -1,8 +1,10 @@
 // What the accepted repairs have bought.
+import icons { Icon }
 import time
 import extra/data_table { column }
 import ../../share/terms { Money, dollars }
 import ../../src/shelter { Agreement }
+import ./agreements_file
 import ./beds_chart { BedsChart, beds_on }
 import ./layout { Shell }
 import ./offer_cells { LodgingCell, PropertyCell }
@@ -16,6 +18,11 @@ view ShelterScreen() at "/shelter" in Shell {
   <title>"Shelter"</title>
   <header>
     <hgroup><h1>"Shelter"</h1><p>"The beds that accepted repairs have secured."</p></hgroup>
+    if not @agreements.is_empty() {
+      <button on.click={agreements_file.download(@agreements)}>
+        <Icon name={icons.download}/>"Download"
+      </button>
+    }
   </header>
   <Totals agreements={@agreements} today={@day.date}/>
   if @agreements.any(it => it.nights is not none) {
