@@ -51,6 +51,7 @@ blockquote.written { margin: 0.4rem 0 0; padding: 0.5rem 0.75rem; width: fit-con
 
 .sign-in { width: 100%; max-width: 24rem; margin-inline: auto }
 .signed-out { visibility: hidden }
+.sign-in button { width: 100% }
 .sign-in-again { width: 26rem; border: 0; background: none; box-shadow: none }
 .sign-in-again[open] { display: grid; gap: 1rem }
 .sign-in-again > .row { order: -1 }

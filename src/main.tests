@@ -1,6 +1,13 @@
 // Scenes run the real main on a simulated network, disk and clock.
-import server/scenarios
-import ./account { joined }  // so that stet eval has it
+import test_tabs { css }
+import time
+import server/scenarios { TestClient, anonymous, wait }
+import ../share/terms { Beds, Cost, Months, Name, Terms }
+import ./account { joined, signed_in }
+import ./samples { checked_offer, details, officer_with, palm_court, seen }
+import ./decisions
+import ./history
+import ./offers
 
 // Starts the server and runs a scene. Put any settings that the server needs here, as in "LIMIT=5".
 pub fn play(scene: fn()) {
@@ -13,4 +20,66 @@ pub fn play(scene: fn()) {
   ]
 
   scenarios.run(main, settings: settings, scene)
+}
+
+// A board in the middle of its work, which `stet eval` can take pictures of. Returns an officer and
+// an owner, whose offer 4 has been countered.
+pub fn busy_island() -> (TestClient, TestClient) {
+  olga = officer_with(150_000)
+  owners = ["Celeste", "Winston", "Marisol", "Desmond"].map(name => joined(name))
+  offers: List<(Name, Name, Beds, Months, Cost)> = [
+    ("Hibiscus Guesthouse", "Portsmouth", 14, 9, 21_400),
+    ("Flat over Baptiste's Bakery", "Roseau", 4, 12, 8_750),
+    ("Trade Winds Inn", "Calibishie", 22, 6, 31_000),
+    ("Palm Court", "Marigot", 8, 6, 10_800),
+    ("Mango Tree Cottage", "Soufrière", 5, 10, 6_200),
+    ("Harbour View Rooms and Apartments", "Scotts Head", 30, 8, 58_500),
+    ("Sea Grape Lodge", "Grand Bay", 12, 6, 27_900),
+    ("Garden Apartment", "Mahaut", 3, 4, 4_950.50),
+  ]
+
+  for i, (property, area, beds, months, cost) in offers {
+    terms = Terms { ..palm_court, property, area, beds, months, estimate: cost + 1_200 }
+    _ = checked_offer(owners[i % 4], olga, cost, terms: terms)
+    wait(1h)
+  }
+
+  for number in 1..=3 { olga.send(Server.decisions.accept(seen(olga, number))) }
+  olga.send(Server.decisions.set_opening(seen(olga, 1), time.Date.parse("2027-03-01")))
+  olga.send(Server.decisions.set_opening(seen(olga, 2), time.Date.parse("2027-04-10")))
+  owners[3].send(Server.history.write(4, "The builder can start on Monday, if the timber comes."))
+  olga.send(
+    Server.decisions.counter(seen(olga, 4), 9, "Could you keep them until the school year ends?")
+  )
+  _ = owners[3].send(Server.offers.make(details(terms: Terms {
+    ..palm_court,
+    property: "River House",
+  })))
+
+  (olga, copy owners[3])
+}
+
+test "every screen opens without an error" with scenarios, test_tabs {
+  play(() => {
+    (olga, owner) = busy_island()
+    screens: List<(TestClient, Text, Text)> = [
+      (anonymous(), "/", "A Roof for a Room"),
+      (copy owner, "/", "My offers"),
+      (copy owner, "/new", "Offer beds for a repair"),
+      (copy owner, "/offers/4", "Palm Court"),
+      (copy owner, "/offers/9/edit", "Edit River House"),
+      (copy olga, "/", "Recovery board"),
+      (copy olga, "/offers", "All offers"),
+      (copy olga, "/offers/1", "Hibiscus Guesthouse"),
+      (copy olga, "/shelter", "Shelter"),
+      (copy olga, "/budget", "Budget"),
+      (signed_in("admin"), "/people", "People"),
+    ]
+
+    for (person, address, heading) in screens {
+      tab = person.open_tab(address)
+      expect tab.texts(css("h1")) == [heading]
+      tab.close()
+    }
+  })
 }

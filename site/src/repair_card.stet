@@ -16,7 +16,7 @@ pub view RepairCard(offer: OfferPage) {
       <ul class="photos">
         for i, id in offer.photo_ids key id {
           <li>
-            <a href="/photos/{@number}/{id}" target="_blank">
+            <a href="/photos/{@number}/{id}" target="_blank" rel="external">
               <img src="/photos/{@number}/{id}" alt="Photo {i + 1}" loading="lazy"/>
             </a>
             if @is_owner and may_remove_photos(offer.listed.stage) {
