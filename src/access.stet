@@ -125,6 +125,9 @@ pub fn Office.unchecked(self, db: State) -> List<(Int, Offer)> {
   db.offers.all_by(it => it.unchecked).to_list()
 }
 
+// Each is an offer's number, and a position in its history.
+pub fn Office.unread(self, db: State) -> List<(Int, Int)> { db.unread.all().to_list() }
+
 pub fn Office.ranking(self, db: State) -> List<Ranked> { ranking(db) }
 
 fn ranking(db: State) -> List<Ranked> {

@@ -1,10 +1,10 @@
-// The officers' board: the money, the ranking, and the estimates that are waiting for a check.
+// The officers' board: the money, the ranking, and the work that's waiting.
 import fields
 import server/backend { User }
 import ../share/fund { Fund }
-import ../share/ranking { Mark, nearest_rate }
+import ../share/ranking { Bid, Mark, Ranked, nearest_rate }
 import ../share/terms { Cost, Money }
-import ./access
+import ./access { Caller }
 import ./listing { Listed, listed }
 import ./state { State }
 
@@ -20,27 +20,46 @@ pub data Placed {
 
 pub Placed is fields.Fields
 
-pub data Board { fund: Fund, ranking: List<Placed>, to_check: List<Listed> }
+// An owner's latest note, and its position in the offer's history.
+pub data Unread { offer: Listed, position: Int, at: Moment, text: Text }
+
+pub data Board { fund: Fund, ranking: List<Placed>, to_check: List<Listed>, unread: List<Unread> }
 
 // Everyone's first screen asks for this, and an owner gets none.
 export query overview(user: User, db: State) -> Board? {
   caller = access.reader(user)
   office = try caller.office()
-  var ranking = List<Placed>()
-  for index, row in office.ranking(db) {
-    bid = row.bid
-    ranking.push(Placed {
-      place: index + 1,
-      offer: listed(db, caller, bid.number, caller.offer(db, bid.number)),
-      cost: bid.cost,
-      rate: nearest_rate(bid.cost, bid.beds, bid.months),
-      mark: row.mark,
-      money_left: row.money_left,
-    })
+  ranking = office.ranking(db)
+  Board {
+    fund: db.fund,
+    ranking: List.filled_by(ranking.size, i => placed(db, caller, i + 1, ranking[i])),
+    to_check: office.unchecked(db).map(((number, offer)) => listed(db, caller, number, offer)),
+    unread: office.unread(db)
+      .map(((number, position)) => unread(db, caller, number, position))
+      .sorted_by(it => it.at),
   }
+}
 
-  to_check = office.unchecked(db).map(((number, offer)) => listed(db, caller, number, offer))
-  Board { fund: db.fund, ranking, to_check }
+fn placed(db: State, caller: Caller, place: Int, row: Ranked) -> Placed {
+  Bid { number, cost, beds, months, .. } = row.bid
+  Placed {
+    place,
+    offer: listed(db, caller, number, caller.offer(db, number)),
+    cost,
+    rate: nearest_rate(cost, beds, months),
+    mark: row.mark,
+    money_left: row.money_left,
+  }
+}
+
+fn unread(db: State, caller: Caller, number: Int, position: Int) -> Unread {
+  event = caller.events(db, number)[position]
+  Unread {
+    offer: listed(db, caller, number, caller.offer(db, number)),
+    position,
+    at: event.at,
+    text: event.note,
+  }
 }
 
 export query all_offers(user: User, db: State) -> List<Listed> {

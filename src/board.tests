@@ -14,7 +14,7 @@ test "a new board says what to do first" with test_tabs {
     tab = officer("olga").open_tab("/")
     expect tab.is_visible("Set the budget")
     expect tab.is_visible("Offers are ranked here once their estimates are checked.")
-    tab.click("Estimates to check (0)")
+    tab.click("To check (0)")
     expect tab.is_visible("Every estimate has been checked.")
   })
 }
@@ -36,7 +36,7 @@ test "the board ranks the checked offers, and marks those that fit in that order
     expect tab.attribute(css(".fund-bar .marked"), "style") == "width: 96.6%;"
     expect tab.has_text(css(".outlook"), "reaches 3 offers, which would add 230 bed-months")
 
-    tab.click("Estimates to check (1)")
+    tab.click("To check (1)")
     expect tab.texts(css(".property")) == ["Palm Court"] and tab.is_visible("$12,000")
   })
 }

@@ -1,5 +1,5 @@
 // The record of each offer, and the messages that its owner and the office add to it.
-import server/backend { Tx }
+import server/backend { Staff, Tx }
 import server/private_rows { Private }
 import ../share/events { Happening, Message, Note }
 import ../share/stage { Stage }
@@ -30,8 +30,14 @@ pub fn record(
     stage: offer.stage,
   }
 
-  db.history.insert((number, db.history.count_under(number)), Private(offer.owner_id, event))
-  if tx.user_id != offer.owner_id { notices.tell_owner(edit tx, offer.owner_id, number, what) }
+  position = db.history.count_under(number)
+  db.history.insert((number, position), Private(offer.owner_id, event))
+  if tx.user_id != offer.owner_id {
+    notices.tell_owner(edit tx, offer.owner_id, number, what)
+    if what is :message { db.unread.remove(number) }
+  } else if not note.is_blank() {
+    db.unread.put(number, position)
+  }
 }
 
 // Gives the oldest first.
@@ -50,4 +56,9 @@ pub fn entries(db: State, caller: Caller, number: Int) -> List<Entry> {
 export mutation write(edit db: State, edit tx: Tx, number: Int, message: Message) {
   offer = access.writer(tx).offer(db, number)
   record(edit db, edit tx, number, offer, :message, note: message)
+}
+
+// `position` says which note the officer read, so one that has come since stays unread.
+export mutation mark_read(_: Staff, edit db: State, number: Int, position: Int) {
+  if db.unread.get(number) == position { db.unread.remove(number) }
 }

@@ -43,3 +43,25 @@ test "an owner and the office write to each other, and nobody else can join in" 
     olga.send(Server.decisions.accept(before_message))
   })
 }
+
+test "an owner's note waits on the board until an officer answers it or marks it" with test_tabs {
+  play(() => {
+    (ann, olga) = (joined("ann"), officer_with(20_000))
+    number = checked_offer(ann, olga, 10_000)
+    ann.send(Server.history.write(number, "When will you decide?"))
+    olga.send(Server.decisions.counter(seen(olga, number), 9))
+    tab = olga.open_tab("/")
+    tab.click("Messages (1)")
+    expect tab.texts(css("blockquote")) == ["When will you decide?"]
+    olga.send(Server.history.write(number, "Today."))
+    expect becomes_true(2s, () => tab.is_visible("No owner is waiting for an answer."))
+
+    // The officer's screen is behind, and still shows the first note, which is at position 2.
+    ann.send(Server.answers.decline(seen(ann, number), "I could do eight."))
+    olga.send(Server.history.mark_read(number, 2))
+    tab.reload()
+    expect tab.texts(css("blockquote")) == ["I could do eight."]
+    tab.click("Mark Palm Court as read")
+    expect tab.is_visible("Messages (0)")
+  })
+}

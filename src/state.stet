@@ -56,6 +56,10 @@ pub type State {
   // By offer, and then in order from 0.
   pub history: store.Table<(Int, Int), Private<Event>> = store.Table(),
   pub photos: store.Table<(Int, Text), Private<SavedFile>> = store.Table(),  // by offer and id
+
+  // By offer, the position in its history of the owner's latest note, until an officer deals with
+  // it.
+  pub unread: store.Table<Int, Int> = store.Table(),
   pub fund: Fund = Fund {},
   pub budget_changes: store.Table<Int, BudgetChange> = store.Table(),  // in order from 0
 }
@@ -87,7 +91,7 @@ pub State is saved_state.Stored {
   // This runs after every change, whichever mutation, job or sign-up made it. If a rule is broken,
   // nothing is saved. `stet prove` shows that no change breaks one that has a `proved require`.
   fn rules(before: State, after: State, edit tx: saved_state.Tx) {
-    State { names, offers, contacts, history, photos, fund, budget_changes } = after
+    State { names, offers, contacts, history, photos, unread: _, fund, budget_changes } = after
     is_officer = tx.role >= Role.officer.rank()
 
     only_own_name = names.all_changes(before.names, (member_id, _, _) => member_id == tx.user_id)

@@ -9,9 +9,10 @@ import ../../src/listing { Listed }
 import ./fund_view { FundSummary }
 import ./offer_cells { LodgingCell, PropertyCell }
 import ./ranking_table { RankingTable }
+import ./unread_list { UnreadList }
 import ./wording
 
-pub type Pile = ranking | to_check
+pub type Pile = ranking | to_check | messages
 
 pub view BoardView(board: Board, edit pile: Pile) {
   live marked = board.ranking.filter(row => row.mark is :fits)
@@ -38,7 +39,8 @@ pub view BoardView(board: Board, edit pile: Pile) {
       view label(shown) {
         match shown {
           :ranking => "Ranking ({board.ranking.size})"
-          :to_check => "Estimates to check ({board.to_check.size})"
+          :to_check => "To check ({board.to_check.size})"
+          :messages => "Messages ({board.unread.size})"
         }
       }
     </tabs.Tabs>
@@ -54,6 +56,7 @@ pub view BoardView(board: Board, edit pile: Pile) {
           <RankingTable rows={board.ranking}/>
         }
         :to_check => <CheckQueue offers={board.to_check}/>
+        :messages => <UnreadList messages={board.unread}/>
       }
     </tabs.Panel>
   </div>
