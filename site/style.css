@@ -14,11 +14,6 @@
 .pair { display: grid; grid-template-columns: repeat(auto-fit, minmax(12rem, 1fr)); gap: 1rem; align-items: start }
 .card > h2 { display: flex; align-items: center; gap: 0.5rem }
 .card > h2 > svg { color: var(--primary-text) }
-.cards { display: grid; grid-template-columns: repeat(auto-fill, minmax(min(20rem, 100%), 1fr)); gap: 1rem; padding: 0; list-style: none }
-.cards > li { position: relative }
-.cards > li:hover { border-color: var(--primary) }
-.cover { color: inherit; text-decoration: none }
-.cover::after { content: ""; position: absolute; inset: 0 }
 .written { white-space: pre-wrap; overflow-wrap: anywhere }
 .facts { display: grid; grid-template-columns: auto 1fr; gap: 0.4rem 1rem; overflow-wrap: anywhere }
 .facts dt { color: var(--muted-foreground); font-weight: normal }

@@ -2,24 +2,18 @@
 import calls { Edit }
 import server/backend { Tx, User }
 import server/private_rows { Private }
-import ../share/stage { Stage }
-import ../share/terms { Details, Terms }
+import ../share/terms { Details }
 import ./access
 import ./history
+import ./listing { Listed, listed }
 import ./offer { Offer }
 import ./state { State }
 import ./steps
 
-pub data Summary { key number: Int, revision: Int, terms: Terms, stage: Stage }
-
 // Gives the newest first.
-export query mine(user: User, db: State) -> List<Summary> {
-  access.reader(user).own_offers(db).reversed().map(((number, offer)) => Summary {
-    number,
-    revision: offer.revision,
-    terms: offer.terms,
-    stage: offer.stage,
-  })
+export query mine(user: User, db: State) -> List<Listed> {
+  caller = access.reader(user)
+  caller.own_offers(db).reversed().map(((number, offer)) => listed(db, caller, number, offer))
 }
 
 // Returns the new offer's number.

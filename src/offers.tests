@@ -31,7 +31,8 @@ test "an owner joins and makes an offer" with test_tabs {
     expect tab.address() == "/offers/1" and tab.is_visible("Not checked yet")
     expect tab.texts(css(".facts dd")) == ["ann", "555 0142", "14 Bay Road"]
     tab.click("My offers")
-    expect tab.texts(css(".cards p")) == ["8 beds for 6 months, for a $12,000.50 repair"]
+    expect tab.texts(css(".cards p"))
+      == ["8 beds for 6 months, for a repair that you put at $12,000.50"]
   })
 }
 
@@ -103,7 +104,7 @@ test "once an offer is accepted, only its phone number can be changed" with test
     (ann, olga) = (joined("ann"), officer_with(30_000))
     olga.send(Server.decisions.accept(seen(olga, checked_offer(ann, olga, 9_000))))
     (shorter, moved) =
-      (details(terms: Terms { ..palm_court, months: 1 }), details(address: "Elsewhere"))
+      (details(terms: terms.Terms { ..palm_court, months: 1 }), details(address: "Elsewhere"))
     for changed in [shorter, moved] {
       change = Server.offers.revise(1, Edit.of(details(), changed))
       expect ann.send(change) fails e and e.message.contains("This offer has been accepted.")
@@ -129,5 +130,21 @@ test "an owner whose offer is countered while they edit it is told so" with test
     tab.click("Save changes")
     expect tab.has_text(css("form"), "waiting for its owner to answer a counter")
     expect ann.send(Server.offer_page.get(1)).details == details()
+  })
+}
+
+test "an owner's list shows each offer's price and progress, with a counter first" with test_tabs {
+  play(() => {
+    (ann, olga) = (joined("ann"), officer_with(30_000))
+    olga.send(Server.decisions.counter(seen(olga, checked_offer(ann, olga, 9_000)), 9))
+    olga.send(Server.decisions.accept(seen(olga, checked_offer(ann, olga, 7_000))))
+    _ = ann.send(Server.offers.make(details()))
+    tab = ann.open_tab("/")
+    expect tab.texts(css(".bargain")) == [
+      "8 beds for 6 months, for a repair checked at $9,000",
+      "8 beds for 6 months, for a repair that you put at $12,000",
+      "8 beds for 6 months, for a repair checked at $7,000",
+    ]
+    expect tab.texts(css("[aria-current=step]")) == ["Checked", "Sent", "Accepted"]
   })
 }
