@@ -1,5 +1,5 @@
 import test_tabs { css }
-import server/scenarios { wait }
+import server/scenarios { becomes_true, wait }
 import ./account { joined, signed_in }
 import ./main { play }
 import ./people { invited }
@@ -170,5 +170,22 @@ test "an officer who is about to accept is told that the owner has withdrawn" {
     expect tab.has_text(css("dialog"), "Palm Court is now Withdrawn")
     tab.click("Look at it again")
     expect tab.is_visible("The owner withdrew this offer.") and tab.count(css("dialog")) == 0
+  })
+}
+
+test "an officer whose Accept is overtaken by a withdrawal is told, though its row has gone" {
+  play(() => {
+    (ann, olga) = (joined("ann"), officer_with(30_000))
+    number = checked_offer(ann, olga, 9_000)
+    tab = olga.open_tab("/")
+    tab.click("Accept Palm Court")
+    tab.set_network(:late_request(2s))
+    tab.click("Accept for $9,000")
+    ann.send(Server.answers.withdraw(seen(ann, number)))
+    expect becomes_true(
+      10s,
+      () => tab.has_text(css("body"), "This offer has changed since you saw it."),
+    )
+    expect not tab.is_visible("Palm Court is accepted.")
   })
 }

@@ -12,7 +12,7 @@ test "an offer's figures use the checked estimate" with test_tabs {
     (ann, olga) = (joined("ann"), officer("olga"))
     tab = olga.open_tab("/offers/{checked_offer(ann, olga, 10_000)}")
     expect tab.texts(css(".stats dd"))
-      == ["48 bed-months", "8 beds for 6 months", "$12,000", "$10,000", "$208.33"]
+      == ["48", "8 beds for 6 months", "$12,000", "$10,000", "$208.33"]
   })
 }
 

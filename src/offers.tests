@@ -27,6 +27,7 @@ test "an owner joins and makes an offer" with test_tabs {
     join_by_form(tab, "ann")
     expect tab.is_visible("You haven't made an offer yet.")
     fill_in_offer(tab)
+    expect tab.is_visible("By your estimate, that's $250.01 per bed per month.")
     tab.click("Send the offer")
     expect tab.address() == "/offers/1" and tab.is_visible("Not checked yet")
     expect tab.texts(css(".facts dd")) == ["ann", "555 0142", "14 Bay Road"]

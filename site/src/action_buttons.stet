@@ -35,7 +35,11 @@ pub view ActionButtons(
           }
         }
       >
-        {label(action)}
+        if action is :check_estimate and offer.stage is :checked(_) {
+          "Check again"
+        } else {
+          {label(action)}
+        }
       </button>
     }
   </div>

@@ -65,7 +65,7 @@ pub view BoardView(board: Board, edit pile: Pile) {
 view CheckQueue(offers: List<Listed>) {
   live columns = [
     column("property", "Offer", cell_class: "wrap"),
-    column("beds", "Shelter", sortable: false),
+    column("shelter", "Shelter", has_data: false),
     column("estimate", "Owner's estimate"),
     column("made_at", "Made"),
     data_table.actions_column("Check", width: 130),
@@ -81,7 +81,7 @@ view CheckQueue(offers: List<Listed>) {
     view cell(offer, field) {
       match field {
         "property" => <PropertyCell offer={offer}/>
-        "beds" => <LodgingCell offer={offer}/>
+        "shelter" => <LodgingCell offer={offer}/>
         "estimate" => "{dollars(offer.estimate)}"
         "made_at" => <RelativeTime at={offer.made_at} is_past={true}/>
         else => {

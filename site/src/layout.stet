@@ -62,7 +62,9 @@ view OfficeLinks() {
 
 view OwnerLinks() {
   <nav>
-    <a href="/" aria-current={current("")}><Icon name={icons.house}/>"My offers"</a>
+    <a href="/" aria-current={current("") else current("offers")}>
+      <Icon name={icons.house}/>"My offers"
+    </a>
     <a href="/new" aria-current={current("new")}><Icon name={icons.plus}/>"New offer"</a>
   </nav>
 }

@@ -5,7 +5,7 @@ import ./wording
 pub view PropertyCell(offer: Listed) {
   <div class="two-lines">
     <a class="property" href="/offers/{offer.number}">{offer.property}</a>
-    <small>"No. {offer.number} · {offer.area} · {offer.owner_name}"</small>
+    <small>"Offer {offer.number} · {offer.area} · {offer.owner_name}"</small>
   </div>
 }
 

@@ -2,10 +2,12 @@
 import editing { Draft }
 import icons { Icon }
 import router
+import ../../share/ranking { nearest_rate }
 import ../../share/terms { Details, Phone, PropertyKind }
 import ../../src/offer_page
 import ../../src/offers
 import ./layout { Field, Shell }
+import ./wording { rate }
 
 view NewOffer() at "/new" in Shell {
   var draft = Draft<Details>.blank()
@@ -120,5 +122,20 @@ view DetailsFields(edit details: Draft<Details>) {
       <Field label="Beds" inputmode="numeric" value={edit @details.terms.beds} required/>
       <Field label="Months" inputmode="numeric" value={edit @details.terms.months} required/>
     </div>
+    match (
+      @details.terms.estimate.value(),
+      @details.terms.beds.value(),
+      @details.terms.months.value(),
+    ) {
+      (some(cost), some(beds), some(months)) => {
+        <p class="alert" role="status">
+          "By your estimate, that's {rate(nearest_rate(cost, beds, months))} per bed per month."
+        </p>
+      }
+      else => {}
+    }
+    <p class="muted">
+      "You can withdraw until the office accepts. After that, these beds and months are promised."
+    </p>
   </div>
 }

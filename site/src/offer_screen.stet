@@ -3,7 +3,6 @@ import icons { Icon }
 import locale
 import ../../share/ranking { nearest_rate }
 import ../../share/terms { dollars }
-import ../../src/listing { Listed }
 import ../../src/offer_page { OfferPage }
 import ./history_card { HistoryCard }
 import ./layout { Shell }
@@ -36,7 +35,7 @@ view OfferScreen(number: Int) at "/offers/{number}" in Shell {
     </div>
     <aside class="stack">
       <OwnerCard offer={@offer}/>
-      if not @offer.other_offers.is_empty() { <OtherOffers offers={@offer.other_offers}/> }
+      if not @offer.other_offers.is_empty() { <OtherOffers offer={@offer}/> }
     </aside>
   </div>
 }
@@ -47,8 +46,8 @@ view Figures(offer: OfferPage) {
 
   <dl class="stats">
     <div>
-      <dt>"Shelter"</dt>
-      <dd>{wording.bed_months(@terms.bed_months())}</dd>
+      <dt>"Bed-months"</dt>
+      <dd>{@terms.bed_months().with_commas()}</dd>
       <dd>{wording.lodging(@terms.beds, @terms.months)}</dd>
     </div>
     <div><dt>"Owner's estimate"</dt><dd>{dollars(@terms.estimate)}</dd></div>
@@ -80,14 +79,17 @@ view OwnerCard(offer: OfferPage) {
 }
 
 // An officer needs these in view so as not to pay for the same repair twice.
-view OtherOffers(offers: List<Listed>) {
+view OtherOffers(offer: OfferPage) {
   <div class="card stack">
-    <h2><Icon name={icons.house}/>"From the same owner"</h2>
+    <h2>
+      <Icon name={icons.house}/>
+      if offer.party is :owner { "Your other offers" } else { "From the same owner" }
+    </h2>
     <ul class="list other-offers">
-      for offer in offers {
+      for other in offer.other_offers {
         <li>
-          <div><a class="property" href="/offers/{offer.number}">{offer.property}</a></div>
-          <StageBadge stage={offer.stage}/>
+          <div><a class="property" href="/offers/{other.number}">{other.property}</a></div>
+          <StageBadge stage={other.stage}/>
         </li>
       }
     </ul>

@@ -31,7 +31,7 @@ view OffersScreen(
       "offer.number", "offer.area", "offer.owner_name",
     ]),
     column("status", "Status", filter: true),
-    column("offer.beds", "Shelter"),
+    column("shelter", "Shelter", has_data: false),
     column("offer.estimate", "Owner's estimate"),
     column("checked", "Checked estimate"),
     column("offer.made_at", "Made"),
@@ -60,7 +60,7 @@ view OffersScreen(
       match field {
         "offer.property" => <PropertyCell offer={row.offer}/>
         "status" => <StageBadge stage={row.offer.stage}/>
-        "offer.beds" => <LodgingCell offer={row.offer}/>
+        "shelter" => <LodgingCell offer={row.offer}/>
         "offer.estimate" => "{dollars(row.offer.estimate)}"
         "checked" => <span class="cost">{row.checked.map(cost => dollars(cost)) else "—"}</span>
         else => "{locale.moment_date(row.offer.made_at)}"

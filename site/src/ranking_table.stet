@@ -11,7 +11,7 @@ import ./wording
 pub view RankingTable(rows: List<Placed>) {
   live columns = [
     column("offer.property", "Offer", sortable: false, cell_class: "wrap"),
-    column("offer.beds", "Shelter", sortable: false),
+    column("shelter", "Shelter", has_data: false),
     column("cost", "Checked estimate", sortable: false),
     column("rate", "Per bed per month", sortable: false),
     column("mark", "Money", sortable: false),
@@ -22,6 +22,7 @@ pub view RankingTable(rows: List<Placed>) {
   <data_table.Table
     table={@table}
     label="Ranking"
+    class="ranking"
     empty="Offers are ranked here once their estimates are checked."
   >
     view cell(row, field) {
@@ -32,7 +33,7 @@ pub view RankingTable(rows: List<Placed>) {
             <PropertyCell offer={row.offer}/>
           </div>
         }
-        "offer.beds" => <LodgingCell offer={row.offer}/>
+        "shelter" => <LodgingCell offer={row.offer}/>
         "cost" => <span class="cost">{dollars(row.cost)}</span>
         "rate" => <strong class="rate">{wording.rate(row.rate)}</strong>
         "mark" => <MarkCell row={row}/>
@@ -67,7 +68,9 @@ view MarkCell(row: Placed) {
 view DecideCell(row: Placed) {
   if row.offer.is_own {
     <small class="muted">"Your own offer"</small>
-  } else if row.mark is not :held {
-    <ActionButtons offer={row.offer} actions={[Action.accept, Action.counter]} is_small={true}/>
+  } else {
+    // With no buttons this is still drawn, so that an open dialog can say that it was overtaken.
+    actions = [Action.accept, Action.counter].filter(action => row.offer.stage.allows(action))
+    <ActionButtons offer={row.offer} actions={actions} is_small={true}/>
   }
 }

@@ -38,7 +38,7 @@ view Totals(agreements: List<Agreement>, today: time.Date) {
 
   <dl class="stats">
     <div><dt>"Beds open tonight"</dt><dd>{beds_on(today, agreements).with_commas()}</dd></div>
-    <div><dt>"Beds with no opening day"</dt><dd>{@undated.with_commas()}</dd></div>
+    <div><dt>"Beds awaiting repair"</dt><dd>{@undated.with_commas()}</dd></div>
     <div><dt>"Bed-months secured"</dt><dd>{@bed_months.with_commas()}</dd></div>
     <div>
       <dt>"Cost of repairs"</dt>
@@ -53,7 +53,7 @@ view Totals(agreements: List<Agreement>, today: time.Date) {
 view AgreementTable(agreements: List<Agreement>) {
   live columns = [
     column("offer.property", "Agreement", cell_class: "wrap"),
-    column("offer.beds", "Shelter"),
+    column("shelter", "Shelter", has_data: false),
     column("cost", "Repair"),
     column("rate", "Per bed per month"),
     column("nights.first", "Nights"),
@@ -64,7 +64,7 @@ view AgreementTable(agreements: List<Agreement>) {
     view cell(agreement, field) {
       match field {
         "offer.property" => <PropertyCell offer={agreement.offer}/>
-        "offer.beds" => <LodgingCell offer={agreement.offer}/>
+        "shelter" => <LodgingCell offer={agreement.offer}/>
         "cost" => "{dollars(agreement.cost)}"
         "rate" => "{wording.rate(agreement.rate)}"
         else => {
