@@ -126,7 +126,7 @@ pub fn Office.unchecked(self, db: State) -> List<(Int, Offer)> {
 }
 
 // Each is an offer's number, and a position in its history.
-pub fn Office.unread(self, db: State) -> List<(Int, Int)> { db.unread.all().to_list() }
+pub fn Office.unread(self, db: State) -> List<(Int, Int)> { db.unread.all().keys() }
 
 pub fn Office.ranking(self, db: State) -> List<Ranked> { ranking(db) }
 

@@ -20,7 +20,7 @@ pub data Placed {
 
 pub Placed is fields.Fields
 
-// An owner's latest note, and its position in the offer's history.
+// An owner's note, and its position in the offer's history.
 pub data Unread { offer: Listed, position: Int, at: Moment, text: Text }
 
 pub data Board { fund: Fund, ranking: List<Placed>, to_check: List<Listed>, unread: List<Unread> }

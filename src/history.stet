@@ -34,9 +34,9 @@ pub fn record(
   db.history.insert((number, position), Private(offer.owner_id, event))
   if tx.user_id != offer.owner_id {
     notices.tell_owner(edit tx, offer.owner_id, number, what)
-    if what is :message { db.unread.remove(number) }
+    if what is :message { _ = db.unread.remove_range(:under(number)) }
   } else if not note.is_blank() {
-    db.unread.put(number, position)
+    db.unread.insert((number, position), tx.now)
   }
 }
 
@@ -58,7 +58,6 @@ export mutation write(edit db: State, edit tx: Tx, number: Int, message: Message
   record(edit db, edit tx, number, offer, :message, note: message)
 }
 
-// `position` says which note the officer read, so one that has come since stays unread.
 export mutation mark_read(_: Staff, edit db: State, number: Int, position: Int) {
-  if db.unread.get(number) == position { db.unread.remove(number) }
+  db.unread.remove((number, position))
 }

@@ -1,5 +1,5 @@
 import test_tabs { css }
-import server/scenarios { becomes_true }
+import server/scenarios { becomes_true, wait }
 import ./account { joined }
 import ./main { play }
 import ./samples { checked_offer, officer_with, seen }
@@ -56,12 +56,12 @@ test "an owner's note waits on the board until an officer answers it or marks it
     olga.send(Server.history.write(number, "Today."))
     expect becomes_true(2s, () => tab.is_visible("No owner is waiting for an answer."))
 
-    // The officer's screen is behind, and still shows the first note, which is at position 2.
     ann.send(Server.answers.decline(seen(ann, number), "I could do eight."))
-    olga.send(Server.history.mark_read(number, 2))
+    wait(1m)
+    ann.send(Server.history.write(number, "Or seven."))
     tab.reload()
-    expect tab.texts(css("blockquote")) == ["I could do eight."]
-    tab.click("Mark Palm Court as read")
-    expect tab.is_visible("Messages (0)")
+    expect tab.texts(css("blockquote")) == ["I could do eight.", "Or seven."]
+    tab.click(css("li:first-child button"))
+    expect tab.is_visible("Messages (1)") and tab.texts(css("blockquote")) == ["Or seven."]
   })
 }

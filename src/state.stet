@@ -57,9 +57,8 @@ pub type State {
   pub history: store.Table<(Int, Int), Private<Event>> = store.Table(),
   pub photos: store.Table<(Int, Text), Private<SavedFile>> = store.Table(),  // by offer and id
 
-  // By offer, the position in its history of the owner's latest note, until an officer deals with
-  // it.
-  pub unread: store.Table<Int, Int> = store.Table(),
+  // The keys in `history` of the owners' notes that no officer has dealt with, and when each came.
+  pub unread: store.Table<(Int, Int), Moment> = store.Table(),
   pub fund: Fund = Fund {},
   pub budget_changes: store.Table<Int, BudgetChange> = store.Table(),  // in order from 0
 }

@@ -7,8 +7,8 @@ import ./offer_cells { PropertyCell }
 pub view UnreadList(messages: List<Unread>) {
   if messages.is_empty() { <p class="empty">"No owner is waiting for an answer."</p> }
   <ul class="list">
-    for message in messages key message.offer.number {
-      <li class="unread">
+    for message in messages key (message.offer.number, message.position) {
+      <li>
         <div>
           <PropertyCell offer={message.offer}/>
           <blockquote class="written">{message.text}</blockquote>
