@@ -76,6 +76,10 @@ pub fn Caller.contact(self, db: State, number: Int) -> Contact {
   @open(db.contacts.get(number) else fail calls.not_found())
 }
 
+pub fn Caller.event(self, db: State, number: Int, position: Int) -> Event {
+  @open(db.history.get((number, position)) else fail calls.not_found())
+}
+
 pub fn Caller.events(self, db: State, number: Int) -> List<Event> {
   db.history.all().under(number).values().map(stored => @open(stored))
 }

@@ -53,7 +53,7 @@ fn placed(db: State, caller: Caller, place: Int, row: Ranked) -> Placed {
 }
 
 fn unread(db: State, caller: Caller, number: Int, position: Int) -> Unread {
-  event = caller.events(db, number)[position]
+  event = caller.event(db, number, position)
   Unread {
     offer: listed(db, caller, number, caller.offer(db, number)),
     position,

@@ -1,4 +1,5 @@
 // The record of each offer, and the messages that its owner and the office add to it.
+import calls
 import server/backend { Staff, Tx }
 import server/private_rows { Private }
 import ../share/events { Happening, Message, Note }
@@ -9,6 +10,9 @@ import ./account
 import ./notices
 import ./offer { Offer }
 import ./state { Event, State }
+
+// Anyone can join, so one person mustn't be able to bury the board in messages.
+const max_unread = 10
 
 // An event as it's shown. `terms` and `stage` are as the event left them.
 pub data Entry { at: Moment, author: Text, what: Happening, note: Text, terms: Terms, stage: Stage }
@@ -54,7 +58,14 @@ pub fn entries(db: State, caller: Caller, number: Int) -> List<Entry> {
 
 // A message doesn't change the offer, so it doesn't stop a decision that's being made.
 export mutation write(edit db: State, edit tx: Tx, number: Int, message: Message) {
-  offer = access.writer(tx).offer(db, number)
+  caller = access.writer(tx)
+  offer = caller.offer(db, number)
+  if caller.party(offer) == :owner and db.unread.count_under(number) >= max_unread {
+    fail calls.invalid(
+      "The office has {max_unread} of your messages still to read. Wait for its answer."
+    )
+  }
+
   record(edit db, edit tx, number, offer, :message, note: message)
 }
 

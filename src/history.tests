@@ -65,3 +65,14 @@ test "an owner's note waits on the board until an officer answers it or marks it
     expect tab.is_visible("Messages (1)") and tab.texts(css("blockquote")) == ["Or seven."]
   })
 }
+
+test "an owner can leave ten unread messages on an offer" {
+  play(() => {
+    (ann, olga) = (joined("ann"), officer_with(20_000))
+    hello = Server.history.write(checked_offer(ann, olga, 10_000), "Hello?")
+    for _ in 0..10 { ann.send(hello) }
+    expect ann.send(hello) fails e and e.message.contains("10 of your messages still to read")
+    olga.send(hello)
+    ann.send(hello)
+  })
+}

@@ -10,6 +10,9 @@ import ./offer { Offer }
 import ./state { State }
 import ./steps
 
+// Anyone can join, so one person mustn't be able to bury the officers in estimates.
+const max_unchecked = 20
+
 // Gives the newest first.
 export query mine(user: User, db: State) -> List<Listed> {
   caller = access.reader(user)
@@ -19,7 +22,14 @@ export query mine(user: User, db: State) -> List<Listed> {
 // Returns the new offer's number.
 // allow(mass-assignment): the owner chooses every field of a Contact.
 export mutation make(edit db: State, edit tx: Tx, details: Details) -> Int {
-  access.writer(tx).check_may_offer()
+  caller = access.writer(tx)
+  caller.check_may_offer()
+  if caller.own_offers(db).count(row => row.1.stage is :submitted) >= max_unchecked {
+    fail calls.invalid(
+      "You have {max_unchecked} offers waiting for a check. Wait for the office, or withdraw one."
+    )
+  }
+
   number = db.offers.size() + 1
   offer = Offer { owner_id: tx.user_id, terms: details.terms, made_at: tx.now }
   history.record(edit db, edit tx, number, offer, :made)

@@ -149,3 +149,14 @@ test "an owner's list shows each offer's price and progress, with a counter firs
     expect tab.texts(css("[aria-current=step]")) == ["Checked", "Sent", "Accepted"]
   })
 }
+
+test "an owner can have twenty offers waiting for a check" {
+  play(() => {
+    (ann, olga) = (joined("ann"), officer("olga"))
+    for _ in 0..20 { _ = ann.send(Server.offers.make(details())) }
+    expect ann.send(Server.offers.make(details())) fails e
+      and e.message.contains("20 offers waiting")
+    olga.send(Server.decisions.check_estimate(seen(olga, 1), 9_000))
+    expect ann.send(Server.offers.make(details())) == 21
+  })
+}
