@@ -17,6 +17,11 @@ pub type Stage =
 pub data Deal { cost: Cost, made_at: Moment, opens: time.Date? = none }
 
 pub fn Stage.checked_cost(self) -> Cost? {
+  // The rules judge estimates by this, so they'd all pass if it lost one.
+  claim (result is none) == (self is :submitted | :withdrawn | :turned_down | :canceled)
+  claim if self is :checked(cost) | :countered(cost, _) { result == cost }
+  claim if self is :accepted(deal) { result == deal.cost }
+
   match self {
     :checked(cost) | :countered(cost, _) => cost
     :accepted(deal) => deal.cost

@@ -59,6 +59,7 @@ test "another owner learns nothing of what's in an offer" with scenarios {
       () => ann.post_call(Server.offers.make(details())),
       () => ann.post_call(Server.offers.make(other)),
     )
+    _ = bo.post_call(Server.photos.add(1, picture()))
   })
 }
 

@@ -59,6 +59,8 @@ pub fn Offer.after(self, step: Step, now: Moment) -> Offer {
     succeeds and result.stage == :checked(cost)
   }
 
+  claim if step is :accept { succeeds == (@stage is :checked(_)) }
+  claim if succeeds and step is :check_estimate(cost) { result.stage == :checked(cost) }
   claim if step is :counter(months) {
     succeeds == (@stage is :checked(_) and months > @terms.months)
   }

@@ -1,5 +1,5 @@
 import test_tabs { css }
-import server/scenarios { anonymous }
+import server/scenarios { anonymous, kill, start }
 import ./account { joined }
 import ./main { play }
 import ./samples { checked_offer, details, officer, picture, seen }
@@ -49,5 +49,19 @@ test "an offer has up to eight photos, which stay once it's checked" {
     ann.send(Server.answers.withdraw(seen(ann, number)))
     expect ann.send(Server.photos.add(number, picture())) fails e
       and e.message == "This offer is closed."
+  })
+}
+
+test "a photo as large as a phone's is kept through a restart" {
+  play(() => {
+    ann = joined("ann")
+    number = ann.send(Server.offers.make(details()))
+    var large = picture()
+    large.bytes.grow_by(3_000_000, 0)
+    ann.send(Server.photos.add(number, large))
+    kill()
+    start([])
+    id = copy ann.send(Server.offer_page.get(number)).photo_ids[0]
+    expect ann.get("/photos/{number}/{id}").status() == 200
   })
 }

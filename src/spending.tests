@@ -1,12 +1,13 @@
 import calls { Edit }
 import tasks
-import server/scenarios { kill, start }
+import server/scenarios { kill, start, wait }
 import ./account { joined }
 import ./main { play }
 import ./samples { checked_offer, officer, officer_with, seen }
 import ./decisions
 import ./budget
 import ./answers
+import ./shelter
 
 with scenarios
 
@@ -95,5 +96,25 @@ test "two officers accept the same offer at once, and it's paid for once" {
       expect replies.count(reply => reply.status() == 200) == 1
       expect officers[0].send(Server.budget.current()).accepted == 4_000
     })
+  })
+}
+
+test "a server that's killed while two officers accept comes back with the money right" {
+  play(() => {
+    (ann, olga, omar) = (joined("ann"), officer_with(10_000), officer("omar"))
+    versions = [olga, omar].map(it => seen(ann, checked_offer(ann, it, 6_000)))
+    delay = Duration.from_ms(each(0, 1, 2, 5, 10, 20, 50, 200))
+    _ = tasks.all(
+      () => olga.post_call(Server.decisions.accept(versions[0])),
+      () => omar.post_call(Server.decisions.accept(versions[1])),
+      () => {
+        wait(delay)
+        kill()
+      },
+    )
+    start([])
+    for version in versions { _ = olga.post_call(Server.decisions.accept(version)) }
+    expect olga.send(Server.shelter.agreements()).size == 1
+    expect olga.send(Server.budget.current()) == Fund { budget: 10_000, accepted: 6_000 }
   })
 }
