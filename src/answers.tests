@@ -19,8 +19,13 @@ test "an owner agrees to a counter, and only then has the extra months" {
     tab.click("Palm Court")
     expect tab.is_visible("8 beds for 6 months") and tab.is_visible("$187.50")
     expect tab.texts(css(".actions > *")) == ["Agree", "Decline", "Withdraw"]
+    expect tab.has_text(css(".next-step"), "the $9,000 repair if you offer 9 months instead of 6.")
+    expect olga.open_tab("/offers/1").has_text(css(".next-step"), "for 9 months. $9,000 is held")
     tab.click("Agree")
+    expect tab.has_text(css("dialog"), "8 beds for 9 months at Palm Court")
+    expect tab.has_text(css("dialog"), "pay for the $9,000 repair")
     tab.click("Agree to 9 months")
+    expect tab.has_text(css(".next-step"), "$9,000 repair, and you'll provide 8 beds for 9 months.")
     expect tab.is_visible("8 beds for 9 months") and tab.is_visible("$125.00")
     expect tab.is_visible("Accepted") and tab.count(css(".actions > *")) == 0
     expect ann.send(Server.answers.withdraw(seen(ann, 1))) fails e

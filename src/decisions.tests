@@ -17,14 +17,19 @@ test "an officer checks an estimate, and accepts the offer from the ranking" {
     tab = olga.open_tab("/?show=to_check")
     tab.click("Review Palm Court")
     tab.click("Check the estimate")
+    expect tab.value("Checked estimate in dollars") == "12000.00"
     tab.type("Checked estimate in dollars", "9,600")
     tab.click("Save the check")
+    tab.click("Check again")
+    expect tab.value("Checked estimate in dollars") == "9600.00"
+    tab.click("Not now")
     tab.click("Board")
     tab.click("Accept Palm Court")
     expect tab.has_text(
       css("dialog"),
       "gets 8 beds for 6 months. That's $200.00 per bed per month.",
     )
+    expect tab.is_visible("The owner's own estimate is $2,400 higher.")
     expect tab.is_visible("This leaves $20,400 of the budget.")
     tab.click("Accept for $9,600")
     expect tab.is_visible("Palm Court is accepted.") and tab.count(css("dialog")) == 0

@@ -58,6 +58,9 @@ pub view AcceptDialog(offer: Listed, cost: Cost, seen: Seen<Version>, on.close) 
     <p>
       "The office pays for the repair, and gets {lodging(offer.beds, offer.months)}. That's {rate(nearest_rate(cost, offer.beds, offer.months))} per bed per month."
     </p>
+    if offer.estimate > cost {
+      <p>"The owner's own estimate is {dollars(offer.estimate - cost)} higher."</p>
+    }
     if @outlook is some(outlook) { <MoneyOutlook cost={cost} outlook={outlook}/> }
   </DecisionDialog>
 }
