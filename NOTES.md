@@ -23,12 +23,14 @@ The brief leaves these open. Each says what the app does today.
 - Only an officer puts a checked estimate on an offer, and never on their own.
 - An offer is accepted only at its checked estimate: by an officer who isn't its owner, or by its
   owner agreeing to a counter.
-- A check is for the offer as it was checked. If the owner changes it, it has to be checked again.
+- A check is for the offer as it was checked. If the owner changes anything but their phone number
+  or photos, it has to be checked again.
 
 ### Owners
 - Nobody but its owner makes an offer or changes its beds, months or repair.
 - A counter asks for more months than were offered. They bind the owner only after the owner agrees.
-- What was accepted isn't changed afterwards. An officer can only cancel it whole.
+- The beds, months, repair and cost that were accepted aren't changed afterwards. An officer can
+  only cancel them whole.
 - Nobody decides on an offer that has changed since they saw it.
 
 ### Ranking
@@ -52,3 +54,19 @@ The brief leaves these open. Each says what the app does today.
 ## Other rules
 - Officers can't make offers. An owner who becomes an officer is still only the owner of their
   earlier ones, so another officer has to decide those.
+- A countered offer stays in the ranking, on the months that its owner offered, and is marked as held.
+  It can't be edited, checked again or accepted until the counter is answered or taken back. A counter
+  doesn't expire.
+- An offer whose counter is declined can still be accepted as it was made, or countered again.
+- An owner can withdraw until their offer is accepted. Withdrawing, turning down and canceling are
+  final, and the last two need a reason, which the owner sees.
+- An opening day is between the day of the deal and a year from now. The months are calendar months
+  from that day. An agreement can't be canceled while it has one, but an officer can clear it.
+- Amounts are in US dollars. A repair costs up to $100,000,000, for up to 1,000 beds and 120 months.
+  The cost per bed per month is shown to the nearest cent, so two that look equal may not be a tie.
+- An owner can have 20 offers waiting for a check, and 10 unread messages on each offer.
+- An offer has up to 8 photos, of up to 12 MB each, and an owner up to 200, or 500 MB. They can be
+  added until the offer is closed, and removed only while it's waiting for a check.
+- An owner is mailed a link whenever the office acts on their offer or writes. Officers aren't mailed.
+  An owner's note stays on the board until an officer writes back or marks it as read.
+- Disabling an owner leaves their offers as they are, for an officer to turn down.
