@@ -24,7 +24,7 @@ For every change that the server can save:
 - No offer is deleted. Each change to one or to the budget adds an entry to the record, and no entry is ever changed. What an entry says is only tested.
 
 For the functions that decide:
-- The ranking has each offer that it's given once, in exact order of cost per bed per month, with ties going to the lower offer number. It marks just those that fit, in that order, and together they never cost more than the money that it's given. An offer is ranked on its checked estimate and its owner's months. Finding the offers, numbering them in the order that they're made, and passing in the remaining money are only tested.
+- The ranking has each offer that it's given once, in exact order of cost per bed per month, with ties going to the lower offer number. Leaving aside those whose money is already held, it marks just those that fit, in that order, and together they never cost more than the money that it's given. An offer is ranked on its checked estimate and its owner's months. Finding the offers, numbering them in the order that they're made, and passing in the remaining money are only tested.
 - A step is refused for money only if the remaining money doesn't cover what it adds, and an owner's yes adds nothing.
 - An address, a phone number, a history or a photo is opened only for an officer or the account that it's saved under.
 
@@ -35,7 +35,7 @@ These proofs rest on Stet's store, which runs one change at a time, and on its s
 - Officers acting at the same moment, screens that are out of date, lost replies, and a server that's killed.
 - That an owner is sent nothing of another's offer or of the budget, beyond their own place and mark.
 - That a new address takes the check away, and is refused after a deal.
-- Everything that the page shows, including the previews in its dialogs, the shelter figures and the spreadsheet.
+- The figures and lists that the page shows, including the previews in its dialogs, the shelter figures and the spreadsheet.
 - Mail, opening days, and the limits on offers, messages and photos.
 
 ## Reading the code
@@ -44,7 +44,7 @@ These proofs rest on Stet's store, which runs one change at a time, and on its s
 - src/ is the server. Start with offer.stet for an offer's steps, state.stet and offer_rules.stet for the data and its rules, and access.stet for who may see and do what. The .tests files beside them play several people against the real page.
 - site/src/ is the page, which starts in app.stet.
 
-The page uses Stet's look, data_table, dialog, tabs, toasts, uploads, relative_time, avatar and icons. It leaves `dialog.confirm` for `dialog.Dialog`, since each decision has a field or live figures. The budget's bar and the chart of beds are drawn by hand, since Stet has no part for charts.
+The page uses Stet's look, data_table, dialog, tabs, toasts, uploads, zoomable, relative_time, avatar and icons. It leaves `dialog.confirm` for `dialog.Dialog`, since each decision has a field or live figures. The budget's bar and the chart of beds are drawn by hand, since Stet has no part for charts.
 
 ## Putting it online
 For a hosting service, run `stet release --verify --target x86_64-linux-gnu` and then `stet deploy docker`, which adds a Dockerfile and out/backup. Ship everything in out/, and give it these settings. `stet doc DEPLOY BACKUPS` has the rest.

@@ -18,6 +18,9 @@ test "an owner adds a photo and removes it" with test_tabs {
     tab.drop_files(css(".photo-drop p"), ["roof.png", "notes.png"])
     expect tab.count(css(".photos img")) == 1
     expect tab.has_text(css(".uploads"), "Choose a JPEG, PNG, GIF or WebP picture.")
+    tab.click("Enlarge photo 1")
+    expect tab.is_visible("Photo 1 of 1")
+    tab.click("Close")
     tab.click("Remove photo 1")
     expect tab.count(css(".photos img")) == 0 and tab.is_visible("ann removed a photo.")
   })

@@ -70,7 +70,7 @@ pub fn four_offers(owner: TestClient, checker: TestClient) {
 // A PNG of one pixel.
 pub fn picture() -> calls.Upload<12_000_000> {
   bytes = codec.from_base64(
-    "iVBORw0KGgoAAAANSUhEUgAAAAEAAAABCAYAAAAfFcSJAAAADUlEQVR42mOcOXPmfwAGMgLMH9nVWQAAAABJRU5ErkJggg=="
+    "iVBORw0KGgoAAAANSUhEUgAAAAEAAAABCAIAAACQd1PeAAAADElEQVR4nGNQqTgCAAIkAWEm0HwyAAAAAElFTkSuQmCC"
   ) else panic("that's base64")
   calls.Upload { client_file_name: "roof.png", client_content_type: "image/png", bytes }
 }
