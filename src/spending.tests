@@ -51,51 +51,52 @@ test "a counter that's declined frees its money" {
 test "four officers accept or counter at once, with money for two, and just two succeed" {
   set_time_limit(2m)
   play(() => {
-    simulate(only: [], () => {
-      ann = joined("ann")
-      officers = [officer_with(10_000), officer("omar"), officer("opal"), officer("otis")]
-      versions = officers.map(it => seen(ann, checked_offer(ann, it, 4_000)))
-      replies = tasks.map_index(4, i => {
+    ann = joined("ann")
+    officers = [officer_with(10_000), officer("omar"), officer("opal"), officer("otis")]
+    versions = officers.map(it => seen(ann, checked_offer(ann, it, 4_000)))
+    replies = simulate(only: [], () => {
+      tasks.map_index(4, i => {
         if i % 2 == 0 {
           return officers[i].post_call(Server.decisions.accept(versions[i]))
         }
 
         officers[i].post_call(Server.decisions.counter(versions[i], 9))
       })
-
-      expect replies.count(reply => reply.status() == 200) == 2
-      expect replies.count(reply => reply.contains("only $2,000 of the budget remains")) == 2
-      expect officers[0].send(Server.budget.current()).remaining() == 2_000
     })
+
+    expect replies.count(reply => reply.status() == 200) == 2
+    expect replies.count(reply => reply.contains("only $2,000 of the budget remains")) == 2
+    expect officers[0].send(Server.budget.current()).remaining() == 2_000
   })
 }
 
 test "one officer cuts the budget as another accepts, and just one succeeds" {
   play(() => {
-    simulate(only: [], () => {
-      (ann, olga, omar) = (joined("ann"), officer_with(10_000), officer("omar"))
-      version = seen(ann, checked_offer(ann, olga, 8_000))
-      replies = tasks.map_index(2, i => {
+    (ann, olga, omar) = (joined("ann"), officer_with(10_000), officer("omar"))
+    version = seen(ann, checked_offer(ann, olga, 8_000))
+    replies = simulate(only: [], () => {
+      tasks.map_index(2, i => {
         if i == 0 { return olga.post_call(Server.decisions.accept(version)) }
         omar.post_call(Server.budget.set(Edit.of(10_000, 5_000)))
       })
-
-      expect replies.count(reply => reply.status() == 200) == 1
-      fund = olga.send(Server.budget.current())
-      expect fund == Fund { budget: 5_000 } or fund == Fund { budget: 10_000, accepted: 8_000 }
     })
+
+    expect replies.count(reply => reply.status() == 200) == 1
+    fund = olga.send(Server.budget.current())
+    expect fund == Fund { budget: 5_000 } or fund == Fund { budget: 10_000, accepted: 8_000 }
   })
 }
 
 test "two officers accept the same offer at once, and it's paid for once" {
   play(() => {
-    simulate(only: [], () => {
-      (ann, officers) = (joined("ann"), [officer_with(10_000), officer("omar")])
-      version = seen(ann, checked_offer(ann, officers[0], 4_000))
-      replies = tasks.map_index(2, i => officers[i].post_call(Server.decisions.accept(version)))
-      expect replies.count(reply => reply.status() == 200) == 1
-      expect officers[0].send(Server.budget.current()).accepted == 4_000
+    (ann, officers) = (joined("ann"), [officer_with(10_000), officer("omar")])
+    version = seen(ann, checked_offer(ann, officers[0], 4_000))
+    replies = simulate(only: [], () => {
+      tasks.map_index(2, i => officers[i].post_call(Server.decisions.accept(version)))
     })
+
+    expect replies.count(reply => reply.status() == 200) == 1
+    expect officers[0].send(Server.budget.current()).accepted == 4_000
   })
 }
 
