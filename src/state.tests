@@ -1,33 +1,41 @@
 // These tests break each rule in `State.rules` on purpose. The mutations never do, so nothing else
-// would notice if a rule were weakened or removed.
+// would notice if a rule were weakened or removed. Each names the rule that has to refuse the
+// change, so that one rule can't cover for another.
 import ../share/stage { Deal, Stage }
 import ../share/terms { Cost, Months, Terms }
 import ./samples { palm_court }
 
-const officer = Role.officer.rank()
+data Person { id: Text, role: Role }
 
-fn anns_offer() -> Offer {
-  Offer { owner_id: "ann", terms: palm_court, made_at: Moment.epoch() }
-}
+const ann = Person { id: "ann", role: :owner }
+const promoted_ann = Person { id: "ann", role: :officer }
+const bo = Person { id: "bo", role: :owner }
+const olga = Person { id: "olga", role: :officer }
 
-// Returns whether the rules let `user_id` make this edit, starting from a State in which Ann has
-// one offer at the stage `from`. Unless `is_recorded` is false, the edit is put on the record, so
-// that it's judged by the other rules.
-fn is_allowed(
-  user_id: Str,
-  role: Int = 0,
+const saved = "saved"
+
+// Returns `saved`, or the name of the first rule that refuses this edit. It starts from a State in
+// which Ann has one offer at the stage `from`. Unless `is_recorded` is false, the edit is put on
+// the record, so that it's judged by the other rules.
+fn verdict(
+  person: Person,
   from: Stage = :submitted,
   is_recorded: Bool = true,
   make_edit: fn(edit State),
-) -> Bool {
+) -> Text {
   var before = State { fund: Fund { budget: 20_000 } }
   put_offer(edit before, from)
   add_to_record(edit before, 0)
-  var after = copy before, tx = saved_state.fake_tx(user_id, Moment.epoch(), role)
+  var after = copy before, tx = saved_state.fake_tx(person.id, Moment.epoch(), person.role.rank())
   make_edit(edit after)
   if is_recorded { add_to_record(edit after, 1) }
   saved_state.run_rules(before, after, edit tx)
-  tx.broken_rule is none
+  if tx.broken_rule is some(rule) { "{rule.text()}" } else { saved }
+}
+
+// The verdict on taking Ann's offer from one stage to another, and leaving it with `months`.
+fn move(person: Person, from: Stage, to: Stage, months: Months = 6) -> Text {
+  verdict(person, from: from, db => put_offer(edit db, to, months: months))
 }
 
 fn add_to_record(edit db: State, position: Int) {
@@ -35,6 +43,10 @@ fn add_to_record(edit db: State, position: Int) {
   event = Event { at, author_id, what: :made, note: "", terms: palm_court, stage: :submitted }
   for number in [1, 2] { db.history.put((number, position), Private("ann", event)) }
   db.budget_changes.put(position, BudgetChange { at, author_id, budget: 20_000 })
+}
+
+fn anns_offer() -> Offer {
+  Offer { owner_id: "ann", terms: palm_court, made_at: Moment.epoch() }
 }
 
 // Saves Ann's offer at this stage, with totals to match.
@@ -46,106 +58,108 @@ fn put_offer(edit db: State, stage: Stage, months: Months = 6) {
 fn accepted(cost: Cost) -> Stage { :accepted(Deal { cost, made_at: Moment.epoch() }) }
 
 test "only an officer can set someone else's name" {
-  expect is_allowed("ann", db => db.names.put("ann", "Ann"))
-  expect not is_allowed("bo", db => db.names.put("ann", "Ann"))
-  expect is_allowed("olga", officer, db => db.names.put("ann", "Ann"))
+  expect verdict(each(ann, olga), db => db.names.put("ann", "Ann")) == saved
+  expect verdict(bo, db => db.names.put("ann", "Ann"))
+    == "only an officer can set someone else's name"
 }
 
 test "an offer is made by its owner, and stays theirs" {
-  expect is_allowed("ann", db => db.offers.put(2, anns_offer()))
-  expect not is_allowed("olga", officer, db => db.offers.put(2, anns_offer()))
-  expect not is_allowed("ann", db => db.offers.put(1, Offer { ..anns_offer(), owner_id: "bo" }))
-  expect not is_allowed("ann", db => db.offers.remove(1))
+  rule = "an offer is made by its owner, and stays theirs"
+  expect verdict(ann, db => db.offers.put(2, anns_offer())) == saved
+  expect verdict(olga, db => db.offers.put(2, anns_offer())) == rule
+  expect verdict(ann, db => db.offers.put(2, Offer { ..anns_offer(), stage: :checked(1) })) == rule
+  expect verdict(ann, db => db.offers.put(1, Offer { ..anns_offer(), owner_id: "bo" })) == rule
+  expect verdict(ann, db => db.offers.remove(1)) == rule
 }
 
 test "only its owner changes an offer's address or phone number" {
   contact = Contact { address: "9 Hill Street", phone: "555 0199" }
-  expect is_allowed("ann", db => db.contacts.put(1, Private("ann", contact)))
-  expect not is_allowed(
-    "bo",
-    officer,
-    db => db.contacts.put(1, Private(each("ann", "bo"), contact)),
-  )
+  expect verdict(ann, db => db.contacts.put(1, Private("ann", contact))) == saved
+  expect verdict(olga, db => db.contacts.put(1, Private(each("ann", "olga"), contact)))
+    == "only its owner changes an offer's address or phone number"
+}
+
+fn photo(owner_id: Str) -> Private<SavedFile> {
+  Private(owner_id, SavedFile {
+    file: attachments.fake_file(),
+    name: "a.png",
+    media_type: "image/png",
+  })
+}
+
+test "only its owner changes an offer's photos" {
+  expect verdict(ann, db => db.photos.put((1, "roof"), photo("ann"))) == saved
+  expect verdict(each(bo, olga), db => db.photos.put((1, "roof"), photo("ann")))
+    == "only its owner changes an offer's photos"
 }
 
 test "only an officer sets the budget" {
-  expect is_allowed("olga", officer, db => db.fund.budget = 5)
-  expect not is_allowed("ann", db => db.fund.budget = 5)
+  expect verdict(olga, db => db.fund.budget = 5) == saved
+  expect verdict(ann, db => db.fund.budget = 5) == "only an officer sets the budget"
 }
 
 test "only its owner changes an offer's terms" {
-  expect is_allowed("ann", db => put_offer(edit db, :submitted, months: 9))
-  expect not is_allowed("olga", officer, db => put_offer(edit db, :submitted, months: 9))
+  expect move(ann, :submitted, :submitted, months: 9) == saved
+  expect move(olga, :submitted, :submitted, months: 9)
+    == "only its owner changes an offer's terms, or adds months to it"
 }
 
 test "a checked estimate comes from another officer, and is for the offer as they checked it" {
-  expect is_allowed("olga", officer, db => put_offer(edit db, :checked(900)))
-  expect not is_allowed("bo", db => put_offer(edit db, :checked(900)))
-  expect not is_allowed("ann", each(0, officer), db => put_offer(edit db, :checked(900)))
-  expect not is_allowed(
-    "ann",
-    from: :checked(900),
-    db => put_offer(edit db, :checked(900), months: 1),
-  )
+  rule = "a checked estimate comes from another officer, and is for the offer as they checked it"
+  expect move(olga, :submitted, :checked(900)) == saved
+  expect move(each(bo, ann, promoted_ann), :submitted, :checked(900)) == rule
+  expect move(ann, :checked(900), :checked(900), months: 1) == rule
 }
 
+const needs_both = "a deal needs both the office and the owner"
+
 test "only another officer accepts or counters, and only at the checked estimate" {
-  from = Stage.checked(900)
   next = each(accepted(900), Stage.countered(900, 7))
-  expect is_allowed("olga", officer, from: from, db => put_offer(edit db, next))
-  expect not is_allowed("ann", officer, from: from, db => put_offer(edit db, next))
-  expect not is_allowed("olga", officer, db => put_offer(edit db, next))
+  expect move(olga, :checked(900), next) == saved
+  expect move(promoted_ann, :checked(900), next) == needs_both
+  expect move(olga, :submitted, next) == needs_both
   for bad in [accepted(901), Stage.countered(901, 7), Stage.countered(900, 6)] {
-    expect not is_allowed("olga", officer, from: from, db => put_offer(edit db, bad))
+    expect move(olga, :checked(900), bad) == needs_both
   }
 
-  expect not is_allowed("olga", officer, from: :withdrawn, db => put_offer(edit db, from))
+  expect move(olga, :withdrawn, :checked(900)) == needs_both
 }
 
 test "only the owner turns a counter into a deal, and for just the months that it asked" {
   from = Stage.countered(900, 9)
-  expect is_allowed("ann", from: from, db => put_offer(edit db, accepted(900), months: 9))
-  expect not is_allowed(
-    "ann",
-    from: from,
-    db => put_offer(edit db, accepted(900), months: each(6, 8)),
-  )
-  expect not is_allowed("olga", officer, from: from, db => {
-    put_offer(edit db, accepted(900), months: each(6, 9))
-  })
+  expect move(ann, from, accepted(900), months: 9) == saved
+  expect move(each(ann, olga), from, accepted(900), months: 6) == needs_both
+  expect move(ann, from, accepted(900), months: 8).starts_with("a checked estimate comes from")
+  expect move(olga, from, accepted(900), months: 9).starts_with("only its owner changes an offer's")
 }
 
 test "what was accepted can only be canceled whole, by an officer" {
-  from = accepted(900)
-  expect is_allowed("olga", officer, from: from, db => put_offer(edit db, :canceled))
-  expect not is_allowed("ann", from: from, db => put_offer(edit db, :withdrawn))
-  expect not is_allowed("olga", officer, from: from, db => put_offer(edit db, accepted(800)))
+  rule = "what was accepted can only be canceled whole, by an officer"
+  expect move(olga, accepted(900), :canceled) == saved
+  expect move(ann, accepted(900), each(Stage.withdrawn, Stage.canceled)) == rule
+  expect move(olga, accepted(900), accepted(800)) == rule
 }
 
 test "nothing takes the fund over its budget, or out of step with the offers" {
-  expect is_allowed(
-    "olga",
-    officer,
-    from: :checked(20_000),
-    db => put_offer(edit db, accepted(20_000)),
-  )
-  expect not is_allowed("olga", officer, from: :checked(20_000.01), db => {
-    put_offer(edit db, each(accepted(20_000.01), Stage.countered(20_000.01, 7)))
-  })
-
-  expect not is_allowed("olga", officer, from: accepted(900), db => db.fund.budget = 899.99)
-  expect not is_allowed("olga", officer, from: accepted(900), db => db.fund.accepted = 0)
-  expect not is_allowed("olga", officer, from: :countered(900, 7), db => db.fund.held = 0)
+  rule = "accepted repairs and held money never exceed the budget"
+  expect move(olga, :checked(20_000), accepted(20_000)) == saved
+  expect move(olga, :checked(20_000.01), each(accepted(20_000.01), Stage.countered(20_000.01, 7)))
+    == rule
+  expect verdict(olga, from: accepted(900), db => db.fund.budget = 899.99) == rule
+  expect verdict(olga, from: accepted(900), db => db.fund.accepted = 0)
+    == "the fund's total of accepted repairs is right"
+  expect verdict(olga, from: :countered(900, 7), db => db.fund.held = 0)
+    == "the fund's total of held money is right"
 }
 
-test "every change is recorded, and the record is never rewritten" {
-  expect not is_allowed(
-    "olga",
-    officer,
-    is_recorded: false,
-    db => put_offer(edit db, :checked(900)),
-  )
-  expect not is_allowed("olga", officer, is_recorded: false, db => db.fund.budget = 5)
-  expect not is_allowed("olga", officer, db => db.history.remove((1, 0)))
-  expect not is_allowed("olga", officer, db => db.budget_changes.remove(0))
+test "every change is recorded" {
+  rule = "every change to an offer or the budget is recorded"
+  expect verdict(olga, is_recorded: false, db => put_offer(edit db, :checked(900))) == rule
+  expect verdict(olga, is_recorded: false, db => db.fund.budget = 5) == rule
+}
+
+test "the record is never rewritten" {
+  rule = "the record is never rewritten"
+  expect verdict(olga, db => db.history.remove((1, 0))) == rule
+  expect verdict(olga, db => db.budget_changes.remove(0)) == rule
 }
