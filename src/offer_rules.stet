@@ -48,3 +48,24 @@ pub fn respects_deal(was: Offer, now: Offer, author: Author) -> Bool {
     and now.terms == was.terms
     and (now.stage is :canceled or (now.stage is :accepted(kept) and kept.cost == deal.cost))
 }
+
+pub fn respects_closing(was: Offer, now: Offer, author: Author) -> Bool {
+  if was.stage is :withdrawn | :turned_down | :canceled { return now == was }
+  match now.stage {
+    :withdrawn => author.owns(was) and was.stage is :submitted | :checked(_) | :countered(_, _)
+    :turned_down => author.may_judge(was) and was.stage is :submitted | :checked(_)
+    :canceled => author.may_judge(was) and was.stage is :accepted(deal) and deal.opens is none
+    else => true
+  }
+}
+
+// An offer goes back a stage when its owner edits it, or a counter is declined or taken back.
+pub fn respects_progress(was: Offer, now: Offer, author: Author) -> Bool {
+  match (was.stage, now.stage) {
+    (:checked(_), :submitted) => author.owns(was)
+    (:countered(_, _), :submitted) => false
+    (:countered(cost, _), :checked(kept)) =>
+      kept == cost and (author.owns(was) or author.may_judge(was))
+    else => true
+  }
+}

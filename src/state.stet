@@ -153,6 +153,18 @@ pub State is saved_state.Stored {
     )
     proved require kept_deals
 
+    kept_closing = tx.keeps_rule(
+      "only its owner withdraws an offer, only another officer turns it down, and closing is final",
+      all_edits(before, after, (was, now) => offer_rules.respects_closing(was, now, author)),
+    )
+    proved require kept_closing
+
+    kept_progress = tx.keeps_rule(
+      "only its owner takes an offer's check away, and only the two sides end a counter",
+      all_edits(before, after, (was, now) => offer_rules.respects_progress(was, now, author)),
+    )
+    proved require kept_progress
+
     kept_recording = tx.keeps_rule(
       "every change to an offer or the budget is recorded",
       offers.all_changes(before.offers, (number, _, _) => {

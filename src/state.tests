@@ -1,6 +1,7 @@
 // These tests break each rule in `State.rules` on purpose. The mutations never do, so nothing else
 // would notice if a rule were weakened or removed. Each names the rule that has to refuse the
 // change, so that one rule can't cover for another.
+import time
 import ../share/stage { Deal, Stage }
 import ../share/terms { Cost, Months, Terms }
 import ./samples { palm_court }
@@ -138,6 +139,45 @@ test "what was accepted can only be canceled whole, by an officer" {
   expect move(olga, accepted(900), :canceled) == saved
   expect move(ann, accepted(900), each(Stage.withdrawn, Stage.canceled)) == rule
   expect move(olga, accepted(900), accepted(800)) == rule
+}
+
+const closing =
+  "only its owner withdraws an offer, only another officer turns it down, and closing is final"
+
+test "only its owner withdraws an offer" {
+  from = each(Stage.submitted, Stage.checked(900), Stage.countered(900, 7))
+  expect move(ann, from, :withdrawn) == saved
+  expect move(each(bo, olga), from, :withdrawn) == closing
+}
+
+test "only another officer turns an offer down, and not while its owner may still agree" {
+  from = each(Stage.submitted, Stage.checked(900))
+  expect move(olga, from, :turned_down) == saved
+  expect move(each(ann, promoted_ann, bo), from, :turned_down) == closing
+  expect move(olga, :countered(900, 7), :turned_down) == closing
+}
+
+test "only a deal with no opening day is canceled" {
+  opened = Deal { cost: 900, made_at: Moment.epoch(), opens: time.date(Moment.epoch()) }
+  expect move(olga, :accepted(opened), :canceled) == closing
+  expect move(each(olga, bo), :checked(900), :canceled) == closing
+}
+
+test "not even its owner changes a closed offer" {
+  closed = each(Stage.withdrawn, Stage.turned_down, Stage.canceled)
+  expect move(ann, closed, closed, months: 1) == closing
+}
+
+test "only its owner takes an offer's check away, and only the two sides end a counter" {
+  rule = "only its owner takes an offer's check away, and only the two sides end a counter"
+  expect move(ann, :checked(900), :submitted) == saved
+  expect move(each(bo, olga), :checked(900), :submitted) == rule
+
+  countered = Stage.countered(900, 7)
+  expect move(each(ann, olga), countered, :checked(900)) == saved
+  expect move(bo, countered, :checked(900)) == rule
+  expect move(olga, countered, :checked(800)) == rule
+  expect move(ann, countered, :submitted) == rule
 }
 
 test "nothing takes the fund over its budget, or out of step with the offers" {
