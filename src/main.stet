@@ -17,8 +17,9 @@ import ./people
 import ./routes
 import ./state { database }
 
-// Only this function can look inside a private row, and it has a claim about whom it reads for.
-claim never uses private_rows.read_as except [access.Caller.open]
+// Only these can look inside a private row. The first has a claim about whom it reads for, and the
+// second only says whether a change may be saved.
+claim never uses private_rows.read_as except [access.Caller.open, state.State.rules]
 
 fn main() {
   system.private_file_modes()  // so that this machine's other users can't read what it saves

@@ -69,3 +69,8 @@ pub fn respects_progress(was: Offer, now: Offer, author: Author) -> Bool {
     else => true
   }
 }
+
+// What a new address has to do to the offer, since the check was of another building.
+pub fn starts_over(was: Offer, now: Offer) -> Bool {
+  was.stage is :submitted | :checked(_) and now.stage is :submitted and now.revision > was.revision
+}

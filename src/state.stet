@@ -9,7 +9,7 @@ import server/store
 import ../share/events { Happening, Note }
 import ../share/fund { Budget, Fund }
 import ../share/stage { Stage }
-import ../share/terms { Contact, Terms }
+import ../share/terms { Address, Contact, Terms }
 import ./offer { Offer }
 import ./offer_rules
 import ./roles { Role }
@@ -165,6 +165,22 @@ pub State is saved_state.Stored {
     )
     proved require kept_progress
 
+    kept_revisions = tx.keeps_rule(
+      "an offer's revision goes up whenever it changes",
+      all_edits(before, after, (was, now) => now.revision > was.revision),
+    )
+    proved require kept_revisions
+
+    kept_addresses = tx.keeps_rule(
+      "a new address has to be checked again, and is refused from a counter on",
+      contacts.all_changes(before.contacts, (number, was, now) => {
+        earlier = before.offers.get(number) else return true
+        address_in(now) == address_in(was)
+          or (offers.get(number) is some(later) and offer_rules.starts_over(earlier, later))
+      }),
+    )
+    proved require kept_addresses
+
     kept_recording = tx.keeps_rule(
       "every change to an offer or the budget is recorded",
       offers.all_changes(before.offers, (number, _, _) => {
@@ -216,3 +232,10 @@ fn all_edits(before: State, after: State, rule: fn(Offer, Offer) -> Bool) -> Boo
     else => true
   })
 }
+
+// Only `rules` may call this, as the claim in main.stet says.
+fn inside<T: Copy + Owned>(stored: Private<T>) -> T {
+  stored.read(private_rows.read_as(stored.owner)) else panic("that's its owner's reader")
+}
+
+fn address_in(stored: Private<Contact>?) -> Address? { inside(try stored).address }

@@ -4,7 +4,7 @@
 import time
 import ../share/stage { Deal, Stage }
 import ../share/terms { Cost, Months, Terms }
-import ./samples { palm_court }
+import ./samples { details, palm_court }
 
 data Person { id: Text, role: Role }
 
@@ -26,6 +26,7 @@ fn verdict(
 ) -> Text {
   var before = State { fund: Fund { budget: 20_000 } }
   put_offer(edit before, from)
+  before.contacts.put(1, Private("ann", details().contact))
   add_to_record(edit before, 0)
   var after = copy before, tx = saved_state.fake_tx(person.id, Moment.epoch(), person.role.rank())
   make_edit(edit after)
@@ -50,9 +51,10 @@ fn anns_offer() -> Offer {
   Offer { owner_id: "ann", terms: palm_court, made_at: Moment.epoch() }
 }
 
-// Saves Ann's offer at this stage, with totals to match.
+// Saves Ann's offer at this stage, with a new revision and totals to match.
 fn put_offer(edit db: State, stage: Stage, months: Months = 6) {
-  db.offers.put(1, Offer { ..anns_offer(), terms: Terms { ..palm_court, months }, stage })
+  revision = (db.offers.get(1)?.revision else 0) + 1
+  db.offers.put(1, Offer { ..anns_offer(), terms: Terms { ..palm_court, months }, stage, revision })
   (db.fund.accepted, db.fund.held) = (stage.accepted_cost(), stage.held_cost())
 }
 
@@ -74,7 +76,7 @@ test "an offer is made by its owner, and stays theirs" {
 }
 
 test "only its owner changes an offer's address or phone number" {
-  contact = Contact { address: "9 Hill Street", phone: "555 0199" }
+  contact = Contact { ..details().contact, phone: "555 0199" }
   expect verdict(ann, db => db.contacts.put(1, Private("ann", contact))) == saved
   expect verdict(olga, db => db.contacts.put(1, Private(each("ann", "olga"), contact)))
     == "only its owner changes an offer's address or phone number"
@@ -178,6 +180,35 @@ test "only its owner takes an offer's check away, and only the two sides end a c
   expect move(bo, countered, :checked(900)) == rule
   expect move(olga, countered, :checked(800)) == rule
   expect move(ann, countered, :submitted) == rule
+}
+
+test "an offer's revision goes up whenever it changes" {
+  rule = "an offer's revision goes up whenever it changes"
+  (revision, longer) = (each(0, 1), Terms { ..palm_court, months: 9 })
+  expect verdict(ann, db => db.offers.put(1, Offer { ..anns_offer(), revision, terms: longer }))
+    == rule
+  expect verdict(olga, db => db.offers.put(1, Offer {
+    ..anns_offer(),
+    revision,
+    stage: :checked(1),
+  })) == rule
+}
+
+// Gives Ann's offer a new address, and takes it to the stage `to`, or leaves it alone for none.
+fn move_house(from: Stage, to: Stage?) -> Text {
+  verdict(ann, from: from, db => {
+    db.contacts.put(1, Private("ann", details(address: "9 Hill Street").contact))
+    if to is some(stage) { put_offer(edit db, stage) }
+  })
+}
+
+test "a new address has to be checked again, and is refused from a counter on" {
+  rule = "a new address has to be checked again, and is refused from a counter on"
+  for from in [Stage.submitted, Stage.checked(900)] { expect move_house(from, :submitted) == saved }
+  expect move_house(:checked(900), :checked(900)) == rule
+  for from in [Stage.submitted, Stage.checked(900), Stage.countered(900, 7), accepted(900)] {
+    expect move_house(from, none) == rule
+  }
 }
 
 test "nothing takes the fund over its budget, or out of step with the offers" {
