@@ -1,6 +1,7 @@
 // Starts the server, which embeds the built page. Its settings are HOST, PORT, HOSTS, DATA,
 // STET_BEHIND_PROXY, ADMIN_EMAIL, ADMIN_PASSWORD and those in mail_settings.stet.
 
+import calls
 import cores
 import settings
 import system
@@ -13,13 +14,19 @@ import server/http
 import server/private_rows
 import server/saved_state
 import ./access
+import ./offer
 import ./people
 import ./routes
 import ./state { database }
+import ./steps
 
 // Only these can look inside a private row. The first has a claim about whom it reads for, and the
 // second only says whether a change may be saved.
 claim never uses private_rows.read_as except [access.Caller.open, state.State.rules]
+
+// No route takes a step without asking what the person saw, or makes that up for them.
+claim never uses offer.Offer.after except [steps.decide, steps.revise]
+claim never uses calls.Seen.of
 
 fn main() {
   system.private_file_modes()  // so that this machine's other users can't read what it saves

@@ -50,7 +50,7 @@ export mutation revise(edit db: State, edit tx: Tx, number: Int, change: Edit<De
   if details.terms == saved.terms and details.contact.address == saved.contact.address {
     history.record(edit db, edit tx, number, offer, :new_phone)
   } else {
-    steps.apply(edit db, edit tx, number, :revise(details.terms), "")
+    steps.revise(edit db, edit tx, number, details.terms)
   }
 
   db.contacts.put(number, Private(tx.user_id, details.contact))

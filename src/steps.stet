@@ -2,6 +2,7 @@
 import calls { Seen }
 import server/backend { Tx }
 import ../share/events { Note }
+import ../share/terms { Terms }
 import ./access
 import ./history
 import ./offer { Step }
@@ -13,6 +14,16 @@ pub data Version { number: Int, revision: Int }
 
 // Takes a step unless the offer has changed since the person saw it.
 pub fn decide(edit db: State, edit tx: Tx, seen: Seen<Version>, step: Step, note: Note = "") {
+  spec was = old db.offers.row(seen.value.number)
+  claim if succeeds { was?.revision == seen.value.revision }
+
+  // It's that step which is saved, and on that offer alone.
+  claim if succeeds {
+    was is some(earlier) and db.offers.row(seen.value.number) == earlier.after(step, old tx.now)
+  }
+
+  claim db.offers.differs_only_at(old db.offers, seen.value.number)
+
   number = seen.value.number
   offer = access.writer(tx).offer_to_change(db, number, step.action())
   seen.check_unchanged(
@@ -22,8 +33,13 @@ pub fn decide(edit db: State, edit tx: Tx, seen: Seen<Version>, step: Step, note
   apply(edit db, edit tx, number, step, note)
 }
 
+// An edit isn't a decision, so it's the one step that needs no Version. Its form sends what it saw.
+pub fn revise(edit db: State, edit tx: Tx, number: Int, terms: Terms) {
+  apply(edit db, edit tx, number, :revise(terms), "")
+}
+
 // The store runs one change at a time, so the money that this finds is still there when it saves.
-pub fn apply(edit db: State, edit tx: Tx, number: Int, step: Step, note: Note) {
+fn apply(edit db: State, edit tx: Tx, number: Int, step: Step, note: Note) {
   was = access.writer(tx).offer_to_change(db, number, step.action())
   now = was.after(step, tx.now)
   db.fund = spending.after_move(db.fund, was.stage, now.stage)

@@ -1,0 +1,111 @@
+import calls { Edit }
+import tasks
+import server/scenarios
+import ../share/fund { Fund }
+import ./account { joined }
+import ./answers
+import ./budget
+import ./decisions
+import ./main { play }
+import ./offer_page
+import ./offers
+import ./samples { checked_offer, details, officer_with, seen }
+
+with scenarios
+
+// Each offer ends up looking just as it did, so only its revision can tell.
+test "no decision goes ahead on an offer that has changed since it was seen" {
+  play(() => {
+    (ann, olga) = (joined("ann"), officer_with(30_000))
+    checked = seen(olga, checked_offer(ann, olga, 9_000))
+    olga.send(Server.decisions.counter(checked, 9))
+    countered = seen(olga, 1)
+    ann.send(Server.answers.decline(countered))
+    for call in [
+      Server.decisions.accept(checked),
+      Server.decisions.counter(checked, 9),
+      Server.decisions.check_estimate(checked, 500),
+      Server.decisions.turn_down(checked, "No."),
+    ] {
+      expect olga.send(call) fails e and e.code == "changed_elsewhere"
+    }
+
+    olga.send(Server.decisions.counter(seen(olga, 1), 9))
+    expect olga.send(Server.decisions.take_back(countered)) fails e
+      and e.code == "changed_elsewhere"
+    for call in [
+      Server.answers.agree(countered),
+      Server.answers.decline(countered),
+      Server.answers.withdraw(countered),
+    ] {
+      expect ann.send(call) fails e and e.code == "changed_elsewhere"
+    }
+
+    ann.send(Server.answers.agree(seen(ann, 1)))
+    accepted = seen(olga, 1)
+    olga.send(Server.decisions.set_opening(accepted, none))
+    for call in [
+      Server.decisions.cancel(accepted, "Sold."),
+      Server.decisions.set_opening(accepted, none),
+    ] {
+      expect olga.send(call) fails e and e.code == "changed_elsewhere"
+    }
+  })
+}
+
+test "an officer doesn't check an offer whose address has just changed" {
+  play(() => {
+    (ann, olga) = (joined("ann"), officer_with(30_000))
+    version = seen(olga, ann.send(Server.offers.make(details())))
+    _ = ann.send(Server.offers.revise(1, Edit.of(details(), details(address: "9 Hill Street"))))
+    expect olga.send(Server.decisions.check_estimate(version, 9_000)) fails e
+      and e.code == "changed_elsewhere"
+  })
+}
+
+test "an owner changes the address as an officer accepts, and just one succeeds" {
+  play(() => {
+    (ann, olga) = (joined("ann"), officer_with(30_000))
+    (version, moved) = (seen(olga, checked_offer(ann, olga, 9_000)), details(address: "Elsewhere"))
+    statuses = simulate(only: [], () => {
+      tasks.map_index(2, i => {
+        if i == 0 {
+          return olga.post_call(Server.decisions.accept(version)).status()
+        }
+
+        ann.post_call(Server.offers.revise(1, Edit.of(details(), moved))).status()
+      })
+    })
+
+    expect statuses.count(status => status == 200) == 1 and statuses.all(status => status < 500)
+    page = ann.send(Server.offer_page.get(1))
+    if statuses[0] == 200 {
+      expect page.listed.stage is :accepted(_) and page.details == details()
+    } else {
+      expect page.listed.stage is :submitted and page.details == moved
+    }
+  })
+}
+
+test "an owner agrees as an officer takes the counter back, and just one succeeds" {
+  play(() => {
+    (ann, olga) = (joined("ann"), officer_with(30_000))
+    olga.send(Server.decisions.counter(seen(olga, checked_offer(ann, olga, 9_000)), 9))
+    version = seen(ann, 1)
+    statuses = simulate(only: [], () => {
+      tasks.map_index(2, i => {
+        if i == 0 { return ann.post_call(Server.answers.agree(version)).status() }
+        olga.post_call(Server.decisions.take_back(version)).status()
+      })
+    })
+
+    expect statuses.count(status => status == 200) == 1 and statuses.all(status => status < 500)
+    (months, fund) =
+      (ann.send(Server.offer_page.get(1)).listed.months, olga.send(Server.budget.current()))
+    if statuses[0] == 200 {
+      expect months == 9 and fund == Fund { budget: 30_000, accepted: 9_000 }
+    } else {
+      expect months == 6 and fund == Fund { budget: 30_000 }
+    }
+  })
+}
