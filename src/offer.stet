@@ -6,7 +6,8 @@ import ../share/ranking { Bid }
 import ../share/stage { Action, Deal, Stage }
 import ../share/terms { Cost, Months, Terms }
 
-// `revision` goes up with each step, so that a decision can say which offer it was made on.
+// `revision` goes up with each step, and when a photo is removed, so that a decision can say which
+// offer it was made on.
 pub data Offer {
   owner_id: Text,
   terms: Terms,

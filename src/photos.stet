@@ -8,6 +8,7 @@ import ../share/photo_limits { max_photos, may_add_photos, may_remove_photos }
 import ./access
 import ./history
 import ./state { State, database }
+import ./steps
 
 data NewPhoto { number: Int, photo: calls.Upload<12_000_000> }
 
@@ -42,6 +43,7 @@ export mutation remove(edit db: State, edit tx: Tx, number: Int, id: Text) {
   }
 
   db.photos.remove((number, id))
+  steps.raise_revision(edit db, number, offer)
   history.record(edit db, edit tx, number, offer, :photo_removed)
 }
 

@@ -6,6 +6,7 @@ import ./samples { checked_offer, details, officer, picture, seen }
 import ./offers
 import ./offer_page
 import ./answers
+import ./decisions
 
 with scenarios
 
@@ -52,6 +53,35 @@ test "an offer has up to eight photos, which stay once it's checked" {
     ann.send(Server.answers.withdraw(seen(ann, number)))
     expect ann.send(Server.photos.add(number, picture())) fails e
       and e.message == "This offer is closed."
+  })
+}
+
+test "an officer doesn't check an offer on a photo that has just been removed" with test_tabs {
+  play(() => {
+    (ann, olga) = (joined("ann"), officer("olga"))
+    number = ann.send(Server.offers.make(details()))
+    ann.send(Server.photos.add(number, picture()))
+    (with_photo, tab) = (seen(olga, number), ann.open_tab("/offers/{number}"))
+    tab.click("Remove photo 1")
+    expect olga.send(Server.decisions.check_estimate(with_photo, 9_000)) fails e
+      and e.code == "changed_elsewhere"
+
+    // One more photo takes nothing from what she saw.
+    without_photo = seen(olga, number)
+    ann.send(Server.photos.add(number, picture()))
+    olga.send(Server.decisions.check_estimate(without_photo, 9_000))
+  })
+}
+
+test "an owner who removes a photo can then withdraw at the first try" with test_tabs {
+  play(() => {
+    ann = joined("ann")
+    ann.send(Server.photos.add(ann.send(Server.offers.make(details())), picture()))
+    tab = ann.open_tab("/offers/1")
+    tab.click("Remove photo 1")
+    tab.click("Withdraw")
+    tab.click("Withdraw the offer")
+    expect tab.is_visible("You withdrew this offer.")
   })
 }
 

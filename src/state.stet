@@ -121,10 +121,9 @@ pub State is saved_state.Stored {
 
     kept_photos = tx.keeps_rule(
       "only its owner changes an offer's photos",
-      photos.all_changes(
-        before.photos,
-        ((number, _), _, _) => offers.get(number)?.owner_id == tx.user_id,
-      ),
+      photos.all_changes(before.photos, ((number, _), _, now) => {
+        offers.get(number)?.owner_id == tx.user_id and (now is none or now?.owner == tx.user_id)
+      }),
     )
     proved require kept_photos
 
@@ -180,6 +179,18 @@ pub State is saved_state.Stored {
       }),
     )
     proved require kept_addresses
+
+    kept_evidence = tx.keeps_rule(
+      "a photo is removed only before the check, and that raises the revision",
+      photos.all_changes(before.photos, ((number, _), was, _) => {
+        was is none
+          or (before.offers.get(number) is some(earlier)
+            and earlier.stage is :submitted
+            and offers.get(number) is some(later)
+            and later.revision > earlier.revision)
+      }),
+    )
+    proved require kept_evidence
 
     kept_recording = tx.keeps_rule(
       "every change to an offer or the budget is recorded",

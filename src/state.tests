@@ -27,6 +27,7 @@ fn verdict(
   var before = State { fund: Fund { budget: 20_000 } }
   put_offer(edit before, from)
   before.contacts.put(1, Private("ann", details().contact))
+  before.photos.put((1, "wall"), photo("ann"))
   add_to_record(edit before, 0)
   var after = copy before, tx = saved_state.fake_tx(person.id, Moment.epoch(), person.role.rank())
   make_edit(edit after)
@@ -91,9 +92,12 @@ fn photo(owner_id: Str) -> Private<SavedFile> {
 }
 
 test "only its owner changes an offer's photos" {
+  rule = "only its owner changes an offer's photos"
   expect verdict(ann, db => db.photos.put((1, "roof"), photo("ann"))) == saved
-  expect verdict(each(bo, olga), db => db.photos.put((1, "roof"), photo("ann")))
-    == "only its owner changes an offer's photos"
+  expect verdict(each(bo, olga), db => db.photos.put((1, "roof"), photo("ann"))) == rule
+
+  // Bo could open a photo that was saved under his name.
+  expect verdict(ann, db => db.photos.put((1, "roof"), photo("bo"))) == rule
 }
 
 test "only an officer sets the budget" {
@@ -209,6 +213,20 @@ test "a new address has to be checked again, and is refused from a counter on" {
   for from in [Stage.submitted, Stage.checked(900), Stage.countered(900, 7), accepted(900)] {
     expect move_house(from, none) == rule
   }
+}
+
+fn remove_photo(from: Stage, raises_revision: Bool = true) -> Text {
+  verdict(ann, from: from, db => {
+    db.photos.remove((1, "wall"))
+    if raises_revision { put_offer(edit db, from) }
+  })
+}
+
+test "a photo is removed only before the check, and that raises the revision" {
+  rule = "a photo is removed only before the check, and that raises the revision"
+  expect remove_photo(:submitted) == saved
+  expect remove_photo(:submitted, raises_revision: false) == rule
+  expect remove_photo(:checked(900)) == rule
 }
 
 test "nothing takes the fund over its budget, or out of step with the offers" {

@@ -1,11 +1,11 @@
-// The one way in which a saved offer changes.
+// The ways in which a saved offer changes.
 import calls { Seen }
 import server/backend { Tx }
 import ../share/events { Note }
 import ../share/terms { Terms }
 import ./access
 import ./history
-import ./offer { Step }
+import ./offer { Offer, Step }
 import ./spending
 import ./state { State }
 
@@ -36,6 +36,11 @@ pub fn decide(edit db: State, edit tx: Tx, seen: Seen<Version>, step: Step, note
 // An edit isn't a decision, so it's the one step that needs no Version. Its form sends what it saw.
 pub fn revise(edit db: State, edit tx: Tx, number: Int, terms: Terms) {
   apply(edit db, edit tx, number, :revise(terms), "")
+}
+
+// Stops any decision that's being made, when something that it may rest on has gone.
+pub fn raise_revision(edit db: State, number: Int, offer: Offer) {
+  db.offers.put(number, Offer { ..offer, revision: offer.revision + 1 })
 }
 
 // The store runs one change at a time, so the money that this finds is still there when it saves.
