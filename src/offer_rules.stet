@@ -5,8 +5,8 @@ import ./offer { Offer }
 
 pub data Author { id: Text, is_officer: Bool }
 
-fn Author.owns(self, offer: Offer) -> Bool { @id == offer.owner_id }
-fn Author.may_judge(self, offer: Offer) -> Bool { @is_officer and @id != offer.owner_id }
+pub fn Author.owns(self, offer: Offer) -> Bool { @id == offer.owner_id }
+pub fn Author.may_judge(self, offer: Offer) -> Bool { @is_officer and @id != offer.owner_id }
 
 // Whether the offer went from a counter to a deal on just what the counter asked.
 fn is_agreement(was: Offer, now: Offer) -> Bool {

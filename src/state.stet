@@ -12,6 +12,7 @@ import ../share/stage { Stage }
 import ../share/terms { Address, Contact, Terms }
 import ./offer { Offer }
 import ./offer_rules
+import ./record_rules
 import ./roles { Role }
 
 // A form shows the message that follows each `where`.
@@ -208,6 +209,52 @@ pub State is saved_state.Stored {
         and budget_changes.all_old_rows(before.budget_changes, _ => false),
     )
     proved require kept_record
+
+    kept_side_recording = tx.keeps_rule(
+      "every change to an offer's address, phone number or photos is recorded as that",
+      contacts.all_changes(before.contacts, (number, _, _) => {
+        newly_recorded(before, after, number) is some(:made | :new_phone | :step(:revise))
+      })
+        and photos.all_changes(before.photos, ((number, _), _, now) => {
+          newly_recorded(before, after, number)
+            == if now is none { :photo_removed } else { :photo_added }
+        }),
+    )
+    proved require kept_side_recording
+
+    kept_facts = tx.keeps_rule(
+      "an entry goes at the end of its owner's record, with the true author, time and figures",
+      history.all_changes(before.history, ((number, position), _, now) => {
+        now is some(stored)
+          and offers.get(number) is some(offer)
+          and stored.owner == offer.owner_id
+          and position == before.history.count_under(number)
+          and record_rules.has_true_facts(inside(stored), offer, author, tx.now)
+      })
+        and budget_changes.all_changes(before.budget_changes, (position, _, now) => {
+          position == before.budget_changes.size()
+            and now == BudgetChange { at: tx.now, author_id: tx.user_id, budget: fund.budget }
+            and fund.budget != before.fund.budget
+        }),
+    )
+    proved require kept_facts
+
+    kept_naming = tx.keeps_rule(
+      "an entry names what happened, and is by the side that may do that",
+      history.all_changes(before.history, ((number, _), _, now) => {
+        now is some(stored)
+          and record_rules.names_the_change(inside(stored), number, before, after, author)
+      }),
+    )
+    proved require kept_naming
+
+    kept_reasons = tx.keeps_rule(
+      "turning down and canceling need a reason",
+      history.all_changes(before.history, (_, _, now) => {
+        now is some(stored) and record_rules.gives_any_reason_due(inside(stored))
+      }),
+    )
+    proved require kept_reasons
   }
 
   // These are proved too, and a release tests them on the rows that it starts with.
@@ -250,3 +297,10 @@ fn inside<T: Copy + Owned>(stored: Private<T>) -> T {
 }
 
 fn address_in(stored: Private<Contact>?) -> Address? { inside(try stored).address }
+
+// What this change added to an offer's history, if anything.
+fn newly_recorded(before: State, after: State, number: Int) -> Happening? {
+  key = (number, before.history.count_under(number))
+  if before.history.has(key) { return none }
+  inside(try after.history.get(key)).what
+}

@@ -2,7 +2,7 @@
 // would notice if a rule were weakened or removed. Each names the rule that has to refuse the
 // change, so that one rule can't cover for another.
 import time
-import ../share/stage { Deal, Stage }
+import ../share/stage { Action, Deal, Stage }
 import ../share/terms { Cost, Months, Terms }
 import ./samples { details, palm_court }
 
@@ -16,36 +16,75 @@ const olga = Person { id: "olga", role: :officer }
 const saved = "saved"
 
 // Returns `saved`, or the name of the first rule that refuses this edit. It starts from a State in
-// which Ann has one offer at the stage `from`. Unless `is_recorded` is false, the edit is put on
-// the record, so that it's judged by the other rules.
+// which Ann has one offer at the stage `from`. If there's a `what`, it's added to that offer's
+// record.
 fn verdict(
   person: Person,
   from: Stage = :submitted,
-  is_recorded: Bool = true,
+  what: Happening? = none,
   make_edit: fn(edit State),
 ) -> Text {
-  var before = State { fund: Fund { budget: 20_000 } }
+  var before = State {}
+  set_budget(edit before, 20_000)
   put_offer(edit before, from)
   before.contacts.put(1, Private("ann", details().contact))
   before.photos.put((1, "wall"), photo("ann"))
-  add_to_record(edit before, 0)
+  record(edit before, true_event(before, ann, :made))
+
   var after = copy before, tx = saved_state.fake_tx(person.id, Moment.epoch(), person.role.rank())
   make_edit(edit after)
-  if is_recorded { add_to_record(edit after, 1) }
+  if what is some(happening) { record(edit after, true_event(after, person, happening)) }
   saved_state.run_rules(before, after, edit tx)
   if tx.broken_rule is some(rule) { "{rule.text()}" } else { saved }
 }
 
-// The verdict on taking Ann's offer from one stage to another, and leaving it with `months`.
-fn move(person: Person, from: Stage, to: Stage, months: Months = 6) -> Text {
-  verdict(person, from: from, db => put_offer(edit db, to, months: months))
+// The verdict on taking Ann's offer from one stage to another, and leaving it with `months`. It's
+// recorded as the step that does that, unless `called` names another.
+fn move(
+  person: Person,
+  from: Stage,
+  to: Stage,
+  months: Months = 6,
+  called: Action? = none,
+) -> Text {
+  action = called else usual_step(from, to, person.role)
+  verdict(person, from: from, what: :step(action), db => put_offer(edit db, to, months: months))
 }
 
-fn add_to_record(edit db: State, position: Int) {
-  (at, author_id) = (Moment.epoch(), "ann")
-  event = Event { at, author_id, what: :made, note: "", terms: palm_court, stage: :submitted }
-  for number in [1, 2] { db.history.put((number, position), Private("ann", event)) }
-  db.budget_changes.put(position, BudgetChange { at, author_id, budget: 20_000 })
+table usual_step(from: Stage, to: Stage, role: Role) -> Action {
+  _                | :submitted       | _      => :revise
+  :countered(_, _) | :checked(_)      | :owner => :decline
+  :countered(_, _) | :checked(_)      | _      => :take_back
+  _                | :checked(_)      | _      => :check_estimate
+  _                | :countered(_, _) | _      => :counter
+  :countered(_, _) | :accepted(_)     | _      => :agree
+  :accepted(_)     | :accepted(_)     | _      => :set_opening
+  _                | :accepted(_)     | _      => :accept
+  _                | :withdrawn       | _      => :withdraw
+  _                | :turned_down     | _      => :turn_down
+  _                | :canceled        | _      => :cancel
+}
+
+fn true_event(db: State, person: Person, what: Happening, number: Int = 1) -> Event {
+  Offer { terms, stage, .. } = (db.offers.get(number) else anns_offer())
+  Event { at: Moment.epoch(), author_id: person.id, what, note: "A reason.", terms, stage }
+}
+
+fn record(edit db: State, event: Event, number: Int = 1) {
+  db.history.put((number, db.history.count_under(number)), Private("ann", event))
+}
+
+// Sets the budget, and records that Olga did.
+fn set_budget(edit db: State, budget: Budget) {
+  db.fund.budget = budget
+  change = BudgetChange { at: Moment.epoch(), author_id: "olga", budget }
+  db.budget_changes.put(db.budget_changes.size(), change)
+}
+
+// Saves a new offer, and records that Ann made it.
+fn make_offer(edit db: State, offer: Offer, number: Int = 2) {
+  db.offers.put(number, offer)
+  record(edit db, true_event(db, ann, :made, number: number), number: number)
 }
 
 fn anns_offer() -> Offer {
@@ -69,16 +108,17 @@ test "only an officer can set someone else's name" {
 
 test "an offer is made by its owner, and stays theirs" {
   rule = "an offer is made by its owner, and stays theirs"
-  expect verdict(ann, db => db.offers.put(2, anns_offer())) == saved
-  expect verdict(olga, db => db.offers.put(2, anns_offer())) == rule
-  expect verdict(ann, db => db.offers.put(2, Offer { ..anns_offer(), stage: :checked(1) })) == rule
+  expect verdict(ann, db => make_offer(edit db, anns_offer())) == saved
+  expect verdict(olga, db => make_offer(edit db, anns_offer())) == rule
+  expect verdict(ann, db => make_offer(edit db, Offer { ..anns_offer(), stage: :checked(1) }))
+    == rule
   expect verdict(ann, db => db.offers.put(1, Offer { ..anns_offer(), owner_id: "bo" })) == rule
   expect verdict(ann, db => db.offers.remove(1)) == rule
 }
 
 test "only its owner changes an offer's address or phone number" {
   contact = Contact { ..details().contact, phone: "555 0199" }
-  expect verdict(ann, db => db.contacts.put(1, Private("ann", contact))) == saved
+  expect verdict(ann, what: :new_phone, db => db.contacts.put(1, Private("ann", contact))) == saved
   expect verdict(olga, db => db.contacts.put(1, Private(each("ann", "olga"), contact)))
     == "only its owner changes an offer's address or phone number"
 }
@@ -93,7 +133,7 @@ fn photo(owner_id: Str) -> Private<SavedFile> {
 
 test "only its owner changes an offer's photos" {
   rule = "only its owner changes an offer's photos"
-  expect verdict(ann, db => db.photos.put((1, "roof"), photo("ann"))) == saved
+  expect verdict(ann, what: :photo_added, db => db.photos.put((1, "roof"), photo("ann"))) == saved
   expect verdict(each(bo, olga), db => db.photos.put((1, "roof"), photo("ann"))) == rule
 
   // Bo could open a photo that was saved under his name.
@@ -101,7 +141,7 @@ test "only its owner changes an offer's photos" {
 }
 
 test "only an officer sets the budget" {
-  expect verdict(olga, db => db.fund.budget = 5) == saved
+  expect verdict(olga, db => set_budget(edit db, 5)) == saved
   expect verdict(ann, db => db.fund.budget = 5) == "only an officer sets the budget"
 }
 
@@ -200,7 +240,7 @@ test "an offer's revision goes up whenever it changes" {
 
 // Gives Ann's offer a new address, and takes it to the stage `to`, or leaves it alone for none.
 fn move_house(from: Stage, to: Stage?) -> Text {
-  verdict(ann, from: from, db => {
+  verdict(ann, from: from, what: :step(:revise), db => {
     db.contacts.put(1, Private("ann", details(address: "9 Hill Street").contact))
     if to is some(stage) { put_offer(edit db, stage) }
   })
@@ -216,7 +256,7 @@ test "a new address has to be checked again, and is refused from a counter on" {
 }
 
 fn remove_photo(from: Stage, raises_revision: Bool = true) -> Text {
-  verdict(ann, from: from, db => {
+  verdict(ann, from: from, what: :photo_removed, db => {
     db.photos.remove((1, "wall"))
     if raises_revision { put_offer(edit db, from) }
   })
@@ -234,7 +274,7 @@ test "nothing takes the fund over its budget, or out of step with the offers" {
   expect move(olga, :checked(20_000), accepted(20_000)) == saved
   expect move(olga, :checked(20_000.01), each(accepted(20_000.01), Stage.countered(20_000.01, 7)))
     == rule
-  expect verdict(olga, from: accepted(900), db => db.fund.budget = 899.99) == rule
+  expect verdict(olga, from: accepted(900), db => set_budget(edit db, 899.99)) == rule
   expect verdict(olga, from: accepted(900), db => db.fund.accepted = 0)
     == "the fund's total of accepted repairs is right"
   expect verdict(olga, from: :countered(900, 7), db => db.fund.held = 0)
@@ -243,12 +283,125 @@ test "nothing takes the fund over its budget, or out of step with the offers" {
 
 test "every change is recorded" {
   rule = "every change to an offer or the budget is recorded"
-  expect verdict(olga, is_recorded: false, db => put_offer(edit db, :checked(900))) == rule
-  expect verdict(olga, is_recorded: false, db => db.fund.budget = 5) == rule
+  expect verdict(olga, db => put_offer(edit db, :checked(900))) == rule
+  expect verdict(olga, db => db.fund.budget = 5) == rule
 }
 
 test "the record is never rewritten" {
   rule = "the record is never rewritten"
   expect verdict(olga, db => db.history.remove((1, 0))) == rule
   expect verdict(olga, db => db.budget_changes.remove(0)) == rule
+}
+
+test "every change to an offer's address, phone number or photos is recorded as that" {
+  rule = "every change to an offer's address, phone number or photos is recorded as that"
+  (what, contact) =
+    (each(none, some(Happening.message)), Contact { ..details().contact, phone: "1" })
+  expect verdict(ann, what: what, db => db.contacts.put(1, Private("ann", contact))) == rule
+  expect verdict(ann, what: what, db => db.photos.put((1, "roof"), photo("ann"))) == rule
+}
+
+const true_facts =
+  "an entry goes at the end of its owner's record, with the true author, time and figures"
+
+// The verdict on Olga's check at $900, when `falsify` has been at its entry.
+fn check_recorded(
+  key: (Int, Int) = (1, 1),
+  owner_id: Str = "ann",
+  falsify: fn(edit Event),
+) -> Text {
+  verdict(olga, db => {
+    put_offer(edit db, :checked(900))
+    var event = true_event(db, olga, :step(:check_estimate))
+    falsify(edit event)
+    db.history.put(key, Private(owner_id, event))
+  })
+}
+
+test "an offer's entry has the true author, time and figures" {
+  expect check_recorded(_ => {}) == saved
+  expect check_recorded(event => event.author_id = "omar") == true_facts
+  expect check_recorded(event => event.at = Moment.epoch() + 1ms) == true_facts
+  expect check_recorded(event => event.terms.months = 7) == true_facts
+  expect check_recorded(event => event.stage = :checked(901)) == true_facts
+  expect check_recorded(key: (1, each(-1, 2)), _ => {}) == true_facts
+  expect check_recorded(owner_id: "olga", _ => {}) == true_facts
+  expect verdict(ann, db => record(edit db, true_event(db, ann, :message), number: 2)) == true_facts
+}
+
+test "the budget's entry has the true author, time and amount" {
+  change = BudgetChange { at: Moment.epoch(), author_id: "olga", budget: 5 }
+  entries: List<(Int, BudgetChange)> = [
+    (1, BudgetChange { ..change, author_id: "omar" }),
+    (1, BudgetChange { ..change, at: Moment.epoch() + 1ms }),
+    (1, BudgetChange { ..change, budget: 6 }),
+    (-1, change),
+  ]
+
+  for (position, entry) in entries {
+    expect verdict(olga, db => {
+      db.fund.budget = 5
+      db.budget_changes.put(position, entry)
+    }) == true_facts
+  }
+
+  expect verdict(olga, db => set_budget(edit db, 20_000)) == true_facts
+}
+
+const true_name = "an entry names what happened, and is by the side that may do that"
+
+test "each step is recorded under its own name, and no other" {
+  (checked, countered) = (Stage.checked(900), Stage.countered(900, 9))
+  opened =
+    Stage.accepted(Deal { cost: 900, made_at: Moment.epoch(), opens: time.date(Moment.epoch()) })
+  steps: List<(Action, Person, Stage, Stage)> = [
+    (:revise, ann, checked, :submitted),
+    (:withdraw, ann, checked, :withdrawn),
+    (:agree, ann, countered, accepted(900)),
+    (:decline, ann, countered, checked),
+    (:check_estimate, olga, :submitted, checked),
+    (:accept, olga, checked, accepted(900)),
+    (:counter, olga, checked, countered),
+    (:take_back, olga, countered, checked),
+    (:turn_down, olga, checked, :turned_down),
+    (:set_opening, olga, accepted(900), opened),
+    (:cancel, olga, accepted(900), :canceled),
+  ]
+
+  expect steps.size == Action.all.size
+  for (action, person, from, to) in steps {
+    months: Months = if action is :agree { 9 } else { 6 }
+    for name in Action.all {
+      expected = if name == action { saved } else { true_name }
+      expect move(person, from, to, months: months, called: name) == expected
+    }
+  }
+}
+
+test "a step can't be recorded as something less, and nor can nothing be recorded as something" {
+  lesser = each(Happening.made, :message, :new_phone, :photo_added, :photo_removed)
+  expect verdict(ann, what: lesser, db => put_offer(edit db, :withdrawn)) == true_name
+  expect verdict(ann, what: lesser, _ => {}) == if lesser is :message { saved } else { true_name }
+}
+
+test "only its owner and the office write on an offer" {
+  expect verdict(each(ann, olga), what: :message, _ => {}) == saved
+  expect verdict(bo, what: :message, _ => {}) == true_name
+}
+
+test "a deal has the time that it was made" {
+  backdated = Stage.accepted(Deal { cost: 900, made_at: Moment.epoch() - 1h })
+  expect move(olga, each(Stage.checked(900), accepted(900)), backdated) == true_name
+  expect move(ann, :countered(900, 9), backdated, months: 9) == true_name
+}
+
+test "turning down and canceling need a reason" {
+  (from, to) = each((Stage.submitted, Stage.turned_down), (accepted(900), Stage.canceled))
+  expect verdict(olga, from: from, db => {
+    put_offer(edit db, to)
+    record(edit db, Event {
+      ..true_event(db, olga, :step(usual_step(from, to, :officer))),
+      note: " ",
+    })
+  }) == "turning down and canceling need a reason"
 }
