@@ -112,6 +112,26 @@ pub State is saved_state.Stored {
     )
     proved require kept_owner
 
+    kept_bidders = tx.keeps_rule(
+      "an officer makes no offers",
+      not is_officer or offers.all_changes(before.offers, (_, was, _) => was is not none),
+    )
+    proved require kept_bidders
+
+    kept_numbers = tx.keeps_rule(
+      "a new offer takes the next number, and keeps the time that it was made",
+      offers.all_changes(before.offers, (number, was, now) => match was {
+        none => number == before.offers.size() + 1 and now?.made_at == tx.now
+        some(earlier) => now?.made_at == earlier.made_at
+      }),
+    )
+    proved require kept_numbers
+
+    // Ties are settled by number, so a later offer must never get ahead of an earlier one.
+    if not tx.skips_proof {
+      proved require if before.is_numbered_from_one() { new_offers_come_last(before, after) }
+    }
+
     kept_contacts = tx.keeps_rule(
       "only its owner changes an offer's address or phone number",
       contacts.all_changes(before.contacts, (number, _, now) => {
@@ -280,6 +300,35 @@ pub State is saved_state.Stored {
       fund == before.fund or fund.accepted + fund.held <= fund.budget,
     )
     proved require kept_within_budget
+
+    kept_numbering = checks.keeps_rule(
+      "offers are numbered from 1, with no gaps",
+      offers.all_changes(before.offers, (number, was, _) => {
+        was is not none or 1 <= number <= offers.size()
+      }),
+    )
+    proved require kept_numbering
+    proved require if before.is_numbered_from_one() and checks.have_passed() {
+      after.is_numbered_from_one()
+    }
+  }
+}
+
+spec fn State.is_numbered_from_one(self) -> Bool {
+  every number: Int {
+    if @offers.row(number) is not none { 1 <= number <= @offers.size() }
+  }
+}
+
+pub proof fn a_new_state_is_numbered() { claim State {}.is_numbered_from_one() }
+
+spec fn new_offers_come_last(before: State, after: State) -> Bool {
+  every earlier: Int, later: Int {
+    if before.offers.row(earlier) is not none
+        and before.offers.row(later) is none
+        and after.offers.row(later) is not none {
+      earlier < later
+    }
   }
 }
 

@@ -116,6 +116,19 @@ test "an offer is made by its owner, and stays theirs" {
   expect verdict(ann, db => db.offers.remove(1)) == rule
 }
 
+test "an officer makes no offers" {
+  expect verdict(promoted_ann, db => make_offer(edit db, anns_offer()))
+    == "an officer makes no offers"
+}
+
+test "a new offer takes the next number, and keeps the time that it was made" {
+  rule = "a new offer takes the next number, and keeps the time that it was made"
+  expect verdict(ann, db => make_offer(edit db, anns_offer(), number: each(-1, 0, 3))) == rule
+  backdated = Offer { ..anns_offer(), made_at: Moment.epoch() - 1h }
+  expect verdict(ann, db => make_offer(edit db, backdated)) == rule
+  expect verdict(ann, db => db.offers.put(1, backdated)) == rule
+}
+
 test "only its owner changes an offer's address or phone number" {
   contact = Contact { ..details().contact, phone: "555 0199" }
   expect verdict(ann, what: :new_phone, db => db.contacts.put(1, Private("ann", contact))) == saved
