@@ -11,4 +11,9 @@ pub data Fund { budget: Budget = 0, accepted: Budget = 0, held: Budget = 0 }
 // Officers are sent all of it.
 pub Fund is Json
 
-pub fn Fund.remaining(self) -> Money { @budget - @accepted - @held }
+pub fn Fund.remaining(self) -> Money {
+  // The claim on when a step is refused for money is written with this.
+  claim result + @accepted + @held == @budget
+
+  @budget - @accepted - @held
+}

@@ -11,6 +11,8 @@ pub data Ranked { bid: Bid, mark: Mark, money_left: Money }
 
 // The cost per bed per month, to the nearest cent. It's only for showing, and never for ranking.
 pub fn nearest_rate(cost: Cost, beds: Beds, months: Months) -> Money {
+  claim 2 * (result.units * (beds * months) - cost.units).abs() <= beds * months
+
   cost.div(beds * months, :half_up)
 }
 
@@ -22,7 +24,7 @@ fn goes_before(a: Bid, b: Bid) -> Bool {
 }
 
 // The brief's order, written apart from the code that sorts.
-spec fn is_in_order(upper: Bid, lower: Bid) -> Bool {
+pub spec fn is_in_order(upper: Bid, lower: Bid) -> Bool {
   saving =
     lower.cost.units * (upper.beds * upper.months) - upper.cost.units * (lower.beds * lower.months)
   saving > 0 or (saving == 0 and upper.number <= lower.number)
@@ -74,7 +76,7 @@ spec fn marked_cents(rows: [Ranked]) -> Int {
 }
 
 // Whether each row has the mark that the brief gives it.
-spec fn is_marked_in_order(rows: [Ranked], remaining: Money) -> Bool {
+pub spec fn is_marked_in_order(rows: [Ranked], remaining: Money) -> Bool {
   every i in 0..rows.size {
     row = rows[i]
     row.money_left.units == remaining.units - marked_cents(rows[..i])

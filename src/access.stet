@@ -4,10 +4,11 @@ import calls
 import server/backend { Tx, User }
 import server/backend_uploads { SavedFile }
 import server/private_rows { Private }
-import ../share/ranking { Mark, Ranked, rank }
+import ../share/ranking { Bid, Mark, Ranked, rank }
 import ../share/stage { Action, Party }
 import ../share/terms { Contact }
 import ./offer { Offer }
+import ./ranking_rules { has_every_checked_offer, is_saved, is_the_ranking }
 import ./roles { Role }
 import ./state { Event, State }
 
@@ -103,6 +104,17 @@ pub data Standing { place: Int, mark: Mark }
 
 // This is all that an owner learns from the other offers and the budget.
 pub fn Caller.standing(self, db: State, number: Int) -> Standing? {
+  claim if succeeds {
+    (result is not none) == (db.offers.row(number)?.stage is some(:checked(_) | :countered(_, _)))
+  }
+
+  // An owner is told the place and the mark that the officers see.
+  claim if succeeds and result is some(found) {
+    ranking(db).get(found.place - 1) is some(row)
+      and row.bid.number == number
+      and row.mark == found.mark
+  }
+
   if @offer(db, number).bid(number) is none { return none }
   for index, row in ranking(db) {
     if row.bid.number == number { return Standing { place: index + 1, mark: row.mark } }
@@ -135,6 +147,17 @@ pub fn Office.unread(self, db: State) -> List<(Int, Int)> { db.unread.all().keys
 pub fn Office.ranking(self, db: State) -> List<Ranked> { ranking(db) }
 
 fn ranking(db: State) -> List<Ranked> {
-  offers = db.offers.all_by(it => it.ranked).to_list()
-  rank(offers.filter_map(((number, offer)) => offer.bid(number)), db.fund.remaining())
+  claim is_the_ranking(result, db)
+
+  rank(bids(db), db.fund.remaining())
+}
+
+fn bids(db: State) -> List<Bid> {
+  claim has_every_checked_offer(result, db)
+  claim every bid in result { is_saved(bid, db) }
+  claim result.all_distinct(bid => bid.number)
+
+  // A proof can't tell that a walk of an index has each offer once, but a Map does.
+  offers = db.offers.all_by(it => it.ranked).to_map()
+  offers.map((number, offer) => offer.bid(number) else panic("only checked offers are indexed"))
 }

@@ -6,6 +6,8 @@ import ../share/ranking { Bid, Mark, Ranked, nearest_rate }
 import ../share/terms { Cost, Money }
 import ./access { Caller }
 import ./listing { Listed, listed }
+import ./ranking_rules { is_the_ranking }
+import ./roles { Role }
 import ./state { State }
 
 // `money_left` is what the marked offers above this one leave for it.
@@ -20,6 +22,13 @@ pub data Placed {
 
 pub Placed is fields.Fields
 
+// The row as someone who reads the board would take it.
+spec fn as_ranked(row: Placed) -> Ranked {
+  Listed { number, beds, months, stage, .. } = row.offer
+  bid = Bid { number, cost: row.cost, beds, months, is_held: stage is :countered(_, _) }
+  Ranked { bid, mark: row.mark, money_left: row.money_left }
+}
+
 // An owner's note, and its position in the offer's history.
 pub data Unread { offer: Listed, position: Int, at: Moment, text: Text }
 
@@ -27,6 +36,13 @@ pub data Board { fund: Fund, ranking: List<Placed>, to_check: List<Listed>, unre
 
 // Everyone's first screen asks for this, and an owner gets none.
 export query overview(user: User, db: State) -> Board? {
+  claim if succeeds { (result is not none) == (user.role >= Role.officer.rank()) }
+  claim if succeeds and result is some(board) {
+    board.fund == db.fund
+      and is_the_ranking(board.ranking.map(as_ranked), db)
+      and every i in 0..board.ranking.size { board.ranking[i].place == i + 1 }
+  }
+
   caller = access.reader(user)
   office = try caller.office()
   ranking = office.ranking(db)

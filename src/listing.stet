@@ -24,6 +24,11 @@ pub data Listed {
 pub Listed is fields.Fields
 
 pub fn listed(db: State, caller: Caller, number: Int, offer: Offer) -> Listed {
+  // A decision sends back this number and revision, so they have to go with what's shown.
+  claim result.number == number and result.revision == offer.revision
+  claim result.stage == offer.stage and result.estimate == offer.terms.estimate
+  claim result.beds == offer.terms.beds and result.months == offer.terms.months
+
   Listed {
     number,
     revision: offer.revision,

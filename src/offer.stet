@@ -106,6 +106,11 @@ pub fn Offer.bid(self, number: Int) -> Bid? {
     bid.cost == @stage.checked_cost() and bid.beds == @terms.beds and bid.months == @terms.months
   }
 
+  // The number settles ties, and money that's held isn't counted twice.
+  claim if result is some(bid) {
+    bid.number == number and bid.is_held == (@stage is :countered(_, _))
+  }
+
   (beds, months) = (@terms.beds, @terms.months)
   match @stage {
     :checked(cost) => Bid { number, cost, beds, months }
