@@ -93,6 +93,7 @@ pub fn rank(bids: List<Bid>, remaining: Money) -> List<Ranked> {
     every j in i + 1..result.size { is_in_order(result[i].bid, result[j].bid) }
   }
 
+  claim result.map(row => row.bid) == in_order(bids)  // So the money moves no offer's place.
   claim is_marked_in_order(result, remaining)
 
   // An officer can accept every marked offer, and is then left with too little for any other.

@@ -16,10 +16,14 @@ import ./state { Event, State }
 pub check Caller { id: Text, is_officer: Bool }
 
 pub fn reader(user: User) -> Caller {
+  claim result.id == user.id and result.is_officer == (user.role >= Role.officer.rank())
+
   Caller { id: user.id, is_officer: user.role >= Role.officer.rank() }
 }
 
 pub fn writer(tx: Tx) -> Caller {
+  claim result.id == tx.user_id and result.is_officer == (tx.role >= Role.officer.rank())
+
   Caller { id: tx.user_id, is_officer: tx.role >= Role.officer.rank() }
 }
 
@@ -40,6 +44,8 @@ pub fn Caller.check_may_offer(self) {
 
 // The caller's own offers with their numbers, oldest first.
 pub fn Caller.own_offers(self, db: State) -> List<(Int, Offer)> {
+  claim every (_, offer) in result { offer.owner_id == @id }
+
   db.offers.all_with_key(it => it.owner, @id).to_list()
 }
 
@@ -87,6 +93,10 @@ pub fn Caller.events(self, db: State, number: Int) -> List<Event> {
 
 // Whoever may see an offer may see the rest of its owner's.
 pub fn Caller.same_owners_offers(self, db: State, number: Int) -> List<(Int, Offer)> {
+  claim if succeeds {
+    @is_officer or every (_, offer) in result { offer.owner_id == @id }
+  }
+
   owner_id = @offer(db, number).owner_id
   db.offers.all_with_key(it => it.owner, owner_id).to_list().filter(row => row.0 != number)
 }
@@ -128,10 +138,14 @@ pub fn Caller.standing(self, db: State, number: Int) -> Standing? {
 pub check Office {}
 
 pub fn Caller.office(self) -> Office? {
+  claim (result is not none) == @is_officer
+
   if @is_officer { Office {} } else { none }
 }
 
 pub fn Caller.as_office(self) -> Office {
+  claim succeeds == @is_officer
+
   @office() else fail calls.forbidden("Only an officer can do that.")
 }
 

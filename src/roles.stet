@@ -18,3 +18,6 @@ pub fn with_rank(rank: Int) -> Role {
 pub fn check_at_least(rank: Int, least: Role) {
   if rank < least.rank() { fail calls.forbidden("You aren't allowed to do that.") }
 }
+
+// The rules and the code both tell an officer by these ranks.
+claim Role.owner.rank() == 0 and 0 < Role.officer.rank() < Role.admin.rank()
