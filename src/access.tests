@@ -2,19 +2,22 @@ import calls { Edit }
 import server/access_test { Customer }
 import server/scenarios { TestClient, anonymous }
 import server/two_worlds
-import ../share/terms { Contact, Details, Terms }
+import ../share/terms { Contact, Cost, Details, Terms }
 import ./account { joined, signed_in }
 import ./main { play }
 import ./people { invited }
-import ./samples { checked_offer, details, palm_court, picture, seen }
+import ./samples { checked_offer, details, officer_with, palm_court, picture, seen }
 import ./budget
 import ./decisions
 import ./answers
 import ./offers
+import ./offer_page
 import ./photos
 
 // This fails if a user can see or change what's another's, or use what's only for staff. It finds
-// each export by itself.
+// each export by itself. It calls board/overview "not tested", since that sends an owner nothing at
+// all, which is proved. It would still fail if that changed, so don't list the route as an
+// exception.
 test "each route keeps users apart" with scenarios {
   set_time_limit(5m)
   access_test.run(play, set_up_users, [
@@ -35,6 +38,7 @@ test "only officers can tell what an owner's email address is" with scenarios {
       () => admin.post_call(Server.people.invite("Ann", "ann@example.com", :owner)),
       () => admin.post_call(Server.people.invite("Ann", "amy@example.com", :owner)),
     )
+    try_the_rest(bo)
   })
 }
 
@@ -59,8 +63,53 @@ test "another owner learns nothing of what's in an offer" with scenarios {
       () => ann.post_call(Server.offers.make(details())),
       () => ann.post_call(Server.offers.make(other)),
     )
-    _ = bo.post_call(Server.photos.add(1, picture()))
+    try_the_rest(bo)
   })
+}
+
+// With either budget, Ann's first offer fits and her second doesn't.
+test "an owner learns nothing of the budget, beyond their own mark" with scenarios {
+  set_time_limit(5m)
+  two_worlds.run(play, worlds => {
+    (ann, olga) = (joined("ann"), officer_with(50_000))
+    costs: List<Cost> = [1_000, 900_000, 2_000, 3_000, 4_000]
+    for cost in costs { _ = checked_offer(ann, olga, cost) }
+    for number in 3..=5 { olga.send(Server.decisions.counter(seen(ann, number), 9)) }
+    _ = worlds.secretly_either(
+      owner: olga,
+      outsiders: [ann, anonymous()],
+      () => olga.post_call(Server.budget.set(Edit.of(50_000, 10_000))),
+      () => olga.post_call(Server.budget.set(Edit.of(50_000, 870_000.25))),
+    )
+
+    expect [1, 2, 3].map(number => ann.send(Server.offer_page.standing(number))?.mark)
+      == [some(:fits), some(:too_dear), some(:held)]
+
+    // Each of these needs a number and a revision that agree, or a right guess.
+    ann.send(Server.answers.agree(seen(ann, 3)))
+    ann.send(Server.answers.decline(seen(ann, 4)))
+    ann.send(Server.answers.withdraw(seen(ann, 5)))
+    too_dear = seen(ann, 2)
+    for call in [
+      Server.decisions.accept(too_dear),
+      Server.decisions.counter(too_dear, 9),
+      Server.decisions.take_back(too_dear),
+      Server.decisions.turn_down(too_dear, "No."),
+      Server.decisions.set_opening(too_dear, none),
+      Server.decisions.cancel(too_dear, "No."),
+    ] {
+      _ = ann.post_call(call)
+    }
+
+    _ = ann.post_call(Server.budget.set(Edit.of(10_000, 1)))
+    try_the_rest(ann)
+  })
+}
+
+// `two_worlds` can't make up a picture or a mailed link, so the outsiders send these in the scene.
+fn try_the_rest(owner: TestClient) {
+  _ = owner.post_call(Server.photos.add(1, picture()))
+  _ = invited("cy")  // A visitor follows the link, and sets a password.
 }
 
 // List what a lower role may use after `except`, so that a route that's added later is refused too.
@@ -96,7 +145,10 @@ fn make_offers(owner: TestClient, name: Str, admin: TestClient) {
   terms = Terms { ..palm_court, property: "{name}'s house" }
   numbers = [1, 2, 3, 4, 5].map(_ => checked_offer(owner, admin, 9_000, terms: terms))
   for number in numbers[1..] { admin.send(Server.decisions.counter(seen(owner, number), 9)) }
-  owner.send(Server.photos.add(owner.send(Server.offers.make(details(terms: terms))), picture()))
+  unchecked = owner.send(Server.offers.make(details(terms: terms)))
+  owner.send(Server.photos.add(unchecked, picture()))
+  flat = details(terms: Terms { ..terms, kind: :apartment })
+  _ = owner.send(Server.offers.revise(unchecked, Edit.of(details(terms: terms), flat)))
   owner.send(Server.answers.agree(seen(owner, numbers[1])))
   owner.send(Server.answers.withdraw(seen(owner, numbers[3])))
   owner.send(Server.answers.decline(seen(owner, numbers[2])))
