@@ -2,7 +2,7 @@ import test_tabs { css }
 import server/scenarios { anonymous, kill, start }
 import ./account { joined }
 import ./main { play }
-import ./samples { checked_offer, details, officer, picture, seen }
+import ./samples { checked_offer, details, officer, officer_with, picture, seen }
 import ./offers
 import ./offer_page
 import ./answers
@@ -53,6 +53,19 @@ test "an offer has up to eight photos, which stay once it's checked" {
     ann.send(Server.answers.withdraw(seen(ann, number)))
     expect ann.send(Server.photos.add(number, picture())) fails e
       and e.message == "This offer is closed."
+  })
+}
+
+test "a photo can be added to a counter or a deal, and leaves it as it was" {
+  play(() => {
+    (ann, olga) = (joined("ann"), officer_with(30_000))
+    olga.send(Server.decisions.counter(seen(olga, checked_offer(ann, olga, 9_000)), 9))
+    countered = seen(ann, 1)
+    ann.send(Server.photos.add(1, picture()))
+    ann.send(Server.answers.agree(countered))
+    ann.send(Server.photos.add(1, picture()))
+    page = ann.send(Server.offer_page.get(1))
+    expect page.photo_ids.size == 2 and page.listed.stage is :accepted(_)
   })
 }
 
