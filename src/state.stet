@@ -11,7 +11,7 @@ import ../share/fund { Budget, Fund }
 import ../share/stage { Stage }
 import ../share/terms { Address, Contact, Terms }
 import ./offer { Offer }
-import ./offer_rules
+import ./offer_rules { Author }
 import ./record_rules
 import ./roles { Role }
 
@@ -90,7 +90,17 @@ pub State is saved_state.Stored {
   // This runs after every change, whichever mutation, job or sign-up made it. If a rule is broken,
   // nothing is saved. `stet prove` shows that no change breaks one that has a `proved require`.
   fn rules(before: State, after: State, edit tx: saved_state.Tx) {
-    State { names, offers, contacts, history, photos, unread: _, fund, budget_changes } = after
+    State {
+      names,
+      fund,
+      offers: _,
+      contacts: _,
+      history: _,
+      photos: _,
+      unread: _,
+      budget_changes: _,
+    } = after
+
     is_officer = tx.role >= Role.officer.rank()
 
     only_own_name = names.all_changes(before.names, (member_id, _, _) => member_id == tx.user_id)
@@ -102,179 +112,10 @@ pub State is saved_state.Stored {
     )
     proved require kept_budget
 
-    kept_owner = tx.keeps_rule(
-      "an offer is made by its owner, and stays theirs",
-      offers.all_changes(before.offers, (_, was, now) => match (was, now) {
-        (none, some(made)) => made.owner_id == tx.user_id and made.stage is :submitted
-        (some(earlier), some(later)) => later.owner_id == earlier.owner_id
-        (_, none) => false
-      }),
-    )
-    proved require kept_owner
-
-    kept_bidders = tx.keeps_rule(
-      "an officer makes no offers",
-      not is_officer or offers.all_changes(before.offers, (_, was, _) => was is not none),
-    )
-    proved require kept_bidders
-
-    kept_numbers = tx.keeps_rule(
-      "a new offer takes the next number, and keeps the time that it was made",
-      offers.all_changes(before.offers, (number, was, now) => match was {
-        none => number == before.offers.size() + 1 and now?.made_at == tx.now
-        some(earlier) => now?.made_at == earlier.made_at
-      }),
-    )
-    proved require kept_numbers
-
-    // Ties are settled by number, so a later offer must never get ahead of an earlier one.
-    if not tx.skips_proof {
-      proved require if before.is_numbered_from_one() { new_offers_come_last(before, after) }
-    }
-
-    kept_contacts = tx.keeps_rule(
-      "only its owner changes an offer's address or phone number",
-      contacts.all_changes(before.contacts, (number, _, now) => {
-        now?.owner == tx.user_id and offers.get(number)?.owner_id == tx.user_id
-      }),
-    )
-    proved require kept_contacts
-
-    kept_photos = tx.keeps_rule(
-      "only its owner changes an offer's photos",
-      photos.all_changes(before.photos, ((number, _), _, now) => {
-        offers.get(number)?.owner_id == tx.user_id and (now is none or now?.owner == tx.user_id)
-      }),
-    )
-    proved require kept_photos
-
-    author = offer_rules.Author { id: tx.user_id, is_officer }
-    kept_terms = tx.keeps_rule(
-      "only its owner changes an offer's terms, or adds months to it",
-      all_edits(before, after, (was, now) => offer_rules.respects_terms(was, now, author)),
-    )
-    proved require kept_terms
-
-    kept_checks = tx.keeps_rule(
-      "a checked estimate comes from another officer, and is for the offer as they checked it",
-      all_edits(before, after, (was, now) => offer_rules.respects_check(was, now, author)),
-    )
-    proved require kept_checks
-
-    kept_consent = tx.keeps_rule(
-      "a deal needs both the office and the owner",
-      all_edits(before, after, (was, now) => offer_rules.has_consent(was, now, author)),
-    )
-    proved require kept_consent
-
-    kept_deals = tx.keeps_rule(
-      "what was accepted can only be canceled whole, by an officer",
-      all_edits(before, after, (was, now) => offer_rules.respects_deal(was, now, author)),
-    )
-    proved require kept_deals
-
-    kept_closing = tx.keeps_rule(
-      "only its owner withdraws an offer, only another officer turns it down, and closing is final",
-      all_edits(before, after, (was, now) => offer_rules.respects_closing(was, now, author)),
-    )
-    proved require kept_closing
-
-    kept_progress = tx.keeps_rule(
-      "only its owner takes an offer's check away, and only the two sides end a counter",
-      all_edits(before, after, (was, now) => offer_rules.respects_progress(was, now, author)),
-    )
-    proved require kept_progress
-
-    kept_revisions = tx.keeps_rule(
-      "an offer's revision goes up whenever it changes",
-      all_edits(before, after, (was, now) => now.revision > was.revision),
-    )
-    proved require kept_revisions
-
-    kept_addresses = tx.keeps_rule(
-      "a new address has to be checked again, and is refused from a counter on",
-      contacts.all_changes(before.contacts, (number, was, now) => {
-        earlier = before.offers.get(number) else return true
-        address_in(now) == address_in(was)
-          or (offers.get(number) is some(later) and offer_rules.starts_over(earlier, later))
-      }),
-    )
-    proved require kept_addresses
-
-    kept_evidence = tx.keeps_rule(
-      "a photo is removed only before the check, and that raises the revision",
-      photos.all_changes(before.photos, ((number, _), was, _) => {
-        was is none
-          or (before.offers.get(number) is some(earlier)
-            and earlier.stage is :submitted
-            and offers.get(number) is some(later)
-            and later.revision > earlier.revision)
-      }),
-    )
-    proved require kept_evidence
-
-    kept_recording = tx.keeps_rule(
-      "every change to an offer or the budget is recorded",
-      offers.all_changes(before.offers, (number, _, _) => {
-        history.count_under(number) > before.history.count_under(number)
-      })
-        and (fund.budget == before.fund.budget
-          or budget_changes.size() > before.budget_changes.size()),
-    )
-    proved require kept_recording
-
-    kept_record = tx.keeps_rule(
-      "the record is never rewritten",
-      history.all_old_rows(before.history, _ => false)
-        and budget_changes.all_old_rows(before.budget_changes, _ => false),
-    )
-    proved require kept_record
-
-    kept_side_recording = tx.keeps_rule(
-      "every change to an offer's address, phone number or photos is recorded as that",
-      contacts.all_changes(before.contacts, (number, _, _) => {
-        newly_recorded(before, after, number) is some(:made | :new_phone | :step(:revise))
-      })
-        and photos.all_changes(before.photos, ((number, _), _, now) => {
-          newly_recorded(before, after, number)
-            == if now is none { :photo_removed } else { :photo_added }
-        }),
-    )
-    proved require kept_side_recording
-
-    kept_facts = tx.keeps_rule(
-      "an entry goes at the end of its owner's record, with the true author, time and figures",
-      history.all_changes(before.history, ((number, position), _, now) => {
-        now is some(stored)
-          and offers.get(number) is some(offer)
-          and stored.owner == offer.owner_id
-          and position == before.history.count_under(number)
-          and record_rules.has_true_facts(inside(stored), offer, author, tx.now)
-      })
-        and budget_changes.all_changes(before.budget_changes, (position, _, now) => {
-          position == before.budget_changes.size()
-            and now == BudgetChange { at: tx.now, author_id: tx.user_id, budget: fund.budget }
-            and fund.budget != before.fund.budget
-        }),
-    )
-    proved require kept_facts
-
-    kept_naming = tx.keeps_rule(
-      "an entry names what happened, and is by the side that may do that",
-      history.all_changes(before.history, ((number, _), _, now) => {
-        now is some(stored)
-          and record_rules.names_the_change(inside(stored), number, before, after, author)
-      }),
-    )
-    proved require kept_naming
-
-    kept_reasons = tx.keeps_rule(
-      "turning down and canceling need a reason",
-      history.all_changes(before.history, (_, _, now) => {
-        now is some(stored) and record_rules.gives_any_reason_due(inside(stored))
-      }),
-    )
-    proved require kept_reasons
+    author = Author { id: tx.user_id, is_officer }
+    guard_ownership(before, after, edit tx, author)
+    guard_steps(before, after, edit tx, author)
+    guard_record(before, after, edit tx, author)
   }
 
   // These are proved too, and a release tests them on the rows that it starts with.
@@ -312,6 +153,194 @@ pub State is saved_state.Stored {
       after.is_numbered_from_one()
     }
   }
+}
+
+// Who makes an offer, and what stays theirs.
+fn guard_ownership(before: State, after: State, edit tx: saved_state.Tx, author: Author) {
+  State { offers, contacts, photos, .. } = after
+
+  kept_owner = tx.keeps_rule(
+    "an offer is made by its owner, and stays theirs",
+    offers.all_changes(before.offers, (_, was, now) => match (was, now) {
+      (none, some(made)) => made.owner_id == tx.user_id and made.stage is :submitted
+      (some(earlier), some(later)) => later.owner_id == earlier.owner_id
+      (_, none) => false
+    }),
+  )
+  proved require kept_owner
+
+  kept_bidders = tx.keeps_rule(
+    "an officer makes no offers",
+    not author.is_officer or offers.all_changes(before.offers, (_, was, _) => was is not none),
+  )
+  proved require kept_bidders
+
+  kept_numbers = tx.keeps_rule(
+    "a new offer takes the next number, and keeps the time that it was made",
+    offers.all_changes(before.offers, (number, was, now) => match was {
+      none => number == before.offers.size() + 1 and now?.made_at == tx.now
+      some(earlier) => now?.made_at == earlier.made_at
+    }),
+  )
+  proved require kept_numbers
+
+  // Ties are settled by number, so a later offer must never get ahead of an earlier one.
+  if not tx.skips_proof {
+    proved require if before.is_numbered_from_one() { new_offers_come_last(before, after) }
+  }
+
+  kept_contacts = tx.keeps_rule(
+    "only its owner changes an offer's address or phone number",
+    contacts.all_changes(before.contacts, (number, _, now) => {
+      now?.owner == tx.user_id and offers.get(number)?.owner_id == tx.user_id
+    }),
+  )
+  proved require kept_contacts
+
+  kept_photos = tx.keeps_rule(
+    "only its owner changes an offer's photos",
+    photos.all_changes(before.photos, ((number, _), _, now) => {
+      offers.get(number)?.owner_id == tx.user_id and (now is none or now?.owner == tx.user_id)
+    }),
+  )
+  proved require kept_photos
+}
+
+// How an offer that's already there may change.
+fn guard_steps(before: State, after: State, edit tx: saved_state.Tx, author: Author) {
+  State { offers, contacts, photos, .. } = after
+
+  kept_terms = tx.keeps_rule(
+    "only its owner changes an offer's terms, or adds months to it",
+    all_edits(before, after, (was, now) => offer_rules.respects_terms(was, now, author)),
+  )
+  proved require kept_terms
+
+  kept_checks = tx.keeps_rule(
+    "a checked estimate comes from another officer, and is for the offer as they checked it",
+    all_edits(before, after, (was, now) => offer_rules.respects_check(was, now, author)),
+  )
+  proved require kept_checks
+
+  kept_consent = tx.keeps_rule(
+    "a deal needs both the office and the owner",
+    all_edits(before, after, (was, now) => offer_rules.has_consent(was, now, author)),
+  )
+  proved require kept_consent
+
+  kept_deals = tx.keeps_rule(
+    "what was accepted can only be canceled whole, by an officer",
+    all_edits(before, after, (was, now) => offer_rules.respects_deal(was, now, author)),
+  )
+  proved require kept_deals
+
+  kept_closing = tx.keeps_rule(
+    "only its owner withdraws an offer, only another officer turns it down, and closing is final",
+    all_edits(before, after, (was, now) => offer_rules.respects_closing(was, now, author)),
+  )
+  proved require kept_closing
+
+  kept_progress = tx.keeps_rule(
+    "only its owner takes an offer's check away, and only the two sides end a counter",
+    all_edits(before, after, (was, now) => offer_rules.respects_progress(was, now, author)),
+  )
+  proved require kept_progress
+
+  kept_revisions = tx.keeps_rule(
+    "an offer's revision goes up whenever it changes",
+    all_edits(before, after, (was, now) => now.revision > was.revision),
+  )
+  proved require kept_revisions
+
+  kept_addresses = tx.keeps_rule(
+    "a new address has to be checked again, and is refused from a counter on",
+    contacts.all_changes(before.contacts, (number, was, now) => {
+      earlier = before.offers.get(number) else return true
+      address_in(now) == address_in(was)
+        or (offers.get(number) is some(later) and offer_rules.starts_over(earlier, later))
+    }),
+  )
+  proved require kept_addresses
+
+  kept_evidence = tx.keeps_rule(
+    "a photo is removed only before the check, and that raises the revision",
+    photos.all_changes(before.photos, ((number, _), was, _) => {
+      was is none
+        or (before.offers.get(number) is some(earlier)
+          and earlier.stage is :submitted
+          and offers.get(number) is some(later)
+          and later.revision > earlier.revision)
+    }),
+  )
+  proved require kept_evidence
+}
+
+// What each change has to add to the record.
+fn guard_record(before: State, after: State, edit tx: saved_state.Tx, author: Author) {
+  State { offers, contacts, history, photos, fund, budget_changes, .. } = after
+
+  kept_recording = tx.keeps_rule(
+    "every change to an offer or the budget is recorded",
+    offers.all_changes(before.offers, (number, _, _) => {
+      history.count_under(number) > before.history.count_under(number)
+    })
+      and (fund.budget == before.fund.budget
+        or budget_changes.size() > before.budget_changes.size()),
+  )
+  proved require kept_recording
+
+  kept_record = tx.keeps_rule(
+    "the record is never rewritten",
+    history.all_old_rows(before.history, _ => false)
+      and budget_changes.all_old_rows(before.budget_changes, _ => false),
+  )
+  proved require kept_record
+
+  kept_side_recording = tx.keeps_rule(
+    "every change to an offer's address, phone number or photos is recorded as that",
+    contacts.all_changes(before.contacts, (number, _, _) => {
+      newly_recorded(before, after, number) is some(:made | :new_phone | :step(:revise))
+    })
+      and photos.all_changes(before.photos, ((number, _), _, now) => {
+        newly_recorded(before, after, number)
+          == if now is none { :photo_removed } else { :photo_added }
+      }),
+  )
+  proved require kept_side_recording
+
+  kept_facts = tx.keeps_rule(
+    "an entry goes at the end of its owner's record, with the true author, time and figures",
+    history.all_changes(before.history, ((number, position), _, now) => {
+      now is some(stored)
+        and offers.get(number) is some(offer)
+        and stored.owner == offer.owner_id
+        and position == before.history.count_under(number)
+        and record_rules.has_true_facts(inside(stored), offer, author, tx.now)
+    })
+      and budget_changes.all_changes(before.budget_changes, (position, _, now) => {
+        position == before.budget_changes.size()
+          and now == BudgetChange { at: tx.now, author_id: tx.user_id, budget: fund.budget }
+          and fund.budget != before.fund.budget
+      }),
+  )
+  proved require kept_facts
+
+  kept_naming = tx.keeps_rule(
+    "an entry names what happened, and is by the side that may do that",
+    history.all_changes(before.history, ((number, _), _, now) => {
+      now is some(stored)
+        and record_rules.names_the_change(inside(stored), number, before, after, author)
+    }),
+  )
+  proved require kept_naming
+
+  kept_reasons = tx.keeps_rule(
+    "turning down and canceling need a reason",
+    history.all_changes(before.history, (_, _, now) => {
+      now is some(stored) and record_rules.gives_any_reason_due(inside(stored))
+    }),
+  )
+  proved require kept_reasons
 }
 
 spec fn State.is_numbered_from_one(self) -> Bool {
