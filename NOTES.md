@@ -13,6 +13,8 @@ The brief leaves these open. Each says what the app does today.
    pay for the stated repair, and the checked estimate is what it sets aside for that. The owner is
    told the figure, and may withdraw until the offer is accepted.
 5. **Is an edited offer still "earlier"?** Yes. It keeps its number, which settles ties.
+6. **Does a change of photos stop a decision that's being made?** Removing one does, since a check
+   may rest on it. Adding one doesn't, and nor does a new phone number or a message.
 
 ## Rules that must always hold
 

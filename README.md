@@ -15,33 +15,52 @@ To work on it, use `stet run --watch`, `stet test` and `stet prove`. The first t
 
 ## What's proved
 
-For every change that the server can save:
+For every change that the server can save, by any route:
 - Accepted repairs, with the money that's held for counters, never exceed the budget. Only an officer sets the budget.
-- Only its owner makes an offer, or changes its beds, months, repair, address, phone number or photos.
-- Only an officer who isn't the owner checks, accepts or counters an offer. It's accepted only at its checked estimate, and a change to its terms takes the check away, unless that's the owner agreeing to a counter.
+- Only its owner makes an offer, or changes its beds, months, repair, address, phone number or photos. An officer makes none.
+- A new offer gets a higher number than every earlier one.
+- Only an officer who isn't the owner checks, accepts or counters an offer. It's accepted only at its checked estimate, and a change to its terms or address takes the check away, unless that's the owner agreeing to a counter.
 - A counter asks for more months, and becomes a deal only by the owner's own act, on just those months.
-- A deal's terms and cost stay as they are, unless an officer cancels it.
-- No offer is deleted. Each change to one or to the budget adds an entry to the record, and no entry is ever changed. What an entry says is only tested.
+- A deal's terms, address and cost stay as they are. An officer can cancel it, but only while it has no opening day.
+- Only its owner withdraws an offer, declines a counter or takes a check away. Only an officer who isn't the owner turns an offer down, takes back a counter or cancels, and the first and last need a reason. A closed offer's terms, address and stage never change.
+- A photo is removed only from an offer that's waiting for a check.
+- An offer's revision goes up whenever its terms, stage or address change, or a photo is removed.
+- No offer is deleted. Each change to an offer, its contact details, its photos or the budget adds an entry at the end of the record. The entry has the true author and time, names what happened, and has the figures that the change left. No entry is ever changed. That it keeps a note's words as they were typed is only tested.
 
-For the functions that decide:
-- The ranking has each offer that it's given once, in exact order of cost per bed per month, with ties going to the lower offer number. Leaving aside those whose money is already held, it marks just those that fit, in that order, and together they never cost more than the money that it's given. An offer is ranked on its checked estimate and its owner's months. Finding the offers, numbering them in the order that they're made, and passing in the remaining money are only tested.
-- A step is refused for money only if the remaining money doesn't cover what it adds, and an owner's yes adds nothing.
-- An address, a phone number, a history or a photo is opened only for an officer or the account that it's saved under.
+For decisions:
+- A decision is saved only if the offer still has the revision that the person sent, and then it's just that step on just that offer. Every step but an owner's edit has to go through that test. This stops at code that would write an offer's row by hand, which only the rules above would limit. That the page sends the revision that it showed is only tested.
+- A step is refused for money only if the remaining money doesn't cover what it adds. An owner's step never is.
 
-These proofs rest on Stet's store, which runs one change at a time, and on its sign-in.
+For the ranking, from the saved offers to the board that an officer is sent:
+- It has every checked or countered offer once, and no other, on its checked estimate and its owner's beds and months.
+- It's in exact order of cost per bed per month, with ties going to the lower number, which is the earlier offer.
+- The marks start from the budget, less what's accepted or held. Leaving aside the offers whose money is already held, just those that fit are marked, in that order, and together they never cost more than that.
+- An owner is sent the same place and mark. Drawing any of this on the page is only tested.
+
+For what's private:
+- Only an officer is sent the board. An address, a phone number, a history or a photo is opened only for an officer or the offer's owner.
+- Changing the budget, or what's been spent of it, changes nothing in an owner's replies or refusals but their own mark. That covers the queries that src/privacy.stet lists, which today are all that an owner can call and that read the offers or the fund. It says nothing of how long a reply takes, and what a mutation sends back is only tested.
+
+These proofs rest on Stet's store, which runs one change at a time, and on its sign-in. They say nothing of a call that panics, which saves nothing. The rules for a change don't judge rows that were saved before the rule was added, but a new release won't start unless the fund's totals and the offers' numbers are right.
+
+## What's checked as it runs
+
+- Only an officer can set someone else's name.
 
 ## What's only tested
 
-- Officers acting at the same moment, screens that are out of date, lost replies, and a server that's killed.
-- That an owner is sent nothing of another's offer or of the budget, beyond their own place and mark.
-- That a new address takes the check away, and is refused after a deal.
+- That a fair move goes ahead, and that each route takes the step that it's named for. Random moves are played against both the server and a plain model.
+- People acting at the same moment, screens and edit forms that are out of date, lost replies, and a server that's killed.
+- That an owner is sent nothing of what's in another's offer, and nothing of the budget by a mutation. The access test prints "Not tested" for board/overview, since an owner gets nothing from it to compare. That they get nothing is proved.
 - The figures and lists that the page shows, including the previews in its dialogs, the shelter figures and the spreadsheet.
-- Mail, opening days, and the limits on offers, messages and photos.
+- Accounts and roles, mail, the range of opening days, and the limits on offers, messages and an offer's photos.
+
+The limit on one owner's photos in all is left to Stet's store, and isn't tested here.
 
 ## Reading the code
 
 - share/ has the types that both sides use, and the ranking.
-- src/ is the server. Start with offer.stet for an offer's steps, state.stet and offer_rules.stet for the data and its rules, and access.stet for who may see and do what. The .tests files beside them play several people against the real page.
+- src/ is the server. Start with offer.stet for an offer's steps, state.stet for the data and its rules, and access.stet for who may see and do what. The files that end in _rules.stet judge that code, and are written apart from it. The .tests files beside them play several people against the real page.
 - site/src/ is the page, which starts in app.stet.
 
 The page uses Stet's look, data_table, dialog, tabs, toasts, uploads, zoomable, relative_time, avatar and icons. It leaves `dialog.confirm` for `dialog.Dialog`, since each decision has a field or live figures. The budget's bar and the chart of beds are drawn by hand, since Stet has no part for charts.
