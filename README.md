@@ -35,7 +35,7 @@ For the ranking, from the saved offers to the board that an officer is sent:
 - It has every checked or countered offer once, and no other, on its checked estimate and its owner's beds and months.
 - It's in exact order of cost per bed per month, with ties going to the lower number, which is the earlier offer.
 - The marks start from the budget, less what's accepted or held. Leaving aside the offers whose money is already held, just those that fit are marked, in that order, and together they never cost more than that.
-- An owner is sent the same place and mark. Drawing any of this on the page is only tested.
+- An owner's own place and mark are looked up in that same ranking. Drawing any of this on the page is only tested.
 
 For what's private:
 - Only an officer is sent the board. An address, a phone number, a history or a photo is opened only for an officer or the offer's owner.
