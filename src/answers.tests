@@ -63,6 +63,26 @@ test "an owner's yes to 9 months doesn't bind them to a later counter for 24" {
   })
 }
 
+test "an owner who opened the dialog for 9 months isn't bound to 120 by their next press" {
+  play(() => {
+    (ann, olga) = (joined("ann"), officer_with(30_000))
+    olga.send(Server.decisions.counter(seen(olga, checked_offer(ann, olga, 9_000)), 9))
+    tab = ann.open_tab("/offers/1")
+    tab.click("Agree")
+    olga.send(Server.decisions.take_back(seen(olga, 1)))
+    wait(3s)
+    olga.send(Server.decisions.counter(seen(olga, 1), 120))
+    wait(3s)
+    tab.click(css("dialog footer button:last-child"))
+    expect ann.send(Server.offer_page.get(1)).listed.stage == :countered(9_000, 120)
+
+    // Once they've looked at it again, they can agree.
+    tab.click("Agree")
+    tab.click("Agree to 120 months")
+    expect ann.send(Server.offer_page.get(1)).listed.months == 120
+  })
+}
+
 test "nobody answers for an owner" {
   play(() => {
     (ann, bo, olga) = (joined("ann"), joined("bo"), officer_with(30_000))
