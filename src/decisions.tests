@@ -1,5 +1,7 @@
-import test_tabs { css }
-import server/scenarios { becomes_true, wait }
+import test_tabs { BrowserTab, css }
+import server/scenarios { TestClient, becomes_true, wait }
+import ../share/stage { Action }
+import ../share/terms { Money }
 import ./account { joined, signed_in }
 import ./main { play }
 import ./people { invited }
@@ -7,6 +9,7 @@ import ./samples { checked_offer, details, four_offers, officer, officer_with, s
 import ./offers
 import ./budget
 import ./answers
+import ./offer_page
 
 with scenarios, test_tabs
 
@@ -192,5 +195,74 @@ test "an officer whose Accept is overtaken by a withdrawal is told, though its r
       () => tab.has_text(css("body"), "This offer has changed since you saw it."),
     )
     expect not tab.is_visible("Palm Court is accepted.")
+  })
+}
+
+// Each first list takes a new offer to a stage. The second is what others then do to it.
+const detours: List<(List<Action>, List<Action>)> = [
+  ([], [:revise]),
+  ([], [:check_estimate, :revise]),
+  ([:check_estimate], [:check_estimate]),
+  ([:check_estimate], [:revise, :check_estimate]),
+  ([:check_estimate], [:counter, :decline, :check_estimate]),
+  ([:check_estimate, :counter], [:take_back, :counter]),
+  ([:check_estimate, :counter], [:decline, :revise, :check_estimate, :counter]),
+  ([:check_estimate, :accept], [:set_opening]),
+]
+
+// Takes a step with figures that the offer hasn't had before.
+fn take_step(owner: TestClient, colleague: TestClient, number: Int, action: Action) {
+  version = seen(owner, number)
+  fresh = version.value.revision
+  match action {
+    :revise => {
+      was = owner.send(Server.offer_page.get(number)).details
+      now = details(terms: terms.Terms { ..was.terms, beds: fresh })
+      _ = owner.send(Server.offers.revise(number, calls.Edit.of(was, now)))
+    }
+    :check_estimate =>
+      colleague.send(Server.decisions.check_estimate(version, Money.units(100_000 * fresh)))
+    :counter => colleague.send(Server.decisions.counter(version, 6 + fresh))
+    :decline => owner.send(Server.answers.decline(version))
+    :take_back => colleague.send(Server.decisions.take_back(version))
+    :accept => colleague.send(Server.decisions.accept(version))
+    :set_opening =>
+      colleague.send(Server.decisions.set_opening(version, time.Date.parse("2027-04-01")))
+    else => panic("no detour has that step")
+  }
+}
+
+fn press_main_button(tab: BrowserTab) {
+  if tab.count(css("dialog textarea")) > 0 { tab.type(css("dialog textarea"), "A reason.") }
+  tab.click(css("dialog footer button:last-child"))
+}
+
+test "whichever dialog is open, the first press after someone else's change decides nothing" {
+  set_time_limit(3m)
+  (lead_up, detour) = copy detours[each(0..detours.size)]
+  pause = each(0s, 3s)  // Whether the page gets to draw each stage on the way.
+  play(() => {
+    (ann, olga, omar) = (joined("ann"), officer_with(1_000_000), officer("omar"))
+    for person in [ann, olga] {
+      for index in 0..Action.all.size {
+        number = ann.send(Server.offers.make(details()))
+        for action in lead_up { take_step(ann, omar, number, action) }
+        action = copy person.send(Server.offer_page.get(number)).actions.get(index) else break
+        if action is :revise { continue }  // That has a screen of its own.
+
+        tab = person.open_tab("/offers/{number}")
+        tab.click(css(".actions > button:nth-child({index + 1})"))
+        for step in detour {
+          take_step(ann, omar, number, step)
+          wait(pause)
+        }
+
+        wait(3s)
+        before_press = seen(ann, number).value
+        press_main_button(tab)
+        expect seen(ann, number).value == before_press
+        tab.close()
+      }
+    }
   })
 }
