@@ -59,6 +59,8 @@ The brief leaves these open. Each says what the app does today.
 - A countered offer stays in the ranking, on the months that its owner offered, and is marked as held.
   It can't be edited, checked again or accepted until the counter is answered or taken back. A counter
   doesn't expire.
+- If an offer changes under an open dialog, the next press decides nothing. A dialog to accept,
+  counter, agree or set a day that the change has made impossible has to be opened afresh.
 - An offer whose counter is declined can still be accepted as it was made, or countered again.
 - An owner can withdraw until their offer is accepted. Withdrawing, turning down and canceling are
   final, and the last two need a reason, which the owner sees.

@@ -76,8 +76,10 @@ test "an owner who opened the dialog for 9 months isn't bound to 120 by their ne
     tab.click(css("dialog footer button:last-child"))
     expect ann.send(Server.offer_page.get(1)).listed.stage == :countered(9_000, 120)
 
-    // Once they've looked at it again, they can agree.
+    // As after any change, the page stops them once more. Then they can agree.
     tab.click("Agree")
+    tab.click("Agree to 120 months")
+    expect tab.has_text(css("dialog"), "has changed since")
     tab.click("Agree to 120 months")
     expect ann.send(Server.offer_page.get(1)).listed.months == 120
   })

@@ -56,27 +56,31 @@ pub view ActionButtons(
 }
 
 view ActionDialog(action: Action, offer: Listed, seen: Seen<Version>, on.close) {
+  // An overtaken dialog never comes back. It would have new terms, and a new button in the place of
+  // "Look at it again", whose first press `deciding_on` wouldn't stop.
+  var is_overtaken = false
+
   match (action, offer.stage) {
     (:check_estimate, _) => <CheckDialog offer={offer} seen={seen} on.close={on.close()}/>
-    (:accept, :checked(cost)) => <AcceptDialog
+    (:accept, :checked(cost)) if not @is_overtaken => <AcceptDialog
       offer={offer}
       cost={cost}
       seen={seen}
       on.close={on.close()}
     />
-    (:counter, :checked(cost)) => <CounterDialog
+    (:counter, :checked(cost)) if not @is_overtaken => <CounterDialog
       offer={offer}
       cost={cost}
       seen={seen}
       on.close={on.close()}
     />
-    (:set_opening, :accepted(deal)) => <OpeningDialog
+    (:set_opening, :accepted(deal)) if not @is_overtaken => <OpeningDialog
       offer={offer}
       deal={deal}
       seen={seen}
       on.close={on.close()}
     />
-    (:agree, :countered(cost, longer)) => <AgreeDialog
+    (:agree, :countered(cost, longer)) if not @is_overtaken => <AgreeDialog
       offer={offer}
       cost={cost}
       longer={longer}
@@ -87,14 +91,16 @@ view ActionDialog(action: Action, offer: Listed, seen: Seen<Version>, on.close) 
       if Refusal.from_name(action.name) is some(refusal) {
         <ReasonDialog refusal={refusal} seen={seen} on.close={on.close()}/>
       } else {
-        <OvertakenDialog offer={offer} on.close={on.close()}/>
+        <OvertakenDialog offer={offer} on.show={@is_overtaken = true} on.close={on.close()}/>
       }
     }
   }
 }
 
 // Takes the place of a dialog whose decision someone else has made impossible.
-view OvertakenDialog(offer: Listed, on.close) {
+view OvertakenDialog(offer: Listed, on.show, on.close) {
+  task announce { on.show() }
+
   <dialog.Dialog class="decision" aria-label="This offer has changed" on.close={on.close()}>
     <form on.submit={on.close()}>
       <h2>"This offer has changed"</h2>
