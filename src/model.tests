@@ -5,7 +5,6 @@ import calls { Edit }
 import random { Rng }
 import time
 import server/scenarios { TestClient, kill, start }
-import ../share/fund { Fund }
 import ../share/ranking { Mark }
 import ../share/stage { Action, Stage }
 import ../share/terms { Beds, Cost, Money, Months, Terms }
@@ -15,7 +14,6 @@ import ./board
 import ./budget
 import ./decisions
 import ./main { play }
-import ./offer_page
 import ./offers
 import ./samples { details, officer, palm_court, seen }
 
