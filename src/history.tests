@@ -2,9 +2,11 @@ import test_tabs { css }
 import server/scenarios { becomes_true, wait }
 import ./account { joined }
 import ./main { play }
-import ./samples { checked_offer, officer_with, seen }
+import ./samples { checked_offer, details, officer_with, seen }
 import ./decisions
 import ./answers
+import ./board
+import ./offers
 
 with scenarios
 
@@ -74,5 +76,18 @@ test "an owner can leave ten unread messages on an offer" {
     expect ann.send(hello) fails e and e.message.contains("10 of your messages still to read")
     olga.send(hello)
     ann.send(hello)
+  })
+}
+
+test "an owner can't bury the board by making offers, writing on them and withdrawing them" {
+  play(() => {
+    (mal, olga) = (joined("mal"), officer_with(20_000))
+    for _ in 0..8 {
+      number = mal.send(Server.offers.make(details()))
+      for _ in 0..10 { _ = mal.post_call(Server.history.write(number, "Hello?")) }
+      _ = mal.post_call(Server.answers.withdraw(seen(mal, number), "Goodbye."))
+    }
+
+    expect olga.send(Server.board.overview())?.unread.size == 50
   })
 }
