@@ -91,3 +91,29 @@ test "an owner can't bury the board by making offers, writing on them and withdr
     expect olga.send(Server.board.overview())?.unread.size == 50
   })
 }
+
+test "an owner with 50 unread notes is told to wait, however they write, and can still say no" {
+  play(() => {
+    (ann, bo, olga) = (joined("ann"), joined("bo"), officer_with(20_000))
+    for _ in 0..5 {
+      number = ann.send(Server.offers.make(details()))
+      for _ in 0..10 { ann.send(Server.history.write(number, "Hello?")) }
+    }
+
+    number = checked_offer(ann, olga, 9_000)
+    olga.send(Server.decisions.counter(seen(olga, number), 9))
+    version = seen(ann, number)
+    for call in [
+      Server.history.write(number, "Hello?"),
+      Server.answers.decline(version, "No."),
+      Server.answers.withdraw(version, "No."),
+    ] {
+      expect ann.send(call) fails e and e.message.contains("50 of your messages still to read")
+    }
+
+    ann.send(each(Server.answers.decline(version), Server.answers.withdraw(version)))
+    bo.send(Server.history.write(bo.send(Server.offers.make(details())), "Hello?"))
+    olga.send(Server.history.mark_read(1, 1))
+    ann.send(Server.history.write(number, "Hello?"))
+  })
+}

@@ -66,6 +66,14 @@ pub type State {
 
 pub State is store.Tables
 
+// The board sends every unread note, so this limits what one person can add to it.
+pub const max_unread_per_owner = 50
+
+// Counts the notes on all of the owner's offers, including those that are closed.
+pub fn State.unread_from(self, owner_id: Str) -> Int {
+  @offers.all_with_key(it => it.owner, owner_id).keys().sum(number => @unread.count_under(number))
+}
+
 pub const database = saved_state.Database<State>.new()
 
 // Users sign in with an email address that they've shown is theirs. Their session is in a cookie.
@@ -116,6 +124,7 @@ pub State is saved_state.Stored {
     guard_ownership(before, after, edit tx, author)
     guard_steps(before, after, edit tx, author)
     guard_record(before, after, edit tx, author)
+    guard_limits(before, after, edit tx)
   }
 
   // These are proved too, and a release tests them on the rows that it starts with.
@@ -341,6 +350,19 @@ fn guard_record(before: State, after: State, edit tx: saved_state.Tx, author: Au
     }),
   )
   proved require kept_reasons
+}
+
+// Anyone can join, so one person mustn't be able to crowd out the rest.
+fn guard_limits(before: State, after: State, edit tx: saved_state.Tx) {
+  State { offers, unread, .. } = after
+
+  has_room = unread.all_changes(before.unread, ((number, _), _, now) => {
+    now is none
+      or (offers.get(number) is some(offer)
+        and after.unread_from(offer.owner_id) <= max_unread_per_owner)
+  })
+
+  tx.guard_rule("one owner has only so many notes on the board", has_room)
 }
 
 spec fn State.is_numbered_from_one(self) -> Bool {

@@ -418,3 +418,15 @@ test "turning down and canceling need a reason" {
     })
   }) == "turning down and canceling need a reason"
 }
+
+// Puts this many of Ann's notes on the board, spread over her first offer and a new one.
+fn leave_notes(edit db: State, count: Int) {
+  make_offer(edit db, anns_offer())
+  for position in 0..count { db.unread.put((1 + position % 2, position), Moment.epoch()) }
+}
+
+test "one owner has only so many notes on the board" {
+  expect verdict(ann, db => leave_notes(edit db, 50)) == saved
+  expect verdict(ann, db => leave_notes(edit db, 51))
+    == "one owner has only so many notes on the board"
+}
