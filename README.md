@@ -46,6 +46,7 @@ These proofs rest on Stet's store, which runs one change at a time, and on its s
 ## What's checked as it runs
 
 - Only an officer can set someone else's name.
+- A note is added to the board only if its owner then has at most 50 there.
 
 ## What's only tested
 

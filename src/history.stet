@@ -9,10 +9,10 @@ import ./access { Caller }
 import ./account
 import ./notices
 import ./offer { Offer }
-import ./state { Event, State }
+import ./state { Event, State, max_unread_per_owner }
 
-// Anyone can join, so one person mustn't be able to bury the board in messages.
-const max_unread = 10
+// An owner's further messages about an offer wait until the office has read these.
+const max_unread_per_offer = 10
 
 // An event as it's shown. `terms` and `stage` are as the event left them.
 pub data Entry { at: Moment, author: Text, what: Happening, note: Text, terms: Terms, stage: Stage }
@@ -40,8 +40,17 @@ pub fn record(
     notices.tell_owner(edit tx, offer.owner_id, number, what)
     if what is :message { _ = db.unread.remove_range(:under(number)) }
   } else if not note.is_blank() {
+    check_room_on_board(db, offer.owner_id, what)
     db.unread.insert((number, position), tx.now)
   }
+}
+
+fn check_room_on_board(db: State, owner_id: Str, what: Happening) {
+  if db.unread_from(owner_id) < max_unread_per_owner { return }
+  advice = if what is :message { "Wait for its answer." } else { "Leave out the note to go ahead." }
+  fail calls.invalid(
+    "The office has {max_unread_per_owner} of your messages still to read. {advice}"
+  )
 }
 
 // Gives the oldest first.
@@ -60,9 +69,9 @@ pub fn entries(db: State, caller: Caller, number: Int) -> List<Entry> {
 export mutation write(edit db: State, edit tx: Tx, number: Int, message: Message) {
   caller = access.writer(tx)
   offer = caller.offer(db, number)
-  if caller.party(offer) == :owner and db.unread.count_under(number) >= max_unread {
+  if caller.party(offer) == :owner and db.unread.count_under(number) >= max_unread_per_offer {
     fail calls.invalid(
-      "The office has {max_unread} of your messages still to read. Wait for its answer."
+      "The office has {max_unread_per_offer} of your messages still to read. Wait for its answer."
     )
   }
 
