@@ -1,5 +1,5 @@
 import test_tabs { css }
-import server/scenarios { becomes_true, wait }
+import server/scenarios { TestClient, becomes_true, wait }
 import ./account { joined }
 import ./main { play }
 import ./samples { checked_offer, details, officer_with, seen }
@@ -9,6 +9,11 @@ import ./board
 import ./offers
 
 with scenarios
+
+fn unread_notes(officer: TestClient) -> List<Text> {
+  board = officer.send(Server.board.overview()) else panic("that's an officer")
+  board.unread.map(note => note.text)
+}
 
 test "the history says who did what, with the figures of the time" with test_tabs {
   play(() => {
@@ -65,6 +70,21 @@ test "an owner's note waits on the board until an officer answers it or marks it
     expect tab.texts(css("blockquote")) == ["I could do eight.", "Or seven."]
     tab.click(css("li:first-child button"))
     expect tab.is_visible("Messages (1)") and tab.texts(css("blockquote")) == ["Or seven."]
+  })
+}
+
+test "a note that crosses with an officer's reply stays on the board" with test_tabs {
+  play(() => {
+    (ann, olga) = (joined("ann"), officer_with(20_000))
+    number = checked_offer(ann, olga, 10_000)
+    ann.send(Server.history.write(number, "When will you decide?"))
+    tab = olga.open_tab("/offers/{number}")
+    tab.type("Write to the owner", "Today.")
+    tab.set_network(:late_request(1s))
+    tab.click("Send")
+    ann.send(Server.history.write(number, "Wait, the east wall has just come down."))
+    wait(10s)
+    expect unread_notes(olga) == ["Wait, the east wall has just come down."]
   })
 }
 
