@@ -88,6 +88,34 @@ test "a note that crosses with an officer's reply stays on the board" with test_
   })
 }
 
+test "an officer clears just the notes that were on their screen, whatever the network does"
+    with test_tabs {
+  set_time_limit(2m)
+  play(() => {
+    (ann, olga) = (joined("ann"), officer_with(20_000))
+    number = checked_offer(ann, olga, 10_000)
+    olga.send(Server.decisions.counter(seen(olga, number), 9))
+    ann.send(Server.history.write(number, "Seen."))
+    is_reply = each(true, false)
+    tab = olga.open_tab(if is_reply { "/offers/1" } else { "/?show=messages" })
+    if is_reply { tab.type("Write to the owner", "Thank you.") }
+    tab.set_network(
+      each(:late_request(1s), :lost_request(1), :lost_reply(1), :repeat(5s), :offline)
+    )
+    tab.click(if is_reply { "Send" } else { "Mark Palm Court as read" })
+    ann.send(
+      each(
+        Server.history.write(number, "Unseen."),
+        Server.answers.decline(seen(ann, number), "Unseen."),
+        Server.answers.withdraw(seen(ann, number), "Unseen."),
+      )
+    )
+    tab.set_network(:ok)
+    wait(45s)
+    expect unread_notes(olga) == ["Unseen."]
+  })
+}
+
 test "an owner can leave ten unread messages on an offer" {
   play(() => {
     (ann, olga) = (joined("ann"), officer_with(20_000))
