@@ -73,5 +73,6 @@ The brief leaves these open. Each says what the app does today.
 - An offer has up to 8 photos, of up to 12 MB each, and an owner up to 200, or 500 MB. They can be
   added until the offer is closed, and removed only while it's waiting for a check.
 - An owner is mailed a link whenever the office acts on their offer or writes. Officers aren't mailed.
-  An owner's note stays on the board until an officer writes back or marks it as read.
+  An owner's note stays on the board until an officer marks it as read, or writes back from a screen
+  that shows it.
 - Disabling an owner leaves their offers as they are, for an officer to turn down.

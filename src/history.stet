@@ -38,7 +38,6 @@ pub fn record(
   db.history.insert((number, position), Private(offer.owner_id, event))
   if tx.user_id != offer.owner_id {
     notices.tell_owner(edit tx, offer.owner_id, number, what)
-    if what is :message { _ = db.unread.remove_range(:under(number)) }
   } else if not note.is_blank() {
     check_room_on_board(db, offer.owner_id, what)
     db.unread.insert((number, position), tx.now)
@@ -65,8 +64,15 @@ pub fn entries(db: State, caller: Caller, number: Int) -> List<Entry> {
   })
 }
 
-// A message doesn't change the offer, so it doesn't stop a decision that's being made.
-export mutation write(edit db: State, edit tx: Tx, number: Int, message: Message) {
+// A message doesn't change the offer, so it doesn't stop a decision that's being made. An officer's
+// answers the owner's notes among the first `entries_seen` of the history, and no later ones.
+export mutation write(
+  edit db: State,
+  edit tx: Tx,
+  number: Int,
+  message: Message,
+  entries_seen: Int = 0,
+) {
   caller = access.writer(tx)
   offer = caller.offer(db, number)
   if caller.party(offer) == :owner and db.unread.count_under(number) >= max_unread_per_offer {
@@ -76,6 +82,11 @@ export mutation write(edit db: State, edit tx: Tx, number: Int, message: Message
   }
 
   record(edit db, edit tx, number, offer, :message, note: message)
+  if caller.party(offer) == :office {
+    for key in db.unread.all().under(number).keys() {
+      if key.1 < entries_seen { db.unread.remove(key) }
+    }
+  }
 }
 
 export mutation mark_read(_: Staff, edit db: State, number: Int, position: Int) {

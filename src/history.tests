@@ -60,7 +60,7 @@ test "an owner's note waits on the board until an officer answers it or marks it
     tab = olga.open_tab("/")
     tab.click("Messages (1)")
     expect tab.texts(css("blockquote")) == ["When will you decide?"]
-    olga.send(Server.history.write(number, "Today."))
+    olga.send(Server.history.write(number, "Today.", entries_seen: 4))
     expect becomes_true(2s, () => tab.is_visible("No owner is waiting for an answer."))
 
     ann.send(Server.answers.decline(seen(ann, number), "I could do eight."))
@@ -122,7 +122,7 @@ test "an owner can leave ten unread messages on an offer" {
     hello = Server.history.write(checked_offer(ann, olga, 10_000), "Hello?")
     for _ in 0..10 { ann.send(hello) }
     expect ann.send(hello) fails e and e.message.contains("10 of your messages still to read")
-    olga.send(hello)
+    olga.send(Server.history.write(1, "Hello.", entries_seen: 12))
     ann.send(hello)
   })
 }

@@ -1,6 +1,7 @@
 // All that has happened to an offer, and a form to write to the other side.
 import icons { Icon }
 import locale
+import ../../share/events { Message }
 import ../../share/stage { Action }
 import ../../share/terms { dollars }
 import ../../src/history { Entry }
@@ -21,7 +22,7 @@ pub view HistoryCard(offer: OfferPage) {
     </ol>
     <form
       on.submit={
-        await Server.history.write(offer.listed.number, form)
+        await send(offer, form)
         form.reset()
       }
     >
@@ -34,6 +35,10 @@ pub view HistoryCard(offer: OfferPage) {
       <div class="row"><button class="end"><Icon name={icons.send}/>"Send"</button></div>
     </form>
   </div>
+}
+
+fn send(offer: OfferPage, message: Message) {
+  await Server.history.write(offer.listed.number, message, entries_seen: offer.history.size)
 }
 
 fn describe(entry: Entry) -> Text {
