@@ -160,3 +160,16 @@ test "an owner can have twenty offers waiting for a check" {
     expect ann.send(Server.offers.make(details())) == 21
   })
 }
+
+test "an owner can't fill the server by editing one offer over and over" {
+  play(() => {
+    ann = joined("ann")
+    versions = [details(), details(address: "9 Hill Street")]
+    number = ann.send(Server.offers.make(versions[0]))
+    for i in 0..320 {
+      _ = ann.post_call(Server.offers.revise(number, Edit.of(versions[i % 2], versions[1 - i % 2])))
+    }
+
+    expect ann.send(Server.offer_page.get(number)).history.size == 300
+  })
+}
