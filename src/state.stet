@@ -1,5 +1,6 @@
 // What the server saves, and the rules that it follows. Rows are held in memory, and each change is
 // synced to a log on disk before the reply is sent.
+import time
 import server/attachments
 import server/backend_uploads { SavedFile }
 import server/members
@@ -46,6 +47,9 @@ pub data Event {
 
 pub data BudgetChange { at: Moment, author_id: Text, budget: Budget }
 
+// How many changes an owner made on the last day that they made any. The days are UTC's.
+pub data Tally { day: time.Date, changes: Int }
+
 pub type State {
   // By user id. Show these to others, and not email addresses.
   pub names: store.Table<Text, UserName> = store.Table(),
@@ -62,9 +66,28 @@ pub type State {
   pub unread: store.Table<(Int, Int), Moment> = store.Table(),
   pub fund: Fund = Fund {},
   pub budget_changes: store.Table<Int, BudgetChange> = store.Table(),  // in order from 0
+  pub tallies: store.Table<Text, Tally> = store.Table(),               // by user id
 }
 
 pub State is store.Tables
+
+// The record is kept for good, so this limits how fast one person can add to it. It leaves room to
+// make twenty offers in a day, each with all its photos.
+pub const max_daily_changes = 300
+
+// What the owner's tally would be after one more change.
+pub fn State.next_tally(self, owner_id: Str, now: Moment) -> Tally {
+  claim result.day == time.date(now)
+  claim if @tallies.row(owner_id) is some(last) and last.day == time.date(now) {
+    result.changes == last.changes + 1
+  } else {
+    result.changes == 1
+  }
+
+  day = time.date(now)
+  earlier = if @tallies.get(owner_id) is some(last) and last.day == day { last.changes } else { 0 }
+  Tally { day, changes: earlier + 1 }
+}
 
 // The board sends every unread note, so this limits what one person can add to it.
 pub const max_unread_per_owner = 50
@@ -107,6 +130,7 @@ pub State is saved_state.Stored {
       photos: _,
       unread: _,
       budget_changes: _,
+      tallies: _,
     } = after
 
     is_officer = tx.role >= Role.officer.rank()
@@ -354,7 +378,27 @@ fn guard_record(before: State, after: State, edit tx: saved_state.Tx, author: Au
 
 // Anyone can join, so one person mustn't be able to crowd out the rest.
 fn guard_limits(before: State, after: State, edit tx: saved_state.Tx) {
-  State { offers, unread, .. } = after
+  State { offers, history, unread, tallies, .. } = after
+
+  kept_counting = tx.keeps_rule(
+    "each entry by an owner counts toward their day's limit, unless it's an answer",
+    history.all_changes(before.history, (_, _, now) => {
+      now is some(stored)
+        and (stored.owner != tx.user_id
+          or inside(stored).what is :step(:agree | :decline | :withdraw)
+          or tallies.get(tx.user_id) == before.next_tally(tx.user_id, tx.now))
+    }),
+  )
+  proved require kept_counting
+
+  kept_daily_limit = tx.keeps_rule(
+    "an owner's tally only goes up, and stops at the day's limit",
+    tallies.all_changes(before.tallies, (owner_id, _, now) => {
+      next = before.next_tally(owner_id, tx.now)
+      owner_id == tx.user_id and now == next and next.changes <= max_daily_changes
+    }),
+  )
+  proved require kept_daily_limit
 
   has_room = unread.all_changes(before.unread, ((number, _), _, now) => {
     now is none

@@ -17,11 +17,12 @@ const saved = "saved"
 
 // Returns `saved`, or the name of the first rule that refuses this edit. It starts from a State in
 // which Ann has one offer at the stage `from`. If there's a `what`, it's added to that offer's
-// record.
+// record. If there's a `tally`, Ann starts with that.
 fn verdict(
   person: Person,
   from: Stage = :submitted,
   what: Happening? = none,
+  tally: Tally? = none,
   make_edit: fn(edit State),
 ) -> Text {
   var before = State {}
@@ -30,6 +31,7 @@ fn verdict(
   before.contacts.put(1, Private("ann", details().contact))
   before.photos.put((1, "wall"), photo("ann"))
   record(edit before, true_event(before, ann, :made))
+  if tally is some(counted) { before.tallies.put("ann", counted) }
 
   var after = copy before, tx = saved_state.fake_tx(person.id, Moment.epoch(), person.role.rank())
   make_edit(edit after)
@@ -70,7 +72,9 @@ fn true_event(db: State, person: Person, what: Happening, number: Int = 1) -> Ev
   Event { at: Moment.epoch(), author_id: person.id, what, note: "A reason.", terms, stage }
 }
 
+// Adds the entry, and counts it if it's Ann's.
 fn record(edit db: State, event: Event, number: Int = 1) {
+  if event.author_id == "ann" { db.tallies.put("ann", db.next_tally("ann", Moment.epoch())) }
   db.history.put((number, db.history.count_under(number)), Private("ann", event))
 }
 
@@ -429,4 +433,31 @@ test "one owner has only so many notes on the board" {
   expect verdict(ann, db => leave_notes(edit db, 50)) == saved
   expect verdict(ann, db => leave_notes(edit db, 51))
     == "one owner has only so many notes on the board"
+}
+
+fn tally_of(changes: Int, at: Moment = Moment.epoch()) -> Tally {
+  Tally { day: time.date(at), changes }
+}
+
+test "each entry by an owner counts toward their day's limit, unless it's an answer" {
+  expect verdict(ann, tally: tally_of(5), db => {
+    record(edit db, true_event(db, ann, :message))
+    db.tallies.put("ann", tally_of(5))
+  }) == "each entry by an owner counts toward their day's limit, unless it's an answer"
+
+  expect verdict(ann, tally: tally_of(300), db => {
+    put_offer(edit db, :withdrawn)
+    record(edit db, true_event(db, ann, :step(:withdraw)))
+    db.tallies.put("ann", tally_of(300))
+  }) == saved
+}
+
+test "an owner's tally only goes up, and stops at the day's limit" {
+  rule = "an owner's tally only goes up, and stops at the day's limit"
+  yesterdays = tally_of(300, at: Moment.epoch() - 24h)
+  expect verdict(ann, what: :message, tally: each(tally_of(299), yesterdays), _ => {}) == saved
+  expect verdict(ann, what: :message, tally: tally_of(300), _ => {}) == rule
+  expect verdict(ann, tally: tally_of(5), db => db.tallies.put("ann", tally_of(1))) == rule
+  expect verdict(ann, db => db.tallies.remove("ann")) == rule
+  expect verdict(bo, tally: tally_of(5), db => db.tallies.put("ann", tally_of(6))) == rule
 }
