@@ -70,6 +70,8 @@ The brief leaves these open. Each says what the app does today.
   The cost per bed per month is shown to the nearest cent, so two that look equal may not be a tie.
 - An owner can have 20 offers waiting for a check, 10 unread messages on each offer, and 50 unread
   notes in all. With 50, they can still decline or withdraw, but without a note.
+- An owner can make 300 changes a day, by UTC: offers, edits, photos and messages together. Agreeing,
+  declining and withdrawing don't count, and are never held up by this.
 - An offer has up to 8 photos, of up to 12 MB each, and an owner up to 200, or 500 MB. They can be
   added until the offer is closed, and removed only while it's waiting for a check.
 - An owner is mailed a link whenever the office acts on their offer or writes. Officers aren't mailed.

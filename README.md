@@ -25,6 +25,7 @@ For every change that the server can save, by any route:
 - Only its owner withdraws an offer, declines a counter or takes a check away. Only an officer who isn't the owner turns an offer down, takes back a counter or cancels, and the first and last need a reason. A closed offer's terms, address and stage never change.
 - A photo is removed only from an offer that's waiting for a check.
 - An offer's revision goes up whenever its terms, stage or address change, or a photo is removed.
+- An owner makes at most 300 recorded changes in a day, apart from agreeing, declining and withdrawing. That they're allowed that many is only tested.
 - No offer is deleted. Each change to an offer, its contact details, its photos or the budget adds an entry at the end of the record. The entry has the true author and time, names what happened, and has the figures that the change left. No entry is ever changed. That it keeps a note's words as they were typed is only tested.
 
 For decisions:
@@ -54,9 +55,9 @@ These proofs rest on Stet's store, which runs one change at a time, and on its s
 - People acting at the same moment, screens and edit forms that are out of date, lost replies, and a server that's killed.
 - That an owner is sent nothing of what's in another's offer, and nothing of the budget by a mutation. The access test prints "Not tested" for board/overview, since an owner gets nothing from it to compare. That they get nothing is proved.
 - The figures and lists that the page shows, including the previews in its dialogs, the shelter figures and the spreadsheet.
-- Accounts and roles, mail, the range of opening days, and the limits on offers, messages and an offer's photos.
+- Accounts and roles, mail, the range of opening days, and the other limits on offers, messages and photos.
 
-The limit on one owner's photos in all is left to Stet's store, and isn't tested here.
+The limit of 500 MB on one owner's photos is left to Stet's store, and isn't tested here.
 
 ## Reading the code
 

@@ -7,6 +7,7 @@ import ../share/stage { Stage }
 import ../share/terms { Terms }
 import ./access { Caller }
 import ./account
+import ./allowance
 import ./notices
 import ./offer { Offer }
 import ./state { Event, State, max_unread_per_owner }
@@ -38,7 +39,11 @@ pub fn record(
   db.history.insert((number, position), Private(offer.owner_id, event))
   if tx.user_id != offer.owner_id {
     notices.tell_owner(edit tx, offer.owner_id, number, what)
-  } else if not note.is_blank() {
+    return
+  }
+
+  if what is not :step(:agree | :decline | :withdraw) { allowance.spend(edit db, tx) }
+  if not note.is_blank() {
     check_room_on_board(db, offer.owner_id, what)
     db.unread.insert((number, position), tx.now)
   }

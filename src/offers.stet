@@ -4,6 +4,7 @@ import server/backend { Tx, User }
 import server/private_rows { Private }
 import ../share/terms { Details }
 import ./access
+import ./allowance
 import ./history
 import ./listing { Listed, listed }
 import ./offer { Offer }
@@ -45,7 +46,11 @@ export mutation revise(edit db: State, edit tx: Tx, number: Int, change: Edit<De
   offer = caller.offer_to_change(db, number, :revise)
   saved = Details { terms: offer.terms, contact: caller.contact(db, number) }
   details = change.over(saved)
-  if details == saved { return details }
+  if details == saved {
+    // This adds nothing to the record, but the store keeps its long reply for a day.
+    allowance.spend(edit db, tx)
+    return details
+  }
 
   if details.terms == saved.terms and details.contact.address == saved.contact.address {
     history.record(edit db, edit tx, number, offer, :new_phone)
