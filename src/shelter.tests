@@ -1,11 +1,12 @@
 import test_tabs { css }
 import time
-import server/scenarios { TestClient }
-import ./account { joined }
+import server/scenarios { TestClient, wait }
+import ./account { joined, signed_in }
 import ./main { play }
-import ./samples { checked_offer, four_offers, officer_with, seen }
+import ./samples { checked_offer, four_offers, officer_with, palm_court, seen }
 import ./decisions
 import ./answers
+import ./budget
 
 with scenarios, test_tabs
 
@@ -57,6 +58,26 @@ test "an officer sets the opening day, but not to before the deal" {
     expect olga.send(Server.decisions.cancel(seen(olga, 1), "Oops")) fails e
       and e.message.contains("its beds have an opening day")
     expect ann.open_tab("/offers/1").has_text(css(".next-step"), "Mar 20, 2027 to Sep 19, 2027")
+  })
+}
+
+test "an owner who has given all their months isn't bound to more, and the money stays spent" {
+  play(() => {
+    (ann, olga) = (joined("ann"), officer_with(30_000))
+    month = terms.Terms { ..palm_court, months: 1 }
+    olga.send(Server.decisions.accept(seen(olga, checked_offer(ann, olga, 9_000, terms: month))))
+    olga.send(Server.decisions.set_opening(seen(olga, 1), time.Date.parse("2027-03-01")))
+    wait(24h * 40)
+
+    officer = signed_in("olga")
+    tab = officer.open_tab("/offers/1")
+    tab.click("Set the opening day")
+    tab.type("First night", each("2027-05-01", ""))
+    tab.click("Save the day")
+    expect tab.has_text(css(".next-step"), "Mar 1, 2027 to Mar 31, 2027")
+    expect tab.has_text(css("dialog"), "The agreed months are over")
+    expect officer.send(Server.decisions.cancel(seen(officer, 1), "Done.")) fails _
+    expect officer.send(Server.budget.current()).accepted == 9_000
   })
 }
 
