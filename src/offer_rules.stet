@@ -1,5 +1,6 @@
 // What `State.rules` asks of each edit to an offer. These judge the code in offer.stet and
 // access.stet, so they're written apart from it and don't call it.
+import time
 import ../share/terms { Terms }
 import ./offer { Offer }
 
@@ -47,6 +48,14 @@ pub fn respects_deal(was: Offer, now: Offer, author: Author) -> Bool {
   author.may_judge(was)
     and now.terms == was.terms
     and (now.stage is :canceled or (now.stage is :accepted(kept) and kept.cost == deal.cost))
+}
+
+// Once the last night is over in every time zone, the owner owes nothing more, and the money is
+// spent.
+pub fn respects_months_given(was: Offer, now: Offer, at: Moment) -> Bool {
+  :accepted(deal) = was.stage else return true
+  free_from = deal.opens?.plus_months(was.terms.months) else return true
+  time.date(at - 12h) < free_from or now.stage == was.stage
 }
 
 pub fn respects_closing(was: Offer, now: Offer, author: Author) -> Bool {

@@ -267,6 +267,12 @@ fn guard_steps(before: State, after: State, edit tx: saved_state.Tx, author: Aut
   )
   proved require kept_deals
 
+  kept_months_given = tx.keeps_rule(
+    "a deal whose months are over is never reopened",
+    all_edits(before, after, (was, now) => offer_rules.respects_months_given(was, now, tx.now)),
+  )
+  proved require kept_months_given
+
   kept_closing = tx.keeps_rule(
     "only its owner withdraws an offer, only another officer turns it down, and closing is final",
     all_edits(before, after, (was, now) => offer_rules.respects_closing(was, now, author)),

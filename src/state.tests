@@ -226,6 +226,18 @@ test "only a deal with no opening day is canceled" {
   expect move(each(olga, bo), :checked(900), :canceled) == closing
 }
 
+fn opening_on(day: Str) -> Stage {
+  :accepted(Deal { cost: 900, made_at: Moment.epoch(), opens: time.Date.parse(day) })
+}
+
+// It's the first moment of 1970 in UTC, so the far west is still on December 31.
+test "a deal whose months are over is never reopened" {
+  changed = each(opening_on("1970-02-01"), accepted(900))
+  expect move(olga, opening_on("1969-07-01"), changed) == saved
+  expect move(olga, opening_on("1969-06-30"), changed)
+    == "a deal whose months are over is never reopened"
+}
+
 test "not even its owner changes a closed offer" {
   closed = each(Stage.withdrawn, Stage.turned_down, Stage.canceled)
   expect move(ann, closed, closed, months: 1) == closing
