@@ -33,6 +33,7 @@ The brief leaves these open. Each says what the app does today.
 - A counter asks for more months than were offered. They bind the owner only after the owner agrees.
 - The beds, months, repair and cost that were accepted aren't changed afterwards. An officer can
   only cancel them whole.
+- Once an agreement's last night is over, it's final. Its opening day stays, and it can't be canceled.
 - Nobody decides on an offer that has changed since they saw it.
 
 ### Ranking
@@ -65,7 +66,8 @@ The brief leaves these open. Each says what the app does today.
 - An owner can withdraw until their offer is accepted. Withdrawing, turning down and canceling are
   final, and the last two need a reason, which the owner sees.
 - An opening day is between the day of the deal and a year from now. The months are calendar months
-  from that day. An agreement can't be canceled while it has one, but an officer can clear it.
+  from that day. An agreement can't be canceled while it has one, but until the months are over
+  an officer can move or clear it.
 - Amounts are in US dollars. A repair costs up to $100,000,000, for up to 1,000 beds and 120 months.
   The cost per bed per month is shown to the nearest cent, so two that look equal may not be a tie.
 - An owner can have 20 offers waiting for a check, 10 unread messages on each offer, and 50 unread

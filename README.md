@@ -21,7 +21,7 @@ For every change that the server can save, by any route:
 - A new offer gets a higher number than every earlier one.
 - Only an officer who isn't the owner checks, accepts or counters an offer. It's accepted only at its checked estimate, and a change to its terms or address takes the check away, unless that's the owner agreeing to a counter.
 - A counter asks for more months, and becomes a deal only by the owner's own act, on just those months.
-- A deal's terms, address and cost stay as they are. An officer can cancel it, but only while it has no opening day.
+- A deal's terms, address and cost stay as they are. An officer can cancel it, but only while it has no opening day. Once its last night is over, the deal never changes. Until then nothing here stops an officer from moving or clearing that day, even after the beds have opened.
 - Only its owner withdraws an offer, declines a counter or takes a check away. Only an officer who isn't the owner turns an offer down, takes back a counter or cancels, and the first and last need a reason. A closed offer's terms, address and stage never change.
 - A photo is removed only from an offer that's waiting for a check.
 - An offer's revision goes up whenever its terms, stage or address change, or a photo is removed.

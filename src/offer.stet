@@ -2,6 +2,7 @@
 // step is in access.stet, and whether there's money for it is in spending.stet.
 import calls
 import time
+import ../share/nights { Nights }
 import ../share/ranking { Bid }
 import ../share/stage { Action, Deal, Stage }
 import ../share/terms { Cost, Months, Terms }
@@ -85,6 +86,7 @@ pub fn Offer.after(self, step: Step, now: Moment) -> Offer {
     }
     (:decline | :take_back, :countered(cost, _)) => next.stage = :checked(cost)
     (:set_opening(opens), :accepted(deal)) => {
+      if deal.opens is some(day) { check_not_over(Nights(day, @terms.months), now) }
       if opens is some(day) { check_opening(day, deal, now) }
       next.stage = :accepted(Deal { ..deal, opens })
     }
@@ -135,6 +137,14 @@ fn standing(stage: Stage) -> Str {
     :withdrawn => "This offer has been withdrawn."
     :turned_down => "This offer has been turned down."
     :canceled => "This agreement has been canceled."
+  }
+}
+
+// A new day would bind the owner to the months again, and no day would let the deal be canceled
+// after its money was spent. The last night has to be over in every time zone.
+fn check_not_over(nights: Nights, now: Moment) {
+  if nights.last < time.date(now - 12h) {
+    fail calls.invalid("The agreed months are over, so this day can't be changed.", field: "day")
   }
 }
 

@@ -54,6 +54,14 @@ test "an agreement can't be canceled while its beds have an opening day" {
   expect opened.after(:set_opening(none), noon()).after(:cancel, noon()).stage is :canceled
 }
 
+test "an opening day can be corrected until the last night is over everywhere" {
+  opened = offer_after([:check_estimate(9_000), :accept, :set_opening(day("2027-03-05"))])
+  step = Step.set_opening(each(some(day("2027-10-01")), none))
+  expect opened.after(step, moment("2027-09-05T11:59:59Z")).stage != opened.stage
+  expect opened.after(step, moment("2027-09-05T12:00:00Z")) fails e
+    and e.message.contains("The agreed months are over")
+}
+
 test "no step panics, and none reopens a closed offer" (steps: List<Step>) {
   var offer = offer_after([])
   for step in steps {

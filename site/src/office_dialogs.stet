@@ -118,7 +118,7 @@ pub view OpeningDialog(offer: Listed, deal: Deal, seen: Seen<Version>, on.close)
   >
     <Field
       label="First night"
-      hint="The agreed months count from this day. Leave it blank if the repair has no end in sight."
+      hint="The agreed months count from this day, which is final once they're over. Leave it blank if the repair has no end in sight."
       name="day"
       type="date"
       value={deal.opens.map(day => "{day}") else ""}
