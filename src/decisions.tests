@@ -50,6 +50,20 @@ test "an officer who goes out of order is told which offers would lose their mar
   })
 }
 
+test "an officer on a bad line can't go out of order before they've been told what that costs" {
+  play(() => {
+    (ann, olga) = (joined("ann"), officer_with(30_000))
+    four_offers(ann, olga)
+    tab = olga.open_tab("/")
+    tab.set_network(:lost_request(1), only: "/_calls/outlook/of_offer")
+    tab.click("Accept Hill House")
+    expect tab.is_disabled("Accept for $12,000")
+    expect becomes_true(10s, () => tab.has_text(css("dialog"), "Sea View would no longer fit."))
+    tab.click("Accept for $12,000")
+    expect olga.send(Server.budget.current()).accepted == 12_000
+  })
+}
+
 test "a counter shows the rate and the place that it would give" {
   play(() => {
     (ann, olga) = (joined("ann"), officer_with(30_000))
