@@ -64,6 +64,30 @@ test "an officer on a bad line can't go out of order before they've been told wh
   })
 }
 
+test "no dialog that spends money can be sent until it says what's left" {
+  play(() => {
+    (ann, olga) = (joined("ann"), officer_with(30_000))
+    four_offers(ann, olga)
+    (address, opener) = each(
+      ("/", "Accept Hill House"),
+      ("/", "Counter Hill House"),
+      ("/offers/2", "Accept"),
+      ("/offers/2", "Counter"),
+    )
+
+    tab = olga.open_tab(address)
+    tab.set_network(each(:lost_request(3), :lost_reply(1)), only: "/_calls/outlook/of_offer")
+    tab.click(opener)
+    for _ in 0..20 {
+      is_told = tab.has_text(css("dialog"), "This leaves $18,000 of the budget, so Sea View")
+      expect tab.is_disabled(css("dialog footer button:last-child")) == not is_told
+      wait(1s)
+    }
+
+    expect not tab.is_disabled(css("dialog footer button:last-child"))
+  })
+}
+
 test "a counter shows the rate and the place that it would give" {
   play(() => {
     (ann, olga) = (joined("ann"), officer_with(30_000))
