@@ -255,7 +255,7 @@ fn take_step(owner: TestClient, colleague: TestClient, number: Int, action: Acti
   match action {
     :revise => {
       was = owner.send(Server.offer_page.get(number)).details
-      now = details(terms: terms.Terms { ..was.terms, beds: fresh })
+      now = details(terms: terms.Terms { ..was.terms, beds: fresh, months: fresh })
       _ = owner.send(Server.offers.revise(number, calls.Edit.of(was, now)))
     }
     :check_estimate =>

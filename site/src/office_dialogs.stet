@@ -47,7 +47,7 @@ pub view AcceptDialog(offer: Listed, cost: Cost, seen: Seen<Version>, on.close) 
   <DecisionDialog
     title="Accept {offer.property}?"
     confirm="Accept for {dollars(cost)}"
-    is_blocked={@outlook is some(outlook) and cost > outlook.remaining}
+    is_blocked={not is_known_to_fit(cost, @outlook)}
     on.close={on.close()}
     on.submit={
       await Server.decisions.accept(seen)
@@ -61,7 +61,7 @@ pub view AcceptDialog(offer: Listed, cost: Cost, seen: Seen<Version>, on.close) 
     if offer.estimate > cost {
       <p>"The owner's own estimate is {dollars(offer.estimate - cost)} higher."</p>
     }
-    if @outlook is some(outlook) { <MoneyOutlook cost={cost} outlook={outlook}/> }
+    <MoneyOutlook cost={cost} outlook={@outlook}/>
   </DecisionDialog>
 }
 
@@ -75,7 +75,7 @@ pub view CounterDialog(offer: Listed, cost: Cost, seen: Seen<Version>, on.close)
   <DecisionDialog
     title="Ask {offer.property} for more months"
     confirm="Send the counter"
-    is_blocked={@outlook is some(outlook) and cost > outlook.remaining}
+    is_blocked={not is_known_to_fit(cost, @outlook)}
     on.close={on.close()}
     on.submit={
       await Server.decisions.counter(seen, form)
@@ -94,14 +94,12 @@ pub view CounterDialog(offer: Listed, cost: Cost, seen: Seen<Version>, on.close)
       required
       autofocus
     />
-    if @outlook is some(outlook) {
-      if @asked > offer.months {
-        <p class="alert" role="status" aria-busy={@ahead.is_stale}>
-          "That would be {rate(nearest_rate(cost, offer.beds, @asked))} per bed per month, which ranks number {outlook.place}."
-        </p>
-      }
-      <MoneyOutlook cost={cost} outlook={outlook}/>
+    if @outlook is some(outlook) and @asked > offer.months {
+      <p class="alert" role="status" aria-busy={@ahead.is_stale}>
+        "That would be {rate(nearest_rate(cost, offer.beds, @asked))} per bed per month, which ranks number {outlook.place}."
+      </p>
     }
+    <MoneyOutlook cost={cost} outlook={@outlook}/>
     <NoteField label="Note for the owner (optional)"/>
   </DecisionDialog>
 }
@@ -127,7 +125,19 @@ pub view OpeningDialog(offer: Listed, deal: Deal, seen: Seen<Version>, on.close)
   </DecisionDialog>
 }
 
-view MoneyOutlook(cost: Cost, outlook: Outlook) {
+// A decision waits for its outlook, so that the officer is told first what it would push out.
+fn is_known_to_fit(cost: Cost, outlook: Outlook?) -> Bool {
+  outlook is some(known) and cost <= known.remaining
+}
+
+view MoneyOutlook(cost: Cost, outlook: Outlook?) {
+  match outlook {
+    none => <p class="muted">"Working out what this leaves of the budget…"</p>
+    some(known) => <MoneyLeft cost={cost} outlook={known}/>
+  }
+}
+
+view MoneyLeft(cost: Cost, outlook: Outlook) {
   if cost > outlook.remaining {
     <p class="alert danger">
       "This repair costs {dollars(cost)}, but only {dollars(outlook.remaining)} of the budget remains."
