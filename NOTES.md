@@ -2,19 +2,37 @@
 
 ## Open questions
 The brief leaves these open. Each says what the app does today.
+Settle the first five before a release, since today's answers let someone be harmed.
 
-1. **Does the marking stop at the first offer that's too dear?** No. It passes over that offer, and
-   marks any later one that still fits what's left.
-2. **Does an owner's yes to a counter close the deal?** Yes. So a counter holds the repair's money
-   until it's answered or taken back, and a yes is never refused for lack of money.
-3. **Must officers follow the ranking?** No. They may accept or counter any checked offer that the
-   remaining money covers. They're first told which marked offers would no longer fit.
-4. **Must an owner agree to a checked estimate that's below their own?** No. The office agrees to
+1. **May an officer move the opening day after the beds have opened?** Yes, until the last night is
+   over, since the app can't tell a late repair from nights that were given. So an owner who has
+   given five months of six can be shown six more, without agreeing. Clearing the day also lets the
+   deal be canceled. The alternative is that a day that has come moves only if the owner agrees.
+2. **Does canceling give back money that has been paid out?** Yes, all of it, since the app doesn't
+   know of payments. So the office can pay for more repairs than its budget. The alternative is to
+   record a repair as paid, and keep that money counted.
+3. **Must an owner agree to a checked estimate that's below their own?** No. The office agrees to
    pay for the stated repair, and the checked estimate is what it sets aside for that. The owner is
-   told the figure, and may withdraw until the offer is accepted.
-5. **Is an edited offer still "earlier"?** Yes. It keeps its number, which settles ties.
-6. **Does a change of photos stop a decision that's being made?** Removing one does, since a check
+   told the figure, and may withdraw until the offer is accepted. But an officer can check a $12,000
+   repair at $0.01 and accept it at once, even from a disabled owner, who can't withdraw and isn't
+   mailed. The alternative is to treat a lower figure as a counter.
+4. **Is an edited offer still "earlier"?** Yes. It keeps its number, which settles ties. So an empty
+   offer that's filled in later beats an honest one in a tie. An owner who becomes an officer can
+   also rewrite theirs after seeing every rival's price. The alternative is to settle ties by the
+   last edit, and to let an officer only withdraw.
+5. **Can one repair be accepted twice?** Yes, if it's offered twice. An officer is shown the same
+   owner's other offers, and nothing compares addresses. The alternative is a warning, or a refusal.
+6. **Does the marking stop at the first offer that's too dear?** No. It passes over that offer, and
+   marks any later one that still fits what's left.
+7. **Does an owner's yes to a counter close the deal?** Yes. So a counter holds the repair's money
+   until it's answered or taken back, and a yes is never refused for lack of money.
+8. **Must officers follow the ranking?** No. They may accept or counter any checked offer that the
+   remaining money covers. They're first told which marked offers would no longer fit.
+9. **Does a change of photos stop a decision that's being made?** Removing one does, since a check
    may rest on it. Adding one doesn't, and nor does a new phone number or a message.
+10. **May anyone join, under any name?** Yes, with a mailed code. The limits below are for each
+    account, so someone with many addresses can multiply them. An owner can also take an officer's
+    name, and the history doesn't say which side wrote. The alternative is to invite every owner.
 
 ## Rules that must always hold
 
@@ -60,8 +78,8 @@ The brief leaves these open. Each says what the app does today.
 - A countered offer stays in the ranking, on the months that its owner offered, and is marked as held.
   It can't be edited, checked again or accepted until the counter is answered or taken back. A counter
   doesn't expire.
-- If an offer changes under an open dialog, the next press decides nothing. A dialog to accept,
-  counter, agree or set a day that the change has made impossible has to be opened afresh.
+- If an offer changes under an open dialog, the next press decides nothing. A dialog that has given
+  way to "This offer has changed" has to be opened afresh.
 - An offer whose counter is declined can still be accepted as it was made, or countered again.
 - An owner can withdraw until their offer is accepted. Withdrawing, turning down and canceling are
   final, and the last two need a reason, which the owner sees.

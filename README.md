@@ -16,12 +16,12 @@ To work on it, use `stet run --watch`, `stet test` and `stet prove`. The first t
 ## What's proved
 
 For every change that the server can save, by any route:
-- Accepted repairs, with the money that's held for counters, never exceed the budget. Only an officer sets the budget.
-- Only its owner makes an offer, or changes its beds, months, repair, address, phone number or photos. An officer makes none.
+- Accepted repairs, with the money that's held for counters, never exceed the budget. A canceled repair no longer counts, even if it was paid for. Only an officer sets the budget.
+- Only its owner makes an offer, or changes its beds, months, repair, address, phone number or photos. An officer makes none, but may still edit one that they made as an owner.
 - A new offer gets a higher number than every earlier one.
 - Only an officer who isn't the owner checks, accepts or counters an offer. It's accepted only at its checked estimate, and a change to its terms or address takes the check away, unless that's the owner agreeing to a counter.
 - A counter asks for more months, and becomes a deal only by the owner's own act, on just those months.
-- A deal's terms, address and cost stay as they are. An officer can cancel it, but only while it has no opening day. Once its last night is over, the deal never changes. Until then nothing here stops an officer from moving or clearing that day, even after the beds have opened.
+- A deal's terms, address and cost stay as they are. An officer can cancel it, but only while it has no opening day. Once its last night is over in every time zone, the deal never changes. Until then nothing here stops an officer from moving or clearing that day, even after the beds have opened.
 - Only its owner withdraws an offer, declines a counter or takes a check away. Only an officer who isn't the owner turns an offer down, takes back a counter or cancels, and the first and last need a reason. A closed offer's terms, address and stage never change.
 - A photo is removed only from an offer that's waiting for a check.
 - An offer's revision goes up whenever its terms, stage or address change, or a photo is removed.
@@ -34,7 +34,7 @@ For decisions:
 
 For the ranking, from the saved offers to the board that an officer is sent:
 - It has every checked or countered offer once, and no other, on its checked estimate and its owner's beds and months.
-- It's in exact order of cost per bed per month, with ties going to the lower number, which is the earlier offer.
+- It's in exact order of cost per bed per month, with ties going to the lower number, which is the offer that was made first, however it has been edited since.
 - The marks start from the budget, less what's accepted or held. Leaving aside the offers whose money is already held, just those that fit are marked, in that order, and together they never cost more than that.
 - An owner's own place and mark are looked up in that same ranking. Drawing any of this on the page is only tested.
 
@@ -55,6 +55,7 @@ These proofs rest on Stet's store, which runs one change at a time, and on its s
 - People acting at the same moment, screens and edit forms that are out of date, lost replies, and a server that's killed.
 - That an owner is sent nothing of what's in another's offer, and nothing of the budget by a mutation. The access test prints "Not tested" for board/overview, since an owner gets nothing from it to compare. That they get nothing is proved.
 - The figures and lists that the page shows, including the previews in its dialogs, the shelter figures and the spreadsheet.
+- That an owner's note reaches the board, and stays until an officer has been shown it.
 - Accounts and roles, mail, the range of opening days, and the other limits on offers, messages and photos.
 
 The limit of 500 MB on one owner's photos is left to Stet's store, and isn't tested here.
