@@ -94,3 +94,17 @@ test "the agreements download as a spreadsheet" {
     expect lines[3].ends_with(",20,10,20000.00,100.00,,")
   })
 }
+
+test "an owner who has given five months of six isn't bound to six more without agreeing" {
+  play(() => {
+    (ann, olga) = (joined("ann"), officer_with(30_000))
+    olga.send(Server.decisions.accept(seen(olga, checked_offer(ann, olga, 12_000))))
+    olga.send(Server.decisions.set_opening(seen(olga, 1), time.Date.parse("2027-03-01")))
+    wait(24h * 150)
+
+    officer = signed_in("olga")
+    day = time.Date.parse(each("2027-08-01", ""))
+    officer.send(Server.decisions.set_opening(seen(officer, 1), day))
+    expect officer.open_tab("/shelter").texts(css(".nights")) == ["Mar 1, 2027 to Aug 31, 2027"]
+  })
+}
