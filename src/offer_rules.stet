@@ -50,6 +50,16 @@ pub fn respects_deal(was: Offer, now: Offer, author: Author) -> Bool {
     and (now.stage is :canceled or (now.stage is :accepted(kept) and kept.cost == deal.cost))
 }
 
+// Once the opening day is over in every time zone, the owner may have given some of the nights.
+pub fn respects_nights(was: Offer, now: Offer, author: Author, at: Moment) -> Bool {
+  :accepted(deal) = was.stage else return true
+  first_night = deal.opens else return true
+  if time.date(at - 12h) <= first_night { return true }
+  now.stage is :accepted(kept)
+    and now.terms.months == was.terms.months
+    and (kept.opens == deal.opens or author.owns(was))
+}
+
 // Once the last night is over in every time zone, the owner owes nothing more, and the money is
 // spent.
 pub fn respects_months_given(was: Offer, now: Offer, at: Moment) -> Bool {

@@ -273,6 +273,12 @@ fn guard_steps(before: State, after: State, edit tx: saved_state.Tx, author: Aut
   )
   proved require kept_months_given
 
+  kept_nights = tx.keeps_rule(
+    "once an opening day is over, the nights change only by the owner's yes",
+    all_edits(before, after, (was, now) => offer_rules.respects_nights(was, now, author, tx.now)),
+  )
+  proved require kept_nights
+
   kept_closing = tx.keeps_rule(
     "only its owner withdraws an offer, only another officer turns it down, and closing is final",
     all_edits(before, after, (was, now) => offer_rules.respects_closing(was, now, author)),

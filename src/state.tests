@@ -230,10 +230,18 @@ fn opening_on(day: Str) -> Stage {
   :accepted(Deal { cost: 900, made_at: Moment.epoch(), opens: time.Date.parse(day) })
 }
 
+const owners_yes = "once an opening day is over, the nights change only by the owner's yes"
+
 // It's the first moment of 1970 in UTC, so the far west is still on December 31.
+test "once an opening day is over, the nights change only by the owner's yes" {
+  changed = each(opening_on("1970-02-01"), accepted(900))
+  expect move(olga, opening_on("1969-12-31"), changed) == saved
+  expect move(olga, opening_on("1969-12-30"), changed) == owners_yes
+}
+
 test "a deal whose months are over is never reopened" {
   changed = each(opening_on("1970-02-01"), accepted(900))
-  expect move(olga, opening_on("1969-07-01"), changed) == saved
+  expect move(olga, opening_on("1969-07-01"), changed) == owners_yes
   expect move(olga, opening_on("1969-06-30"), changed)
     == "a deal whose months are over is never reopened"
 }
