@@ -2,12 +2,10 @@
 
 ## Open questions
 The brief leaves these open. Each says what the app does today.
-Settle the first five before a release, since today's answers let someone be harmed.
 
-1. **May an officer move the opening day after the beds have opened?** Yes, until the last night is
-   over, since the app can't tell a late repair from nights that were given. So an owner who has
-   given five months of six can be shown six more, without agreeing. Clearing the day also lets the
-   deal be canceled. The alternative is that a day that has come moves only if the owner agrees.
+1. **After an owner agrees to a new opening day, does the next change need their yes too?** Only once
+   the new day is over. Until then, or if they agreed to clear it, the office can set the day as for
+   any deal that hasn't begun. The alternative is to ask the owner about every later change.
 2. **Does canceling give back money that has been paid out?** Yes, all of it, since the app doesn't
    know of payments. So the office can pay for more repairs than its budget. The alternative is to
    record a repair as paid, and keep that money counted.
@@ -51,6 +49,7 @@ Settle the first five before a release, since today's answers let someone be har
 - A counter asks for more months than were offered. They bind the owner only after the owner agrees.
 - The beds, months, repair and cost that were accepted aren't changed afterwards. An officer can
   only cancel them whole.
+- Once an opening day is over in every time zone, an agreement's nights change only by its owner's yes.
 - Once an agreement's last night is over, it's final. Its opening day stays, and it can't be canceled.
 - Nobody decides on an offer that has changed since they saw it.
 
@@ -68,8 +67,8 @@ Settle the first five before a release, since today's answers let someone be har
 | | Sees | Does |
 |-|-|-|
 | A visitor | How the scheme works | Joins as an owner, or signs in |
-| An owner | Their own offers, with each one's history, its place in the ranking and whether it's marked. Never another's offer, or the budget | Makes, edits and withdraws offers, adds photos, agrees to or declines a counter, and writes to the office |
-| An officer | Every offer, the ranking and the budget | Sets the budget, checks estimates, accepts, counters, turns down, cancels, records when beds open, writes to owners, and invites or disables owners |
+| An owner | Their own offers, with each one's history, its place in the ranking and whether it's marked. Never another's offer, or the budget | Makes, edits and withdraws offers, adds photos, agrees to or declines a counter or a request, and writes to the office |
+| An officer | Every offer, the ranking and the budget | Sets the budget, checks estimates, accepts, counters, turns down, cancels, records when beds open or asks to change that, writes to owners, and invites or disables owners |
 | An admin | The same as an officer | The same, and gives out roles |
 
 ## Other rules
@@ -84,8 +83,11 @@ Settle the first five before a release, since today's answers let someone be har
 - An owner can withdraw until their offer is accepted. Withdrawing, turning down and canceling are
   final, and the last two need a reason, which the owner sees.
 - An opening day is between the day of the deal and a year from now. The months are calendar months
-  from that day. An agreement can't be canceled while it has one, but until the months are over
-  an officer can move or clear it.
+  from that day. An agreement can't be canceled while it has one.
+- An officer can move or clear an opening day at once until it's over in every time zone. After that
+  it's a request: the owner is mailed, sees the old and new nights, and agrees or declines, and the
+  old day stands meanwhile. A deal has one request at a time, which has to be for another day. An
+  officer can take it back, and it lapses when the old months are over, which the history then says.
 - Amounts are in US dollars. A repair costs up to $100,000,000, for up to 1,000 beds and 120 months.
   The cost per bed per month is shown to the nearest cent, so two that look equal may not be a tie.
 - An owner can have 20 offers waiting for a check, 10 unread messages on each offer, and 50 unread

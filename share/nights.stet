@@ -10,4 +10,7 @@ pub fn Nights.new(opens: time.Date, months: Months) -> Nights {
   Nights { first: opens, last }
 }
 
+// The server doesn't know the office's time zone, so a day is over only once it's over in all.
+pub fn is_over(day: time.Date, now: Moment) -> Bool { day < time.date(now - 12h) }
+
 pub fn Nights.has(self, day: time.Date) -> Bool { @first <= day <= @last }

@@ -1,5 +1,6 @@
 // Where an offer stands, and what can be done to it there.
 import time
+import ./nights { Nights, is_over }
 import ./terms { Cost, Money, Months }
 
 // Each `cost` is the checked estimate. A counter's `months` are kept here, apart from the owner's
@@ -14,7 +15,17 @@ pub type Stage =
   | canceled
 
 // `opens` is the first night of the lodging, once the repair is far enough along to know it.
-pub data Deal { cost: Cost, made_at: Moment, opens: time.Date? = none }
+pub data Deal { cost: Cost, made_at: Moment, opens: time.Date? = none, request: DayRequest? = none }
+
+// The opening day that the office asks for, or none to clear it. It binds nobody until the owner
+// agrees. One that's unanswered when the deal ends has lapsed, and stays as it is.
+pub data DayRequest { opens: time.Date? }
+
+pub fn Deal.has_begun(self, now: Moment) -> Bool { @opens is some(day) and is_over(day, now) }
+
+pub fn Deal.has_ended(self, months: Months, now: Moment) -> Bool {
+  @opens is some(day) and is_over(Nights(day, months).last, now)
+}
 
 pub fn Stage.checked_cost(self) -> Cost? {
   // The rules judge estimates by this, so they'd all pass if it lost one.
@@ -48,18 +59,22 @@ pub fn Stage.is_undecided(self) -> Bool { self is :submitted | :checked(_) | :co
 pub type Party = owner | office
 
 // A page shows their buttons in this order.
-pub table Action | party: Party {
-  agree          | :owner
-  decline        | :owner
-  revise         | :owner
-  withdraw       | :owner
-  accept         | :office
-  counter        | :office
-  check_estimate | :office
-  take_back      | :office
-  turn_down      | :office
-  set_opening    | :office
-  cancel         | :office
+pub table Action    | party: Party {
+  agree             | :owner
+  decline           | :owner
+  agree_opening     | :owner
+  decline_opening   | :owner
+  revise            | :owner
+  withdraw          | :owner
+  accept            | :office
+  counter           | :office
+  check_estimate    | :office
+  take_back         | :office
+  turn_down         | :office
+  set_opening       | :office
+  request_opening   | :office
+  take_back_opening | :office
+  cancel            | :office
 }
 
 pub fn Stage.allows(self, action: Action) -> Bool {
@@ -68,7 +83,9 @@ pub fn Stage.allows(self, action: Action) -> Bool {
     :withdraw => @is_undecided()
     :accept | :counter => self is :checked(_)
     :agree | :decline | :take_back => self is :countered(_, _)
-    :set_opening => self is :accepted(_)
+    :set_opening | :request_opening => self is :accepted(deal) and deal.request is none
+    :agree_opening | :decline_opening | :take_back_opening =>
+      self is :accepted(deal) and deal.request is not none
     :cancel => self is :accepted(deal) and deal.opens is none
   }
 }

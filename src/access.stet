@@ -66,9 +66,9 @@ pub fn Caller.offer_to_change(self, db: State, number: Int, action: Action) -> O
   })
 }
 
-// The page offers these, so it shows only what `offer_to_change` and the stage would allow.
-pub fn Caller.actions(self, offer: Offer) -> List<Action> {
-  Action.all.filter(action => @party(offer) == action.party and offer.stage.allows(action))
+// The page offers these, so it shows only what `offer_to_change` and the offer would allow.
+pub fn Caller.actions(self, offer: Offer, now: Moment) -> List<Action> {
+  Action.all.filter(action => @party(offer) == action.party and offer.obstacle(action, now) is none)
 }
 
 // A private row belongs to the owner of the offer that it's about.

@@ -1,6 +1,7 @@
 import calls { Edit }
+import time
 import server/access_test { Customer }
-import server/scenarios { TestClient, anonymous }
+import server/scenarios { TestClient, anonymous, wait }
 import server/two_worlds
 import ../share/terms { Contact, Cost, Details, Terms }
 import ./account { joined, signed_in }
@@ -89,6 +90,7 @@ test "an owner learns nothing of the budget, beyond their own mark" with scenari
     ann.send(Server.answers.agree(seen(ann, 3)))
     ann.send(Server.answers.decline(seen(ann, 4)))
     ann.send(Server.answers.withdraw(seen(ann, 5)))
+    answer_requests(ann, 3, olga)
     too_dear = seen(ann, 2)
     for call in [
       Server.decisions.accept(too_dear),
@@ -96,6 +98,7 @@ test "an owner learns nothing of the budget, beyond their own mark" with scenari
       Server.decisions.take_back(too_dear),
       Server.decisions.turn_down(too_dear, "No."),
       Server.decisions.set_opening(too_dear, none),
+      Server.decisions.take_back_opening(too_dear),
       Server.decisions.cancel(too_dear, "No."),
     ] {
       _ = ann.post_call(call)
@@ -152,4 +155,17 @@ fn make_offers(owner: TestClient, name: Str, admin: TestClient) {
   owner.send(Server.answers.agree(seen(owner, numbers[1])))
   owner.send(Server.answers.withdraw(seen(owner, numbers[3])))
   owner.send(Server.answers.decline(seen(owner, numbers[2])))
+  answer_requests(owner, numbers[1], admin)
+}
+
+// Declines a request for another opening day, agrees to one, and leaves one waiting.
+fn answer_requests(owner: TestClient, number: Int, admin: TestClient) {
+  today = time.date(admin.send(Server.offer_page.get(number)).listed.made_at)
+  admin.send(Server.decisions.set_opening(seen(owner, number), today))
+  wait(72h)
+  admin.send(Server.decisions.set_opening(seen(owner, number), none))
+  owner.send(Server.answers.decline_opening(seen(owner, number)))
+  admin.send(Server.decisions.set_opening(seen(owner, number), today.plus_days(1)))
+  owner.send(Server.answers.agree_opening(seen(owner, number)))
+  admin.send(Server.decisions.set_opening(seen(owner, number), none))
 }

@@ -9,7 +9,9 @@ import ./main { play }
 import ./offer_page
 import ./offers
 import ./photos
-import ./samples { checked_offer, details, officer_with, picture, seen }
+import ./samples {
+  checked_offer, days_later, details, officer_with, palm_court_opening, picture, seen, set_opening,
+}
 
 with scenarios
 
@@ -56,6 +58,20 @@ test "an owner who has made 300 changes can only answer, until the next day" {
 
     wait(24h)
     _ = ann.send(Server.offers.make(details()))
+  })
+}
+
+test "an owner who has made 300 changes can still answer a request for another day" {
+  play(() => {
+    palm_court_opening("2027-03-01")
+    (ann, olga) = days_later(2)
+    unchanged = Server.offers.revise(1, Edit.of(details(), details()))
+    for _ in 0..300 { _ = ann.send(unchanged) }
+    expect ann.send(unchanged) fails e and is_over_limit(e)
+    set_opening(olga, "2027-04-01")
+    ann.send(Server.answers.decline_opening(seen(ann, 1)))
+    set_opening(olga, "2027-05-01")
+    ann.send(Server.answers.agree_opening(seen(ann, 1)))
   })
 }
 

@@ -4,6 +4,7 @@ import time
 import server/backend { Staff, Tx }
 import ../share/events { Note }
 import ../share/terms { Cost, Months }
+import ./access
 import ./state { State }
 import ./steps { Version, decide }
 
@@ -49,7 +50,7 @@ export mutation turn_down(_: Staff, edit db: State, edit tx: Tx, seen: Seen<Vers
   decide(edit db, edit tx, seen, :turn_down, note: note)
 }
 
-// None clears a day that was set by mistake.
+// None clears the day. Once the old day is over, this only asks the owner.
 export mutation set_opening(
   _: Staff,
   edit db: State,
@@ -57,7 +58,19 @@ export mutation set_opening(
   seen: Seen<Version>,
   day: time.Date?,
 ) {
-  decide(edit db, edit tx, seen, :set_opening(day))
+  offer = access.writer(tx).offer(db, seen.value.number)
+  has_begun = offer.stage is :accepted(deal) and deal.has_begun(tx.now)
+  decide(edit db, edit tx, seen, if has_begun { :request_opening(day) } else { :set_opening(day) })
+}
+
+export mutation take_back_opening(
+  _: Staff,
+  edit db: State,
+  edit tx: Tx,
+  seen: Seen<Version>,
+  note: Note = "",
+) {
+  decide(edit db, edit tx, seen, :take_back_opening, note: note)
 }
 
 export mutation cancel(_: Staff, edit db: State, edit tx: Tx, seen: Seen<Version>, note: Note) {

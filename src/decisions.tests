@@ -246,6 +246,11 @@ const detours: List<(List<Action>, List<Action>)> = [
   ([:check_estimate, :counter], [:take_back, :counter]),
   ([:check_estimate, :counter], [:decline, :revise, :check_estimate, :counter]),
   ([:check_estimate, :accept], [:set_opening]),
+  ([:check_estimate, :accept, :set_opening], [:request_opening, :decline_opening]),
+  (
+    [:check_estimate, :accept, :set_opening, :request_opening],
+    [:take_back_opening, :request_opening],
+  ),
 ]
 
 // Takes a step with figures that the offer hasn't had before.
@@ -264,8 +269,13 @@ fn take_step(owner: TestClient, colleague: TestClient, number: Int, action: Acti
     :decline => owner.send(Server.answers.decline(version))
     :take_back => colleague.send(Server.decisions.take_back(version))
     :accept => colleague.send(Server.decisions.accept(version))
-    :set_opening =>
-      colleague.send(Server.decisions.set_opening(version, time.Date.parse("2027-04-01")))
+    :set_opening | :request_opening => {
+      :accepted(deal) = owner.send(Server.offer_page.get(number)).listed.stage else panic("no deal")
+      day = time.date(deal.made_at).plus_days(if action is :set_opening { 0 } else { fresh })
+      colleague.send(Server.decisions.set_opening(version, day))
+    }
+    :decline_opening => owner.send(Server.answers.decline_opening(version))
+    :take_back_opening => colleague.send(Server.decisions.take_back_opening(version))
     else => panic("no detour has that step")
   }
 }
@@ -284,7 +294,11 @@ test "whichever dialog is open, the first press after someone else's change deci
     for person in [ann, olga] {
       for index in 0..Action.all.size {
         number = ann.send(Server.offers.make(details()))
-        for action in lead_up { take_step(ann, omar, number, action) }
+        for action in lead_up {
+          take_step(ann, omar, number, action)
+          if action is :set_opening { wait(48h) }  // So that the day is over.
+        }
+
         action = copy person.send(Server.offer_page.get(number)).actions.get(index) else break
         if action is :revise { continue }  // That has a screen of its own.
 

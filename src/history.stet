@@ -42,7 +42,10 @@ pub fn record(
     return
   }
 
-  if what is not :step(:agree | :decline | :withdraw) { allowance.spend(edit db, tx) }
+  if what is not :step(:agree | :decline | :agree_opening | :decline_opening | :withdraw) {
+    allowance.spend(edit db, tx)
+  }
+
   if not note.is_blank() {
     check_room_on_board(db, offer.owner_id, what)
     db.unread.insert((number, position), tx.now)

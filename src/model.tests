@@ -4,11 +4,11 @@
 import calls { Edit }
 import random { Rng }
 import time
-import server/scenarios { TestClient, kill, start }
+import server/scenarios { TestClient, kill, start, wait }
 import ../share/ranking { Mark }
-import ../share/stage { Action, Stage }
+import ../share/stage { Action, DayRequest, Stage }
 import ../share/terms { Beds, Cost, Money, Months, Terms }
-import ./account { joined }
+import ./account { joined, signed_in }
 import ./answers
 import ./board
 import ./budget
@@ -18,9 +18,10 @@ import ./offers
 import ./samples { details, officer, palm_court, seen }
 
 type Who = ann | bo | olga
-type Status = waiting | checked | countered | accepted | opened | closed
+type Status = waiting | checked | countered | accepted | closed
 
-// `cost` is the last checked estimate, and `asked` is the last counter's months.
+// `cost` is the last checked estimate, and `asked` is the last counter's months. `request` holds
+// the opening day that the owner has been asked for, if they have.
 data Plain {
   owner: Who,
   beds: Beds,
@@ -28,30 +29,46 @@ data Plain {
   status: Status = :waiting,
   cost: Cost = 1,
   asked: Months = 1,
+  opens: time.Date? = none,
+  request: DayRequest? = none,
 }
 
 // Each action reads the figures that it needs. They're few and small, so ties and exact fits are
 // common.
-data Move { who: Who, number: Int, action: Action, cost: Cost, beds: Beds, months: Months }
+data Move {
+  who: Who,
+  number: Int,
+  action: Action,
+  cost: Cost,
+  beds: Beds,
+  months: Months,
+  day: time.Date?,
+}
 
-// An offer's number is one more than its position.
-data Model { budget: Money = 0, offers: List<Plain> = [] }
+// An offer's number is one more than its position. It's always morning in UTC, so the far west is
+// still on the day before `today`.
+data Model { today: time.Date, budget: Money = 0, offers: List<Plain> = [] }
 
 fn Model.total(self, statuses: [Status]) -> Money {
   Money.units(@offers.sum(offer => if statuses.has(offer.status) { offer.cost.units } else { 0 }))
 }
 
-fn Model.remaining(self) -> Money { @budget - @total([:countered, :accepted, :opened]) }
+fn Model.remaining(self) -> Money { @budget - @total([:countered, :accepted]) }
 
 // Returns the offer as the move leaves it, or none if the move has to be refused.
 fn Model.after(self, move: Move) -> Plain? {
   offer = @offers[move.number - 1]
-  is_owners = move.action is :revise | :withdraw | :agree | :decline
+  is_owners =
+    move.action is :revise | :withdraw | :agree | :decline | :agree_opening | :decline_opening
   if move.who != if is_owners { offer.owner } else { Who.olga } { return none }
   can_pay = offer.cost <= @remaining()
   is_same = (move.beds, move.months) == (offer.beds, offer.months)
+  has_begun = offer.opens is some(first) and time.days_between(first, @today) >= 2
+  has_ended = offer.opens?.plus_months(offer.months) is some(free) and free < @today
+  is_asking = offer.request is not none
   match (move.action, offer.status) {
     (:revise, _) if is_same => offer
+    _ if has_ended => none
     (:revise, :waiting | :checked) => Plain {
       ..offer,
       beds: move.beds,
@@ -67,10 +84,26 @@ fn Model.after(self, move: Move) -> Plain? {
     }
     (:agree, :countered) => Plain { ..offer, months: offer.asked, status: :accepted }
     (:decline | :take_back, :countered) => Plain { ..offer, status: :checked }
-    (:set_opening, :accepted | :opened) => Plain { ..offer, status: :opened }
-    (:withdraw, :waiting | :checked | :countered)
-      | (:turn_down, :waiting | :checked)
-      | (:cancel, :accepted) => Plain { ..offer, status: :closed }
+    (:set_opening | :request_opening, :accepted) if not has_begun => Plain {
+      ..offer,
+      opens: move.day,
+    }
+    (:set_opening | :request_opening, :accepted)
+      if not is_asking and move.day != offer.opens => Plain {
+        ..offer,
+        request: DayRequest { opens: move.day },
+      }
+    (:agree_opening, _) if offer.request is some(asked) => Plain {
+      ..offer,
+      opens: asked.opens,
+      request: none,
+    }
+    (:decline_opening | :take_back_opening, _) if is_asking => Plain { ..offer, request: none }
+    (:cancel, :accepted) if offer.opens is none => Plain { ..offer, status: :closed }
+    (:withdraw, :waiting | :checked | :countered) | (:turn_down, :waiting | :checked) => Plain {
+      ..offer,
+      status: :closed,
+    }
     else => none
   }
 }
@@ -108,7 +141,7 @@ fn status_of(stage: Stage) -> Status {
     :submitted => :waiting
     :checked(_) => :checked
     :countered(_, _) => :countered
-    :accepted(deal) => if deal.opens is none { :accepted } else { :opened }
+    :accepted(_) => :accepted
     :withdrawn | :turned_down | :canceled => :closed
   }
 }
@@ -132,7 +165,10 @@ fn send(clients: [TestClient], move: Move, offer: Plain) -> Int {
     :counter => Server.decisions.counter(version, move.months)
     :take_back => Server.decisions.take_back(version)
     :turn_down => Server.decisions.turn_down(version, "No.")
-    :set_opening => Server.decisions.set_opening(version, time.Date.parse("2027-04-01"))
+    :set_opening | :request_opening => Server.decisions.set_opening(version, move.day)
+    :agree_opening => Server.answers.agree_opening(version)
+    :decline_opening => Server.answers.decline_opening(version)
+    :take_back_opening => Server.decisions.take_back_opening(version)
     :cancel => Server.decisions.cancel(version, "Sold.")
   }
 
@@ -145,8 +181,14 @@ fn expect_agreement(clients: [TestClient], model: Model) {
   expect shown.fund.budget == model.budget and shown.fund.remaining() == model.remaining()
   expect shown.fund.held == model.total([:countered])
   expect shown.ranking.map(row => (row.offer.number, row.mark)) == model.ranking()
-  expect olga.send(Server.board.all_offers()).map(it => (it.beds, it.months, status_of(it.stage)))
+  listed = olga.send(Server.board.all_offers())
+  expect listed.map(it => (it.beds, it.months, status_of(it.stage)))
     == model.offers.map(it => (it.beds, it.months, it.status))
+  expect listed.map(it => if it.stage is :accepted(deal) {
+    (deal.opens, deal.request)
+  } else {
+    (none, none)
+  }) == model.offers.map(it => (it.opens, it.request))
 }
 
 fn draw_move(edit rng: Rng, model: Model) -> Move {
@@ -159,6 +201,7 @@ fn draw_move(edit rng: Rng, model: Model) -> Move {
     cost: Money.units(10_000 * (1 + rng.below(4))),
     beds: 1 + rng.below(4),
     months: 1 + rng.below(4),
+    day: if rng.below(5) == 0 { none } else { model.today.plus_days([0, 0, 8, 9][rng.below(4)]) },
   }
 }
 
@@ -176,8 +219,9 @@ fn choose_move(edit rng: Rng, model: Model) -> Move {
 test "the server agrees with a plain model" (seed: u32) with scenarios {
   set_time_limit(3m)
   play(() => {
-    clients = [joined("ann"), joined("bo"), officer("olga")]
-    var model = Model {}, rng = random.new(seed)
+    var clients = [joined("ann"), joined("bo"), officer("olga")]
+    var model = Model { today: time.Date.parse("2027-03-01") else panic("that's a date") }
+    var rng = random.new(seed)
     for turn in 0..120 {
       if turn % 12 == 0 {
         made = Plain {
@@ -203,6 +247,12 @@ test "the server agrees with a plain model" (seed: u32) with scenarios {
         } else {
           expect status is 400 | 403 | 404
         }
+      }
+
+      if turn % 12 == 6 {
+        wait(24h * 10)
+        model.today = model.today.plus_days(10) else panic("that's this year")
+        clients = [signed_in("ann"), signed_in("bo"), signed_in("olga")]
       }
 
       if turn == 80 {

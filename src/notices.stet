@@ -25,15 +25,17 @@ pub fn tell_owner(edit tx: Tx, owner_id: Str, number: Int, what: Happening) {
 }
 
 table news(what: Happening) -> Str {
-  :step(:check_estimate) => "your estimate has been checked"
-  :step(:accept)         => "your offer is accepted"
-  :step(:counter)        => "the office asks for more months"
-  :step(:take_back)      => "the office has taken back its counter"
-  :step(:turn_down)      => "your offer has been turned down"
-  :step(:set_opening)    => "the opening day has changed"
-  :step(:cancel)         => "the agreement has been canceled"
-  :message               => "the office has written to you"
-  else                   => "there's news"
+  :step(:check_estimate)    => "your estimate has been checked"
+  :step(:accept)            => "your offer is accepted"
+  :step(:counter)           => "the office asks for more months"
+  :step(:take_back)         => "the office has taken back its counter"
+  :step(:turn_down)         => "your offer has been turned down"
+  :step(:set_opening)       => "the opening day has changed"
+  :step(:request_opening)   => "the office asks to change the opening day"
+  :step(:take_back_opening) => "the office no longer asks to change the opening day"
+  :step(:cancel)            => "the agreement has been canceled"
+  :message                  => "the office has written to you"
+  else                      => "there's news"
 }
 
 // Runs until the server stops. `account_mail.send_links` logs what's wrong with the settings.

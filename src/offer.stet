@@ -2,9 +2,8 @@
 // step is in access.stet, and whether there's money for it is in spending.stet.
 import calls
 import time
-import ../share/nights { Nights }
 import ../share/ranking { Bid }
-import ../share/stage { Action, Deal, Stage }
+import ../share/stage { Action, DayRequest, Deal, Stage }
 import ../share/terms { Cost, Months, Terms }
 
 // `revision` goes up with each step, and when a photo is removed, so that a decision can say which
@@ -22,26 +21,34 @@ pub type Step =
   | withdraw
   | agree
   | decline
+  | agree_opening
+  | decline_opening
   | check_estimate(Cost)
   | accept
   | counter(Months)
   | take_back
   | turn_down
   | set_opening(time.Date?)
+  | request_opening(time.Date?)
+  | take_back_opening
   | cancel
 
 pub table Step.action(self) -> Action {
-  :revise(_)         => :revise
-  :withdraw          => :withdraw
-  :agree             => :agree
-  :decline           => :decline
-  :check_estimate(_) => :check_estimate
-  :accept            => :accept
-  :counter(_)        => :counter
-  :take_back         => :take_back
-  :turn_down         => :turn_down
-  :set_opening(_)    => :set_opening
-  :cancel            => :cancel
+  :revise(_)          => :revise
+  :withdraw           => :withdraw
+  :agree              => :agree
+  :decline            => :decline
+  :agree_opening      => :agree_opening
+  :decline_opening    => :decline_opening
+  :check_estimate(_)  => :check_estimate
+  :accept             => :accept
+  :counter(_)         => :counter
+  :take_back          => :take_back
+  :turn_down          => :turn_down
+  :set_opening(_)     => :set_opening
+  :request_opening(_) => :request_opening
+  :take_back_opening  => :take_back_opening
+  :cancel             => :cancel
 }
 
 // Returns the offer as the step leaves it, or fails with a reason for the person who took it.
@@ -67,7 +74,10 @@ pub fn Offer.after(self, step: Step, now: Moment) -> Offer {
     succeeds == (@stage is :checked(_) and months > @terms.months)
   }
 
-  check_allows(@stage, step.action())
+  if @obstacle(step.action(), now) is some(why) {
+    fail calls.invalid("You can't do that now. {why}")
+  }
+
   var next = Offer { ..self, revision: @revision + 1 }
   match (step, @stage) {
     (:revise(terms), _) => (next.terms, next.stage) = (terms, :submitted)
@@ -86,10 +96,21 @@ pub fn Offer.after(self, step: Step, now: Moment) -> Offer {
     }
     (:decline | :take_back, :countered(cost, _)) => next.stage = :checked(cost)
     (:set_opening(opens), :accepted(deal)) => {
-      if deal.opens is some(day) { check_not_over(Nights(day, @terms.months), now) }
       if opens is some(day) { check_opening(day, deal, now) }
       next.stage = :accepted(Deal { ..deal, opens })
     }
+    (:request_opening(opens), :accepted(deal)) => {
+      if opens == deal.opens {
+        fail calls.invalid("That's the opening day already.", field: "day")
+      }
+
+      if opens is some(day) { check_opening(day, deal, now) }
+      next.stage = :accepted(Deal { ..deal, request: DayRequest { opens } })
+    }
+    (:agree_opening, :accepted(deal)) if deal.request is some(asked) =>
+      next.stage = :accepted(Deal { ..deal, opens: asked.opens, request: none })
+    (:decline_opening | :take_back_opening, :accepted(deal)) =>
+      next.stage = :accepted(Deal { ..deal, request: none })
     (:withdraw, _) => next.stage = :withdrawn
     (:turn_down, _) => next.stage = :turned_down
     (:cancel, _) => next.stage = :canceled
@@ -121,9 +142,19 @@ pub fn Offer.bid(self, number: Int) -> Bid? {
   }
 }
 
-fn check_allows(stage: Stage, action: Action) {
-  if not stage.allows(action) {
-    fail calls.invalid("You can't do that now. {standing(stage)}")
+// Why the action can't be taken now, or none if it can.
+pub fn Offer.obstacle(self, action: Action, now: Moment) -> Text? {
+  if @stage is :accepted(deal) and deal.has_ended(@terms.months, now) {
+    return "The agreed months are over, so this agreement is final."
+  }
+
+  if not @stage.allows(action) { return Text(standing(@stage)) }
+  match (action, @stage) {
+    (:set_opening, :accepted(deal)) if deal.has_begun(now) =>
+      "The opening day is over, so it changes only if the owner agrees."
+    (:request_opening, :accepted(deal)) if not deal.has_begun(now) =>
+      "The opening day isn't over, so the office can set it without asking."
+    else => none
   }
 }
 
@@ -132,19 +163,13 @@ fn standing(stage: Stage) -> Str {
     :submitted => "This offer's estimate hasn't been checked yet."
     :checked(_) => "This offer is waiting for the office to decide."
     :countered(_, _) => "This offer is waiting for its owner to answer a counter."
+    :accepted(deal) if deal.request is not none =>
+      "This offer's owner has been asked to change its opening day, and hasn't answered."
     :accepted(deal) if deal.opens is none => "This offer has been accepted."
     :accepted(_) => "This offer has been accepted, and its beds have an opening day."
     :withdrawn => "This offer has been withdrawn."
     :turned_down => "This offer has been turned down."
     :canceled => "This agreement has been canceled."
-  }
-}
-
-// A new day would bind the owner to the months again, and no day would let the deal be canceled
-// after its money was spent. The last night has to be over in every time zone.
-fn check_not_over(nights: Nights, now: Moment) {
-  if nights.last < time.date(now - 12h) {
-    fail calls.invalid("The agreed months are over, so this day can't be changed.", field: "day")
   }
 }
 

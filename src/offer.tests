@@ -54,11 +54,39 @@ test "an agreement can't be canceled while its beds have an opening day" {
   expect opened.after(:set_opening(none), noon()).after(:cancel, noon()).stage is :canceled
 }
 
-test "an opening day can be corrected until the last night is over everywhere" {
-  opened = offer_after([:check_estimate(9_000), :accept, :set_opening(day("2027-03-05"))])
-  step = Step.set_opening(each(some(day("2027-10-01")), none))
-  expect opened.after(step, moment("2027-09-05T11:59:59Z")).stage != opened.stage
-  expect opened.after(step, moment("2027-09-05T12:00:00Z")) fails e
+fn opening_on_march_5() -> Offer {
+  offer_after([:check_estimate(12_000), :accept, :set_opening(day("2027-03-05"))])
+}
+
+test "an opening day can be set until it's over everywhere, and from then on only asked for" {
+  (opened, new_day) = (opening_on_march_5(), each(some(day("2027-10-01")), none))
+  (in_time, too_late) = (moment("2027-03-06T11:59:59Z"), moment("2027-03-06T12:00:00Z"))
+  expect opened.after(:set_opening(new_day), in_time).stage is :accepted(deal)
+    and deal.opens == new_day
+  expect opened.after(:request_opening(new_day), in_time) fails _
+  expect opened.after(:set_opening(new_day), too_late) fails _
+  expect opened.after(:request_opening(new_day), too_late).stage is :accepted(deal)
+    and deal.opens == day("2027-03-05")
+    and deal.request == DayRequest { opens: new_day }
+}
+
+test "a request is for another day, between the day of the deal and a year from now" {
+  step = Step.request_opening(day(each("2027-02-28", "2027-03-05", "2028-04-02", "9999-12-31")))
+  expect opening_on_march_5().after(step, moment("2027-04-01T12:00:00Z")) fails _
+}
+
+test "a request can be made and answered until the last night is over everywhere" {
+  request = Step.request_opening(each(some(day("2027-10-01")), none))
+  asked = opening_on_march_5().after(request, moment("2027-04-01T12:00:00Z"))
+  (offer, step) = each(
+    (opening_on_march_5(), request),
+    (asked, Step.agree_opening),
+    (asked, Step.decline_opening),
+    (asked, Step.take_back_opening),
+  )
+
+  expect offer.after(step, moment("2027-09-05T11:59:59Z")).stage != offer.stage
+  expect offer.after(step, moment("2027-09-05T12:00:00Z")) fails e
     and e.message.contains("The agreed months are over")
 }
 

@@ -1,5 +1,5 @@
 // Everything about one offer, for its owner or an officer.
-import server/backend { User }
+import server/backend { Now, User }
 import ../share/stage { Action, Party }
 import ../share/terms { Details }
 import ./access { Standing }
@@ -13,19 +13,23 @@ pub data OfferPage {
   details: Details,
   party: Party,
   actions: List<Action>,
+  has_lapsed_request: Bool,
   history: List<Entry>,
   photo_ids: List<Text>,
   other_offers: List<Listed>,
 }
 
-export query get(user: User, db: State, number: Int) -> OfferPage {
+export query get(user: User, db: State, now: Now, number: Int) -> OfferPage {
   caller = access.reader(user)
   offer = caller.offer(db, number)
   OfferPage {
     listed: listed(db, caller, number, offer),
     details: Details { terms: offer.terms, contact: caller.contact(db, number) },
     party: caller.party(offer) else panic("only a party gets the offer"),
-    actions: caller.actions(offer),
+    actions: caller.actions(offer, now),
+    has_lapsed_request: offer.stage is :accepted(deal)
+      and deal.request is not none
+      and deal.has_ended(offer.terms.months, now),
     history: history.entries(db, caller, number),
     photo_ids: caller.photo_ids(db, number),
     other_offers: caller.same_owners_offers(db, number)

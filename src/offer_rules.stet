@@ -17,6 +17,15 @@ fn is_agreement(was: Offer, now: Offer) -> Bool {
     and now.terms == Terms { ..was.terms, months }
 }
 
+// Whether the deal's request has been answered, with either its day or the old one.
+fn is_answer(was: Offer, now: Offer) -> Bool {
+  was.stage is :accepted(deal)
+    and deal.request is some(asked)
+    and now.stage is :accepted(kept)
+    and kept.request is none
+    and (kept.opens == asked.opens or kept.opens == deal.opens)
+}
+
 pub fn respects_terms(was: Offer, now: Offer, author: Author) -> Bool {
   now.terms == was.terms or author.owns(was)
 }
@@ -45,7 +54,7 @@ pub fn has_consent(was: Offer, now: Offer, author: Author) -> Bool {
 
 pub fn respects_deal(was: Offer, now: Offer, author: Author) -> Bool {
   :accepted(deal) = was.stage else return true
-  author.may_judge(was)
+  (author.may_judge(was) or (author.owns(was) and is_answer(was, now)))
     and now.terms == was.terms
     and (now.stage is :canceled or (now.stage is :accepted(kept) and kept.cost == deal.cost))
 }
@@ -57,7 +66,7 @@ pub fn respects_nights(was: Offer, now: Offer, author: Author, at: Moment) -> Bo
   if time.date(at - 12h) <= first_night { return true }
   now.stage is :accepted(kept)
     and now.terms.months == was.terms.months
-    and (kept.opens == deal.opens or author.owns(was))
+    and (kept.opens == deal.opens or (author.owns(was) and is_answer(was, now)))
 }
 
 // Once the last night is over in every time zone, the owner owes nothing more, and the money is

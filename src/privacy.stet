@@ -39,11 +39,11 @@ data Replies {
   agreements: Outcome<List<Agreement>>,
 }
 
-fn replies(user: User, db: State, number: Int, months: Months) -> Replies {
+fn replies(user: User, db: State, now: Moment, number: Int, months: Months) -> Replies {
   Replies {
     name: outcome(() => account.my_name(user, db)),
     mine: outcome(() => offers.mine(user, db)),
-    page: outcome(() => offer_page.get(user, db, number)),
+    page: outcome(() => offer_page.get(user, db, now, number)),
     board: outcome(() => board.overview(user, db)),
     all_offers: outcome(() => board.all_offers(user, db)),
     outlook: outcome(() => outlook.of_offer(user, db, number, months)),
@@ -54,6 +54,7 @@ fn replies(user: User, db: State, number: Int, months: Months) -> Replies {
 pub fn the_fund_changes_no_reply(
   edit db: State,
   user: User,
+  now: Moment,
   number: Int,
   months: Months,
   other_fund: Fund,
@@ -61,9 +62,9 @@ pub fn the_fund_changes_no_reply(
   claim result
 
   if user.role >= Role.officer.rank() { return proof_only(true) }
-  before = replies(user, db, number, months)
+  before = replies(user, db, now, number, months)
   db.fund = other_fund
-  after = replies(user, db, number, months)
+  after = replies(user, db, now, number, months)
   proof_only(identical(before, after))
 }
 

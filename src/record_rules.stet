@@ -43,8 +43,21 @@ fn is_step(action: Action, was: Stage, now: Stage, at: Moment) -> Bool {
     :decline | :take_back => was is :countered(_, _) and now is :checked(_)
     :accept => was is :checked(cost) and now == :accepted(Deal { cost, made_at: at })
     :agree => was is :countered(cost, _) and now == :accepted(Deal { cost, made_at: at })
-    :set_opening =>
-      was is :accepted(deal) and now is :accepted(kept) and kept.made_at == deal.made_at
+    :set_opening => was is :accepted(deal)
+      and deal.request is none
+      and now is :accepted(kept)
+      and kept == Deal { ..deal, opens: kept.opens }
+    :request_opening => was is :accepted(deal)
+      and deal.request is none
+      and now is :accepted(kept)
+      and kept.request is not none
+      and kept == Deal { ..deal, request: kept.request }
+    :agree_opening => was is :accepted(deal)
+      and deal.request is some(asked)
+      and now == :accepted(Deal { ..deal, opens: asked.opens, request: none })
+    :decline_opening | :take_back_opening => was is :accepted(deal)
+      and deal.request is not none
+      and now == :accepted(Deal { ..deal, request: none })
     :withdraw => now is :withdrawn and was != now
     :turn_down => now is :turned_down and was != now
     :cancel => now is :canceled and was != now
@@ -54,9 +67,11 @@ fn is_step(action: Action, was: Stage, now: Stage, at: Moment) -> Bool {
 // Declining and taking back leave an offer the same, so only the record tells them apart.
 fn may_take(action: Action, offer: Offer, author: Author) -> Bool {
   match action {
-    :revise | :withdraw | :agree | :decline => author.owns(offer)
-    :check_estimate | :accept | :counter | :take_back | :turn_down | :set_opening | :cancel =>
+    :revise | :withdraw | :agree | :decline | :agree_opening | :decline_opening =>
+      author.owns(offer)
+    :check_estimate | :accept | :counter | :take_back | :turn_down | :cancel =>
       author.may_judge(offer)
+    :set_opening | :request_opening | :take_back_opening => author.may_judge(offer)
   }
 }
 

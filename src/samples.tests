@@ -1,9 +1,11 @@
 // Offers and people for the tests to share.
 import calls { Edit, Seen }
 import codec
-import server/scenarios { TestClient }
+import time
+import server/scenarios { TestClient, wait }
 import ../share/fund { Budget }
 import ../share/terms { Address, Beds, Contact, Cost, Details, Months, Name, Terms }
+import ./account { joined, signed_in }
 import ./people { invited }
 import ./steps { Version }
 import ./budget
@@ -50,6 +52,24 @@ pub fn checked_offer(
   number = owner.send(Server.offers.make(details(terms: terms)))
   checker.send(Server.decisions.check_estimate(seen(owner, number), cost))
   number
+}
+
+// Lets time pass, and signs Ann and Olga in again.
+pub fn days_later(days: Int) -> (TestClient, TestClient) {
+  wait(24h * days)
+  (signed_in("ann"), signed_in("olga"))
+}
+
+// Ann's Palm Court is accepted, to open on `day`. A scene starts on March 1, 2027.
+pub fn palm_court_opening(day: Str) {
+  (ann, olga) = (joined("ann"), officer_with(30_000))
+  olga.send(Server.decisions.accept(seen(olga, checked_offer(ann, olga, 12_000))))
+  set_opening(olga, day)
+}
+
+// Sets or asks for offer 1's opening day. A blank one clears it.
+pub fn set_opening(sender: TestClient, day: Str) {
+  sender.send(Server.decisions.set_opening(seen(sender, 1), time.Date.parse(day)))
 }
 
 // These come to $500, $250, $100 and $250 per bed per month, so they rank 3, 2, 4, 1.

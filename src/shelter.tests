@@ -70,12 +70,12 @@ test "an owner who has given all their months isn't bound to more, and the money
     wait(24h * 40)
 
     officer = signed_in("olga")
+    day = time.Date.parse(each("2027-05-01", ""))
+    expect officer.send(Server.decisions.set_opening(seen(officer, 1), day)) fails e
+      and e.message.contains("The agreed months are over")
     tab = officer.open_tab("/offers/1")
-    tab.click("Set the opening day")
-    tab.type("First night", each("2027-05-01", ""))
-    tab.click("Save the day")
     expect tab.has_text(css(".next-step"), "Mar 1, 2027 to Mar 31, 2027")
-    expect tab.has_text(css("dialog"), "The agreed months are over")
+    expect tab.count(css(".actions > *")) == 0
     expect officer.send(Server.decisions.cancel(seen(officer, 1), "Done.")) fails _
     expect officer.send(Server.budget.current()).accepted == 9_000
   })

@@ -397,7 +397,8 @@ fn guard_limits(before: State, after: State, edit tx: saved_state.Tx) {
     history.all_changes(before.history, (_, _, now) => {
       now is some(stored)
         and (stored.owner != tx.user_id
-          or inside(stored).what is :step(:agree | :decline | :withdraw)
+          or inside(stored).what
+            is :step(:agree | :decline | :agree_opening | :decline_opening | :withdraw)
           or tallies.get(tx.user_id) == before.next_tally(tx.user_id, tx.now))
     }),
   )

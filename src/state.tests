@@ -2,7 +2,7 @@
 // would notice if a rule were weakened or removed. Each names the rule that has to refuse the
 // change, so that one rule can't cover for another.
 import time
-import ../share/stage { Action, Deal, Stage }
+import ../share/stage { Action, DayRequest, Deal, Stage }
 import ../share/terms { Cost, Months, Terms }
 import ./samples { details, palm_court }
 
@@ -239,7 +239,32 @@ test "once an opening day is over, the nights change only by the owner's yes" {
   expect move(olga, opening_on("1969-12-30"), changed) == owners_yes
 }
 
+// A deal that opens on `day`, whose owner has been asked for `asked`.
+fn asking(day: Str, asked: Str) -> Stage {
+  request = DayRequest { opens: time.Date.parse(asked) }
+  :accepted(Deal { cost: 900, made_at: Moment.epoch(), opens: time.Date.parse(day), request })
+}
+
+test "only its owner says yes to a request, and only to the day that it asks for" {
+  asked = each("1970-02-01", "")
+  from = asking("1969-12-01", asked)
+  expect move(each(ann, promoted_ann), from, opening_on(asked), called: :agree_opening) == saved
+  expect move(olga, from, opening_on(asked), called: :agree_opening) == owners_yes
+  for (was, now) in [(from, opening_on("1970-03-01")), (opening_on("1969-12-01"), from)] {
+    expect move(ann, was, now) == "what was accepted can only be canceled whole, by an officer"
+  }
+}
+
+test "a deal has one request at a time" {
+  (first, second) = (asking("1969-12-01", "1970-02-01"), asking("1969-12-01", "1970-03-01"))
+  expect move(olga, first, second, called: Action.all[each(0..Action.all.size)]) == true_name
+}
+
 test "a deal whose months are over is never reopened" {
+  expect move(ann, asking("1969-07-01", ""), accepted(900), called: :agree_opening) == saved
+  expect move(ann, asking("1969-06-30", ""), accepted(900), called: :agree_opening)
+    == "a deal whose months are over is never reopened"
+
   changed = each(opening_on("1970-02-01"), accepted(900))
   expect move(olga, opening_on("1969-07-01"), changed) == owners_yes
   expect move(olga, opening_on("1969-06-30"), changed)
@@ -391,6 +416,7 @@ test "each step is recorded under its own name, and no other" {
   (checked, countered) = (Stage.checked(900), Stage.countered(900, 9))
   opened =
     Stage.accepted(Deal { cost: 900, made_at: Moment.epoch(), opens: time.date(Moment.epoch()) })
+  (begun, requested) = (opening_on("1969-12-01"), asking("1969-12-01", "1970-02-01"))
   steps: List<(Action, Person, Stage, Stage)> = [
     (:revise, ann, checked, :submitted),
     (:withdraw, ann, checked, :withdrawn),
@@ -402,6 +428,10 @@ test "each step is recorded under its own name, and no other" {
     (:take_back, olga, countered, checked),
     (:turn_down, olga, checked, :turned_down),
     (:set_opening, olga, accepted(900), opened),
+    (:request_opening, olga, begun, requested),
+    (:agree_opening, ann, requested, opening_on("1970-02-01")),
+    (:decline_opening, ann, requested, begun),
+    (:take_back_opening, olga, requested, begun),
     (:cancel, olga, accepted(900), :canceled),
   ]
 

@@ -1,5 +1,6 @@
 import calls { Edit }
 import tasks
+import time
 import server/scenarios
 import ../share/fund { Fund }
 import ./account { joined }
@@ -9,7 +10,9 @@ import ./decisions
 import ./main { play }
 import ./offer_page
 import ./offers
-import ./samples { checked_offer, details, officer_with, seen }
+import ./samples {
+  checked_offer, days_later, details, officer_with, palm_court_opening, seen, set_opening,
+}
 
 with scenarios
 
@@ -107,5 +110,29 @@ test "an owner agrees as an officer takes the counter back, and just one succeed
     } else {
       expect months == 6 and fund == Fund { budget: 30_000 }
     }
+  })
+}
+
+test "an owner agrees to a new day as an officer takes the request back, and just one succeeds" {
+  play(() => {
+    palm_court_opening("2027-03-01")
+    (ann, olga) = days_later(2)
+    set_opening(olga, "2027-04-01")
+    version = seen(ann, 1)
+    statuses = simulate(only: [], () => {
+      tasks.map_index(2, i => {
+        if i == 0 {
+          return ann.post_call(Server.answers.agree_opening(version)).status()
+        }
+
+        olga.post_call(Server.decisions.take_back_opening(version)).status()
+      })
+    })
+
+    expect statuses.count(status => status == 200) == 1 and statuses.all(status => status < 500)
+    expect ann.send(Server.offer_page.get(1)).listed.stage is :accepted(deal)
+      and deal.request is none
+      and deal.opens
+        == time.Date.parse(if statuses[0] == 200 { "2027-04-01" } else { "2027-03-01" })
   })
 }

@@ -6,7 +6,7 @@ import ../../share/stage { Action }
 import ../../src/listing { Listed }
 import ../../src/steps { Version }
 import ./office_dialogs { AcceptDialog, CheckDialog, CounterDialog, OpeningDialog }
-import ./owner_dialogs { AgreeDialog }
+import ./owner_dialogs { AgreeDialog, AgreeOpeningDialog }
 import ./reason_dialog { ReasonDialog, Refusal }
 import ./stage_badge { StageBadge }
 
@@ -49,44 +49,55 @@ pub view ActionButtons(
       key={offer.number}
       action={action}
       offer={offer}
+      is_allowed={actions.has(action)}
       seen={@decision.seen}
       on.close={@opened = none}
     />
   }
 }
 
-view ActionDialog(action: Action, offer: Listed, seen: Seen<Version>, on.close) {
+view ActionDialog(action: Action, offer: Listed, is_allowed: Bool, seen: Seen<Version>, on.close) {
   // An overtaken dialog never comes back. It would have new terms, and a new button in the place of
   // "Look at it again", whose first press `deciding_on` wouldn't stop.
   var is_overtaken = false
+  live is_open = is_allowed and not @is_overtaken
 
   match (action, offer.stage) {
     (:check_estimate, _) => <CheckDialog offer={offer} seen={seen} on.close={on.close()}/>
-    (:accept, :checked(cost)) if not @is_overtaken => <AcceptDialog
+    (:accept, :checked(cost)) if @is_open => <AcceptDialog
       offer={offer}
       cost={cost}
       seen={seen}
       on.close={on.close()}
     />
-    (:counter, :checked(cost)) if not @is_overtaken => <CounterDialog
+    (:counter, :checked(cost)) if @is_open => <CounterDialog
       offer={offer}
       cost={cost}
       seen={seen}
       on.close={on.close()}
     />
-    (:set_opening, :accepted(deal)) if not @is_overtaken => <OpeningDialog
+    (:set_opening | :request_opening, :accepted(deal)) if @is_open => <OpeningDialog
       offer={offer}
       deal={deal}
+      is_request={action is :request_opening}
       seen={seen}
       on.close={on.close()}
     />
-    (:agree, :countered(cost, longer)) if not @is_overtaken => <AgreeDialog
+    (:agree, :countered(cost, longer)) if @is_open => <AgreeDialog
       offer={offer}
       cost={cost}
       longer={longer}
       seen={seen}
       on.close={on.close()}
     />
+    (:agree_opening, :accepted(deal))
+      if @is_open and deal.request is some(asked) => <AgreeOpeningDialog
+        offer={offer}
+        deal={deal}
+        asked={asked}
+        seen={seen}
+        on.close={on.close()}
+      />
     else => {
       if Refusal.from_name(action.name) is some(refusal) {
         <ReasonDialog refusal={refusal} seen={seen} on.close={on.close()}/>
@@ -111,15 +122,17 @@ view OvertakenDialog(offer: Listed, on.show, on.close) {
 }
 
 table label(action: Action) -> Str {
-  :revise         => "Edit"
-  :withdraw       => "Withdraw"
-  :agree          => "Agree"
-  :decline        => "Decline"
-  :check_estimate => "Check the estimate"
-  :accept         => "Accept"
-  :counter        => "Counter"
-  :take_back      => "Take back the counter"
-  :turn_down      => "Turn down"
-  :set_opening    => "Set the opening day"
-  :cancel         => "Cancel the agreement"
+  :revise                      => "Edit"
+  :withdraw                    => "Withdraw"
+  :agree or :agree_opening     => "Agree"
+  :decline or :decline_opening => "Decline"
+  :check_estimate              => "Check the estimate"
+  :accept                      => "Accept"
+  :counter                     => "Counter"
+  :take_back                   => "Take back the counter"
+  :turn_down                   => "Turn down"
+  :set_opening                 => "Set the opening day"
+  :request_opening             => "Ask to change the opening day"
+  :take_back_opening           => "Take back the request"
+  :cancel                      => "Cancel the agreement"
 }

@@ -6,15 +6,20 @@ import ../../share/stage { Action }
 import ../../share/terms { dollars }
 import ../../src/history { Entry }
 import ../../src/offer_page { OfferPage }
-import ./wording { lodging, months }
+import ./wording { day_change, lodging, months }
 
 pub view HistoryCard(offer: OfferPage) {
+  live last_request = offer.history.find_last_where(entry => entry.what is :step(:request_opening))
+
   <div class="card stack">
     <h2><Icon name={icons.messages_square}/>"History and messages"</h2>
     <ol class="timeline">
       for i, entry in offer.history key i {
         <li class.is-message={entry.what is :message}>
           <p><strong>{entry.author}</strong>" {describe(entry)}"</p>
+          if offer.has_lapsed_request and @last_request == i {
+            <p>"This lapsed unanswered when the agreed months were over."</p>
+          }
           <small class="muted">{locale.date_time(entry.at)}</small>
           if not entry.note.is_blank() { <blockquote class="written">{entry.note}</blockquote> }
         </li>
@@ -70,6 +75,12 @@ fn describe_step(action: Action, entry: Entry) -> Text {
     (:set_opening, :accepted(deal)) if deal.opens is some(day) =>
       "set the opening day to {locale.date(day)}."
     (:set_opening, _) => "cleared the opening day."
+    (:request_opening, :accepted(deal)) if deal.request is some(asked) =>
+      "asked to {day_change(asked.opens)}."
+    (:agree_opening, :accepted(deal)) => "agreed to {day_change(deal.opens)}."
+    (:request_opening | :agree_opening, _) => panic("those steps leave a deal")
+    (:decline_opening, _) => "declined to change the opening day."
+    (:take_back_opening, _) => "took back the request to change the opening day."
     (:cancel, _) => "canceled the agreement."
   }
 }

@@ -4,9 +4,11 @@ import ../../share/stage { Stage }
 import ../../share/terms { dollars }
 import ../../src/listing { Listed }
 import ./stage_badge { StageBadge }
-import ./wording { lodging, months }
+import ./wording { day_change, lodging, months }
 
 pub view MyOffers(offers: List<Listed>) {
+  var now = Clock.now()
+
   <title>"My offers"</title>
   <header>
     <h1>"My offers"</h1>
@@ -23,22 +25,30 @@ pub view MyOffers(offers: List<Listed>) {
   }
   <ul class="cards">
     // One that's waiting for the owner's answer comes first.
-    for offer in offers.sorted_by(it => it.stage is not :countered(_, _)) {
-      <OfferCard offer={offer}/>
+    for offer in offers.sorted_by(it => question(it, @now) is none) {
+      <OfferCard offer={offer} question={question(offer, @now)}/>
     }
   </ul>
 }
 
-view OfferCard(offer: Listed) {
+// What the office is waiting for the owner to answer, if anything.
+fn question(offer: Listed, now: Moment) -> Text? {
+  match offer.stage {
+    :countered(_, longer) => "The office asks for {months(longer)}."
+    :accepted(deal) if deal.request is some(asked) and not deal.has_ended(offer.months, now) =>
+      "The office asks to {day_change(asked.opens)}."
+    else => none
+  }
+}
+
+view OfferCard(offer: Listed, question: Text?) {
   <li class="card stack">
     <div class="title">
       <h2><a class="cover" href="/offers/{offer.number}">{offer.property}</a></h2>
       <StageBadge stage={offer.stage}/>
     </div>
     <p class="bargain">"{lodging(offer.beds, offer.months)}, {price(offer)}"</p>
-    if offer.stage is :countered(_, longer) {
-      <p class="alert warning">"The office asks for {months(longer)}. Please answer."</p>
-    }
+    if question is some(asked) { <p class="alert warning">"{asked} Please answer."</p> }
     if milestones_passed(offer.stage) is some(passed) { <Progress passed={passed}/> }
   </li>
 }

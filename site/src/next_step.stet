@@ -1,11 +1,11 @@
 // What an offer is waiting for, in the reader's terms, with the buttons for what they can do.
 import ../../share/nights { Nights }
 import ../../share/stage { Action, Deal }
-import ../../share/terms { Months, dollars }
+import ../../share/terms { dollars }
 import ../../src/access { Standing }
 import ../../src/offer_page { OfferPage }
 import ./action_buttons { ActionButtons }
-import ./wording { lodging, months, span }
+import ./wording { day_change, lodging, months, nights_from, span }
 
 pub view NextStep(offer: OfferPage, standing: Standing?) {
   <div class="card next-step">
@@ -25,7 +25,7 @@ fn main_action(offer: OfferPage) -> Action? {
     :submitted => :check_estimate
     :checked(_) => :accept
     :countered(_, _) => :agree
-    :accepted(deal) if deal.opens is none => :set_opening
+    :accepted(deal) => if deal.opens is none { :set_opening } else { :agree_opening }
     else => none
   }
 }
@@ -36,7 +36,7 @@ fn for_office(offer: OfferPage, standing: Standing?) -> Text {
     :checked(_) => "This offer is {ranked(standing)}."
     :countered(cost, longer) =>
       "The owner has been asked for {months(longer)}. {dollars(cost)} is held until they answer."
-    :accepted(deal) => "This offer is accepted. {opening(deal, offer.listed.months)}"
+    :accepted(deal) => "This offer is accepted. {opening(deal, offer)}"
     :withdrawn => "The owner withdrew this offer."
     :turned_down => "The office turned down this offer."
     :canceled => "The office canceled this agreement."
@@ -49,7 +49,7 @@ fn for_owner(offer: OfferPage, standing: Standing?) -> Text {
     :submitted => "The office has your offer. An officer will check your estimate next."
     :checked(_) => "Your offer is {ranked(standing)}. That can change until the office decides."
     :countered(cost, longer) => "The office will pay for the {dollars(cost)} repair if you offer {months(longer)} instead of {terms.months}. You aren't bound unless you agree."
-    :accepted(deal) => "The office will pay for the {dollars(deal.cost)} repair, and you'll provide {lodging(terms.beds, terms.months)}. {opening(deal, terms.months)}"
+    :accepted(deal) => "The office will pay for the {dollars(deal.cost)} repair, and you'll provide {lodging(terms.beds, terms.months)}. {opening(deal, offer)}"
     :withdrawn => "You withdrew this offer."
     :turned_down => "The office turned down this offer. Its reason is in the history below."
     :canceled => "The office canceled this agreement. Its reason is in the history below."
@@ -67,7 +67,15 @@ fn ranked(standing: Standing?) -> Text {
   "number {place} in the ranking, {reach}"
 }
 
-fn opening(deal: Deal, agreed: Months) -> Text {
+fn opening(deal: Deal, offer: OfferPage) -> Text {
   day = deal.opens else return "The months will count from the day that the beds open."
-  "The lodging runs from {span(Nights(day, agreed))}."
+  agreed = offer.listed.months
+  runs = "The lodging runs from {span(Nights(day, agreed))}."
+  asked = deal.request else return runs
+  if offer.has_lapsed_request {
+    return "{runs} The office's request to {day_change(asked.opens)} has lapsed."
+  }
+
+  consent = if offer.party is :owner { "you agree" } else { "the owner agrees" }
+  "{runs} The office asks to {day_change(asked.opens)}, which would make it {nights_from(asked.opens, agreed)}. Nothing changes unless {consent}."
 }

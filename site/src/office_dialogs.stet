@@ -104,19 +104,24 @@ pub view CounterDialog(offer: Listed, cost: Cost, seen: Seen<Version>, on.close)
   </DecisionDialog>
 }
 
-pub view OpeningDialog(offer: Listed, deal: Deal, seen: Seen<Version>, on.close) {
+pub view OpeningDialog(offer: Listed, deal: Deal, is_request: Bool, seen: Seen<Version>, on.close) {
   <DecisionDialog
     title="When do the beds at {offer.property} open?"
-    confirm="Save the day"
+    confirm={if is_request { "Ask the owner" } else { "Save the day" }}
     on.close={on.close()}
     on.submit={
       await Server.decisions.set_opening(seen, form)
       await on.close()
     }
   >
+    if is_request {
+      <p class="alert warning">
+        "The opening day is over, so this is only a request. The nights stay {wording.nights_from(deal.opens, offer.months)} unless the owner agrees."
+      </p>
+    }
     <Field
       label="First night"
-      hint="The agreed months count from this day, which is final once they're over. Leave it blank if the repair has no end in sight."
+      hint="The agreed months count from this day. Once it's over, it changes only if the owner agrees. Leave it blank if the repair has no end in sight."
       name="day"
       type="date"
       value={deal.opens.map(day => "{day}") else ""}

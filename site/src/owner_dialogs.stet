@@ -1,12 +1,13 @@
-// The dialog in which an owner agrees to a counter.
+// The dialogs in which an owner agrees to a counter, or to another opening day.
 import calls { Seen }
 import widgets/toasts
+import ../../share/stage { DayRequest, Deal }
 import ../../share/terms { Cost, Months, dollars }
 import ../../src/answers
 import ../../src/listing { Listed }
 import ../../src/steps { Version }
 import ./decision_dialog { DecisionDialog }
-import ./wording { lodging, months }
+import ./wording { day_change, lodging, months, nights_from }
 
 pub view AgreeDialog(offer: Listed, cost: Cost, longer: Months, seen: Seen<Version>, on.close) {
   <DecisionDialog
@@ -21,6 +22,34 @@ pub view AgreeDialog(offer: Listed, cost: Cost, longer: Months, seen: Seen<Versi
   >
     <p>
       "You'll provide {lodging(offer.beds, longer)} at {offer.property}, and the office will pay for the {dollars(cost)} repair. You can't withdraw after this."
+    </p>
+  </DecisionDialog>
+}
+
+pub view AgreeOpeningDialog(
+  offer: Listed,
+  deal: Deal,
+  asked: DayRequest,
+  seen: Seen<Version>,
+  on.close,
+) {
+  <DecisionDialog
+    title="Agree to {day_change(asked.opens)}?"
+    confirm="Agree to the new nights"
+    on.close={on.close()}
+    on.submit={
+      await Server.answers.agree_opening(seen)
+      await on.close()
+    }
+  >
+    <dl class="facts">
+      <dt>"Old nights"</dt>
+      <dd>{nights_from(deal.opens, offer.months)}</dd>
+      <dt>"New nights"</dt>
+      <dd>{nights_from(asked.opens, offer.months)}</dd>
+    </dl>
+    <p>
+      "You'll provide {lodging(offer.beds, offer.months)} from the new opening day. Any nights that you've given before it won't count."
     </p>
   </DecisionDialog>
 }

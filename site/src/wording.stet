@@ -1,7 +1,8 @@
 // How amounts are written, so that every screen writes them alike.
 import locale
+import time
 import ../../share/nights { Nights }
-import ../../share/terms { Money }
+import ../../share/terms { Money, Months }
 
 // A rate always has its cents, so that a column of them lines up.
 pub fn rate(amount: Money) -> Text { locale.money(amount, "USD") }
@@ -18,3 +19,14 @@ pub fn lodging(bed_count: Int, month_count: Int) -> Text {
 }
 
 pub fn span(nights: Nights) -> Text { "{locale.date(nights.first)} to {locale.date(nights.last)}" }
+
+pub fn nights_from(opens: time.Date?, agreed: Months) -> Text {
+  day = opens else return "{months(agreed)} from a day that the office will set later"
+  span(Nights(day, agreed))
+}
+
+// What a request would do, to follow "asks to".
+pub fn day_change(opens: time.Date?) -> Text {
+  day = opens else return "clear the opening day"
+  "move the opening day to {locale.date(day)}"
+}
