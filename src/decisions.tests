@@ -206,6 +206,22 @@ test "canceling an agreement puts its money back" {
   })
 }
 
+test "what the builder was paid can't be spent again by canceling" {
+  play(() => {
+    (ann, olga) = (joined("ann"), officer_with(30_000))
+    olga.send(Server.decisions.accept(seen(olga, checked_offer(ann, olga, 12_000))))
+    tab = olga.open_tab("/offers/1")
+    tab.click("Cancel the agreement")
+    tab.type("Reason, for the owner", "The builder left, with $5,000.")
+    tab.click("Cancel it")
+    expect olga.send(Server.budget.current()).remaining() == 18_000
+
+    tab.type("Paid out so far in dollars", "5,000")
+    tab.click("Cancel it")
+    expect tab.is_visible("Canceled") and olga.send(Server.budget.current()).remaining() == 25_000
+  })
+}
+
 test "an officer who is about to accept is told that the owner has withdrawn" {
   play(() => {
     (ann, olga) = (joined("ann"), officer_with(30_000))
