@@ -14,6 +14,7 @@ expect dollars(1_234_567) == "$1,234,567" and dollars(0.05) == "$0.05" and dolla
 
 // These limits are far above any real offer. They keep the ranking's arithmetic exact.
 pub type Cost = Money where 0 < it <= 100_000_000, "Enter an amount from $0.01 to $100,000,000."
+pub type Paid = Money where 0 <= it <= 100_000_000, "Enter an amount from $0 to the whole cost."
 pub type Beds = Int where 1 <= it <= 1_000, "Enter from 1 to 1,000 beds."
 pub type Months = Int where 1 <= it <= 120, "Enter from 1 to 120 months."
 

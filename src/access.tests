@@ -99,7 +99,7 @@ test "an owner learns nothing of the budget, beyond their own mark" with scenari
       Server.decisions.turn_down(too_dear, "No."),
       Server.decisions.set_opening(too_dear, none),
       Server.decisions.take_back_opening(too_dear),
-      Server.decisions.cancel(too_dear, "No."),
+      Server.decisions.cancel(too_dear, 0, "No."),
     ] {
       _ = ann.post_call(call)
     }

@@ -179,7 +179,7 @@ test "a day that's moved in time needs no yes, and an unanswered request lapses"
 
     (ann, olga) = days_later(23)  // April 12
     set_opening(olga, "")
-    expect olga.send(Server.decisions.cancel(seen(olga, 1), "Sold.")) fails e and e.kind is :invalid
+    expect olga.send(Server.decisions.cancel(seen(olga, 1), 0, "Sold.")) fails e and e.kind is :invalid
 
     (ann, olga) = days_later(182)  // October 11
     expect ann.send(Server.answers.agree_opening(seen(ann, 1))) fails e
@@ -219,6 +219,6 @@ test "a deal has one request at a time, which an officer can take back" {
     home.click("Agree")
     expect home.is_visible("6 months from a day that the office will set later")
     home.click("Agree to the new nights")
-    olga.send(Server.decisions.cancel(seen(olga, 1), "Sold."))
+    olga.send(Server.decisions.cancel(seen(olga, 1), 0, "Sold."))
   })
 }

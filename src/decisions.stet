@@ -3,7 +3,7 @@ import calls { Seen }
 import time
 import server/backend { Staff, Tx }
 import ../share/events { Note }
-import ../share/terms { Cost, Months }
+import ../share/terms { Cost, Months, Paid }
 import ./access
 import ./state { State }
 import ./steps { Version, decide }
@@ -73,9 +73,10 @@ export mutation take_back_opening(
   decide(edit db, edit tx, seen, :take_back_opening, note: note)
 }
 
-export mutation cancel(_: Staff, edit db: State, edit tx: Tx, seen: Seen<Version>, note: Note) {
+// `paid` is what has already been paid out for the repair.
+export mutation cancel(_: Staff, edit db: State, edit tx: Tx, seen: Seen<Version>, paid: Paid, note: Note) {
   check_has_reason(note)
-  decide(edit db, edit tx, seen, :cancel, note: note)
+  decide(edit db, edit tx, seen, :cancel(paid), note: note)
 }
 
 fn check_has_reason(note: Str) {

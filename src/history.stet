@@ -33,6 +33,7 @@ pub fn record(
     note,
     terms: offer.terms,
     stage: offer.stage,
+    paid: offer.paid,
   }
 
   position = db.history.count_under(number)

@@ -169,7 +169,7 @@ fn send(clients: [TestClient], move: Move, offer: Plain) -> Int {
     :agree_opening => Server.answers.agree_opening(version)
     :decline_opening => Server.answers.decline_opening(version)
     :take_back_opening => Server.decisions.take_back_opening(version)
-    :cancel => Server.decisions.cancel(version, "Sold.")
+    :cancel => Server.decisions.cancel(version, 0, "Sold.")
   }
 
   client.post_call(call).status()

@@ -35,7 +35,7 @@ test "each thing that the office does is mailed, and no mail has a figure or a n
     olga.send(Server.decisions.take_back(seen(olga, first)))
     olga.send(Server.decisions.accept(seen(olga, first)))
     olga.send(Server.decisions.set_opening(seen(olga, first), none))
-    olga.send(Server.decisions.cancel(seen(olga, first), "Private."))
+    olga.send(Server.decisions.cancel(seen(olga, first), 0, "Private."))
     olga.send(Server.history.write(second, "Private."))
     olga.send(Server.decisions.turn_down(seen(olga, second), "Private."))
     wait(1m)

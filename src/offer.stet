@@ -4,16 +4,17 @@ import calls
 import time
 import ../share/ranking { Bid }
 import ../share/stage { Action, DayRequest, Deal, Stage }
-import ../share/terms { Cost, Months, Terms }
+import ../share/terms { Cost, Months, Paid, Terms, dollars }
 
 // `revision` goes up with each step, and when a photo is removed, so that a decision can say which
-// offer it was made on.
+// offer it was made on. `paid` is what had been paid out when its repair was canceled.
 pub data Offer {
   owner_id: Text,
   terms: Terms,
   made_at: Moment,
   stage: Stage = :submitted,
   revision: Int = 1,
+  paid: Paid = 0,
 }
 
 pub type Step =
@@ -31,7 +32,7 @@ pub type Step =
   | set_opening(time.Date?)
   | request_opening(time.Date?)
   | take_back_opening
-  | cancel
+  | cancel(paid: Paid)
 
 pub table Step.action(self) -> Action {
   :revise(_)          => :revise
@@ -48,7 +49,7 @@ pub table Step.action(self) -> Action {
   :set_opening(_)     => :set_opening
   :request_opening(_) => :request_opening
   :take_back_opening  => :take_back_opening
-  :cancel             => :cancel
+  :cancel(_) => :cancel
 }
 
 // Returns the offer as the step leaves it, or fails with a reason for the person who took it.
@@ -70,6 +71,7 @@ pub fn Offer.after(self, step: Step, now: Moment) -> Offer {
 
   claim if step is :accept { succeeds == (@stage is :checked(_)) }
   claim if succeeds and step is :check_estimate(cost) { result.stage == :checked(cost) }
+  claim if succeeds and step is :cancel(paid) { result.paid == paid }
   claim if step is :counter(months) {
     succeeds == (@stage is :checked(_) and months > @terms.months)
   }
@@ -113,7 +115,13 @@ pub fn Offer.after(self, step: Step, now: Moment) -> Offer {
       next.stage = :accepted(Deal { ..deal, request: none })
     (:withdraw, _) => next.stage = :withdrawn
     (:turn_down, _) => next.stage = :turned_down
-    (:cancel, _) => next.stage = :canceled
+    (:cancel(paid), :accepted(deal)) => {
+      if paid > deal.cost {
+        fail calls.invalid("Enter an amount from $0 to {dollars(deal.cost)}.", field: "paid")
+      }
+
+      (next.stage, next.paid) = (:canceled, paid)
+    }
     else => panic("the stage allows the step")
   }
 

@@ -50,8 +50,8 @@ test "the beds open between the day of the deal and a year from now" {
 
 test "an agreement can't be canceled while its beds have an opening day" {
   opened = offer_after([:check_estimate(9_000), :accept, :set_opening(day("2027-03-05"))])
-  expect opened.after(:cancel, noon()) fails _
-  expect opened.after(:set_opening(none), noon()).after(:cancel, noon()).stage is :canceled
+  expect opened.after(:cancel(0), noon()) fails _
+  expect opened.after(:set_opening(none), noon()).after(:cancel(0), noon()).stage is :canceled
 }
 
 fn opening_on_march_5() -> Offer {

@@ -77,6 +77,11 @@ pub fn respects_months_given(was: Offer, now: Offer, at: Moment) -> Bool {
   time.date(at - 12h) < free_from or now.stage == was.stage
 }
 
+pub fn respects_payment(was: Offer, now: Offer) -> Bool {
+  now.paid == was.paid
+    or (was.stage is :accepted(deal) and now.stage is :canceled and now.paid <= deal.cost)
+}
+
 pub fn respects_closing(was: Offer, now: Offer, author: Author) -> Bool {
   if was.stage is :withdrawn | :turned_down | :canceled { return now == was }
   match now.stage {

@@ -11,6 +11,7 @@ pub fn has_true_facts(event: Event, offer: Offer, author: Author, at: Moment) ->
     and event.at == at
     and event.terms == offer.terms
     and event.stage == offer.stage
+    and event.paid == offer.paid
 }
 
 // Whether the entry names what this change did to the offer, and its author may do that.

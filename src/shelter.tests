@@ -55,7 +55,7 @@ test "an officer sets the opening day, but not to before the deal" {
     tab.type("First night", "2027-03-20")
     tab.click("Save the day")
     expect not tab.is_visible("Cancel the agreement")
-    expect olga.send(Server.decisions.cancel(seen(olga, 1), "Oops")) fails e
+    expect olga.send(Server.decisions.cancel(seen(olga, 1), 0, "Oops")) fails e
       and e.message.contains("its beds have an opening day")
     expect ann.open_tab("/offers/1").has_text(css(".next-step"), "Mar 20, 2027 to Sep 19, 2027")
   })
@@ -76,7 +76,7 @@ test "an owner who has given all their months isn't bound to more, and the money
     tab = officer.open_tab("/offers/1")
     expect tab.has_text(css(".next-step"), "Mar 1, 2027 to Mar 31, 2027")
     expect tab.count(css(".actions > *")) == 0
-    expect officer.send(Server.decisions.cancel(seen(officer, 1), "Done.")) fails _
+    expect officer.send(Server.decisions.cancel(seen(officer, 1), 0, "Done.")) fails _
     expect officer.send(Server.budget.current()).accepted == 9_000
   })
 }

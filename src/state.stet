@@ -10,7 +10,7 @@ import server/store
 import ../share/events { Happening, Note }
 import ../share/fund { Budget, Fund }
 import ../share/stage { Stage }
-import ../share/terms { Address, Contact, Terms }
+import ../share/terms { Address, Contact, Paid, Terms }
 import ./offer { Offer }
 import ./offer_rules { Author }
 import ./record_rules
@@ -35,7 +35,7 @@ pub OfferIndexes is store.Indexes<Int, Offer> {
   }
 }
 
-// Something that happened to an offer. `terms` and `stage` are as it left them.
+// Something that happened to an offer. `terms`, `stage` and `paid` are as it left them.
 pub data Event {
   at: Moment,
   author_id: Text,
@@ -43,6 +43,7 @@ pub data Event {
   note: Note,
   terms: Terms,
   stage: Stage,
+  paid: Paid = 0,
 }
 
 pub data BudgetChange { at: Moment, author_id: Text, budget: Budget }
@@ -169,9 +170,16 @@ pub State is saved_state.Stored {
     )
     proved require kept_held
 
+    kept_paid = checks.keeps_rule(
+      "the fund's total of what was paid on canceled repairs is right",
+      offers.total_change(before.offers, offer => offer.paid.units)
+        == i128(fund.paid.units) - i128(before.fund.paid.units),
+    )
+    proved require kept_paid
+
     kept_within_budget = checks.keeps_rule(
-      "accepted repairs and held money never exceed the budget",
-      fund == before.fund or fund.accepted + fund.held <= fund.budget,
+      "accepted, held and paid money never together exceed the budget",
+      fund == before.fund or fund.accepted + fund.held + fund.paid <= fund.budget,
     )
     proved require kept_within_budget
 
@@ -195,7 +203,8 @@ fn guard_ownership(before: State, after: State, edit tx: saved_state.Tx, author:
   kept_owner = tx.keeps_rule(
     "an offer is made by its owner, and stays theirs",
     offers.all_changes(before.offers, (_, was, now) => match (was, now) {
-      (none, some(made)) => made.owner_id == tx.user_id and made.stage is :submitted
+      (none, some(made)) =>
+        made.owner_id == tx.user_id and made.stage is :submitted and made.paid == 0
       (some(earlier), some(later)) => later.owner_id == earlier.owner_id
       (_, none) => false
     }),
@@ -278,6 +287,12 @@ fn guard_steps(before: State, after: State, edit tx: saved_state.Tx, author: Aut
     all_edits(before, after, (was, now) => offer_rules.respects_nights(was, now, author, tx.now)),
   )
   proved require kept_nights
+
+  kept_payments = tx.keeps_rule(
+    "what was paid is given once, on canceling, and is at most the repair's cost",
+    all_edits(before, after, (was, now) => offer_rules.respects_payment(was, now)),
+  )
+  proved require kept_payments
 
   kept_closing = tx.keeps_rule(
     "only its owner withdraws an offer, only another officer turns it down, and closing is final",

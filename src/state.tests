@@ -3,7 +3,7 @@
 // change, so that one rule can't cover for another.
 import time
 import ../share/stage { Action, DayRequest, Deal, Stage }
-import ../share/terms { Cost, Months, Terms }
+import ../share/terms { Cost, Months, Paid, Terms }
 import ./samples { details, palm_court }
 
 data Person { id: Text, role: Role }
@@ -68,8 +68,8 @@ table usual_step(from: Stage, to: Stage, role: Role) -> Action {
 }
 
 fn true_event(db: State, person: Person, what: Happening, number: Int = 1) -> Event {
-  Offer { terms, stage, .. } = (db.offers.get(number) else anns_offer())
-  Event { at: Moment.epoch(), author_id: person.id, what, note: "A reason.", terms, stage }
+  Offer { terms, stage, paid, .. } = (db.offers.get(number) else anns_offer())
+  Event { at: Moment.epoch(), author_id: person.id, what, note: "A reason.", terms, stage, paid }
 }
 
 // Adds the entry, and counts it if it's Ann's.
@@ -118,6 +118,7 @@ test "an offer is made by its owner, and stays theirs" {
     == rule
   expect verdict(ann, db => db.offers.put(1, Offer { ..anns_offer(), owner_id: "bo" })) == rule
   expect verdict(ann, db => db.offers.remove(1)) == rule
+  expect verdict(ann, db => make_offer(edit db, Offer { ..anns_offer(), paid: 1 })) == rule
 }
 
 test "an officer makes no offers" {
@@ -332,7 +333,7 @@ test "a photo is removed only before the check, and that raises the revision" {
 }
 
 test "nothing takes the fund over its budget, or out of step with the offers" {
-  rule = "accepted repairs and held money never exceed the budget"
+  rule = "accepted, held and paid money never together exceed the budget"
   expect move(olga, :checked(20_000), accepted(20_000)) == saved
   expect move(olga, :checked(20_000.01), each(accepted(20_000.01), Stage.countered(20_000.01, 7)))
     == rule
@@ -341,6 +342,33 @@ test "nothing takes the fund over its budget, or out of step with the offers" {
     == "the fund's total of accepted repairs is right"
   expect verdict(olga, from: :countered(900, 7), db => db.fund.held = 0)
     == "the fund's total of held money is right"
+}
+
+// Takes Ann's offer to this stage with `paid` paid out, and gives the fund `counted` as its total.
+fn pay(edit db: State, stage: Stage, paid: Paid, counted: Budget) {
+  put_offer(edit db, stage)
+  _ = db.offers.update(1, offer => { offer.paid = paid })
+  db.fund.paid = counted
+}
+
+test "what was paid is given once, on canceling, and is at most the repair's cost" {
+  rule = "what was paid is given once, on canceling, and is at most the repair's cost"
+  (from, what) = (accepted(900), Happening.step(:cancel))
+  expect verdict(olga, from: from, what: what, db => pay(edit db, :canceled, 900, 900)) == saved
+  expect verdict(olga, from: from, what: what, db => pay(edit db, :canceled, 900.01, 900.01))
+    == rule
+  expect verdict(olga, from: from, what: what, db => pay(edit db, from, 1, 1)) == rule
+  expect verdict(olga, from: :canceled, what: what, db => pay(edit db, :canceled, 1, 1)) == rule
+}
+
+test "what was paid on a canceled repair counts against the budget" {
+  (from, what) = (accepted(900), Happening.step(:cancel))
+  expect verdict(olga, from: from, what: what, db => pay(edit db, :canceled, 500, 0))
+    == "the fund's total of what was paid on canceled repairs is right"
+  expect verdict(olga, from: from, what: what, db => {
+    pay(edit db, :canceled, 500, 500)
+    set_budget(edit db, 499.99)
+  }) == "accepted, held and paid money never together exceed the budget"
 }
 
 test "every change is recorded" {
@@ -386,6 +414,7 @@ test "an offer's entry has the true author, time and figures" {
   expect check_recorded(event => event.at = Moment.epoch() + 1ms) == true_facts
   expect check_recorded(event => event.terms.months = 7) == true_facts
   expect check_recorded(event => event.stage = :checked(901)) == true_facts
+  expect check_recorded(event => event.paid = 1) == true_facts
   expect check_recorded(key: (1, each(-1, 2)), _ => {}) == true_facts
   expect check_recorded(owner_id: "olga", _ => {}) == true_facts
   expect verdict(ann, db => record(edit db, true_event(db, ann, :message), number: 2)) == true_facts

@@ -48,7 +48,7 @@ test "no decision goes ahead on an offer that has changed since it was seen" {
     accepted = seen(olga, 1)
     olga.send(Server.decisions.set_opening(accepted, none))
     for call in [
-      Server.decisions.cancel(accepted, "Sold."),
+      Server.decisions.cancel(accepted, 0, "Sold."),
       Server.decisions.set_opening(accepted, none),
     ] {
       expect olga.send(call) fails e and e.code == "changed_elsewhere"

@@ -52,6 +52,6 @@ fn send(refusal: Refusal, seen: Seen<Version>, note: Note) {
     :withdraw => await Server.answers.withdraw(seen, note)
     :take_back => await Server.decisions.take_back(seen, note)
     :turn_down => await Server.decisions.turn_down(seen, note)
-    :cancel => await Server.decisions.cancel(seen, note)
+    :cancel => await Server.decisions.cancel(seen, 0, note)
   }
 }
