@@ -6,9 +6,6 @@ The brief leaves these open. Each says what the app does today.
 1. **After an owner agrees to a new opening day, does the next change need their yes too?** Only once
    the new day is over. Until then, or if they agreed to clear it, the office can set the day as for
    any deal that hasn't begun. The alternative is to ask the owner about every later change.
-2. **Does canceling give back money that has been paid out?** Yes, all of it, since the app doesn't
-   know of payments. So the office can pay for more repairs than its budget. The alternative is to
-   record a repair as paid, and keep that money counted.
 3. **Must an owner agree to a checked estimate that's below their own?** No. The office agrees to
    pay for the stated repair, and the checked estimate is what it sets aside for that. The owner is
    told the figure, and may withdraw until the offer is accepted. But an officer can check a $12,000
@@ -35,8 +32,8 @@ The brief leaves these open. Each says what the app does today.
 ## Rules that must always hold
 
 ### Money
-- Accepted repairs, with the money that's held for counters, never exceed the budget, even when two
-  officers act together. So the budget can't be cut below them.
+- Accepted repairs, the money that's held for counters and what was paid on canceled repairs never
+  together exceed the budget, even when two officers act together. So the budget can't be cut below them.
 - Only an officer sets the budget.
 - Only an officer puts a checked estimate on an offer, and never on their own.
 - An offer is accepted only at its checked estimate: by an officer who isn't its owner, or by its
@@ -82,6 +79,9 @@ The brief leaves these open. Each says what the app does today.
 - An offer whose counter is declined can still be accepted as it was made, or countered again.
 - An owner can withdraw until their offer is accepted. Withdrawing, turning down and canceling are
   final, and the last two need a reason, which the owner sees.
+- Canceling asks how much has been paid out, from $0 to the whole cost, with nothing filled in. That
+  counts against the budget for good, and can't be corrected. It's in the offer's history, which the
+  owner sees, and among the budget's figures once there is any. Earlier cancelations count as $0.
 - An opening day is between the day of the deal and a year from now. The months are calendar months
   from that day. An agreement can't be canceled while it has one.
 - An officer can move or clear an opening day at once until it's over in every time zone. After that

@@ -18,7 +18,8 @@ To work on it, use `stet run --watch`, `stet test` and `stet prove`. The first t
 ## What's proved
 
 For every change that the server can save, by any route:
-- Accepted repairs, with the money that's held for counters, never exceed the budget. A canceled repair no longer counts, even if it was paid for. Only an officer sets the budget.
+- Accepted repairs, the money that's held for counters and what was paid on canceled repairs never together exceed the budget. Only an officer sets the budget.
+- What was paid is given once, on canceling, and is at most the repair's cost. The app takes the officer's word for it.
 - Only its owner makes an offer, or changes its beds, months, repair, address, phone number or photos. An officer makes none, but may still edit one that they made as an owner.
 - A new offer gets a higher number than every earlier one.
 - Only an officer who isn't the owner checks, accepts or counters an offer. It's accepted only at its checked estimate, and a change to its terms or address takes the check away, unless that's the owner agreeing to a counter.
@@ -38,7 +39,7 @@ For decisions:
 For the ranking, from the saved offers to the board that an officer is sent:
 - It has every checked or countered offer once, and no other, on its checked estimate and its owner's beds and months.
 - It's in exact order of cost per bed per month, with ties going to the lower number, which is the offer that was made first, however it has been edited since.
-- The marks start from the budget, less what's accepted or held. Leaving aside the offers whose money is already held, just those that fit are marked, in that order, and together they never cost more than that.
+- The marks start from the budget, less what's accepted, held or paid. Leaving aside the offers whose money is already held, just those that fit are marked, in that order, and together they never cost more than that.
 - An owner's own place and mark are looked up in that same ranking. Drawing any of this on the page is only tested.
 
 For what's private:

@@ -179,7 +179,8 @@ test "a day that's moved in time needs no yes, and an unanswered request lapses"
 
     (ann, olga) = days_later(23)  // April 12
     set_opening(olga, "")
-    expect olga.send(Server.decisions.cancel(seen(olga, 1), 0, "Sold.")) fails e and e.kind is :invalid
+    expect olga.send(Server.decisions.cancel(seen(olga, 1), 0, "Sold.")) fails e
+      and e.kind is :invalid
 
     (ann, olga) = days_later(182)  // October 11
     expect ann.send(Server.answers.agree_opening(seen(ann, 1))) fails e

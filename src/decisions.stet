@@ -74,7 +74,14 @@ export mutation take_back_opening(
 }
 
 // `paid` is what has already been paid out for the repair.
-export mutation cancel(_: Staff, edit db: State, edit tx: Tx, seen: Seen<Version>, paid: Paid, note: Note) {
+export mutation cancel(
+  _: Staff,
+  edit db: State,
+  edit tx: Tx,
+  seen: Seen<Version>,
+  paid: Paid,
+  note: Note,
+) {
   check_has_reason(note)
   decide(edit db, edit tx, seen, :cancel(paid), note: note)
 }

@@ -194,12 +194,13 @@ test "an officer takes back a counter, and turns the offer down with a reason" {
   })
 }
 
-test "canceling an agreement puts its money back" {
+test "canceling an agreement before anything is paid puts its money back" {
   play(() => {
     (ann, olga) = (joined("ann"), officer_with(30_000))
     olga.send(Server.decisions.accept(seen(olga, checked_offer(ann, olga, 9_000))))
     tab = olga.open_tab("/offers/1")
     tab.click("Cancel the agreement")
+    tab.type("Paid out so far in dollars", "0")
     tab.type("Reason, for the owner", "The house was sold.")
     tab.click("Cancel it")
     expect tab.is_visible("Canceled") and olga.send(Server.budget.current()).remaining() == 30_000
@@ -216,9 +217,16 @@ test "what the builder was paid can't be spent again by canceling" {
     tab.click("Cancel it")
     expect olga.send(Server.budget.current()).remaining() == 18_000
 
+    tab.type("Paid out so far in dollars", "12,000.01")
+    tab.click("Cancel it")
+    expect tab.is_visible("Enter an amount from $0 to $12,000.")
     tab.type("Paid out so far in dollars", "5,000")
     tab.click("Cancel it")
     expect tab.is_visible("Canceled") and olga.send(Server.budget.current()).remaining() == 25_000
+    expect tab.is_visible("olga canceled the agreement, with $5,000 counted as paid out.")
+    tab.click("Budget")
+    expect tab.texts(css(".stats dd")) == ["$30,000", "$0", "$0", "$5,000", "$25,000"]
+    expect tab.attribute(css(".fund-bar .paid"), "style") == "width: 16.6%;"
   })
 }
 
@@ -298,6 +306,7 @@ fn take_step(owner: TestClient, colleague: TestClient, number: Int, action: Acti
 
 fn press_main_button(tab: BrowserTab) {
   if tab.count(css("dialog textarea")) > 0 { tab.type(css("dialog textarea"), "A reason.") }
+  if tab.count(css("dialog [name=paid]")) > 0 { tab.type(css("dialog [name=paid]"), "0") }
   tab.click(css("dialog footer button:last-child"))
 }
 

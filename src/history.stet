@@ -4,7 +4,7 @@ import server/backend { Staff, Tx }
 import server/private_rows { Private }
 import ../share/events { Happening, Message, Note }
 import ../share/stage { Stage }
-import ../share/terms { Terms }
+import ../share/terms { Paid, Terms }
 import ./access { Caller }
 import ./account
 import ./allowance
@@ -15,8 +15,16 @@ import ./state { Event, State, max_unread_per_owner }
 // An owner's further messages about an offer wait until the office has read these.
 const max_unread_per_offer = 10
 
-// An event as it's shown. `terms` and `stage` are as the event left them.
-pub data Entry { at: Moment, author: Text, what: Happening, note: Text, terms: Terms, stage: Stage }
+// An event as it's shown. `terms`, `stage` and `paid` are as the event left them.
+pub data Entry {
+  at: Moment,
+  author: Text,
+  what: Happening,
+  note: Text,
+  terms: Terms,
+  stage: Stage,
+  paid: Paid,
+}
 
 pub fn record(
   edit db: State,
@@ -70,6 +78,7 @@ pub fn entries(db: State, caller: Caller, number: Int) -> List<Entry> {
     note: event.note,
     terms: event.terms,
     stage: event.stage,
+    paid: event.paid,
   })
 }
 

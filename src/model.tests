@@ -7,7 +7,7 @@ import time
 import server/scenarios { TestClient, kill, start, wait }
 import ../share/ranking { Mark }
 import ../share/stage { Action, DayRequest, Stage }
-import ../share/terms { Beds, Cost, Money, Months, Terms }
+import ../share/terms { Beds, Cost, Money, Months, Paid, Terms }
 import ./account { joined, signed_in }
 import ./answers
 import ./board
@@ -31,6 +31,7 @@ data Plain {
   asked: Months = 1,
   opens: time.Date? = none,
   request: DayRequest? = none,
+  paid: Paid = 0,
 }
 
 // Each action reads the figures that it needs. They're few and small, so ties and exact fits are
@@ -43,6 +44,7 @@ data Move {
   beds: Beds,
   months: Months,
   day: time.Date?,
+  paid: Paid,
 }
 
 // An offer's number is one more than its position. It's always morning in UTC, so the far west is
@@ -53,7 +55,9 @@ fn Model.total(self, statuses: [Status]) -> Money {
   Money.units(@offers.sum(offer => if statuses.has(offer.status) { offer.cost.units } else { 0 }))
 }
 
-fn Model.remaining(self) -> Money { @budget - @total([:countered, :accepted]) }
+fn Model.paid(self) -> Money { Money.units(@offers.sum(offer => offer.paid.units)) }
+
+fn Model.remaining(self) -> Money { @budget - @total([:countered, :accepted]) - @paid() }
 
 // Returns the offer as the move leaves it, or none if the move has to be refused.
 fn Model.after(self, move: Move) -> Plain? {
@@ -99,7 +103,11 @@ fn Model.after(self, move: Move) -> Plain? {
       request: none,
     }
     (:decline_opening | :take_back_opening, _) if is_asking => Plain { ..offer, request: none }
-    (:cancel, :accepted) if offer.opens is none => Plain { ..offer, status: :closed }
+    (:cancel, :accepted) if offer.opens is none and move.paid <= offer.cost => Plain {
+      ..offer,
+      status: :closed,
+      paid: move.paid,
+    }
     (:withdraw, :waiting | :checked | :countered) | (:turn_down, :waiting | :checked) => Plain {
       ..offer,
       status: :closed,
@@ -169,7 +177,7 @@ fn send(clients: [TestClient], move: Move, offer: Plain) -> Int {
     :agree_opening => Server.answers.agree_opening(version)
     :decline_opening => Server.answers.decline_opening(version)
     :take_back_opening => Server.decisions.take_back_opening(version)
-    :cancel => Server.decisions.cancel(version, 0, "Sold.")
+    :cancel => Server.decisions.cancel(version, move.paid, "Sold.")
   }
 
   client.post_call(call).status()
@@ -179,7 +187,7 @@ fn expect_agreement(clients: [TestClient], model: Model) {
   olga = clients[Int(Who.olga)]
   shown = olga.send(Server.board.overview()) else panic("she's an officer")
   expect shown.fund.budget == model.budget and shown.fund.remaining() == model.remaining()
-  expect shown.fund.held == model.total([:countered])
+  expect shown.fund.held == model.total([:countered]) and shown.fund.paid == model.paid()
   expect shown.ranking.map(row => (row.offer.number, row.mark)) == model.ranking()
   listed = olga.send(Server.board.all_offers())
   expect listed.map(it => (it.beds, it.months, status_of(it.stage)))
@@ -201,6 +209,7 @@ fn draw_move(edit rng: Rng, model: Model) -> Move {
     cost: Money.units(10_000 * (1 + rng.below(4))),
     beds: 1 + rng.below(4),
     months: 1 + rng.below(4),
+    paid: Money.units(10_000 * rng.below(4)),
     day: if rng.below(5) == 0 { none } else { model.today.plus_days([0, 0, 8, 9][rng.below(4)]) },
   }
 }

@@ -49,7 +49,7 @@ pub table Step.action(self) -> Action {
   :set_opening(_)     => :set_opening
   :request_opening(_) => :request_opening
   :take_back_opening  => :take_back_opening
-  :cancel(_) => :cancel
+  :cancel(_)          => :cancel
 }
 
 // Returns the offer as the step leaves it, or fails with a reason for the person who took it.

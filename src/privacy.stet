@@ -89,8 +89,11 @@ pub fn no_owner_is_refused_for_money(offer: Offer, step: Step, now: Moment, fund
     fails nothing {
   claim result
 
-  if step.action().party is :office or fund.accepted + fund.held > fund.budget { return true }
+  if step.action().party is :office or fund.accepted + fund.held + fund.paid > fund.budget {
+    return true
+  }
+
   next = offer.after(step, now) catch _ { return true }
-  _ = spending.after_move(fund, offer.stage, next.stage) catch _ { return false }
+  _ = spending.after_move(fund, offer, next) catch _ { return false }
   true
 }

@@ -11,7 +11,7 @@ pub spec fn is_the_ranking(rows: [Ranked], db: State) -> Bool {
         is_in_order(rows[i].bid, rows[j].bid) and rows[i].bid.number != rows[j].bid.number
       }
     }
-    and is_marked_in_order(rows, db.fund.budget - db.fund.accepted - db.fund.held)
+    and is_marked_in_order(rows, db.fund.budget - db.fund.accepted - db.fund.held - db.fund.paid)
 }
 
 pub spec fn has_every_checked_offer(bids: [Bid], db: State) -> Bool {

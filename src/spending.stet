@@ -1,35 +1,36 @@
 // Whether there's money for a step, or room for a smaller budget.
 import calls
 import ../share/fund { Budget, Fund }
-import ../share/stage { Stage }
 import ../share/terms { dollars }
+import ./offer { Offer }
 
-// Returns the fund after one offer has gone from the stage `was` to the stage `now`.
-pub fn after_move(fund: Fund, was: Stage, now: Stage) -> Fund {
+// Returns the fund after one offer has changed from `was` to `now`.
+pub fn after_move(fund: Fund, was: Offer, now: Offer) -> Fund {
   // The rules would all hold if every step were refused, so this says exactly when one goes ahead.
   // An owner's yes only turns held money into accepted money, so it always does.
   claim succeeds
-    == (now.accepted_cost() + now.held_cost()
-      <= was.accepted_cost() + was.held_cost() + fund.remaining())
+    == (now.stage.accepted_cost() + now.stage.held_cost() + now.paid
+      <= was.stage.accepted_cost() + was.stage.held_cost() + was.paid + fund.remaining())
 
-  accepted = fund.accepted - was.accepted_cost() + now.accepted_cost()
-  held = fund.held - was.held_cost() + now.held_cost()
-  if accepted + held > fund.budget {
+  accepted = fund.accepted - was.stage.accepted_cost() + now.stage.accepted_cost()
+  held = fund.held - was.stage.held_cost() + now.stage.held_cost()
+  paid = fund.paid - was.paid + now.paid
+  if accepted + held + paid > fund.budget {
     fail calls.invalid(
-      "This repair costs {dollars(now.accepted_cost() + now.held_cost())}, but only {dollars(fund.remaining())} of the budget remains."
+      "This repair costs {dollars(now.stage.accepted_cost() + now.stage.held_cost())}, but only {dollars(fund.remaining())} of the budget remains."
     )
   }
 
-  Fund { budget: fund.budget, accepted, held }
+  Fund { budget: fund.budget, accepted, held, paid }
 }
 
 pub fn with_budget(fund: Fund, budget: Budget) -> Fund {
-  claim succeeds == (budget >= fund.accepted + fund.held)
+  claim succeeds == (budget >= fund.accepted + fund.held + fund.paid)
 
-  promised = fund.accepted + fund.held
-  if budget < promised {
+  spoken_for = fund.accepted + fund.held + fund.paid
+  if budget < spoken_for {
     fail calls.invalid(
-      "The budget can't be less than the {dollars(promised)} that's accepted or held for counters."
+      "The budget can't be less than the {dollars(spoken_for)} that's accepted, held for counters or paid on canceled repairs."
     )
   }
 

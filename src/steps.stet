@@ -47,7 +47,7 @@ pub fn raise_revision(edit db: State, number: Int, offer: Offer) {
 fn apply(edit db: State, edit tx: Tx, number: Int, step: Step, note: Note) {
   was = access.writer(tx).offer_to_change(db, number, step.action())
   now = was.after(step, tx.now)
-  db.fund = spending.after_move(db.fund, was.stage, now.stage)
+  db.fund = spending.after_move(db.fund, was, now)
   history.record(edit db, edit tx, number, now, :step(step.action()), note: note)
   db.offers.put(number, now)
 }

@@ -5,7 +5,7 @@ import widgets/dialog
 import ../../share/stage { Action }
 import ../../src/listing { Listed }
 import ../../src/steps { Version }
-import ./office_dialogs { AcceptDialog, CheckDialog, CounterDialog, OpeningDialog }
+import ./office_dialogs { AcceptDialog, CancelDialog, CheckDialog, CounterDialog, OpeningDialog }
 import ./owner_dialogs { AgreeDialog, AgreeOpeningDialog }
 import ./reason_dialog { ReasonDialog, Refusal }
 import ./stage_badge { StageBadge }
@@ -80,6 +80,11 @@ view ActionDialog(action: Action, offer: Listed, is_allowed: Bool, seen: Seen<Ve
       offer={offer}
       deal={deal}
       is_request={action is :request_opening}
+      seen={seen}
+      on.close={on.close()}
+    />
+    (:cancel, :accepted(deal)) if @is_open => <CancelDialog
+      deal={deal}
       seen={seen}
       on.close={on.close()}
     />

@@ -48,7 +48,7 @@ view BudgetForm(saved: Budget) {
     <h2><Icon name={icons.wallet}/>"Set the budget"</h2>
     <Field
       label="Total budget in dollars"
-      hint="This includes what's already accepted or held, so it can't be less than those."
+      hint="This includes what's already accepted, held or paid, so it can't be less than those."
       inputmode="decimal"
       value={edit @draft}
       required

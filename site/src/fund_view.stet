@@ -11,6 +11,11 @@ pub view FundSummary(fund: Fund, marked: Money? = none) {
       <div>
         <dt><i class="swatch held"></i>"Held for counters"</dt><dd>{dollars(fund.held)}</dd>
       </div>
+      if fund.paid > 0 {
+        <div>
+          <dt><i class="swatch paid"></i>"Paid, then canceled"</dt><dd>{dollars(fund.paid)}</dd>
+        </div>
+      }
       <div>
         <dt>"Remaining"</dt>
         <dd>{dollars(fund.remaining())}</dd>
@@ -23,6 +28,7 @@ pub view FundSummary(fund: Fund, marked: Money? = none) {
     <div class="fund-bar" aria-hidden="true">
       <i class="accepted" style.width="{percent(fund.accepted, fund.budget)}%"></i>
       <i class="held" style.width="{percent(fund.held, fund.budget)}%"></i>
+      <i class="paid" style.width="{percent(fund.paid, fund.budget)}%"></i>
       <i class="marked" style.width="{percent(marked else 0, fund.budget)}%"></i>
     </div>
   </div>

@@ -81,7 +81,7 @@ fn describe_step(action: Action, entry: Entry) -> Text {
     (:request_opening | :agree_opening, _) => panic("those steps leave a deal")
     (:decline_opening, _) => "declined to change the opening day."
     (:take_back_opening, _) => "took back the request to change the opening day."
-    (:cancel, _) => "canceled the agreement."
+    (:cancel, _) => "canceled the agreement, with {dollars(entry.paid)} counted as paid out."
   }
 }
 

@@ -1,4 +1,5 @@
-// The dialogs in which an officer checks, accepts or counters an offer, or says when its beds open.
+// The dialogs in which an officer checks, accepts or counters an offer, says when its beds open, or
+// cancels it.
 import calls { Seen }
 import locale
 import widgets/toasts
@@ -127,6 +128,32 @@ pub view OpeningDialog(offer: Listed, deal: Deal, is_request: Bool, seen: Seen<V
       value={deal.opens.map(day => "{day}") else ""}
       autofocus
     />
+  </DecisionDialog>
+}
+
+pub view CancelDialog(deal: Deal, seen: Seen<Version>, on.close) {
+  <DecisionDialog
+    title="Cancel this agreement?"
+    confirm="Cancel it"
+    is_destructive={true}
+    on.close={on.close()}
+    on.submit={
+      await Server.decisions.cancel(seen, form)
+      await on.close()
+    }
+  >
+    <p>
+      "The owner is released, and what hasn't been paid out goes back into the budget. This can't be undone."
+    </p>
+    <Field
+      label="Paid out so far in dollars"
+      hint="From $0 to {dollars(deal.cost)}. This counts against the budget for good."
+      name="paid"
+      inputmode="decimal"
+      required
+      autofocus
+    />
+    <NoteField label="Reason, for the owner" required/>
   </DecisionDialog>
 }
 

@@ -1,4 +1,4 @@
-// The dialog for each way of saying no, which takes nothing but a note.
+// The dialog for each way of saying no that takes nothing but a note.
 import calls { Seen }
 import ../../share/events { Note }
 import ../../src/answers
@@ -13,7 +13,6 @@ pub table Refusal   | title: Str                  | confirm: Str          | need
   withdraw          | "Withdraw this offer?"      | "Withdraw the offer"  | false
   take_back         | "Take back the counter?"    | "Take it back"        | false
   turn_down         | "Turn down this offer?"     | "Turn it down"        | true
-  cancel            | "Cancel this agreement?"    | "Cancel it"           | true
 }
 
 table consequence(refusal: Refusal) -> Str {
@@ -22,14 +21,13 @@ table consequence(refusal: Refusal) -> Str {
   :withdraw                              => "It leaves the ranking for good. You can make a new offer later."
   :take_back                             => "The offer stays in the ranking as its owner made it, and the held money is freed."
   :turn_down                             => "It leaves the ranking for good. Its owner can make a new offer."
-  :cancel                                => "The owner is released, and the money goes back into the budget. This can't be undone."
 }
 
 pub view ReasonDialog(refusal: Refusal, seen: Seen<Version>, on.close) {
   <DecisionDialog
     title={refusal.title}
     confirm={refusal.confirm}
-    is_destructive={refusal is :withdraw | :turn_down | :cancel}
+    is_destructive={refusal is :withdraw | :turn_down}
     on.close={on.close()}
     on.submit={
       await send(refusal, seen, form)
@@ -52,6 +50,5 @@ fn send(refusal: Refusal, seen: Seen<Version>, note: Note) {
     :withdraw => await Server.answers.withdraw(seen, note)
     :take_back => await Server.decisions.take_back(seen, note)
     :turn_down => await Server.decisions.turn_down(seen, note)
-    :cancel => await Server.decisions.cancel(seen, 0, note)
   }
 }
