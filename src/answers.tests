@@ -1,9 +1,12 @@
 import test_tabs { css }
 import server/scenarios { TestClient, checkpoint, kill, last_as_reply, start, wait }
 import ../share/fund { Fund }
+import ../share/terms { Terms }
 import ./account { joined }
 import ./main { play }
-import ./samples { checked_offer, days_later, officer_with, palm_court_opening, seen, set_opening }
+import ./samples {
+  checked_offer, days_later, officer_with, palm_court, palm_court_opening, seen, set_opening,
+}
 import ./decisions
 import ./offer_page
 import ./board
@@ -82,6 +85,16 @@ test "an owner who opened the dialog for 9 months isn't bound to 120 by their ne
     expect tab.has_text(css("dialog"), "has changed since")
     tab.click("Agree to 120 months")
     expect ann.send(Server.offer_page.get(1)).listed.months == 120
+  })
+}
+
+test "an owner isn't bound to a $1 repair that they put at $20,000" {
+  play(() => {
+    (ann, olga) = (joined("ann"), officer_with(30_000))
+    number = checked_offer(ann, olga, 1, terms: Terms { ..palm_court, estimate: 20_000 })
+    _ = olga.post_call(Server.decisions.accept(seen(olga, number)))
+    expect ann.send(Server.offer_page.get(number)).listed.stage == :checked(1)
+    ann.send(Server.answers.withdraw(seen(ann, number)))
   })
 }
 
