@@ -52,6 +52,15 @@ pub fn has_consent(was: Offer, now: Offer, author: Author) -> Bool {
   }
 }
 
+// An owner's estimate is their yes to that much or more. Any less has to be in a counter that they
+// agreed to.
+pub fn respects_estimate(was: Offer, now: Offer, author: Author) -> Bool {
+  :accepted(deal) = now.stage else return true
+  was.stage is :accepted(_)
+    or deal.cost >= was.terms.estimate
+    or (author.owns(was) and is_agreement(was, now))
+}
+
 pub fn respects_deal(was: Offer, now: Offer, author: Author) -> Bool {
   :accepted(deal) = was.stage else return true
   (author.may_judge(was) or (author.owns(was) and is_answer(was, now)))

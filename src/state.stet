@@ -270,6 +270,12 @@ fn guard_steps(before: State, after: State, edit tx: saved_state.Tx, author: Aut
   )
   proved require kept_consent
 
+  kept_estimates = tx.keeps_rule(
+    "no new deal is below its owner's estimate, unless they agreed to that figure",
+    all_edits(before, after, (was, now) => offer_rules.respects_estimate(was, now, author)),
+  )
+  proved require kept_estimates
+
   kept_deals = tx.keeps_rule(
     "what was accepted can only be canceled whole, by an officer",
     all_edits(before, after, (was, now) => offer_rules.respects_deal(was, now, author)),

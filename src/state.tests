@@ -4,7 +4,9 @@
 import time
 import ../share/stage { Action, DayRequest, Deal, Stage }
 import ../share/terms { Cost, Months, Paid, Terms }
-import ./samples { details, palm_court }
+import ./samples { details }
+
+const anns_terms = Terms { ..samples.palm_court, estimate: 900 }
 
 data Person { id: Text, role: Role }
 
@@ -92,13 +94,13 @@ fn make_offer(edit db: State, offer: Offer, number: Int = 2) {
 }
 
 fn anns_offer() -> Offer {
-  Offer { owner_id: "ann", terms: palm_court, made_at: Moment.epoch() }
+  Offer { owner_id: "ann", terms: anns_terms, made_at: Moment.epoch() }
 }
 
 // Saves Ann's offer at this stage, with a new revision and totals to match.
 fn put_offer(edit db: State, stage: Stage, months: Months = 6) {
   revision = (db.offers.get(1)?.revision else 0) + 1
-  db.offers.put(1, Offer { ..anns_offer(), terms: Terms { ..palm_court, months }, stage, revision })
+  db.offers.put(1, Offer { ..anns_offer(), terms: Terms { ..anns_terms, months }, stage, revision })
   (db.fund.accepted, db.fund.held) = (stage.accepted_cost(), stage.held_cost())
 }
 
@@ -198,6 +200,14 @@ test "only the owner turns a counter into a deal, and for just the months that i
   expect move(olga, from, accepted(900), months: 9).starts_with("only its owner changes an offer's")
 }
 
+test "no new deal is below its owner's estimate, unless they agreed to that figure" {
+  expect move(olga, :checked(900), accepted(900)) == saved
+  expect move(ann, :countered(899.99, 6), accepted(899.99)) == saved
+  expect move(olga, accepted(899.99), :canceled) == saved
+  expect move(olga, :checked(899.99), accepted(899.99))
+    == "no new deal is below its owner's estimate, unless they agreed to that figure"
+}
+
 test "what was accepted can only be canceled whole, by an officer" {
   rule = "what was accepted can only be canceled whole, by an officer"
   expect move(olga, accepted(900), :canceled) == saved
@@ -291,7 +301,7 @@ test "only its owner takes an offer's check away, and only the two sides end a c
 
 test "an offer's revision goes up whenever it changes" {
   rule = "an offer's revision goes up whenever it changes"
-  (revision, longer) = (each(0, 1), Terms { ..palm_court, months: 9 })
+  (revision, longer) = (each(0, 1), Terms { ..anns_terms, months: 9 })
   expect verdict(ann, db => db.offers.put(1, Offer { ..anns_offer(), revision, terms: longer }))
     == rule
   expect verdict(olga, db => db.offers.put(1, Offer {
