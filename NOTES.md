@@ -6,11 +6,6 @@ The brief leaves these open. Each says what the app does today.
 1. **After an owner agrees to a new opening day, does the next change need their yes too?** Only once
    the new day is over. Until then, or if they agreed to clear it, the office can set the day as for
    any deal that hasn't begun. The alternative is to ask the owner about every later change.
-3. **Must an owner agree to a checked estimate that's below their own?** No. The office agrees to
-   pay for the stated repair, and the checked estimate is what it sets aside for that. The owner is
-   told the figure, and may withdraw until the offer is accepted. But an officer can check a $12,000
-   repair at $0.01 and accept it at once, even from a disabled owner, who can't withdraw and isn't
-   mailed. The alternative is to treat a lower figure as a counter.
 4. **Is an edited offer still "earlier"?** Yes. It keeps its number, which settles ties. So an empty
    offer that's filled in later beats an honest one in a tie. An owner who becomes an officer can
    also rewrite theirs after seeing every rival's price. The alternative is to settle ties by the
@@ -43,7 +38,9 @@ The brief leaves these open. Each says what the app does today.
 
 ### Owners
 - Nobody but its owner makes an offer or changes its beds, months or repair.
-- A counter asks for more months than were offered. They bind the owner only after the owner agrees.
+- A counter asks for more months than were offered, or, if the checked estimate is below the owner's,
+  for the same months or more. It binds the owner only after the owner agrees.
+- No new deal is below its owner's estimate unless the owner agreed to that figure.
 - The beds, months, repair and cost that were accepted aren't changed afterwards. An officer can
   only cancel them whole.
 - Once an opening day is over in every time zone, an agreement's nights change only by its owner's yes.
@@ -76,7 +73,10 @@ The brief leaves these open. Each says what the app does today.
   doesn't expire.
 - If an offer changes under an open dialog, the next press decides nothing. A dialog that has given
   way to "This offer has changed" has to be opened afresh.
-- An offer whose counter is declined can still be accepted as it was made, or countered again.
+- An offer that's checked below its owner's estimate is ranked and marked like any other, but the
+  board says that it needs a counter, and has no Accept for it. The owner is shown both figures.
+- An offer whose counter is declined can be countered again, or accepted as it was made unless it's
+  checked below its owner's estimate.
 - An owner can withdraw until their offer is accepted. Withdrawing, turning down and canceling are
   final, and the last two need a reason, which the owner sees.
 - Canceling asks how much has been paid out, from $0 to the whole cost, with nothing filled in. That

@@ -1,6 +1,6 @@
 # A Roof for a Room
 
-A hurricane recovery board. Owners of damaged guesthouses and spare apartments offer months of lodging in return for a repair. Officers set the budget and check each estimate, and the board ranks the offers by cost per bed per month and marks those that fit the remaining money. An officer accepts an offer or counters with more months, and the owner agrees or declines. The office can then see how many beds will be open, month by month.
+A hurricane recovery board. Owners of damaged guesthouses and spare apartments offer months of lodging in return for a repair. Officers set the budget and check each estimate, and the board ranks the offers by cost per bed per month and marks those that fit the remaining money. An officer accepts an offer or counters with more months, and the owner agrees or declines. An offer that's checked below its owner's estimate always needs a counter. The office can then see how many beds will be open, month by month.
 
 **If a repair is late, the office must move its opening day in time, or get the owner's yes.** Once that day is over in every time zone, moving or clearing it is only a request, which the owner may decline.
 
@@ -23,7 +23,8 @@ For every change that the server can save, by any route:
 - Only its owner makes an offer, or changes its beds, months, repair, address, phone number or photos. An officer makes none, but may still edit one that they made as an owner.
 - A new offer gets a higher number than every earlier one.
 - Only an officer who isn't the owner checks, accepts or counters an offer. It's accepted only at its checked estimate, and a change to its terms or address takes the check away, unless that's the owner agreeing to a counter.
-- A counter asks for more months, and becomes a deal only by the owner's own act, on just those months.
+- A counter asks for more months, or for the same months at a figure below the owner's estimate. It becomes a deal only by the owner's own act, on just those months and that figure.
+- No new deal is below its owner's estimate, unless the owner agreed to a counter at that figure.
 - A deal's terms, address and cost stay as they are. An officer can cancel it, but only while it has no opening day. Once its last night is over in every time zone, the deal never changes.
 - Once a deal's opening day is over in every time zone, its nights change only by its owner's own act, and to just the day that an officer asked for. A deal has one such request at a time.
 - Only its owner withdraws an offer, declines a counter or takes a check away. Only an officer who isn't the owner turns an offer down, takes back a counter or cancels, and the first and last need a reason. A closed offer's terms, address and stage never change.

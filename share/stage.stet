@@ -56,6 +56,11 @@ pub fn Stage.held_cost(self) -> Money {
 
 pub fn Stage.is_undecided(self) -> Bool { self is :submitted | :checked(_) | :countered(_, _) }
 
+// An offer that's checked below its owner's estimate becomes a deal only by a counter.
+pub fn Stage.is_below(self, estimate: Cost) -> Bool {
+  @checked_cost() is some(cost) and cost < estimate
+}
+
 pub type Party = owner | office
 
 // A page shows their buttons in this order.

@@ -22,7 +22,7 @@ test "an owner who has made 300 changes can only answer, until the next day" {
   play(() => {
     (ann, bo, olga) = (joined("ann"), joined("bo"), officer_with(50_000))
     for _ in 0..3 {
-      olga.send(Server.decisions.counter(seen(olga, checked_offer(ann, olga, 9_000)), 9))
+      olga.send(Server.decisions.counter(seen(olga, checked_offer(ann, olga, 12_000)), 9))
     }
 
     unchecked = ann.send(Server.offers.make(details()))

@@ -1,15 +1,16 @@
 import test_tabs { css }
 import server/scenarios { TestClient, checkpoint, kill, last_as_reply, start, wait }
 import ../share/fund { Fund }
-import ../share/terms { Terms }
 import ./account { joined }
 import ./main { play }
 import ./samples {
-  checked_offer, days_later, officer_with, palm_court, palm_court_opening, seen, set_opening,
+  checked_offer, days_later, estimated_at, officer_with, palm_court, palm_court_opening, seen,
+  set_opening,
 }
 import ./decisions
 import ./offer_page
 import ./board
+import ./budget
 
 with scenarios, test_tabs
 
@@ -91,10 +92,73 @@ test "an owner who opened the dialog for 9 months isn't bound to 120 by their ne
 test "an owner isn't bound to a $1 repair that they put at $20,000" {
   play(() => {
     (ann, olga) = (joined("ann"), officer_with(30_000))
-    number = checked_offer(ann, olga, 1, terms: Terms { ..palm_court, estimate: 20_000 })
+    number = checked_offer(ann, olga, 1, terms: estimated_at(20_000))
     _ = olga.post_call(Server.decisions.accept(seen(olga, number)))
     expect ann.send(Server.offer_page.get(number)).listed.stage == :checked(1)
     ann.send(Server.answers.withdraw(seen(ann, number)))
+  })
+}
+
+test "an offer that's checked below its estimate becomes a deal only when its owner agrees" {
+  play(() => {
+    (ann, olga) = (joined("ann"), officer_with(30_000))
+    _ = checked_offer(ann, olga, 9_600, terms: palm_court)
+    expect olga.send(Server.decisions.accept(seen(olga, 1))) fails e
+      and e.message.contains("needs a counter")
+    page = olga.open_tab("/offers/1")
+    expect page.has_text(css(".next-step"), "$9,600 instead of the owner's estimate of $12,000")
+    expect not page.is_visible("Accept")
+
+    (office, since) = (olga.open_tab("/"), checkpoint())
+    expect office.texts(css(".rate")) == ["$200.00"]
+      and office.texts(css(".mark .badge")) == ["Fits"]
+    expect office.is_visible("Below the owner's $12,000") and office.is_visible("Needs a counter")
+    expect office.texts(css(".actions > *")) == ["Counter"]
+    office.click("Counter Palm Court")
+    expect office.value("Months in all") == "6"
+    office.type("Months in all", "5")
+    office.click("Send the counter")
+    expect office.is_visible("Ask for at least the 6 offered.")
+    office.type("Months in all", "6")
+    office.click("Send the counter")
+    expect olga.send(Server.budget.current()).held == 9_600
+    wait(1m)
+    expect last_as_reply(since.outgoing_calls("MAIL ann@example.com"))
+      .contains("offer 1: the office has countered, below your estimate")
+
+    (home, both) = (ann.open_tab("/"), "$9,600 instead of your estimate of $12,000")
+    expect home.is_visible("The office offers {both}, for 6 months. Please answer.")
+    home.click("Palm Court")
+    expect home.has_text(css(".next-step"), "{both}, for the 6 months that you offered.")
+    home.click("Decline")
+    home.click("Decline the counter")
+    expect olga.send(Server.budget.current()) == Fund { budget: 30_000 }
+    expect olga.send(Server.decisions.accept(seen(olga, 1))) fails e
+      and e.message.contains("needs a counter")
+
+    olga.send(Server.decisions.counter(seen(olga, 1), 6))
+    home.reload()
+    home.click("Agree")
+    expect home.has_text(css("dialog"), both)
+    home.click("Agree to 6 months for $9,600")
+    expect olga.send(Server.budget.current()) == Fund { budget: 30_000, accepted: 9_600 }
+    expect home.texts(css(".timeline p"))[2..] == [
+      "olga asked for 6 months, at $9,600 instead of the owner's estimate of $12,000.",
+      "ann declined the counter.",
+      "olga asked for 6 months, at $9,600 instead of the owner's estimate of $12,000.",
+      "ann agreed to 8 beds for 6 months, so the $9,600 repair is accepted.",
+    ]
+  })
+}
+
+test "an offer that's checked at its estimate or above is accepted outright, or asked for more" {
+  play(() => {
+    (ann, olga) = (joined("ann"), officer_with(30_000))
+    version = seen(olga, checked_offer(ann, olga, each(12_000, 12_500), terms: palm_court))
+    expect olga.send(Server.decisions.counter(version, 6)) fails e
+      and e.message == "Ask for more than the 6 offered."
+    expect olga.open_tab("/").texts(css(".actions > *")) == ["Accept", "Counter"]
+    olga.send(Server.decisions.accept(version))
   })
 }
 

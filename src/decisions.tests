@@ -5,7 +5,7 @@ import ../share/terms { Money }
 import ./account { joined, signed_in }
 import ./main { play }
 import ./people { invited }
-import ./samples { checked_offer, details, four_offers, officer, officer_with, seen }
+import ./samples { checked_offer, details, estimated_at, four_offers, officer, officer_with, seen }
 import ./offers
 import ./budget
 import ./answers
@@ -21,22 +21,21 @@ test "an officer checks an estimate, and accepts the offer from the ranking" {
     tab.click("Review Palm Court")
     tab.click("Check the estimate")
     expect tab.value("Checked estimate in dollars") == "12000.00"
-    tab.type("Checked estimate in dollars", "9,600")
+    tab.type("Checked estimate in dollars", "14,400")
     tab.click("Save the check")
     tab.click("Check again")
-    expect tab.value("Checked estimate in dollars") == "9600.00"
+    expect tab.value("Checked estimate in dollars") == "14400.00"
     tab.click("Not now")
     tab.click("Board")
     tab.click("Accept Palm Court")
     expect tab.has_text(
       css("dialog"),
-      "gets 8 beds for 6 months. That's $200.00 per bed per month.",
+      "gets 8 beds for 6 months. That's $300.00 per bed per month.",
     )
-    expect tab.is_visible("The owner's own estimate is $2,400 higher.")
-    expect tab.is_visible("This leaves $20,400 of the budget.")
-    tab.click("Accept for $9,600")
+    expect tab.is_visible("This leaves $15,600 of the budget.")
+    tab.click("Accept for $14,400")
     expect tab.is_visible("Palm Court is accepted.") and tab.count(css("dialog")) == 0
-    expect tab.texts(css(".stats dd"))[..4] == ["$30,000", "$9,600", "$0", "$20,400"]
+    expect tab.texts(css(".stats dd"))[..4] == ["$30,000", "$14,400", "$0", "$15,600"]
   })
 }
 
@@ -318,7 +317,7 @@ test "whichever dialog is open, the first press after someone else's change deci
     (ann, olga, omar) = (joined("ann"), officer_with(1_000_000), officer("omar"))
     for person in [ann, olga] {
       for index in 0..Action.all.size {
-        number = ann.send(Server.offers.make(details()))
+        number = ann.send(Server.offers.make(details(terms: estimated_at(1_000))))
         for action in lead_up {
           take_step(ann, omar, number, action)
           if action is :set_opening { wait(48h) }  // So that the day is over.

@@ -47,7 +47,7 @@ pub fn record(
   position = db.history.count_under(number)
   db.history.insert((number, position), Private(offer.owner_id, event))
   if tx.user_id != offer.owner_id {
-    notices.tell_owner(edit tx, offer.owner_id, number, what)
+    notices.tell_owner(edit tx, number, offer, what)
     return
   }
 

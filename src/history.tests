@@ -2,7 +2,7 @@ import test_tabs { css }
 import server/scenarios { TestClient, becomes_true, wait }
 import ./account { joined }
 import ./main { play }
-import ./samples { checked_offer, details, officer_with, seen }
+import ./samples { checked_offer, details, estimated_at, officer_with, seen }
 import ./decisions
 import ./answers
 import ./board
@@ -18,14 +18,14 @@ fn unread_notes(officer: TestClient) -> List<Text> {
 test "the history says who did what, with the figures of the time" with test_tabs {
   play(() => {
     (ann, olga) = (joined("ann"), officer_with(20_000))
-    number = checked_offer(ann, olga, 10_000)
+    number = checked_offer(ann, olga, 10_000, terms: estimated_at(9_000))
     olga.send(Server.decisions.counter(seen(olga, number), 12, "Families need a full year."))
     ann.send(Server.answers.decline(seen(ann, number), "I could do nine."))
     olga.send(Server.decisions.counter(seen(olga, number), 9))
     ann.send(Server.answers.agree(seen(ann, number)))
     tab = ann.open_tab("/offers/{number}")
     expect tab.texts(css(".timeline p")) == [
-      "ann offered 8 beds for 6 months, for a $12,000 repair.",
+      "ann offered 8 beds for 6 months, for a $9,000 repair.",
       "olga checked the estimate at $10,000.",
       "olga asked for 12 months instead of 6.",
       "ann declined the extra months.",

@@ -39,7 +39,15 @@ pub fn busy_island() -> (TestClient, TestClient) {
   ]
 
   for i, (property, area, beds, months, cost) in offers {
-    terms = Terms { ..palm_court, property, area, beds, months, estimate: cost + 1_200 }
+    terms = Terms {
+      ..palm_court,
+      property,
+      area,
+      beds,
+      months,
+      estimate: if i < 3 or i % 2 == 0 { cost } else { cost + 1_200 },
+    }
+
     _ = checked_offer(owners[i % 4], olga, cost, terms: terms)
     wait(1h)
   }

@@ -17,6 +17,8 @@ import ./main { play }
 import ./offers
 import ./samples { details, officer, palm_court, seen }
 
+const estimate: Cost = 200  // Every owner's. A check is for $100 to $400.
+
 type Who = ann | bo | olga
 type Status = waiting | checked | countered | accepted | closed
 
@@ -66,6 +68,7 @@ fn Model.after(self, move: Move) -> Plain? {
     move.action is :revise | :withdraw | :agree | :decline | :agree_opening | :decline_opening
   if move.who != if is_owners { offer.owner } else { Who.olga } { return none }
   can_pay = offer.cost <= @remaining()
+  is_lower = offer.cost < estimate
   is_same = (move.beds, move.months) == (offer.beds, offer.months)
   has_begun = offer.opens is some(first) and time.days_between(first, @today) >= 2
   has_ended = offer.opens?.plus_months(offer.months) is some(free) and free < @today
@@ -80,12 +83,13 @@ fn Model.after(self, move: Move) -> Plain? {
       status: :waiting,
     }
     (:check_estimate, :waiting | :checked) => Plain { ..offer, cost: move.cost, status: :checked }
-    (:accept, :checked) if can_pay => Plain { ..offer, status: :accepted }
-    (:counter, :checked) if can_pay and move.months > offer.months => Plain {
-      ..offer,
-      asked: move.months,
-      status: :countered,
-    }
+    (:accept, :checked) if can_pay and not is_lower => Plain { ..offer, status: :accepted }
+    (:counter, :checked)
+      if can_pay and move.months >= offer.months + if is_lower { 0 } else { 1 } => Plain {
+        ..offer,
+        asked: move.months,
+        status: :countered,
+      }
     (:agree, :countered) => Plain { ..offer, months: offer.asked, status: :accepted }
     (:decline | :take_back, :countered) => Plain { ..offer, status: :checked }
     (:set_opening | :request_opening, :accepted) if not has_begun => Plain {
@@ -154,7 +158,7 @@ fn status_of(stage: Stage) -> Status {
   }
 }
 
-fn terms_of(beds: Beds, months: Months) -> Terms { Terms { ..palm_court, beds, months } }
+fn terms_of(beds: Beds, months: Months) -> Terms { Terms { ..palm_court, estimate, beds, months } }
 
 // Returns the reply's status.
 fn send(clients: [TestClient], move: Move, offer: Plain) -> Int {

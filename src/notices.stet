@@ -7,6 +7,7 @@ import server/jobs
 import server/mail
 import ../share/events { Happening }
 import ./mail_settings { Mailer }
+import ./offer { Offer }
 import ./state { database }
 
 data Notice { owner_id: Text, number: Int, news: Text }
@@ -20,11 +21,17 @@ Notices is jobs.Queue {
 }
 
 // The job is saved in the same change as what it tells of, so a crash can't lose it.
-pub fn tell_owner(edit tx: Tx, owner_id: Str, number: Int, what: Happening) {
-  Notices {}.add(edit tx, owner_id, Notice { owner_id, number, news: news(what) })
+pub fn tell_owner(edit tx: Tx, number: Int, offer: Offer, what: Happening) {
+  news = if what is :step(:counter) and offer.stage.is_below(offer.terms.estimate) {
+    "the office has countered, below your estimate"
+  } else {
+    usual_news(what)
+  }
+
+  Notices {}.add(edit tx, offer.owner_id, Notice { owner_id: offer.owner_id, number, news })
 }
 
-table news(what: Happening) -> Str {
+table usual_news(what: Happening) -> Str {
   :step(:check_estimate)    => "your estimate has been checked"
   :step(:accept)            => "your offer is accepted"
   :step(:counter)           => "the office asks for more months"

@@ -69,11 +69,16 @@ pub fn Offer.after(self, step: Step, now: Moment) -> Offer {
     succeeds and result.stage == :checked(cost)
   }
 
-  claim if step is :accept { succeeds == (@stage is :checked(_)) }
+  claim if step is :accept {
+    succeeds == (@stage is :checked(cost) and cost >= @terms.estimate)
+  }
+
   claim if succeeds and step is :check_estimate(cost) { result.stage == :checked(cost) }
   claim if succeeds and step is :cancel(paid) { result.paid == paid }
   claim if step is :counter(months) {
-    succeeds == (@stage is :checked(_) and months > @terms.months)
+    succeeds
+      == (@stage is :checked(cost)
+        and (months > @terms.months or (months == @terms.months and cost < @terms.estimate)))
   }
 
   if @obstacle(step.action(), now) is some(why) {
@@ -86,10 +91,7 @@ pub fn Offer.after(self, step: Step, now: Moment) -> Offer {
     (:check_estimate(cost), _) => next.stage = :checked(cost)
     (:accept, :checked(cost)) => next.stage = :accepted(Deal { cost, made_at: now })
     (:counter(months), :checked(cost)) => {
-      if months <= @terms.months {
-        fail calls.invalid("Ask for more than the {@terms.months} offered.", field: "months")
-      }
-
+      @check_counter(months)
       next.stage = :countered(cost, months)
     }
     (:agree, :countered(cost, months)) => {
@@ -158,6 +160,8 @@ pub fn Offer.obstacle(self, action: Action, now: Moment) -> Text? {
 
   if not @stage.allows(action) { return Text(standing(@stage)) }
   match (action, @stage) {
+    (:accept, _) if @stage.is_below(@terms.estimate) =>
+      "This offer is checked below its owner's estimate, so it needs a counter that they agree to."
     (:set_opening, :accepted(deal)) if deal.has_begun(now) =>
       "The opening day is over, so it changes only if the owner agrees."
     (:request_opening, :accepted(deal)) if not deal.has_begun(now) =>
@@ -178,6 +182,17 @@ fn standing(stage: Stage) -> Str {
     :withdrawn => "This offer has been withdrawn."
     :turned_down => "This offer has been turned down."
     :canceled => "This agreement has been canceled."
+  }
+}
+
+// A counter has to ask the owner for something: more months, or a lower figure.
+fn Offer.check_counter(self, months: Months) {
+  if @stage.is_below(@terms.estimate) {
+    if months < @terms.months {
+      fail calls.invalid("Ask for at least the {@terms.months} offered.", field: "months")
+    }
+  } else if months <= @terms.months {
+    fail calls.invalid("Ask for more than the {@terms.months} offered.", field: "months")
   }
 }
 

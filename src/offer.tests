@@ -1,11 +1,11 @@
-import ./samples { palm_court }
+import ./samples { estimated_at, palm_court }
 
 fn moment(text: Str) -> Moment { time.parse(text) else panic("that's a time") }
 fn day(text: Str) -> time.Date { time.Date.parse(text) else panic("that's a date") }
 fn noon() -> Moment { moment("2027-03-01T12:00:00Z") }
 
 fn offer_after(steps: [Step]) -> Offer {
-  var offer = Offer { owner_id: "ann", terms: palm_court, made_at: noon() }
+  var offer = Offer { owner_id: "ann", terms: estimated_at(8_000), made_at: noon() }
   for step in steps { offer = offer.after(step, noon()) }
   offer
 }

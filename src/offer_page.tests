@@ -2,7 +2,7 @@ import test_tabs { css }
 import server/scenarios
 import ./account { joined }
 import ./main { play }
-import ./samples { checked_offer, details, four_offers, officer, officer_with }
+import ./samples { checked_offer, details, four_offers, officer, officer_with, palm_court }
 import ./offers
 
 with scenarios
@@ -10,7 +10,7 @@ with scenarios
 test "an offer's figures use the checked estimate" with test_tabs {
   play(() => {
     (ann, olga) = (joined("ann"), officer("olga"))
-    tab = olga.open_tab("/offers/{checked_offer(ann, olga, 10_000)}")
+    tab = olga.open_tab("/offers/{checked_offer(ann, olga, 10_000, terms: palm_court)}")
     expect tab.texts(css(".stats dd"))
       == ["48", "8 beds for 6 months", "$12,000", "$10,000", "$208.33"]
   })

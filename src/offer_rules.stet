@@ -39,8 +39,10 @@ pub fn respects_check(was: Offer, now: Offer, author: Author) -> Bool {
 pub fn has_consent(was: Offer, now: Offer, author: Author) -> Bool {
   if now.stage == was.stage { return true }
   match (was.stage, now.stage) {
-    (:checked(checked), :countered(cost, months)) =>
-      author.may_judge(was) and cost == checked and months > was.terms.months
+    (:checked(checked), :countered(cost, months)) => author.may_judge(was)
+      and cost == checked
+      and months >= was.terms.months
+      and (months > was.terms.months or cost < was.terms.estimate)
     (:checked(checked), :accepted(deal)) =>
       author.may_judge(was) and deal.cost == checked and now.terms == was.terms
     (:countered(_, _), :accepted(_)) => author.owns(was) and is_agreement(was, now)

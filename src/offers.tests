@@ -103,7 +103,7 @@ test "an edit sends an offer back to be checked, unless it's only a new phone nu
 test "once an offer is accepted, only its phone number can be changed" with test_tabs {
   play(() => {
     (ann, olga) = (joined("ann"), officer_with(30_000))
-    olga.send(Server.decisions.accept(seen(olga, checked_offer(ann, olga, 9_000))))
+    olga.send(Server.decisions.accept(seen(olga, checked_offer(ann, olga, 12_000))))
     (shorter, moved) =
       (details(terms: terms.Terms { ..palm_court, months: 1 }), details(address: "Elsewhere"))
     for changed in [shorter, moved] {
@@ -124,7 +124,7 @@ test "once an offer is accepted, only its phone number can be changed" with test
 test "an owner whose offer is countered while they edit it is told so" with test_tabs {
   play(() => {
     (ann, olga) = (joined("ann"), officer_with(30_000))
-    tab = ann.open_tab("/offers/{checked_offer(ann, olga, 9_000)}/edit")
+    tab = ann.open_tab("/offers/{checked_offer(ann, olga, 12_000)}/edit")
     tab.type("Months", "2")
     olga.send(Server.decisions.counter(seen(olga, 1), 9))
     wait(2s)

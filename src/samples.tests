@@ -42,14 +42,18 @@ pub fn seen(reader: TestClient, number: Int) -> Seen<Version> {
   Seen.of(Version { number, revision: reader.send(Server.offer_page.get(number)).listed.revision })
 }
 
-// Makes an offer and has it checked at `cost`. Returns its number.
+// Palm Court, at an estimate that lets it be accepted outright for that much.
+pub fn estimated_at(estimate: Cost) -> Terms { Terms { ..palm_court, estimate } }
+
+// Makes an offer and has it checked at `cost`, which is also its estimate unless there are `terms`.
+// Returns its number.
 pub fn checked_offer(
   owner: TestClient,
   checker: TestClient,
   cost: Cost,
-  terms: Terms = palm_court,
+  terms: Terms? = none,
 ) -> Int {
-  number = owner.send(Server.offers.make(details(terms: terms)))
+  number = owner.send(Server.offers.make(details(terms: terms else estimated_at(cost))))
   checker.send(Server.decisions.check_estimate(seen(owner, number), cost))
   number
 }

@@ -64,7 +64,7 @@ test "an officer sets the opening day, but not to before the deal" {
 test "an owner who has given all their months isn't bound to more, and the money stays spent" {
   play(() => {
     (ann, olga) = (joined("ann"), officer_with(30_000))
-    month = terms.Terms { ..palm_court, months: 1 }
+    month = terms.Terms { ..palm_court, estimate: 9_000, months: 1 }
     olga.send(Server.decisions.accept(seen(olga, checked_offer(ann, olga, 9_000, terms: month))))
     olga.send(Server.decisions.set_opening(seen(olga, 1), time.Date.parse("2027-03-01")))
     wait(24h * 40)

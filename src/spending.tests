@@ -1,10 +1,9 @@
 import calls { Edit }
 import tasks
 import server/scenarios { kill, start, wait }
-import ../share/terms { Terms }
 import ./account { joined }
 import ./main { play }
-import ./samples { checked_offer, officer, officer_with, palm_court, seen }
+import ./samples { checked_offer, officer, officer_with, seen }
 import ./decisions
 import ./budget
 import ./answers
@@ -60,13 +59,12 @@ test "what was paid on a canceled repair is gone for good, from the budget and f
     expect olga.send(Server.budget.set(Edit.of(30_000, 4_999.99))) fails e
       and e.message.contains("can't be less than the $5,000")
 
-    too_dear =
-      checked_offer(ann, olga, 25_000.01, terms: Terms { ..palm_court, estimate: 25_000.01 })
+    too_dear = checked_offer(ann, olga, 25_000.01)
     expect ann.send(Server.offer_page.standing(too_dear))?.mark == :too_dear
     expect olga.send(Server.decisions.accept(seen(olga, too_dear))) fails e
       and e.message.contains("only $25,000 of the budget remains")
 
-    exact = checked_offer(ann, olga, 25_000, terms: Terms { ..palm_court, estimate: 25_000 })
+    exact = checked_offer(ann, olga, 25_000)
     expect ann.send(Server.offer_page.standing(exact))?.mark == :fits
     olga.send(Server.decisions.accept(seen(olga, exact)))
     olga.send(Server.decisions.cancel(seen(olga, exact), 25_000, "The house was sold."))

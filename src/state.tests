@@ -189,6 +189,8 @@ test "only another officer accepts or counters, and only at the checked estimate
     expect move(olga, :checked(900), bad) == needs_both
   }
 
+  expect move(olga, :checked(899.99), :countered(899.99, 6)) == saved
+  expect move(olga, :checked(899.99), :countered(899.99, 5)) == needs_both
   expect move(olga, :withdrawn, :checked(900)) == needs_both
 }
 

@@ -69,7 +69,7 @@ test "an officer doesn't check an offer whose address has just changed" {
 test "an owner changes the address as an officer accepts, and just one succeeds" {
   play(() => {
     (ann, olga) = (joined("ann"), officer_with(30_000))
-    (version, moved) = (seen(olga, checked_offer(ann, olga, 9_000)), details(address: "Elsewhere"))
+    (version, moved) = (seen(olga, checked_offer(ann, olga, 12_000)), details(address: "Elsewhere"))
     statuses = simulate(only: [], () => {
       tasks.map_index(2, i => {
         if i == 0 {

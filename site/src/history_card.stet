@@ -6,7 +6,7 @@ import ../../share/stage { Action }
 import ../../share/terms { dollars }
 import ../../src/history { Entry }
 import ../../src/offer_page { OfferPage }
-import ./wording { day_change, lodging, months }
+import ./wording { day_change, lodging, lower_figure, months }
 
 pub view HistoryCard(offer: OfferPage) {
   live last_request = offer.history.find_last_where(entry => entry.what is :step(:request_opening))
@@ -60,13 +60,16 @@ fn describe(entry: Entry) -> Text {
 fn describe_step(action: Action, entry: Entry) -> Text {
   offered = lodging(entry.terms.beds, entry.terms.months)
   cost = entry.stage.checked_cost().map(it => dollars(it)) else ""
+  is_lower = entry.stage.is_below(entry.terms.estimate)
   match (action, entry.stage) {
     (:revise, _) => "edited the offer: {asked(entry)}."
     (:withdraw, _) => "withdrew the offer."
     (:agree, _) => "agreed to {offered}, so the {cost} repair is accepted."
-    (:decline, _) => "declined the extra months."
+    (:decline, _) => if is_lower { "declined the counter." } else { "declined the extra months." }
     (:check_estimate, _) => "checked the estimate at {cost}."
     (:accept, _) => "accepted {offered}, for a {cost} repair."
+    (:counter, :countered(lower, longer)) if is_lower =>
+      "asked for {months(longer)}, at {lower_figure(lower, entry.terms.estimate, "the owner's")}."
     (:counter, :countered(_, longer)) =>
       "asked for {months(longer)} instead of {entry.terms.months}."
     (:counter, _) => panic("a counter leaves the offer countered")

@@ -4,7 +4,7 @@ import ../../share/stage { Stage }
 import ../../share/terms { dollars }
 import ../../src/listing { Listed }
 import ./stage_badge { StageBadge }
-import ./wording { day_change, lodging, months }
+import ./wording { day_change, lodging, lower_figure, months }
 
 pub view MyOffers(offers: List<Listed>) {
   var now = Clock.now()
@@ -34,6 +34,8 @@ pub view MyOffers(offers: List<Listed>) {
 // What the office is waiting for the owner to answer, if anything.
 fn question(offer: Listed, now: Moment) -> Text? {
   match offer.stage {
+    :countered(cost, longer) if cost < offer.estimate =>
+      "The office offers {lower_figure(cost, offer.estimate, "your")}, for {months(longer)}."
     :countered(_, longer) => "The office asks for {months(longer)}."
     :accepted(deal) if deal.request is some(asked) and not deal.has_ended(offer.months, now) =>
       "The office asks to {day_change(asked.opens)}."

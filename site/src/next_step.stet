@@ -5,7 +5,7 @@ import ../../share/terms { dollars }
 import ../../src/access { Standing }
 import ../../src/offer_page { OfferPage }
 import ./action_buttons { ActionButtons }
-import ./wording { day_change, lodging, months, nights_from, span }
+import ./wording { day_change, lodging, lower_figure, months, nights_from, span }
 
 pub view NextStep(offer: OfferPage, standing: Standing?) {
   <div class="card next-step">
@@ -23,7 +23,7 @@ pub view NextStep(offer: OfferPage, standing: Standing?) {
 fn main_action(offer: OfferPage) -> Action? {
   match offer.listed.stage {
     :submitted => :check_estimate
-    :checked(_) => :accept
+    :checked(_) => if offer.actions.has(:accept) { :accept } else { :counter }
     :countered(_, _) => :agree
     :accepted(deal) => if deal.opens is none { :set_opening } else { :agree_opening }
     else => none
@@ -31,8 +31,11 @@ fn main_action(offer: OfferPage) -> Action? {
 }
 
 fn for_office(offer: OfferPage, standing: Standing?) -> Text {
+  estimate = offer.listed.estimate
   match offer.listed.stage {
     :submitted => "This offer joins the ranking once its estimate is checked."
+    :checked(cost) if cost < estimate =>
+      "This offer is {ranked(standing)}. It's checked at {lower_figure(cost, estimate, "the owner's")}, so it needs a counter that they agree to."
     :checked(_) => "This offer is {ranked(standing)}."
     :countered(cost, longer) =>
       "The owner has been asked for {months(longer)}. {dollars(cost)} is held until they answer."
@@ -48,6 +51,10 @@ fn for_owner(offer: OfferPage, standing: Standing?) -> Text {
   match offer.listed.stage {
     :submitted => "The office has your offer. An officer will check your estimate next."
     :checked(_) => "Your offer is {ranked(standing)}. That can change until the office decides."
+    :countered(cost, longer) if cost < terms.estimate => {
+      length = if longer == terms.months { "the {months(longer)} that you offered" } else { "{months(longer)} instead of {terms.months}" }
+      "The office will pay {lower_figure(cost, terms.estimate, "your")}, for {length}. You aren't bound unless you agree."
+    }
     :countered(cost, longer) => "The office will pay for the {dollars(cost)} repair if you offer {months(longer)} instead of {terms.months}. You aren't bound unless you agree."
     :accepted(deal) => "The office will pay for the {dollars(deal.cost)} repair, and you'll provide {lodging(terms.beds, terms.months)}. {opening(deal, offer)}"
     :withdrawn => "You withdrew this offer."

@@ -12,7 +12,7 @@ import ../../src/outlook { Outlook }
 import ../../src/steps { Version }
 import ./decision_dialog { DecisionDialog, NoteField }
 import ./layout { Field }
-import ./wording { lodging, rate }
+import ./wording { lodging, lower_figure, rate }
 
 pub view CheckDialog(offer: Listed, seen: Seen<Version>, on.close) {
   <DecisionDialog
@@ -30,7 +30,7 @@ pub view CheckDialog(offer: Listed, seen: Seen<Version>, on.close) {
     </p>
     <Field
       label="Checked estimate in dollars"
-      hint="This is the figure that's ranked, and that comes out of the budget."
+      hint="This is the figure that's ranked, and that comes out of the budget. One below the owner's needs a counter that they agree to."
       name="cost"
       inputmode="decimal"
       value="{offer.stage.checked_cost() else offer.estimate}"
@@ -59,22 +59,21 @@ pub view AcceptDialog(offer: Listed, cost: Cost, seen: Seen<Version>, on.close) 
     <p>
       "The office pays for the repair, and gets {lodging(offer.beds, offer.months)}. That's {rate(nearest_rate(cost, offer.beds, offer.months))} per bed per month."
     </p>
-    if offer.estimate > cost {
-      <p>"The owner's own estimate is {dollars(offer.estimate - cost)} higher."</p>
-    }
     <MoneyOutlook cost={cost} outlook={@outlook}/>
   </DecisionDialog>
 }
 
 pub view CounterDialog(offer: Listed, cost: Cost, seen: Seen<Version>, on.close) {
-  var months: Months? = Months.of(offer.months + 1)
+  live is_lower = cost < offer.estimate
+  live fewest = if @is_lower { offer.months } else { offer.months + 1 }
+  var months: Months? = Months.of(@fewest)
   live asked = @months else offer.months
   live latest = Server.outlook.of_offer(offer.number, @asked)
   live ahead = calls.keep_previous(@latest)
   live outlook = @ahead.value else none
 
   <DecisionDialog
-    title="Ask {offer.property} for more months"
+    title={if @is_lower { "Counter {offer.property} at {dollars(cost)}" } else { "Ask {offer.property} for more months" }}
     confirm="Send the counter"
     is_blocked={not is_known_to_fit(cost, @outlook)}
     on.close={on.close()}
@@ -85,7 +84,13 @@ pub view CounterDialog(offer: Listed, cost: Cost, seen: Seen<Version>, on.close)
     }
   >
     <p>
-      "The owner offers {lodging(offer.beds, offer.months)}. If they agree to more, the repair is accepted at once. Its {dollars(cost)} is held until they answer."
+      "The owner offers {lodging(offer.beds, offer.months)}. "
+      if @is_lower {
+        "They have to agree to {lower_figure(cost, offer.estimate, "their")}, so you may ask for the same months or more. If they do, "
+      } else {
+        "If they agree to more, "
+      }
+      "the repair is accepted at once. Its {dollars(cost)} is held until they answer."
     </p>
     <Field
       label="Months in all"
@@ -95,7 +100,7 @@ pub view CounterDialog(offer: Listed, cost: Cost, seen: Seen<Version>, on.close)
       required
       autofocus
     />
-    if @outlook is some(outlook) and @asked > offer.months {
+    if @outlook is some(outlook) and @asked >= @fewest {
       <p class="alert" role="status" aria-busy={@ahead.is_stale}>
         "That would be {rate(nearest_rate(cost, offer.beds, @asked))} per bed per month, which ranks number {outlook.place}."
       </p>

@@ -7,12 +7,15 @@ import ../../src/answers
 import ../../src/listing { Listed }
 import ../../src/steps { Version }
 import ./decision_dialog { DecisionDialog }
-import ./wording { day_change, lodging, months, nights_from }
+import ./wording { day_change, lodging, lower_figure, months, nights_from }
 
 pub view AgreeDialog(offer: Listed, cost: Cost, longer: Months, seen: Seen<Version>, on.close) {
+  live is_lower = cost < offer.estimate
+  live asked = if @is_lower { "{months(longer)} for {dollars(cost)}" } else { months(longer) }
+
   <DecisionDialog
-    title="Agree to {months(longer)}?"
-    confirm="Agree to {months(longer)}"
+    title="Agree to {@asked}?"
+    confirm="Agree to {@asked}"
     on.close={on.close()}
     on.submit={
       await Server.answers.agree(seen)
@@ -23,6 +26,9 @@ pub view AgreeDialog(offer: Listed, cost: Cost, longer: Months, seen: Seen<Versi
     <p>
       "You'll provide {lodging(offer.beds, longer)} at {offer.property}, and the office will pay for the {dollars(cost)} repair. You can't withdraw after this."
     </p>
+    if @is_lower {
+      <p class="alert warning">"The office will pay {lower_figure(cost, offer.estimate, "your")}."</p>
+    }
   </DecisionDialog>
 }
 

@@ -4,6 +4,7 @@ import extra/data_table { column }
 import ../../share/stage { Action }
 import ../../share/terms { dollars }
 import ../../src/board { Placed }
+import ../../src/listing { Listed }
 import ./action_buttons { ActionButtons }
 import ./offer_cells { LodgingCell, PropertyCell }
 import ./wording
@@ -34,7 +35,7 @@ pub view RankingTable(rows: List<Placed>) {
           </div>
         }
         "shelter" => <LodgingCell offer={row.offer}/>
-        "cost" => <span class="cost">{dollars(row.cost)}</span>
+        "cost" => <CostCell row={row}/>
         "rate" => <strong class="rate">{wording.rate(row.rate)}</strong>
         "mark" => <MarkCell row={row}/>
         else => <DecideCell row={row}/>
@@ -42,6 +43,16 @@ pub view RankingTable(rows: List<Placed>) {
     }
   </data_table.Table>
   if @table.page_count > 1 { <data_table.Footer table={@table}/> }
+}
+
+view CostCell(row: Placed) {
+  <div class="two-lines checked-cost">
+    <span class="cost">{dollars(row.cost)}</span>
+    if row.offer.stage.is_below(row.offer.estimate) {
+      <small>"Below the owner's {dollars(row.offer.estimate)}"</small>
+      if row.mark is not :held { <span class="badge warning">"Needs a counter"</span> }
+    }
+  </div>
 }
 
 view MarkCell(row: Placed) {
@@ -70,7 +81,11 @@ view DecideCell(row: Placed) {
     <small class="muted">"Your own offer"</small>
   } else {
     // With no buttons this is still drawn, so that an open dialog can say that it was overtaken.
-    actions = [Action.accept, Action.counter].filter(action => row.offer.stage.allows(action))
-    <ActionButtons offer={row.offer} actions={actions} is_small={true}/>
+    <ActionButtons offer={row.offer} actions={decisions(row.offer)} is_small={true}/>
   }
+}
+
+fn decisions(offer: Listed) -> List<Action> {
+  if offer.stage is not :checked(_) { return [] }
+  if offer.stage.is_below(offer.estimate) { [:counter] } else { [:accept, :counter] }
 }

@@ -7,7 +7,7 @@ import ../../src/steps { Version }
 import ./decision_dialog { DecisionDialog, NoteField }
 
 pub table Refusal   | title: Str                  | confirm: Str          | needs_reason: Bool {
-  decline           | "Decline the extra months?" | "Decline the counter" | false
+  decline           | "Decline the counter?" | "Decline the counter" | false
   decline_opening   | "Keep the old nights?"      | "Decline the request" | false
   take_back_opening | "Take back the request?"    | "Take it back"        | false
   withdraw          | "Withdraw this offer?"      | "Withdraw the offer"  | false

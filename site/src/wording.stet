@@ -2,7 +2,7 @@
 import locale
 import time
 import ../../share/nights { Nights }
-import ../../share/terms { Money, Months }
+import ../../share/terms { Cost, Money, Months, dollars }
 
 // A rate always has its cents, so that a column of them lines up.
 pub fn rate(amount: Money) -> Text { locale.money(amount, "USD") }
@@ -29,4 +29,9 @@ pub fn nights_from(opens: time.Date?, agreed: Months) -> Text {
 pub fn day_change(opens: time.Date?) -> Text {
   day = opens else return "clear the opening day"
   "move the opening day to {locale.date(day)}"
+}
+
+// Both figures, for wherever a checked estimate is below the owner's. `whose` is as in "your".
+pub fn lower_figure(cost: Cost, estimate: Cost, whose: Str) -> Text {
+  "{dollars(cost)} instead of {whose} estimate of {dollars(estimate)}"
 }
