@@ -10,8 +10,6 @@ The brief leaves these open. Each says what the app does today.
    offer that's filled in later beats an honest one in a tie. An owner who becomes an officer can
    also rewrite theirs after seeing every rival's price. The alternative is to settle ties by the
    last edit, and to let an officer only withdraw.
-5. **Can one repair be accepted twice?** Yes, if it's offered twice. An officer is shown the same
-   owner's other offers, and nothing compares addresses. The alternative is a warning, or a refusal.
 6. **Does the marking stop at the first offer that's too dear?** No. It passes over that offer, and
    marks any later one that still fits what's left.
 7. **Does an owner's yes to a counter close the deal?** Yes. So a counter holds the repair's money
@@ -77,6 +75,10 @@ The brief leaves these open. Each says what the app does today.
   board says that it needs a counter, and has no Accept for it. The owner is shown both figures.
 - An offer whose counter is declined can be countered again, or accepted as it was made unless it's
   checked below its owner's estimate.
+- Before Accept or Counter can be sent, it names every other accepted or countered offer at the same
+  address, whoever owns it, with its repair. The officer may go ahead. A press that missed one,
+  as when two officers act together, is refused, and can be made again. Addresses are the same if
+  their letters and digits are, ignoring case. Owners are told nothing of this.
 - An owner can withdraw until their offer is accepted. Withdrawing, turning down and canceling are
   final, and the last two need a reason, which the owner sees.
 - Canceling asks how much has been paid out, from $0 to the whole cost, with nothing filled in. That

@@ -4,6 +4,8 @@ A hurricane recovery board. Owners of damaged guesthouses and spare apartments o
 
 **If a repair is late, the office must move its opening day in time, or get the owner's yes.** Once that day is over in every time zone, moving or clearing it is only a request, which the owner may decline.
 
+Before accepting or countering, an officer is told of any other repair that's promised at the same address. Only letters and digits are compared, ignoring case, so **other spellings aren't caught**: "14, bay road." matches "14 Bay Road", but "14 Bay Rd" doesn't.
+
 NOTES.md has the rules, and the choices that were made where the brief is silent.
 
 ## Starting it
@@ -60,6 +62,7 @@ These proofs rest on Stet's store, which runs one change at a time, and on its s
 - People acting at the same moment, screens and edit forms that are out of date, lost replies, and a server that's killed.
 - That an owner is sent nothing of what's in another's offer, and nothing of the budget by a mutation. The access test prints "Not tested" for board/overview, since an owner gets nothing from it to compare. That they get nothing is proved.
 - The figures and lists that the page shows, including the previews in its dialogs, the shelter figures and the spreadsheet.
+- That Accept and Counter name the other repairs at an address, even when two officers act together.
 - That an owner's note reaches the board, and stays until an officer has been shown it.
 - Accounts and roles, mail, the range of opening days, and the other limits on offers, messages and photos.
 

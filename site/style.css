@@ -64,6 +64,8 @@ td .actions { flex-wrap: nowrap; justify-content: end }
 /* A dialog that's opened from a table's cell would otherwise inherit the cell's style. */
 dialog.decision { width: 32rem; white-space: normal; text-align: start; font-weight: normal; overflow-wrap: anywhere }
 dialog.decision p { margin: 0 }
+.same-address { display: block }
+.same-address > ul { margin: 0.5rem 0 0 }
 
 /* Signing in */
 .sign-in { width: 100%; max-width: 24rem; margin-inline: auto }

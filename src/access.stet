@@ -155,6 +155,9 @@ pub fn Office.unchecked(self, db: State) -> List<(Int, Offer)> {
   db.offers.all_by(it => it.unchecked).to_list()
 }
 
+// The numbers of the offers that are accepted or countered.
+pub fn Office.promised(self, db: State) -> List<Int> { db.offers.all_by(it => it.promised).keys() }
+
 // Each is an offer's number, and a position in its history.
 pub fn Office.unread(self, db: State) -> List<(Int, Int)> { db.unread.all().keys() }
 

@@ -146,7 +146,9 @@ fn make_offers(owner: TestClient, name: Str, admin: TestClient) {
   budget = admin.send(Server.budget.current()).budget
   _ = admin.send(Server.budget.set(Edit.of(budget, budget + 100_000)))
   terms = Terms { ..palm_court, property: "{name}'s house" }
-  numbers = [1, 2, 3, 4, 5].map(_ => checked_offer(owner, admin, 9_000, terms: terms))
+  numbers = [1, 2, 3, 4, 5].map(
+    house => checked_offer(owner, admin, 9_000, terms: terms, address: "{house} {name} Street")
+  )
   for number in numbers[1..] { admin.send(Server.decisions.counter(seen(owner, number), 9)) }
   unchecked = owner.send(Server.offers.make(details(terms: terms)))
   owner.send(Server.photos.add(unchecked, picture()))

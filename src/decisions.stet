@@ -19,8 +19,15 @@ export mutation check_estimate(
   decide(edit db, edit tx, seen, :check_estimate(cost), note: note)
 }
 
-export mutation accept(_: Staff, edit db: State, edit tx: Tx, seen: Seen<Version>) {
-  decide(edit db, edit tx, seen, :accept)
+// Here and in a counter, `named` is the other offers at this address that the officer was told of.
+export mutation accept(
+  _: Staff,
+  edit db: State,
+  edit tx: Tx,
+  seen: Seen<Version>,
+  named: List<Int> = [],
+) {
+  decide(edit db, edit tx, seen, :accept, named: named)
 }
 
 // `months` is the whole length that's asked for, and not just what's added.
@@ -31,8 +38,9 @@ export mutation counter(
   seen: Seen<Version>,
   months: Months,
   note: Note = "",
+  named: List<Int> = [],
 ) {
-  decide(edit db, edit tx, seen, :counter(months), note: note)
+  decide(edit db, edit tx, seen, :counter(months), note: note, named: named)
 }
 
 export mutation take_back(

@@ -283,7 +283,10 @@ fn take_step(owner: TestClient, colleague: TestClient, number: Int, action: Acti
   match action {
     :revise => {
       was = owner.send(Server.offer_page.get(number)).details
-      now = details(terms: terms.Terms { ..was.terms, beds: fresh, months: fresh })
+      now = details(
+        terms: terms.Terms { ..was.terms, beds: fresh, months: fresh },
+        address: was.contact.address,
+      )
       _ = owner.send(Server.offers.revise(number, calls.Edit.of(was, now)))
     }
     :check_estimate =>
@@ -315,9 +318,11 @@ test "whichever dialog is open, the first press after someone else's change deci
   pause = each(0s, 3s)  // Whether the page gets to draw each stage on the way.
   play(() => {
     (ann, olga, omar) = (joined("ann"), officer_with(1_000_000), officer("omar"))
-    for person in [ann, olga] {
+    for side, person in [ann, olga] {
       for index in 0..Action.all.size {
-        number = ann.send(Server.offers.make(details(terms: estimated_at(1_000))))
+        number = ann.send(
+          Server.offers.make(details(terms: estimated_at(1_000), address: "{side}{index} Bay Road"))
+        )
         for action in lead_up {
           take_step(ann, omar, number, action)
           if action is :set_opening { wait(48h) }  // So that the day is over.

@@ -48,7 +48,7 @@ pub fn busy_island() -> (TestClient, TestClient) {
       estimate: if i < 3 or i % 2 == 0 { cost } else { cost + 1_200 },
     }
 
-    _ = checked_offer(owners[i % 4], olga, cost, terms: terms)
+    _ = checked_offer(owners[i % 4], olga, cost, terms: terms, address: "1 Bay Road, {area}")
     wait(1h)
   }
 

@@ -163,6 +163,7 @@ fn terms_of(beds: Beds, months: Months) -> Terms { Terms { ..palm_court, estimat
 // Returns the reply's status.
 fn send(clients: [TestClient], move: Move, offer: Plain) -> Int {
   (client, version) = (clients[Int(move.who)], seen(clients[Int(Who.olga)], move.number))
+  named = List.filled_by(10, i => i + 1)  // All the offers are at one address.
   call = match move.action {
     :revise => {
       (was, now) = (terms_of(offer.beds, offer.months), terms_of(move.beds, move.months))
@@ -173,8 +174,8 @@ fn send(clients: [TestClient], move: Move, offer: Plain) -> Int {
     :agree => Server.answers.agree(version)
     :decline => Server.answers.decline(version)
     :check_estimate => Server.decisions.check_estimate(version, move.cost)
-    :accept => Server.decisions.accept(version)
-    :counter => Server.decisions.counter(version, move.months)
+    :accept => Server.decisions.accept(version, named: named)
+    :counter => Server.decisions.counter(version, move.months, named: named)
     :take_back => Server.decisions.take_back(version)
     :turn_down => Server.decisions.turn_down(version, "No.")
     :set_opening | :request_opening => Server.decisions.set_opening(version, move.day)

@@ -1,13 +1,24 @@
 // What accepting or countering an offer would do, for an officer to see before they decide.
 import server/backend { User }
 import ../share/ranking { Bid, Ranked, rank }
+import ../share/stage { Stage }
 import ../share/terms { Money, Months }
 import ./access
+import ./offer { Offer }
+import ./same_address
 import ./state { State }
+
+// Another offer that's accepted or countered.
+pub data Promised { key number: Int, property: Text, repair: Text, stage: Stage }
 
 // `place` is where the offer would rank with the months that were asked about. `pushed_out` names
 // the marked offers that would lose their mark.
-pub data Outlook { remaining: Money, place: Int, pushed_out: List<Text> }
+pub data Outlook {
+  remaining: Money,
+  place: Int,
+  pushed_out: List<Text>,
+  same_address: List<Promised>,
+}
 
 export query of_offer(user: User, db: State, number: Int, months: Months) -> Outlook? {
   caller = access.reader(user)
@@ -21,6 +32,17 @@ export query of_offer(user: User, db: State, number: Int, months: Months) -> Out
     place: place_among(others, Bid { ..chosen, months }),
     pushed_out: pushed_out(ranking, others, remaining - chosen.cost)
       .map(other => caller.offer(db, other).terms.property),
+    same_address: same_address.others(db, caller, number)
+      .map(other => promised(other, caller.offer(db, other))),
+  }
+}
+
+fn promised(number: Int, offer: Offer) -> Promised {
+  Promised {
+    number,
+    property: offer.terms.property,
+    repair: offer.terms.repair,
+    stage: offer.stage,
   }
 }
 

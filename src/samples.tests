@@ -46,14 +46,18 @@ pub fn seen(reader: TestClient, number: Int) -> Seen<Version> {
 pub fn estimated_at(estimate: Cost) -> Terms { Terms { ..palm_court, estimate } }
 
 // Makes an offer and has it checked at `cost`, which is also its estimate unless there are `terms`.
-// Returns its number.
+// Each of an owner's offers has its own address, and their first has the usual one. Returns its
+// number.
 pub fn checked_offer(
   owner: TestClient,
   checker: TestClient,
   cost: Cost,
   terms: Terms? = none,
+  address: Address? = none,
 ) -> Int {
-  number = owner.send(Server.offers.make(details(terms: terms else estimated_at(cost))))
+  house = 14 + owner.send(Server.offers.mine()).size
+  made = details(terms: terms else estimated_at(cost), address: address else "{house} Bay Road")
+  number = owner.send(Server.offers.make(made))
   checker.send(Server.decisions.check_estimate(seen(owner, number), cost))
   number
 }

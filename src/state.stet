@@ -20,11 +20,12 @@ import ./roles { Role }
 pub type UserName = Text
   where not it.is_blank() and it.char_count() <= 100, "Enter a name of up to 100 characters."
 
-// The last two are keyed by the offer's number, so a walk of one gives the oldest first.
+// The last three are keyed by the offer's number, so a walk of one gives the oldest first.
 pub data OfferIndexes {
   owner: store.Index<Text>,
   unchecked: store.Index<Int>,
   ranked: store.Index<Int>,
+  promised: store.Index<Int>,
 }
 
 pub OfferIndexes is store.Indexes<Int, Offer> {
@@ -32,6 +33,7 @@ pub OfferIndexes is store.Indexes<Int, Offer> {
     @owner.add(offer.owner_id)
     if offer.stage is :submitted { @unchecked.add(number) }
     if offer.stage is :checked(_) | :countered(_, _) { @ranked.add(number) }
+    if offer.stage is :countered(_, _) | :accepted(_) { @promised.add(number) }
   }
 }
 

@@ -6,14 +6,23 @@ import ../share/terms { Terms }
 import ./access
 import ./history
 import ./offer { Offer, Step }
+import ./same_address
 import ./spending
 import ./state { State }
 
 // Which offer a person was looking at when they decided.
 pub data Version { number: Int, revision: Int }
 
-// Takes a step unless the offer has changed since the person saw it.
-pub fn decide(edit db: State, edit tx: Tx, seen: Seen<Version>, step: Step, note: Note = "") {
+// Takes a step unless the offer has changed since the person saw it. `named` is the other offers at
+// its address that an officer was told of.
+pub fn decide(
+  edit db: State,
+  edit tx: Tx,
+  seen: Seen<Version>,
+  step: Step,
+  note: Note = "",
+  named: [Int] = [],
+) {
   spec was = old db.offers.row(seen.value.number)
   claim if succeeds { was?.revision == seen.value.revision }
 
@@ -31,6 +40,9 @@ pub fn decide(edit db: State, edit tx: Tx, seen: Seen<Version>, step: Step, note
     message: "This offer has changed since you saw it. Look at it again before you decide.",
   )
   apply(edit db, edit tx, number, step, note)
+  if step is :accept | :counter(_) {
+    same_address.check_named(db, access.writer(tx), number, named)
+  }
 }
 
 // An edit isn't a decision, so it's the one step that needs no Version. Its form sends what it saw.

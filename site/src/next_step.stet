@@ -34,8 +34,7 @@ fn for_office(offer: OfferPage, standing: Standing?) -> Text {
   estimate = offer.listed.estimate
   match offer.listed.stage {
     :submitted => "This offer joins the ranking once its estimate is checked."
-    :checked(cost) if cost < estimate =>
-      "This offer is {ranked(standing)}. It's checked at {lower_figure(cost, estimate, "the owner's")}, so it needs a counter that they agree to."
+    :checked(cost) if cost < estimate => "This offer is {ranked(standing)}. It's checked at {lower_figure(cost, estimate, "the owner's")}, so it needs a counter that they agree to."
     :checked(_) => "This offer is {ranked(standing)}."
     :countered(cost, longer) =>
       "The owner has been asked for {months(longer)}. {dollars(cost)} is held until they answer."
@@ -52,7 +51,12 @@ fn for_owner(offer: OfferPage, standing: Standing?) -> Text {
     :submitted => "The office has your offer. An officer will check your estimate next."
     :checked(_) => "Your offer is {ranked(standing)}. That can change until the office decides."
     :countered(cost, longer) if cost < terms.estimate => {
-      length = if longer == terms.months { "the {months(longer)} that you offered" } else { "{months(longer)} instead of {terms.months}" }
+      length = if longer == terms.months {
+        "the {months(longer)} that you offered"
+      } else {
+        "{months(longer)} instead of {terms.months}"
+      }
+
       "The office will pay {lower_figure(cost, terms.estimate, "your")}, for {length}. You aren't bound unless you agree."
     }
     :countered(cost, longer) => "The office will pay for the {dollars(cost)} repair if you offer {months(longer)} instead of {terms.months}. You aren't bound unless you agree."

@@ -8,10 +8,11 @@ import ../../share/stage { Deal }
 import ../../share/terms { Cost, Months, dollars }
 import ../../src/decisions
 import ../../src/listing { Listed }
-import ../../src/outlook { Outlook }
+import ../../src/outlook { Outlook, Promised }
 import ../../src/steps { Version }
 import ./decision_dialog { DecisionDialog, NoteField }
 import ./layout { Field }
+import ./stage_badge { StageBadge }
 import ./wording { lodging, lower_figure, rate }
 
 pub view CheckDialog(offer: Listed, seen: Seen<Version>, on.close) {
@@ -51,7 +52,7 @@ pub view AcceptDialog(offer: Listed, cost: Cost, seen: Seen<Version>, on.close) 
     is_blocked={not is_known_to_fit(cost, @outlook)}
     on.close={on.close()}
     on.submit={
-      await Server.decisions.accept(seen)
+      await Server.decisions.accept(seen, named: named(@outlook))
       toasts.show("{offer.property} is accepted.", kind: :success)
       await on.close()
     }
@@ -59,6 +60,7 @@ pub view AcceptDialog(offer: Listed, cost: Cost, seen: Seen<Version>, on.close) 
     <p>
       "The office pays for the repair, and gets {lodging(offer.beds, offer.months)}. That's {rate(nearest_rate(cost, offer.beds, offer.months))} per bed per month."
     </p>
+    <SameAddress others={@outlook?.same_address else []}/>
     <MoneyOutlook cost={cost} outlook={@outlook}/>
   </DecisionDialog>
 }
@@ -73,12 +75,18 @@ pub view CounterDialog(offer: Listed, cost: Cost, seen: Seen<Version>, on.close)
   live outlook = @ahead.value else none
 
   <DecisionDialog
-    title={if @is_lower { "Counter {offer.property} at {dollars(cost)}" } else { "Ask {offer.property} for more months" }}
+    title={
+      if @is_lower {
+        "Counter {offer.property} at {dollars(cost)}"
+      } else {
+        "Ask {offer.property} for more months"
+      }
+    }
     confirm="Send the counter"
     is_blocked={not is_known_to_fit(cost, @outlook)}
     on.close={on.close()}
     on.submit={
-      await Server.decisions.counter(seen, form)
+      await Server.decisions.counter(seen, form, named: named(@outlook))
       toasts.show("The counter has gone to {offer.owner_name}.", kind: :success)
       await on.close()
     }
@@ -105,6 +113,7 @@ pub view CounterDialog(offer: Listed, cost: Cost, seen: Seen<Version>, on.close)
         "That would be {rate(nearest_rate(cost, offer.beds, @asked))} per bed per month, which ranks number {outlook.place}."
       </p>
     }
+    <SameAddress others={@outlook?.same_address else []}/>
     <MoneyOutlook cost={cost} outlook={@outlook}/>
     <NoteField label="Note for the owner (optional)"/>
   </DecisionDialog>
@@ -162,9 +171,33 @@ pub view CancelDialog(deal: Deal, seen: Seen<Version>, on.close) {
   </DecisionDialog>
 }
 
-// A decision waits for its outlook, so that the officer is told first what it would push out.
+// A decision waits for its outlook, so that the officer is told first what it would push out, and
+// what else is promised at its address.
 fn is_known_to_fit(cost: Cost, outlook: Outlook?) -> Bool {
   outlook is some(known) and cost <= known.remaining
+}
+
+fn named(outlook: Outlook?) -> List<Int> {
+  outlook?.same_address.map(other => other.number) else []
+}
+
+view SameAddress(others: List<Promised>) {
+  if not others.is_empty() {
+    <div class="alert warning same-address" role="alert">
+      <p>
+        <strong>"Money is already promised at this address."</strong>
+        " Go ahead only if this is another repair."
+      </p>
+      <ul>
+        for other in others {
+          <li>
+            "{other.property} (offer {other.number}) " <StageBadge stage={other.stage}/>
+            <p class="written">{other.repair}</p>
+          </li>
+        }
+      </ul>
+    </div>
+  }
 }
 
 view MoneyOutlook(cost: Cost, outlook: Outlook?) {

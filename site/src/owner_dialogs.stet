@@ -27,7 +27,9 @@ pub view AgreeDialog(offer: Listed, cost: Cost, longer: Months, seen: Seen<Versi
       "You'll provide {lodging(offer.beds, longer)} at {offer.property}, and the office will pay for the {dollars(cost)} repair. You can't withdraw after this."
     </p>
     if @is_lower {
-      <p class="alert warning">"The office will pay {lower_figure(cost, offer.estimate, "your")}."</p>
+      <p class="alert warning">
+        "The office will pay {lower_figure(cost, offer.estimate, "your")}."
+      </p>
     }
   </DecisionDialog>
 }

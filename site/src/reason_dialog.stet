@@ -6,13 +6,13 @@ import ../../src/decisions
 import ../../src/steps { Version }
 import ./decision_dialog { DecisionDialog, NoteField }
 
-pub table Refusal   | title: Str                  | confirm: Str          | needs_reason: Bool {
-  decline           | "Decline the counter?" | "Decline the counter" | false
-  decline_opening   | "Keep the old nights?"      | "Decline the request" | false
-  take_back_opening | "Take back the request?"    | "Take it back"        | false
-  withdraw          | "Withdraw this offer?"      | "Withdraw the offer"  | false
-  take_back         | "Take back the counter?"    | "Take it back"        | false
-  turn_down         | "Turn down this offer?"     | "Turn it down"        | true
+pub table Refusal   | title: Str               | confirm: Str          | needs_reason: Bool {
+  decline           | "Decline the counter?"   | "Decline the counter" | false
+  decline_opening   | "Keep the old nights?"   | "Decline the request" | false
+  take_back_opening | "Take back the request?" | "Take it back"        | false
+  withdraw          | "Withdraw this offer?"   | "Withdraw the offer"  | false
+  take_back         | "Take back the counter?" | "Take it back"        | false
+  turn_down         | "Turn down this offer?"  | "Turn it down"        | true
 }
 
 table consequence(refusal: Refusal) -> Str {
