@@ -1,11 +1,12 @@
 import test_tabs { css }
-import server/scenarios { becomes_true }
+import server/scenarios { becomes_true, wait }
 import ./account { joined }
 import ./main { play }
-import ./samples { details, four_offers, officer, officer_with, seen }
+import ./samples { checked_offer, details, four_offers, officer, officer_with, seen }
 import ./offers
 import ./decisions
 import ./answers
+import ./budget
 
 with scenarios
 
@@ -81,5 +82,21 @@ test "officers search all the offers, including those that are closed" with test
     tab.click("Hill House")
     expect tab.texts(css(".other-offers a")) == ["Garden Flat", "Sea View", "Old Mill"]
     expect ann.open_tab("/offers").is_visible("Only an officer can do that.")
+  })
+}
+
+test "an officer with Counter open on the board is told that the owner has withdrawn"
+    with test_tabs {
+  play(() => {
+    (ann, olga) = (joined("ann"), officer_with(30_000))
+    number = checked_offer(ann, olga, 12_000)
+    tab = olga.open_tab("/")
+    tab.click("Counter Palm Court")
+    ann.send(Server.answers.withdraw(seen(ann, number)))
+    wait(10m)
+    expect tab.is_visible("This offer has changed")
+    expect tab.has_text(css("dialog"), "Palm Court is now Withdrawn")
+    tab.click("Look at it again")
+    expect tab.count(css("dialog")) == 0 and olga.send(Server.budget.current()).held == 0
   })
 }
