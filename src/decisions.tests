@@ -294,6 +294,8 @@ fn take_step(owner: TestClient, colleague: TestClient, number: Int, action: Acti
     :counter => colleague.send(Server.decisions.counter(version, 6 + fresh))
     :decline => owner.send(Server.answers.decline(version))
     :take_back => colleague.send(Server.decisions.take_back(version))
+    :withdraw => owner.send(Server.answers.withdraw(version))
+    :turn_down => colleague.send(Server.decisions.turn_down(version, "No."))
     :accept => colleague.send(Server.decisions.accept(version))
     :set_opening | :request_opening => {
       :accepted(deal) = owner.send(Server.offer_page.get(number)).listed.stage else panic("no deal")
@@ -345,5 +347,71 @@ test "whichever dialog is open, the first press after someone else's change deci
         tab.close()
       }
     }
+  })
+}
+
+// What others do to a ranked offer, and what an open dialog then has to say.
+const departures: List<(List<Action>, Text)> = [
+  ([:withdraw], "is now Withdrawn"),
+  ([:turn_down], "is now Turned down"),
+  ([:accept], "is now Accepted"),
+  ([:counter], "is now Countered"),
+  ([:revise], "is now Not checked yet It's waiting for a check."),
+  ([:revise, :withdraw], "is now Withdrawn"),
+  ([:revise, :check_estimate], "is now Ranked"),
+]
+
+test "a dialog on the board says where its offer has gone, just as on the offer's own page" {
+  set_time_limit(2m)
+  (steps, standing) = copy departures[each(0..departures.size)]
+  opener = each("Accept", "Counter")
+  play(() => {
+    (ann, olga, omar) = (joined("ann"), officer_with(30_000), officer("omar"))
+    number = checked_offer(ann, olga, 1_000)
+    (board, page) = (olga.open_tab("/"), olga.open_tab("/offers/{number}"))
+    board.click("{opener} Palm Court")
+    page.click(opener)
+    for step in steps {
+      take_step(ann, omar, number, step)
+      wait(3s)
+    }
+
+    before_press = seen(ann, number).value
+    expect board.texts(css("dialog")) == page.texts(css("dialog"))
+    expect board.has_text(css("dialog"), "This offer has changed Palm Court {standing}")
+    press_main_button(board)
+    expect board.count(css("dialog")) == 0 and seen(ann, number).value == before_press
+  })
+}
+
+test "a dialog stays open when its row is pushed to the ranking's next page" {
+  play(() => {
+    (ann, olga) = (joined("ann"), officer_with(30_000))
+    _ = checked_offer(ann, olga, 12_000, terms: terms.Terms {
+      ..estimated_at(12_000),
+      property: "Sea View",
+    })
+
+    tab = olga.open_tab("/")
+    tab.click("Accept Sea View")
+    for _ in 0..25 { _ = checked_offer(ann, olga, 100) }
+    wait(3s)
+    expect not tab.texts(css(".property")).has("Sea View")
+    tab.click("Accept for $12,000")
+    expect olga.send(Server.budget.current()).accepted == 12_000 and tab.count(css("dialog")) == 0
+  })
+}
+
+test "on the board too, a change just before a dialog opens stops its first press" {
+  play(() => {
+    (ann, olga, omar) = (joined("ann"), officer_with(30_000), officer("omar"))
+    number = checked_offer(ann, olga, 8_000)
+    tab = olga.open_tab("/")
+    omar.send(Server.decisions.check_estimate(seen(omar, number), 28_000))
+    wait(2s)
+    tab.click("Accept Palm Court")
+    tab.click("Accept for $28,000")
+    expect tab.has_text(css("dialog"), "has changed since")
+    expect olga.send(Server.budget.current()).accepted == 0
   })
 }
