@@ -70,7 +70,8 @@ The brief leaves these open. Each says what the app does today.
   It can't be edited, checked again or accepted until the counter is answered or taken back. A counter
   doesn't expire.
 - If an offer changes under an open dialog, the next press decides nothing. A dialog that has given
-  way to "This offer has changed" has to be opened afresh.
+  way to "This offer has changed" has to be opened afresh. It says where the offer now stands, on the
+  board as on the offer's own page, and stays until it's closed.
 - An offer that's checked below its owner's estimate is ranked and marked like any other, but the
   board says that it needs a counter, and has no Accept for it. The owner is shown both figures.
 - An offer whose counter is declined can be countered again, or accepted as it was made unless it's

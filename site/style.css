@@ -61,8 +61,8 @@ td .actions { flex-wrap: nowrap; justify-content: end }
   .ranking th, .ranking th * { white-space: normal }
 }
 
-/* A dialog that's opened from a table's cell would otherwise inherit the cell's style. */
-dialog.decision { width: 32rem; white-space: normal; text-align: start; font-weight: normal; overflow-wrap: anywhere }
+/* Dialogs */
+dialog.decision { width: 32rem; overflow-wrap: anywhere }
 dialog.decision p { margin: 0 }
 .same-address { display: block }
 .same-address > ul { margin: 0.5rem 0 0 }

@@ -149,7 +149,10 @@ fn make_offers(owner: TestClient, name: Str, admin: TestClient) {
   numbers = [1, 2, 3, 4, 5].map(
     house => checked_offer(owner, admin, 9_000, terms: terms, address: "{house} {name} Street")
   )
-  for number in numbers[1..] { admin.send(Server.decisions.counter(seen(owner, number), 9)) }
+  for number in numbers[1..] {
+    admin.send(Server.decisions.counter(seen(owner, number), 9, named: numbers))
+  }
+
   unchecked = owner.send(Server.offers.make(details(terms: terms)))
   owner.send(Server.photos.add(unchecked, picture()))
   flat = details(terms: Terms { ..terms, kind: :apartment })

@@ -378,7 +378,8 @@ test "a dialog on the board says where its offer has gone, just as on the offer'
 
     before_press = seen(ann, number).value
     expect board.texts(css("dialog")) == page.texts(css("dialog"))
-    expect board.has_text(css("dialog"), "This offer has changed Palm Court {standing}")
+    expect board.texts(css("dialog"))
+      == ["This offer has changed Palm Court {standing} Look at it again"]
     press_main_button(board)
     expect board.count(css("dialog")) == 0 and seen(ann, number).value == before_press
   })

@@ -10,17 +10,14 @@ import ./owner_dialogs { AgreeDialog, AgreeOpeningDialog }
 import ./reason_dialog { ReasonDialog, Refusal }
 import ./stage_badge { StageBadge }
 
-// `main` is the one to stand out. The decision is declared here, and not in a dialog, so that it
-// also notices a change that came just before the dialog opened.
+// `main` is the one to stand out.
 pub view ActionButtons(
   offer: Listed,
   actions: List<Action>,
+  on.open: Action,
   main: Action? = none,
   is_small: Bool = false,
 ) {
-  live decision = calls.deciding_on(Version { number: offer.number, revision: offer.revision })
-  var opened: Action? = none
-
   <div class="row actions">
     for action in actions key action {
       <button
@@ -31,7 +28,7 @@ pub view ActionButtons(
           if action is :revise {
             router.push("/offers/{offer.number}/edit")
           } else {
-            @opened = action
+            on.open(action)
           }
         }
       >
@@ -43,15 +40,21 @@ pub view ActionButtons(
       </button>
     }
   </div>
+}
 
-  if @opened is some(action) {
+// Draw this for as long as the offer's buttons are shown, so that it also notices a change that
+// came just before a dialog opened, and until that dialog is closed.
+pub view ActionDialogs(offer: Listed, actions: List<Action>, opened: Action?, on.close) {
+  live decision = calls.deciding_on(Version { number: offer.number, revision: offer.revision })
+
+  if opened is some(action) {
     <ActionDialog
       key={offer.number}
       action={action}
       offer={offer}
       is_allowed={actions.has(action)}
       seen={@decision.seen}
-      on.close={@opened = none}
+      on.close={on.close()}
     />
   }
 }
@@ -121,6 +124,7 @@ view OvertakenDialog(offer: Listed, on.show, on.close) {
     <form on.submit={on.close()}>
       <h2>"This offer has changed"</h2>
       <p>"{offer.property} is now " <StageBadge stage={offer.stage}/></p>
+      if offer.stage is :submitted { <p>"It's waiting for a check."</p> }
       <footer><button class="primary">"Look at it again"</button></footer>
     </form>
   </dialog.Dialog>

@@ -4,10 +4,12 @@ import ../../share/stage { Action, Deal }
 import ../../share/terms { dollars }
 import ../../src/access { Standing }
 import ../../src/offer_page { OfferPage }
-import ./action_buttons { ActionButtons }
+import ./action_buttons { ActionButtons, ActionDialogs }
 import ./wording { day_change, lodging, lower_figure, months, nights_from, span }
 
 pub view NextStep(offer: OfferPage, standing: Standing?) {
+  var opened: Action? = none
+
   <div class="card next-step">
     <p role="status">
       if offer.party is :owner {
@@ -16,7 +18,18 @@ pub view NextStep(offer: OfferPage, standing: Standing?) {
         {for_office(offer, standing)}
       }
     </p>
-    <ActionButtons offer={offer.listed} actions={offer.actions} main={main_action(offer)}/>
+    <ActionButtons
+      offer={offer.listed}
+      actions={offer.actions}
+      main={main_action(offer)}
+      on.open={@opened = value}
+    />
+    <ActionDialogs
+      offer={offer.listed}
+      actions={offer.actions}
+      opened={@opened}
+      on.close={@opened = none}
+    />
   </div>
 }
 

@@ -5,11 +5,16 @@ import ../../share/stage { Action }
 import ../../share/terms { dollars }
 import ../../src/board { Placed }
 import ../../src/listing { Listed }
-import ./action_buttons { ActionButtons }
+import ../../src/offer_page
+import ./action_buttons { ActionButtons, ActionDialogs }
 import ./offer_cells { LodgingCell, PropertyCell }
 import ./wording
 
+// A dialog that's open. `offer` stands in for its row once that has left the ranking.
+data Opened { offer: Listed, action: Action }
+
 pub view RankingTable(rows: List<Placed>) {
+  var opened: Opened? = none
   live columns = [
     column("offer.property", "Offer", sortable: false, cell_class: "wrap"),
     column("shelter", "Shelter", has_data: false),
@@ -19,6 +24,11 @@ pub view RankingTable(rows: List<Placed>) {
     data_table.actions_column("Decide", width: 176),
   ]
   live table = data_table.table(rows, row => "{row.offer.number}", @columns)
+
+  live number = @opened?.offer.number
+  live ranked = rows.first_where(row => row.offer.number == @number)?.offer
+  live followed = @ranked else @opened?.offer
+  live others = @table.page.map(row => row.record.offer).filter(offer => offer.number != @number)
 
   <data_table.Table
     table={@table}
@@ -38,11 +48,38 @@ pub view RankingTable(rows: List<Placed>) {
         "cost" => <CostCell row={row}/>
         "rate" => <strong class="rate">{wording.rate(row.rate)}</strong>
         "mark" => <MarkCell row={row}/>
-        else => <DecideCell row={row}/>
+        else => <DecideCell
+          row={row}
+          on.open={@opened = Opened { offer: row.offer, action: value }}
+        />
       }
     }
   </data_table.Table>
   if @table.page_count > 1 { <data_table.Footer table={@table}/> }
+
+  // These are outside the table, since a dialog has to outlast its row.
+  for offer in if @followed is some(followed) { @others + [followed] } else { @others } {
+    <ActionDialogs
+      offer={offer}
+      actions={decisions(offer)}
+      opened={if offer.number == @number { @opened?.action } else { none }}
+      on.close={@opened = none}
+    />
+  }
+  if @opened is some(open) and @ranked is none {
+    <FollowOffer number={open.offer.number} on.news={@opened = Opened { ..open, offer: value }}/>
+  }
+}
+
+// The board doesn't say where an offer stands once it has left the ranking, so this asks.
+view FollowOffer(number: Int, on.news: Listed) {
+  live page = Server.offer_page.get(number)
+
+  task pass_on {
+    restart on @page
+
+    if @page is some(page) { on.news(page.listed) }
+  }
 }
 
 view CostCell(row: Placed) {
@@ -76,12 +113,16 @@ view MarkCell(row: Placed) {
   </div>
 }
 
-view DecideCell(row: Placed) {
+view DecideCell(row: Placed, on.open: Action) {
   if row.offer.is_own {
     <small class="muted">"Your own offer"</small>
   } else {
-    // With no buttons this is still drawn, so that an open dialog can say that it was overtaken.
-    <ActionButtons offer={row.offer} actions={decisions(row.offer)} is_small={true}/>
+    <ActionButtons
+      offer={row.offer}
+      actions={decisions(row.offer)}
+      is_small={true}
+      on.open={on.open(value)}
+    />
   }
 }
 
