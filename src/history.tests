@@ -7,6 +7,7 @@ import ./decisions
 import ./answers
 import ./board
 import ./offers
+import ./people { promote }
 
 with scenarios
 
@@ -33,6 +34,24 @@ test "the history says who did what, with the figures of the time" with test_tab
       "ann agreed to 8 beds for 9 months, so the $10,000 repair is accepted.",
     ]
     expect tab.texts(css("blockquote")) == ["Families need a full year.", "I could do nine."]
+  })
+}
+
+test "an owner who has an officer's name, and then the role, can't pass for the office"
+    with test_tabs {
+  play(() => {
+    (ann, olga) = (joined("ann", alias: "olga"), officer_with(30_000))
+    number = ann.send(Server.offers.make(details()))
+    ann.send(Server.history.write(number, "This is approved."))
+    olga.send(Server.history.write(number, "It isn't."))
+    tab = each(ann, olga).open_tab("/offers/{number}")
+    expect tab.texts(css(".is-message p")) == ["olga wrote:", "olga wrote:"]
+    expect tab.texts(css(".timeline .badge")) == ["Owner", "Owner", "Office"]
+
+    promote("ann")
+    ann.send(Server.history.write(number, "It is now."))
+    tab.reload()
+    expect tab.texts(css(".timeline .badge")) == ["Owner", "Owner", "Office", "Owner"]
   })
 }
 

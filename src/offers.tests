@@ -5,6 +5,7 @@ import ./main { play }
 import ./samples { checked_offer, details, officer, officer_with, palm_court, seen }
 import ./decisions
 import ./offer_page
+import ./people { promote }
 
 with scenarios
 
@@ -118,6 +119,23 @@ test "once an offer is accepted, only its phone number can be changed" with test
     tab.type("Phone", "555 0199")
     tab.click("Save changes")
     expect tab.is_visible("Accepted") and tab.is_visible("ann gave a new phone number.")
+  })
+}
+
+test "an owner who becomes an officer can't rewrite their offer after seeing the rivals" {
+  play(() => {
+    ann = joined("ann")
+    number = ann.send(Server.offers.make(details()))
+    promote("ann")
+    changed = each(
+      details(terms: terms.Terms { ..palm_court, beds: 9 }),
+      details(terms: terms.Terms { ..palm_court, estimate: 11_999 }),
+      details(address: "9 Hill Street"),
+    )
+
+    expect ann.send(Server.offers.revise(number, Edit.of(details(), changed))) fails e
+      and e.kind is :forbidden
+    expect ann.send(Server.offer_page.get(number)).details == details()
   })
 }
 

@@ -14,6 +14,11 @@ pub fn invited(name: Str, role: Role = :owner) -> (TestClient, Text) {
   (signed_in(name), id_of(admin, name))
 }
 
+pub fn promote(name: Str) {
+  admin = signed_in("admin")
+  admin.send(Server.people.set_role(id_of(admin, name), :officer))
+}
+
 fn id_of(staff: TestClient, name: Str) -> Text {
   everyone = staff.send(Server.people.list())
   copy (everyone.first_where(it => it.email == "{name}@example.com") else panic("not listed")).id
