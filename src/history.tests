@@ -2,11 +2,12 @@ import test_tabs { css }
 import server/scenarios { TestClient, becomes_true, wait }
 import ./account { joined }
 import ./main { play }
-import ./samples { checked_offer, details, estimated_at, officer_with, seen }
+import ./samples { checked_offer, details, estimated_at, officer_with, picture, seen }
 import ./decisions
 import ./answers
 import ./board
 import ./offers
+import ./photos
 import ./people { promote }
 
 with scenarios
@@ -52,6 +53,22 @@ test "an owner who has an officer's name, and then the role, can't pass for the 
     ann.send(Server.history.write(number, "It is now."))
     tab.reload()
     expect tab.texts(css(".timeline .badge")) == ["Owner", "Owner", "Office", "Owner"]
+  })
+}
+
+test "every kind of entry shows its side, whatever its author's name and role" with test_tabs {
+  play(() => {
+    (ann, olga) = (joined("ann", alias: each("olga", "Office")), officer_with(30_000))
+    number = checked_offer(ann, olga, 12_000)
+    if each(false, true) { promote("ann") }
+    ann.send(Server.photos.add(number, picture()))
+    olga.send(Server.decisions.counter(seen(olga, number), 9))
+    ann.send(Server.answers.decline(seen(ann, number)))
+    olga.send(Server.decisions.counter(seen(olga, number), 8))
+    ann.send(Server.answers.agree(seen(ann, number)))
+    olga.send(Server.decisions.cancel(seen(olga, number), 0, "Sold."))
+    sides = olga.open_tab("/offers/{number}").texts(css(".timeline .badge"))
+    expect sides == ["Owner", "Office", "Owner", "Office", "Owner", "Office", "Owner", "Office"]
   })
 }
 

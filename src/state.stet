@@ -330,6 +330,17 @@ fn guard_steps(before: State, after: State, edit tx: saved_state.Tx, author: Aut
   )
   proved require kept_addresses
 
+  kept_bids = tx.keeps_rule(
+    "an officer changes no offer's terms or address, except by agreeing to a counter on their own",
+    not author.is_officer
+      or (all_edits(before, after, (was, now) => offer_rules.keeps_bid(was, now))
+        and contacts.all_changes(
+          before.contacts,
+          (_, was, now) => address_in(now) == address_in(was),
+        )),
+  )
+  proved require kept_bids
+
   kept_evidence = tx.keeps_rule(
     "a photo is removed only before the check, and that raises the revision",
     photos.all_changes(before.photos, ((number, _), was, _) => {

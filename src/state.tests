@@ -330,6 +330,17 @@ test "a new address has to be checked again, and is refused from a counter on" {
   }
 }
 
+test "an officer changes no offer's terms or address, except by agreeing to a counter on their own" {
+  rule =
+    "an officer changes no offer's terms or address, except by agreeing to a counter on their own"
+  expect move(promoted_ann, :countered(900, 9), accepted(900), months: 9) == saved
+  expect move(promoted_ann, :submitted, :submitted, months: 9) == rule
+  expect verdict(promoted_ann, what: :step(:revise), db => {
+    db.contacts.put(1, Private("ann", details(address: "9 Hill Street").contact))
+    put_offer(edit db, :submitted)
+  }) == rule
+}
+
 fn remove_photo(from: Stage, raises_revision: Bool = true) -> Text {
   verdict(ann, from: from, what: :photo_removed, db => {
     db.photos.remove((1, "wall"))
