@@ -1,26 +1,14 @@
 # Notes
 
 ## Open questions
-The brief leaves these open. Each says what the app does today.
+The brief and the tickets leave these open. Each says what the app does today.
 
 1. **After an owner agrees to a new opening day, does the next change need their yes too?** Only once
    the new day is over. Until then, or if they agreed to clear it, the office can set the day as for
    any deal that hasn't begun. The alternative is to ask the owner about every later change.
-4. **Is an edited offer still "earlier"?** Yes. It keeps its number, which settles ties. So an empty
-   offer that's filled in later beats an honest one in a tie. An owner who becomes an officer can
-   also rewrite theirs after seeing every rival's price. The alternative is to settle ties by the
-   last edit, and to let an officer only withdraw.
-6. **Does the marking stop at the first offer that's too dear?** No. It passes over that offer, and
-   marks any later one that still fits what's left.
-7. **Does an owner's yes to a counter close the deal?** Yes. So a counter holds the repair's money
-   until it's answered or taken back, and a yes is never refused for lack of money.
-8. **Must officers follow the ranking?** No. They may accept or counter any checked offer that the
-   remaining money covers. They're first told which marked offers would no longer fit.
-9. **Does a change of photos stop a decision that's being made?** Removing one does, since a check
-   may rest on it. Adding one doesn't, and nor does a new phone number or a message.
-10. **May anyone join, under any name?** Yes, with a mailed code. The limits below are for each
-    account, so someone with many addresses can multiply them. An owner can also take an officer's
-    name, and the history doesn't say which side wrote. The alternative is to invite every owner.
+2. **Should people be able to rename themselves?** They can't: a name is chosen on joining, or by
+   whoever invites them. The ticket's case 8 has Ann rename herself Olga, and is tested with an owner
+   who joins under that name. A rename would also change the name on every earlier entry.
 
 ## Rules that must always hold
 
@@ -36,6 +24,7 @@ The brief leaves these open. Each says what the app does today.
 
 ### Owners
 - Nobody but its owner makes an offer or changes its beds, months or repair.
+- An owner who is now an officer can't change their offer's terms or address.
 - A counter asks for more months than were offered, or, if the checked estimate is below the owner's,
   for the same months or more. It binds the owner only after the owner agrees.
 - No new deal is below its owner's estimate unless the owner agreed to that figure.
@@ -47,13 +36,15 @@ The brief leaves these open. Each says what the app does today.
 
 ### Ranking
 - Checked offers are ranked by checked estimate ÷ (beds × months), lowest first, with no rounding.
-  A tie goes to the earlier offer.
+  A tie goes to the earlier offer. An edited offer keeps its number, which settles that.
 - Going down the ranking, an offer is marked if it fits the money that the marked offers above it
   leave. The marked offers together never cost more than the remaining money.
 
 ### The record
 - No offer is ever deleted. Every change to an offer or to the budget is recorded, with who made it
   and when, and the record is never rewritten.
+- Each entry in an offer's history shows whether it's the owner's or the office's, whatever its
+  author's name or present role.
 
 ### Who may see and do what
 | | Sees | Does |
@@ -65,7 +56,16 @@ The brief leaves these open. Each says what the app does today.
 
 ## Other rules
 - Officers can't make offers. An owner who becomes an officer is still only the owner of their
-  earlier ones, so another officer has to decide those.
+  earlier ones, so another officer has to decide those. They can still change the phone number and
+  photos, write, answer and withdraw.
+- Anyone may join, with a mailed code, under any name. The limits below are for each account.
+- The marking passes over an offer that's too dear, and marks any later one that still fits.
+- Officers may accept or counter any checked offer that the remaining money covers, in any order.
+  They're first told which marked offers would no longer fit.
+- An owner's yes to a counter closes the deal. So a counter holds the repair's money until it's
+  answered or taken back, and a yes is never refused for lack of money.
+- Removing a photo stops a decision that's being made. Adding one doesn't, and nor does a new phone
+  number or a message.
 - A countered offer stays in the ranking, on the months that its owner offered, and is marked as held.
   It can't be edited, checked again or accepted until the counter is answered or taken back. A counter
   doesn't expire.

@@ -22,7 +22,7 @@ To work on it, use `stet run --watch`, `stet test` and `stet prove`. The first t
 For every change that the server can save, by any route:
 - Accepted repairs, the money that's held for counters and what was paid on canceled repairs never together exceed the budget. Only an officer sets the budget.
 - What was paid is given once, on canceling, and is at most the repair's cost. The app takes the officer's word for it.
-- Only its owner makes an offer, or changes its beds, months, repair, address, phone number or photos. An officer makes none, but may still edit one that they made as an owner.
+- Only its owner makes an offer, or changes its beds, months, repair, address, phone number or photos. An officer makes none, and can't change the terms or address of one that they made as an owner, except by agreeing to a counter.
 - A new offer gets a higher number than every earlier one.
 - Only an officer who isn't the owner checks, accepts or counters an offer. It's accepted only at its checked estimate, and a change to its terms or address takes the check away, unless that's the owner agreeing to a counter.
 - A counter asks for more months, or for the same months at a figure below the owner's estimate. It becomes a deal only by the owner's own act, on just those months and that figure.
@@ -63,6 +63,7 @@ These proofs rest on Stet's store, which runs one change at a time, and on its s
 - That an owner is sent nothing of what's in another's offer, and nothing of the budget by a mutation. The access test prints "Not tested" for board/overview, since an owner gets nothing from it to compare. That they get nothing is proved.
 - The figures and lists that the page shows, including the previews in its dialogs, the shelter figures and the spreadsheet.
 - That Accept and Counter name the other repairs at an address, even when two officers act together.
+- That each entry in a history is shown as the owner's or the office's, and that a dialog says where its offer has gone.
 - That an owner's note reaches the board, and stays until an officer has been shown it.
 - Accounts and roles, mail, the range of opening days, and the other limits on offers, messages and photos.
 

@@ -35,6 +35,7 @@ blockquote.written { margin: 0.4rem 0 0; padding: 0.5rem 0.75rem; width: fit-con
 /* Histories */
 .timeline { list-style: none; margin: 0; padding: 0; overflow-wrap: anywhere }
 .timeline p { margin: 0 }
+.byline { --gap: 0.5rem; margin-top: 0.15rem }
 .timeline > li { position: relative; margin: 0 0 0 0.3rem; padding: 0 0 1rem 1.25rem; border-left: 2px solid var(--border) }
 .timeline > li:last-child { border-color: transparent; padding-bottom: 0 }
 .timeline > li::before { content: ""; position: absolute; left: -6px; top: 0.35rem; width: 10px; height: 10px; border-radius: 50%; background: var(--primary) }

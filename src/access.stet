@@ -57,18 +57,37 @@ pub fn Caller.offer(self, db: State, number: Int) -> Offer {
   fail calls.not_found("We can't find that offer.")
 }
 
+// For a phone number or a photo, which its owner may change whatever their role.
+pub fn Caller.own_offer(self, db: State, number: Int) -> Offer {
+  offer = @offer(db, number)
+  if @party(offer) != :owner { fail calls.forbidden(owners_only) }
+  offer
+}
+
 pub fn Caller.offer_to_change(self, db: State, number: Int, action: Action) -> Offer {
   offer = @offer(db, number)
-  if @party(offer) == action.party { return offer }
-  fail calls.forbidden(match action.party {
-    :owner => "Only the offer's owner can do that."
-    :office => "This is your own offer, so another officer has to do that."
-  })
+  if @refusal(offer, action) is some(why) { fail calls.forbidden(why) }
+  offer
+}
+
+const owners_only = "Only the offer's owner can do that."
+
+// Why this action isn't the caller's to take, or none if it is.
+fn Caller.refusal(self, offer: Offer, action: Action) -> Text? {
+  match (action.party, @party(offer)) {
+    (:owner, some(:owner)) if action is :revise and @is_officer =>
+      "Officers see every offer's price, so they can't change their own terms or address."
+    (:owner, some(:owner)) | (:office, some(:office)) => none
+    (:owner, _) => owners_only
+    (:office, _) => "This is your own offer, so another officer has to do that."
+  }
 }
 
 // The page offers these, so it shows only what `offer_to_change` and the offer would allow.
 pub fn Caller.actions(self, offer: Offer, now: Moment) -> List<Action> {
-  Action.all.filter(action => @party(offer) == action.party and offer.obstacle(action, now) is none)
+  Action.all.filter(
+    action => @refusal(offer, action) is none and offer.obstacle(action, now) is none
+  )
 }
 
 // A private row belongs to the owner of the offer that it's about.

@@ -3,7 +3,7 @@ import calls
 import server/backend { Staff, Tx }
 import server/private_rows { Private }
 import ../share/events { Happening, Message, Note }
-import ../share/stage { Stage }
+import ../share/stage { Party, Stage }
 import ../share/terms { Paid, Terms }
 import ./access { Caller }
 import ./account
@@ -15,10 +15,12 @@ import ./state { Event, State, max_unread_per_owner }
 // An owner's further messages about an offer wait until the office has read these.
 const max_unread_per_offer = 10
 
-// An event as it's shown. `terms`, `stage` and `paid` are as the event left them.
+// An event as it's shown. Anyone can choose any name, so only `side` says whose it is. `terms`,
+// `stage` and `paid` are as the event left them.
 pub data Entry {
   at: Moment,
   author: Text,
+  side: Party,
   what: Happening,
   note: Text,
   terms: Terms,
@@ -71,9 +73,11 @@ fn check_room_on_board(db: State, owner_id: Str, what: Happening) {
 
 // Gives the oldest first.
 pub fn entries(db: State, caller: Caller, number: Int) -> List<Entry> {
+  owner_id = caller.offer(db, number).owner_id
   caller.events(db, number).map(event => Entry {
     at: event.at,
     author: account.name_of(db, event.author_id),
+    side: if event.author_id == owner_id { :owner } else { :office },
     what: event.what,
     note: event.note,
     terms: event.terms,

@@ -30,7 +30,9 @@ pub fn respects_terms(was: Offer, now: Offer, author: Author) -> Bool {
   now.terms == was.terms or author.owns(was)
 }
 
-pub fn keeps_bid(was: Offer, now: Offer) -> Bool { now.terms == was.terms or is_agreement(was, now) }
+pub fn keeps_bid(was: Offer, now: Offer) -> Bool {
+  now.terms == was.terms or is_agreement(was, now)
+}
 
 pub fn respects_check(was: Offer, now: Offer, author: Author) -> Bool {
   cost = now.stage.checked_cost() else return true

@@ -43,7 +43,7 @@ export mutation make(edit db: State, edit tx: Tx, details: Details) -> Int {
 // allow(mass-assignment): the owner chooses every field of a Contact.
 export mutation revise(edit db: State, edit tx: Tx, number: Int, change: Edit<Details>) -> Details {
   caller = access.writer(tx)
-  offer = caller.offer_to_change(db, number, :revise)
+  offer = caller.own_offer(db, number)
   saved = Details { terms: offer.terms, contact: caller.contact(db, number) }
   details = change.over(saved)
   if details == saved {

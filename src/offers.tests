@@ -2,9 +2,10 @@ import test_tabs { BrowserTab, css, open_tab }
 import server/scenarios { anonymous, kill, start, wait }
 import ./account { join_by_form, joined }
 import ./main { play }
-import ./samples { checked_offer, details, officer, officer_with, palm_court, seen }
+import ./samples { checked_offer, details, officer, officer_with, palm_court, picture, seen }
 import ./decisions
 import ./offer_page
+import ./photos
 import ./people { promote }
 
 with scenarios
@@ -136,6 +137,27 @@ test "an owner who becomes an officer can't rewrite their offer after seeing the
     expect ann.send(Server.offers.revise(number, Edit.of(details(), changed))) fails e
       and e.kind is :forbidden
     expect ann.send(Server.offer_page.get(number)).details == details()
+  })
+}
+
+test "an owner who becomes an officer keeps their other rights" with test_tabs {
+  play(() => {
+    (ann, olga) = (joined("ann"), officer_with(30_000))
+    number = ann.send(Server.offers.make(details()))
+    promote("ann")
+    ann.send(Server.photos.add(number, picture()))
+    ann.send(Server.photos.remove(number, ann.send(Server.offer_page.get(number)).photo_ids[0]))
+    olga.send(Server.decisions.check_estimate(seen(olga, number), 12_000))
+    tab = ann.open_tab("/offers/{number}")
+    expect tab.texts(css(".actions > *")) == ["Withdraw"]
+    tab.click("Change your phone number")
+    expect not tab.is_visible("Beds") and tab.count(css(".alert")) == 0
+    tab.type("Phone", "555 0199")
+    tab.click("Save changes")
+    expect tab.is_visible("Ranked") and tab.is_visible("555 0199")
+    tab.click("Withdraw")
+    tab.click("Withdraw the offer")
+    expect tab.is_visible("You withdrew this offer.")
   })
 }
 

@@ -14,7 +14,7 @@ data NewPhoto { number: Int, photo: calls.Upload<12_000_000> }
 
 NewPhoto is backend_uploads.Change {
   fn save(self, _: User, edit db: State, edit tx: Tx, file: SavedFile) {
-    offer = access.writer(tx).offer_to_change(db, @number, :revise)
+    offer = access.writer(tx).own_offer(db, @number)
     if not may_add_photos(offer.stage) { fail calls.invalid("This offer is closed.") }
     if not file.is_picture() {
       fail calls.invalid("Choose a JPEG, PNG, GIF or WebP picture.")
@@ -36,7 +36,7 @@ export mutation add(_: User, number: Int, photo: calls.Upload<12_000_000>) -> Af
 }
 
 export mutation remove(edit db: State, edit tx: Tx, number: Int, id: Text) {
-  offer = access.writer(tx).offer_to_change(db, number, :revise)
+  offer = access.writer(tx).own_offer(db, number)
   if not db.photos.has((number, id)) { return }
   if not may_remove_photos(offer.stage) {
     fail calls.invalid("The office has looked at this offer, so its photos stay on the record.")

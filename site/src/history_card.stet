@@ -20,7 +20,13 @@ pub view HistoryCard(offer: OfferPage) {
           if offer.has_lapsed_request and @last_request == i {
             <p>"This lapsed unanswered when the agreed months were over."</p>
           }
-          <small class="muted">{locale.date_time(entry.at)}</small>
+          // This is on its own line, where no name can imitate it.
+          <div class="row byline">
+            <span class="badge" class.primary={entry.side is :office}>
+              if entry.side is :office { "Office" } else { "Owner" }
+            </span>
+            <small class="muted">{locale.date_time(entry.at)}</small>
+          </div>
           if not entry.note.is_blank() { <blockquote class="written">{entry.note}</blockquote> }
         </li>
       }

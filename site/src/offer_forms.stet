@@ -47,7 +47,7 @@ view EditOffer(number: Int) at "/offers/{number}/edit" in Shell {
       router.push("/offers/{number}")
     }
   >
-    if @offer.listed.stage is :checked(_) {
+    if @offer.actions.has(:revise) and @offer.listed.stage is :checked(_) {
       <p class="alert warning">
         "If you change anything but your phone number, your offer leaves the ranking until an officer has checked it again."
       </p>
