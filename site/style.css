@@ -49,10 +49,11 @@ a.property:hover { text-decoration: underline }
 .placed { display: flex; align-items: center; gap: 0.75rem }
 .place { flex: none; display: grid; place-items: center; min-width: 1.9rem; height: 1.9rem; border-radius: 999px; font-weight: 600; background: var(--muted); color: var(--muted-foreground) }
 .place.fits { background: var(--fits); color: var(--background) }
-.checked-cost { justify-items: end }
+.checked-cost > small { white-space: normal }
 td .actions { flex-wrap: nowrap; justify-content: end }
 @media (min-width: 48rem) {
   td .two-lines { padding-block: 0.25rem }
+  .checked-cost { justify-items: end }
   tr:has(.place.fits) { --row-background: color-mix(in srgb, var(--fits) 6%, var(--card)) }
 }
 
