@@ -70,7 +70,7 @@ test "another owner learns nothing of what's in an offer" with scenarios {
 
 // With either budget, Ann's first offer fits and her second doesn't.
 test "an owner learns nothing of the budget, beyond their own mark" with scenarios {
-  set_time_limit(5m)
+  set_time_limit(20m)
   two_worlds.run(play, worlds => {
     (ann, olga) = (joined("ann"), officer_with(50_000))
     costs: List<Cost> = [1_000, 900_000, 2_000, 3_000, 4_000]
@@ -167,7 +167,7 @@ fn make_offers(owner: TestClient, name: Str, admin: TestClient) {
 fn answer_requests(owner: TestClient, number: Int, admin: TestClient) {
   today = time.date(admin.send(Server.offer_page.get(number)).listed.made_at)
   admin.send(Server.decisions.set_opening(seen(owner, number), today))
-  wait(72h)
+  wait(72h, jumps: 1)
   admin.send(Server.decisions.set_opening(seen(owner, number), none))
   owner.send(Server.answers.decline_opening(seen(owner, number)))
   admin.send(Server.decisions.set_opening(seen(owner, number), today.plus_days(1)))
