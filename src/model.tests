@@ -219,11 +219,19 @@ fn draw_move(edit rng: Rng, model: Model) -> Move {
   }
 }
 
-// Most random moves are refused, so half of the time this looks for one that isn't.
+// Most random moves are refused, so two times in three this looks for one that isn't. Few offers
+// would get as far as a request, so half of those times it looks for one that makes or changes a
+// deal.
 fn choose_move(edit rng: Rng, model: Model) -> Move {
   var move = draw_move(edit rng, model)
-  for _ in 0..rng.below(2) * 50 {
-    if model.after(move) is some(next) and next.status is not :closed { break }
+  (tries, wants_deal) = [(0, false), (50, false), (300, true)][rng.below(3)]
+  for _ in 0..tries {
+    if model.after(move) is some(next) and next.status is not :closed {
+      if not wants_deal or (next.status is :accepted and next != model.offers[move.number - 1]) {
+        break
+      }
+    }
+
     move = draw_move(edit rng, model)
   }
 
