@@ -3,12 +3,12 @@
 ## Open questions
 The brief and the tickets leave these open. Each says what the app does today.
 
-1. **After an owner agrees to a new opening day, does the next change need their yes too?** Only once
-   the new day is over. Until then, or if they agreed to clear it, the office can set the day as for
-   any deal that hasn't begun. The alternative is to ask the owner about every later change.
-2. **Should people be able to rename themselves?** They can't: a name is chosen on joining, or by
-   whoever invites them. The ticket's case 8 has Ann rename herself Olga, and is tested with an owner
-   who joins under that name. A rename would also change the name on every earlier entry.
+1. **What if closing a household would cut a stay that the officer can't change?** That's a stay at
+   a final agreement, or at their own property. The closing is refused whole, and says which stay is
+   in the way. They can give a later last night, or leave it to another officer. The alternative is
+   to close it and leave that stay as it is.
+2. **Should an owner be told when a household's name is corrected?** They aren't, since no stay
+   changes. Their list of stays shows the new name, and earlier entries in the history keep the old.
 
 ## Rules that must always hold
 
@@ -40,9 +40,20 @@ The brief and the tickets leave these open. Each says what the app does today.
 - Going down the ranking, an offer is marked if it fits the money that the marked offers above it
   leave. The marked offers together never cost more than the remaining money.
 
+### Beds
+- On no night does an agreement hold more people than its beds, or anyone outside its agreed nights,
+  even when two officers act together. While a request waits, its stays fit the nights that were
+  asked for too, so an owner's yes is never refused because of a stay.
+- No household has two stays on one night.
+- A stay is for the whole household, so its size changes only while it has no stays.
+- A closed household takes no new stay, and has none after its last night.
+- Only an officer changes a household or a stay, and never a stay at their own property.
+- The stays at a final agreement never change.
+- An owner learns nothing of a household but its name, size and nights at their own properties.
+
 ### The record
-- No offer is ever deleted. Every change to an offer or to the budget is recorded, with who made it
-  and when, and the record is never rewritten.
+- No offer or household is ever deleted. Every change to an offer, a household, a stay or the budget
+  is recorded, with who made it and when, and the record is never rewritten.
 - Each entry in an offer's history shows whether it's the owner's or the office's, whatever its
   author's name or present role.
 
@@ -50,15 +61,16 @@ The brief and the tickets leave these open. Each says what the app does today.
 | | Sees | Does |
 |-|-|-|
 | A visitor | How the scheme works | Joins as an owner, or signs in |
-| An owner | Their own offers, with each one's history, its place in the ranking and whether it's marked. Never another's offer, or the budget | Makes, edits and withdraws offers, adds photos, agrees to or declines a counter or a request, and writes to the office |
-| An officer | Every offer, the ranking and the budget | Sets the budget, checks estimates, accepts, counters, turns down, cancels, records when beds open or asks to change that, writes to owners, and invites or disables owners |
+| An owner | Their own offers, with each one's history, its stays, its place in the ranking and whether it's marked. Never another's offer, or the budget | Makes, edits and withdraws offers, adds photos, agrees to or declines a counter or a request, and writes to the office |
+| An officer | Every offer and household, the ranking and the budget | Sets the budget, checks estimates, accepts, counters, turns down, cancels, records when beds open or asks to change that, records and places households, writes to owners, and invites or disables owners |
 | An admin | The same as an officer | The same, and gives out roles |
 
 ## Other rules
 - Officers can't make offers. An owner who becomes an officer is still only the owner of their
   earlier ones, so another officer has to decide those. They can still change the phone number and
   photos, write, answer and withdraw.
-- Anyone may join, with a mailed code, under any name. The limits below are for each account.
+- Anyone may join, with a mailed code, under any name. Nobody renames themselves. The limits below
+  are for each account.
 - The marking passes over an offer that's too dear, and marks any later one that still fits.
 - Officers may accept or counter any checked offer that the remaining money covers, in any order.
   They're first told which marked offers would no longer fit.
@@ -91,6 +103,7 @@ The brief and the tickets leave these open. Each says what the app does today.
   it's a request: the owner is mailed, sees the old and new nights, and agrees or declines, and the
   old day stands meanwhile. A deal has one request at a time, which has to be for another day. An
   officer can take it back, and it lapses when the old months are over, which the history then says.
+- A new opening day that an owner agreed to can be moved without asking until it's over too.
 - Amounts are in US dollars. A repair costs up to $100,000,000, for up to 1,000 beds and 120 months.
   The cost per bed per month is shown to the nearest cent, so two that look equal may not be a tie.
 - An owner can have 20 offers waiting for a check, 10 unread messages on each offer, and 50 unread
@@ -103,3 +116,25 @@ The brief and the tickets leave these open. Each says what the app does today.
   An owner's note stays on the board until an officer marks it as read, or writes back from a screen
   that shows it.
 - Disabling an owner leaves their offers as they are, for an officer to turn down.
+
+### Households and stays
+- A household's name, phone number and note have the limits that an offer's do: 80, 40 and 2,000
+  characters. Two households may have one name, and are told apart by their numbers.
+- "Tonight" is the date on the officer's own device.
+- A stay is refused for the earliest night that has anything wrong with it. Changing a stay changes
+  its nights. To move a household, shorten or remove one stay and add another.
+- A screen is out of date once anything about that household has changed, including its other stays.
+  A correction is refused only if the name, size, phone number or note has. A stay never makes an
+  offer's screen out of date, so it doesn't hold up an owner's answer.
+- Closing takes effect at once, even if the last night is still to come. It shortens the stay that
+  runs past that night and removes any later ones, and reopening doesn't bring them back. A closed
+  household's stays can still be corrected or removed, up to its last night.
+- Finding room leaves out final agreements. It shows an officer's own property, but they can't choose it.
+- Searching by name ignores case and accents, and looks through every household, including the closed.
+- Moving or clearing an opening day counts every stay, past ones included. While a request to clear
+  the day waits, the agreement takes no stays.
+- An owner is sent one mail for each of their offers whose stays a change touches. It names no
+  household, and neither it nor the history says that a household has gone home.
+- Tonight's free beds are those that are open and not taken, even if a waiting request keeps them
+  from being filled. Beds whose agreed nights are over are in none of tonight's figures.
+- The spreadsheet of stays has all of them, past ones included, with the household's phone number.
