@@ -4,9 +4,11 @@ import calls
 import server/backend { Tx, User }
 import server/backend_uploads { SavedFile }
 import server/private_rows { Private }
+import ../share/profile { Profile }
 import ../share/ranking { Bid, Mark, Ranked, rank }
 import ../share/stage { Action, Party }
 import ../share/terms { Contact }
+import ./household { Household, HouseholdEvent }
 import ./offer { Offer }
 import ./ranking_rules { has_every_checked_offer, is_saved, is_the_ranking }
 import ./roles { Role }
@@ -90,7 +92,7 @@ pub fn Caller.actions(self, offer: Offer, now: Moment) -> List<Action> {
   )
 }
 
-// A private row belongs to the owner of the offer that it's about.
+// A private row belongs to the owner of the offer that it's about. A household's is the office's.
 pub fn Caller.open<T: Copy + Owned>(self, stored: Private<T>) -> T {
   claim if succeeds { @is_officer or stored.owner == @id }
 
@@ -179,6 +181,26 @@ pub fn Office.promised(self, db: State) -> List<Int> { db.offers.all_by(it => it
 
 // Each is an offer's number, and a position in its history.
 pub fn Office.unread(self, db: State) -> List<(Int, Int)> { db.unread.all().keys() }
+
+pub fn Office.household(self, db: State, number: Int) -> Household {
+  db.households.get(number) else fail calls.not_found("We can't find that household.")
+}
+
+pub fn Caller.profile(self, db: State, number: Int) -> Profile {
+  household = @as_office().household(db, number)
+  particulars = @open(db.particulars.get(number) else fail calls.not_found())
+  Profile {
+    name: household.name,
+    size: household.size,
+    phone: particulars.phone,
+    note: particulars.note,
+  }
+}
+
+pub fn Caller.household_events(self, db: State, number: Int) -> List<HouseholdEvent> {
+  _ = @as_office()
+  db.household_history.all().under(number).values().map(stored => @open(stored))
+}
 
 pub fn Office.ranking(self, db: State) -> List<Ranked> { ranking(db) }
 

@@ -9,6 +9,8 @@ import ./board
 import ./budget
 import ./decisions
 import ./history
+import ./household_page
+import ./households
 import ./notices
 import ./offer_page
 import ./offers
@@ -33,6 +35,8 @@ pub fn add(edit router: backend.Router) {
   budget.add_routes(edit router)
   decisions.add_routes(edit router)
   history.add_routes(edit router)
+  household_page.add_routes(edit router)
+  households.add_routes(edit router)
   offer_page.add_routes(edit router)
   offers.add_routes(edit router)
   outlook.add_routes(edit router)

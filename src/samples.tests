@@ -4,6 +4,7 @@ import codec
 import time
 import server/scenarios { TestClient, wait }
 import ../share/fund { Budget }
+import ../share/profile { Profile }
 import ../share/terms { Address, Beds, Contact, Cost, Details, Months, Name, Terms }
 import ./account { joined, signed_in }
 import ./people { invited }
@@ -94,6 +95,8 @@ pub fn four_offers(owner: TestClient, checker: TestClient) {
     _ = checked_offer(owner, checker, cost, terms: terms)
   }
 }
+
+pub const joseph = Profile { name: "Joseph", size: 5, phone: "555 0177", note: "Needs insulin." }
 
 // A PNG of one pixel.
 pub fn picture() -> calls.Upload<12_000_000> {

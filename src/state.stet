@@ -11,6 +11,7 @@ import ../share/events { Happening, Note }
 import ../share/fund { Budget, Fund }
 import ../share/stage { Stage }
 import ../share/terms { Address, Contact, Paid, Terms }
+import ./household { Household, HouseholdEvent, Particulars, the_office }
 import ./offer { Offer }
 import ./offer_rules { Author }
 import ./record_rules
@@ -70,6 +71,13 @@ pub type State {
   pub fund: Fund = Fund {},
   pub budget_changes: store.Table<Int, BudgetChange> = store.Table(),  // in order from 0
   pub tallies: store.Table<Text, Tally> = store.Table(),               // by user id
+
+  // By number. Households are numbered from 1 in the order that they're recorded.
+  pub households: store.Table<Int, Household> = store.Table(),
+  pub particulars: store.Table<Int, Private<Particulars>> = store.Table(),  // by household
+
+  // By household, and then in order from 0.
+  pub household_history: store.Table<(Int, Int), Private<HouseholdEvent>> = store.Table(),
 }
 
 pub State is store.Tables
@@ -134,6 +142,9 @@ pub State is saved_state.Stored {
       unread: _,
       budget_changes: _,
       tallies: _,
+      households: _,
+      particulars: _,
+      household_history: _,
     } = after
 
     is_officer = tx.role >= Role.officer.rank()
@@ -152,6 +163,7 @@ pub State is saved_state.Stored {
     guard_steps(before, after, edit tx, author)
     guard_record(before, after, edit tx, author)
     guard_limits(before, after, edit tx)
+    guard_households(before, after, edit tx, author)
   }
 
   // These are proved too, and a release tests them on the rows that it starts with.
@@ -454,6 +466,56 @@ fn guard_limits(before: State, after: State, edit tx: saved_state.Tx) {
   })
 
   tx.guard_rule("one owner has only so many notes on the board", has_room)
+}
+
+// How a household may change, and what that has to add to its record.
+fn guard_households(before: State, after: State, edit tx: saved_state.Tx, author: Author) {
+  State { households, particulars, household_history, .. } = after
+
+  kept_households = tx.keeps_rule(
+    "a new household takes the next number, and none is deleted",
+    households.all_changes(before.households, (number, was, now) => {
+      now is not none and (was is not none or number == before.households.size() + 1)
+    }),
+  )
+  proved require kept_households
+
+  kept_particulars = tx.keeps_rule(
+    "a household's phone number and note belong to the office",
+    particulars.all_changes(before.particulars, (_, _, now) => now?.owner == the_office),
+  )
+  proved require kept_particulars
+
+  kept_recording = tx.keeps_rule(
+    "every change to a household is recorded",
+    households.all_changes(
+      before.households,
+      (number, _, _) => has_new_entry(before, after, number),
+    )
+      and particulars.all_changes(
+        before.particulars,
+        (number, _, _) => has_new_entry(before, after, number),
+      ),
+  )
+  proved require kept_recording
+
+  kept_record = tx.keeps_rule(
+    "a household's record is only added to, by an officer, with the true author and time",
+    household_history.all_changes(before.household_history, ((number, position), was, now) => {
+      author.is_officer
+        and was is none
+        and position == before.household_history.count_under(number)
+        and now is some(stored)
+        and stored.owner == the_office
+        and inside(stored).author_id == author.id
+        and inside(stored).at == tx.now
+    }),
+  )
+  proved require kept_record
+}
+
+fn has_new_entry(before: State, after: State, household: Int) -> Bool {
+  after.household_history.count_under(household) > before.household_history.count_under(household)
 }
 
 spec fn State.is_numbered_from_one(self) -> Bool {

@@ -1,0 +1,17 @@
+// A household as it's saved.
+import ../share/events { Note }
+import ../share/profile { People, Profile }
+import ../share/terms { Name, Phone }
+
+pub data Household { name: Name, size: People }
+
+// The part that no owner may see, which is saved apart.
+pub data Particulars { phone: Phone?, note: Note }
+
+// Owns the private rows that are only for officers. No user's id has a space in it.
+pub const the_office = "the office"
+
+pub type Milestone = recorded(Profile) | corrected(Profile)
+
+// Something that happened to a household.
+pub data HouseholdEvent { at: Moment, author_id: Text, what: Milestone }
