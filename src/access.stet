@@ -182,6 +182,11 @@ pub fn Office.promised(self, db: State) -> List<Int> { db.offers.all_by(it => it
 // Each is an offer's number, and a position in its history.
 pub fn Office.unread(self, db: State) -> List<(Int, Int)> { db.unread.all().keys() }
 
+// Each has its number, and they're in the order that they were recorded.
+pub fn Office.all_households(self, db: State) -> List<(Int, Household)> {
+  db.households.all().to_list()
+}
+
 pub fn Office.household(self, db: State, number: Int) -> Household {
   db.households.get(number) else fail calls.not_found("We can't find that household.")
 }

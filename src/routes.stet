@@ -9,6 +9,7 @@ import ./board
 import ./budget
 import ./decisions
 import ./history
+import ./household_list
 import ./household_page
 import ./households
 import ./notices
@@ -35,6 +36,7 @@ pub fn add(edit router: backend.Router) {
   budget.add_routes(edit router)
   decisions.add_routes(edit router)
   history.add_routes(edit router)
+  household_list.add_routes(edit router)
   household_page.add_routes(edit router)
   households.add_routes(edit router)
   offer_page.add_routes(edit router)

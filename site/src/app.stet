@@ -5,6 +5,8 @@ import ./layout { Layout }
 import ./account_screen
 import ./budget_screen
 import ./home_screen
+import ./household_screen
+import ./households_screen
 import ./offer_forms
 import ./offer_screen
 import ./offers_screen

@@ -55,6 +55,9 @@ view OfficeLinks() {
     <a href="/shelter" aria-current={current("shelter")}>
       <Icon name={icons.bed_double}/>"Shelter"
     </a>
+    <a href="/households" aria-current={current("households")}>
+      <Icon name={icons.contact}/>"Households"
+    </a>
     <a href="/budget" aria-current={current("budget")}><Icon name={icons.wallet}/>"Budget"</a>
     <a href="/people" aria-current={current("people")}><Icon name={icons.users}/>"People"</a>
   </nav>

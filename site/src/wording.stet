@@ -8,6 +8,7 @@ import ../../share/terms { Cost, Money, Months, dollars }
 pub fn rate(amount: Money) -> Text { locale.money(amount, "USD") }
 
 pub fn beds(count: Int) -> Text { count.with_noun("bed", "beds") }
+pub fn people(count: Int) -> Text { count.with_noun("person", "people") }
 pub fn months(count: Int) -> Text { count.with_noun("month", "months") }
 
 pub fn bed_months(count: Int) -> Text {

@@ -1,0 +1,35 @@
+// All that has happened to a household.
+import icons { Icon }
+import locale
+import ../../share/profile { Profile }
+import ../../src/household { Milestone }
+import ../../src/household_history { HouseholdEntry }
+import ./wording
+
+pub view HouseholdHistoryCard(history: List<HouseholdEntry>) {
+  <div class="card stack">
+    <h2><Icon name={icons.history}/>"History"</h2>
+    <ol class="timeline">
+      for i, entry in history key i {
+        <li>
+          <p><strong>{entry.author}</strong>" {describe(entry.what)}"</p>
+          <small class="muted">{locale.date_time(entry.at)}</small>
+          if entry.what is :recorded(profile) | :corrected(profile) and not profile.note.is_blank() {
+            <blockquote class="written">{profile.note}</blockquote>
+          }
+        </li>
+      }
+    </ol>
+  </div>
+}
+
+fn describe(what: Milestone) -> Text {
+  match what {
+    :recorded(profile) => "recorded {summary(profile)}."
+    :corrected(profile) => "corrected the details to {summary(profile)}."
+  }
+}
+
+fn summary(profile: Profile) -> Text {
+  "{profile.name}, {wording.people(profile.size)}, {profile.phone else "no phone"}"
+}
