@@ -14,3 +14,4 @@ pub fn Nights.new(opens: time.Date, months: Months) -> Nights {
 pub fn is_over(day: time.Date, now: Moment) -> Bool { day < time.date(now - 12h) }
 
 pub fn Nights.has(self, day: time.Date) -> Bool { @first <= day <= @last }
+pub fn Nights.covers(self, inner: Nights) -> Bool { @first <= inner.first and inner.last <= @last }

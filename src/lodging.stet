@@ -1,0 +1,71 @@
+// Whether a stay fits an agreement, and if not, the first night on which it doesn't.
+import time
+import ../share/nights { Nights }
+import ../share/profile { People }
+import ../share/terms { Beds, Terms }
+import ./offer { Offer }
+
+// `people` is the household's size, which can't change while it has a stay.
+pub data Stay { household: Int, people: People, nights: Nights } where nights.first <= nights.last
+
+// What an agreement with an opening day has for households. `asked` is the nights that it would
+// have if its owner agreed to the request that's waiting, or none if that would clear the day. With
+// no request, they're the agreed nights.
+pub data Lodging { beds: Beds, agreed: Nights, asked: Nights? }
+
+pub fn Lodging.of(offer: Offer) -> Lodging? {
+  :accepted(deal) = offer.stage else return none
+  Terms { beds, months, .. } = offer.terms
+  opens = try deal.opens
+  would_open = if deal.request is some(request) { request.opens } else { some(opens) }
+  Lodging { beds, agreed: Nights(opens, months), asked: would_open.map(day => Nights(day, months)) }
+}
+
+pub fn beds_taken(stays: [Stay], night: time.Date) -> Int {
+  stays.sum(stay => if stay.nights.has(night) { stay.people } else { 0 })
+}
+
+// If a night has several, the first of these is given.
+pub type Trouble = not_agreed | not_asked_for | other_stay | too_few_beds
+
+pub data Obstacle { night: time.Date, trouble: Trouble }
+
+// The earliest of the wanted nights that can't be had. `guests` is all the agreement's stays,
+// including the wanted one, and `others` is the household's other stays.
+pub fn Lodging.first_obstacle(self, wanted: Nights, guests: [Stay], others: [Stay]) -> Obstacle? {
+  require wanted.first <= wanted.last
+
+  not_asked_for = if @asked is some(asked) { first_outside(wanted, asked) } else { wanted.first }
+  var earliest = earlier(none, first_outside(wanted, @agreed), :not_agreed)
+  earliest = earlier(earliest, not_asked_for, :not_asked_for)
+  earliest = earlier(earliest, first_shared(wanted, others), :other_stay)
+  earlier(earliest, first_crowded(wanted, guests, @beds), :too_few_beds)
+}
+
+fn earlier(found: Obstacle?, night: time.Date?, trouble: Trouble) -> Obstacle? {
+  day = night else return found
+  if found is some(obstacle) and obstacle.night <= day {
+    found
+  } else {
+    Obstacle { night: day, trouble }
+  }
+}
+
+fn first_outside(wanted: Nights, allowed: Nights) -> time.Date? {
+  if not allowed.has(wanted.first) { return wanted.first }
+  if wanted.last <= allowed.last { return none }
+  allowed.last.plus_days(1) else panic("a later night is wanted")
+}
+
+fn first_shared(wanted: Nights, others: [Stay]) -> time.Date? {
+  others
+    .filter(other => other.nights.first <= wanted.last and wanted.first <= other.nights.last)
+    .map(other => max(other.nights.first, wanted.first))
+    .min()
+}
+
+// The beds only fill up on a night when somebody arrives, so the rest needn't be counted.
+fn first_crowded(wanted: Nights, guests: [Stay], beds: Beds) -> time.Date? {
+  arrivals = Set.of(guests.map(stay => max(stay.nights.first, wanted.first)))
+  arrivals.keys().filter(night => night <= wanted.last and beds_taken(guests, night) > beds).min()
+}
