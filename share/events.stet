@@ -1,7 +1,23 @@
 // What an offer's history is made of.
+import ./nights { Nights }
+import ./profile { People }
 import ./stage { Action }
+import ./terms { Name }
 
-pub type Happening = made | step(Action) | message | new_phone | photo_added | photo_removed
+pub type Happening =
+  | made
+  | step(Action)
+  | message
+  | new_phone
+  | photo_added
+  | photo_removed
+  | stays(StayNews)
+
+pub type StayChange = added(Nights) | changed(was: Nights, now: Nights) | removed(Nights)
+
+// What became of one household's stays at the offer. Its owner sees this, so it says nothing else
+// of the household, not even its number.
+pub data StayNews { name: Name, people: People, changes: List<StayChange> }
 
 pub type Note = Text where it.char_count() <= 2_000, "Keep it to 2,000 characters."
 

@@ -9,6 +9,7 @@ import ../share/ranking { Bid, Mark, Ranked, rank }
 import ../share/stage { Action, Party }
 import ../share/terms { Contact }
 import ./household { Household, HouseholdEvent }
+import ./lodging { Stay }
 import ./offer { Offer }
 import ./ranking_rules { has_every_checked_offer, is_saved, is_the_ranking }
 import ./roles { Role }
@@ -69,6 +70,17 @@ pub fn Caller.own_offer(self, db: State, number: Int) -> Offer {
 pub fn Caller.offer_to_change(self, db: State, number: Int, action: Action) -> Offer {
   offer = @offer(db, number)
   if @refusal(offer, action) is some(why) { fail calls.forbidden(why) }
+  offer
+}
+
+pub fn Caller.offer_to_place_at(self, db: State, number: Int) -> Offer {
+  offer = @offer(db, number)
+  if @party(offer) != :office {
+    fail calls.forbidden(
+      "{offer.terms.property} is your own, so another officer has to change its stays."
+    )
+  }
+
   offer
 }
 
@@ -200,6 +212,10 @@ pub fn Caller.profile(self, db: State, number: Int) -> Profile {
     phone: particulars.phone,
     note: particulars.note,
   }
+}
+
+pub fn Office.stays_of(self, db: State, household: Int) -> List<((Int, Text), Stay)> {
+  db.stays_of(household)
 }
 
 pub fn Caller.household_events(self, db: State, number: Int) -> List<HouseholdEvent> {

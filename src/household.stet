@@ -1,5 +1,5 @@
 // A household as it's saved.
-import ../share/events { Note }
+import ../share/events { Note, StayChange }
 import ../share/profile { People, Profile }
 import ../share/terms { Name, Phone }
 
@@ -11,7 +11,9 @@ pub data Particulars { phone: Phone?, note: Note }
 // Owns the private rows that are only for officers. No user's id has a space in it.
 pub const the_office = "the office"
 
-pub type Milestone = recorded(Profile) | corrected(Profile)
+pub type Milestone = recorded(Profile) | corrected(Profile) | moved
 
-// Something that happened to a household.
-pub data HouseholdEvent { at: Moment, author_id: Text, what: Milestone }
+pub data Move { offer: Int, what: StayChange }
+
+// Something that happened to a household, and what that did to its stays.
+pub data HouseholdEvent { at: Moment, author_id: Text, what: Milestone, moves: List<Move> = [] }

@@ -30,6 +30,12 @@ export mutation correct(
   saved = caller.profile(db, number)
   profile = change.over(saved)
   if profile == saved { return profile }
+  if profile.size != was.size and not db.stays_of(number).is_empty() {
+    fail calls.invalid(
+      "{was.name} has stays for {was.size.with_noun("person", "people")}, so its size can't change until they're removed."
+    )
+  }
+
   db.households.put(number, Household { ..was, name: profile.name, size: profile.size })
   save_particulars(edit db, number, profile)
   household_history.record(edit db, tx, number, :corrected(profile))

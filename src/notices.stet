@@ -42,6 +42,7 @@ table usual_news(what: Happening) -> Str {
   :step(:take_back_opening) => "the office no longer asks to change the opening day"
   :step(:cancel)            => "the agreement has been canceled"
   :message                  => "the office has written to you"
+  :stays(_)                 => "the stays there have changed"
   else                      => "there's news"
 }
 

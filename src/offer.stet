@@ -152,9 +152,13 @@ pub fn Offer.bid(self, number: Int) -> Bid? {
   }
 }
 
+pub fn Offer.is_final(self, now: Moment) -> Bool {
+  @stage is :accepted(deal) and deal.has_ended(@terms.months, now)
+}
+
 // Why the action can't be taken now, or none if it can.
 pub fn Offer.obstacle(self, action: Action, now: Moment) -> Text? {
-  if @stage is :accepted(deal) and deal.has_ended(@terms.months, now) {
+  if @is_final(now) {
     return "The agreed months are over, so this agreement is final."
   }
 

@@ -33,6 +33,7 @@ pub fn names_the_change(
     :new_phone => now == was and after.contacts.get(number) != before.contacts.get(number)
     :photo_added => now == was and photos > had_photos
     :photo_removed => now.terms == was.terms and now.stage == was.stage and photos < had_photos
+    :stays(_) => now == was and author.may_judge(was)
   }
 }
 

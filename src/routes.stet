@@ -20,6 +20,7 @@ import ./people
 import ./photos
 import ./reset
 import ./shelter
+import ./stays
 import ./state { database }
 
 pub fn config() -> http.Config {
@@ -46,6 +47,7 @@ pub fn add(edit router: backend.Router) {
   photos.add_routes(edit router)
   reset.add_routes(edit router)
   shelter.add_routes(edit router)
+  stays.add_routes(edit router)
   router.stream("GET /photos/:number/:id", photos.send)
   backend.add_sign_out(edit router, database)
   router.background(() => account_mail.send_codes(database))

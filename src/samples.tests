@@ -12,7 +12,11 @@ import ./steps { Version }
 import ./budget
 import ./offers
 import ./decisions
+import ./household_history { HouseholdVersion }
+import ./household_page
+import ./households
 import ./offer_page
+import ./stays
 
 // $12,000 for 48 bed-months is $250 for each.
 pub const palm_court = Terms {
@@ -98,10 +102,78 @@ pub fn four_offers(owner: TestClient, checker: TestClient) {
 
 pub const joseph = Profile { name: "Joseph", size: 5, phone: "555 0177", note: "Needs insulin." }
 
+// The offers and the households that `two_agreements` makes, in the order of their numbers.
+pub type House = palm | hill
+pub type Family = joseph | baptiste | charles
+
+pub fn House.number(self) -> Int { Int(self) + 1 }
+pub fn Family.number(self) -> Int { Int(self) + 1 }
+
+// Palm Court is Ann's, with 8 beds from March 1 to August 31. Hill House is Bo's, with 5 from
+// April 1 to December 31. Joseph has 5 people, Baptiste 3 and Charles 4. Returns Ann and Olga.
+pub fn two_agreements() -> (TestClient, TestClient) {
+  (ann, bo, olga) = (joined("ann"), joined("bo"), officer_with(50_000))
+  hill_house = Terms { ..palm_court, property: "Hill House", area: "Roseau", beds: 5, months: 9 }
+  _ = checked_offer(ann, olga, 12_000)
+  _ = checked_offer(bo, olga, 12_000, terms: hill_house, address: "9 Hill Street")
+  for (number, opens) in [(1, "03-01"), (2, "04-01")] {
+    olga.send(Server.decisions.accept(seen(olga, number)))
+    olga.send(Server.decisions.set_opening(seen(olga, number), day(opens)))
+  }
+
+  _ = olga.send(Server.households.record(joseph))
+  _ = olga.send(Server.households.record(Profile { name: "Baptiste", size: 3, phone: none }))
+  _ = olga.send(Server.households.record(Profile { name: "Charles", size: 4, phone: none }))
+  (ann, olga)
+}
+
+// A day such as "03-01", which is in 2027 unless it has a year.
+pub fn day(text: Str) -> time.Date {
+  (time.Date.parse(text) else time.Date.parse("2027-{text}")) else panic("that's a date")
+}
+
+// The household as it is now, for a change.
+pub fn seen_household(reader: TestClient, number: Int) -> Seen<HouseholdVersion> {
+  entries = reader.send(Server.household_page.get(number)).history.size
+  Seen.of(HouseholdVersion { number, entries })
+}
+
+pub fn place(sender: TestClient, who: Family, house: House, first: Str, last: Str) {
+  version = seen_household(sender, who.number())
+  sender.send(Server.stays.place(version, house.number(), day(first), day(last)))
+}
+
+// This and the next are for the household's earliest stay.
+pub fn change_stay(sender: TestClient, who: Family, first: Str, last: Str) {
+  stay = sender.send(Server.household_page.get(who.number())).stays[0]
+  version = seen_household(sender, who.number())
+  sender.send(Server.stays.change(version, stay.number, stay.id, day(first), day(last)))
+}
+
+pub fn remove_stay(sender: TestClient, who: Family) {
+  stay = sender.send(Server.household_page.get(who.number())).stays[0]
+  sender.send(Server.stays.remove(seen_household(sender, who.number()), stay.number, stay.id))
+}
+
+// Each is like "Palm Court 2027-03-01 2027-04-30".
+pub fn stays_of(reader: TestClient, who: Family) -> List<Text> {
+  reader.send(Server.household_page.get(who.number())).stays
+    .map(it => "{it.property} {it.nights.first} {it.nights.last}")
+}
+
 // A PNG of one pixel.
 pub fn picture() -> calls.Upload<12_000_000> {
   bytes = codec.from_base64(
     "iVBORw0KGgoAAAANSUhEUgAAAAEAAAABCAIAAACQd1PeAAAADElEQVR4nGNQqTgCAAIkAWEm0HwyAAAAAElFTkSuQmCC"
   ) else panic("that's base64")
   calls.Upload { client_file_name: "roof.png", client_content_type: "image/png", bytes }
+}
+
+// Makes an owner an officer, and signs them in again.
+pub fn promoted(name: Str) -> TestClient {
+  admin = signed_in("admin")
+  person =
+    admin.send(Server.people.list()).first_where(it => it.name == name) else panic("they joined")
+  admin.send(Server.people.set_role(person.id, :officer))
+  signed_in(name)
 }

@@ -12,6 +12,7 @@ import ../share/fund { Budget, Fund }
 import ../share/stage { Stage }
 import ../share/terms { Address, Contact, Paid, Terms }
 import ./household { Household, HouseholdEvent, Particulars, the_office }
+import ./lodging { Stay }
 import ./offer { Offer }
 import ./offer_rules { Author }
 import ./record_rules
@@ -36,6 +37,12 @@ pub OfferIndexes is store.Indexes<Int, Offer> {
     if offer.stage is :checked(_) | :countered(_, _) { @ranked.add(number) }
     if offer.stage is :countered(_, _) | :accepted(_) { @promised.add(number) }
   }
+}
+
+pub data StayIndexes { household: store.Index<Int> }
+
+pub StayIndexes is store.Indexes<(Int, Text), Stay> {
+  fn add_keys(edit self, _key: (Int, Text), stay: Stay) { @household.add(stay.household) }
 }
 
 // Something that happened to an offer. `terms`, `stage` and `paid` are as it left them.
@@ -78,6 +85,9 @@ pub type State {
 
   // By household, and then in order from 0.
   pub household_history: store.Table<(Int, Int), Private<HouseholdEvent>> = store.Table(),
+
+  // By offer and id.
+  pub stays: store.Table<(Int, Text), Stay, store.InMemory, StayIndexes> = store.Table(),
 }
 
 pub State is store.Tables
@@ -106,6 +116,13 @@ pub const max_unread_per_owner = 50
 // Counts the notes on all of the owner's offers, including those that are closed.
 pub fn State.unread_from(self, owner_id: Str) -> Int {
   @offers.all_with_key(it => it.owner, owner_id).keys().sum(number => @unread.count_under(number))
+}
+
+pub fn State.stays_at(self, offer: Int) -> List<Stay> { @stays.all().under(offer).values() }
+
+// Each has its key in `stays`.
+pub fn State.stays_of(self, household: Int) -> List<((Int, Text), Stay)> {
+  @stays.all_with_key(it => it.household, household).to_list()
 }
 
 pub const database = saved_state.Database<State>.new()
@@ -145,6 +162,7 @@ pub State is saved_state.Stored {
       households: _,
       particulars: _,
       household_history: _,
+      stays: _,
     } = after
 
     is_officer = tx.role >= Role.officer.rank()

@@ -6,7 +6,7 @@ import ../../share/stage { Action }
 import ../../share/terms { dollars }
 import ../../src/history { Entry }
 import ../../src/offer_page { OfferPage }
-import ./wording { day_change, lodging, lower_figure, months }
+import ./wording { day_change, lodging, lower_figure, months, people, stay_change }
 
 pub view HistoryCard(offer: OfferPage) {
   live last_request = offer.history.find_last_where(entry => entry.what is :step(:request_opening))
@@ -59,6 +59,10 @@ fn describe(entry: Entry) -> Text {
     :new_phone => "gave a new phone number."
     :photo_added => "added a photo."
     :photo_removed => "removed a photo."
+    :stays(news) => {
+      which = "for {news.name} ({people(news.people)})"
+      "{news.changes.map(what => stay_change(what, which)).join(", and ")}."
+    }
     :step(action) => describe_step(action, entry)
   }
 }

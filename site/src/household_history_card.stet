@@ -2,7 +2,6 @@
 import icons { Icon }
 import locale
 import ../../share/profile { Profile }
-import ../../src/household { Milestone }
 import ../../src/household_history { HouseholdEntry }
 import ./wording
 
@@ -12,9 +11,10 @@ pub view HouseholdHistoryCard(history: List<HouseholdEntry>) {
     <ol class="timeline">
       for i, entry in history key i {
         <li>
-          <p><strong>{entry.author}</strong>" {describe(entry.what)}"</p>
+          <p><strong>{entry.author}</strong>" {describe(entry)}"</p>
           <small class="muted">{locale.date_time(entry.at)}</small>
-          if entry.what is :recorded(profile) | :corrected(profile) and not profile.note.is_blank() {
+          if entry.what is :recorded(profile) | :corrected(profile)
+              and not profile.note.is_blank() {
             <blockquote class="written">{profile.note}</blockquote>
           }
         </li>
@@ -23,10 +23,12 @@ pub view HouseholdHistoryCard(history: List<HouseholdEntry>) {
   </div>
 }
 
-fn describe(what: Milestone) -> Text {
-  match what {
+fn describe(entry: HouseholdEntry) -> Text {
+  moves = entry.moves.map(move => wording.stay_change(move.what, "at {move.property}"))
+  match entry.what {
     :recorded(profile) => "recorded {summary(profile)}."
     :corrected(profile) => "corrected the details to {summary(profile)}."
+    :moved => "{moves.join(", and ")}."
   }
 }
 

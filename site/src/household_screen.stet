@@ -37,6 +37,8 @@ view DetailsCard(household: HouseholdPage) {
       </dd>
     </dl>
     <div class="row"><button on.click={@is_correcting = true}>"Correct the details"</button></div>
-    if @is_correcting { <CorrectDialog household={household} on.close={@is_correcting = false}/> }
+    if @is_correcting {
+      <CorrectDialog household={household} on.close={@is_correcting = false}/>
+    }
   </div>
 }

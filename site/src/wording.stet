@@ -1,6 +1,7 @@
 // How amounts are written, so that every screen writes them alike.
 import locale
 import time
+import ../../share/events { StayChange }
 import ../../share/nights { Nights }
 import ../../share/terms { Cost, Money, Months, dollars }
 
@@ -20,6 +21,15 @@ pub fn lodging(bed_count: Int, month_count: Int) -> Text {
 }
 
 pub fn span(nights: Nights) -> Text { "{locale.date(nights.first)} to {locale.date(nights.last)}" }
+
+// To follow its author's name. `which` tells the stay from others, as in "at Palm Court".
+pub fn stay_change(what: StayChange, which: Str) -> Text {
+  match what {
+    :added(nights) => "added a stay {which}, {span(nights)}"
+    :changed(was, now) => "changed the stay {which}, which was {span(was)} and is now {span(now)}"
+    :removed(nights) => "removed the stay {which}, {span(nights)}"
+  }
+}
 
 pub fn nights_from(opens: time.Date?, agreed: Months) -> Text {
   day = opens else return "{months(agreed)} from a day that the office will set later"

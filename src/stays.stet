@@ -1,0 +1,124 @@
+// Placing a household at an agreement, and changing or removing its stay. No stay raises its
+// offer's revision, since that would refuse an owner's yes to a request.
+import calls { Seen }
+import time
+import server/backend { Staff, Tx }
+import ../share/events { StayChange, StayNews }
+import ../share/nights { Nights }
+import ./access
+import ./history
+import ./household { Household, Move }
+import ./household_history { HouseholdVersion }
+import ./lodging { Lodging, Stay }
+import ./offer { Offer }
+import ./state { State }
+import ./stay_refusals
+
+export mutation place(
+  _: Staff,
+  edit db: State,
+  edit tx: Tx,
+  seen: Seen<HouseholdVersion>,
+  number: Int,
+  first: time.Date,
+  last: time.Date,
+) {
+  household = household_history.as_seen(db, tx, seen)
+  offer = offer_to_change(db, tx, number)
+  stay = Stay {
+    household: seen.value.number,
+    people: household.size,
+    nights: in_order(first, last),
+  }
+
+  id = tx.new_id()
+  db.stays.insert((number, id), stay)
+  check_fits(db, number, id, stay, offer, household)
+  record(edit db, edit tx, number, offer, stay, household, :added(stay.nights))
+}
+
+export mutation change(
+  _: Staff,
+  edit db: State,
+  edit tx: Tx,
+  seen: Seen<HouseholdVersion>,
+  number: Int,
+  id: Text,
+  first: time.Date,
+  last: time.Date,
+) {
+  household = household_history.as_seen(db, tx, seen)
+  offer = offer_to_change(db, tx, number)
+  was = saved_stay(db, seen.value.number, number, id)
+  stay = Stay { ..was, nights: in_order(first, last) }
+  if stay == was { return }
+  db.stays.put((number, id), stay)
+  check_fits(db, number, id, stay, offer, household)
+  record(edit db, edit tx, number, offer, stay, household, :changed(was.nights, stay.nights))
+}
+
+export mutation remove(
+  _: Staff,
+  edit db: State,
+  edit tx: Tx,
+  seen: Seen<HouseholdVersion>,
+  number: Int,
+  id: Text,
+) {
+  household = household_history.as_seen(db, tx, seen)
+  offer = offer_to_change(db, tx, number)
+  was = saved_stay(db, seen.value.number, number, id)
+  db.stays.remove((number, id))
+  record(edit db, edit tx, number, offer, was, household, :removed(was.nights))
+}
+
+fn offer_to_change(db: State, tx: Tx, number: Int) -> Offer {
+  offer = access.writer(tx).offer_to_place_at(db, number)
+  if offer.is_final(tx.now) {
+    fail calls.invalid(
+      "The agreed months at {offer.terms.property} are over, so its stays are final."
+    )
+  }
+
+  offer
+}
+
+fn saved_stay(db: State, household: Int, number: Int, id: Str) -> Stay {
+  if db.stays.get((number, id)) is some(stay) and stay.household == household { return stay }
+  fail calls.not_found("We can't find that stay.")
+}
+
+fn in_order(first: time.Date, last: time.Date) -> Nights {
+  if last < first {
+    fail calls.invalid("The last night can't be before the first.", field: "last")
+  }
+
+  Nights { first, last }
+}
+
+// The stay is already in the table, and a refusal takes it out again. The store runs one change at
+// a time, so the beds that this finds free are still free when it saves.
+fn check_fits(db: State, number: Int, id: Str, stay: Stay, offer: Offer, household: Household) {
+  lodging = Lodging.of(offer)
+    else fail calls.invalid("{offer.terms.property} isn't an agreement with an opening day.")
+  guests = db.stays_at(number)
+  others = db.stays_of(stay.household).filter(row => row.0 != (number, id)).map(row => row.1)
+  obstacle = lodging.first_obstacle(stay.nights, guests, others) else return
+  fail calls.invalid(stay_refusals.explain(obstacle, lodging, guests, offer, household))
+}
+
+fn record(
+  edit db: State,
+  edit tx: Tx,
+  number: Int,
+  offer: Offer,
+  stay: Stay,
+  household: Household,
+  what: StayChange,
+) {
+  news = StayNews { name: household.name, people: stay.people, changes: [what] }
+  history.record(edit db, edit tx, number, offer, :stays(news))
+  household_history.record(edit db, tx, stay.household, :moved, moves: [
+    Move { offer: number, what },
+  ])
+}
