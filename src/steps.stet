@@ -6,6 +6,7 @@ import ../share/terms { Terms }
 import ./access
 import ./history
 import ./offer { Offer, Step }
+import ./opening_day
 import ./same_address
 import ./spending
 import ./state { State }
@@ -42,6 +43,10 @@ pub fn decide(
   apply(edit db, edit tx, number, step, note)
   if step is :accept | :counter(_) {
     same_address.check_named(db, access.writer(tx), number, named)
+  }
+
+  if step is :set_opening(opens) | :request_opening(opens) {
+    opening_day.check_keeps_stays(db, access.writer(tx), number, opens, offer.terms.months)
   }
 }
 
