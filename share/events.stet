@@ -1,4 +1,5 @@
 // What an offer's history is made of.
+import time
 import ./nights { Nights }
 import ./profile { People }
 import ./stage { Action }
@@ -14,6 +15,15 @@ pub type Happening =
   | stays(StayNews)
 
 pub type StayChange = added(Nights) | changed(was: Nights, now: Nights) | removed(Nights)
+
+// What becomes of a stay that runs past its household's last night.
+pub fn going_home(stay: Nights, last_night: time.Date) -> StayChange {
+  if stay.first > last_night {
+    :removed(stay)
+  } else {
+    :changed(stay, Nights { ..stay, last: last_night })
+  }
+}
 
 // What became of one household's stays at the offer. Its owner sees this, so it says nothing else
 // of the household, not even its number.

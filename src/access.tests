@@ -133,7 +133,8 @@ fn set_up_users(name: Str) -> Customer {
     people: [user],
     staff: [copy admin, copy clerk],  // They may see every user's data.
     staff_only: [
-      "/_calls/board/all_offers", "/_calls/budget/*", "/_calls/decisions/*",
+      "/_calls/board/all_offers", "/_calls/budget/*", "/_calls/closing/*", "/_calls/decisions/*",
+
       "/_calls/history/mark_read", "/_calls/household_list/*", "/_calls/household_page/*",
       "/_calls/households/*",
       "/_calls/outlook/*", "/_calls/people/*", "/_calls/shelter/*", "/_calls/stays/*",

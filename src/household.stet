@@ -1,9 +1,11 @@
 // A household as it's saved.
+import time
 import ../share/events { Note, StayChange }
 import ../share/profile { People, Profile }
 import ../share/terms { Name, Phone }
 
-pub data Household { name: Name, size: People }
+// It has a `last_night` while it's closed.
+pub data Household { name: Name, size: People, last_night: time.Date? = none }
 
 // The part that no owner may see, which is saved apart.
 pub data Particulars { phone: Phone?, note: Note }
@@ -11,7 +13,7 @@ pub data Particulars { phone: Phone?, note: Note }
 // Owns the private rows that are only for officers. No user's id has a space in it.
 pub const the_office = "the office"
 
-pub type Milestone = recorded(Profile) | corrected(Profile) | moved
+pub type Milestone = recorded(Profile) | corrected(Profile) | moved | closed(time.Date) | reopened
 
 pub data Move { offer: Int, what: StayChange }
 

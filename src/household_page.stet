@@ -1,4 +1,5 @@
 // Everything about one household, for an officer.
+import time
 import server/backend { User }
 import ../share/nights { Nights }
 import ../share/profile { Profile }
@@ -10,10 +11,11 @@ import ./state { State }
 // `number` is the offer's.
 pub data ListedStay { key id: Text, number: Int, property: Text, area: Text, nights: Nights }
 
-// The earliest stay comes first.
+// It has a `last_night` while it's closed. The earliest stay comes first.
 pub data HouseholdPage {
   number: Int,
   profile: Profile,
+  last_night: time.Date?,
   stays: List<ListedStay>,
   history: List<HouseholdEntry>,
 }
@@ -23,6 +25,7 @@ export query get(user: User, db: State, number: Int) -> HouseholdPage {
   HouseholdPage {
     number,
     profile: caller.profile(db, number),
+    last_night: caller.as_office().household(db, number).last_night,
     stays: caller.as_office()
       .stays_of(db, number)
       .map(row => listed_stay(db, caller, row.0, row.1))

@@ -7,6 +7,7 @@ import ./account_mail
 import ./answers
 import ./board
 import ./budget
+import ./closing
 import ./decisions
 import ./history
 import ./household_list
@@ -35,6 +36,7 @@ pub fn add(edit router: backend.Router) {
   answers.add_routes(edit router)
   board.add_routes(edit router)
   budget.add_routes(edit router)
+  closing.add_routes(edit router)
   decisions.add_routes(edit router)
   history.add_routes(edit router)
   household_list.add_routes(edit router)

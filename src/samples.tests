@@ -11,6 +11,7 @@ import ./people { invited }
 import ./steps { Version }
 import ./budget
 import ./offers
+import ./closing
 import ./decisions
 import ./household_history { HouseholdVersion }
 import ./household_page
@@ -153,6 +154,10 @@ pub fn change_stay(sender: TestClient, who: Family, first: Str, last: Str) {
 pub fn remove_stay(sender: TestClient, who: Family) {
   stay = sender.send(Server.household_page.get(who.number())).stays[0]
   sender.send(Server.stays.remove(seen_household(sender, who.number()), stay.number, stay.id))
+}
+
+pub fn close(sender: TestClient, who: Family, last_night: Str) {
+  sender.send(Server.closing.close(seen_household(sender, who.number()), day(last_night)))
 }
 
 // Each is like "Palm Court 2027-03-01 2027-04-30".

@@ -24,6 +24,10 @@ export mutation place(
   last: time.Date,
 ) {
   household = household_history.as_seen(db, tx, seen)
+  if household.last_night is not none {
+    fail calls.invalid("{household.name} is closed, and takes no more stays unless it's reopened.")
+  }
+
   offer = offer_to_change(db, tx, number)
   stay = Stay {
     household: seen.value.number,
@@ -52,6 +56,13 @@ export mutation change(
   was = saved_stay(db, seen.value.number, number, id)
   stay = Stay { ..was, nights: in_order(first, last) }
   if stay == was { return }
+  if household.last_night is some(night) and last > night {
+    fail calls.invalid(
+      "{household.name} is closed, and has no nights after {stay_refusals.in_words(night)} unless it's reopened.",
+      field: "last",
+    )
+  }
+
   db.stays.put((number, id), stay)
   check_fits(db, number, id, stay, offer, household)
   record(edit db, edit tx, number, offer, stay, household, :changed(was.nights, stay.nights))
@@ -72,7 +83,7 @@ export mutation remove(
   record(edit db, edit tx, number, offer, was, household, :removed(was.nights))
 }
 
-fn offer_to_change(db: State, tx: Tx, number: Int) -> Offer {
+pub fn offer_to_change(db: State, tx: Tx, number: Int) -> Offer {
   offer = access.writer(tx).offer_to_place_at(db, number)
   if offer.is_final(tx.now) {
     fail calls.invalid(

@@ -24,12 +24,16 @@ pub view HouseholdHistoryCard(history: List<HouseholdEntry>) {
 }
 
 fn describe(entry: HouseholdEntry) -> Text {
-  moves = entry.moves.map(move => wording.stay_change(move.what, "at {move.property}"))
-  match entry.what {
-    :recorded(profile) => "recorded {summary(profile)}."
-    :corrected(profile) => "corrected the details to {summary(profile)}."
-    :moved => "{moves.join(", and ")}."
+  done: List<Text> = match entry.what {
+    :recorded(profile) => ["recorded {summary(profile)}"]
+    :corrected(profile) => ["corrected the details to {summary(profile)}"]
+    :closed(night) => ["closed the household, with a last night of {locale.date(night)}"]
+    :reopened => ["reopened the household"]
+    :moved => []
   }
+
+  moves = entry.moves.map(move => wording.stay_change(move.what, "at {move.property}"))
+  "{(done + moves).join(", and ")}."
 }
 
 fn summary(profile: Profile) -> Text {

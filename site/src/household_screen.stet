@@ -1,6 +1,11 @@
 // One household, as an officer sees it.
+import calls
 import icons { Icon }
+import locale
+import ../../src/closing
+import ../../src/household_history { HouseholdVersion }
 import ../../src/household_page { HouseholdPage }
+import ./closing_dialog { CloseDialog }
 import ./household_dialogs { CorrectDialog }
 import ./household_history_card { HouseholdHistoryCard }
 import ./layout { Shell }
@@ -9,6 +14,8 @@ import ./wording
 view HouseholdScreen(number: Int) at "/households/{number}" in Shell {
   live household = await Server.household_page.get(number)
   live profile = @household.profile
+  live decision = calls.deciding_on(HouseholdVersion { number, entries: @household.history.size })
+  var is_closing = false
 
   <title>{@profile.name}</title>
   <header>
@@ -16,7 +23,20 @@ view HouseholdScreen(number: Int) at "/households/{number}" in Shell {
       <h1>{@profile.name}</h1>
       <p>"Household {number} · {wording.people(@profile.size)}"</p>
     </hgroup>
+    if @household.last_night is none {
+      <button on.click={@is_closing = true}>"Gone home"</button>
+    } else {
+      <button on.click={await Server.closing.reopen(@decision.seen)}>"Reopen"</button>
+    }
   </header>
+  if @household.last_night is some(night) {
+    <p class="alert" role="status">
+      "This household is closed, with a last night of {locale.date(night)}. It takes no more stays unless it's reopened."
+    </p>
+  }
+  if @is_closing {
+    <CloseDialog household={@household} seen={@decision.seen} on.close={@is_closing = false}/>
+  }
   <div class="pair">
     <DetailsCard household={@household}/>
     <HouseholdHistoryCard history={@household.history}/>
