@@ -137,7 +137,8 @@ fn set_up_users(name: Str) -> Customer {
 
       "/_calls/history/mark_read", "/_calls/household_list/*", "/_calls/household_page/*",
       "/_calls/households/*",
-      "/_calls/outlook/*", "/_calls/people/*", "/_calls/shelter/*", "/_calls/stays/*",
+      "/_calls/outlook/*", "/_calls/people/*", "/_calls/rooms/*",
+      "/_calls/shelter/*", "/_calls/stays/*",
     ],
     refused: [(signed_out, "/_calls/account/my_name"), (clerk, only_for_admins)],
     leavers: [(leaver, admin.new_call(Server.people.set_disabled(leaver_id, true)))],

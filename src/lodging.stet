@@ -42,6 +42,14 @@ pub fn Lodging.first_obstacle(self, wanted: Nights, guests: [Stay], others: [Sta
   earlier(earliest, first_crowded(wanted, guests, @beds), :too_few_beds)
 }
 
+// The last night to which the wanted stay could run, or none if its first can't be had. Here
+// `guests` doesn't include it.
+pub fn Lodging.last_unbroken(self, wanted: Stay, guests: [Stay], others: [Stay]) -> time.Date? {
+  obstacle =
+    @first_obstacle(wanted.nights, guests + [wanted], others) else return wanted.nights.last
+  if obstacle.night == wanted.nights.first { none } else { obstacle.night.plus_days(-1) }
+}
+
 fn earlier(found: Obstacle?, night: time.Date?, trouble: Trouble) -> Obstacle? {
   day = night else return found
   if found is some(obstacle) and obstacle.night <= day {

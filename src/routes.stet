@@ -20,6 +20,7 @@ import ./outlook
 import ./people
 import ./photos
 import ./reset
+import ./rooms
 import ./shelter
 import ./stays
 import ./state { database }
@@ -48,6 +49,7 @@ pub fn add(edit router: backend.Router) {
   people.add_routes(edit router)
   photos.add_routes(edit router)
   reset.add_routes(edit router)
+  rooms.add_routes(edit router)
   shelter.add_routes(edit router)
   stays.add_routes(edit router)
   router.stream("GET /photos/:number/:id", photos.send)

@@ -9,6 +9,8 @@ import ./closing_dialog { CloseDialog }
 import ./household_dialogs { CorrectDialog }
 import ./household_history_card { HouseholdHistoryCard }
 import ./layout { Shell }
+import ./room_finder { RoomFinder }
+import ./stays_card { StaysCard }
 import ./wording
 
 view HouseholdScreen(number: Int) at "/households/{number}" in Shell {
@@ -37,9 +39,15 @@ view HouseholdScreen(number: Int) at "/households/{number}" in Shell {
   if @is_closing {
     <CloseDialog household={@household} seen={@decision.seen} on.close={@is_closing = false}/>
   }
-  <div class="pair">
-    <DetailsCard household={@household}/>
-    <HouseholdHistoryCard history={@household.history}/>
+  <div class="with-aside">
+    <div class="stack">
+      <StaysCard household={@household} seen={@decision.seen}/>
+      <RoomFinder household={@household} seen={@decision.seen}/>
+    </div>
+    <aside class="stack">
+      <DetailsCard household={@household}/>
+      <HouseholdHistoryCard history={@household.history}/>
+    </aside>
   </div>
 }
 

@@ -9,6 +9,14 @@ pub view PropertyCell(offer: Listed) {
   </div>
 }
 
+// An agreement as a place to stay.
+pub view PlaceCell(number: Int, property: Str, area: Str) {
+  <div class="two-lines">
+    <a class="property" href="/offers/{number}">{property}</a>
+    <small>"Offer {number} · {area}"</small>
+  </div>
+}
+
 pub view LodgingCell(offer: Listed) {
   <div class="two-lines">
     <span class="lodging">{wording.lodging(offer.beds, offer.months)}</span>

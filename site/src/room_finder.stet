@@ -1,0 +1,79 @@
+// Where an officer finds a household room, and places it there.
+import calls { Seen }
+import icons { Icon }
+import locale
+import time
+import extra/data_table { actions_column, column }
+import ../../src/household_history { HouseholdVersion }
+import ../../src/household_page { HouseholdPage }
+import ../../src/rooms { Room }
+import ./layout { Field }
+import ./offer_cells { PlaceCell }
+import ./stay_dialogs { PlaceDialog }
+import ./today { today }
+
+pub view RoomFinder(household: HouseholdPage, seen: Seen<HouseholdVersion>) {
+  live day = today()
+  var first: time.Date? = @day.date
+
+  // This is kept outside the rows, so that its dialog lasts if someone else takes the beds.
+  var chosen: (Room, time.Date)? = none
+
+  if household.last_night is none {
+    <div class="card stack rooms">
+      <h2><Icon name={icons.search}/>"Find room"</h2>
+      <Field label="From the night of" type="date" value={edit @first}/>
+      if @first is some(night) {
+        if household.stays.first_where(it => it.nights.has(night)) is some(stay) {
+          <p class="muted">
+            "{household.profile.name} is at {stay.property} that night, and until {locale.date(stay.nights.last)}."
+          </p>
+        } else {
+          <Rooms household={household.number} first={night} on.choose={@chosen = (value, night)}/>
+        }
+      }
+    </div>
+  }
+  if @chosen is some((room, night)) {
+    <PlaceDialog
+      household={household}
+      room={room}
+      first={night}
+      seen={seen}
+      on.close={@chosen = none}
+    />
+  }
+}
+
+view Rooms(household: Int, first: time.Date, on.choose: Room) {
+  live rooms = Server.rooms.find(household, first)
+  live columns = [
+    column("property", "Agreement", sortable: false, cell_class: "wrap"),
+    column("last", "Room until", sortable: false),
+    actions_column("Choose", width: 130),
+  ]
+  live table = data_table.table(@rooms, room => "{room.number}", @columns)
+
+  if @rooms.failure is some(failure) {
+    <p class="alert danger">{failure.message}</p>
+  } else {
+    <data_table.Table table={@table} label="Rooms" empty="No agreement has room that night.">
+      view cell(room, field) {
+        match field {
+          "property" => <PlaceCell number={room.number} property={room.property} area={room.area}/>
+          "last" => <span class="until">{locale.date(room.last)}</span>
+          else => {
+            if room.is_own {
+              <span class="badge">"Your own"</span>
+            } else {
+              <button class="small" aria-label="Choose {room.property}" on.click={on.choose(room)}>
+                "Choose"
+              </button>
+            }
+          }
+        }
+      }
+    </data_table.Table>
+    if @table.page_count > 1 { <data_table.Footer table={@table}/> }
+  }
+}

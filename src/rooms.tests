@@ -1,0 +1,83 @@
+import test_tabs { css }
+import server/scenarios { TestClient, wait }
+import ./main { play }
+import ./samples {
+  Family, day, days_later, officer, place, promoted, set_opening, stays_of, two_agreements,
+}
+
+with scenarios, test_tabs
+
+fn rooms_for(reader: TestClient, who: Family, first: Str) -> List<Text> {
+  reader.send(Server.rooms.find(who.number(), day(first))).map(it => "{it.property} {it.last}")
+}
+
+test "the longest room comes first, and a tie goes to the earlier offer" {
+  play(() => {
+    (_, olga) = two_agreements()
+    place(olga, :joseph, :palm, "06-10", "08-31")
+    expect rooms_for(olga, :charles, "04-01") == ["Hill House 2027-12-31", "Palm Court 2027-06-09"]
+    expect rooms_for(olga, :charles, "03-31") == ["Palm Court 2027-06-09"]
+    expect rooms_for(olga, :charles, "06-10") == ["Hill House 2027-12-31"]
+    expect rooms_for(olga, :joseph, "04-01") == ["Palm Court 2027-06-09", "Hill House 2027-06-09"]
+    expect rooms_for(olga, :joseph, "06-10").is_empty()
+    expect rooms_for(olga, :baptiste, "08-31") == ["Hill House 2027-12-31", "Palm Court 2027-08-31"]
+    expect rooms_for(olga, :baptiste, each("0000-01-01", "9999-12-31")).is_empty()
+  })
+}
+
+test "no room is shown outside a waiting request, at a final agreement or for a closed household" {
+  play(() => {
+    _ = two_agreements()
+    (_, olga) = days_later(9)
+    set_opening(olga, "2027-03-05")
+    expect rooms_for(olga, :charles, "03-04").is_empty()
+    expect rooms_for(olga, :charles, "03-05") == ["Palm Court 2027-08-31"]
+
+    (_, later) = days_later(176)
+    expect rooms_for(later, :charles, "04-01") == ["Hill House 2027-12-31"]
+    samples.close(later, :charles, "12-31")
+    expect rooms_for(later, :charles, "04-01").is_empty()
+  })
+}
+
+test "choosing a room fills in its last night, which the officer shortens" {
+  play(() => {
+    (_, olga) = two_agreements()
+    place(olga, :joseph, :palm, "06-10", "08-31")
+    tab = olga.open_tab("/households/3")
+    expect tab.value("From the night of") == "2027-03-01"
+    expect tab.texts(css(".rooms td a")) == ["Palm Court"]
+    tab.type("From the night of", "2027-04-01")
+    expect tab.texts(css(".rooms td small")) == ["Offer 2 · Roseau", "Offer 1 · Marigot"]
+    expect tab.texts(css(".until")) == ["Dec 31, 2027", "Jun 9, 2027"]
+    tab.click("Choose Palm Court")
+    expect (tab.value("First night"), tab.value("Last night")) == ("2027-04-01", "2027-06-09")
+    tab.type("Last night", "2027-05-31")
+    tab.click("Save the stay")
+    expect tab.texts(css(".stays .nights")) == ["Apr 1, 2027 to May 31, 2027"]
+    expect tab.is_visible("Charles is at Palm Court that night, and until May 31, 2027.")
+  })
+}
+
+test "if a colleague takes the beds under an open dialog, it stays and says why it's refused" {
+  play(() => {
+    (olga, omar) = (two_agreements().1, officer("omar"))
+    tab = olga.open_tab("/households/3")
+    tab.click("Choose Palm Court")
+    place(omar, :joseph, :palm, "03-01", "03-31")
+    wait(10s)
+    expect tab.texts(css(".until")).is_empty()
+    tab.click("Save the stay")
+    expect tab.is_visible("March 1, 2027 has 3 free beds at Palm Court, and Charles needs 4.")
+    expect stays_of(olga, :charles).is_empty()
+  })
+}
+
+test "an officer sees the room and the stays at her own property, but has no buttons for them" {
+  play(() => {
+    place(two_agreements().1, :baptiste, :palm, "06-01", "06-30")
+    tab = promoted("ann").open_tab("/households/2")
+    expect tab.texts(css("td .badge")) == ["Your own", "Your own"]
+    expect tab.count(css("td button")) == 0
+  })
+}
