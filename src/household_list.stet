@@ -1,28 +1,74 @@
 // The households, a page at a time.
+import calls
 import fields
 import text_search
+import time
 import extra/data_table { Query, ServerPage }
 import server/backend { User }
 import ../share/profile { People }
-import ./access
+import ./access { Office }
+import ./household { Household }
 import ./state { State }
 
-pub data ListedHousehold { key number: Int, name: Text, size: People }
+const nights_ahead = 30
+
+// `needs_beds` is the first of the nights ahead on which an open household has none.
+pub data ListedHousehold {
+  key number: Int,
+  name: Text,
+  size: People,
+  is_closed: Bool,
+  needs_beds: time.Date?,
+}
 
 pub ListedHousehold is fields.Fields
+
+pub type Who = needing_beds | everyone
 
 export query count(user: User, db: State) -> Int {
   _ = access.reader(user).as_office()
   db.households.size()
 }
 
-// Those whose names have all the words that are searched for, in the order of their names.
-export query by_name(user: User, db: State, query: Query) -> ServerPage<ListedHousehold> {
-  words = query.search_words()
-  found = access.reader(user)
-    .as_office()
-    .all_households(db)
+// Gives those whose names have all the words that are searched for. Those who need beds come
+// soonest first, and everyone comes by name. The sorts keep ties in the order that they were
+// recorded. The server doesn't know the office's time zone, so it's told what night it is.
+export query find(
+  user: User,
+  db: State,
+  who: Who,
+  tonight: time.Date,
+  query: Query,
+) -> ServerPage<ListedHousehold> {
+  office = access.reader(user).as_office()
+  last = tonight.plus_days(nights_ahead - 1) else fail calls.invalid("Check this device's date.")
+  (ahead, words) = (tonight.through(last), query.search_words())
+  found = office.all_households(db)
     .filter(((_, household)) => words.all(word => text_search.contains(household.name, word)))
-    .map(((number, it)) => ListedHousehold { number, name: it.name, size: it.size })
-  query.page_of(found.sorted_by(it => text_search.fold(it.name)))
+    .map(((number, household)) => listed(db, office, ahead, number, household))
+  query.page_of(match who {
+    :needing_beds => found
+      .filter(it => it.needs_beds is not none)
+      .sorted_by(it => it.needs_beds else panic("the rest are left out"))
+    :everyone => found.sorted_by(it => text_search.fold(it.name))
+  })
+}
+
+fn listed(
+  db: State,
+  office: Office,
+  ahead: [time.Date],
+  number: Int,
+  household: Household,
+) -> ListedHousehold {
+  stays = office.stays_of(db, number)
+  is_closed = household.last_night is not none
+  gap = ahead.first_where(night => not stays.any(row => row.1.nights.has(night)))
+  ListedHousehold {
+    number,
+    name: household.name,
+    size: household.size,
+    is_closed,
+    needs_beds: if is_closed { none } else { gap },
+  }
 }

@@ -1,10 +1,10 @@
-import test_tabs { css }
+import test_tabs { BrowserTab, css }
 import server/scenarios { wait }
 import ../share/profile { Profile }
 import ./account { joined }
 import ./households
 import ./main { play }
-import ./samples { joseph, officer }
+import ./samples { days_later, joseph, officer, place, two_agreements }
 
 with scenarios, test_tabs
 
@@ -16,6 +16,7 @@ test "a household is found by any words of its name, whatever their case or acce
     }
 
     tab = olga.open_tab("/households")
+    tab.click("All households")
     expect tab.texts(css("td a")) == ["baptiste", "Joseph", "Zoé Joseph"]
     tab.type("Find by name", "JOSEPH zoe")
     wait(1s)
@@ -29,5 +30,68 @@ test "an officer is told that there are no households yet, and an owner is turne
   play(() => {
     expect officer("olga").open_tab("/households").is_visible("No household has been recorded yet.")
     expect joined("ann").open_tab("/households").is_visible("Only an officer can do that.")
+  })
+}
+
+fn needs(tab: BrowserTab) -> List<Text> {
+  nights = tab.texts(css(".need"))
+  List.filled_by(nights.size, i => "{tab.texts(css("td a"))[i]}: {nights[i]}")
+}
+
+test "the screen opens on those who lack a bed in the next 30 nights, soonest first" {
+  play(() => {
+    (_, olga) = two_agreements()
+    expect needs(olga.open_tab("/households"))
+      == ["Joseph: Mar 1, 2027", "Baptiste: Mar 1, 2027", "Charles: Mar 1, 2027"]
+    place(olga, :joseph, :palm, "03-01", "03-29")
+    place(olga, :baptiste, :palm, "03-01", "03-30")
+    expect needs(olga.open_tab("/households")) == ["Charles: Mar 1, 2027", "Joseph: Mar 30, 2027"]
+
+    (_, next_day) = days_later(1)
+    expect needs(next_day.open_tab("/households"))
+      == ["Charles: Mar 2, 2027", "Joseph: Mar 30, 2027", "Baptiste: Mar 31, 2027"]
+    samples.close(next_day, :joseph, "03-02")
+    expect needs(next_day.open_tab("/households"))
+      == ["Charles: Mar 2, 2027", "Baptiste: Mar 31, 2027"]
+  })
+}
+
+test "one stay may follow another, but a single night between two is a need" {
+  play(() => {
+    (_, olga) = two_agreements()
+    place(olga, :baptiste, :palm, "03-11", "03-20")
+    place(olga, :baptiste, :palm, "03-01", "03-10")
+    place(olga, :baptiste, :palm, "03-22", "08-31")
+    expect needs(olga.open_tab("/households")).last() == "Baptiste: Mar 21, 2027"
+  })
+}
+
+test "a search from the first screen also finds those who have beds, or have gone home" {
+  play(() => {
+    (_, olga) = two_agreements()
+    place(olga, :joseph, :palm, "03-01", "08-31")
+    samples.close(olga, :baptiste, "03-01")
+    samples.close(olga, :charles, "03-01")
+    tab = olga.open_tab("/households")
+    expect tab.is_visible("No open household lacks a bed in the 30 nights from tonight.")
+    tab.type("Find by name", "p")
+    wait(1s)
+    expect needs(tab) == ["Baptiste: Closed", "Joseph: Has beds for 30 nights"]
+    tab.click("Who needs beds")
+    expect tab.value("Find by name") == "" and needs(tab).is_empty()
+  })
+}
+
+test "a long list comes a page at a time" {
+  play(() => {
+    olga = officer("olga")
+    for i in 1..=27 {
+      _ = olga.send(Server.households.record(Profile { ..joseph, name: "J{i}" }))
+    }
+
+    tab = olga.open_tab("/households")
+    expect tab.count(css("td a")) == 25
+    tab.click("Next page")
+    expect tab.texts(css("td a")) == ["J26", "J27"]
   })
 }

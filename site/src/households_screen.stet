@@ -1,13 +1,17 @@
-// The households, for officers to search and add to.
+// Who needs beds, and every household, for officers to search and add to.
 import calls
 import icons { Icon }
+import locale
 import extra/data_table { column }
-import ../../src/household_list
+import widgets/tabs
+import ../../src/household_list { ListedHousehold, Who }
 import ./household_dialogs { RecordDialog }
 import ./layout { Shell }
+import ./today { today }
 import ./wording
 
 view HouseholdsScreen(
+  edit who: Who = :needing_beds,
   edit search: Text = "",
   edit page: Int = 1,
   edit page_size: Int = 25,
@@ -15,12 +19,16 @@ view HouseholdsScreen(
   live count = await Server.household_list.count()
   var is_recording = false
 
+  // Whoever is looked for by name may well have beds.
+  live shown: Who = if @search.is_blank() { @who } else { :everyone }
+  live day = today()
   live query = data_table.Query { search: @search, page: @page, page_size: @page_size }
-  live latest = Server.household_list.by_name(@query)
+  live latest = Server.household_list.find(@shown, @day.date, @query)
   live found = calls.keep_previous(@latest)
   live columns = [
     column("name", "Household", sortable: false, cell_class: "wrap"),
     column("size", "Size", sortable: false),
+    column("needs_beds", "Needs beds from", sortable: false),
   ]
   live table = data_table.table(
     @found.value?.rows,
@@ -43,20 +51,57 @@ view HouseholdsScreen(
     </button>
   </header>
   <data_table.Search table={@table} label="Find by name"/>
-  if @latest.failure is some(failure) { <p class="alert danger">{failure.message}</p> }
-  <data_table.Table table={@table} label="Households" empty="No household has been recorded yet.">
-    view cell(household, field) {
-      match field {
-        "name" => {
-          <div class="two-lines">
-            <a class="property" href="/households/{household.number}">{household.name}</a>
-            <small>"Household {household.number}"</small>
-          </div>
+  <tabs.Tabs
+    id="who"
+    aria-label="Which households"
+    items={Who.all}
+    selected={@shown}
+    on.select={(@who, @search, @page) = (value, "", 1)}
+  >
+    view label(item) { {title(item)} }
+  </tabs.Tabs>
+  <tabs.Panel id="who" class="stack">
+    if @latest.failure is some(failure) { <p class="alert danger">{failure.message}</p> }
+    <data_table.Table
+      table={@table}
+      label={title(@shown)}
+      empty={
+        if @count == 0 {
+          "No household has been recorded yet."
+        } else {
+          "No open household lacks a bed in the 30 nights from tonight."
         }
-        else => "{wording.people(household.size)}"
+      }
+    >
+      view cell(household, field) { <HouseholdCell household={household} field={field}/> }
+    </data_table.Table>
+    if @table.page_count > 1 { <data_table.Footer table={@table}/> }
+  </tabs.Panel>
+  if @is_recording { <RecordDialog on.close={@is_recording = false}/> }
+}
+
+table title(who: Who) -> Str {
+  :needing_beds => "Who needs beds"
+  :everyone     => "All households"
+}
+
+view HouseholdCell(household: ListedHousehold, field: Str) {
+  match field {
+    "name" => {
+      <div class="two-lines">
+        <a class="property" href="/households/{household.number}">{household.name}</a>
+        <small>"Household {household.number}"</small>
+      </div>
+    }
+    "size" => "{wording.people(household.size)}"
+    else => {
+      if household.needs_beds is some(night) {
+        <span class="need">{locale.date(night)}</span>
+      } else if household.is_closed {
+        <span class="need badge">"Closed"</span>
+      } else {
+        <span class="need badge success">"Has beds for 30 nights"</span>
       }
     }
-  </data_table.Table>
-  if @table.page_count > 1 { <data_table.Footer table={@table}/> }
-  if @is_recording { <RecordDialog on.close={@is_recording = false}/> }
+  }
 }
