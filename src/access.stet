@@ -1,10 +1,12 @@
 // Who may see and do what. Queries and mutations get their rows from these functions, and don't
 // test the user themselves.
 import calls
+import fields
 import server/backend { Tx, User }
 import server/backend_uploads { SavedFile }
 import server/private_rows { Private }
-import ../share/profile { Profile }
+import ../share/nights { Nights }
+import ../share/profile { People, Profile }
 import ../share/ranking { Bid, Mark, Ranked, rank }
 import ../share/stage { Action, Party }
 import ../share/terms { Contact }
@@ -141,6 +143,25 @@ pub fn Caller.photo_ids(self, db: State, number: Int) -> List<Text> {
 
 pub fn Caller.photo(self, db: State, number: Int, id: Str) -> SavedFile {
   @open(db.photos.get((number, id)) else fail calls.not_found())
+}
+
+// A stay as an offer's page lists it. Only an officer is sent the household's number.
+pub data Lodger { name: Text, people: People, nights: Nights, household: Int? }
+
+pub Lodger is fields.Fields
+
+// This and the offer's history are all that an owner learns of any household. Gives the earliest
+// first.
+pub fn Caller.lodgers(self, db: State, number: Int) -> List<Lodger> {
+  _ = @offer(db, number)
+  lodgers = db.stays_at(number).map(stay => Lodger {
+    name: db.households.get(stay.household)?.name else panic("no household is deleted"),
+    people: stay.people,
+    nights: stay.nights,
+    household: if @is_officer { stay.household } else { none },
+  })
+
+  lodgers.sorted_by(lodger => lodger.nights.first)
 }
 
 pub data Standing { place: Int, mark: Mark }

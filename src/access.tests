@@ -1,16 +1,26 @@
-import calls { Edit }
+import calls { Edit, Seen }
 import time
+import extra/data_table
 import server/access_test { Customer }
 import server/scenarios { TestClient, anonymous, wait }
 import server/two_worlds
+import ../share/profile { Profile }
 import ../share/terms { Contact, Cost, Details, Terms }
 import ./account { joined, signed_in }
 import ./main { play }
 import ./people { invited }
-import ./samples { checked_offer, details, officer_with, palm_court, picture, seen }
+import ./samples {
+  checked_offer, day, details, joseph, officer_with, palm_court, picture, place, seen,
+  seen_household, two_agreements,
+}
 import ./budget
 import ./decisions
 import ./answers
+import ./household_history { HouseholdVersion }
+import ./household_list
+import ./household_page
+import ./households
+import ./stays
 import ./offers
 import ./offer_page
 import ./photos
@@ -109,9 +119,53 @@ test "an owner learns nothing of the budget, beyond their own mark" with scenari
   })
 }
 
-// `two_worlds` can't make up a picture or a mailed link, so the outsiders send these in the scene.
+// This and the test above say that they didn't try every search of the households. That route
+// refuses an owner whatever its arguments.
+//
+// In one world Joseph has another phone number and note, goes on to Hill House, and is closed, and
+// there's another household.
+test "an owner learns only a household's name, size and nights at her property" with scenarios {
+  set_time_limit(10m)
+  two_worlds.run(play, worlds => {
+    (ann, olga) = two_agreements()
+    place(olga, :joseph, :palm, "03-01", "04-30")
+    _ = worlds.secretly(owner: olga, outsiders: [ann, anonymous()], () => {
+      place(olga, :joseph, :hill, "05-01", "12-31")
+      samples.close(olga, :joseph, "11-30")
+      _ = olga.send(Server.households.record(Profile { ..joseph, name: "Dorval" }))
+      other = Profile { ..joseph, phone: "555 0100", note: "Has a dog." }
+      olga.post_call(Server.households.correct(1, Edit.of(joseph, other)))
+    })
+
+    place(olga, :baptiste, :palm, "03-01", "03-31")
+    expect ann.send(Server.offer_page.get(1)).stays.size == 2
+
+    // Each of these needs a number and a revision that agree, or a right guess.
+    make_offers(ann, "ann", olga)
+    (deal, id) = (seen(ann, 1), copy olga.send(Server.household_page.get(2)).stays[0].id)
+    for call in [
+      Server.stays.change(seen_household(olga, 2), 1, id, day("03-01"), day("03-02")),
+      Server.decisions.counter(deal, 9),
+      Server.decisions.take_back(deal),
+      Server.decisions.turn_down(deal, "No."),
+      Server.decisions.take_back_opening(deal),
+      Server.decisions.cancel(deal, 0, "No."),
+    ] {
+      _ = ann.post_call(call)
+    }
+
+    try_the_rest(ann)
+  })
+}
+
+// `two_worlds` can't make up a picture, a mailed link or a household, so the outsiders send these
+// in the scene.
 fn try_the_rest(owner: TestClient) {
   _ = owner.post_call(Server.photos.add(1, picture()))
+  _ = owner.post_call(Server.households.correct(1, Edit.of(joseph, joseph)))
+  _ = owner.post_call(Server.household_list.find(:everyone, day("03-01"), data_table.Query {}))
+  version = Seen.of(HouseholdVersion { number: 1, entries: 2 })
+  _ = owner.post_call(Server.stays.place(version, 2, day("06-01"), day("06-30")))
   _ = invited("cy")  // A visitor follows the link, and sets a password.
 }
 

@@ -2,7 +2,7 @@
 import server/backend { Now, User }
 import ../share/stage { Action, Party }
 import ../share/terms { Details }
-import ./access { Standing }
+import ./access { Lodger, Standing }
 import ./history { Entry }
 import ./listing { Listed, listed }
 import ./state { State }
@@ -14,6 +14,7 @@ pub data OfferPage {
   party: Party,
   actions: List<Action>,
   has_lapsed_request: Bool,
+  stays: List<Lodger>,
   history: List<Entry>,
   photo_ids: List<Text>,
   other_offers: List<Listed>,
@@ -30,6 +31,7 @@ export query get(user: User, db: State, now: Now, number: Int) -> OfferPage {
     has_lapsed_request: offer.stage is :accepted(deal)
       and deal.request is not none
       and deal.has_ended(offer.terms.months, now),
+    stays: caller.lodgers(db, number),
     history: history.entries(db, caller, number),
     photo_ids: caller.photo_ids(db, number),
     other_offers: caller.same_owners_offers(db, number)

@@ -6,6 +6,7 @@ import ../../share/terms { dollars }
 import ../../src/offer_page { OfferPage }
 import ./history_card { HistoryCard }
 import ./layout { Shell }
+import ./lodgers_card { LodgersCard }
 import ./next_step { NextStep }
 import ./repair_card { RepairCard }
 import ./stage_badge { StageBadge }
@@ -30,6 +31,9 @@ view OfferScreen(number: Int) at "/offers/{number}" in Shell {
   <Figures offer={@offer}/>
   <div class="with-aside">
     <div class="stack">
+      if @offer.listed.stage is :accepted(deal) and deal.opens is not none {
+        <LodgersCard lodgers={@offer.stays}/>
+      }
       <RepairCard offer={@offer}/>
       <HistoryCard offer={@offer}/>
     </div>
