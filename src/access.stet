@@ -235,6 +235,8 @@ pub fn Caller.profile(self, db: State, number: Int) -> Profile {
   }
 }
 
+pub fn Office.all_stays(self, db: State) -> List<((Int, Text), Stay)> { db.stays.all().to_list() }
+
 pub fn Office.stays_of(self, db: State, household: Int) -> List<((Int, Text), Stay)> {
   db.stays_of(household)
 }

@@ -196,7 +196,7 @@ fn expect_nights(ann: TestClient, olga: TestClient, shown: Str, in_sheet: Str) {
   (home, office) = (ann.open_tab("/offers/1"), olga.open_tab("/shelter"))
   expect home.has_text(css(".next-step"), "The lodging runs from {shown}.")
   expect office.texts(css(".nights")) == [shown]
-  office.click("Download")
+  office.click("Download agreements")
   files = office.downloads()
   expect files[files.size - 1].text().replace("\"", "").lines()[1].ends_with(in_sheet)
   home.close()

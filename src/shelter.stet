@@ -1,5 +1,6 @@
 // The lodging that the office has secured.
 import fields
+import time
 import server/backend { User }
 import ../share/nights { Nights }
 import ../share/ranking { nearest_rate }
@@ -25,4 +26,42 @@ export query agreements(user: User, db: State) -> List<Agreement> {
       nights: deal.opens.map(day => Nights(day, offer.terms.months)),
     }
   })
+}
+
+// How many people each agreement holds that night, by its offer's number. Empty ones are left out.
+export query taken(user: User, db: State, night: time.Date) -> Map<Int, Int> {
+  var people = Map<Int, Int>()
+  for ((number, _), stay) in access.reader(user).as_office().all_stays(db) {
+    if stay.nights.has(night) { people.get_or_insert(number, 0) += stay.people }
+  }
+
+  people
+}
+
+// A line of the spreadsheet. `phone` is the household's.
+pub data StayLine {
+  household: Text,
+  people: Int,
+  phone: Text?,
+  property: Text,
+  address: Text,
+  nights: Nights,
+}
+
+// Gives the earliest first.
+export query stays(user: User, db: State) -> List<StayLine> {
+  caller = access.reader(user)
+  lines = caller.as_office().all_stays(db).map((((number, _), stay)) => {
+    profile = caller.profile(db, stay.household)
+    StayLine {
+      household: profile.name,
+      people: stay.people,
+      phone: profile.phone,
+      property: caller.offer(db, number).terms.property,
+      address: caller.contact(db, number).address,
+      nights: stay.nights,
+    }
+  })
+
+  lines.sorted_by(line => line.nights.first)
 }
