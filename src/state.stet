@@ -11,12 +11,13 @@ import ../share/events { Happening, Note }
 import ../share/fund { Budget, Fund }
 import ../share/stage { Stage }
 import ../share/terms { Address, Contact, Paid, Terms }
-import ./household { Household, HouseholdEvent, Particulars, the_office }
+import ./household { Household, HouseholdEvent, Move, Particulars, the_office }
 import ./lodging { Stay }
 import ./offer { Offer }
 import ./offer_rules { Author }
 import ./record_rules
 import ./roles { Role }
+import ./stay_rules { grown }
 
 // A form shows the message that follows each `where`.
 pub type UserName = Text
@@ -182,6 +183,8 @@ pub State is saved_state.Stored {
     guard_record(before, after, edit tx, author)
     guard_limits(before, after, edit tx)
     guard_households(before, after, edit tx, author)
+    guard_stays(before, after, edit tx, author)
+    guard_beds(before, after, edit tx)
   }
 
   // These are proved too, and a release tests them on the rows that it starts with.
@@ -530,6 +533,112 @@ fn guard_households(before: State, after: State, edit tx: saved_state.Tx, author
     }),
   )
   proved require kept_record
+}
+
+// Who may change a stay, whose it is, and what that has to add to the record.
+fn guard_stays(before: State, after: State, edit tx: saved_state.Tx, author: Author) {
+  State { offers, households, stays, .. } = after
+
+  kept_placers = tx.keeps_rule(
+    "only an officer who isn't its owner changes an offer's stays, and not once it's final",
+    stays.all_changes(before.stays, ((number, _), _, _) => {
+      offers.get(number) is some(offer)
+        and author.may_judge(offer)
+        and not stay_rules.is_final(offer, tx.now)
+    }),
+  )
+  proved require kept_placers
+
+  kept_sizes = tx.keeps_rule(
+    "a stay is for one whole household, whose size then stays as it is",
+    stays.all_changes(before.stays, (_, was, now) => match (was, now) {
+      (none, some(made)) => households.get(made.household)?.size == made.people
+      (some(earlier), some(later)) =>
+        later.household == earlier.household and later.people == earlier.people
+      (_, none) => true
+    })
+      and households.all_changes(before.households, (number, was, now) => {
+        was is none or now?.size == was?.size or after.stays_of(number).is_empty()
+      }),
+  )
+  proved require kept_sizes
+
+  kept_closed = tx.keeps_rule(
+    "a closed household takes no new stay, and has none after its last night",
+    stays.all_changes(before.stays, (_, was, now) => {
+      stay = grown(was, now) else return true
+      households.get(stay.household) is some(household)
+        and (was is not none or household.last_night is none)
+        and stay_rules.ends_in_time(stay, household)
+    })
+      and households.all_changes(before.households, (number, was, now) => {
+        household = now else return true
+        household.last_night == was?.last_night
+          or after.stays_of(number).all(row => stay_rules.ends_in_time(row.1, household))
+      }),
+  )
+  proved require kept_closed
+
+  kept_recording = tx.keeps_rule(
+    "every change to a stay is recorded, for both its offer and its household",
+    stays.all_changes(before.stays, ((number, _), was, now) => {
+      (now else was) is some(stay)
+        and stay_rules.as_recorded(was, now) is some(what)
+        and newly_recorded(before, after, number) is some(:stays(news))
+        and news.changes.has(what)
+        and households.get(stay.household) is some(household)
+        and (news.name, news.people) == (household.name, household.size)
+        and new_moves(before, after, stay.household).has(Move { offer: number, what })
+    }),
+  )
+  proved require kept_recording
+}
+
+// Each stay that's added or given more nights has to fit. An agreement's beds never change, as
+// `guard_steps` says, but its nights may.
+fn guard_beds(before: State, after: State, edit tx: saved_state.Tx) {
+  State { offers, stays, .. } = after
+
+  kept_nights = tx.keeps_rule(
+    "no stay is outside the agreed nights, or those that its owner is asked for",
+    stays.all_changes(before.stays, ((number, _), was, now) => {
+      stay = grown(was, now) else return true
+      offers.get(number) is some(offer) and stay_rules.is_in_agreed_nights(stay, offer)
+    })
+      and offers.all_changes(before.offers, (number, was, now) => {
+        (some(earlier), some(later)) = (was, now) else return true
+        after.stays_at(number).all(stay => {
+          stay_rules.is_in_agreed_nights(stay, later)
+            or not stay_rules.is_in_agreed_nights(stay, earlier)
+        })
+      }),
+  )
+  proved require kept_nights
+
+  kept_beds = tx.keeps_rule(
+    "on no night does an agreement hold more people than its beds",
+    stays.all_changes(before.stays, ((number, _), was, now) => {
+      stay = grown(was, now) else return true
+      offers.get(number) is some(offer) and stay_rules.has_beds(stay, after.stays_at(number), offer)
+    }),
+  )
+  proved require kept_beds
+
+  kept_apart = tx.keeps_rule(
+    "no household has two stays on one night",
+    stays.all_changes(before.stays, (stay_key, was, now) => {
+      stay = grown(was, now) else return true
+      after.stays_of(stay.household)
+        .all(row => row.0 == stay_key or stay_rules.are_apart(row.1, stay))
+    }),
+  )
+  proved require kept_apart
+}
+
+// The changes to stays that this change added to a household's history.
+fn new_moves(before: State, after: State, household: Int) -> List<Move> {
+  key = (household, before.household_history.count_under(household))
+  inside(after.household_history.get(key) else return []).moves
 }
 
 fn has_new_entry(before: State, after: State, household: Int) -> Bool {

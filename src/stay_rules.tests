@@ -1,0 +1,169 @@
+// These break each of the rules for stays on purpose, as state.tests does for the others.
+import server/private_rows { Private }
+import server/saved_state
+import ../share/events { Happening, StayNews }
+import ../share/nights { Nights }
+import ../share/profile { People }
+import ../share/stage { Action, DayRequest, Deal }
+import ./household { HouseholdEvent, Move, the_office }
+import ./roles { Role }
+import ./samples { day, palm_court }
+import ./state { Event, State }
+
+const saved = "saved"
+
+// One change that's being made, by whom and on what day.
+data Change { db: State, author: Text, at: Moment }
+
+fn stay(household: Int, people: People, first: Str, last: Str) -> Stay {
+  Stay { household, people, nights: Nights { first: day(first), last: day(last) } }
+}
+
+// Returns `saved`, or the name of the first rule that refuses the edit. Offers 1 and 2 are Ann's,
+// each with 8 beds from March 1 to August 31, and 2 has a request for April 1. Household 1 has 5
+// people, and stay "a" at offer 1 for April. Households 2 and 3 have 3 and 4 people. Household 4
+// is closed from June 20, and has stay "d" there from June 1 to 10.
+fn verdict(
+  author: Str = "olga",
+  role: Role = :officer,
+  on: Str = "02-01",
+  make_edit: fn(edit Change),
+) -> Text {
+  var before = State {}
+  before.offers.put(1, offer_with(Deal { ..deal(), opens: day("03-01") }))
+  before.offers.put(2, offer_with(Deal {
+    ..deal(),
+    opens: day("03-01"),
+    request: DayRequest { opens: day("04-01") },
+  }))
+
+  before.households.put(1, Household { name: "Joseph", size: 5 })
+  before.households.put(2, Household { name: "Baptiste", size: 3 })
+  before.households.put(3, Household { name: "Charles", size: 4 })
+  before.households.put(4, Household { name: "Dorval", size: 1, last_night: day("06-20") })
+  before.stays.put((1, "a"), stay(1, 5, "04-01", "04-30"))
+  before.stays.put((1, "d"), stay(4, 1, "06-01", "06-10"))
+
+  at = day(on).start_of_day() + 12h
+  var change = Change { db: copy before, author, at }
+  var tx = saved_state.fake_tx(author, at, role.rank())
+  make_edit(edit change)
+  saved_state.run_rules(before, change.db, edit tx)
+  if tx.broken_rule is some(rule) { "{rule.text()}" } else { saved }
+}
+
+fn deal() -> Deal { Deal { cost: 12_000, made_at: Moment.epoch() } }
+
+fn offer_with(agreed: Deal) -> Offer {
+  Offer { owner_id: "ann", terms: palm_court, made_at: Moment.epoch(), stage: :accepted(agreed) }
+}
+
+fn Change.tell_owner(edit self, number: Int, what: Happening) {
+  Offer { terms, stage, .. } = @db.offers.get(number) else panic("there are two offers")
+  event = Event { at: @at, author_id: @author, what, note: "", terms, stage }
+  @db.history.put((number, 0), Private("ann", event))
+}
+
+fn Change.note(edit self, household: Int, moves: List<Move> = []) {
+  event = HouseholdEvent { at: @at, author_id: @author, what: :moved, moves }
+  @db.household_history.put((household, 0), Private(the_office, event))
+}
+
+// Saves or removes a stay, and records that truly.
+fn Change.set(edit self, number: Int, id: Str, now: Stay?) {
+  was = @db.stays.get((number, id))
+  what = as_recorded(was, now) else panic("there's a stay")
+  household = (now else was)?.household else panic("there's a stay")
+  Household { name, size, .. } = @db.households.get(household) else panic("there are four")
+  if now is some(later) {
+    @db.stays.put((number, id), later)
+  } else {
+    @db.stays.remove((number, id))
+  }
+
+  @tell_owner(number, :stays(StayNews { name, people: size, changes: [what] }))
+  @note(household, moves: [Move { offer: number, what }])
+}
+
+fn Change.set_household(edit self, number: Int, household: Household) {
+  @db.households.put(number, household)
+  @note(number)
+}
+
+fn Change.step(edit self, action: Action, agreed: Deal) {
+  @db.offers.put(1, Offer { ..offer_with(agreed), revision: 2 })
+  @tell_owner(1, :step(action))
+}
+
+test "only an officer who isn't its owner changes an offer's stays, and not once it's final" {
+  rule = "only an officer who isn't its owner changes an offer's stays, and not once it's final"
+  expect verdict(on: "08-31", it => it.set(1, "a", none)) == saved
+  expect verdict(on: "09-01", it => it.set(1, "a", none)) == rule
+  expect verdict(author: "ann", it => it.db.stays.remove((1, "a"))) == rule
+  expect verdict(author: "bo", role: :owner, it => it.db.stays.remove((1, "a"))) == rule
+}
+
+test "a stay is for one whole household, whose size then stays as it is" {
+  rule = "a stay is for one whole household, whose size then stays as it is"
+  expect verdict(it => it.set(1, "b", stay(2, 2, "03-01", "03-02"))) == rule
+  expect verdict(it => it.set(1, "a", stay(1, 4, "04-01", "04-30"))) == rule
+  expect verdict(it => it.set(1, "a", stay(2, 5, "04-01", "04-30"))) == rule
+  expect verdict(it => it.set_household(1, Household { name: "Joseph", size: 4 })) == rule
+  expect verdict(it => it.set_household(2, Household { name: "Baptiste", size: 4 })) == saved
+}
+
+test "a closed household takes no new stay, and has none after its last night" {
+  rule = "a closed household takes no new stay, and has none after its last night"
+  expect verdict(it => it.set(1, "d", stay(4, 1, "05-01", "06-20"))) == saved
+  expect verdict(it => it.set(1, "d", stay(4, 1, "06-01", "06-21"))) == rule
+  expect verdict(it => it.set(1, "e", stay(4, 1, "03-01", "03-02"))) == rule
+  closed = Household { name: "Joseph", size: 5, last_night: day("04-30") }
+  expect verdict(it => it.set_household(1, closed)) == saved
+  expect verdict(it => it.set_household(1, Household { ..closed, last_night: day("04-29") }))
+    == rule
+}
+
+test "every change to a stay is recorded, for both its offer and its household" {
+  rule = "every change to a stay is recorded, for both its offer and its household"
+  april = stay(1, 5, "04-01", "04-30").nights
+  news = StayNews { name: "Joseph", people: 5, changes: [:removed(april)] }
+  slip = each(0..5)
+  expect verdict(it => {
+    it.set(1, "a", none)
+    match slip {
+      0 => it.db.history.remove((1, 0))
+      1 => it.db.household_history.remove((1, 0))
+      2 => it.note(1, moves: [Move { offer: 2, what: :removed(april) }])
+      3 => it.tell_owner(1, :stays(StayNews { ..news, changes: [:added(april)] }))
+      else => it.tell_owner(1, :stays(StayNews { ..news, name: "Charles" }))
+    }
+  }) == rule
+}
+
+test "no stay is outside the agreed nights, or those that its owner is asked for" {
+  rule = "no stay is outside the agreed nights, or those that its owner is asked for"
+  expect verdict(it => it.set(1, "b", stay(2, 3, "03-01", "08-31"))) == saved
+  expect verdict(it => it.set(1, "b", stay(2, 3, "02-28", "03-01"))) == rule
+  expect verdict(it => it.set(1, "a", stay(1, 5, "04-01", "09-01"))) == rule
+  expect verdict(it => it.set(2, "b", stay(2, 3, "04-01", "08-31"))) == saved
+  expect verdict(it => it.set(2, "b", stay(2, 3, "03-31", "08-31"))) == rule
+
+  expect verdict(it => it.step(:set_opening, Deal { ..deal(), opens: day("04-01") })) == saved
+  opens = each(some(day("04-02")), some(day("2026-12-10")), none)
+  expect verdict(it => it.step(:set_opening, Deal { ..deal(), opens })) == rule
+  asking = Deal { ..deal(), opens: day("03-01"), request: DayRequest { opens } }
+  expect verdict(it => it.step(:request_opening, asking)) == rule
+}
+
+test "on no night does an agreement hold more people than its beds" {
+  rule = "on no night does an agreement hold more people than its beds"
+  expect verdict(it => it.set(1, "c", stay(3, 4, "05-01", "05-31"))) == saved
+  expect verdict(it => it.set(1, "c", stay(3, 4, "04-30", "05-31"))) == rule
+  expect verdict(it => it.set(1, "c", stay(3, 4, "03-01", each("04-01", "05-31")))) == rule
+}
+
+test "no household has two stays on one night" {
+  rule = "no household has two stays on one night"
+  expect verdict(it => it.set(2, "b", stay(1, 5, "05-01", "05-31"))) == saved
+  expect verdict(it => it.set(2, "b", stay(1, 5, each("04-01", "04-30"), "05-31"))) == rule
+}
