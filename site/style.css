@@ -60,8 +60,12 @@ td .actions { flex-wrap: nowrap; justify-content: end }
 /* A tablet has no room for everything, and the buttons matter most. */
 @media (min-width: 40rem) and (max-width: 68rem) {
   .ranking :is(th, td):nth-child(2), .account-link > .wide-only { display: none }
-  .ranking th, .ranking th * { white-space: normal }
+  .ranking th, .ranking th *, .agreements :is(.lodging, .tonight) { white-space: normal }
 }
+
+/* An officer's six links need the room that their icons take, and then the app's name. */
+@media (min-width: 48rem) and (max-width: 68rem) { .office-links svg { display: none } }
+@media (min-width: 48rem) and (max-width: 54rem) { header:has(.office-links) .brand { display: none } }
 
 /* Dialogs */
 dialog.decision { width: 32rem; overflow-wrap: anywhere }

@@ -34,7 +34,7 @@ test "an officer is shown what closing will free, and each offer gets one entry 
     wait(1m)
     since = checkpoint()
     tab = olga.open_tab("/households/1")
-    tab.click("Gone home")
+    tab.click("Close (gone home)")
     tab.type("Last night", "2027-04-10")
     expect tab.texts(css(".freed li")) == [
       "Palm Court, Apr 10, 2027 to Apr 20, 2027, will end on Apr 10, 2027.",

@@ -2,12 +2,15 @@
 import test_tabs { css }
 import time
 import server/scenarios { TestClient, anonymous, wait }
+import ../share/profile { Profile }
 import ../share/terms { Beds, Cost, Months, Name, Terms }
 import ./account { joined, signed_in }
-import ./samples { checked_offer, details, officer_with, palm_court, seen }
+import ./samples { checked_offer, day, details, officer_with, palm_court, seen, seen_household }
 import ./decisions
 import ./history
+import ./households
 import ./offers
+import ./stays
 
 // Starts the server and runs a scene.
 pub fn play(scene: fn()) {
@@ -64,7 +67,22 @@ pub fn busy_island() -> (TestClient, TestClient) {
     property: "River House",
   })))
 
+  place_some_households(olga)
   (olga, copy owners[3])
+}
+
+fn place_some_households(olga: TestClient) {
+  _ = olga.send(Server.households.record(samples.joseph))
+  for name in ["Marie-Ange Baptiste and her grandchildren", "Charles", "Dorval"] {
+    _ = olga.send(Server.households.record(Profile { name, size: 3, phone: none }))
+  }
+
+  stays = [
+    (1, "03-01", "03-20"), (1, "05-01", "08-31"), (2, "03-01", "03-12"), (4, "03-01", "11-30"),
+  ]
+  for (household, first, last) in stays {
+    olga.send(Server.stays.place(seen_household(olga, household), 1, day(first), day(last)))
+  }
 }
 
 test "every screen opens without an error" with scenarios, test_tabs {
@@ -80,6 +98,8 @@ test "every screen opens without an error" with scenarios, test_tabs {
       (copy olga, "/offers", "All offers"),
       (copy olga, "/offers/1", "Hibiscus Guesthouse"),
       (copy olga, "/shelter", "Shelter"),
+      (copy olga, "/households", "Households"),
+      (copy olga, "/households/1", "Joseph"),
       (copy olga, "/budget", "Budget"),
       (signed_in("admin"), "/people", "People"),
     ]

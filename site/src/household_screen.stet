@@ -26,7 +26,7 @@ view HouseholdScreen(number: Int) at "/households/{number}" in Shell {
       <p>"Household {number} · {wording.people(@profile.size)}"</p>
     </hgroup>
     if @household.last_night is none {
-      <button on.click={@is_closing = true}>"Gone home"</button>
+      <button on.click={@is_closing = true}>"Close (gone home)"</button>
     } else {
       <button on.click={await Server.closing.reopen(@decision.seen)}>"Reopen"</button>
     }

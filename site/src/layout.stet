@@ -49,7 +49,7 @@ pub view Shell(children: view()) in Layout {
 }
 
 view OfficeLinks() {
-  <nav>
+  <nav class="office-links">
     <a href="/" aria-current={current("")}><Icon name={icons.list_ordered}/>"Board"</a>
     <a href="/offers" aria-current={current("offers")}><Icon name={icons.house}/>"Offers"</a>
     <a href="/shelter" aria-current={current("shelter")}>

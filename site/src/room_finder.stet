@@ -22,7 +22,7 @@ pub view RoomFinder(household: HouseholdPage, seen: Seen<HouseholdVersion>) {
   if household.last_night is none {
     <div class="card stack rooms">
       <h2><Icon name={icons.search}/>"Find room"</h2>
-      <Field label="From the night of" type="date" value={edit @first}/>
+      <Field label="From the night of" type="date" value={edit @first} data-never-store=""/>
       if @first is some(night) {
         if household.stays.first_where(it => it.nights.has(night)) is some(stay) {
           <p class="muted">

@@ -83,11 +83,16 @@ view AgreementTable(agreements: List<Agreement>, taken: Map<Int, Int>?, today: t
     column("tonight", "Tonight", has_data: false),
     column("cost", "Repair"),
     column("rate", "Per bed per month"),
-    column("nights.first", "Nights"),
+    column("nights.first", "Nights", cell_class: "wrap"),
   ]
   live table = data_table.table(agreements, it => "{it.offer.number}", @columns)
 
-  <data_table.Table table={@table} label="Agreements" empty="No offer has been accepted yet.">
+  <data_table.Table
+    table={@table}
+    label="Agreements"
+    class="agreements"
+    empty="No offer has been accepted yet."
+  >
     view cell(agreement, field) {
       match field {
         "offer.property" => <PropertyCell offer={agreement.offer}/>

@@ -22,7 +22,12 @@ pub view StaysCard(household: HouseholdPage, seen: Seen<HouseholdVersion>) {
 
   <div class="card stack stays">
     <h2><Icon name={icons.bed_double}/>"Stays"</h2>
-    <data_table.Table table={@table} label="Stays" empty="This household has no stays.">
+    <data_table.Table
+      table={@table}
+      label="Stays"
+      class="in-pane"
+      empty="This household has no stays."
+    >
       view cell(stay, field) {
         match field {
           "property" => <PlaceCell number={stay.number} property={stay.property} area={stay.area}/>
