@@ -153,6 +153,11 @@ pub Lodger is fields.Fields
 // This and the offer's history are all that an owner learns of any household. Gives the earliest
 // first.
 pub fn Caller.lodgers(self, db: State, number: Int) -> List<Lodger> {
+  claim if succeeds and not @is_officer {
+    db.offers.row(number)?.owner_id == @id
+      and every lodger in result { is_lodger_at(db, number, lodger) }
+  }
+
   _ = @offer(db, number)
   lodgers = db.stays_at(number).map(stay => Lodger {
     name: db.households.get(stay.household)?.name else panic("no household is deleted"),
@@ -162,6 +167,17 @@ pub fn Caller.lodgers(self, db: State, number: Int) -> List<Lodger> {
   })
 
   lodgers.sorted_by(lodger => lodger.nights.first)
+}
+
+// Whether it's just the name, size and nights of one of that offer's stays.
+pub spec fn is_lodger_at(db: State, number: Int, lodger: Lodger) -> Bool {
+  lodger.household is none and any stay_key: (Int, Text) {
+    stay_key.0 == number
+      and db.stays.row(stay_key) is some(stay)
+      and db.households.row(stay.household)?.name == lodger.name
+      and stay.people == lodger.people
+      and stay.nights == lodger.nights
+  }
 }
 
 pub data Standing { place: Int, mark: Mark }

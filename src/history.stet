@@ -36,18 +36,8 @@ pub fn record(
   what: Happening,
   note: Note = "",
 ) {
-  event = Event {
-    at: tx.now,
-    author_id: tx.user_id,
-    what,
-    note,
-    terms: offer.terms,
-    stage: offer.stage,
-    paid: offer.paid,
-  }
-
   position = db.history.count_under(number)
-  db.history.insert((number, position), Private(offer.owner_id, event))
+  db.history.insert((number, position), new_entry(tx, offer, what, note))
   if tx.user_id != offer.owner_id {
     notices.tell_owner(edit tx, number, offer, what)
     return
@@ -61,6 +51,18 @@ pub fn record(
     check_room_on_board(db, offer.owner_id, what)
     db.unread.insert((number, position), tx.now)
   }
+}
+
+pub fn new_entry(tx: Tx, offer: Offer, what: Happening, note: Note) -> Private<Event> {
+  Private(offer.owner_id, Event {
+    at: tx.now,
+    author_id: tx.user_id,
+    what,
+    note,
+    terms: offer.terms,
+    stage: offer.stage,
+    paid: offer.paid,
+  })
 }
 
 fn check_room_on_board(db: State, owner_id: Str, what: Happening) {

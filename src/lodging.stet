@@ -30,10 +30,43 @@ pub type Trouble = not_agreed | not_asked_for | other_stay | too_few_beds
 
 pub data Obstacle { night: time.Date, trouble: Trouble }
 
+// What the ticket refuses a night for, written apart from the code that looks for one.
+pub spec fn has_trouble(
+  lodging: Lodging,
+  night: time.Date,
+  guests: [Stay],
+  others: [Stay],
+  trouble: Trouble,
+) -> Bool {
+  match trouble {
+    :not_agreed => night < lodging.agreed.first or night > lodging.agreed.last
+    :not_asked_for => not (lodging.asked is some(asked) and asked.first <= night <= asked.last)
+    :other_stay => any other in others { other.nights.first <= night <= other.nights.last }
+    :too_few_beds => people_in(guests, night) > lodging.beds
+  }
+}
+
+pub spec fn people_in(stays: [Stay], night: time.Date) -> Int {
+  stays.sum(stay => if stay.nights.first <= night <= stay.nights.last { stay.people } else { 0 })
+}
+
 // The earliest of the wanted nights that can't be had. `guests` is all the agreement's stays,
 // including the wanted one, and `others` is the household's other stays.
 pub fn Lodging.first_obstacle(self, wanted: Nights, guests: [Stay], others: [Stay]) -> Obstacle? {
   require wanted.first <= wanted.last
+
+  // The reason that's given is true of the night that's named.
+  claim if result is some(found) {
+    wanted.first <= found.night <= wanted.last
+      and has_trouble(self, found.night, guests, others, found.trouble)
+  }
+
+  // No trouble is missed, and none comes sooner.
+  claim every night: time.Date, trouble: Trouble {
+    if wanted.first <= night <= wanted.last and has_trouble(self, night, guests, others, trouble) {
+      result is some(found) and found.night <= night
+    }
+  }
 
   not_asked_for = if @asked is some(asked) { first_outside(wanted, asked) } else { wanted.first }
   var earliest = earlier(none, first_outside(wanted, @agreed), :not_agreed)
@@ -60,12 +93,29 @@ fn earlier(found: Obstacle?, night: time.Date?, trouble: Trouble) -> Obstacle? {
 }
 
 fn first_outside(wanted: Nights, allowed: Nights) -> time.Date? {
+  require wanted.first <= wanted.last
+  claim if result is some(found) { wanted.has(found) and not allowed.has(found) }
+  claim every night: time.Date {
+    if wanted.has(night) and not allowed.has(night) { result is some(found) and found <= night }
+  }
+
   if not allowed.has(wanted.first) { return wanted.first }
   if wanted.last <= allowed.last { return none }
   allowed.last.plus_days(1) else panic("a later night is wanted")
 }
 
 fn first_shared(wanted: Nights, others: [Stay]) -> time.Date? {
+  require wanted.first <= wanted.last
+  claim if result is some(found) {
+    wanted.has(found) and any other in others { other.nights.has(found) }
+  }
+
+  claim every night: time.Date {
+    if wanted.has(night) and any other in others { other.nights.has(night) } {
+      result is some(found) and found <= night
+    }
+  }
+
   others
     .filter(other => other.nights.first <= wanted.last and wanted.first <= other.nights.last)
     .map(other => max(other.nights.first, wanted.first))
@@ -74,6 +124,59 @@ fn first_shared(wanted: Nights, others: [Stay]) -> time.Date? {
 
 // The beds only fill up on a night when somebody arrives, so the rest needn't be counted.
 fn first_crowded(wanted: Nights, guests: [Stay], beds: Beds) -> time.Date? {
-  arrivals = Set.of(guests.map(stay => max(stay.nights.first, wanted.first)))
-  arrivals.keys().filter(night => night <= wanted.last and beds_taken(guests, night) > beds).min()
+  claim if result is some(found) { wanted.has(found) and people_in(guests, found) > beds }
+  claim every night: time.Date {
+    if wanted.has(night) and people_in(guests, night) > beds {
+      result is some(found) and found <= night
+    }
+  }
+
+  nights = arrivals(guests, wanted.first)
+  nights.filter(night => night <= wanted.last and beds_taken(guests, night) > beds).min()
+}
+
+// The nights on which stays begin, each once. One that has begun by `from` counts from then.
+fn arrivals(guests: [Stay], from: time.Date) -> List<time.Date> {
+  claim every night in result { from <= night }
+  claim every night: time.Date {
+    if from <= night and people_in(guests, night) > 0 {
+      any arrival in result {
+        arrival <= night and people_in(guests, night) <= people_in(guests, arrival)
+      }
+    }
+  }
+
+  nights = Set.of(guests.map(stay => max(stay.nights.first, from))).keys()
+  prove every stay in guests { nights.has(max(stay.nights.first, from)) }
+  prove every night: time.Date {
+    if from <= night and people_in(guests, night) > 0 {
+      any arrival in nights {
+        arrival <= night and people_in(guests, night) <= people_in(guests, arrival)
+      }
+    }
+  } by {
+    if from <= night and people_in(guests, night) > 0 {
+      last_arrival_is_as_full(guests, from, night)
+    }
+  }
+
+  nights
+}
+
+// Everyone who is there on a night was there when the last of them arrived.
+proof fn last_arrival_is_as_full(guests: [Stay], from: time.Date, night: time.Date) {
+  require from <= night, people_in(guests, night) > 0
+  claim any stay in guests {
+    arrival = max(stay.nights.first, from)
+    arrival <= night and people_in(guests, night) <= people_in(guests, arrival)
+  }
+
+  latest =
+    guests.filter(stay => stay.nights.has(night)).max_by(stay => stay.nights.first) else return
+  arrival = max(latest.nights.first, from)
+  prove every stay in guests {
+    if stay.nights.has(night) { stay.nights.has(arrival) }
+  }
+
+  prove guests.has(latest) and people_in(guests, night) <= people_in(guests, arrival)
 }

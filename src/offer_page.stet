@@ -2,9 +2,10 @@
 import server/backend { Now, User }
 import ../share/stage { Action, Party }
 import ../share/terms { Details }
-import ./access { Lodger, Standing }
+import ./access { Lodger, Standing, is_lodger_at }
 import ./history { Entry }
 import ./listing { Listed, listed }
+import ./roles { Role }
 import ./state { State }
 
 // `party` is the side that the reader is on, and `actions` is what they can do now.
@@ -21,6 +22,11 @@ pub data OfferPage {
 }
 
 export query get(user: User, db: State, now: Now, number: Int) -> OfferPage {
+  claim if succeeds and user.role < Role.officer.rank() {
+    db.offers.row(number)?.owner_id == user.id
+      and every lodger in result.stays { is_lodger_at(db, number, lodger) }
+  }
+
   caller = access.reader(user)
   offer = caller.offer(db, number)
   OfferPage {

@@ -5,6 +5,7 @@ import ../share/nights { Nights }
 import ../share/terms { Months }
 import ./access { Caller }
 import ./state { State }
+import ./stay_rules
 
 // This is for when the office sets the day or asks to. Stays then have to fit the nights that it
 // asked for, so an owner's yes needs no check.
@@ -15,6 +16,10 @@ pub fn check_keeps_stays(
   opens: time.Date?,
   months: Months,
 ) {
+  claim if succeeds {
+    every stay in db.stays_at(number) { stay_rules.is_in_months(stay, opens, months) }
+  }
+
   nights = opens.map(day => Nights(day, months))
   stranded = db.stays_at(number).filter(stay => nights?.covers(stay.nights) != true)
   if stranded.is_empty() { return }

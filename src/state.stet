@@ -119,10 +119,32 @@ pub fn State.unread_from(self, owner_id: Str) -> Int {
   @offers.all_with_key(it => it.owner, owner_id).keys().sum(number => @unread.count_under(number))
 }
 
-pub fn State.stays_at(self, offer: Int) -> List<Stay> { @stays.all().under(offer).values() }
+pub fn State.stays_at(self, offer: Int) -> List<Stay> {
+  // The rules count the beds by this, so they'd all pass if it lost a stay.
+  claim every stay_key: (Int, Text) {
+    if stay_key.0 == offer and @stays.row(stay_key) is some(stay) { result.has(stay) }
+  }
+
+  claim result.size == @stays.count_under(offer)
+  claim every stay in result {
+    any stay_key: (Int, Text) { stay_key.0 == offer and @stays.row(stay_key) == stay }
+  }
+
+  @stays.all().under(offer).values()
+}
 
 // Each has its key in `stays`.
 pub fn State.stays_of(self, household: Int) -> List<((Int, Text), Stay)> {
+  claim every (stay_key, stay) in result {
+    @stays.row(stay_key) == stay and stay.household == household
+  }
+
+  claim every stay_key: (Int, Text) {
+    if @stays.row(stay_key) is some(stay) and stay.household == household {
+      result.has((stay_key, stay))
+    }
+  }
+
   @stays.all_with_key(it => it.household, household).to_list()
 }
 
@@ -218,13 +240,15 @@ pub State is saved_state.Stored {
     )
     proved require kept_within_budget
 
-    kept_numbering = checks.keeps_rule(
-      "offers are numbered from 1, with no gaps",
-      offers.all_changes(before.offers, (number, was, _) => {
-        was is not none or 1 <= number <= offers.size()
-      }),
-    )
+    has_no_gaps = offers.all_changes(before.offers, (number, was, _) => {
+      was is not none or 1 <= number <= offers.size()
+    })
+
+    kept_numbering = checks.keeps_rule("offers are numbered from 1, with no gaps", has_no_gaps)
     proved require kept_numbering
+
+    // The first of these is a step toward the second, which isn't proved of a start without it.
+    proved require if checks.have_passed() { has_no_gaps }
     proved require if before.is_numbered_from_one() and checks.have_passed() {
       after.is_numbered_from_one()
     }
@@ -579,19 +603,30 @@ fn guard_stays(before: State, after: State, edit tx: saved_state.Tx, author: Aut
   )
   proved require kept_closed
 
-  kept_recording = tx.keeps_rule(
-    "every change to a stay is recorded, for both its offer and its household",
+  kept_news = tx.keeps_rule(
+    "every change to a stay is in its offer's record",
     stays.all_changes(before.stays, ((number, _), was, now) => {
       (now else was) is some(stay)
         and stay_rules.as_recorded(was, now) is some(what)
         and newly_recorded(before, after, number) is some(:stays(news))
         and news.changes.has(what)
         and households.get(stay.household) is some(household)
-        and (news.name, news.people) == (household.name, household.size)
-        and new_moves(before, after, stay.household).has(Move { offer: number, what })
+        and news.name == household.name
+        and news.people == household.size
     }),
   )
-  proved require kept_recording
+  proved require kept_news
+
+  kept_moves = tx.keeps_rule(
+    "every change to a stay is in its household's record",
+    stays.all_changes(before.stays, ((number, _), was, now) => {
+      (now else was) is some(stay)
+        and stay_rules.as_recorded(was, now) is some(what)
+        and new_household_event(before, after, stay.household) is some(event)
+        and event.moves.has(Move { offer: number, what })
+    }),
+  )
+  proved require kept_moves
 }
 
 // Each stay that's added or given more nights has to fit. An agreement's beds never change, as
@@ -635,10 +670,11 @@ fn guard_beds(before: State, after: State, edit tx: saved_state.Tx) {
   proved require kept_apart
 }
 
-// The changes to stays that this change added to a household's history.
-fn new_moves(before: State, after: State, household: Int) -> List<Move> {
+// What this change added to a household's history, if anything.
+fn new_household_event(before: State, after: State, household: Int) -> HouseholdEvent? {
   key = (household, before.household_history.count_under(household))
-  inside(after.household_history.get(key) else return []).moves
+  if before.household_history.has(key) { return none }
+  inside(try after.household_history.get(key))
 }
 
 fn has_new_entry(before: State, after: State, household: Int) -> Bool {

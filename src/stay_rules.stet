@@ -34,7 +34,7 @@ pub fn is_in_agreed_nights(stay: Stay, offer: Offer) -> Bool {
     and (deal.request is none or is_in_months(stay, deal.request?.opens, offer.terms.months))
 }
 
-fn is_in_months(stay: Stay, opens: time.Date?, months: Months) -> Bool {
+pub fn is_in_months(stay: Stay, opens: time.Date?, months: Months) -> Bool {
   opens is some(day)
     and day <= stay.nights.first
     and day.plus_months(months) is some(free_from)

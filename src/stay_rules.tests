@@ -123,21 +123,33 @@ test "a closed household takes no new stay, and has none after its last night" {
     == rule
 }
 
-test "every change to a stay is recorded, for both its offer and its household" {
-  rule = "every change to a stay is recorded, for both its offer and its household"
+// The verdict on removing Joseph's stay, with a slip in how that's recorded.
+fn removal_with(slip: fn(edit Change)) -> Text {
+  verdict(it => {
+    it.set(1, "a", none)
+    slip(edit it)
+  })
+}
+
+test "every change to a stay is in its offer's record" {
+  rule = "every change to a stay is in its offer's record"
+  expect removal_with(it => it.db.history.remove((1, 0))) == rule
   april = stay(1, 5, "04-01", "04-30").nights
   news = StayNews { name: "Joseph", people: 5, changes: [:removed(april)] }
-  slip = each(0..5)
-  expect verdict(it => {
-    it.set(1, "a", none)
-    match slip {
-      0 => it.db.history.remove((1, 0))
-      1 => it.db.household_history.remove((1, 0))
-      2 => it.note(1, moves: [Move { offer: 2, what: :removed(april) }])
-      3 => it.tell_owner(1, :stays(StayNews { ..news, changes: [:added(april)] }))
-      else => it.tell_owner(1, :stays(StayNews { ..news, name: "Charles" }))
-    }
-  }) == rule
+  expect removal_with(it => it.tell_owner(1, :stays(news))) == saved
+  wrong = each(
+    StayNews { ..news, changes: [:added(april)] },
+    StayNews { ..news, name: "Charles" },
+    StayNews { ..news, people: 4 },
+  )
+  expect removal_with(it => it.tell_owner(1, :stays(wrong))) == rule
+}
+
+test "every change to a stay is in its household's record" {
+  rule = "every change to a stay is in its household's record"
+  expect removal_with(it => it.db.household_history.remove((1, 0))) == rule
+  elsewhere = Move { offer: 2, what: :removed(stay(1, 5, "04-01", "04-30").nights) }
+  expect removal_with(it => it.note(1, moves: [elsewhere])) == rule
 }
 
 test "no stay is outside the agreed nights, or those that its owner is asked for" {

@@ -11,8 +11,10 @@ import ./household { Household, Move }
 import ./household_history { HouseholdVersion }
 import ./lodging { Lodging, Stay }
 import ./offer { Offer }
+import ./roles { Role }
 import ./state { State }
 import ./stay_refusals
+import ./stay_rules
 
 export mutation place(
   _: Staff,
@@ -84,6 +86,10 @@ export mutation remove(
 }
 
 pub fn offer_to_change(db: State, tx: Tx, number: Int) -> Offer {
+  claim if succeeds {
+    db.offers.row(number) == result and may_change_stays(result, tx)
+  }
+
   offer = access.writer(tx).offer_to_place_at(db, number)
   if offer.is_final(tx.now) {
     fail calls.invalid(
@@ -92,6 +98,12 @@ pub fn offer_to_change(db: State, tx: Tx, number: Int) -> Offer {
   }
 
   offer
+}
+
+pub spec fn may_change_stays(offer: Offer, tx: Tx) -> Bool {
+  tx.role >= Role.officer.rank()
+    and tx.user_id != offer.owner_id
+    and not stay_rules.is_final(offer, tx.now)
 }
 
 fn saved_stay(db: State, household: Int, number: Int, id: Str) -> Stay {
@@ -110,12 +122,30 @@ fn in_order(first: time.Date, last: time.Date) -> Nights {
 // The stay is already in the table, and a refusal takes it out again. The store runs one change at
 // a time, so the beds that this finds free are still free when it saves.
 fn check_fits(db: State, number: Int, id: Str, stay: Stay, offer: Offer, household: Household) {
+  claim if succeeds { fits(db, number, id, stay, offer) }
+
   lodging = Lodging.of(offer)
     else fail calls.invalid("{offer.terms.property} isn't an agreement with an opening day.")
   guests = db.stays_at(number)
   others = db.stays_of(stay.household).filter(row => row.0 != (number, id)).map(row => row.1)
-  obstacle = lodging.first_obstacle(stay.nights, guests, others) else return
-  fail calls.invalid(stay_refusals.explain(obstacle, lodging, guests, offer, household))
+  if lodging.first_obstacle(stay.nights, guests, others) is some(obstacle) {
+    fail calls.invalid(stay_refusals.explain(obstacle, lodging, guests, offer, household))
+  }
+
+  prove stay_rules.has_beds(stay, guests, offer)
+}
+
+// What the saved rules ask of it.
+spec fn fits(db: State, number: Int, id: Str, stay: Stay, offer: Offer) -> Bool {
+  opaque
+
+  stay_rules.is_in_agreed_nights(stay, offer)
+    and stay_rules.has_beds(stay, db.stays_at(number), offer)
+    and every other_key: (Int, Text) {
+      if db.stays.row(other_key) is some(other) and other.household == stay.household {
+        other_key == (number, id) or stay_rules.are_apart(other, stay)
+      }
+    }
 }
 
 fn record(
@@ -127,9 +157,9 @@ fn record(
   household: Household,
   what: StayChange,
 ) {
-  news = StayNews { name: household.name, people: stay.people, changes: [what] }
+  news = StayNews { name: household.name, people: household.size, changes: [what] }
   history.record(edit db, edit tx, number, offer, :stays(news))
-  household_history.record(edit db, tx, stay.household, :moved, moves: [
-    Move { offer: number, what },
-  ])
+  moves: List<Move> = [Move { offer: number, what }]
+  prove moves.has(Move { offer: number, what })
+  household_history.record(edit db, tx, stay.household, :moved, moves: moves)
 }
