@@ -2,7 +2,9 @@
 
 A hurricane recovery board. Owners of damaged guesthouses and spare apartments offer months of lodging in return for a repair. Officers set the budget and check each estimate, and the board ranks the offers by cost per bed per month and marks those that fit the remaining money. An officer accepts an offer or counters with more months, and the owner agrees or declines. An offer that's checked below its owner's estimate always needs a counter. The office can then see how many beds will be open, month by month.
 
-**If a repair is late, the office must move its opening day in time, or get the owner's yes.** Once that day is over in every time zone, moving or clearing it is only a request, which the owner may decline.
+Officers then place households in those beds. The Households screen opens on those who lack a bed in the next 30 nights. A household's own screen finds it room, and changes its stays or closes it when it goes home. Shelter shows the beds that are taken and free tonight, and downloads the stays. An owner sees the name, size and nights of each household at their property, and is mailed when a stay changes.
+
+**If a repair is late, the office must move its opening day in time, or get the owner's yes.** Once that day is over in every time zone, moving or clearing it is only a request, which the owner may decline. Either is refused while a stay would fall outside the new nights.
 
 Before accepting or countering, an officer is told of any other repair that's promised at the same address. Only letters and digits are compared, ignoring case, so **other spellings aren't caught**: "14, bay road." matches "14 Bay Road", but "14 Bay Rd" doesn't.
 
@@ -15,7 +17,7 @@ NOTES.md has the rules, and the choices that were made where the brief is silent
 
 Open http://127.0.0.1:8080, sign in as that admin, set the budget, and invite officers on the People screen. Owners join by themselves, with a code that's mailed to them. `SMTP=log` prints each mail instead of sending it. The server also starts with no settings, but then nobody can join. Admins give out roles, and can demote or disable each other.
 
-To work on it, use `stet run --watch`, `stet test` and `stet prove`. The first two need Node 22.15 or later, and some tests need Chromium.
+To work on it, use `stet run --watch`, `stet test` and `stet prove`. The first two need Node 22.15 or later, some tests need Chromium, and one script needs Python 3.9.
 
 ## What's proved
 
@@ -35,6 +37,17 @@ For every change that the server can save, by any route:
 - An owner makes at most 300 recorded changes in a day, apart from agreeing, declining and withdrawing. That they're allowed that many is only tested.
 - No offer is deleted. Each change to an offer, its contact details, its photos or the budget adds an entry at the end of the record. The entry has the true author and time, names what happened, and has the figures that the change left. No entry is ever changed. That it keeps a note's words as they were typed is only tested.
 
+For every change to a household or a stay, by any route:
+- A stay is added or given more nights only if, on each of its nights, everyone at that agreement then fits its beds, and its household has no other stay. Any other change to a stay only gives up nights, and an agreement's beds never change.
+- A stay is within the agreed nights, and within those that a waiting request asks for. No change to an offer leaves one outside them.
+- A stay is for one whole household, whose size changes only while it has no stays.
+- A closed household takes no new stay, and has none after its last night.
+- Only an officer changes a household. Only an officer who isn't its owner changes an offer's stays, and not once its last night is over in every time zone.
+- No household is deleted. Each change to one adds an entry at the end of its record, with the true author and time, and no entry is ever changed. Each change to a stay is listed, with its old and new nights, in both the household's record and the offer's. That an entry lists nothing else, and what a household's entry says of its details or its closing, are only tested.
+
+For a stay that doesn't fit:
+- Given an agreement's nights and the stays, the check finds the earliest night that's outside those nights, short of beds or in another stay, with a reason that's true of it. If there's no such night, it finds none. Wording the refusal, and using that check to find room, are only tested.
+
 For decisions:
 - A decision is saved only if the offer still has the revision that the person sent, and then it's just that step on just that offer. Every step but an owner's edit has to go through that test. This stops at code that would write an offer's row by hand, which only the rules above would limit. That the page sends the revision that it showed is only tested.
 - A step is refused for money only if the remaining money doesn't cover what it adds. An owner's step never is.
@@ -47,7 +60,8 @@ For the ranking, from the saved offers to the board that an officer is sent:
 
 For what's private:
 - Only an officer is sent the board. An address, a phone number, a history or a photo is opened only for an officer or the offer's owner.
-- Changing the budget, or what's been spent of it, changes nothing in an owner's replies or refusals but their own mark. That covers the queries that src/privacy.stet lists, which today are all that an owner can call and that read the offers or the fund. It says nothing of how long a reply takes, and what a mutation sends back is only tested.
+- Changing the budget, or what's been spent of it, changes nothing in an owner's replies or refusals but their own mark. That covers the queries that src/privacy.stet lists, which today are all that an owner can call and that read the offers, the fund or the households. It says nothing of how long a reply takes, and what a mutation sends back is only tested.
+- In those same queries, no change to the saved households or stays changes an owner's replies, apart from the list of stays on their own offer. Each item of that is just the name, size and nights of a stay there. That the offer's history and the mail tell them no more is only tested.
 
 These proofs rest on Stet's store, which runs one change at a time, and on its sign-in. They say nothing of a call that panics, which saves nothing. The rules for a change don't judge rows that were saved before the rule was added, but a new release won't start unless the fund's totals and the offers' numbers are right.
 
@@ -59,20 +73,23 @@ These proofs rest on Stet's store, which runs one change at a time, and on its s
 ## What's only tested
 
 - That a fair move goes ahead, and that each route takes the step that it's named for. Random moves are played against both the server and a plain model.
+- That a stay which fits is saved, that an owner's yes goes ahead whatever the stays, and that closing frees just the later nights. Random placements are played against a model that goes night by night, which also judges finding room, who needs beds and the beds that are taken.
 - People acting at the same moment, screens and edit forms that are out of date, lost replies, and a server that's killed.
-- That an owner is sent nothing of what's in another's offer, and nothing of the budget by a mutation. The access test prints "Not tested" for board/overview, since an owner gets nothing from it to compare. That they get nothing is proved.
-- The figures and lists that the page shows, including the previews in its dialogs, the shelter figures and the spreadsheet.
+- That an owner is sent nothing of what's in another's offer, and nothing of the budget by a mutation. The access test prints "Not tested" for board/overview, since an owner gets nothing from it to compare. That they get nothing is proved. It also says that it didn't try every search of the households, none of which an owner may make.
+- The figures and lists that the page shows, including the previews in its dialogs, the shelter figures and the spreadsheets.
 - That Accept and Counter name the other repairs at an address, even when two officers act together.
 - That each entry in a history is shown as the owner's or the office's, and that a dialog says where its offer has gone.
 - That an owner's note reaches the board, and stays until an officer has been shown it.
 - Accounts and roles, mail, the range of opening days, and the other limits on offers, messages and photos.
+
+test/many_households.py times the built server with 2,000 households and 4,000 stays. No call took over 25 ms here. An offer's page has its whole history, so with all 2,000 at one agreement it took two seconds to draw at a phone's speed.
 
 The limit of 500 MB on one owner's photos is left to Stet's store, and isn't tested here.
 
 ## Reading the code
 
 - share/ has the types that both sides use, and the ranking.
-- src/ is the server. Start with offer.stet for an offer's steps, state.stet for the data and its rules, and access.stet for who may see and do what. The files that end in _rules.stet judge that code, and are written apart from it. The .tests files beside them play several people against the real page.
+- src/ is the server. Start with offer.stet for an offer's steps, lodging.stet and stays.stet for placing households, state.stet for the data and its rules, and access.stet for who may see and do what. The files that end in _rules.stet judge that code, and are written apart from it. The .tests files beside them play several people against the real page.
 - site/src/ is the page, which starts in app.stet.
 
 The page uses Stet's look, data_table, dialog, tabs, toasts, uploads, zoomable, relative_time, avatar and icons. It leaves `dialog.confirm` for `dialog.Dialog`, since each decision has a field or live figures. The budget's bar and the chart of beds are drawn by hand, since Stet has no part for charts.
