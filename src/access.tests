@@ -183,6 +183,10 @@ fn set_up_users(name: Str) -> Customer {
   ((clerk, _), (leaver, leaver_id)) =
     (invited("clerk-{name}", :officer), invited("left-{name}", :officer))
   make_offers(user, name, admin)
+  take_in_a_household(user, name, admin)
+
+  // The test counters the newest.
+  _ = checked_offer(user, admin, 9_000, address: "7 {name} Street")
   Customer {
     people: [user],
     staff: [copy admin, copy clerk],  // They may see every user's data.
@@ -219,6 +223,17 @@ fn make_offers(owner: TestClient, name: Str, admin: TestClient) {
   owner.send(Server.answers.withdraw(seen(owner, numbers[3])))
   owner.send(Server.answers.decline(seen(owner, numbers[2])))
   answer_requests(owner, numbers[1], admin)
+}
+
+// Gives the owner one more agreement, which has a stay.
+fn take_in_a_household(owner: TestClient, name: Str, admin: TestClient) {
+  number = checked_offer(owner, admin, 9_000, address: "6 {name} Street")
+  admin.send(Server.decisions.accept(seen(owner, number)))
+  admin.send(Server.decisions.set_opening(seen(owner, number), day("06-01")))
+  household = admin.send(Server.households.record(Profile { ..joseph, name: "{name}'s guests" }))
+  admin.send(
+    Server.stays.place(seen_household(admin, household), number, day("06-01"), day("06-30"))
+  )
 }
 
 // Declines a request for another opening day, agrees to one, and leaves one waiting.
