@@ -3,12 +3,13 @@
 ## Open questions
 The brief and the tickets leave these open. Each says what the app does today.
 
-1. **What if closing a household would cut a stay that the officer can't change?** That's a stay at
-   a final agreement, or at their own property. The closing is refused whole, and says which stay is
-   in the way. They can give a later last night, or leave it to another officer. The alternative is
-   to close it and leave that stay as it is.
-2. **Should an owner be told when a household's name is corrected?** They aren't, since no stay
-   changes. Their list of stays shows the new name, and earlier entries in the history keep the old.
+1. **What if a household grows beyond the beds where it's placed?** The change is refused whole, and
+   names the first night that's short, since no agreement may hold more people than its beds. The
+   officer has to free beds, or shorten or remove that stay, before the new size can be recorded.
+2. **What if a change of size reaches a stay that the officer can't change?** That's a stay at a final
+   agreement, or at their own property. It's refused whole, as a closing is, and names the property.
+   They can give a later first night, or leave it to another officer. The alternative is to change
+   the rest and leave that stay at its old size.
 
 ## Rules that must always hold
 
@@ -45,7 +46,10 @@ The brief and the tickets leave these open. Each says what the app does today.
   even when two officers act together. While a request waits, its stays fit the nights that were
   asked for too, so an owner's yes is never refused because of a stay.
 - No household has two stays on one night.
-- A stay is for the whole household, so its size changes only while it has no stays.
+- A stay has its own size. One that's added, resized or given more nights has its household's
+  present size.
+- A change of size never changes where a household sleeps, or on which nights.
+- A change of size never changes how many people are counted on a night before its first.
 - A closed household takes no new stay, and has none after its last night.
 - Only an officer changes a household or a stay, and never a stay at their own property.
 - The stays at a final agreement never change.
@@ -121,6 +125,15 @@ The brief and the tickets leave these open. Each says what the app does today.
 - A household's name, phone number and note have the limits that an offer's do: 80, 40 and 2,000
   characters. Two households may have one name, and are told apart by their numbers.
 - "Tonight" is the date on the officer's own device.
+- An open household's size can be changed from tonight or an earlier night. The server doesn't know
+  the device's date, so it refuses only a night that hasn't begun in any time zone.
+- Its stays take the new size from that night on, and one that began earlier becomes two. A stay that
+  already has the size is left alone, even if it's final or the officer's own, and none are joined.
+- Giving the present size with an earlier night resizes the stays since then. If nothing would
+  change, nothing is recorded.
+- "Correct the details" changes a size only while the household has no stays.
+- A stay that isn't for the present size can't take any night that it doesn't have, so it can't be
+  moved either.
 - A stay is refused for the earliest night that has anything wrong with it. Changing a stay changes
   its nights. To move a household, shorten or remove one stay and add another.
 - A screen is out of date once anything about that household has changed, including its other stays.
@@ -129,12 +142,18 @@ The brief and the tickets leave these open. Each says what the app does today.
 - Closing takes effect at once, even if the last night is still to come. It shortens the stay that
   runs past that night and removes any later ones, and reopening doesn't bring them back. A closed
   household's stays can still be corrected or removed, up to its last night.
+- A closing that would cut a stay at a final agreement, or at the officer's own property, is refused
+  whole, and says which stay is in the way.
+- Correcting a household's name mails nobody. An owner's list of stays shows the new name, and earlier
+  entries in the history keep the old.
 - Finding room leaves out final agreements. It shows an officer's own property, but they can't choose it.
 - Searching by name ignores case and accents, and looks through every household, including the closed.
 - Moving or clearing an opening day counts every stay, past ones included. While a request to clear
   the day waits, the agreement takes no stays.
 - An owner is sent one mail for each of their offers whose stays a change touches. It names no
   household, and neither it nor the history says that a household has gone home.
+- An offer's history gives only the sizes and nights of its own stays. So an owner isn't told a size
+  that the household has only elsewhere, or a first night that's before their stay.
 - Tonight's free beds are those that are open and not taken, even if a waiting request keeps them
   from being filled. Beds whose agreed nights are over are in none of tonight's figures.
 - The spreadsheet of stays has all of them, past ones included, with the household's phone number.
