@@ -7,6 +7,7 @@ import ./samples {
   change_stay, day, days_later, officer, place, promoted, remove_stay, seen_household, stays_of,
   two_agreements,
 }
+import ./stays
 
 with scenarios, test_tabs
 
