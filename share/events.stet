@@ -1,5 +1,6 @@
 // What an offer's history is made of.
 import time
+import server/store
 import ./nights { Nights }
 import ./profile { People }
 import ./stage { Action }
@@ -25,9 +26,25 @@ pub fn going_home(stay: Nights, last_night: time.Date) -> StayChange {
   }
 }
 
+// `people` is the stay's own size, which may not be its household's.
+pub data SizedChange { people: People, what: StayChange }
+
 // What became of one household's stays at the offer. Its owner sees this, so it says nothing else
 // of the household, not even its number.
-pub data StayNews { name: Name, people: People, changes: List<StayChange> }
+pub data StayNews { name: Name, changes: List<SizedChange> }
+
+pub StayNews is store.Row {
+  version = 2
+
+  fn upgrade(take old: StayNewsV1) -> StayNews {
+    changes = old.changes.map(what => SizedChange { people: old.people, what })
+    StayNews { name: old.name, changes }
+  }
+}
+
+// As it was saved while all of a household's stays had one size.
+data StayNewsV1 { name: Name, people: People, changes: List<StayChange> }
+pub StayNewsV1 is store.Row
 
 pub type Note = Text where it.char_count() <= 2_000, "Keep it to 2,000 characters."
 

@@ -2,13 +2,13 @@
 import calls { Seen }
 import time
 import server/backend { Staff, Tx }
-import ../share/events { going_home }
+import ../share/events { SizedChange, going_home }
 import ./history
-import ./household { Household, Move }
+import ./household { Household }
 import ./household_history { HouseholdVersion }
 import ./lodging { Stay }
 import ./state { State }
-import ./stay_news
+import ./stay_news { Alteration }
 import ./stay_rules
 
 // If any stay after that night is final, or at the officer's own property, nothing is saved.
@@ -22,8 +22,8 @@ export mutation close(
   (number, household) = (seen.value.number, household_history.as_seen(db, tx, seen))
   if household.last_night is not none { fail calls.invalid("{household.name} is closed already.") }
   spec before = db
-  moves = free_nights(edit db, number, last_night)
-  all_news = stay_news.by_offer(household, moves)
+  altered = free_nights(edit db, number, last_night)
+  all_news = stay_news.by_offer(household.name, altered)
   stay_news.tell_owners(edit db, edit tx, all_news)
 
   // Each stay that has changed is in its offer's new entry.
@@ -31,12 +31,12 @@ export mutation close(
     (was, now) = (before.stays.row(stay_key), db.stays.row(stay_key))
     end = before.history.count_in(:under(stay_key.0))
     was == now
-      or ((now else was)?.household == number
+      or ((now else was) is some(stay)
+        and stay.household == number
         and stay_rules.as_recorded(was, now) is some(what)
         and all_news.get(stay_key.0) is some(news)
-        and news.changes.has(what)
+        and news.changes.has(SizedChange { people: stay.people, what })
         and news.name == household.name
-        and news.people == household.size
         and end <= 1 << 50
         and before.history.row((stay_key.0, end)) is none
         and db.offers.row(stay_key.0) is some(offer)
@@ -44,18 +44,19 @@ export mutation close(
   }
 
   db.households.put(number, Household { ..household, last_night })
+  moves = altered.map(it => it.as_move())
   household_history.record(edit db, tx, number, :closed(last_night), moves: moves)
 }
 
 // Returns what became of each stay that ran past that night, earliest first.
-fn free_nights(edit db: State, household: Int, last_night: time.Date) -> List<Move> {
+fn free_nights(edit db: State, household: Int, last_night: time.Date) -> List<Alteration> {
   claim identical(db, State { ..old db, stays: db.stays })
   claim every stay_key: (Int, Text) {
     if old db.stays.row(stay_key) is some(stay)
         and stay.household == household
         and stay.nights.last > last_night {
       db.stays.row(stay_key) == cut(stay, last_night)
-        and result.has(Move { offer: stay_key.0, what: going_home(stay.nights, last_night) })
+        and result.has(alteration(stay_key.0, stay, last_night))
     } else {
       db.stays.row(stay_key) == old db.stays.row(stay_key)
     }
@@ -81,7 +82,12 @@ fn free_nights(edit db: State, household: Int, last_night: time.Date) -> List<Mo
     }
   }
 
-  late.map((((offer, _), stay)) => Move { offer, what: going_home(stay.nights, last_night) })
+  late.map((((offer, _), stay)) => alteration(offer, stay, last_night))
+}
+
+fn alteration(offer: Int, stay: Stay, last_night: time.Date) -> Alteration {
+  change = SizedChange { people: stay.people, what: going_home(stay.nights, last_night) }
+  Alteration { offer, change }
 }
 
 fn cut(stay: Stay, last_night: time.Date) -> Stay? {

@@ -7,7 +7,7 @@ import server/members
 import server/private_rows { Private }
 import server/saved_state
 import server/store
-import ../share/events { Happening, Note }
+import ../share/events { Happening, Note, SizedChange }
 import ../share/fund { Budget, Fund }
 import ../share/stage { Stage }
 import ../share/terms { Address, Contact, Paid, Terms }
@@ -609,10 +609,9 @@ fn guard_stays(before: State, after: State, edit tx: saved_state.Tx, author: Aut
       (now else was) is some(stay)
         and stay_rules.as_recorded(was, now) is some(what)
         and newly_recorded(before, after, number) is some(:stays(news))
-        and news.changes.has(what)
+        and news.changes.has(SizedChange { people: stay.people, what })
         and households.get(stay.household) is some(household)
         and news.name == household.name
-        and news.people == household.size
     }),
   )
   proved require kept_news

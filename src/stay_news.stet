@@ -1,28 +1,30 @@
 // Telling owners of one change that may touch several of a household's stays.
 import server/backend { Tx }
-import ../share/events { StayNews }
+import ../share/events { SizedChange, StayNews }
+import ../share/terms { Name }
 import ./history
-import ./household { Household, Move }
+import ./household { Move }
 import ./state { State }
 import ./stays
 
+// What became of one stay at that offer.
+pub data Alteration { offer: Int, change: SizedChange }
+
+pub fn Alteration.as_move(self) -> Move { Move { offer: @offer, what: @change.what } }
+
 // Each offer gets one entry, and its owner one mail, however many of its stays have changed.
-pub fn by_offer(household: Household, moves: [Move]) -> Map<Int, StayNews> {
-  claim every move in moves {
-    result.get(move.offer) is some(news)
-      and news.name == household.name
-      and news.people == household.size
-      and news.changes.has(move.what)
+pub fn by_offer(name: Name, altered: [Alteration]) -> Map<Int, StayNews> {
+  claim every one in altered {
+    result.get(one.offer) is some(news) and news.name == name and news.changes.has(one.change)
   }
 
   Map.of(
-    moves,
-    move => (
-      move.offer,
+    altered,
+    one => (
+      one.offer,
       StayNews {
-        name: household.name,
-        people: household.size,
-        changes: moves.filter(other => other.offer == move.offer).map(other => other.what),
+        name,
+        changes: altered.filter(other => other.offer == one.offer).map(other => other.change),
       },
     ),
   )

@@ -1,7 +1,7 @@
 // These break each of the rules for stays on purpose, as state.tests does for the others.
 import server/private_rows { Private }
 import server/saved_state
-import ../share/events { Happening, StayNews }
+import ../share/events { Happening, SizedChange, StayNews }
 import ../share/nights { Nights }
 import ../share/profile { People }
 import ../share/stage { Action, DayRequest, Deal }
@@ -73,15 +73,15 @@ fn Change.note(edit self, household: Int, moves: List<Move> = []) {
 fn Change.set(edit self, number: Int, id: Str, now: Stay?) {
   was = @db.stays.get((number, id))
   what = as_recorded(was, now) else panic("there's a stay")
-  household = (now else was)?.household else panic("there's a stay")
-  Household { name, size, .. } = @db.households.get(household) else panic("there are four")
+  Stay { household, people, .. } = (now else was) else panic("there's a stay")
+  name = @db.households.get(household)?.name else panic("there are four")
   if now is some(later) {
     @db.stays.put((number, id), later)
   } else {
     @db.stays.remove((number, id))
   }
 
-  @tell_owner(number, :stays(StayNews { name, people: size, changes: [what] }))
+  @tell_owner(number, :stays(StayNews { name, changes: [SizedChange { people, what }] }))
   @note(household, moves: [Move { offer: number, what }])
 }
 
@@ -135,12 +135,12 @@ test "every change to a stay is in its offer's record" {
   rule = "every change to a stay is in its offer's record"
   expect removal_with(it => it.db.history.remove((1, 0))) == rule
   april = stay(1, 5, "04-01", "04-30").nights
-  news = StayNews { name: "Joseph", people: 5, changes: [:removed(april)] }
+  news = StayNews { name: "Joseph", changes: [SizedChange { people: 5, what: :removed(april) }] }
   expect removal_with(it => it.tell_owner(1, :stays(news))) == saved
   wrong = each(
-    StayNews { ..news, changes: [:added(april)] },
+    StayNews { ..news, changes: [SizedChange { people: 5, what: :added(april) }] },
     StayNews { ..news, name: "Charles" },
-    StayNews { ..news, people: 4 },
+    StayNews { ..news, changes: [SizedChange { people: 4, what: :removed(april) }] },
   )
   expect removal_with(it => it.tell_owner(1, :stays(wrong))) == rule
 }

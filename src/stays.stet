@@ -3,7 +3,7 @@
 import calls { Seen }
 import time
 import server/backend { Staff, Tx }
-import ../share/events { StayChange, StayNews }
+import ../share/events { SizedChange, StayChange, StayNews }
 import ../share/nights { Nights }
 import ./access
 import ./history
@@ -157,7 +157,7 @@ fn record(
   household: Household,
   what: StayChange,
 ) {
-  news = StayNews { name: household.name, people: household.size, changes: [what] }
+  news = StayNews { name: household.name, changes: [SizedChange { people: stay.people, what }] }
   history.record(edit db, edit tx, number, offer, :stays(news))
   moves: List<Move> = [Move { offer: number, what }]
   prove moves.has(Move { offer: number, what })

@@ -60,8 +60,8 @@ fn describe(entry: Entry) -> Text {
     :photo_added => "added a photo."
     :photo_removed => "removed a photo."
     :stays(news) => {
-      which = "for {news.name} ({people(news.people)})"
-      "{news.changes.map(what => stay_change(what, which)).join(", and ")}."
+      done = news.changes.map(it => stay_change(it.what, "for {news.name} ({people(it.people)})"))
+      "{done.join(", and ")}."
     }
     :step(action) => describe_step(action, entry)
   }
