@@ -15,7 +15,12 @@ pub type Happening =
   | photo_removed
   | stays(StayNews)
 
-pub type StayChange = added(Nights) | changed(was: Nights, now: Nights) | removed(Nights)
+// The nights of `resized` are just those that took the new size.
+pub type StayChange =
+  | added(Nights)
+  | changed(was: Nights, now: Nights)
+  | removed(Nights)
+  | resized(nights: Nights, was: People, now: People)
 
 // What becomes of a stay that runs past its household's last night.
 pub fn going_home(stay: Nights, last_night: time.Date) -> StayChange {

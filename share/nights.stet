@@ -13,5 +13,8 @@ pub fn Nights.new(opens: time.Date, months: Months) -> Nights {
 // The server doesn't know the office's time zone, so a day is over only once it's over in all.
 pub fn is_over(day: time.Date, now: Moment) -> Bool { day < time.date(now - 12h) }
 
+// Whether it has begun in any time zone.
+pub fn has_begun(day: time.Date, now: Moment) -> Bool { day <= time.date(now + 14h) }
+
 pub fn Nights.has(self, day: time.Date) -> Bool { @first <= day <= @last }
 pub fn Nights.covers(self, inner: Nights) -> Bool { @first <= inner.first and inner.last <= @last }

@@ -195,7 +195,7 @@ fn set_up_users(name: Str) -> Customer {
 
       "/_calls/history/mark_read", "/_calls/household_list/*", "/_calls/household_page/*",
       "/_calls/households/*",
-      "/_calls/outlook/*", "/_calls/people/*", "/_calls/rooms/*",
+      "/_calls/outlook/*", "/_calls/people/*", "/_calls/resizing/*", "/_calls/rooms/*",
       "/_calls/shelter/*", "/_calls/stays/*",
     ],
     refused: [(signed_out, "/_calls/account/my_name"), (clerk, only_for_admins)],

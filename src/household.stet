@@ -13,7 +13,13 @@ pub data Particulars { phone: Phone?, note: Note }
 // Owns the private rows that are only for officers. No user's id has a space in it.
 pub const the_office = "the office"
 
-pub type Milestone = recorded(Profile) | corrected(Profile) | moved | closed(time.Date) | reopened
+pub type Milestone =
+  | recorded(Profile)
+  | corrected(Profile)
+  | moved
+  | closed(time.Date)
+  | reopened
+  | resized(was: People, now: People, first: time.Date)
 
 pub data Move { offer: Int, what: StayChange }
 

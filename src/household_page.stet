@@ -3,7 +3,7 @@ import fields
 import time
 import server/backend { Now, User }
 import ../share/nights { Nights }
-import ../share/profile { Profile }
+import ../share/profile { People, Profile }
 import ./access { Caller }
 import ./household_history { HouseholdEntry }
 import ./lodging { Stay }
@@ -15,6 +15,7 @@ pub data ListedStay {
   number: Int,
   property: Text,
   area: Text,
+  people: People,
   nights: Nights,
   is_final: Bool,
   is_own: Bool,
@@ -59,6 +60,7 @@ fn listed_stay(
     number,
     property: offer.terms.property,
     area: offer.terms.area,
+    people: stay.people,
     nights: stay.nights,
     is_final: offer.is_final(now),
     is_own: caller.party(offer) == :owner,

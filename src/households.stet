@@ -32,7 +32,7 @@ export mutation correct(
   if profile == saved { return profile }
   if profile.size != was.size and not db.stays_of(number).is_empty() {
     fail calls.invalid(
-      "{was.name} has stays for {was.size.with_noun("person", "people")}, so its size can't change until they're removed."
+      "{was.name} has stays, so its size can't change here. Use \"Change the size\" instead."
     )
   }
 

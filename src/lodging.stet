@@ -5,7 +5,7 @@ import ../share/profile { People }
 import ../share/terms { Beds, Terms }
 import ./offer { Offer }
 
-// `people` is the household's size, which can't change while it has a stay.
+// `people` is the household's size on those nights, which may not be its present size.
 pub data Stay { household: Int, people: People, nights: Nights } where nights.first <= nights.last
 
 // What an agreement with an opening day has for households. `asked` is the nights that it would

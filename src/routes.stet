@@ -20,6 +20,7 @@ import ./outlook
 import ./people
 import ./photos
 import ./reset
+import ./resizing
 import ./rooms
 import ./shelter
 import ./stays
@@ -49,6 +50,7 @@ pub fn add(edit router: backend.Router) {
   people.add_routes(edit router)
   photos.add_routes(edit router)
   reset.add_routes(edit router)
+  resizing.add_routes(edit router)
   rooms.add_routes(edit router)
   shelter.add_routes(edit router)
   stays.add_routes(edit router)

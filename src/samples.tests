@@ -4,7 +4,7 @@ import codec
 import time
 import server/scenarios { TestClient, wait }
 import ../share/fund { Budget }
-import ../share/profile { Profile }
+import ../share/profile { People, Profile }
 import ../share/terms { Address, Beds, Contact, Cost, Details, Months, Name, Terms }
 import ./account { joined, signed_in }
 import ./people { invited }
@@ -17,6 +17,7 @@ import ./household_history { HouseholdVersion }
 import ./household_page
 import ./households
 import ./offer_page
+import ./resizing
 import ./stays
 
 // $12,000 for 48 bed-months is $250 for each.
@@ -158,6 +159,10 @@ pub fn remove_stay(sender: TestClient, who: Family) {
 
 pub fn close(sender: TestClient, who: Family, last_night: Str) {
   sender.send(Server.closing.close(seen_household(sender, who.number()), day(last_night)))
+}
+
+pub fn resize(sender: TestClient, who: Family, size: People, first: Str) {
+  sender.send(Server.resizing.resize(seen_household(sender, who.number()), size, day(first)))
 }
 
 // Each is like "Palm Court 2027-03-01 2027-04-30".

@@ -9,6 +9,7 @@ import server/saved_state
 import server/store
 import ../share/events { Happening, Note, SizedChange }
 import ../share/fund { Budget, Fund }
+import ../share/profile { People }
 import ../share/stage { Stage }
 import ../share/terms { Address, Contact, Paid, Terms }
 import ./household { Household, HouseholdEvent, Move, Particulars, the_office }
@@ -574,18 +575,29 @@ fn guard_stays(before: State, after: State, edit tx: saved_state.Tx, author: Aut
   proved require kept_placers
 
   kept_sizes = tx.keeps_rule(
-    "a stay is for one whole household, whose size then stays as it is",
-    stays.all_changes(before.stays, (_, was, now) => match (was, now) {
-      (none, some(made)) => households.get(made.household)?.size == made.people
-      (some(earlier), some(later)) =>
-        later.household == earlier.household and later.people == earlier.people
-      (_, none) => true
-    })
-      and households.all_changes(before.households, (number, was, now) => {
-        was is none or now?.size == was?.size or after.stays_of(number).is_empty()
-      }),
+    "a stay is for one household, and has its present size if it's added, resized or given nights",
+    stays.all_changes(before.stays, (_, was, now) => {
+      stay = grown(was, now) else return true
+      (was is none or was?.household == stay.household)
+        and households.get(stay.household)?.size == stay.people
+    }),
   )
   proved require kept_sizes
+
+  kept_resizing = tx.keeps_rule(
+    "a stay's size, or a placed household's, changes only by a recorded change of size",
+    stays.all_changes(before.stays, (_, was, now) => {
+      (some(earlier), some(later)) = (was, now) else return true
+      later.people == earlier.people or resized_from(before, after, later.household) is not none
+    })
+      and households.all_changes(before.households, (number, was, now) => {
+        (some(earlier), some(later)) = (was, now) else return true
+        later.size == earlier.size
+          or after.stays_of(number).is_empty()
+          or resized_from(before, after, number) is not none
+      }),
+  )
+  proved require kept_resizing
 
   kept_closed = tx.keeps_rule(
     "a closed household takes no new stay, and has none after its last night",
@@ -605,27 +617,37 @@ fn guard_stays(before: State, after: State, edit tx: saved_state.Tx, author: Aut
 
   kept_news = tx.keeps_rule(
     "every change to a stay is in its offer's record",
-    stays.all_changes(before.stays, ((number, _), was, now) => {
-      (now else was) is some(stay)
-        and stay_rules.as_recorded(was, now) is some(what)
-        and newly_recorded(before, after, number) is some(:stays(news))
-        and news.changes.has(SizedChange { people: stay.people, what })
-        and households.get(stay.household) is some(household)
-        and news.name == household.name
+    all_listed(before, after, (number, household, change) => {
+      newly_recorded(before, after, number) is some(:stays(news))
+        and news.changes.has(change)
+        and households.get(household)?.name == news.name
     }),
   )
   proved require kept_news
 
   kept_moves = tx.keeps_rule(
     "every change to a stay is in its household's record",
-    stays.all_changes(before.stays, ((number, _), was, now) => {
-      (now else was) is some(stay)
-        and stay_rules.as_recorded(was, now) is some(what)
-        and new_household_event(before, after, stay.household) is some(event)
-        and event.moves.has(Move { offer: number, what })
+    all_listed(before, after, (number, household, change) => {
+      new_household_event(before, after, household) is some(event)
+        and event.moves.has(Move { offer: number, what: change.what })
     }),
   )
   proved require kept_moves
+}
+
+// Whether `is_listed` is true of each change to a stay, with its offer and its household. The later
+// part of a stay that's divided is listed as that stay's change.
+fn all_listed(before: State, after: State, is_listed: fn(Int, Int, SizedChange) -> Bool) -> Bool {
+  after.stays.all_changes(before.stays, ((number, _), was, now) => {
+    stay = (now else was) else return false
+    if resized_from(before, after, stay.household) is some((size, first)) {
+      earlier = was else return true
+      is_listed(number, stay.household, stay_rules.as_resized(earlier, size, first))
+    } else {
+      stay_rules.as_recorded(was, now) is some(what)
+        and is_listed(number, stay.household, SizedChange { people: stay.people, what })
+    }
+  })
 }
 
 // Each stay that's added or given more nights has to fit. An agreement's beds never change, as
@@ -674,6 +696,13 @@ fn new_household_event(before: State, after: State, household: Int) -> Household
   key = (household, before.household_history.count_under(household))
   if before.household_history.has(key) { return none }
   inside(try after.household_history.get(key))
+}
+
+// The new size and its first night, if this change recorded a change of the household's size.
+fn resized_from(before: State, after: State, household: Int) -> (People, time.Date)? {
+  :resized(_, size, first) = (try new_household_event(before, after, household)).what
+    else return none
+  (size, first)
 }
 
 fn has_new_entry(before: State, after: State, household: Int) -> Bool {

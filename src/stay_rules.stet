@@ -1,7 +1,9 @@
 // What `State.rules` asks of each change to a stay. These judge the code in lodging.stet,
-// stays.stet and closing.stet, so they're written apart from it and don't call it.
+// stays.stet, closing.stet and resizing.stet, so they're written apart from it and don't call it.
 import time
-import ../share/events { StayChange }
+import ../share/events { SizedChange, StayChange }
+import ../share/nights { Nights }
+import ../share/profile { People }
 import ../share/terms { Months }
 import ./household { Household }
 import ./lodging { Stay }
@@ -68,4 +70,15 @@ pub fn as_recorded(was: Stay?, now: Stay?) -> StayChange? {
     (some(earlier), none) => :removed(earlier.nights)
     (none, none) => none
   }
+}
+
+// The same, for a stay that takes a new size from the night of `first`.
+pub fn as_resized(was: Stay, size: People, first: time.Date) -> SizedChange {
+  nights = if was.nights.first < first {
+    Nights { first, last: was.nights.last }
+  } else {
+    was.nights
+  }
+
+  SizedChange { people: size, what: :resized(nights, was.people, size) }
 }

@@ -5,7 +5,7 @@ import ../share/events { Happening, SizedChange, StayNews }
 import ../share/nights { Nights }
 import ../share/profile { People }
 import ../share/stage { Action, DayRequest, Deal }
-import ./household { HouseholdEvent, Move, the_office }
+import ./household { HouseholdEvent, Milestone, Move, the_office }
 import ./roles { Role }
 import ./samples { day, palm_court }
 import ./state { Event, State }
@@ -21,8 +21,9 @@ fn stay(household: Int, people: People, first: Str, last: Str) -> Stay {
 
 // Returns `saved`, or the name of the first rule that refuses the edit. Offers 1 and 2 are Ann's,
 // each with 8 beds from March 1 to August 31, and 2 has a request for April 1. Household 1 has 5
-// people, and stay "a" at offer 1 for April. Households 2 and 3 have 3 and 4 people. Household 4
-// is closed from June 20, and has stay "d" there from June 1 to 10.
+// people, stay "a" at offer 1 for April, and stay "o" there for 2 from July 1 to 10. Households 2
+// and 3 have 3 and 4 people. Household 4 is closed from June 20, and has stay "d" there from June 1
+// to 10.
 fn verdict(
   author: Str = "olga",
   role: Role = :officer,
@@ -42,6 +43,7 @@ fn verdict(
   before.households.put(3, Household { name: "Charles", size: 4 })
   before.households.put(4, Household { name: "Dorval", size: 1, last_night: day("06-20") })
   before.stays.put((1, "a"), stay(1, 5, "04-01", "04-30"))
+  before.stays.put((1, "o"), stay(1, 2, "07-01", "07-10"))
   before.stays.put((1, "d"), stay(4, 1, "06-01", "06-10"))
 
   at = day(on).start_of_day() + 12h
@@ -64,8 +66,8 @@ fn Change.tell_owner(edit self, number: Int, what: Happening) {
   @db.history.put((number, 0), Private("ann", event))
 }
 
-fn Change.note(edit self, household: Int, moves: List<Move> = []) {
-  event = HouseholdEvent { at: @at, author_id: @author, what: :moved, moves }
+fn Change.note(edit self, household: Int, what: Milestone = :moved, moves: List<Move> = []) {
+  event = HouseholdEvent { at: @at, author_id: @author, what, moves }
   @db.household_history.put((household, 0), Private(the_office, event))
 }
 
@@ -95,6 +97,28 @@ fn Change.step(edit self, action: Action, agreed: Deal) {
   @tell_owner(1, :step(action))
 }
 
+const april_resized = StayChange.resized(stay(1, 2, "04-10", "04-30").nights, 5, 2)
+
+// The verdict on Joseph's going from 5 people to 2 on April 10, with a slip in that.
+fn resizing_with(slip: fn(edit Change)) -> Text {
+  verdict(on: "04-10", it => {
+    it.db.households.put(1, Household { name: "Joseph", size: 2 })
+    it.db.stays.put((1, "a"), stay(1, 5, "04-01", "04-09"))
+    it.db.stays.put((1, "b"), stay(1, 2, "04-10", "04-30"))
+    it.tell_of_resizing(april_resized)
+    it.note_resizing(april_resized)
+    slip(edit it)
+  })
+}
+
+fn Change.tell_of_resizing(edit self, what: StayChange) {
+  @tell_owner(1, :stays(StayNews { name: "Joseph", changes: [SizedChange { people: 2, what }] }))
+}
+
+fn Change.note_resizing(edit self, what: StayChange, was: People = 5) {
+  @note(1, what: :resized(was, 2, day("04-10")), moves: [Move { offer: 1, what }])
+}
+
 test "only an officer who isn't its owner changes an offer's stays, and not once it's final" {
   rule = "only an officer who isn't its owner changes an offer's stays, and not once it's final"
   expect verdict(on: "08-31", it => it.set(1, "a", none)) == saved
@@ -103,13 +127,22 @@ test "only an officer who isn't its owner changes an offer's stays, and not once
   expect verdict(author: "bo", role: :owner, it => it.db.stays.remove((1, "a"))) == rule
 }
 
-test "a stay is for one whole household, whose size then stays as it is" {
-  rule = "a stay is for one whole household, whose size then stays as it is"
+test "a stay is for one household, and has its present size if it's added, resized or given nights" {
+  rule =
+    "a stay is for one household, and has its present size if it's added, resized or given nights"
   expect verdict(it => it.set(1, "b", stay(2, 2, "03-01", "03-02"))) == rule
   expect verdict(it => it.set(1, "a", stay(1, 4, "04-01", "04-30"))) == rule
-  expect verdict(it => it.set(1, "a", stay(2, 5, "04-01", "04-30"))) == rule
+  expect verdict(it => it.set(1, "a", stay(2, each(3, 5), "04-01", "04-30"))) == rule
+  expect verdict(it => it.set(1, "o", stay(1, 2, "07-02", "07-09"))) == saved
+  expect verdict(it => it.set(1, "o", stay(1, 2, "07-02", "07-11"))) == rule
+}
+
+test "a stay's size, or a placed household's, changes only by a recorded change of size" {
+  rule = "a stay's size, or a placed household's, changes only by a recorded change of size"
+  expect verdict(it => it.set(1, "o", stay(1, 5, "07-01", "07-10"))) == rule
   expect verdict(it => it.set_household(1, Household { name: "Joseph", size: 4 })) == rule
   expect verdict(it => it.set_household(2, Household { name: "Baptiste", size: 4 })) == saved
+  expect resizing_with(_ => {}) == saved
 }
 
 test "a closed household takes no new stay, and has none after its last night" {
@@ -117,9 +150,9 @@ test "a closed household takes no new stay, and has none after its last night" {
   expect verdict(it => it.set(1, "d", stay(4, 1, "05-01", "06-20"))) == saved
   expect verdict(it => it.set(1, "d", stay(4, 1, "06-01", "06-21"))) == rule
   expect verdict(it => it.set(1, "e", stay(4, 1, "03-01", "03-02"))) == rule
-  closed = Household { name: "Joseph", size: 5, last_night: day("04-30") }
+  closed = Household { name: "Joseph", size: 5, last_night: day("07-10") }
   expect verdict(it => it.set_household(1, closed)) == saved
-  expect verdict(it => it.set_household(1, Household { ..closed, last_night: day("04-29") }))
+  expect verdict(it => it.set_household(1, Household { ..closed, last_night: day("07-09") }))
     == rule
 }
 
@@ -150,6 +183,19 @@ test "every change to a stay is in its household's record" {
   expect removal_with(it => it.db.household_history.remove((1, 0))) == rule
   elsewhere = Move { offer: 2, what: :removed(stay(1, 5, "04-01", "04-30").nights) }
   expect removal_with(it => it.note(1, moves: [elsewhere])) == rule
+}
+
+test "both records have a resized stay's true sizes and nights" {
+  nights = stay(1, 2, "04-10", "04-30").nights
+  wrong = each<StayChange>(
+    :resized(nights, 4, 2),
+    :resized(nights, 5, 3),
+    :resized(Nights { ..nights, first: day("04-01") }, 5, 2),
+  )
+  expect resizing_with(it => it.tell_of_resizing(wrong))
+    == "every change to a stay is in its offer's record"
+  expect resizing_with(it => it.note_resizing(wrong))
+    == "every change to a stay is in its household's record"
 }
 
 test "no stay is outside the agreed nights, or those that its owner is asked for" {

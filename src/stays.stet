@@ -65,6 +65,12 @@ export mutation change(
     )
   }
 
+  if was.people != household.size and not was.nights.covers(stay.nights) {
+    fail calls.invalid(
+      "This stay is for {was.people.with_noun("person", "people")}, and {household.name} now has {household.size}, so it can't take more nights. Add a new stay for those."
+    )
+  }
+
   db.stays.put((number, id), stay)
   check_fits(db, number, id, stay, offer, household)
   record(edit db, edit tx, number, offer, stay, household, :changed(was.nights, stay.nights))
@@ -121,7 +127,7 @@ fn in_order(first: time.Date, last: time.Date) -> Nights {
 
 // The stay is already in the table, and a refusal takes it out again. The store runs one change at
 // a time, so the beds that this finds free are still free when it saves.
-fn check_fits(db: State, number: Int, id: Str, stay: Stay, offer: Offer, household: Household) {
+pub fn check_fits(db: State, number: Int, id: Str, stay: Stay, offer: Offer, household: Household) {
   claim if succeeds { fits(db, number, id, stay, offer) }
 
   lodging = Lodging.of(offer)
@@ -136,7 +142,7 @@ fn check_fits(db: State, number: Int, id: Str, stay: Stay, offer: Offer, househo
 }
 
 // What the saved rules ask of it.
-spec fn fits(db: State, number: Int, id: Str, stay: Stay, offer: Offer) -> Bool {
+pub spec fn fits(db: State, number: Int, id: Str, stay: Stay, offer: Offer) -> Bool {
   opaque
 
   stay_rules.is_in_agreed_nights(stay, offer)

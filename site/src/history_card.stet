@@ -60,7 +60,11 @@ fn describe(entry: Entry) -> Text {
     :photo_added => "added a photo."
     :photo_removed => "removed a photo."
     :stays(news) => {
-      done = news.changes.map(it => stay_change(it.what, "for {news.name} ({people(it.people)})"))
+      done = news.changes.map(change => {
+        size = if change.what is :resized(_, _, _) { "" } else { " ({people(change.people)})" }
+        stay_change(change.what, "for {news.name}{size}")
+      })
+
       "{done.join(", and ")}."
     }
     :step(action) => describe_step(action, entry)

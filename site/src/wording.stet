@@ -28,6 +28,8 @@ pub fn stay_change(what: StayChange, which: Str) -> Text {
     :added(nights) => "added a stay {which}, {span(nights)}"
     :changed(was, now) => "changed the stay {which}, which was {span(was)} and is now {span(now)}"
     :removed(nights) => "removed the stay {which}, {span(nights)}"
+    :resized(nights, was, now) =>
+      "changed the stay {which} from {people(was)} to {people(now)}, {span(nights)}"
   }
 }
 
