@@ -1,15 +1,18 @@
 import calls { Edit }
-import server/scenarios { TestClient }
+import test_tabs { css, open_blank_tab }
+import server/scenarios { TestClient, checkpoint, wait }
 import ../share/profile { Profile }
+import ./account { signed_in }
 import ./household_page
 import ./households
 import ./main { play }
+import ./offer_page
 import ./rooms
 import ./samples {
   Family, change_stay, day, days_later, joseph, place, seen_household, two_agreements,
 }
 
-with scenarios
+with scenarios, test_tabs
 
 // It's April 10. Joseph has 4 people, at Palm Court from March 1 to April 30 and at Hill House from
 // May 1 to December 31. Baptiste has 3 and no stays, and Charles is closed. Returns Ann and Olga.
@@ -27,6 +30,109 @@ fn sized_stays(reader: TestClient, who: Family) -> List<Text> {
   reader.send(Server.household_page.get(who.number())).stays.map(
     it => "{it.property} {it.nights.first} {it.nights.last} for {it.people}".replace("2027-", "")
   )
+}
+
+// How many entries each history gains from `act`, which is Joseph's and then each offer's, and how
+// many mails Ann and Bo get.
+fn told(reader: TestClient, act: fn()) -> (List<Int>, List<Int>) {
+  wait(1m)
+  (before, since) = (entries(reader), checkpoint())
+  act()
+  wait(1m)
+  after = entries(reader)
+  (
+    List.filled_by(3, i => after[i] - before[i]),
+    ["ann", "bo"].map(name => since.outgoing_calls("MAIL {name}@example.com").size),
+  )
+}
+
+fn entries(reader: TestClient) -> List<Int> {
+  [reader.send(Server.household_page.get(1)).history.size]
+    + [1, 2].map(number => reader.send(Server.offer_page.get(number)).history.size)
+}
+
+fn last_entry(reader: TestClient, address: Str) -> Text {
+  tab = reader.open_tab(address)
+  text = copy tab.texts(css(".timeline > li:last-child p"))[0]
+  tab.close()
+  text
+}
+
+test "an officer makes a household larger from tonight, and every screen shows each stay's size" {
+  play(() => {
+    (ann, olga) = april_tenth()
+    tab = olga.open_tab("/households/1")
+    tab.click("Change the size")
+    tab.type("People", "5")
+    expect told(olga, () => tab.click("Save the size")) == ([1, 1, 1], [1, 1])
+    expect tab.texts(css("hgroup p")) == ["Household 1 · 5 people"]
+    expect tab.texts(css(".stays :is(.property, .size, .nights)")) == [
+      "Palm Court", "4 people", "Mar 1, 2027 to Apr 9, 2027",
+      "Palm Court", "5 people", "Apr 10, 2027 to Apr 30, 2027",
+      "Hill House", "5 people", "May 1, 2027 to Dec 31, 2027",
+    ]
+    expect last_entry(olga, "/households/1")
+      == "olga changed the size from 4 people to 5 people as of Apr 10, 2027, and changed the stay at Palm Court from 4 people to 5 people, Apr 10, 2027 to Apr 30, 2027, and changed the stay at Hill House from 4 people to 5 people, May 1, 2027 to Dec 31, 2027."
+    expect last_entry(ann, "/offers/1")
+      == "olga changed the stay for Joseph from 4 people to 5 people, Apr 10, 2027 to Apr 30, 2027."
+    expect last_entry(signed_in("bo"), "/offers/2")
+      == "olga changed the stay for Joseph from 4 people to 5 people, May 1, 2027 to Dec 31, 2027."
+
+    tab.visit("/households")
+    expect tab.texts(css("tbody a")) == ["Baptiste"]
+    tab.visit("/shelter")
+    expect tab.texts(css(".stats dd"))[..3] == ["13", "5", "8"]
+    tab.click("Download stays")
+    expect tab.downloads()[0].text().replace("\"", "").lines()[1..] == [
+      "Joseph,4,'555 0177,Palm Court,14 Bay Road,2027-03-01,2027-04-09",
+      "Joseph,5,'555 0177,Palm Court,14 Bay Road,2027-04-10,2027-04-30",
+      "Joseph,5,'555 0177,Hill House,9 Hill Street,2027-05-01,2027-12-31",
+    ]
+  })
+}
+
+test "an owner whose stays are all earlier is told nothing" {
+  play(() => {
+    (ann, olga) = april_tenth()
+    place(olga, :baptiste, :hill, "04-01", "04-05")
+    place(olga, :baptiste, :palm, "04-06", "04-10")
+    expect told(olga, () => samples.resize(olga, :baptiste, 2, "04-10")) == ([0, 1, 0], [1, 0])
+    expect lodgers(ann, 1)[1..] == [
+      "Baptiste 3 people Apr 6, 2027 to Apr 9, 2027",
+      "Baptiste 2 people Apr 10, 2027 to Apr 10, 2027",
+    ]
+    expect lodgers(signed_in("bo"), 2)[0] == "Baptiste 3 people Apr 1, 2027 to Apr 5, 2027"
+  })
+}
+
+fn lodgers(owner: TestClient, number: Int) -> List<Text> {
+  owner.open_tab("/offers/{number}")
+    .texts(css(".stays tbody td"))
+    .chunks(3)
+    .map(row => row.join(" "))
+}
+
+// It's 09:00 on April 10 in UTC, which is still April 9 in Honolulu.
+test "the page takes a size from 1 to 30, and no night after the device's own" {
+  play(() => {
+    (_, olga) = april_tenth()
+    olga.open_tab("/", browser: "olga's").close()
+    tab = open_blank_tab(browser: "olga's")
+    tab.set_time_zone("Pacific/Honolulu")
+    tab.visit("/households/1")
+    tab.click("Change the size")
+    expect tab.value("First night") == "2027-04-09"
+    tab.type("People", each("0", "31"))
+    tab.click("Save the size")
+    expect tab.is_visible("Enter from 1 to 30 people.")
+    tab.type("People", "3")
+    tab.type("First night", "2027-04-10")
+    expect told(olga, () => tab.click("Save the size")) == ([0, 0, 0], [0, 0])
+    expect tab.count(css(".field-error")) == 1
+    tab.type("First night", "2027-04-08")
+    tab.click("Save the size")
+    expect sized_stays(olga, :joseph)[1] == "Palm Court 04-08 04-30 for 3"
+  })
 }
 
 test "a household that shrinks from an earlier night frees its beds from then" {

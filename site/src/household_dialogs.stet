@@ -1,11 +1,17 @@
-// The dialogs in which an officer records a household, or corrects it.
+// The dialogs in which an officer records a household, corrects it or changes its size.
+import calls { Seen }
 import editing { Draft }
 import router
 import widgets/dialog
 import ../../share/profile { Profile }
+import ../../src/household_history { HouseholdVersion }
 import ../../src/household_page { HouseholdPage }
 import ../../src/households
+import ../../src/resizing
+import ./decision_dialog { DecisionDialog }
 import ./layout { Field }
+import ./today { today }
+import ./wording
 
 pub view RecordDialog(on.close) {
   var draft = Draft<Profile>.blank()
@@ -44,6 +50,34 @@ pub view CorrectDialog(household: HouseholdPage, on.close) {
       <SaveButtons on.close={on.close()}/>
     </form>
   </dialog.Dialog>
+}
+
+pub view ResizeDialog(household: HouseholdPage, seen: Seen<HouseholdVersion>, on.close) {
+  live day = today()
+
+  <DecisionDialog
+    title="Change the size of {household.profile.name}"
+    confirm="Save the size"
+    on.close={on.close()}
+    on.submit={
+      await Server.resizing.resize(seen, form)
+      await on.close()
+    }
+  >
+    <p>
+      "It now has {wording.people(household.profile.size)}. Its stays take the new size from the first night on, and their owners are mailed."
+    </p>
+    <Field label="People" name="size" inputmode="numeric" required autofocus/>
+    <Field
+      label="First night"
+      hint="Tonight, or an earlier night."
+      name="first"
+      type="date"
+      value="{@day.date}"
+      max="{@day.date}"
+      required
+    />
+  </DecisionDialog>
 }
 
 view ProfileFields(edit profile: Draft<Profile>) {

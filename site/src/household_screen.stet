@@ -6,7 +6,7 @@ import ../../src/closing
 import ../../src/household_history { HouseholdVersion }
 import ../../src/household_page { HouseholdPage }
 import ./closing_dialog { CloseDialog }
-import ./household_dialogs { CorrectDialog }
+import ./household_dialogs { CorrectDialog, ResizeDialog }
 import ./household_history_card { HouseholdHistoryCard }
 import ./layout { Shell }
 import ./room_finder { RoomFinder }
@@ -17,6 +17,7 @@ view HouseholdScreen(number: Int) at "/households/{number}" in Shell {
   live household = await Server.household_page.get(number)
   live profile = @household.profile
   live decision = calls.deciding_on(HouseholdVersion { number, entries: @household.history.size })
+  var is_resizing = false
   var is_closing = false
 
   <title>{@profile.name}</title>
@@ -26,7 +27,10 @@ view HouseholdScreen(number: Int) at "/households/{number}" in Shell {
       <p>"Household {number} · {wording.people(@profile.size)}"</p>
     </hgroup>
     if @household.last_night is none {
-      <button on.click={@is_closing = true}>"Close (gone home)"</button>
+      <div class="row">
+        <button on.click={@is_resizing = true}>"Change the size"</button>
+        <button on.click={@is_closing = true}>"Close (gone home)"</button>
+      </div>
     } else {
       <button on.click={await Server.closing.reopen(@decision.seen)}>"Reopen"</button>
     }
@@ -35,6 +39,9 @@ view HouseholdScreen(number: Int) at "/households/{number}" in Shell {
     <p class="alert" role="status">
       "This household is closed, with a last night of {locale.date(night)}. It takes no more stays unless it's reopened."
     </p>
+  }
+  if @is_resizing {
+    <ResizeDialog household={@household} seen={@decision.seen} on.close={@is_resizing = false}/>
   }
   if @is_closing {
     <CloseDialog household={@household} seen={@decision.seen} on.close={@is_closing = false}/>

@@ -15,6 +15,7 @@ pub view StaysCard(household: HouseholdPage, seen: Seen<HouseholdVersion>) {
 
   live columns = [
     column("property", "Agreement", sortable: false, cell_class: "wrap"),
+    column("people", "Size", sortable: false),
     column("nights.first", "Nights", sortable: false, cell_class: "wrap"),
     actions_column("Change", width: 190),
   ]
@@ -31,6 +32,7 @@ pub view StaysCard(household: HouseholdPage, seen: Seen<HouseholdVersion>) {
       view cell(stay, field) {
         match field {
           "property" => <PlaceCell number={stay.number} property={stay.property} area={stay.area}/>
+          "people" => <span class="size">{wording.people(stay.people)}</span>
           "nights.first" => <span class="nights">{wording.span(stay.nights)}</span>
           else => <StayButtons stay={stay} on.open={@opened = (value, stay.id)}/>
         }
