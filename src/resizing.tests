@@ -1,15 +1,18 @@
 import calls { Edit }
+import tasks
 import test_tabs { css, open_blank_tab }
 import server/scenarios { TestClient, checkpoint, wait }
-import ../share/profile { Profile }
+import ../share/profile { People, Profile }
 import ./account { signed_in }
 import ./household_page
 import ./households
 import ./main { play }
 import ./offer_page
 import ./rooms
+import ./shelter
 import ./samples {
-  Family, change_stay, day, days_later, joseph, place, seen_household, two_agreements,
+  Family, change_stay, day, days_later, joseph, officer, place, promoted, remove_stay,
+  seen_household, two_agreements,
 }
 
 with scenarios, test_tabs
@@ -201,5 +204,138 @@ test "a stay of another size takes no more nights, and a new one has the present
       "Palm Court 04-09 04-30 for 5",
       "Hill House 05-01 12-31 for 5",
     ]
+  })
+}
+
+test "nothing is recorded if nothing would change, but the present size can reach further back" {
+  play(() => {
+    (_, olga) = april_tenth()
+    expect told(olga, () => samples.resize(olga, :joseph, 4, "04-10")) == ([0, 0, 0], [0, 0])
+    samples.resize(olga, :joseph, 5, "04-10")
+    expect told(olga, () => samples.resize(olga, :joseph, 5, "04-08")) == ([1, 1, 0], [1, 0])
+    expect last_entry(olga, "/households/1")
+      == "olga applied the present size of 5 people as of Apr 8, 2027, and changed the stay at Palm Court from 4 people to 5 people, Apr 8, 2027 to Apr 9, 2027."
+
+    samples.resize(olga, :baptiste, 30, "04-10")
+    expect last_entry(olga, "/households/2")
+      == "olga changed the size from 3 people to 30 people as of Apr 10, 2027."
+  })
+}
+
+test "a later night, an owner, a screen that's out of date and a closed household are refused" {
+  play(() => {
+    (ann, olga) = april_tenth()
+    stale = seen_household(olga, 1)
+    change_stay(officer("omar"), :joseph, "03-02", "04-30")
+    expect told(olga, () => {
+      expect samples.resize(olga, :joseph, 5, "04-12") fails e
+        and e.message == "Give tonight or an earlier night."
+      expect ann.send(Server.resizing.resize(seen_household(olga, 1), 5, day("04-10"))) fails e
+        and e.kind is :forbidden
+      expect olga.send(Server.resizing.resize(stale, 5, day("04-10"))) fails e
+        and e.code == "changed_elsewhere"
+      expect samples.resize(olga, :charles, 5, "04-10") fails e
+        and e.message == "Charles is closed, and keeps its size unless it's reopened."
+    }) == ([0, 0, 0], [0, 0])
+
+    expect not olga.open_tab("/households/3").is_visible("Change the size")
+
+    // April 11 begins in the far east at 10:00 in UTC.
+    expect samples.resize(olga, :joseph, 5, "04-11") fails e and e.kind is :invalid
+    wait(1h)
+    samples.resize(olga, :joseph, 5, "04-11")
+  })
+}
+
+test "a colleague's change under the open dialog stops the next press" {
+  play(() => {
+    (_, olga) = april_tenth()
+    tab = olga.open_tab("/households/1")
+    tab.click("Change the size")
+    tab.type("People", "5")
+    samples.resize(officer("omar"), :joseph, 3, "04-10")
+    wait(10s)
+    expect told(olga, () => tab.click("Save the size")) == ([0, 0, 0], [0, 0])
+    expect tab.has_text(css("dialog"), "It now has 3 people.")
+  })
+}
+
+test "a household can't outgrow its beds, and the refusal names the first night that's short" {
+  play(() => {
+    (_, olga) = april_tenth()
+    before = sized_stays(olga, :joseph)
+    expect samples.resize(olga, :joseph, 6, "04-10") fails e
+      and e.message == "May 1, 2027 has 5 free beds at Hill House, and Joseph needs 6."
+    place(olga, :baptiste, :palm, "04-20", "04-20")
+    expect told(olga, () => {
+      expect samples.resize(olga, :joseph, 6, "04-10") fails e
+        and e.message == "April 20, 2027 has 5 free beds at Palm Court, and Joseph needs 6."
+    }) == ([0, 0, 0], [0, 0])
+
+    expect sized_stays(olga, :joseph) == before
+    expect olga.send(Server.household_page.get(1)).profile.size == 4
+  })
+}
+
+test "a change of size can't reach a stay at the officer's own property, or at a final agreement" {
+  play(() => {
+    (_, olga) = april_tenth()
+    before = sized_stays(olga, :joseph)
+    expect samples.resize(promoted("ann"), :joseph, 3, "04-10") fails e
+      and e.message.starts_with("Palm Court is your own")
+
+    (ann, later) = days_later(145)
+    expect samples.resize(later, :joseph, 3, "04-30") fails e
+      and e.message.contains("at Palm Court are over")
+    expect sized_stays(later, :joseph) == before
+    samples.resize(ann, :joseph, 3, "05-01")
+    expect sized_stays(later, :joseph)
+      == ["Palm Court 03-01 04-30 for 4", "Hill House 05-01 12-31 for 3"]
+
+    // The stay at Palm Court has this size already, so it isn't in the way.
+    samples.resize(ann, :joseph, 4, "03-01")
+    expect sized_stays(later, :joseph) == before
+  })
+}
+
+test "two officers give the last bed to two households at once, and just one grows" {
+  play(() => {
+    officers = [april_tenth().1, officer("omar")]
+    place(officers[0], :baptiste, :palm, "04-01", "04-30")
+    versions = [seen_household(officers[0], 1), seen_household(officers[1], 2)]
+    statuses = simulate(only: [], () => tasks.map_index(2, i => {
+      size: People = if i == 0 { 5 } else { 4 }
+      officers[i].post_call(Server.resizing.resize(versions[i], size, day("04-10"))).status()
+    }))
+
+    expect statuses.sorted() == [200, 400]
+    expect officers[0].send(Server.shelter.taken(day("04-10"))).get(1) == 8
+    expect officers[0].send(Server.shelter.taken(day("04-09"))).get(1) == 7
+  })
+}
+
+test "an offer's history gives each stay's own size, when it's resized, cut or removed" {
+  play(() => {
+    (ann, olga) = april_tenth()
+    samples.resize(olga, :joseph, 5, "04-10")
+    expect told(olga, () => samples.resize(olga, :joseph, 3, "04-01")) == ([1, 1, 1], [1, 1])
+    expect last_entry(ann, "/offers/1")
+      == "olga changed the stay for Joseph from 4 people to 3 people, Apr 1, 2027 to Apr 9, 2027, and changed the stay for Joseph from 5 people to 3 people, Apr 10, 2027 to Apr 30, 2027."
+    expect told(olga, () => samples.close(olga, :joseph, "03-30")) == ([1, 1, 1], [1, 1])
+    expect last_entry(ann, "/offers/1")
+      == "olga changed the stay for Joseph (4 people), which was Mar 1, 2027 to Mar 31, 2027 and is now Mar 1, 2027 to Mar 30, 2027, and removed the stay for Joseph (3 people), Apr 1, 2027 to Apr 9, 2027, and removed the stay for Joseph (3 people), Apr 10, 2027 to Apr 30, 2027."
+    remove_stay(olga, :joseph)
+    expect last_entry(ann, "/offers/1")
+      == "olga removed the stay for Joseph (4 people), Mar 1, 2027 to Mar 30, 2027."
+  })
+}
+
+test "the server refuses a size of 0 or 31, whatever the page does" {
+  play(() => {
+    (_, olga) = april_tenth()
+    (size, status) = each((0, 400), (31, 400), (5, 200))
+    seen = `{"number":1,"entries":4}`
+    body = "\{\"seen\":{seen},\"size\":{size},\"first\":\"2027-04-10\"}"
+    expect olga.post("/_calls/resizing/resize", body).status() == status
   })
 }
