@@ -207,6 +207,7 @@ pub State is saved_state.Stored {
     guard_limits(before, after, edit tx)
     guard_households(before, after, edit tx, author)
     guard_stays(before, after, edit tx, author)
+    guard_sizes(before, after, edit tx)
     guard_beds(before, after, edit tx)
   }
 
@@ -584,21 +585,6 @@ fn guard_stays(before: State, after: State, edit tx: saved_state.Tx, author: Aut
   )
   proved require kept_sizes
 
-  kept_resizing = tx.keeps_rule(
-    "a stay's size, or a placed household's, changes only by a recorded change of size",
-    stays.all_changes(before.stays, (_, was, now) => {
-      (some(earlier), some(later)) = (was, now) else return true
-      later.people == earlier.people or resized_from(before, after, later.household) is not none
-    })
-      and households.all_changes(before.households, (number, was, now) => {
-        (some(earlier), some(later)) = (was, now) else return true
-        later.size == earlier.size
-          or after.stays_of(number).is_empty()
-          or resized_from(before, after, number) is not none
-      }),
-  )
-  proved require kept_resizing
-
   kept_closed = tx.keeps_rule(
     "a closed household takes no new stay, and has none after its last night",
     stays.all_changes(before.stays, (_, was, now) => {
@@ -650,8 +636,62 @@ fn all_listed(before: State, after: State, is_listed: fn(Int, Int, SizedChange) 
   })
 }
 
-// Each stay that's added or given more nights has to fit. An agreement's beds never change, as
-// `guard_steps` says, but its nights may.
+// What a change of size has to do, and what it has to leave alone.
+fn guard_sizes(before: State, after: State, edit tx: saved_state.Tx) {
+  State { households, household_history, stays, .. } = after
+
+  kept_resizing = tx.keeps_rule(
+    "a stay's size, or a placed household's, changes only by a recorded change of size",
+    stays.all_changes(before.stays, (_, was, now) => {
+      (some(earlier), some(later)) = (was, now) else return true
+      later.people == earlier.people or resized_from(before, after, later.household) is not none
+    })
+      and households.all_changes(before.households, (number, was, now) => {
+        (some(earlier), some(later)) = (was, now) else return true
+        later.size == earlier.size
+          or after.stays_of(number).is_empty()
+          or resized_from(before, after, number) is not none
+      }),
+  )
+  proved require kept_resizing
+
+  kept_new_size = tx.keeps_rule(
+    "a change of size is recorded with both sizes, and holds for every stay from its first night",
+    household_history.all_changes(before.household_history, ((number, _), _, now) => {
+      stored = now else return true
+      :resized(old_size, size, first) = inside(stored).what else return true
+      before.households.get(number)?.size == old_size
+        and households.get(number)?.size == size
+        and after.stays_of(number).all(row => row.1.nights.last < first or row.1.people == size)
+    }),
+  )
+  proved require kept_new_size
+
+  kept_places = tx.keeps_rule(
+    "a change of size never changes where a household sleeps, or on which nights",
+    stays.all_changes(before.stays, ((number, _), was, now) => {
+      household = (now else was)?.household else return true
+      resized_from(before, after, household) is none
+        or (stay_rules.has_nights_of(was, number, after.stays_of(household))
+          and stay_rules.has_nights_of(now, number, before.stays_of(household)))
+    }),
+  )
+  proved require kept_places
+
+  kept_earlier_counts = tx.keeps_rule(
+    "a change of size never changes how many people are counted on an earlier night",
+    stays.all_changes(before.stays, (_, was, now) => {
+      household = (now else was)?.household else return true
+      (_, first) = resized_from(before, after, household) else return true
+      stay_rules.counts_the_same_before(first, was, now)
+        and stay_rules.counts_the_same_before(first, now, was)
+    }),
+  )
+  proved require kept_earlier_counts
+}
+
+// Each stay that's added, resized or given more nights has to fit. An agreement's beds never change,
+// as `guard_steps` says, but its nights may.
 fn guard_beds(before: State, after: State, edit tx: saved_state.Tx) {
   State { offers, stays, .. } = after
 

@@ -62,6 +62,23 @@ pub fn ends_in_time(stay: Stay, household: Household) -> Bool {
   stay.nights.last <= last_night
 }
 
+// Whether `rows`, which are stays with their keys, have each of the stay's nights at that offer.
+pub fn has_nights_of(stay: Stay?, offer: Int, rows: [((Int, Text), Stay)]) -> Bool {
+  nights = stay?.nights else return true
+  nights.first.through(nights.last).all(night => {
+    rows.any(row => row.0.0 == offer and row.1.nights.first <= night <= row.1.nights.last)
+  })
+}
+
+// Whether `other` has as many people as `stay`, on each of its nights before `first`.
+pub fn counts_the_same_before(first: time.Date, stay: Stay?, other: Stay?) -> Bool {
+  Stay { people, nights, .. } = stay else return true
+  nights.first.through(nights.last).all(night => {
+    night >= first
+      or (other is some(it) and it.people == people and it.nights.first <= night <= it.nights.last)
+  })
+}
+
 // What the record has to say of the change.
 pub fn as_recorded(was: Stay?, now: Stay?) -> StayChange? {
   match (was, now) {
