@@ -1,10 +1,11 @@
-// Plays random moves against both the real server and a plain model that's written from the ticket,
-// and goes night by night. The saved rules would all hold on a server that refused every stay, so
-// this is what shows that a fair one is saved, and that the lists are right.
+// Plays random moves against both the real server and a plain model that's written from the
+// tickets, and goes night by night. The saved rules would all hold on a server that refused every
+// stay, so this is what shows that a fair one is saved, and that the lists are right.
 import random { Rng }
 import time
 import extra/data_table { Query }
 import server/scenarios { TestClient, kill, start }
+import ../share/profile { People }
 import ./answers
 import ./closing
 import ./decisions
@@ -12,6 +13,7 @@ import ./household_list
 import ./household_page
 import ./main { play }
 import ./offer_page
+import ./resizing
 import ./rooms
 import ./samples { day, days_later, seen, seen_household, two_agreements }
 import ./shelter
@@ -19,17 +21,17 @@ import ./stay_refusals { in_words }
 import ./stays
 
 // As `two_agreements` makes them. A number is one more than its position.
-const sizes = [5, 3, 4]
 const beds = [8, 5]
 const months = [6, 9]
 
-data Booked { household: Int, offer: Int, first: time.Date, last: time.Date }
+data Booked { household: Int, offer: Int, people: Int, first: time.Date, last: time.Date }
 
 // It's always morning in UTC, so the far west is still on the day before `today`.
 data Model {
   today: time.Date,
   opens: List<time.Date>,
   asked: List<time.Date?> = [none, none],
+  sizes: List<People> = [5, 3, 4],
   last_nights: List<time.Date?> = [none, none, none],
   booked: List<Booked> = [],
 }
@@ -47,23 +49,23 @@ fn Model.is_final(self, offer: Int) -> Bool {
 }
 
 fn Model.people(self, offer: Int, night: time.Date) -> Int {
-  @booked.filter(it => it.offer == offer and it.has(night)).sum(it => sizes[it.household])
+  @booked.filter(it => it.offer == offer and it.has(night)).sum(it => it.people)
 }
 
 fn Model.has_bed(self, household: Int, night: time.Date) -> Bool {
   @booked.any(it => it.household == household and it.has(night))
 }
 
-fn Model.can_sleep(self, household: Int, offer: Int, night: time.Date) -> Bool {
+fn Model.can_sleep(self, household: Int, people: Int, offer: Int, night: time.Date) -> Bool {
   is_agreed(night, @opens[offer], offer)
     and is_agreed(night, @asked[offer] else @opens[offer], offer)
-    and @people(offer, night) + sizes[household] <= beds[offer]
+    and @people(offer, night) + people <= beds[offer]
     and not @has_bed(household, night)
 }
 
 fn Model.first_bad_night(self, stay: Booked) -> time.Date? {
   stay.first.through(stay.last)
-    .first_where(night => not @can_sleep(stay.household, stay.offer, night))
+    .first_where(night => not @can_sleep(stay.household, stay.people, stay.offer, night))
 }
 
 fn Model.rooms(self, household: Int, first: time.Date) -> List<(Int, time.Date)> {
@@ -71,7 +73,7 @@ fn Model.rooms(self, household: Int, first: time.Date) -> List<(Int, time.Date)>
   for offer in 0..2 {
     if @is_final(offer) or @last_nights[household] is not none { continue }
     var night = first
-    while @can_sleep(household, offer, night) { night = after(night, 1) }
+    while @can_sleep(household, @sizes[household], offer, night) { night = after(night, 1) }
     if night > first { found.push((offer + 1, after(night, -1))) }
   }
 
@@ -102,7 +104,9 @@ fn draw_day(edit rng: Rng) -> time.Date {
 fn book(olga: TestClient, edit model: Model, edit rng: Rng, position: Int?) {
   first = draw_day(edit rng)
   last = after(first, [-1, 0, 1, 29, 30, 31, 61, 92][rng.below(8)])
-  var rest = copy model, stay = Booked { household: rng.below(3), offer: rng.below(2), first, last }
+  household = rng.below(3)
+  var rest = copy model
+  var stay = Booked { household, offer: rng.below(2), people: model.sizes[household], first, last }
   if position is some(at) { stay = Booked { ..rest.booked.remove(at), first, last } }
 
   version = seen_household(olga, stay.household + 1)
@@ -115,7 +119,10 @@ fn book(olga: TestClient, edit model: Model, edit rng: Rng, position: Int?) {
   )
 
   has_left = model.last_nights[stay.household] is some(night) and (position is none or night < last)
-  if last < first or has_left or model.is_final(stay.offer) {
+  is_outgrown = position is some(at)
+    and stay.people != model.sizes[stay.household]
+    and first.through(last).any(night => not model.booked[at].has(night))
+  if last < first or has_left or is_outgrown or model.is_final(stay.offer) {
     expect reply.status() == 400
   } else if rest.first_bad_night(stay) is some(night) {
     expect reply.status() == 400 and reply.contains(`"message":"` + in_words(night))
@@ -159,6 +166,37 @@ fn close_or_reopen(olga: TestClient, edit model: Model, household: Int, night: t
   }
 }
 
+fn resize(olga: TestClient, edit model: Model, household: Int, size: People, first: time.Date) {
+  var next = copy model, cuts_final = false
+  next.sizes[household] = size
+  next.booked = []
+  for stay in model.booked {
+    if stay.household != household or stay.last < first or stay.people == size {
+      next.booked.push(stay)
+      continue
+    }
+
+    if model.is_final(stay.offer) { cuts_final = true }
+    if stay.first < first { next.booked.push(Booked { ..stay, last: after(first, -1) }) }
+    next.booked.push(Booked { ..stay, people: size, first: max(stay.first, first) })
+  }
+
+  version = seen_household(olga, household + 1)
+  reply = olga.post_call(Server.resizing.resize(version, size, first))
+  crowded = first.through(day("12-31"))
+    .first_where(night => [0, 1].any(offer => next.people(offer, night) > beds[offer]))
+  if model.last_nights[household] is not none or first > model.today or cuts_final {
+    expect reply.status() == 400
+  } else if crowded is some(night) {
+    expect reply.status() == 400 and reply.contains(`"message":"` + in_words(night))
+  } else {
+    expect reply.status() == 200
+    expect seen_household(olga, household + 1).value.entries
+      == version.value.entries + if next == model { 0 } else { 1 }
+    model = next
+  }
+}
+
 // Moves Palm Court's opening day or asks to, or has Ann agree to the request that's waiting.
 fn move_opening(ann: TestClient, olga: TestClient, edit model: Model, opens: time.Date) {
   if model.is_final(0) or opens == model.opens[0] { return }
@@ -184,10 +222,12 @@ fn move_opening(ann: TestClient, olga: TestClient, edit model: Model, opens: tim
 fn expect_agreement(olga: TestClient, model: Model, household: Int, night: time.Date) {
   for offer in 0..2 {
     listed = olga.send(Server.offer_page.get(offer + 1)).stays
-    expect listed.map(it => (it.household else 0, it.nights.first, it.nights.last)).sorted()
+    expect listed
+        .map(it => (it.household else 0, Int(it.people), it.nights.first, it.nights.last))
+        .sorted()
       == model.booked
         .filter(it => it.offer == offer)
-        .map(it => (it.household + 1, it.first, it.last))
+        .map(it => (it.household + 1, it.people, it.first, it.last))
         .sorted()
     expect (olga.send(Server.shelter.taken(night)).get(offer + 1) else 0)
       == model.people(offer, night)
@@ -204,23 +244,28 @@ test "the server places households as a plain model does" (seed: u32) with scena
   play(() => {
     var people = two_agreements(), rng = random.new(seed)
     var model = Model { today: day("03-01"), opens: [day("03-01"), day("04-01")] }
-    for turn in 1..=90 {
+    for turn in 1..=117 {
       (ann, olga) = copy people
       position = if model.booked.is_empty() { none } else { some(rng.below(model.booked.size)) }
-      match rng.below(10) {
+      match rng.below(13) {
         0 if position is some(at) => unbook(olga, edit model, at)
         1 => close_or_reopen(olga, edit model, rng.below(3), draw_day(edit rng))
         2 => move_opening(ann, olga, edit model, after(day("03-01"), [0, 1, 30, 31][rng.below(4)]))
         3 | 4 => book(olga, edit model, edit rng, position)
+        5 | 6 | 7 => {
+          size = People.of(1 + rng.below(6)) else panic("that's a size")
+          first = after(model.today, [2, 0, 0, -1, -15, -29, -30, -90][rng.below(8)])
+          resize(olga, edit model, rng.below(3), size, first)
+        }
         else => book(olga, edit model, edit rng, none)
       }
 
-      if turn % 10 == 0 {
+      if turn % 13 == 0 {
         people = days_later(30)
         model.today = after(model.today, 30)
       }
 
-      if turn == 45 {
+      if turn == 58 {
         kill()
         start([])
       }
