@@ -14,12 +14,14 @@ import ./samples {
   seen_household, two_agreements,
 }
 import ./budget
+import ./closing
 import ./decisions
 import ./answers
 import ./household_history { HouseholdVersion }
 import ./household_list
 import ./household_page
 import ./households
+import ./resizing
 import ./stays
 import ./offers
 import ./offer_page
@@ -122,21 +124,24 @@ test "an owner learns nothing of the budget, beyond their own mark" with scenari
 // This and the test above say that they didn't try every search of the households. That route
 // refuses an owner whatever its arguments.
 //
-// In one world Joseph has another phone number and note, goes on to Hill House, and is closed, and
-// there's another household.
+// In one world Joseph has another phone number and note, goes on to Hill House, shrinks there and
+// is closed, and there's another household.
 test "an owner learns only a household's name, size and nights at her property" with scenarios {
   set_time_limit(10m)
   two_worlds.run(play, worlds => {
-    (ann, olga) = two_agreements()
-    place(olga, :joseph, :palm, "03-01", "04-30")
+    place(two_agreements().1, :joseph, :palm, "03-01", "04-30")
+    wait(24h * 61, jumps: 1)
+    (ann, olga) = (signed_in("ann"), signed_in("olga"))
     _ = worlds.secretly(owner: olga, outsiders: [ann, anonymous()], () => {
       place(olga, :joseph, :hill, "05-01", "12-31")
-      samples.close(olga, :joseph, "11-30")
-      _ = olga.send(Server.households.record(Profile { ..joseph, name: "Dorval" }))
       other = Profile { ..joseph, phone: "555 0100", note: "Has a dog." }
-      olga.post_call(Server.households.correct(1, Edit.of(joseph, other)))
+      _ = olga.send(Server.households.correct(1, Edit.of(joseph, other)))
+      samples.resize(olga, :joseph, 2, "05-01")
+      samples.close(olga, :joseph, "11-30")
+      olga.post_call(Server.households.record(Profile { ..joseph, name: "Dorval" }))
     })
 
+    samples.change_stay(olga, :joseph, "03-01", "04-29")
     place(olga, :baptiste, :palm, "03-01", "03-31")
     expect ann.send(Server.offer_page.get(1)).stays.size == 2
 
@@ -145,6 +150,8 @@ test "an owner learns only a household's name, size and nights at her property" 
     (deal, id) = (seen(ann, 1), copy olga.send(Server.household_page.get(2)).stays[0].id)
     for call in [
       Server.stays.change(seen_household(olga, 2), 1, id, day("03-01"), day("03-02")),
+      Server.stays.remove(seen_household(olga, 2), 1, id),
+      Server.closing.reopen(seen_household(olga, 2)),
       Server.decisions.counter(deal, 9),
       Server.decisions.take_back(deal),
       Server.decisions.turn_down(deal, "No."),
@@ -166,6 +173,7 @@ fn try_the_rest(owner: TestClient) {
   _ = owner.post_call(Server.household_list.find(:everyone, day("03-01"), data_table.Query {}))
   version = Seen.of(HouseholdVersion { number: 1, entries: 2 })
   _ = owner.post_call(Server.stays.place(version, 2, day("06-01"), day("06-30")))
+  _ = owner.post_call(Server.resizing.resize(version, 2, day("03-01")))
   _ = invited("cy")  // A visitor follows the link, and sets a password.
 }
 
