@@ -108,6 +108,21 @@ def use(owner, admin):
     admin.call("stays/remove", seen=dict(number=1, entries=7), number=1, id=stay)
 
 
+def resize(admin):
+    refusal = admin.call("resizing/resize", status=400, seen=dict(number=HOUSEHOLDS, entries=3),
+                         size=30, first=night(0))
+    assert "needs 30" in refusal["message"]
+
+    # This one goes back and forth each night, between the large agreement and all the small ones.
+    number = admin.call("households/record", profile=dict(name="Restless", size=1, phone=None, note=""))
+    for i in range(2 * SMALL):
+        admin.call("stays/place", seen=dict(number=number, entries=1 + i),
+                   number=2 + i // 2 if i % 2 else 1, first=night(2100 + i), last=night(2100 + i))
+    admin.call("resizing/resize", seen=dict(number=number, entries=1 + 2 * SMALL), size=2, first=night(0))
+    stays = admin.call("household_page/get", number=number)["stays"]
+    assert [stay["people"] for stay in stays] == [2] * (2 * SMALL)
+
+
 with tempfile.TemporaryDirectory() as folder:
     settings = dict(DATA=f"{folder}/data", SMTP="log", ADMIN_EMAIL="admin@example.com",
                     ADMIN_PASSWORD="a-long-password")
@@ -122,6 +137,7 @@ with tempfile.TemporaryDirectory() as folder:
             agree(owner, admin, beds)
         fill(admin)
         use(owner, admin)
+        resize(admin)
     finally:
         server.terminate()
         server.wait()
