@@ -4,7 +4,7 @@ import time
 import server/backend { Staff, Tx }
 import ../share/events { SizedChange, going_home }
 import ./history
-import ./household { Household }
+import ./household { Household, Move }
 import ./household_history { HouseholdVersion }
 import ./lodging { Stay }
 import ./state { State }
@@ -25,8 +25,9 @@ export mutation close(
   altered = free_nights(edit db, number, last_night)
   all_news = stay_news.by_offer(household.name, altered)
   stay_news.tell_owners(edit db, edit tx, all_news)
+  moves = altered.map(it => it.as_move())
 
-  // Each stay that has changed is in its offer's new entry.
+  // Each stay that has changed is in its offer's new entry, and among the household's moves.
   prove every stay_key: (Int, Text) {
     (was, now) = (before.stays.row(stay_key), db.stays.row(stay_key))
     end = before.history.count_in(:under(stay_key.0))
@@ -34,6 +35,7 @@ export mutation close(
       or ((now else was) is some(stay)
         and stay.household == number
         and stay_rules.as_recorded(was, now) is some(what)
+        and moves.has(Move { offer: stay_key.0, what })
         and all_news.get(stay_key.0) is some(news)
         and news.changes.has(SizedChange { people: stay.people, what })
         and news.name == household.name
@@ -44,7 +46,6 @@ export mutation close(
   }
 
   db.households.put(number, Household { ..household, last_night })
-  moves = altered.map(it => it.as_move())
   household_history.record(edit db, tx, number, :closed(last_night), moves: moves)
 }
 

@@ -5,11 +5,13 @@ import server/backend { Staff, Tx }
 import ../share/events { SizedChange }
 import ../share/nights { Nights, has_begun }
 import ../share/profile { People }
-import ./household { Household }
+import ./history
+import ./household { Household, Move }
 import ./household_history { HouseholdVersion }
 import ./lodging { Stay }
 import ./state { State }
 import ./stay_news { Alteration }
+import ./stay_rules { sleeps_at }
 import ./stays
 
 // If any stay that would change is short of beds, final, or at the officer's own property, nothing
@@ -31,34 +33,186 @@ export mutation resize(
     fail calls.invalid("Give tonight or an earlier night.", field: "first")
   }
 
+  spec before = db
+  household = Household { ..was, size }
+  altered = resize_stays(edit db, edit tx, number, household, first)
+  if size == was.size and altered.is_empty() { return }
+
+  all_news = stay_news.by_offer(was.name, altered)
+  stay_news.tell_owners(edit db, edit tx, all_news)
+  moves = altered.map(it => it.as_move())
+  db.households.put(number, household)
+  household_history.record(edit db, tx, number, :resized(was.size, size, first), moves: moves)
+
+  // Each stay that has changed is in its offer's new entry, and among the household's moves.
+  prove db.households.row(number)?.name == was.name
+  prove every stay_key: (Int, Text) {
+    (earlier, later) = (before.stays.row(stay_key), db.stays.row(stay_key))
+    end = before.history.count_in(:under(stay_key.0))
+    earlier == later
+      or (later?.household == number
+        and if earlier is some(stay) {
+          change = stay_rules.as_resized(stay, size, first)
+          moves.has(Move { offer: stay_key.0, what: change.what })
+            and all_news.get(stay_key.0) is some(news)
+            and news.changes.has(change)
+            and news.name == was.name
+            and end <= 1 << 50
+            and before.history.row((stay_key.0, end)) is none
+            and db.offers.row(stay_key.0) is some(offer)
+            and db.history.row((stay_key.0, end)) == history.new_entry(tx, offer, :stays(news), "")
+        })
+  }
+
+  // The household sleeps on each night of those stays, both before and after.
+  prove every stay_key: (Int, Text), night: time.Date {
+    (earlier, later) = (before.stays.row(stay_key), db.stays.row(stay_key))
+    if earlier != later
+        and stay_rules.people_in(earlier, night) + stay_rules.people_in(later, night) > 0 {
+      sleeps_at(before, number, stay_key.0, night) and sleeps_at(db, number, stay_key.0, night)
+    }
+  }
+}
+
+// Gives the stays the household's size from that night on. Returns what became of each one that
+// changed, earliest first.
+fn resize_stays(
+  edit db: State,
+  edit tx: Tx,
+  number: Int,
+  household: Household,
+  first: time.Date,
+) -> List<Alteration> {
+  claim identical(db, State { ..old db, stays: db.stays })
+  claim tx.now == old tx.now and tx.user_id == old tx.user_id and tx.role == old tx.role
+  claim if succeeds {
+    every stay_key: (Int, Text) {
+      if db.stays.row(stay_key) is some(stay) and stay.household == number {
+        stay.nights.last < first or stay.people == household.size
+      }
+    }
+  }
+
+  // Only this household's stays change, where the officer may change them, and each is reported.
+  claim if succeeds {
+    every stay_key: (Int, Text) {
+      (was, now) = (old db.stays.row(stay_key), db.stays.row(stay_key))
+      was == now
+        or (now?.household == number
+          and not result.is_empty()
+          and db.offers.row(stay_key.0) is some(offer)
+          and stays.may_change_stays(offer, tx)
+          and if was is some(stay) {
+            change = stay_rules.as_resized(stay, household.size, first)
+            stay.household == number and result.has(Alteration { offer: stay_key.0, change })
+          })
+    }
+  }
+
+  // Each stay that takes the new size fits its agreement.
+  claim if succeeds {
+    every stay_key: (Int, Text) {
+      if stay_rules.grown(old db.stays.row(stay_key), db.stays.row(stay_key)) is some(stay) {
+        stay.people == household.size
+          and db.offers.row(stay_key.0) is some(offer)
+          and stays.fits(db, stay_key.0, stay_key.1, stay, offer)
+      }
+    }
+  }
+
+  // The household sleeps where it did, and is counted as it was on each earlier night.
+  claim if succeeds {
+    every offer: Int, night: time.Date {
+      sleeps_at(db, number, offer, night) == sleeps_at(old db, number, offer, night)
+    }
+  }
+
+  claim if succeeds {
+    every stay_key: (Int, Text), night: time.Date {
+      (was, now) = (old db.stays.row(stay_key), db.stays.row(stay_key))
+      night >= first or stay_rules.people_in(now, night) == stay_rules.people_in(was, night)
+    }
+  }
+
+  size = household.size
   affected = db.stays_of(number)
     .filter(row => row.1.nights.last >= first and row.1.people != size)
     .sorted_by(row => row.1.nights.first)
-  if size == was.size and affected.is_empty() { return }
+  spec before = db
+  resized = divide(edit db, edit tx, affected, size, first)
+  check_all_fit(db, tx, resized, household)
 
-  household = Household { ..was, size }
-  db.households.put(number, household)
-  for ((offer, id), stay) in resize_stays(edit db, edit tx, affected, size, first) {
-    stays.check_fits(db, offer, id, stay, stays.offer_to_change(db, tx, offer), household)
+  // Each stay that has changed is in one of those two lists.
+  prove every (_, stay) in affected { stay.household == number }
+  prove every (_, stay) in resized { stay.household == number and stay.people == size }
+  prove every stay_key: (Int, Text) {
+    (was, now) = (before.stays.row(stay_key), db.stays.row(stay_key))
+    was == now
+      or (now is some(stay)
+        and if was is some(whole) {
+          affected.has((stay_key, whole)) and stay.household == whole.household
+        } else {
+          resized.has((stay_key, stay))
+        })
   }
 
-  altered = affected.map((((offer, _), stay)) => alteration(offer, stay, size, first))
-  stay_news.tell_owners(edit db, edit tx, stay_news.by_offer(was.name, altered))
-  moves = altered.map(it => it.as_move())
-  household_history.record(edit db, tx, number, :resized(was.size, size, first), moves: moves)
+  prove every ((number_of_offer, _), _) in affected {
+    db.offers.row(number_of_offer) is some(offer) and stays.may_change_stays(offer, tx)
+  }
+
+  // No night is gained. None is lost either, since it stays under its key or is in a later part.
+  prove every offer: Int, night: time.Date {
+    if sleeps_at(db, number, offer, night) { sleeps_at(before, number, offer, night) }
+  }
+
+  prove every ((offer, _), stay) in resized {
+    every night: time.Date {
+      if stay.nights.has(night) { sleeps_at(db, number, offer, night) }
+    }
+  }
+
+  prove every ((offer, _), stay) in affected {
+    every night: time.Date {
+      if stay.nights.has(night) and first <= night { sleeps_at(db, number, offer, night) }
+    }
+  }
+
+  prove every stay_key: (Int, Text), night: time.Date {
+    if before.stays.row(stay_key) is some(was) and was.nights.has(night) {
+      (affected.has((stay_key, was)) and first <= night)
+        or (db.stays.row(stay_key) is some(now)
+          and now.household == was.household
+          and now.nights.has(night))
+    }
+  }
+
+  affected.map((((offer, _), stay)) => alteration(offer, stay, size, first))
 }
 
 // Returns the stays that it gave the new size, with their keys. One that began earlier keeps its
 // key and its size for the earlier nights.
-fn resize_stays(
+fn divide(
   edit db: State,
   edit tx: Tx,
   affected: [((Int, Text), Stay)],
   size: People,
   first: time.Date,
 ) -> List<((Int, Text), Stay)> {
+  proved require every (stay_key, stay) in affected {
+    db.stays.row(stay_key) == stay and first <= stay.nights.last
+  }
+
+  claim identical(db, State { ..old db, stays: db.stays })
+  claim tx.now == old tx.now and tx.user_id == old tx.user_id and tx.role == old tx.role
+  claim has_resized(old db, db, affected, result, size, first)
+
+  spec before = db
+  spec first_tx = tx
   var resized = List<((Int, Text), Stay)>()
-  for (stay_key, stay) in affected {
+  for done, (stay_key, stay) in affected {
+    invariant tx.now == first_tx.now and tx.user_id == first_tx.user_id and tx.role == first_tx.role
+    invariant has_resized(before, db, affected[..done], resized, size, first)
+
     later = later_part(stay, size, first)
     if stay.nights.first < first {
       later_key = (stay_key.0, tx.new_id())
@@ -74,7 +228,60 @@ fn resize_stays(
   resized
 }
 
+// Whether just the `affected` stays have changed, and `resized` is their later parts.
+spec fn has_resized(
+  before: State,
+  after: State,
+  affected: [((Int, Text), Stay)],
+  resized: [((Int, Text), Stay)],
+  size: People,
+  first: time.Date,
+) -> Bool {
+  (every stay_key: (Int, Text) {
+    match (before.stays.row(stay_key), after.stays.row(stay_key)) {
+      (none, none) => true
+      (none, some(now)) => resized.has((stay_key, now))
+      (some(_), none) => false
+      (some(was), some(now)) if not affected.has((stay_key, was)) => now == was
+      (some(was), some(now)) if was.nights.first < first => now == earlier_part(was, first)
+      (some(was), some(now)) => now == later_part(was, size, first) and resized.has((stay_key, now))
+    }
+  })
+    and (every (stay_key, was) in affected {
+      any (later_key, later) in resized {
+        later_key.0 == stay_key.0 and later == later_part(was, size, first)
+      }
+    })
+    and every (later_key, later) in resized {
+      after.stays.row(later_key) == later and any (stay_key, was) in affected {
+        later_key.0 == stay_key.0
+          and later == later_part(was, size, first)
+          and (later_key == stay_key or before.stays.row(later_key) is none)
+      }
+    }
+}
+
+// They're in order, so a refusal names the earliest night that's short of beds.
+fn check_all_fit(db: State, tx: Tx, resized: [((Int, Text), Stay)], household: Household) {
+  claim if succeeds {
+    every ((number, id), stay) in resized {
+      db.offers.row(number) is some(offer)
+        and stays.may_change_stays(offer, tx)
+        and stays.fits(db, number, id, stay, offer)
+    }
+  }
+
+  for ((number, id), stay) in resized {
+    stays.check_fits(db, number, id, stay, stays.offer_to_change(db, tx, number), household)
+  }
+}
+
 fn earlier_part(stay: Stay, first: time.Date) -> Stay {
+  require stay.nights.first < first
+  claim every night: time.Date {
+    result.nights.has(night) == (stay.nights.first <= night < first)
+  }
+
   last = first.plus_days(-1) else panic("the stay began earlier")
   Stay { ..stay, nights: Nights { ..stay.nights, last } }
 }

@@ -626,72 +626,73 @@ fn guard_stays(before: State, after: State, edit tx: saved_state.Tx, author: Aut
 fn all_listed(before: State, after: State, is_listed: fn(Int, Int, SizedChange) -> Bool) -> Bool {
   after.stays.all_changes(before.stays, ((number, _), was, now) => {
     stay = (now else was) else return false
-    if resized_from(before, after, stay.household) is some((size, first)) {
-      earlier = was else return true
-      is_listed(number, stay.household, stay_rules.as_resized(earlier, size, first))
-    } else {
-      stay_rules.as_recorded(was, now) is some(what)
-        and is_listed(number, stay.household, SizedChange { people: stay.people, what })
-    }
+    is_resized(before, after, stay.household)
+      or (stay_rules.as_recorded(was, now) is some(what)
+        and is_listed(number, stay.household, SizedChange { people: stay.people, what }))
   })
+    and all_resizings(before, after, (household, _, size, first) => {
+      after.stays.all_changes(before.stays, ((number, _), was, _) => {
+        stay = was else return true
+        is_listed(number, household, stay_rules.as_resized(stay, size, first))
+      })
+    })
 }
 
 // What a change of size has to do, and what it has to leave alone.
 fn guard_sizes(before: State, after: State, edit tx: saved_state.Tx) {
-  State { households, household_history, stays, .. } = after
+  State { households, stays, .. } = after
 
   kept_resizing = tx.keeps_rule(
     "a stay's size, or a placed household's, changes only by a recorded change of size",
     stays.all_changes(before.stays, (_, was, now) => {
       (some(earlier), some(later)) = (was, now) else return true
-      later.people == earlier.people or resized_from(before, after, later.household) is not none
+      later.people == earlier.people or is_resized(before, after, later.household)
     })
       and households.all_changes(before.households, (number, was, now) => {
         (some(earlier), some(later)) = (was, now) else return true
         later.size == earlier.size
           or after.stays_of(number).is_empty()
-          or resized_from(before, after, number) is not none
+          or is_resized(before, after, number)
       }),
   )
   proved require kept_resizing
 
   kept_new_size = tx.keeps_rule(
     "a change of size is recorded with both sizes, and holds for every stay from its first night",
-    household_history.all_changes(before.household_history, ((number, _), _, now) => {
-      stored = now else return true
-      :resized(old_size, size, first) = inside(stored).what else return true
-      before.households.get(number)?.size == old_size
-        and households.get(number)?.size == size
-        and after.stays_of(number).all(row => row.1.nights.last < first or row.1.people == size)
+    all_resizings(before, after, (household, old_size, size, first) => {
+      before.households.get(household)?.size == old_size
+        and households.get(household)?.size == size
+        and after.stays_of(household).all(row => row.1.nights.last < first or row.1.people == size)
     }),
   )
   proved require kept_new_size
 
   kept_places = tx.keeps_rule(
     "a change of size never changes where a household sleeps, or on which nights",
-    stays.all_changes(before.stays, ((number, _), was, now) => {
-      household = (now else was)?.household else return true
-      resized_from(before, after, household) is none
-        or (stay_rules.has_nights_of(was, number, after.stays_of(household))
-          and stay_rules.has_nights_of(now, number, before.stays_of(household)))
+    all_resizings(before, after, (household, _, _, _) => {
+      stays.all_changes(before.stays, ((number, _), was, now) => {
+        (now else was)?.household == household
+          and stay_rules.has_nights_of(was, after, household, number)
+          and stay_rules.has_nights_of(now, before, household, number)
+      })
     }),
   )
   proved require kept_places
 
   kept_earlier_counts = tx.keeps_rule(
     "a change of size never changes how many people are counted on an earlier night",
-    stays.all_changes(before.stays, (_, was, now) => {
-      household = (now else was)?.household else return true
-      (_, first) = resized_from(before, after, household) else return true
-      stay_rules.counts_the_same_before(first, was, now)
-        and stay_rules.counts_the_same_before(first, now, was)
+    all_resizings(before, after, (_, _, _, first) => {
+      stays.all_changes(before.stays, (_, was, now) => {
+        stay_rules.counts_the_same_before(first, was, now)
+          and stay_rules.counts_the_same_before(first, now, was)
+      })
     }),
   )
   proved require kept_earlier_counts
 }
 
-// Each stay that's added, resized or given more nights has to fit. An agreement's beds never change,
-// as `guard_steps` says, but its nights may.
+// Each stay that's added, resized or given more nights has to fit. An agreement's beds never
+// change, as `guard_steps` says, but its nights may.
 fn guard_beds(before: State, after: State, edit tx: saved_state.Tx) {
   State { offers, stays, .. } = after
 
@@ -738,11 +739,22 @@ fn new_household_event(before: State, after: State, household: Int) -> Household
   inside(try after.household_history.get(key))
 }
 
-// The new size and its first night, if this change recorded a change of the household's size.
-fn resized_from(before: State, after: State, household: Int) -> (People, time.Date)? {
-  :resized(_, size, first) = (try new_household_event(before, after, household)).what
-    else return none
-  (size, first)
+fn is_resized(before: State, after: State, household: Int) -> Bool {
+  new_household_event(before, after, household)?.what is some(:resized(_, _, _))
+}
+
+// Whether `rule` allows each change of size that this change recorded. It's given the household,
+// its old and new sizes and the first night.
+fn all_resizings(
+  before: State,
+  after: State,
+  rule: fn(Int, People, People, time.Date) -> Bool,
+) -> Bool {
+  after.household_history.all_changes(before.household_history, ((household, _), _, now) => {
+    stored = now else return true
+    :resized(old_size, size, first) = inside(stored).what else return true
+    rule(household, old_size, size, first)
+  })
 }
 
 fn has_new_entry(before: State, after: State, household: Int) -> Bool {

@@ -8,6 +8,7 @@ import ../share/terms { Months }
 import ./household { Household }
 import ./lodging { Stay }
 import ./offer { Offer }
+import ./state { State }
 
 // The stay that a change leaves, unless it only gave up nights, which can crowd nobody.
 pub fn grown(was: Stay?, now: Stay?) -> Stay? {
@@ -62,21 +63,46 @@ pub fn ends_in_time(stay: Stay, household: Household) -> Bool {
   stay.nights.last <= last_night
 }
 
-// Whether `rows`, which are stays with their keys, have each of the stay's nights at that offer.
-pub fn has_nights_of(stay: Stay?, offer: Int, rows: [((Int, Text), Stay)]) -> Bool {
+// Whether the household sleeps at that offer on each of the stay's nights.
+pub fn has_nights_of(stay: Stay?, db: State, household: Int, offer: Int) -> Bool {
+  claim result == every night: time.Date {
+    if people_in(stay, night) > 0 { sleeps_at(db, household, offer, night) }
+  }
+
   nights = stay?.nights else return true
-  nights.first.through(nights.last).all(night => {
-    rows.any(row => row.0.0 == offer and row.1.nights.first <= night <= row.1.nights.last)
-  })
+  theirs = db.stays_at(offer).filter(other => other.household == household)
+  nights.first.through(nights.last)
+    .all(night => theirs.any(other => other.nights.first <= night <= other.nights.last))
+}
+
+pub spec fn sleeps_at(db: State, household: Int, offer: Int, night: time.Date) -> Bool {
+  opaque
+
+  any stay_key: (Int, Text) {
+    stay_key.0 == offer
+      and db.stays.row(stay_key) is some(stay)
+      and stay.household == household
+      and stay.nights.first <= night <= stay.nights.last
+  }
 }
 
 // Whether `other` has as many people as `stay`, on each of its nights before `first`.
 pub fn counts_the_same_before(first: time.Date, stay: Stay?, other: Stay?) -> Bool {
+  claim result == every night: time.Date {
+    if night < first and people_in(stay, night) > 0 {
+      people_in(other, night) == people_in(stay, night)
+    }
+  }
+
   Stay { people, nights, .. } = stay else return true
   nights.first.through(nights.last).all(night => {
     night >= first
       or (other is some(it) and it.people == people and it.nights.first <= night <= it.nights.last)
   })
+}
+
+pub spec fn people_in(stay: Stay?, night: time.Date) -> Int {
+  if stay is some(it) and it.nights.first <= night <= it.nights.last { it.people } else { 0 }
 }
 
 // What the record has to say of the change.
@@ -91,6 +117,8 @@ pub fn as_recorded(was: Stay?, now: Stay?) -> StayChange? {
 
 // The same, for a stay that takes a new size from the night of `first`.
 pub fn as_resized(was: Stay, size: People, first: time.Date) -> SizedChange {
+  claim never panics
+
   nights = if was.nights.first < first {
     Nights { first, last: was.nights.last }
   } else {

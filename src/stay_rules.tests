@@ -165,6 +165,7 @@ test "a change of size never changes where a household sleeps, or on which night
     ("c", stay(1, 2, "05-10", "05-11")),
   )
   expect resizing_with(it => it.db.stays.put((1, id), wrong)) == rule
+  expect resizing_with(it => it.db.stays.remove((1, "b"))) == rule
   expect resizing_with(it => {
     it.db.stays.remove((1, "b"))
     it.db.stays.put((2, "b"), stay(1, 2, "04-10", "04-30"))

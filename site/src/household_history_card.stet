@@ -29,8 +29,9 @@ fn describe(entry: HouseholdEntry) -> Text {
     :corrected(profile) => ["corrected the details to {summary(profile)}"]
     :closed(night) => ["closed the household, with a last night of {locale.date(night)}"]
     :reopened => ["reopened the household"]
-    :resized(was, now, first) if was == now =>
-      ["applied the present size of {wording.people(now)} as of {locale.date(first)}"]
+    :resized(was, now, first) if was == now => [
+      "applied the present size of {wording.people(now)} as of {locale.date(first)}",
+    ]
     :resized(was, now, first) => [
       "changed the size from {wording.people(was)} to {wording.people(now)} as of {locale.date(first)}",
     ]
