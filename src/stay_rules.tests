@@ -166,6 +166,7 @@ test "a change of size never changes where a household sleeps, or on which night
   )
   expect resizing_with(it => it.db.stays.put((1, id), wrong)) == rule
   expect resizing_with(it => it.db.stays.remove((1, "b"))) == rule
+  expect resizing_with(it => it.set(2, "c", stay(3, 4, "05-01", "05-02"))) == rule
   expect resizing_with(it => {
     it.db.stays.remove((1, "b"))
     it.db.stays.put((2, "b"), stay(1, 2, "04-10", "04-30"))
