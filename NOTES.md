@@ -129,6 +129,8 @@ The brief and the tickets leave these open. Each says what the app does today.
   the device's date, so it refuses only a night that hasn't begun in any time zone.
 - Its stays take the new size from that night on, and one that began earlier becomes two. A stay that
   already has the size is left alone, even if it's final or the officer's own, and none are joined.
+- When a change of size is short of beds, the free beds that it names include those that the household
+  already has.
 - Giving the present size with an earlier night resizes the stays since then. If nothing would
   change, nothing is recorded.
 - "Correct the details" changes a size only while the household has no stays.

@@ -2,7 +2,9 @@
 
 A hurricane recovery board. Owners of damaged guesthouses and spare apartments offer months of lodging in return for a repair. Officers set the budget and check each estimate, and the board ranks the offers by cost per bed per month and marks those that fit the remaining money. An officer accepts an offer or counters with more months, and the owner agrees or declines. An offer that's checked below its owner's estimate always needs a counter. The office can then see how many beds will be open, month by month.
 
-Officers then place households in those beds. The Households screen opens on those who lack a bed in the next 30 nights. A household's own screen finds it room, and changes its stays or closes it when it goes home. Shelter shows the beds that are taken and free tonight, and downloads the stays. An owner sees the name, size and nights of each household at their property, and is mailed when a stay changes.
+Officers then place households in those beds. The Households screen opens on those who lack a bed in the next 30 nights. A household's own screen finds it room, changes its stays or its size, and closes it when it goes home. Shelter shows the beds that are taken and free tonight, and downloads the stays. An owner sees the name, size and nights of each household at their property, and is mailed when a stay changes.
+
+When a household grows or shrinks, "Change the size" gives its stays the new size from tonight or an earlier night, and a stay that began before then becomes two. It's refused whole if one of those stays would be short of beds, is final or is at the officer's own property. Each stay keeps its own size, but **finding room and new stays use the household's present size, even for past nights.** A stay of any other size can be shortened or removed, but not given more nights.
 
 **If a repair is late, the office must move its opening day in time, or get the owner's yes.** Once that day is over in every time zone, moving or clearing it is only a request, which the owner may decline. Either is refused while a stay would fall outside the new nights.
 
@@ -38,12 +40,15 @@ For every change that the server can save, by any route:
 - No offer is deleted. Each change to an offer, its contact details, its photos or the budget adds an entry at the end of the record. The entry has the true author and time, names what happened, and has the figures that the change left. No entry is ever changed. That it keeps a note's words as they were typed is only tested.
 
 For every change to a household or a stay, by any route:
-- A stay is added or given more nights only if, on each of its nights, everyone at that agreement then fits its beds, and its household has no other stay. Any other change to a stay only gives up nights, and an agreement's beds never change.
+- A stay is added, resized or given more nights only if, on each of its nights, everyone at that agreement then fits its beds, and its household has no other stay. Any other change to a stay only gives up nights, and an agreement's beds never change.
 - A stay is within the agreed nights, and within those that a waiting request asks for. No change to an offer leaves one outside them.
-- A stay is for one whole household, whose size changes only while it has no stays.
+- A stay is for one household, and has its present size whenever it's added, resized or given more nights. A stay's size, or that of a household with stays, changes only by a change of size, which the household's record gives with both sizes.
+- After a change of size, all of the household's stays have the new size from the first night that's recorded. That the size and the night are those that the officer gave is only tested.
+- A change of size never changes where a household sleeps, or on which nights, and touches no other household's stay.
+- A change of size never changes how many people any stay has on a night before its first.
 - A closed household takes no new stay, and has none after its last night.
 - Only an officer changes a household. Only an officer who isn't its owner changes an offer's stays, and not once its last night is over in every time zone.
-- No household is deleted. Each change to one adds an entry at the end of its record, with the true author and time, and no entry is ever changed. Each change to a stay is listed, with its old and new nights, in both the household's record and the offer's. That an entry lists nothing else, and what a household's entry says of its details or its closing, are only tested.
+- No household is deleted. Each change to one adds an entry at the end of its record, with the true author and time, and no entry is ever changed. Each change to a stay is listed in both the household's record and the offer's, with its old and new nights, or else with its old and new sizes and the nights that took the new one. The offer's gives the stay's own size. That an entry lists nothing else, and what a household's entry says of its details or its closing, are only tested.
 
 For a stay that doesn't fit:
 - Given an agreement's nights and the stays, the check finds the earliest night that's outside those nights, short of beds or in another stay, with a reason that's true of it. If there's no such night, it finds none. Wording the refusal, and using that check to find room, are only tested.
@@ -73,7 +78,8 @@ These proofs rest on Stet's store, which runs one change at a time, and on its s
 ## What's only tested
 
 - That a fair move goes ahead, and that each route takes the step that it's named for. Random moves are played against both the server and a plain model.
-- That a stay which fits is saved, that an owner's yes goes ahead whatever the stays, and that closing frees just the later nights. Random placements are played against a model that goes night by night, which also judges finding room, who needs beds and the beds that are taken.
+- That a stay which fits is saved, that an owner's yes goes ahead whatever the stays, and that closing frees just the later nights. Random placements and changes of size are played against a model that goes night by night, which also judges finding room, who needs beds and the beds that are taken.
+- That a change of size which fits is saved, divides a stay only at its first night, joins none and leaves alone those that have the size. That it's refused for a night after tonight or a closed household, records nothing if nothing would change, and tells just the owners whose stays change, once for each offer.
 - People acting at the same moment, screens and edit forms that are out of date, lost replies, and a server that's killed.
 - That an owner is sent nothing of what's in another's offer, and nothing of the budget by a mutation. The access test prints "Not tested" for board/overview, since an owner gets nothing from it to compare. That they get nothing is proved. It also says that it didn't try every search of the households, none of which an owner may make.
 - The figures and lists that the page shows, including the previews in its dialogs, the shelter figures and the spreadsheets.
@@ -82,14 +88,14 @@ These proofs rest on Stet's store, which runs one change at a time, and on its s
 - That an owner's note reaches the board, and stays until an officer has been shown it.
 - Accounts and roles, mail, the range of opening days, and the other limits on offers, messages and photos.
 
-test/many_households.py times the built server with 2,000 households and 4,000 stays. No call took over 25 ms here. An offer's page has its whole history, so with all 2,000 at one agreement it took two seconds to draw at a phone's speed.
+test/many_households.py times the built server with 2,000 households and 4,000 stays. No call took over 50 ms here, including a change of size for a household with 200 stays. That grows with the square of their number: by hand, 1,000 stays took half a second, and 3,650 took seven, while other changes waited. An offer's page has its whole history, so with all 2,000 at one agreement it took two seconds to draw at a phone's speed.
 
 The limit of 500 MB on one owner's photos is left to Stet's store, and isn't tested here.
 
 ## Reading the code
 
 - share/ has the types that both sides use, and the ranking.
-- src/ is the server. Start with offer.stet for an offer's steps, lodging.stet and stays.stet for placing households, state.stet for the data and its rules, and access.stet for who may see and do what. The files that end in _rules.stet judge that code, and are written apart from it. The .tests files beside them play several people against the real page.
+- src/ is the server. Start with offer.stet for an offer's steps, lodging.stet, stays.stet and resizing.stet for placing households, state.stet for the data and its rules, and access.stet for who may see and do what. The files that end in _rules.stet judge that code, and are written apart from it. The .tests files beside them play several people against the real page.
 - site/src/ is the page, which starts in app.stet.
 
 The page uses Stet's look, data_table, dialog, tabs, toasts, uploads, zoomable, relative_time, avatar and icons. It leaves `dialog.confirm` for `dialog.Dialog`, since each decision has a field or live figures. The budget's bar and the chart of beds are drawn by hand, since Stet has no part for charts.
@@ -99,5 +105,6 @@ For a hosting service, run `stet release --verify --target x86_64-linux-gnu` and
 - HOST=0.0.0.0 serves other machines, and PORT is 8080 by default. HOSTS lists the names that people call it by, separated by commas, such as notes.example.com or a router's nas.lan or nas.fritz.box. The server refuses any other, apart from an address or a local name such as localhost.
 - STET_BEHIND_PROXY=https says that a proxy in front of it handles TLS. With no proxy, as on a local network, set it to `none`. Passwords and cookies then travel unencrypted.
 - DATA is the folder that it saves in, which has to be on a disk that lasts. After the first start, set DATA_THERE=1, so that it won't start empty if that disk is missing. Back it up with `out/backup --from FOLDER --to NEW_FOLDER`, and never with cp.
+- Back up before deploying over a release that has no "Change the size". Its data opens, but that release can't read what this one saves.
 - ADMIN_EMAIL and ADMIN_PASSWORD add an admin. Use an address that's yours, since its mail can reset the password. If no admin can sign in, a new address adds another.
 - SMTP is the mail relay's HOST:PORT, and SMTP_LOGIN is user:password@HOST if it needs a login. MAIL_FROM is the sender's address, and SITE_URL is where a mail's links lead.
