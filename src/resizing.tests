@@ -300,17 +300,20 @@ test "a change of size can't reach a stay at the officer's own property, or at a
 
 test "two officers give the last bed to two households at once, and just one grows" {
   play(() => {
-    officers = [april_tenth().1, officer("omar")]
-    place(officers[0], :baptiste, :palm, "04-01", "04-30")
-    versions = [seen_household(officers[0], 1), seen_household(officers[1], 2)]
+    officers = [two_agreements().1, officer("omar")]
+    place(officers[0], :baptiste, :palm, "03-01", "03-31")
+    place(officers[0], :charles, :palm, "03-01", "03-31")
+    versions = [seen_household(officers[0], 2), seen_household(officers[1], 3)]
     statuses = simulate(only: [], () => tasks.map_index(2, i => {
-      size: People = if i == 0 { 5 } else { 4 }
-      officers[i].post_call(Server.resizing.resize(versions[i], size, day("04-10"))).status()
+      size: People = if i == 0 { 4 } else { 5 }
+      officers[i].post_call(Server.resizing.resize(versions[i], size, day("03-01"))).status()
     }))
 
     expect statuses.sorted() == [200, 400]
-    expect officers[0].send(Server.shelter.taken(day("04-10"))).get(1) == 8
-    expect officers[0].send(Server.shelter.taken(day("04-09"))).get(1) == 7
+    expect officers[0].send(Server.shelter.taken(day("03-01"))).get(1) == 8
+    expect [2, 3].map(
+      number => Int(officers[0].send(Server.household_page.get(number)).profile.size)
+    ) == if statuses[0] == 200 { [4, 4] } else { [3, 5] }
   })
 }
 
