@@ -23,52 +23,63 @@ To work on it, use `stet run --watch`, `stet test` and `stet prove`. The first t
 
 ## What's proved
 
-For every change that the server can save, by any route:
+An offer's *terms* are its property's name, kind and area, and its repair, estimate, beds and months. A *deal*, or agreement, is an offer that has been accepted. A day or a night is *over* once it's over in every time zone.
+
+For every change that the server can save to an offer or the budget:
 - Accepted repairs, the money that's held for counters and what was paid on canceled repairs never together exceed the budget. Only an officer sets the budget.
 - What was paid is given once, on canceling, and is at most the repair's cost. The app takes the officer's word for it.
-- Only its owner makes an offer, or changes its beds, months, repair, address, phone number or photos. An officer makes none, and can't change the terms or address of one that they made as an owner, except by agreeing to a counter.
+- Only its owner makes an offer, or changes its terms, address, phone number or photos.
+- An officer makes no offers. If they made one as an owner, they can't change its terms or address, except by agreeing to a counter.
 - A new offer gets a higher number than every earlier one.
-- Only an officer who isn't the owner checks, accepts or counters an offer. It's accepted only at its checked estimate, and a change to its terms or address takes the check away, unless that's the owner agreeing to a counter.
-- A counter asks for more months, or for the same months at a figure below the owner's estimate. It becomes a deal only by the owner's own act, on just those months and that figure.
+- Only an officer who isn't the owner checks, accepts or counters an offer, and it's accepted only at its checked estimate.
+- Editing an offer's terms or address takes its check away, and only its owner can take a check away.
+- A counter asks for more months, or for the same months at a figure below the owner's estimate. It becomes a deal only when the owner agrees, on just those months and that figure.
 - No new deal is below its owner's estimate, unless the owner agreed to a counter at that figure.
-- A deal's terms, address and cost stay as they are. An officer can cancel it, but only while it has no opening day. Once its last night is over in every time zone, the deal never changes.
-- Once a deal's opening day is over in every time zone, its nights change only by its owner's own act, and to just the day that an officer asked for. A deal has one such request at a time.
-- Only its owner withdraws an offer, declines a counter or takes a check away. Only an officer who isn't the owner turns an offer down, takes back a counter or cancels, and the first and last need a reason. A closed offer's terms, address and stage never change.
+- A deal's terms, address and cost never change. It can be canceled only while it has no opening day. Once its last night is over, the deal is final and never changes.
+- Once a deal's opening day is over, its nights change only when its owner agrees, and to just the day that an officer asked for. A deal has one such request at a time.
+- Only its owner withdraws an offer or declines a counter. Only an officer who isn't the owner takes back a counter, turns an offer down or cancels it, and the last two need a reason.
+- An offer that's withdrawn, turned down or canceled stays so, with the same terms and address.
 - A photo is removed only from an offer that's waiting for a check.
-- An offer's revision goes up whenever its terms, stage or address change, or a photo is removed.
-- An owner makes at most 300 recorded changes in a day, apart from agreeing, declining and withdrawing. That they're allowed that many is only tested.
-- No offer is deleted. Each change to an offer, its contact details, its photos or the budget adds an entry at the end of the record. The entry has the true author and time, names what happened, and has the figures that the change left. No entry is ever changed. That it keeps a note's words as they were typed is only tested.
+- An owner makes at most 300 recorded changes in a day, apart from agreeing, declining and withdrawing.
+- No offer is deleted. Each change to an offer, its contact details, its photos or the budget adds an entry to its history, and no entry is ever changed. The entry has the true author and time, says what happened, and has the figures as they then stood. It doesn't keep an old address or phone number, or a photo that was removed.
 
-For every change to a household or a stay, by any route:
-- A stay is added, resized or given more nights only if, on each of its nights, everyone at that agreement then fits its beds, and its household has no other stay. Any other change to a stay only gives up nights, and an agreement's beds never change.
+For every change that the server can save to a household or a stay:
+- A stay is added, resized or given more nights only if the agreement has beds for everyone on each of those nights, and the household has no other stay on any of them.
 - A stay is within the agreed nights, and within those that a waiting request asks for. No change to an offer leaves one outside them.
-- A stay is for one household, and has its present size whenever it's added, resized or given more nights. A stay's size, or that of a household with stays, changes only by a change of size, which the household's record gives with both sizes.
-- After a change of size, all of the household's stays have the new size from the first night that's recorded. That the size and the night are those that the officer gave is only tested.
+- A stay is for one household, and has that household's present size whenever it's added, resized or given more nights.
+- Only "Change the size" changes the size of a stay, or of a household that has stays. The household's history then gives both sizes and the first night, and all of its stays have the new size from that night on.
 - A change of size never changes where a household sleeps, or on which nights, and touches no other household's stay.
-- A change of size never changes how many people any stay has on a night before its first.
+- A change of size never changes how many people are counted on an earlier night.
 - A closed household takes no new stay, and has none after its last night.
-- Only an officer changes a household. Only an officer who isn't its owner changes an offer's stays, and not once its last night is over in every time zone.
-- No household is deleted. Each change to one adds an entry at the end of its record, with the true author and time, and no entry is ever changed. Each change to a stay is listed in both the household's record and the offer's, with its old and new nights, or else with its old and new sizes and the nights that took the new one. The offer's gives the stay's own size. That an entry lists nothing else, and what a household's entry says of its details or its closing, are only tested.
+- Only an officer changes a household. Only an officer who isn't its owner changes an agreement's stays, and not once it's final.
+- No household is deleted. Each change to one adds an entry to its history, with the true author and time, and no entry is ever changed.
+- Each change to a stay is in both the household's history and the offer's, with its old and new nights or sizes. The offer's history gives the stay's own size.
 
 For a stay that doesn't fit:
-- Given an agreement's nights and the stays, the check finds the earliest night that's outside those nights, short of beds or in another stay, with a reason that's true of it. If there's no such night, it finds none. Wording the refusal, and using that check to find room, are only tested.
+- The check finds the earliest night that's outside the agreed or requested nights, short of beds or in another stay, with a reason that's true of that night. If there's no such night, it finds none. Wording the refusal, and using that check to find room, are only tested.
 
-For decisions:
-- A decision is saved only if the offer still has the revision that the person sent, and then it's just that step on just that offer. Every step but an owner's edit has to go through that test. This stops at code that would write an offer's row by hand, which only the rules above would limit. That the page sends the revision that it showed is only tested.
-- A step is refused for money only if the remaining money doesn't cover what it adds. An owner's step never is.
+For decisions on an offer:
+- Each decision names a version of the offer, and is saved only if that's still the latest. What's saved is then just that decision, and no other offer changes. This is proved of the function that every decision uses today, and wouldn't cover new code that went around it.
+- An offer gets a new version whenever its terms, status or address change, or a photo is removed.
+- A decision is refused for lack of money only if the remaining money doesn't cover it. An owner's answer never is.
 
-For the ranking, from the saved offers to the board that an officer is sent:
+For the ranking that an officer is sent:
 - It has every checked or countered offer once, and no other, on its checked estimate and its owner's beds and months.
-- It's in exact order of cost per bed per month, with ties going to the lower number, which is the offer that was made first, however it has been edited since.
-- The marks start from the budget, less what's accepted, held or paid. Leaving aside the offers whose money is already held, just those that fit are marked, in that order, and together they never cost more than that.
-- An owner's own place and mark are looked up in that same ranking. Drawing any of this on the page is only tested.
+- It's in exact order of cost per bed per month. A tie goes to the offer that was made first, however it has been edited since.
+- Going down the ranking, an offer is marked just if it fits the money that's still left. That starts at the budget, less what's accepted, held or paid, so the marked offers together never cost more. Countered offers are passed over, since their money is already held.
+- An owner's own place and mark come from that same ranking.
 
 For what's private:
-- Only an officer is sent the board. An address, a phone number, a history or a photo is opened only for an officer or the offer's owner.
-- Changing the budget, or what's been spent of it, changes nothing in an owner's replies or refusals but their own mark. That covers the queries that src/privacy.stet lists, which today are all that an owner can call and that read the offers, the fund or the households. It says nothing of how long a reply takes, and what a mutation sends back is only tested.
-- In those same queries, no change to the saved households or stays changes an owner's replies, apart from the list of stays on their own offer. Each item of that is just the name, size and nights of a stay there. That the offer's history and the mail tell them no more is only tested.
+- Only an officer is sent the board. Only an officer or its owner can open an offer's address, phone number, history or photos.
+- The running totals of the budget, and of what's accepted, held or paid, make no difference to what an owner can look up, apart from their own mark. That they can't learn the budget from its history is only tested. That they can't learn what's spent from other people's deals is neither proved nor tested.
+- The saved households and stays make no difference to what an owner can look up, apart from the list of stays on their own offer. That gives just each stay's name, size and nights. That the offer's history and the mail tell them no more is only tested.
+- Those last two cover the queries that src/privacy.stet lists. Today that's every one that an owner can call and that reads the offers, the money or the households. They don't cover the reply to a change, or how long a reply takes.
 
-These proofs rest on Stet's store, which runs one change at a time, and on its sign-in. They say nothing of a call that panics, which saves nothing. The rules for a change don't judge rows that were saved before the rule was added, but a new release won't start unless the fund's totals and the offers' numbers are right.
+Where all of these stop:
+- They're about the server. What the page shows and sends, including which version a person was looking at, is only tested.
+- They limit what can be saved. That a fair change goes ahead, with the very figures, dates and words that were typed, is only tested. So are the details in a household's history, and that an entry lists no change to a stay that didn't happen.
+- They rest on Stet's store, which runs one change at a time, and on its sign-in. They say nothing of a call that panics, which saves nothing.
+- A rule doesn't judge what was saved before it was added. But a new release won't start unless the money's totals and the offers' numbers are right.
 
 ## What's checked as it runs
 
