@@ -36,3 +36,31 @@ The rules allow each of these, and I saw each happen. They could hurt someone.
 
 ### What's called proved
 README.md said more than the claims do about the budget's privacy. In a copy, I had an owner's offer page send every budget that was ever set and the cost of every accepted repair, and `stet prove` still passed. The claim varies only the fund's present totals. The program as committed has no such leak that I could find.
+
+## January 9, 2027, a second review, at bb32282
+The code is as it was for the review above, so its three bugs are still there. I looked where it didn't, and found one more small bug. It loses no data and no money.
+
+### What I tried
+- **Upgrades.** Data from five earlier releases (d4b06e8, 2f993bf, 15c2e87, 62b0766 and 5f2f364), after a clean stop and after a kill, with offers at every stage, a photo and, in the last, stays. The figures, histories and photos were kept, and waiting decisions went on. Each old release then refused to start on the newer data, and left it usable.
+- **Photos.** The limits of 12 MB, 8 to an offer and 500 MB, 14 uploads at once, another owner's offer, SVG and empty files, lost replies, and adding and removing 60 times, which left nothing on the disk.
+- **Accounts and mail.** Invitations that were withdrawn, disabled or for a higher role, two admins demoting each other at once, a change of password, and an officer demoted or disabled with a household on the screen. A relay that refused, deferred or hung on one owner held up no other's mail.
+- **5,000 offers,** 1,250 of them accepted. None of the eight calls that I timed took over 15 ms.
+- **The page.** Typing in a dialog followed by a reload, Back or another offer's dialog. A colleague's change under the dialogs for opening days and canceling, a half-typed date in Chromium, double clicks, the ranking's last page, odd searches and addresses, and the longest text. What an owner was sent had neither the budget nor the cost of another's deal.
+
+I couldn't try the Dockerfile or out/backup, since `stet deploy docker` needs a tool that this machine lacks.
+
+### Bug
+1. **Saving an opening day that hasn't changed tells the owner that it has.**
+   - Input: an officer opens "Set the opening day" on an accepted offer that has no day, and presses "Save the day" with the field left blank, as its hint allows.
+   - Right: nothing has changed, so the owner isn't told that it has. A request for the same day is refused with "That's the opening day already."
+   - Seen: the owner is mailed "Offer 1: the opening day has changed", and the history says for good that the officer "cleared the opening day", though there never was one.
+   - With a day of April 1 saved again as April 1, the owner gets the same mail, and the history a second entry.
+
+### For the owner to decide
+The rules allow each of these, and I saw each happen. They could hurt someone.
+1. **Agreeing to clear the opening day lets the office cancel, and the owner isn't told so.** Five months into six, with no stays recorded, Ann was asked to clear the day. Her dialog said that she'd provide the months "from the new opening day", and nothing of canceling. She agreed, and the officer then canceled the $12,000 repair with $0 paid, which had been impossible until her yes. Should the dialog warn her?
+2. **A disabled admin can come back by an invitation that they sent earlier.** One invited a second address as an admin, and was then disabled. The link still worked, and that account was an admin. Should disabling someone end their unused invitations?
+3. **A disabled owner's offer is recommended like any other.** Olga disabled an owner. Another officer's board still had that owner's offer first and marked "Fits", Accept said nothing, and $9,000 was committed to someone who can't sign in. Should the board show that an owner is disabled?
+4. **An officer can't tell which account made an offer.** Two owners joined as "Ann Lee". An offer shows only the name, and People shows email addresses but no offers, so disabling an impostor is a guess.
+5. **A household can be recorded twice with no warning.** Joseph was placed, and then recorded again with the same name and phone number. The copy was offered beds for the same nights. Should recording name a likely match, as Accept does for an address?
+6. **A wrong photo can be there for good.** An owner can add one to an accepted offer, but nobody can then remove it, even if it's a private picture that was picked by mistake.
