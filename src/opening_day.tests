@@ -1,12 +1,13 @@
 import tasks
-import test_tabs
-import server/scenarios { TestClient }
+import test_tabs { BrowserTab, css, open_blank_tab }
+import server/scenarios { TestClient, checkpoint, wait }
 import ./answers
 import ./decisions
 import ./main { play }
+import ./offer_page
 import ./samples {
-  change_stay, day, days_later, officer, place, remove_stay, seen, seen_household, set_opening,
-  stays_of, two_agreements,
+  change_stay, day, days_later, officer, palm_court_opening, place, remove_stay, seen,
+  seen_household, set_opening, stays_of, two_agreements,
 }
 import ./shelter
 import ./stays
@@ -97,5 +98,87 @@ test "one officer places a household as another moves the opening day, and just 
     expect statuses.sorted() == [200, 400]
     expect (agreed_nights(olga, 2)?.first, stays_of(olga, :charles).size)
       == if statuses[0] == 200 { (some(day("05-01")), 0) } else { (some(day("04-01")), 1) }
+  })
+}
+
+fn warnings(tab: BrowserTab) -> List<Text> { tab.texts(css("dialog .past-nights")) }
+
+test "a day whose months are over is refused, and the agreement is left as it was" {
+  play(() => {
+    palm_court_opening("")
+    (_, olga) = days_later(314)  // January 9, 2028.
+    (before, since) = (olga.send(Server.offer_page.get(1)), checkpoint())
+    tab = olga.open_tab("/offers/1")
+    tab.click("Set the opening day")
+    tab.type("First night", "2027-03-05")
+    tab.click("Save the day")
+    expect tab.is_visible(
+      "The last night would be September 4, 2027, which is already over. Check the date."
+    )
+    wait(1m)
+    expect olga.send(Server.offer_page.get(1)) == before and before.actions.has(:cancel)
+    expect since.outgoing_calls("MAIL ann@example.com").is_empty()
+
+    tab.type("First night", "2028-03-05")
+    expect warnings(tab).is_empty()
+    tab.click("Save the day")
+    expect agreed_nights(olga, 1) == Nights { first: day("2028-03-05"), last: day("2028-09-04") }
+  })
+}
+
+test "any other day before today is saved, after a warning with its first and last night" {
+  play(() => {
+    palm_court_opening("")
+    (_, olga) = days_later(200)  // September 17.
+    expect set_opening(olga, "2027-03-16") fails e and e.message.contains("September 15, 2027")
+    tab = olga.open_tab("/offers/1")
+    tab.click("Set the opening day")
+    tab.type("First night", "2027-03-18")
+    expect warnings(tab) == [
+      "That day has passed. The lodging would run from Mar 18, 2027 to Sep 17, 2027, and the past nights will count as given.",
+    ]
+    tab.click("Save the day")
+    expect agreed_nights(olga, 1) == Nights { first: day("03-18"), last: day("09-17") }
+  })
+}
+
+test "a request has the same limit and warning, but one that's waiting can still be agreed to" {
+  play(() => {
+    palm_court_opening("2027-09-01")
+    (_, olga) = days_later(200)
+    expect set_opening(olga, "2027-03-16") fails e and e.message.contains("September 15, 2027")
+    tab = olga.open_tab("/offers/1")
+    tab.click("Ask to change the opening day")
+    expect warnings(tab).is_empty()
+    tab.type("First night", "2027-03-18")
+    expect warnings(tab) is [warning] and warning.contains("Mar 18, 2027 to Sep 17, 2027")
+    tab.click("Ask the owner")
+    tab.close()
+
+    (ann, later) = days_later(3)
+    ann.send(Server.answers.agree_opening(seen(ann, 1)))
+    expect agreed_nights(later, 1) == Nights { first: day("03-18"), last: day("09-17") }
+  })
+}
+
+test "the warning goes by the date on the officer's device" {
+  play(() => {
+    palm_court_opening("")
+    days_later(200).1.open_tab("/", browser: "olga's").close()
+    (zone, yesterday, today) =
+      each(("UTC", "2027-09-16", "2027-09-17"), ("Pacific/Honolulu", "2027-09-15", "2027-09-16"))
+    tab = open_blank_tab(browser: "olga's")
+    tab.set_time_zone(zone)
+    tab.visit("/offers/1")
+    tab.click("Set the opening day")
+    for past in [yesterday, "0001-01-01"] {
+      tab.type("First night", past)
+      expect warnings(tab).size == 1
+    }
+
+    for other in [today, "9999-12-31", ""] {
+      tab.type("First night", other)
+      expect warnings(tab).is_empty()
+    }
   })
 }
