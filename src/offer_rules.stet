@@ -1,7 +1,7 @@
 // What `State.rules` asks of each edit to an offer. These judge the code in offer.stet and
 // access.stet, so they're written apart from it and don't call it.
 import time
-import ../share/terms { Terms }
+import ../share/terms { Months, Terms }
 import ./offer { Offer }
 
 pub data Author { id: Text, is_officer: Bool }
@@ -90,6 +90,25 @@ pub fn respects_months_given(was: Offer, now: Offer, at: Moment) -> Bool {
   :accepted(deal) = was.stage else return true
   free_from = deal.opens?.plus_months(was.terms.months) else return true
   time.date(at - 12h) < free_from or now.stage == was.stage
+}
+
+// A new opening day, or one that's newly asked for, has to leave a night that can still be given.
+// A request may wait, so its owner's yes isn't judged by this.
+pub fn leaves_a_night(was: Offer, now: Offer, author: Author, at: Moment) -> Bool {
+  :accepted(deal) = now.stage else return true
+  (opens, request) = if was.stage is :accepted(earlier) {
+    (earlier.opens, earlier.request)
+  } else {
+    (none, none)
+  }
+
+  is_agreed = author.owns(was) and is_answer(was, now)
+  (deal.opens == opens or is_agreed or not is_used_up(deal.opens, now.terms.months, at))
+    and (deal.request == request or not is_used_up(deal.request?.opens, now.terms.months, at))
+}
+
+fn is_used_up(opens: time.Date?, months: Months, at: Moment) -> Bool {
+  opens?.plus_months(months) is some(free_from) and free_from <= time.date(at - 12h)
 }
 
 pub fn respects_payment(was: Offer, now: Offer) -> Bool {

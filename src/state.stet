@@ -355,6 +355,12 @@ fn guard_steps(before: State, after: State, edit tx: saved_state.Tx, author: Aut
   )
   proved require kept_nights
 
+  kept_a_night = tx.keeps_rule(
+    "no officer sets or asks for an opening day whose months are already over",
+    all_edits(before, after, (was, now) => offer_rules.leaves_a_night(was, now, author, tx.now)),
+  )
+  proved require kept_a_night
+
   kept_payments = tx.keeps_rule(
     "what was paid is given once, on canceling, and is at most the repair's cost",
     all_edits(before, after, (was, now) => offer_rules.respects_payment(was, now)),

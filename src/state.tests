@@ -284,6 +284,20 @@ test "a deal whose months are over is never reopened" {
     == "a deal whose months are over is never reopened"
 }
 
+test "no officer sets or asks for an opening day whose months are already over" {
+  rule = "no officer sets or asks for an opening day whose months are already over"
+  from = each(accepted(900), opening_on("1970-02-01"))
+  expect move(olga, from, opening_on("1969-07-01")) == saved
+  expect move(olga, from, opening_on("1969-06-30")) == rule
+
+  begun = opening_on("1969-12-01")
+  (in_time, too_late) = (asking("1969-12-01", "1969-07-01"), asking("1969-12-01", "1969-06-30"))
+  expect move(olga, begun, in_time, called: :request_opening) == saved
+  expect move(olga, begun, too_late, called: :request_opening) == rule
+  expect move(each(ann, promoted_ann), too_late, opening_on("1969-06-30"), called: :agree_opening)
+    == saved
+}
+
 test "not even its owner changes a closed offer" {
   closed = each(Stage.withdrawn, Stage.turned_down, Stage.canceled)
   expect move(ann, closed, closed, months: 1) == closing
