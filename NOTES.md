@@ -32,6 +32,7 @@ The brief and the tickets leave these open. Each says what the app does today.
 - The beds, months, repair and cost that were accepted aren't changed afterwards. An officer can
   only cancel them whole.
 - Once an opening day is over in every time zone, an agreement's nights change only by its owner's yes.
+- No officer sets or asks for an opening day whose months are already over.
 - Once an agreement's last night is over, it's final. Its opening day stays, and it can't be canceled.
 - Nobody decides on an offer that has changed since they saw it.
 
@@ -107,6 +108,9 @@ The brief and the tickets leave these open. Each says what the app does today.
   it's a request: the owner is mailed, sees the old and new nights, and agrees or declines, and the
   old day stands meanwhile. A deal has one request at a time, which has to be for another day. An
   officer can take it back, and it lapses when the old months are over, which the history then says.
+- The warning that past nights will count as given is for a day that's typed, and is before today on
+  the officer's device. A request that has waited until its own months are over can still be agreed
+  to, and the agreement is then final at once.
 - A new opening day that an owner agreed to can be moved without asking until it's over too.
 - Amounts are in US dollars. A repair costs up to $100,000,000, for up to 1,000 beds and 120 months.
   The cost per bed per month is shown to the nearest cent, so two that look equal may not be a tie.

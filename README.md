@@ -8,6 +8,8 @@ When a household grows or shrinks, "Change the size" gives its stays the new siz
 
 **If a repair is late, the office must move its opening day in time, or get the owner's yes.** Once that day is over in every time zone, moving or clearing it is only a request, which the owner may decline. Either is refused while a stay would fall outside the new nights.
 
+**An opening day can't be set or asked for if its last night is already over in every time zone,** and the refusal names that night. For any other day before today, the dialog shows the first and last night, and warns that the past nights will count as given. A request that's already waiting can still be agreed to.
+
 Before accepting or countering, an officer is told of any other repair that's promised at the same address. Only letters and digits are compared, ignoring case, so **other spellings aren't caught**: "14, bay road." matches "14 Bay Road", but "14 Bay Rd" doesn't.
 
 NOTES.md has the rules, and the choices that were made where the brief is silent.
@@ -37,6 +39,7 @@ For every change that the server can save to an offer or the budget:
 - No new deal is below its owner's estimate, unless the owner agreed to a counter at that figure.
 - A deal's terms, address and cost never change. It can be canceled only while it has no opening day. Once its last night is over, the deal is final and never changes.
 - Once a deal's opening day is over, its nights change only when its owner agrees, and to just the day that an officer asked for. A deal has one such request at a time.
+- No officer sets or asks for an opening day whose last night is already over. An owner's yes to a request that has waited isn't held to that.
 - Only its owner withdraws an offer or declines a counter. Only an officer who isn't the owner takes back a counter, turns an offer down or cancels it, and the last two need a reason.
 - An offer that's withdrawn, turned down or canceled stays so, with the same terms and address.
 - A photo is removed only from an offer that's waiting for a check.
@@ -97,7 +100,7 @@ Where all of these stop:
 - That Accept and Counter name the other repairs at an address, even when two officers act together.
 - That each entry in a history is shown as the owner's or the office's, and that a dialog says where its offer has gone.
 - That an owner's note reaches the board, and stays until an officer has been shown it.
-- Accounts and roles, mail, the range of opening days, and the other limits on offers, messages and photos.
+- Accounts and roles, mail, the other limits on opening days and the warning for a past one, and the other limits on offers, messages and photos.
 
 test/many_households.py times the built server with 2,000 households and 4,000 stays. No call took over 50 ms here, including a change of size for a household with 200 stays. That grows with the square of their number: by hand, 1,000 stays took half a second, and 3,650 took seven, while other changes waited. An offer's page has its whole history, so with all 2,000 at one agreement it took two seconds to draw at a phone's speed.
 

@@ -16,5 +16,10 @@ pub fn is_over(day: time.Date, now: Moment) -> Bool { day < time.date(now - 12h)
 // Whether it has begun in any time zone.
 pub fn has_begun(day: time.Date, now: Moment) -> Bool { day <= time.date(now + 14h) }
 
+// A day as the server writes it in a refusal.
+pub fn in_words(day: time.Date) -> Text {
+  "{time.month_names[day.month - 1]} {day.day}, {day.year}"
+}
+
 pub fn Nights.has(self, day: time.Date) -> Bool { @first <= day <= @last }
 pub fn Nights.covers(self, inner: Nights) -> Bool { @first <= inner.first and inner.last <= @last }

@@ -5,6 +5,7 @@ import random { Rng }
 import time
 import extra/data_table { Query }
 import server/scenarios { TestClient, kill, start }
+import ../share/nights { in_words }
 import ../share/profile { People }
 import ./answers
 import ./closing
@@ -17,7 +18,6 @@ import ./resizing
 import ./rooms
 import ./samples { day, days_later, seen, seen_household, two_agreements }
 import ./shelter
-import ./stay_refusals { in_words }
 import ./stays
 
 // As `two_agreements` makes them. A number is one more than its position.
@@ -44,9 +44,11 @@ fn is_agreed(night: time.Date, opens: time.Date, offer: Int) -> Bool {
 
 fn Booked.has(self, night: time.Date) -> Bool { @first <= night <= @last }
 
-fn Model.is_final(self, offer: Int) -> Bool {
-  @opens[offer].plus_months(months[offer]) is some(free) and free < @today
+fn Model.is_used_up(self, opens: time.Date, offer: Int) -> Bool {
+  opens.plus_months(months[offer]) is some(free) and free < @today
 }
+
+fn Model.is_final(self, offer: Int) -> Bool { @is_used_up(@opens[offer], offer) }
 
 fn Model.people(self, offer: Int, night: time.Date) -> Int {
   @booked.filter(it => it.offer == offer and it.has(night)).sum(it => it.people)
@@ -209,9 +211,10 @@ fn move_opening(ann: TestClient, olga: TestClient, edit model: Model, opens: tim
   fits = model.booked.all(
     it => it.offer != 0 or it.first.through(it.last).all(night => is_agreed(night, opens, 0))
   )
+  is_allowed = fits and not model.is_used_up(opens, 0)
   expect olga.post_call(Server.decisions.set_opening(seen(olga, 1), opens)).status()
-    == if fits { 200 } else { 400 }
-  if not fits { return }
+    == if is_allowed { 200 } else { 400 }
+  if not is_allowed { return }
   if after(model.opens[0], 2) <= model.today {
     model.asked[0] = opens
   } else {

@@ -23,7 +23,7 @@ type Who = ann | bo | olga
 type Status = waiting | checked | countered | accepted | closed
 
 // `cost` is the last checked estimate, and `asked` is the last counter's months. `request` holds
-// the opening day that the owner has been asked for, if they have.
+// the opening day that the owner has been asked for, if they have. `dealt` is the day of the deal.
 data Plain {
   owner: Who,
   beds: Beds,
@@ -31,6 +31,7 @@ data Plain {
   status: Status = :waiting,
   cost: Cost = 1,
   asked: Months = 1,
+  dealt: time.Date? = none,
   opens: time.Date? = none,
   request: DayRequest? = none,
   paid: Paid = 0,
@@ -73,6 +74,9 @@ fn Model.after(self, move: Move) -> Plain? {
   has_begun = offer.opens is some(first) and time.days_between(first, @today) >= 2
   has_ended = offer.opens?.plus_months(offer.months) is some(free) and free < @today
   is_asking = offer.request is not none
+  is_used_up = move.day?.plus_months(offer.months) is some(free) and free < @today
+  is_before_deal =
+    (move.day, offer.dealt) is (some(day), some(dealt)) and time.days_between(day, dealt) >= 2
   match (move.action, offer.status) {
     (:revise, _) if is_same => offer
     _ if has_ended => none
@@ -83,15 +87,20 @@ fn Model.after(self, move: Move) -> Plain? {
       status: :waiting,
     }
     (:check_estimate, :waiting | :checked) => Plain { ..offer, cost: move.cost, status: :checked }
-    (:accept, :checked) if can_pay and not is_lower => Plain { ..offer, status: :accepted }
+    (:accept, :checked) if can_pay and not is_lower => Plain {
+      ..offer,
+      status: :accepted,
+      dealt: @today,
+    }
     (:counter, :checked)
       if can_pay and move.months >= offer.months + if is_lower { 0 } else { 1 } => Plain {
         ..offer,
         asked: move.months,
         status: :countered,
       }
-    (:agree, :countered) => Plain { ..offer, months: offer.asked, status: :accepted }
+    (:agree, :countered) => Plain { ..offer, months: offer.asked, status: :accepted, dealt: @today }
     (:decline | :take_back, :countered) => Plain { ..offer, status: :checked }
+    (:set_opening | :request_opening, _) if is_used_up or is_before_deal => none
     (:set_opening | :request_opening, :accepted) if not has_begun => Plain {
       ..offer,
       opens: move.day,
@@ -207,6 +216,7 @@ fn expect_agreement(clients: [TestClient], model: Model) {
 fn draw_move(edit rng: Rng, model: Model) -> Move {
   // Older offers are mostly closed, so this chooses among the last six.
   number = model.offers.size - rng.below(min(model.offers.size, 6))
+  days = [0, 0, 8, 9, -1, -2, -31, -32][rng.below(8)]
   Move {
     who: Who.all[rng.below(3)],
     number,
@@ -215,7 +225,7 @@ fn draw_move(edit rng: Rng, model: Model) -> Move {
     beds: 1 + rng.below(4),
     months: 1 + rng.below(4),
     paid: Money.units(10_000 * rng.below(4)),
-    day: if rng.below(5) == 0 { none } else { model.today.plus_days([0, 0, 8, 9][rng.below(4)]) },
+    day: if rng.below(5) == 0 { none } else { model.today.plus_days(days) },
   }
 }
 

@@ -2,6 +2,7 @@
 // step is in access.stet, and whether there's money for it is in spending.stet.
 import calls
 import time
+import ../share/nights { Nights, in_words, is_over }
 import ../share/ranking { Bid }
 import ../share/stage { Action, DayRequest, Deal, Stage }
 import ../share/terms { Cost, Months, Paid, Terms, dollars }
@@ -100,7 +101,7 @@ pub fn Offer.after(self, step: Step, now: Moment) -> Offer {
     }
     (:decline | :take_back, :countered(cost, _)) => next.stage = :checked(cost)
     (:set_opening(opens), :accepted(deal)) => {
-      if opens is some(day) { check_opening(day, deal, now) }
+      if opens is some(day) { check_opening(day, deal, @terms.months, now) }
       next.stage = :accepted(Deal { ..deal, opens })
     }
     (:request_opening(opens), :accepted(deal)) => {
@@ -108,7 +109,7 @@ pub fn Offer.after(self, step: Step, now: Moment) -> Offer {
         fail calls.invalid("That's the opening day already.", field: "day")
       }
 
-      if opens is some(day) { check_opening(day, deal, now) }
+      if opens is some(day) { check_opening(day, deal, @terms.months, now) }
       next.stage = :accepted(Deal { ..deal, request: DayRequest { opens } })
     }
     (:agree_opening, :accepted(deal)) if deal.request is some(asked) =>
@@ -200,14 +201,23 @@ fn Offer.check_counter(self, months: Months) {
   }
 }
 
-// An earlier day would count months as served before the deal was made. The server doesn't know the
-// office's time zone, so it allows for any.
-fn check_opening(day: time.Date, deal: Deal, now: Moment) {
-  if day < time.date(deal.made_at - 12h) {
-    fail calls.invalid("The beds can't open before the offer was accepted.", field: "day")
-  }
-
+// The server doesn't know the office's time zone, so it allows for any.
+fn check_opening(day: time.Date, deal: Deal, months: Months, now: Moment) {
   if time.days_between(time.date(now), day) > 366 {
     fail calls.invalid("Choose a day within the next year.", field: "day")
+  }
+
+  // The agreement would be final at once, with its money spent and no night left to give.
+  last = Nights(day, months).last
+  if is_over(last, now) {
+    fail calls.invalid(
+      "The last night would be {in_words(last)}, which is already over. Check the date.",
+      field: "day",
+    )
+  }
+
+  // An earlier day would count months as served before the deal was made.
+  if day < time.date(deal.made_at - 12h) {
+    fail calls.invalid("The beds can't open before the offer was accepted.", field: "day")
   }
 }

@@ -43,9 +43,20 @@ test "the beds open between the day of the deal and a year from now" {
       and deal.opens == day(text)
   }
 
-  for text in ["0001-01-01", "2027-02-28", "2028-03-02", "9999-12-31"] {
+  for text in ["0000-01-01", "0001-01-01", "2027-02-28", "2028-03-02", "9999-12-31"] {
     expect accepted.after(:set_opening(day(text)), noon()) fails _
   }
+}
+
+test "a day can be set or asked for until its last night is over everywhere" {
+  (offer, step) = each(
+    (offer_after([:check_estimate(12_000), :accept]), Step.set_opening(day("2027-03-02"))),
+    (opening_on_march_5(), Step.request_opening(day("2027-03-02"))),
+  )
+
+  expect offer.after(step, moment("2027-09-02T11:59:59Z")).stage != offer.stage
+  expect offer.after(step, moment("2027-09-02T12:00:00Z")) fails e
+    and e.message.contains("September 1, 2027")
 }
 
 test "an agreement can't be canceled while its beds have an opening day" {

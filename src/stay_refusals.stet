@@ -1,13 +1,8 @@
 // What an officer is told when a stay doesn't fit.
-import time
-import ../share/nights { Nights }
+import ../share/nights { Nights, in_words }
 import ./household { Household }
 import ./lodging { Lodging, Obstacle, Stay, beds_taken }
 import ./offer { Offer }
-
-pub fn in_words(day: time.Date) -> Text {
-  "{time.month_names[day.month - 1]} {day.day}, {day.year}"
-}
 
 fn span(nights: Nights) -> Text { "{in_words(nights.first)} to {in_words(nights.last)}" }
 

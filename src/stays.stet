@@ -4,7 +4,7 @@ import calls { Seen }
 import time
 import server/backend { Staff, Tx }
 import ../share/events { SizedChange, StayChange, StayNews }
-import ../share/nights { Nights }
+import ../share/nights { Nights, in_words }
 import ./access
 import ./history
 import ./household { Household, Move }
@@ -60,7 +60,7 @@ export mutation change(
   if stay == was { return }
   if household.last_night is some(night) and last > night {
     fail calls.invalid(
-      "{household.name} is closed, and has no nights after {stay_refusals.in_words(night)} unless it's reopened.",
+      "{household.name} is closed, and has no nights after {in_words(night)} unless it's reopened.",
       field: "last",
     )
   }

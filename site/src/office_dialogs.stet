@@ -2,6 +2,7 @@
 // cancels it.
 import calls { Seen }
 import locale
+import time
 import widgets/toasts
 import ../../share/ranking { nearest_rate }
 import ../../share/stage { Deal }
@@ -13,6 +14,7 @@ import ../../src/steps { Version }
 import ./decision_dialog { DecisionDialog, NoteField }
 import ./layout { Field }
 import ./stage_badge { StageBadge }
+import ./today { today }
 import ./wording { lodging, lower_figure, rate }
 
 pub view CheckDialog(offer: Listed, seen: Seen<Version>, on.close) {
@@ -120,6 +122,9 @@ pub view CounterDialog(offer: Listed, cost: Cost, seen: Seen<Version>, on.close)
 }
 
 pub view OpeningDialog(offer: Listed, deal: Deal, is_request: Bool, seen: Seen<Version>, on.close) {
+  live device = today()
+  var typed: time.Date? = none
+
   <DecisionDialog
     title="When do the beds at {offer.property} open?"
     confirm={if is_request { "Ask the owner" } else { "Save the day" }}
@@ -140,8 +145,14 @@ pub view OpeningDialog(offer: Listed, deal: Deal, is_request: Bool, seen: Seen<V
       name="day"
       type="date"
       value={deal.opens.map(day => "{day}") else ""}
+      on.input={@typed = time.Date.parse(value)}
       autofocus
     />
+    if @typed is some(day) and day < @device.date {
+      <p class="alert warning past-nights" role="alert">
+        "That day has passed. The lodging would run from {wording.nights_from(day, offer.months)}, and the past nights will count as given."
+      </p>
+    }
   </DecisionDialog>
 }
 
