@@ -1,5 +1,6 @@
+import tasks
 import test_tabs { open_tab }
-import server/scenarios { TestClient, anonymous, checkpoint }
+import server/scenarios { TestClient, anonymous, checkpoint, kill, start, wait }
 import ./account { mailed_code, signed_in }
 import ./main { play }
 import ./people
@@ -60,5 +61,101 @@ test "an admin can disable another, even the first, but not themselves" with sce
     ann.send(Server.people.set_disabled(id_of(ann, "admin"), true))
     expect first.send(Server.people.list()) fails e and e.kind is :signed_out
     expect ann.send(Server.people.set_disabled(ann_id, true)) fails e and e.kind is :forbidden
+  })
+}
+
+// Returns the code in the invitation's link.
+fn send_invitation(sender: TestClient, name: Str, role: Role = :owner) -> Text {
+  since = checkpoint()
+  sender.send(Server.people.invite(name, "{name}@example.com", role))
+  mailed_code(name, since)
+}
+
+// Follows the link, and returns whether it worked.
+pub fn takes_up(code: Str) -> Bool {
+  anonymous().send(Server.reset.set_password(code, "a-password")) catch e {
+    expect e.message == "This link has been used or has expired."
+    return false
+  }
+
+  true
+}
+
+fn role_of(staff: TestClient, name: Str) -> Role? {
+  staff.send(Server.people.list()).first_where(it => it.email == "{name}@example.com")?.role
+}
+
+test "an admin who is disabled or demoted can't get back in by her own invitation" with scenarios {
+  play(() => {
+    ((eve, eve_id), admin) = (invited("eve", :admin), signed_in("admin"))
+    old_link = send_invitation(eve, "eva", role: :admin)
+    kill()
+    start([])
+    (removal, undoing) = each(
+      (Server.people.set_disabled(eve_id, true), Server.people.set_disabled(eve_id, false)),
+      (Server.people.set_role(eve_id, :officer), Server.people.set_role(eve_id, :admin)),
+    )
+
+    admin.send(removal)
+    expect not takes_up(old_link)
+    admin.send(undoing)
+    expect not takes_up(old_link)
+
+    // Nor can she have the link sent again, as someone who had lost it could.
+    wait(11m)
+    since = checkpoint()
+    anonymous().send(Server.reset.send_link("eva@example.com"))
+    wait(1m)
+    expect since.outgoing_calls("MAIL eva@example.com").is_empty()
+
+    new_link = send_invitation(admin, "eva", role: :officer)
+    expect not takes_up(old_link) and takes_up(new_link) and not takes_up(old_link)
+    expect role_of(signed_in("eva"), "eva") == :officer
+  })
+}
+
+test "only the unused invitations that someone sent last end, and not if they're promoted"
+    with scenarios {
+  play(() => {
+    ((olga, olga_id), admin) = (invited("olga", :officer), signed_in("admin"))
+    [cy, _, ed] = ["cy", "di", "ed"].map(name => send_invitation(olga, name)) else panic("three")
+    expect takes_up(cy)
+    di = send_invitation(admin, "di")
+    (change, is_promotion) = each(
+      (Server.people.set_disabled(olga_id, true), false),
+      (Server.people.set_role(olga_id, :admin), true),
+    )
+
+    admin.send(change)
+    expect signed_in("cy").send(Server.account.my_name()) == "cy"
+    expect takes_up(di) and takes_up(ed) == is_promotion
+  })
+}
+
+test "an invitation that's sent as its sender is disabled or demoted doesn't last" with scenarios {
+  play(() => {
+    ((eve, eve_id), admin) = (invited("eve", :admin), signed_in("admin"))
+    removal =
+      each(Server.people.set_disabled(eve_id, true), Server.people.set_role(eve_id, :officer))
+    inviting = Server.people.invite("eva", "eva@example.com", :admin)
+    statuses = simulate(only: [], () => tasks.map_index(2, i => {
+      if i == 0 { admin.post_call(removal).status() } else { eve.post_call(inviting).status() }
+    }))
+
+    expect statuses[0] == 200 and role_of(admin, "eva") is none
+  })
+}
+
+test "a link that's followed as its sender is disabled either makes an account or is refused"
+    with scenarios {
+  play(() => {
+    ((eve, eve_id), admin) = (invited("eve", :admin), signed_in("admin"))
+    link = send_invitation(eve, "eva")
+    went_ahead = simulate(only: [], () => tasks.map_index(2, i => {
+      if i == 0 { return takes_up(link) }
+      admin.post_call(Server.people.set_disabled(eve_id, true)).status() == 200
+    }))
+
+    expect went_ahead[1] and (role_of(admin, "eva") is not none) == went_ahead[0]
   })
 }
