@@ -20,7 +20,7 @@ pub fn promote(name: Str) {
   admin.send(Server.people.set_role(id_of(admin, name), :officer))
 }
 
-fn id_of(staff: TestClient, name: Str) -> Text {
+pub fn id_of(staff: TestClient, name: Str) -> Text {
   everyone = staff.send(Server.people.list())
   copy (everyone.first_where(it => it.email == "{name}@example.com") else panic("not listed")).id
 }
