@@ -62,6 +62,10 @@ The brief and the tickets leave these open. Each says what the app does today.
 - Each entry in an offer's history shows whether it's the owner's or the office's, whatever its
   author's name or present role.
 
+### Accounts
+- An invitation that's unused when its sender is disabled or demoted never works. It belongs to
+  whoever sent it last. That leaves out those from before senders were recorded, as README.md says.
+
 ### Who may see and do what
 | | Sees | Does |
 |-|-|-|
@@ -76,6 +80,8 @@ The brief and the tickets leave these open. Each says what the app does today.
   photos, write, answer and withdraw.
 - Anyone may join, with a mailed code, under any name. Nobody renames themselves. The limits below
   are for each account.
+- An ended invitation leaves People, as a deleted one does. Giving an invitee another role doesn't
+  change whose invitation it is.
 - The marking passes over an offer that's too dear, and marks any later one that still fits.
 - Officers may accept or counter any checked offer that the remaining money covers, in any order.
   They're first told which marked offers would no longer fit.

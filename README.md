@@ -21,6 +21,8 @@ NOTES.md has the rules, and the choices that were made where the brief is silent
 
 Open http://127.0.0.1:8080, sign in as that admin, set the budget, and invite officers on the People screen. Owners join by themselves, with a code that's mailed to them. `SMTP=log` prints each mail instead of sending it. The server also starts with no settings, but then nobody can join. Admins give out roles, and can demote or disable each other.
 
+Disabling someone, or lowering their role, ends their unused invitations for good, and those addresses can be invited again. An invitation belongs to whoever sent it last. **Afterwards, check People for two things that stay:** accounts that were already taken up from their invitations, and invitations that were sent before the app recorded senders, which work until they run out, a week after they were sent. People doesn't say who invited whom, so disable or delete any that you don't recognize.
+
 To work on it, use `stet run --watch`, `stet test` and `stet prove`. The first two need Node 22.15 or later, some tests need Chromium, and one script needs Python 3.9.
 
 ## What's proved
@@ -99,6 +101,7 @@ Where all of these stop:
 - The figures and lists that the page shows, including the previews in its dialogs, the shelter figures and the spreadsheets.
 - That Accept and Counter name the other repairs at an address, even when two officers act together.
 - That each entry in a history is shown as the owner's or the office's, and that a dialog says where its offer has gone.
+- That disabling or demoting someone ends just their unused invitations, even one that's being sent or taken up. Random invitations and changes of role are played against a plain model.
 - That an owner's note reaches the board, and stays until an officer has been shown it.
 - Accounts and roles, mail, the other limits on opening days and the warning for a past one, and the other limits on offers, messages and photos.
 
@@ -119,6 +122,6 @@ For a hosting service, run `stet release --verify --target x86_64-linux-gnu` and
 - HOST=0.0.0.0 serves other machines, and PORT is 8080 by default. HOSTS lists the names that people call it by, separated by commas, such as notes.example.com or a router's nas.lan or nas.fritz.box. The server refuses any other, apart from an address or a local name such as localhost.
 - STET_BEHIND_PROXY=https says that a proxy in front of it handles TLS. With no proxy, as on a local network, set it to `none`. Passwords and cookies then travel unencrypted.
 - DATA is the folder that it saves in, which has to be on a disk that lasts. After the first start, set DATA_THERE=1, so that it won't start empty if that disk is missing. Back it up with `out/backup --from FOLDER --to NEW_FOLDER`, and never with cp.
-- Back up before deploying over a release that has no "Change the size". Its data opens, but that release can't read what this one saves.
+- Back up before deploying over a release that doesn't record who sent each invitation. Its data opens, but that release can't read what this one saves.
 - ADMIN_EMAIL and ADMIN_PASSWORD add an admin. Use an address that's yours, since its mail can reset the password. If no admin can sign in, a new address adds another.
 - SMTP is the mail relay's HOST:PORT, and SMTP_LOGIN is user:password@HOST if it needs a login. MAIL_FROM is the sender's address, and SITE_URL is where a mail's links lead.

@@ -11,6 +11,7 @@ import server/compression
 import server/config
 import server/earlier_pages
 import server/http
+import server/members
 import server/private_rows
 import server/saved_state
 import ./access
@@ -28,6 +29,10 @@ claim never uses private_rows.read_as except [access.Caller.open, state.State.ru
 // No route takes a step without asking what the person saw, or makes that up for them.
 claim never uses offer.Offer.after except [steps.decide, steps.revise]
 claim never uses calls.Seen.of
+
+// The first two end a person's unused invitations. The last sets only an invitee's role.
+claim never uses members.disable except [people.set_disabled]
+claim never uses members.set_role except [people.set_role, people.Invitation.save]
 
 fn main() {
   system.private_file_modes()  // so that this machine's other users can't read what it saves

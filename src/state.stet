@@ -67,6 +67,9 @@ pub type State {
   // By user id. Show these to others, and not email addresses.
   pub names: store.Table<Text, UserName> = store.Table(),
 
+  // By user id, the id of whoever last invited them. Early releases didn't record this.
+  pub inviters: store.Table<Text, Text> = store.Table(),
+
   // By number. Offers are numbered from 1 in the order that they're made.
   pub offers: store.Table<Int, Offer, store.InMemory, OfferIndexes> = store.Table(),
   pub contacts: store.Table<Int, Private<Contact>> = store.Table(),  // by offer
@@ -176,6 +179,7 @@ pub State is saved_state.Stored {
     State {
       names,
       fund,
+      inviters: _,
       offers: _,
       contacts: _,
       history: _,
