@@ -7,6 +7,7 @@ import ./samples {
   change_stay, day, days_later, officer, place, promoted, remove_stay, seen_household, stays_of,
   two_agreements,
 }
+import ./rooms
 import ./stays
 
 with scenarios, test_tabs
@@ -117,5 +118,42 @@ test "one officer closes a household as another places it, and just one succeeds
     page = olga.send(Server.household_page.get(1))
     expect (page.last_night is none) == (statuses[1] == 200)
     expect page.stays.size == if statuses[1] == 200 { 1 } else { 0 }
+  })
+}
+
+test "a household that will leave later is listed, found room and placed, up to its last night" {
+  play(() => {
+    place(two_agreements().1, :baptiste, :palm, "03-01", "04-12")
+    (_, olga) = days_later(40)  // April 10.
+    samples.close(olga, :baptiste, "06-30")
+    list = olga.open_tab("/households")
+    expect list.texts(css("td a")) == ["Joseph", "Charles", "Baptiste"]
+    expect list.texts(css(".need")) == ["Apr 10, 2027", "Apr 10, 2027", "Apr 13, 2027"]
+    expect list.texts(css("td .badge")) == ["Closed"]
+    expect list.has_text(css("tbody tr:last-child"), "Closed")
+
+    tab = olga.open_tab("/households/2")
+    tab.type("From the night of", "2027-07-01")
+    expect tab.texts(css(".until")).is_empty()
+    expect tab.is_visible("Baptiste is closed, and has no nights after Jun 30, 2027.")
+    expect olga.send(Server.rooms.find(2, day("07-01"))).is_empty()
+    tab.type("From the night of", "2027-04-13")
+    expect tab.texts(css(".rooms td a")) == ["Palm Court", "Hill House"]
+    expect tab.texts(css(".until")) == ["Jun 30, 2027", "Jun 30, 2027"]
+    tab.click("Choose Palm Court")
+    tab.type("Last night", "2027-07-01")
+    tab.click("Save the stay")
+    expect tab.is_visible(
+      "Baptiste is closed, and has no nights after June 30, 2027 unless it's reopened."
+    )
+    tab.type("Last night", "2027-06-30")
+    tab.click("Save the stay")
+    expect stays_of(olga, :baptiste)
+      == ["Palm Court 2027-03-01 2027-04-12", "Palm Court 2027-04-13 2027-06-30"]
+
+    list.reload()
+    expect list.texts(css("td a")) == ["Joseph", "Charles"]
+    expect olga.send(Server.household_page.get(2)).last_night == day("06-30")
+    expect samples.resize(olga, :baptiste, 2, "04-10") fails e and e.message.contains("is closed")
   })
 }

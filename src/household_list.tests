@@ -1,5 +1,5 @@
 import test_tabs { BrowserTab, css }
-import server/scenarios { wait }
+import server/scenarios { TestClient, wait }
 import ../share/profile { Profile }
 import ./account { joined }
 import ./households
@@ -54,6 +54,24 @@ test "the screen opens on those who lack a bed in the next 30 nights, soonest fi
     expect needs(next_day.open_tab("/households"))
       == ["Charles: Mar 2, 2027", "Baptiste: Mar 31, 2027"]
   })
+}
+
+test "a closed household needs beds only up to its last night" {
+  play(() => {
+    place(two_agreements().1, :baptiste, :palm, "03-01", "04-12")
+    (_, olga) = days_later(40)  // April 10.
+    (last_night, is_listed) = each(("04-12", false), ("04-13", true))
+    samples.close(olga, :baptiste, last_night)
+    expect baptistes_need(olga) == if is_listed { some("Baptiste: Apr 13, 2027") } else { none }
+    expect baptistes_need(days_later(4).1) is none
+  })
+}
+
+fn baptistes_need(reader: TestClient) -> Text? {
+  tab = reader.open_tab("/households")
+  rows = needs(tab)
+  tab.close()
+  rows.first_where(row => row.starts_with("Baptiste"))
 }
 
 test "one stay may follow another, but a single night between two is a need" {
