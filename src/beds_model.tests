@@ -58,11 +58,16 @@ fn Model.has_bed(self, household: Int, night: time.Date) -> Bool {
   @booked.any(it => it.household == household and it.has(night))
 }
 
+fn Model.has_left(self, household: Int, night: time.Date) -> Bool {
+  @last_nights[household] is some(last) and last < night
+}
+
 fn Model.can_sleep(self, household: Int, people: Int, offer: Int, night: time.Date) -> Bool {
   is_agreed(night, @opens[offer], offer)
     and is_agreed(night, @asked[offer] else @opens[offer], offer)
     and @people(offer, night) + people <= beds[offer]
     and not @has_bed(household, night)
+    and not @has_left(household, night)
 }
 
 fn Model.first_bad_night(self, stay: Booked) -> time.Date? {
@@ -73,7 +78,7 @@ fn Model.first_bad_night(self, stay: Booked) -> time.Date? {
 fn Model.rooms(self, household: Int, first: time.Date) -> List<(Int, time.Date)> {
   var found = List<(Int, time.Date)>()
   for offer in 0..2 {
-    if @is_final(offer) or @last_nights[household] is not none { continue }
+    if @is_final(offer) { continue }
     var night = first
     while @can_sleep(household, @sizes[household], offer, night) { night = after(night, 1) }
     if night > first { found.push((offer + 1, after(night, -1))) }
@@ -86,9 +91,7 @@ fn Model.needs(self) -> List<(Int, time.Date?)> {
   var found = List<(Int, time.Date?)>()
   for night in @today.through(after(@today, 29)) {
     for household in 0..3 {
-      if @last_nights[household] is not none or found.any(row => row.0 == household + 1) {
-        continue
-      }
+      if @has_left(household, night) or found.any(row => row.0 == household + 1) { continue }
 
       if not @has_bed(household, night) { found.push((household + 1, night)) }
     }
@@ -120,7 +123,7 @@ fn book(olga: TestClient, edit model: Model, edit rng: Rng, position: Int?) {
     }
   )
 
-  has_left = model.last_nights[stay.household] is some(night) and (position is none or night < last)
+  has_left = model.has_left(stay.household, last)
   is_outgrown = position is some(at)
     and stay.people != model.sizes[stay.household]
     and first.through(last).any(night => not model.booked[at].has(night))

@@ -61,6 +61,10 @@ fn listed(
   number: Int,
   household: Household,
 ) -> ListedHousehold {
+  claim (result.needs_beds is not none)
+    == any night in ahead { lacks_bed(db, number, household, night) }
+  claim if result.needs_beds is some(night) { lacks_bed(db, number, household, night) }
+
   stays = office.stays_of(db, number)
   is_closed = household.last_night is not none
   gap = ahead.first_where(night => not stays.any(row => row.1.nights.has(night)))
@@ -70,5 +74,14 @@ fn listed(
     size: household.size,
     is_closed,
     needs_beds: if is_closed { none } else { gap },
+  }
+}
+
+// Whether the household hasn't gone home by that night, and no saved stay gives it a bed.
+spec fn lacks_bed(db: State, number: Int, household: Household, night: time.Date) -> Bool {
+  (if household.last_night is some(last) { night <= last }) and every stay_key: (Int, Text) {
+    if db.stays.row(stay_key) is some(stay) and stay.household == number {
+      night < stay.nights.first or stay.nights.last < night
+    }
   }
 }
