@@ -51,7 +51,9 @@ The brief and the tickets leave these open. Each says what the app does today.
   present size.
 - A change of size never changes where a household sleeps, or on which nights.
 - A change of size never changes how many people are counted on a night before its first.
-- A closed household takes no new stay, and has none after its last night.
+- A closed household has no stay after its last night.
+- A household is on "Who needs beds" just if it lacks a bed on one of the 30 nights from tonight, up
+  to any last night that it has.
 - Only an officer changes a household or a stay, and never a stay at their own property.
 - The stays at a final agreement never change.
 - An owner learns nothing of a household but its name, size and nights at their own properties.
@@ -152,8 +154,9 @@ The brief and the tickets leave these open. Each says what the app does today.
   A correction is refused only if the name, size, phone number or note has. A stay never makes an
   offer's screen out of date, so it doesn't hold up an owner's answer.
 - Closing takes effect at once, even if the last night is still to come. It shortens the stay that
-  runs past that night and removes any later ones, and reopening doesn't bring them back. A closed
-  household's stays can still be corrected or removed, up to its last night.
+  runs past that night and removes any later ones, and reopening doesn't bring them back. Up to
+  that night it's found room and placed like an open one, and its stays can be changed or removed.
+  A stay that runs later is refused for that, whatever else is wrong with its nights.
 - A closing that would cut a stay at a final agreement, or at the officer's own property, is refused
   whole, and says which stay is in the way.
 - Correcting a household's name mails nobody. An owner's list of stays shows the new name, and earlier

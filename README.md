@@ -2,7 +2,7 @@
 
 A hurricane recovery board. Owners of damaged guesthouses and spare apartments offer months of lodging in return for a repair. Officers set the budget and check each estimate, and the board ranks the offers by cost per bed per month and marks those that fit the remaining money. An officer accepts an offer or counters with more months, and the owner agrees or declines. An offer that's checked below its owner's estimate always needs a counter. The office can then see how many beds will be open, month by month.
 
-Officers then place households in those beds. The Households screen opens on those who lack a bed in the next 30 nights. A household's own screen finds it room, changes its stays or its size, and closes it when it goes home. Shelter shows the beds that are taken and free tonight, and downloads the stays. An owner sees the name, size and nights of each household at their property, and is mailed when a stay changes.
+Officers then place households in those beds. The Households screen opens on those who lack a bed in the next 30 nights. A household's own screen finds it room, changes its stays or its size, and closes it when it goes home. Up to its last night, a closed household is still listed, found room and placed, but "Change the size" is refused. Shelter shows the beds that are taken and free tonight, and downloads the stays. An owner sees the name, size and nights of each household at their property, and is mailed when a stay changes.
 
 When a household grows or shrinks, "Change the size" gives its stays the new size from tonight or an earlier night, and a stay that began before then becomes two. It's refused whole if one of those stays would be short of beds, is final or is at the officer's own property. Each stay keeps its own size, but **finding room and new stays use the household's present size, even for past nights.** A stay of any other size can be shortened or removed, but not given more nights.
 
@@ -55,13 +55,16 @@ For every change that the server can save to a household or a stay:
 - Only "Change the size" changes the size of a stay, or of a household that has stays. The household's history then gives both sizes and the first night, and all of its stays have the new size from that night on.
 - A change of size never changes where a household sleeps, or on which nights, and touches no other household's stay.
 - A change of size never changes how many people are counted on an earlier night.
-- A closed household takes no new stay, and has none after its last night.
+- A closed household has no stay after its last night.
 - Only an officer changes a household. Only an officer who isn't its owner changes an agreement's stays, and not once it's final.
 - No household is deleted. Each change to one adds an entry to its history, with the true author and time, and no entry is ever changed.
 - Each change to a stay is in both the household's history and the offer's, with its old and new nights or sizes. The offer's history gives the stay's own size.
 
 For a stay that doesn't fit:
 - The check finds the earliest night that's outside the agreed or requested nights, short of beds or in another stay, with a reason that's true of that night. If there's no such night, it finds none. Wording the refusal, and using that check to find room, are only tested.
+
+For "Who needs beds":
+- A household is given a night of need just if, on one of the nights that are looked at, it has no stay and isn't past its last night. The night that it's given is such a one. That those are the 30 from tonight, that it's the earliest, and that the list then has just those households, are only tested.
 
 For decisions on an offer:
 - Each decision names a version of the offer, and is saved only if that's still the latest. What's saved is then just that decision, and no other offer changes. This is proved of the function that every decision uses today, and wouldn't cover new code that went around it.

@@ -63,14 +63,15 @@ test "an officer is shown what closing will free, and each offer gets one entry 
   })
 }
 
-test "a closed household takes no more stays, or later nights, until it's reopened" {
+test "a closed household takes no nights after its last until it's reopened" {
   play(() => {
     (_, olga) = two_agreements()
     place(olga, :joseph, :palm, "03-10", "03-20")
     stale = seen_household(olga, 1)
     samples.close(olga, :joseph, "03-25")
-    expect place(olga, :joseph, :palm, "03-01", "03-02") fails e
-      and e.message == "Joseph is closed, and takes no more stays unless it's reopened."
+    expect place(olga, :joseph, :hill, "04-01", "04-02") fails e
+      and e.message
+        == "Joseph is closed, and has no nights after March 25, 2027 unless it's reopened."
     expect change_stay(olga, :joseph, "03-10", "03-26") fails e
       and e.message.contains("no nights after March 25, 2027")
     change_stay(olga, :joseph, "03-09", "03-25")

@@ -12,7 +12,7 @@ import ./state { State }
 
 const nights_ahead = 30
 
-// `needs_beds` is the first of the nights ahead on which an open household has none.
+// `needs_beds` is the first of the nights ahead on which it has none, up to any last night.
 pub data ListedHousehold {
   key number: Int,
   name: Text,
@@ -66,14 +66,14 @@ fn listed(
   claim if result.needs_beds is some(night) { lacks_bed(db, number, household, night) }
 
   stays = office.stays_of(db, number)
-  is_closed = household.last_night is not none
-  gap = ahead.first_where(night => not stays.any(row => row.1.nights.has(night)))
   ListedHousehold {
     number,
     name: household.name,
     size: household.size,
-    is_closed,
-    needs_beds: if is_closed { none } else { gap },
+    is_closed: household.last_night is not none,
+    needs_beds: ahead.first_where(night => {
+      not household.has_left_by(night) and not stays.any(row => row.1.nights.has(night))
+    }),
   }
 }
 

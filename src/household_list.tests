@@ -88,10 +88,10 @@ test "a search from the first screen also finds those who have beds, or have gon
   play(() => {
     (_, olga) = two_agreements()
     place(olga, :joseph, :palm, "03-01", "08-31")
-    samples.close(olga, :baptiste, "03-01")
-    samples.close(olga, :charles, "03-01")
+    samples.close(olga, :baptiste, "02-28")
+    samples.close(olga, :charles, "02-28")
     tab = olga.open_tab("/households")
-    expect tab.is_visible("No open household lacks a bed in the 30 nights from tonight.")
+    expect tab.is_visible("No household lacks a bed in the 30 nights from tonight.")
     tab.type("Find by name", "p")
     wait(1s)
     expect needs(tab) == ["Baptiste: Closed", "Joseph: Has beds for 30 nights"]

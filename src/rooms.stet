@@ -17,19 +17,15 @@ export query find(user: User, db: State, now: Now, household: Int, first: time.D
   caller = access.reader(user)
   office = caller.as_office()
   guest = office.household(db, household)
-  if guest.last_night is not none { return [] }
+  if guest.has_left_by(first) { return [] }
 
   others = office.stays_of(db, household).map(row => row.1)
   rooms = office.promised(db).filter_map(number => {
     offer = caller.offer(db, number)
     lodging = try Lodging.of(offer)
     if offer.is_final(now) or not lodging.agreed.has(first) { return none }
-    longest = Stay {
-      household,
-      people: guest.size,
-      nights: Nights { first, last: lodging.agreed.last },
-    }
-
+    last = min(lodging.agreed.last, guest.last_night else lodging.agreed.last)
+    longest = Stay { household, people: guest.size, nights: Nights { first, last } }
     Room {
       number,
       property: offer.terms.property,

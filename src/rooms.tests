@@ -25,7 +25,7 @@ test "the longest room comes first, and a tie goes to the earlier offer" {
   })
 }
 
-test "no room is shown outside a waiting request, at a final agreement or for a closed household" {
+test "no room is shown outside a waiting request, at a final agreement or after a last night" {
   play(() => {
     _ = two_agreements()
     (_, olga) = days_later(9)
@@ -35,8 +35,9 @@ test "no room is shown outside a waiting request, at a final agreement or for a 
 
     (_, later) = days_later(176)
     expect rooms_for(later, :charles, "04-01") == ["Hill House 2027-12-31"]
-    samples.close(later, :charles, "12-31")
-    expect rooms_for(later, :charles, "04-01").is_empty()
+    samples.close(later, :charles, "04-01")
+    expect rooms_for(later, :charles, "04-01") == ["Hill House 2027-04-01"]
+    expect rooms_for(later, :charles, "04-02").is_empty()
   })
 }
 

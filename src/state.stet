@@ -596,12 +596,10 @@ fn guard_stays(before: State, after: State, edit tx: saved_state.Tx, author: Aut
   proved require kept_sizes
 
   kept_closed = tx.keeps_rule(
-    "a closed household takes no new stay, and has none after its last night",
+    "a closed household has no stay after its last night",
     stays.all_changes(before.stays, (_, was, now) => {
       stay = grown(was, now) else return true
-      households.get(stay.household) is some(household)
-        and (was is not none or household.last_night is none)
-        and stay_rules.ends_in_time(stay, household)
+      households.get(stay.household) is some(household) and stay_rules.ends_in_time(stay, household)
     })
       and households.all_changes(before.households, (number, was, now) => {
         household = now else return true

@@ -182,11 +182,12 @@ test "a change of size never changes how many people are counted on an earlier n
   }) == rule
 }
 
-test "a closed household takes no new stay, and has none after its last night" {
-  rule = "a closed household takes no new stay, and has none after its last night"
+test "a closed household has no stay after its last night" {
+  rule = "a closed household has no stay after its last night"
   expect verdict(it => it.set(1, "d", stay(4, 1, "05-01", "06-20"))) == saved
   expect verdict(it => it.set(1, "d", stay(4, 1, "06-01", "06-21"))) == rule
-  expect verdict(it => it.set(1, "e", stay(4, 1, "03-01", "03-02"))) == rule
+  expect verdict(it => it.set(1, "e", stay(4, 1, "06-11", "06-20"))) == saved
+  expect verdict(it => it.set(1, "e", stay(4, 1, "06-11", "06-21"))) == rule
   closed = Household { name: "Joseph", size: 5, last_night: day("07-10") }
   expect verdict(it => it.set_household(1, closed)) == saved
   expect verdict(it => it.set_household(1, Household { ..closed, last_night: day("07-09") }))

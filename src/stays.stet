@@ -26,10 +26,6 @@ export mutation place(
   last: time.Date,
 ) {
   household = household_history.as_seen(db, tx, seen)
-  if household.last_night is not none {
-    fail calls.invalid("{household.name} is closed, and takes no more stays unless it's reopened.")
-  }
-
   offer = offer_to_change(db, tx, number)
   stay = Stay {
     household: seen.value.number,
@@ -37,6 +33,7 @@ export mutation place(
     nights: in_order(first, last),
   }
 
+  check_ends_in_time(stay, household)
   id = tx.new_id()
   db.stays.insert((number, id), stay)
   check_fits(db, number, id, stay, offer, household)
@@ -58,13 +55,7 @@ export mutation change(
   was = saved_stay(db, seen.value.number, number, id)
   stay = Stay { ..was, nights: in_order(first, last) }
   if stay == was { return }
-  if household.last_night is some(night) and last > night {
-    fail calls.invalid(
-      "{household.name} is closed, and has no nights after {in_words(night)} unless it's reopened.",
-      field: "last",
-    )
-  }
-
+  check_ends_in_time(stay, household)
   if was.people != household.size and not was.nights.covers(stay.nights) {
     fail calls.invalid(
       "This stay is for {was.people.with_noun("person", "people")}, and {household.name} now has {household.size}, so it can't take more nights. Add a new stay for those."
@@ -123,6 +114,15 @@ fn in_order(first: time.Date, last: time.Date) -> Nights {
   }
 
   Nights { first, last }
+}
+
+fn check_ends_in_time(stay: Stay, household: Household) {
+  if household.last_night is some(night) and stay.nights.last > night {
+    fail calls.invalid(
+      "{household.name} is closed, and has no nights after {in_words(night)} unless it's reopened.",
+      field: "last",
+    )
+  }
 }
 
 // The stay is already in the table, and a refusal takes it out again. The store runs one change at

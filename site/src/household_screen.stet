@@ -37,7 +37,7 @@ view HouseholdScreen(number: Int) at "/households/{number}" in Shell {
   </header>
   if @household.last_night is some(night) {
     <p class="alert" role="status">
-      "This household is closed, with a last night of {locale.date(night)}. It takes no more stays unless it's reopened."
+      "This household is closed, with a last night of {locale.date(night)}. It takes no later nights unless it's reopened."
     </p>
   }
   if @is_resizing {

@@ -69,7 +69,7 @@ view HouseholdsScreen(
         if @count == 0 {
           "No household has been recorded yet."
         } else {
-          "No open household lacks a bed in the 30 nights from tonight."
+          "No household lacks a bed in the 30 nights from tonight."
         }
       }
     >
@@ -96,7 +96,10 @@ view HouseholdCell(household: ListedHousehold, field: Str) {
     "size" => "{wording.people(household.size)}"
     else => {
       if household.needs_beds is some(night) {
-        <span class="need">{locale.date(night)}</span>
+        <div class="row">
+          <span class="need">{locale.date(night)}</span>
+          if household.is_closed { <span class="badge">"Closed"</span> }
+        </div>
       } else if household.is_closed {
         <span class="need badge">"Closed"</span>
       } else {

@@ -19,21 +19,23 @@ pub view RoomFinder(household: HouseholdPage, seen: Seen<HouseholdVersion>) {
   // This is kept outside the rows, so that its dialog lasts if someone else takes the beds.
   var chosen: (Room, time.Date)? = none
 
-  if household.last_night is none {
-    <div class="card stack rooms">
-      <h2><Icon name={icons.search}/>"Find room"</h2>
-      <Field label="From the night of" type="date" value={edit @first} data-never-store=""/>
-      if @first is some(night) {
-        if household.stays.first_where(it => it.nights.has(night)) is some(stay) {
-          <p class="muted">
-            "{household.profile.name} is at {stay.property} that night, and until {locale.date(stay.nights.last)}."
-          </p>
-        } else {
-          <Rooms household={household.number} first={night} on.choose={@chosen = (value, night)}/>
-        }
+  <div class="card stack rooms">
+    <h2><Icon name={icons.search}/>"Find room"</h2>
+    <Field label="From the night of" type="date" value={edit @first} data-never-store=""/>
+    if @first is some(night) {
+      if household.stays.first_where(it => it.nights.has(night)) is some(stay) {
+        <p class="muted">
+          "{household.profile.name} is at {stay.property} that night, and until {locale.date(stay.nights.last)}."
+        </p>
+      } else if household.last_night is some(last) and last < night {
+        <p class="muted">
+          "{household.profile.name} is closed, and has no nights after {locale.date(last)}."
+        </p>
+      } else {
+        <Rooms household={household.number} first={night} on.choose={@chosen = (value, night)}/>
       }
-    </div>
-  }
+    }
+  </div>
   if @chosen is some((room, night)) {
     <PlaceDialog
       household={household}
