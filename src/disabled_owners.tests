@@ -4,7 +4,9 @@ import ../share/terms { Terms }
 import ./account { signed_in }
 import ./main { play }
 import ./people { id_of }
-import ./samples { checked_offer, days_later, estimated_at, officer, stays_of, two_agreements }
+import ./samples {
+  checked_offer, days_later, estimated_at, officer, place, stays_of, two_agreements,
+}
 
 with scenarios, test_tabs
 
@@ -84,6 +86,67 @@ test "an open dialog follows a colleague who enables or disables its owner" {
       wait(5s)
       expect tab.has_text(css("body"), "disabled") == is_disabled
       expect tab.has_text(css("dialog"), "The owner is mailed.") == not is_disabled
+    }
+  })
+}
+
+// Presses each button in that part of the screen, all of which are about one owner's property.
+fn try_dialogs(tab: BrowserTab, buttons: Str, is_disabled: Bool) {
+  for label in tab.texts(css(buttons)) {
+    if label == "Send" { continue }
+    tab.click(css(buttons, text: label))
+    [text] = tab.texts(css("dialog")) else panic("each opens a dialog")
+    (says_disabled, says_mailed) = (text.contains("disabled"), text.contains("mailed"))
+    expect not if is_disabled { says_mailed } else { says_disabled }
+    if label is "Accept" | "Counter" | "Choose" { expect says_disabled == is_disabled }
+    if label is "Choose" | "Change" | "Remove" | "Change the size" {
+      expect says_mailed == not is_disabled
+    }
+
+    tab.click("Not now")
+  }
+}
+
+// This finds the dialogs by itself, so it covers one that's added later.
+test "whoever is disabled, the screens say so of just them, and no dialog says they're mailed" {
+  set_time_limit(3m)
+  play(() => {
+    omar = with_ann_disabled()
+    place(omar, :joseph, :palm, "05-01", "05-31")
+    place(omar, :baptiste, :hill, "05-01", "05-31")
+    (ann, bo) = (each(false, true), each(false, true))
+    set_disabled(omar, "ann", ann)
+    set_disabled(omar, "bo", bo)
+
+    screens = [
+      ("/offers/1", ann), ("/offers/2", bo), ("/offers/3", ann), ("/offers/4", bo),
+      ("/households/1", ann), ("/households/2", bo),
+    ]
+    for (address, is_disabled) in screens {
+      tab = omar.open_tab(address)
+      if address.starts_with("/offers") {
+        expect tab.has_text(css("main"), "disabled") == is_disabled
+      }
+
+      try_dialogs(tab, "main button:not(th button, .rooms button)", is_disabled)
+      tab.close()
+    }
+
+    for (address, table) in [("/", ".ranking"), ("/households/3", ".rooms")] {
+      tab = omar.open_tab(address)
+      for position in 1..=2 {
+        row = "{table} tbody tr:nth-child({position})"
+        is_disabled = if tab.texts(css("{row} a"))[0] is "Palm Court" | "Sea View" {
+          ann
+        } else {
+          bo
+        }
+
+        expect tab.has_text(css(row), "disabled") == is_disabled
+        try_dialogs(tab, "{row} button", is_disabled)
+      }
+
+      tab.close()
     }
   })
 }
