@@ -131,7 +131,9 @@ The brief and the tickets leave these open. Each says what the app does today.
 - An owner is mailed a link whenever the office acts on their offer or writes. Officers aren't mailed.
   An owner's note stays on the board until an officer marks it as read, or writes back from a screen
   that shows it.
-- Disabling an owner leaves their offers as they are, for an officer to turn down.
+- Disabling an owner leaves their offers as they are, for an officer to turn down. Ranks and marks stay,
+  and an officer can still accept, counter or place a household there. No dialog says that a
+  disabled owner is mailed, and no mail goes to one. Other owners are told nothing of it.
 
 ### Households and stays
 - A household's name, phone number and note have the limits that an offer's do: 80, 40 and 2,000

@@ -12,6 +12,8 @@ When a household grows or shrinks, "Change the size" gives its stays the new siz
 
 Before accepting or countering, an officer is told of any other repair that's promised at the same address. Only letters and digits are compared, ignoring case, so **other spellings aren't caught**: "14, bay road." matches "14 Bay Road", but "14 Bay Rd" doesn't.
 
+If an owner is disabled, officers are told so in the ranking, on the offer's page, under "Find room", and in the dialogs that accept, counter or change a stay. They may still go ahead.
+
 NOTES.md has the rules, and the choices that were made where the brief is silent.
 
 ## Starting it
@@ -105,6 +107,7 @@ Where all of these stop:
 - That Accept and Counter name the other repairs at an address, even when two officers act together.
 - That each entry in a history is shown as the owner's or the office's, and that a dialog says where its offer has gone.
 - That disabling or demoting someone ends just their unused invitations, even one that's being sent or taken up. Random invitations and changes of role are played against a plain model.
+- That officers are told which owners are disabled, and that no dialog says that such an owner is mailed.
 - That an owner's note reaches the board, and stays until an officer has been shown it.
 - Accounts and roles, mail, the other limits on opening days and the warning for a past one, and the other limits on offers, messages and photos.
 

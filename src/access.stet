@@ -228,6 +228,11 @@ pub fn Office.unchecked(self, db: State) -> List<(Int, Offer)> {
 // The numbers of the offers that are accepted or countered.
 pub fn Office.promised(self, db: State) -> List<Int> { db.offers.all_by(it => it.promised).keys() }
 
+// The numbers of that owner's offers.
+pub fn Office.offers_of(self, db: State, owner_id: Str) -> List<Int> {
+  db.offers.all_with_key(it => it.owner, owner_id).keys()
+}
+
 // Each is an offer's number, and a position in its history.
 pub fn Office.unread(self, db: State) -> List<(Int, Int)> { db.unread.all().keys() }
 

@@ -31,7 +31,7 @@ fn notices(tab: BrowserTab, place: Str) -> List<Text> { tab.texts(css("{place} .
 test "the ranking, the offer's page, Accept and Counter say that its owner is disabled" {
   play(() => {
     omar = with_ann_disabled()
-    notice = "The owner of Sea View is disabled, so they can't sign in and get no mail."
+    notice = "The owner of Sea View is disabled, so they get no mail and can't sign in."
     page = omar.open_tab("/offers/3")
     expect notices(page, "main") == [notice]
     page.close()
@@ -56,7 +56,7 @@ test "the ranking, the offer's page, Accept and Counter say that its owner is di
 test "finding room and placing say that an owner is disabled, and no dialog says she's mailed" {
   play(() => {
     omar = with_ann_disabled()
-    notice = "The owner of Palm Court is disabled, so they can't sign in and get no mail."
+    notice = "The owner of Palm Court is disabled, so they get no mail and can't sign in."
     tab = omar.open_tab("/households/1")
     expect tab.texts(css(".rooms td a")) == ["Hill House", "Palm Court"]
     expect notices(tab, ".rooms tbody tr:first-child").is_empty()
@@ -74,6 +74,30 @@ test "finding room and placing say that an owner is disabled, and no dialog says
     }
 
     expect stays_of(omar, :joseph) == ["Palm Court 2027-04-10 2027-08-31"]
+  })
+}
+
+test "a change of size at two properties says which owner isn't mailed" {
+  play(() => {
+    omar = with_ann_disabled()
+    place(omar, :joseph, :palm, "04-01", "04-30")
+    place(omar, :joseph, :hill, "05-01", "05-31")
+    place(omar, :joseph, :palm, "06-01", "06-30")
+    tab = omar.open_tab("/households/1")
+    tab.click("Change the size")
+    expect tab.texts(css("dialog p")) == [
+      "It now has 5 people. Its stays take the new size from the first night on, and those of their owners who can sign in are mailed.",
+      "The owner of Palm Court is disabled, so they get no mail and can't sign in.",
+    ]
+  })
+}
+
+test "another owner is told nothing" {
+  play(() => {
+    _ = with_ann_disabled()
+    bo = signed_in("bo")
+    expect bo.send(Server.people.offers_of_disabled()) fails e and e.kind is :forbidden
+    expect not bo.open_tab(each("/", "/offers/3", "/offers/4")).has_text(css("body"), "disabled")
   })
 }
 

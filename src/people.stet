@@ -4,9 +4,10 @@
 //
 // Nothing here sets a password or an address, since whoever can do that can sign in as anyone, and
 // read what's private to them. People choose their own passwords, by a link that's mailed to them.
-import server/backend { After, Staff, Tx }
+import server/backend { After, Staff, Tx, User }
 import server/members
 import server/password_reset
+import ./access
 import ./account
 import ./account { UserName }
 import ./account_mail
@@ -47,6 +48,14 @@ export query list(staff: Staff) -> List<Person> {
     may_change: member.role < staff.role
       or (member.role == staff.role and staff.role >= Role.admin.rank() and member.id != staff.id),
   })
+}
+
+// The numbers of the offers whose owners are disabled. It's a query of its own because one that
+// takes the State can't read the accounts.
+export query offers_of_disabled(staff: Staff) -> List<Int> {
+  (office, db) = (access.reader(User.of_staff(staff)).as_office(), database.state())
+  disabled = database.members().list().items.filter(member => member.disabled)
+  disabled.flat_map(member => office.offers_of(db, member.id))
 }
 
 // Adds a member, and mails them a link. Until they've used it, inviting them again sends a new one.

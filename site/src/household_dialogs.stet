@@ -9,6 +9,7 @@ import ../../src/household_page { HouseholdPage }
 import ../../src/households
 import ../../src/resizing
 import ./decision_dialog { DecisionDialog }
+import ./disabled_owners { DisabledOwnerAlert, disabled_owners }
 import ./layout { Field }
 import ./today { today }
 import ./wording
@@ -54,6 +55,9 @@ pub view CorrectDialog(household: HouseholdPage, on.close) {
 
 pub view ResizeDialog(household: HouseholdPage, seen: Seen<HouseholdVersion>, on.close) {
   live day = today()
+  live disabled = disabled_owners()
+  live properties = Map.of(household.stays, stay => (stay.number, stay.property))
+  live mailed = @properties.count((number, _) => @disabled.is_mailed(number))
 
   <DecisionDialog
     title="Change the size of {household.profile.name}"
@@ -65,8 +69,18 @@ pub view ResizeDialog(household: HouseholdPage, seen: Seen<HouseholdVersion>, on
     }
   >
     <p>
-      "It now has {wording.people(household.profile.size)}. Its stays take the new size from the first night on, and their owners are mailed."
+      "It now has {wording.people(household.profile.size)}. Its stays take the new size from the first night on"
+      if @mailed == @properties.size {
+        ", and their owners are mailed."
+      } else if @mailed > 0 {
+        ", and those of their owners who can sign in are mailed."
+      } else {
+        "."
+      }
     </p>
+    for number, property in @properties {
+      <DisabledOwnerAlert number={number} property={property}/>
+    }
     <Field label="People" name="size" inputmode="numeric" required autofocus/>
     <Field
       label="First night"

@@ -4,6 +4,7 @@ import locale
 import ../../share/ranking { nearest_rate }
 import ../../share/terms { dollars }
 import ../../src/offer_page { OfferPage }
+import ./disabled_owners { DisabledOwnerAlert }
 import ./history_card { HistoryCard }
 import ./layout { Shell }
 import ./lodgers_card { LodgersCard }
@@ -27,6 +28,9 @@ view OfferScreen(number: Int) at "/offers/{number}" in Shell {
     </hgroup>
     <StageBadge stage={@offer.listed.stage}/>
   </header>
+  if @offer.party is :office {
+    <DisabledOwnerAlert number={number} property={@terms.property}/>
+  }
   <NextStep offer={@offer} standing={@standing}/>
   <Figures offer={@offer}/>
   <div class="with-aside">

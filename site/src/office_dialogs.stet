@@ -12,6 +12,7 @@ import ../../src/listing { Listed }
 import ../../src/outlook { Outlook, Promised }
 import ../../src/steps { Version }
 import ./decision_dialog { DecisionDialog, NoteField }
+import ./disabled_owners { DisabledOwnerAlert, disabled_owners }
 import ./layout { Field }
 import ./stage_badge { StageBadge }
 import ./today { today }
@@ -47,11 +48,12 @@ pub view CheckDialog(offer: Listed, seen: Seen<Version>, on.close) {
 pub view AcceptDialog(offer: Listed, cost: Cost, seen: Seen<Version>, on.close) {
   live ahead = Server.outlook.of_offer(offer.number, offer.months)
   live outlook = @ahead else none
+  live disabled = disabled_owners()
 
   <DecisionDialog
     title="Accept {offer.property}?"
     confirm="Accept for {dollars(cost)}"
-    is_blocked={not is_known_to_fit(cost, @outlook)}
+    is_blocked={not (is_known_to_fit(cost, @outlook) and @disabled.is_known)}
     on.close={on.close()}
     on.submit={
       await Server.decisions.accept(seen, named: named(@outlook))
@@ -62,6 +64,7 @@ pub view AcceptDialog(offer: Listed, cost: Cost, seen: Seen<Version>, on.close) 
     <p>
       "The office pays for the repair, and gets {lodging(offer.beds, offer.months)}. That's {rate(nearest_rate(cost, offer.beds, offer.months))} per bed per month."
     </p>
+    <DisabledOwnerAlert number={offer.number} property={offer.property}/>
     <SameAddress others={@outlook?.same_address else []}/>
     <MoneyOutlook cost={cost} outlook={@outlook}/>
   </DecisionDialog>
@@ -75,6 +78,7 @@ pub view CounterDialog(offer: Listed, cost: Cost, seen: Seen<Version>, on.close)
   live latest = Server.outlook.of_offer(offer.number, @asked)
   live ahead = calls.keep_previous(@latest)
   live outlook = @ahead.value else none
+  live disabled = disabled_owners()
 
   <DecisionDialog
     title={
@@ -85,11 +89,12 @@ pub view CounterDialog(offer: Listed, cost: Cost, seen: Seen<Version>, on.close)
       }
     }
     confirm="Send the counter"
-    is_blocked={not is_known_to_fit(cost, @outlook)}
+    is_blocked={not (is_known_to_fit(cost, @outlook) and @disabled.is_known)}
     on.close={on.close()}
     on.submit={
       await Server.decisions.counter(seen, form, named: named(@outlook))
-      toasts.show("The counter has gone to {offer.owner_name}.", kind: :success)
+      news = if @disabled.has(offer.number) { "is saved" } else { "has gone to {offer.owner_name}" }
+      toasts.show("The counter {news}.", kind: :success)
       await on.close()
     }
   >
@@ -115,6 +120,7 @@ pub view CounterDialog(offer: Listed, cost: Cost, seen: Seen<Version>, on.close)
         "That would be {rate(nearest_rate(cost, offer.beds, @asked))} per bed per month, which ranks number {outlook.place}."
       </p>
     }
+    <DisabledOwnerAlert number={offer.number} property={offer.property}/>
     <SameAddress others={@outlook?.same_address else []}/>
     <MoneyOutlook cost={cost} outlook={@outlook}/>
     <NoteField label="Note for the owner (optional)"/>

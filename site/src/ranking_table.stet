@@ -7,6 +7,7 @@ import ../../src/board { Placed }
 import ../../src/listing { Listed }
 import ../../src/offer_page
 import ./action_buttons { ActionButtons, ActionDialogs }
+import ./disabled_owners { DisabledOwnerBadge }
 import ./offer_cells { LodgingCell, PropertyCell }
 import ./wording
 
@@ -41,7 +42,9 @@ pub view RankingTable(rows: List<Placed>) {
         "offer.property" => {
           <div class="placed">
             <span class="place" class.fits={row.mark is :fits}>{row.place}</span>
-            <PropertyCell offer={row.offer}/>
+            <div>
+              <PropertyCell offer={row.offer}/><DisabledOwnerBadge number={row.offer.number}/>
+            </div>
           </div>
         }
         "shelter" => <LodgingCell offer={row.offer}/>

@@ -7,6 +7,7 @@ import extra/data_table { actions_column, column }
 import ../../src/household_history { HouseholdVersion }
 import ../../src/household_page { HouseholdPage }
 import ../../src/rooms { Room }
+import ./disabled_owners { DisabledOwnerBadge }
 import ./layout { Field }
 import ./offer_cells { PlaceCell }
 import ./stay_dialogs { PlaceDialog }
@@ -62,7 +63,12 @@ view Rooms(household: Int, first: time.Date, on.choose: Room) {
     <data_table.Table table={@table} label="Rooms" empty="No agreement has room that night.">
       view cell(room, field) {
         match field {
-          "property" => <PlaceCell number={room.number} property={room.property} area={room.area}/>
+          "property" => {
+            <div>
+              <PlaceCell number={room.number} property={room.property} area={room.area}/>
+              <DisabledOwnerBadge number={room.number}/>
+            </div>
+          }
           "last" => <span class="until">{locale.date(room.last)}</span>
           else => {
             if room.is_own {

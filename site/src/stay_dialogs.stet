@@ -9,6 +9,7 @@ import ../../src/household_page { HouseholdPage, ListedStay }
 import ../../src/rooms { Room }
 import ../../src/stays
 import ./decision_dialog { DecisionDialog }
+import ./disabled_owners { OwnerMail, disabled_owners }
 import ./layout { Field }
 import ./wording { beds, span }
 
@@ -19,9 +20,12 @@ pub view PlaceDialog(
   seen: Seen<HouseholdVersion>,
   on.close,
 ) {
+  live disabled = disabled_owners()
+
   <DecisionDialog
     title="Place {household.profile.name} at {room.property}"
     confirm="Save the stay"
+    is_blocked={not @disabled.is_known}
     on.close={on.close()}
     on.submit={
       await Server.stays.place(seen, room.number, form)
@@ -29,7 +33,8 @@ pub view PlaceDialog(
       await on.close()
     }
   >
-    <p>"This takes {beds(household.profile.size)} each night. The owner is mailed."</p>
+    <p>"This takes {beds(household.profile.size)} each night."</p>
+    <OwnerMail number={room.number} property={room.property}/>
     <NightFields nights={Nights { first, last: room.last }}/>
   </DecisionDialog>
 }
@@ -65,7 +70,8 @@ view ChangeDialog(stay: ListedStay, seen: Seen<HouseholdVersion>, on.close) {
       await on.close()
     }
   >
-    <p>"It now runs from {span(stay.nights)}. The owner is mailed."</p>
+    <p>"It now runs from {span(stay.nights)}."</p>
+    <OwnerMail number={stay.number} property={stay.property}/>
     <NightFields nights={stay.nights}/>
   </DecisionDialog>
 }
@@ -81,7 +87,8 @@ view RemoveDialog(stay: ListedStay, seen: Seen<HouseholdVersion>, on.close) {
       await on.close()
     }
   >
-    <p>"This frees every night from {span(stay.nights)}. The owner is mailed."</p>
+    <p>"This frees every night from {span(stay.nights)}."</p>
+    <OwnerMail number={stay.number} property={stay.property}/>
   </DecisionDialog>
 }
 
