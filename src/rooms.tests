@@ -1,4 +1,4 @@
-import test_tabs { css }
+import test_tabs { BrowserTab, css }
 import server/scenarios { TestClient, wait }
 import ./main { play }
 import ./samples {
@@ -80,5 +80,37 @@ test "an officer sees the room and the stays at her own property, but has no but
     tab = promoted("ann").open_tab("/households/2")
     expect tab.texts(css("td .badge")) == ["Your own", "Your own"]
     expect tab.count(css("td button")) == 0
+  })
+}
+
+fn whereabouts(tab: BrowserTab, night: time.Date) -> List<Text> {
+  tab.type("From the night of", "{night}")
+  tab.texts(css(".rooms > p"))
+}
+
+test "a household is there until the end of its unbroken run, however many stays that is" {
+  play(() => {
+    _ = two_agreements()
+    (_, olga) = days_later(40)  // April 10.
+    place(olga, :joseph, :palm, "03-01", "04-30")
+    place(olga, :joseph, :hill, "05-01", "12-31")
+    samples.resize(olga, :joseph, 4, "04-10")
+    tab = olga.open_tab("/households/1")
+    expect whereabouts(tab, day("04-09"))
+      == ["Joseph is at Palm Court that night, and until Apr 30, 2027."]
+    expect whereabouts(tab, day("05-01"))
+      == ["Joseph is at Hill House that night, and until Dec 31, 2027."]
+
+    for (first, last) in [
+      ("04-10", "04-15"), ("04-16", "04-20"), ("04-21", "04-25"), ("04-27", "04-30"),
+    ] {
+      place(olga, :baptiste, :palm, first, last)
+    }
+
+    tab.visit("/households/2")
+    expect tab.is_visible("Baptiste is at Palm Court that night, and until Apr 25, 2027.")
+    expect whereabouts(tab, day("04-27"))
+      == ["Baptiste is at Palm Court that night, and until Apr 30, 2027."]
+    expect stays_of(olga, :baptiste).size == 4
   })
 }
