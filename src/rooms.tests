@@ -1,9 +1,13 @@
+import random
 import test_tabs { BrowserTab, css }
 import server/scenarios { TestClient, wait }
+import ./decisions
 import ./main { play }
 import ./samples {
-  Family, day, days_later, officer, place, promoted, set_opening, stays_of, two_agreements,
+  Family, checked_offer, day, days_later, officer, place, promoted, seen, seen_household,
+  set_opening, stays_of, two_agreements,
 }
+import ./stays
 
 with scenarios, test_tabs
 
@@ -112,5 +116,47 @@ test "a household is there until the end of its unbroken run, however many stays
     expect whereabouts(tab, day("04-27"))
       == ["Baptiste is at Palm Court that night, and until Apr 30, 2027."]
     expect stays_of(olga, :baptiste).size == 4
+  })
+}
+
+fn april(number: Int) -> time.Date { day("04-{number.zero_pad(2)}") }
+
+test "on any night, a household is there until it next sleeps anywhere else" (seed: u32) {
+  set_time_limit(3m)
+  play(() => {
+    // Offer 3 is another agreement that's called Palm Court.
+    (ann, olga) = two_agreements()
+    olga.send(Server.decisions.accept(seen(olga, checked_offer(ann, olga, 9_000))))
+    olga.send(Server.decisions.set_opening(seen(olga, 3), april(1)))
+
+    // `beds` has the offer for each night of April, by its number, or 0 if there's none.
+    var rng = random.new(seed), beds = List.filled(31, 0), booked = List<(Int, Int, Int)>()
+    var first = 1, offer = 1
+    while first <= 12 {
+      last = first + rng.below(2)
+      if rng.below(2) == 0 { offer = rng.below(4) }
+      for night in first..=last { beds[night] = offer }
+      if offer > 0 { booked.push((offer, first, last)) }
+      first = last + 1
+    }
+
+    rng.shuffle(edit booked)
+    for (number, from, to) in booked {
+      olga.send(Server.stays.place(seen_household(olga, 2), number, april(from), april(to)))
+    }
+
+    tab = olga.open_tab("/households/2")
+    for night in 1..=12 {
+      if beds[night] == 0 {
+        expect whereabouts(tab, april(night)).is_empty()
+        continue
+      }
+
+      var until = night
+      while beds[until + 1] == beds[night] { until += 1 }
+      property = if beds[night] == 2 { "Hill House" } else { "Palm Court" }
+      expect whereabouts(tab, april(night))
+        == ["Baptiste is at {property} that night, and until Apr {until}, 2027."]
+    }
   })
 }
