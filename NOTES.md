@@ -164,6 +164,8 @@ The brief and the tickets leave these open. Each says what the app does today.
 - Correcting a household's name mails nobody. An owner's list of stays shows the new name, and earlier
   entries in the history keep the old.
 - Finding room leaves out final agreements. It shows an officer's own property, but they can't choose it.
+- For a night when the household has a bed, "Find room" gives the last night of its unbroken run at
+  that agreement, however many stays make it up. The stays themselves aren't joined.
 - Searching by name ignores case and accents, and looks through every household, including the closed.
 - Moving or clearing an opening day counts every stay, past ones included. While a request to clear
   the day waits, the agreement takes no stays.

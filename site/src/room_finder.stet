@@ -5,7 +5,7 @@ import locale
 import time
 import extra/data_table { actions_column, column }
 import ../../src/household_history { HouseholdVersion }
-import ../../src/household_page { HouseholdPage }
+import ../../src/household_page { HouseholdPage, ListedStay }
 import ../../src/rooms { Room }
 import ./disabled_owners { DisabledOwnerBadge }
 import ./layout { Field }
@@ -25,8 +25,9 @@ pub view RoomFinder(household: HouseholdPage, seen: Seen<HouseholdVersion>) {
     <Field label="From the night of" type="date" value={edit @first} data-never-store=""/>
     if @first is some(night) {
       if household.stays.first_where(it => it.nights.has(night)) is some(stay) {
+        until = end_of_run(stay, household.stays)
         <p class="muted">
-          "{household.profile.name} is at {stay.property} that night, and until {locale.date(stay.nights.last)}."
+          "{household.profile.name} is at {stay.property} that night, and until {locale.date(until)}."
         </p>
       } else if household.last_night is some(last) and last < night {
         <p class="muted">
@@ -46,6 +47,17 @@ pub view RoomFinder(household: HouseholdPage, seen: Seen<HouseholdVersion>) {
       on.close={@chosen = none}
     />
   }
+}
+
+// The last night of this stay, or of those that follow it unbroken at the same agreement. `stays`
+// has the earliest first.
+fn end_of_run(stay: ListedStay, stays: [ListedStay]) -> time.Date {
+  var last = stay.nights.last
+  for next in stays {
+    if next.number == stay.number and next.nights.first == last.plus_days(1) { last = next.nights.last }
+  }
+
+  last
 }
 
 view Rooms(household: Int, first: time.Date, on.choose: Room) {
