@@ -1,15 +1,11 @@
 # Notes
 
 ## Open questions
-The brief and the tickets leave these open. Each says what the app does today.
+The brief and the tickets leave this open. It says what the app does today.
 
-1. **What if a household grows beyond the beds where it's placed?** The change is refused whole, and
-   names the first night that's short, since no agreement may hold more people than its beds. The
-   officer has to free beds, or shorten or remove that stay, before the new size can be recorded.
-2. **What if a change of size reaches a stay that the officer can't change?** That's a stay at a final
-   agreement, or at their own property. It's refused whole, as a closing is, and names the property.
-   They can give a later first night, or leave it to another officer. The alternative is to change
-   the rest and leave that stay at its old size.
+1. **May "Correct the details" change the size of a closed household that has no stays?** It may, as
+   for an open one, since that only mends what was typed. "Change the size" is refused for any closed
+   household. The alternative is to have the officer reopen it first.
 
 ## Rules that must always hold
 
@@ -122,8 +118,10 @@ The brief and the tickets leave these open. Each says what the app does today.
 - A new opening day that an owner agreed to can be moved without asking until it's over too.
 - Amounts are in US dollars. A repair costs up to $100,000,000, for up to 1,000 beds and 120 months.
   The cost per bed per month is shown to the nearest cent, so two that look equal may not be a tie.
-- An owner can have 20 offers waiting for a check, 10 unread messages on each offer, and 50 unread
-  notes in all. With 50, they can still decline or withdraw, but without a note.
+- An owner with 20 offers waiting for a check can't make a new one. That never stops an edit, so
+  editing checked offers can leave more than 20 waiting.
+- An owner can have 10 unread messages on each offer, and 50 unread notes in all. With 50, they can
+  still decline or withdraw, but without a note.
 - An owner can make 300 changes a day, by UTC: offers, edits, photos and messages together. Agreeing,
   declining and withdrawing don't count, and are never held up by this.
 - An offer has up to 8 photos, of up to 12 MB each, and an owner up to 200, or 500 MB. They can be
@@ -131,9 +129,9 @@ The brief and the tickets leave these open. Each says what the app does today.
 - An owner is mailed a link whenever the office acts on their offer or writes. Officers aren't mailed.
   An owner's note stays on the board until an officer marks it as read, or writes back from a screen
   that shows it.
-- Disabling an owner leaves their offers as they are, for an officer to turn down. Ranks and marks stay,
-  and an officer can still accept, counter or place a household there. No dialog says that a
-  disabled owner is mailed, and no mail goes to one. Other owners are told nothing of it.
+- Disabling an owner leaves their offers as they are, for an officer to turn down. Ranks and marks
+  stay, and an officer can still accept, counter or place a household there. No mail goes to a
+  disabled owner, and no dialog says that it does. Other owners are told nothing of it.
 
 ### Households and stays
 - A household's name, phone number and note have the limits that an offer's do: 80, 40 and 2,000
@@ -143,8 +141,10 @@ The brief and the tickets leave these open. Each says what the app does today.
   the device's date, so it refuses only a night that hasn't begun in any time zone.
 - Its stays take the new size from that night on, and one that began earlier becomes two. A stay that
   already has the size is left alone, even if it's final or the officer's own, and none are joined.
-- When a change of size is short of beds, the free beds that it names include those that the household
-  already has.
+- A change of size that's short of beds is refused whole, and names the first night that's short. The
+  free beds that it names include those that the household already has.
+- It's also refused whole if it reaches a stay that the officer can't change, at a final agreement or
+  at their own property, and names that property.
 - Giving the present size with an earlier night resizes the stays since then. If nothing would
   change, nothing is recorded.
 - "Correct the details" changes a size only while the household has no stays.

@@ -66,7 +66,7 @@ For a stay that doesn't fit:
 - The check finds the earliest night that's outside the agreed or requested nights, short of beds or in another stay, with a reason that's true of that night. If there's no such night, it finds none. Wording the refusal, and using that check to find room, are only tested.
 
 For "Who needs beds":
-- A household is given a night of need just if, on one of the nights that are looked at, it has no stay and isn't past its last night. The night that it's given is such a one. That those are the 30 from tonight, that it's the earliest, and that the list then has just those households, are only tested.
+- A household is marked as needing beds just if it has no stay on one of the nights ahead, up to any last night that it has. The night that's named is one of those. That the nights ahead are the 30 from tonight, that the earliest is named, and that the list has just the marked households are only tested.
 
 For decisions on an offer:
 - Each decision names a version of the offer, and is saved only if that's still the latest. What's saved is then just that decision, and no other offer changes. This is proved of the function that every decision uses today, and wouldn't cover new code that went around it.
@@ -103,13 +103,13 @@ Where all of these stop:
 - That a change of size which fits is saved, divides a stay only at its first night, joins none and leaves alone those that have the size. That it's refused for a night after tonight or a closed household, records nothing if nothing would change, and tells just the owners whose stays change, once for each offer.
 - People acting at the same moment, screens and edit forms that are out of date, lost replies, and a server that's killed.
 - That an owner is sent nothing of what's in another's offer, and nothing of the budget by a mutation. The access test prints "Not tested" for board/overview, since an owner gets nothing from it to compare. That they get nothing is proved. It also says that it didn't try every search of the households, none of which an owner may make.
-- The figures and lists that the page shows, including the previews in its dialogs, the shelter figures and the spreadsheets.
+- The figures and lists that the page shows, including the previews in its dialogs, the end of a household's unbroken run, the shelter figures and the spreadsheets.
 - That Accept and Counter name the other repairs at an address, even when two officers act together.
 - That each entry in a history is shown as the owner's or the office's, and that a dialog says where its offer has gone.
 - That disabling or demoting someone ends just their unused invitations, even one that's being sent or taken up. Random invitations and changes of role are played against a plain model.
 - That officers are told which owners are disabled, and that no dialog says that such an owner is mailed.
 - That an owner's note reaches the board, and stays until an officer has been shown it.
-- Accounts and roles, mail, the other limits on opening days and the warning for a past one, and the other limits on offers, messages and photos.
+- Accounts and roles, mail, the warning for a past opening day, and the other limits on opening days, offers, messages and photos.
 
 test/many_households.py times the built server with 2,000 households and 4,000 stays. No call took over 50 ms here, including a change of size for a household with 200 stays. That grows with the square of their number: by hand, 1,000 stays took half a second, and 3,650 took seven, while other changes waited. An offer's page has its whole history, so with all 2,000 at one agreement it took two seconds to draw at a phone's speed.
 

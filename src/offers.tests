@@ -190,7 +190,7 @@ test "an owner's list shows each offer's price and progress, with a counter firs
   })
 }
 
-test "an owner can have twenty offers waiting for a check" {
+test "an owner can have twenty offers waiting for a check, and an edit can add more" {
   play(() => {
     (ann, olga) = (joined("ann"), officer("olga"))
     for _ in 0..20 { _ = ann.send(Server.offers.make(details())) }
@@ -198,6 +198,8 @@ test "an owner can have twenty offers waiting for a check" {
       and e.message.contains("20 offers waiting")
     olga.send(Server.decisions.check_estimate(seen(olga, 1), 9_000))
     expect ann.send(Server.offers.make(details())) == 21
+    _ = ann.send(Server.offers.revise(1, Edit.of(details(), details(address: "15 Bay Road"))))
+    expect ann.send(Server.offers.mine()).count(it => it.stage is :submitted) == 21
   })
 }
 
