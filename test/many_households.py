@@ -3,10 +3,11 @@
 
 All of them stay at one agreement of 1,000 beds and 120 months, each from a different night, which
 is the most work for a check of the beds. Each then goes on to one of 100 small agreements.
+Last, an officer with 2,000 unused invitations is disabled, and so is the owner.
 """
 import datetime, http.client, json, os, re, subprocess, sys, tempfile, time, uuid
 
-HOUSEHOLDS, SMALL = 2000, 100
+HOUSEHOLDS, SMALL, INVITATIONS = 2000, 100, 2000
 LIMIT = 2.0  # Seconds. It's far above what a call takes, since the machine may be busy.
 PORT = int(os.environ["PORT"])
 slowest = {}
@@ -93,6 +94,11 @@ def use(owner, admin):
                          first=night(1), last=night(3600))
     assert "has 0 free beds" in refusal["message"]
 
+    admin.call("closing/close", seen=dict(number=late, entries=1), last_night=night(500))
+    assert find("needing_beds", "")["total"] == HOUSEHOLDS
+    rooms = admin.call("rooms/find", household=late, first=night(1))
+    assert [room["last"] for room in rooms] == [night(500)] * (SMALL + 1)
+
     assert len(admin.call("shelter/stays")) == 2 * HOUSEHOLDS
     admin.call("shelter/taken", night=night(1500))
     assert len(owner.call("offer_page/get", number=1)["stays"]) == HOUSEHOLDS
@@ -123,6 +129,22 @@ def resize(admin):
     assert [stay["people"] for stay in stays] == [2] * (2 * SMALL)
 
 
+def disable(admin, log):
+    admin.call("people/invite", name="Olga", email="olga@example.com", role="officer")
+    code = wait_for(lambda: re.search(r"/reset#([\w-]+)", open(log).read()))[1]
+    olga = Client()
+    olga.call("reset/set_password", code=code, password="a-long-password")
+    olga.call("account/sign_in", email="olga@example.com", password="a-long-password")
+    for i in range(INVITATIONS):
+        olga.call("people/invite", name="N" * 100, email=f"owner{i}@example.com", role="owner")
+
+    ids = {person["name"]: person["id"] for person in admin.call("people/list")}
+    admin.call("people/set_disabled", id=ids["Ann"], is_disabled=True)
+    assert len(admin.call("people/offers_of_disabled")) == SMALL + 1
+    admin.call("people/set_disabled", id=ids["Olga"], is_disabled=True)
+    assert len(admin.call("people/list")) == 3
+
+
 with tempfile.TemporaryDirectory() as folder:
     settings = dict(DATA=f"{folder}/data", SMTP="log", ADMIN_EMAIL="admin@example.com",
                     ADMIN_PASSWORD="a-long-password")
@@ -138,10 +160,13 @@ with tempfile.TemporaryDirectory() as folder:
         fill(admin)
         use(owner, admin)
         resize(admin)
+        disable(admin, f"{folder}/log")
     finally:
         server.terminate()
         server.wait()
 
 for route, (seconds, size) in sorted(slowest.items()):
     print(f"{route:28} {seconds * 1000:7.1f} ms {size:10,} bytes")
-sys.exit(any(seconds > LIMIT for route, (seconds, _) in slowest.items() if "account" not in route))
+hashes_password = ("account/", "reset/")
+sys.exit(any(seconds > LIMIT for route, (seconds, _) in slowest.items()
+             if not route.startswith(hashes_password)))
