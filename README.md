@@ -111,7 +111,7 @@ Where all of these stop:
 - That an owner's note reaches the board, and stays until an officer has been shown it.
 - Accounts and roles, mail, the warning for a past opening day, and the other limits on opening days, offers, messages and photos.
 
-test/many_households.py times the built server with 2,000 households and 4,000 stays. No call took over 50 ms here, including a change of size for a household with 200 stays. That grows with the square of their number: by hand, 1,000 stays took half a second, and 3,650 took seven, while other changes waited. An offer's page has its whole history, so with all 2,000 at one agreement it took two seconds to draw at a phone's speed.
+test/many_households.py times the built server with 2,000 households and 4,000 stays. No call took over 50 ms here, including disabling an officer with 2,000 unused invitations, and a change of size for a household with 200 stays. That last grows with the square of their number: by hand, 1,000 stays took half a second, and 3,650 took seven, while other changes waited. An offer's page has its whole history, so with all 2,000 at one agreement it took two seconds to draw at a phone's speed.
 
 The limit of 500 MB on one owner's photos is left to Stet's store, and isn't tested here.
 

@@ -54,7 +54,9 @@ pub view RoomFinder(household: HouseholdPage, seen: Seen<HouseholdVersion>) {
 fn end_of_run(stay: ListedStay, stays: [ListedStay]) -> time.Date {
   var last = stay.nights.last
   for next in stays {
-    if next.number == stay.number and next.nights.first == last.plus_days(1) { last = next.nights.last }
+    if next.number == stay.number and next.nights.first == last.plus_days(1) {
+      last = next.nights.last
+    }
   }
 
   last
