@@ -1,12 +1,5 @@
 # Notes
 
-## Open questions
-The brief and the tickets leave this open. It says what the app does today.
-
-1. **May "Correct the details" change the size of a closed household that has no stays?** It may, as
-   for an open one, since that only mends what was typed. "Change the size" is refused for any closed
-   household. The alternative is to have the officer reopen it first.
-
 ## Rules that must always hold
 
 ### Money
@@ -147,7 +140,8 @@ The brief and the tickets leave this open. It says what the app does today.
   at their own property, and names that property.
 - Giving the present size with an earlier night resizes the stays since then. If nothing would
   change, nothing is recorded.
-- "Correct the details" changes a size only while the household has no stays.
+- "Correct the details" changes a size only while the household has no stays, whether it's open or
+  closed.
 - A stay that isn't for the present size can't take any night that it doesn't have, so it can't be
   moved either.
 - A stay is refused for the earliest night that has anything wrong with it. Changing a stay changes
