@@ -151,6 +151,24 @@ test "an offer that's checked below its estimate becomes a deal only when its ow
   })
 }
 
+test "an owner agrees to a counter that has both a lower figure and more months" {
+  play(() => {
+    (ann, olga) = (joined("ann"), officer_with(30_000))
+    number = checked_offer(ann, olga, 9_600, terms: palm_court)
+    olga.send(Server.decisions.counter(seen(olga, number), 9))
+    tab = ann.open_tab("/offers/1")
+    expect tab.has_text(
+      css(".next-step"),
+      "The office will pay $9,600 instead of your estimate of $12,000, for 9 months instead of 6.",
+    )
+    tab.click("Agree")
+    tab.click("Agree to 9 months for $9,600")
+    expect tab.texts(css(".stats dd"))
+      == ["72", "8 beds for 9 months", "$12,000", "$9,600", "$133.33"]
+    expect olga.send(Server.budget.current()) == Fund { budget: 30_000, accepted: 9_600 }
+  })
+}
+
 test "an offer that's checked at its estimate or above is accepted outright, or asked for more" {
   play(() => {
     (ann, olga) = (joined("ann"), officer_with(30_000))

@@ -39,3 +39,23 @@ test "an officer can't undo another's change to the budget unseen" {
     expect olga.send(Server.budget.current()).budget == 40_000
   })
 }
+
+test "an owner's screens are sent no budget, past or present, and nothing that others cost"
+    with test_tabs {
+  play(() => {
+    (ann, bo, olga) = (joined("ann"), joined("bo"), officer_with(61_111))
+    _ = olga.send(Server.budget.set(Edit.of(61_111, 72_222)))
+    _ = checked_offer(ann, olga, 12_000)
+    olga.send(Server.decisions.accept(seen(olga, checked_offer(bo, olga, 13_579))))
+    expect olga.send(Server.budget.current()).remaining() == 58_643
+
+    tab = ann.open_tab("/")
+    tab.click("Palm Court")
+    expect tab.has_text(css(".next-step"), "number 1 in the ranking, and fits the remaining money")
+    tab.click("Edit")
+    expect tab.is_visible("Edit Palm Court")
+    sent = tab.received_text().replace(",", "")
+    expect sent.contains("12000")
+    for secret in ["61111", "72222", "13579", "58643"] { expect not sent.contains(secret) }
+  })
+}

@@ -4,8 +4,8 @@ import server/scenarios { checkpoint, wait }
 import ./household_page
 import ./main { play }
 import ./samples {
-  change_stay, day, days_later, officer, place, promoted, remove_stay, seen_household, stays_of,
-  two_agreements,
+  House, change_stay, day, days_later, officer, place, promoted, remove_stay, seen_household,
+  stays_of, two_agreements,
 }
 import ./rooms
 import ./stays
@@ -100,6 +100,23 @@ test "closing can't cut a stay at the officer's own property, or at a final agre
     expect stays_of(later, :joseph) == both
     samples.close(ann, :joseph, "08-31")
     expect stays_of(later, :joseph) == both[..1]
+  })
+}
+
+test "when two stays are in the way of a closing, the refusal names the earlier" {
+  play(() => {
+    (_, olga) = two_agreements()
+    (earlier, later, refusal) = each<(House, House, Text)>(
+      (:palm, :hill, "The agreed months at Palm Court are over"),
+      (:hill, :palm, "Hill House is your own"),
+    )
+
+    place(olga, :joseph, later, "05-01", "05-31")
+    place(olga, :joseph, earlier, "04-01", "04-30")
+    place(olga, :joseph, earlier, "06-01", "06-30")
+    _ = days_later(185)
+    expect samples.close(promoted("bo"), :joseph, "04-10") fails e
+      and e.message.starts_with(refusal)
   })
 }
 

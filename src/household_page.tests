@@ -1,7 +1,9 @@
 import test_tabs { css }
 import server/scenarios { wait }
 import ./main { play }
-import ./samples { change_stay, days_later, officer, place, remove_stay, stays_of, two_agreements }
+import ./samples {
+  change_stay, days_later, officer, place, remove_stay, stays_of, told, two_agreements,
+}
 
 with scenarios, test_tabs
 
@@ -51,6 +53,17 @@ test "an officer changes and removes a stay, and the history says who did and wh
       "olga removed the stay at Palm Court, Mar 1, 2027 to May 15, 2027.",
     ]
     expect tab.texts(css(".timeline small")).all(at => at.starts_with("Mar 1, 2027"))
+  })
+}
+
+test "saving a stay with the nights that it has records nothing, and mails nobody" {
+  play(() => {
+    (_, olga) = two_agreements()
+    place(olga, :joseph, :palm, "03-01", "04-30")
+    tab = olga.open_tab("/households/1")
+    tab.click("Change the stay from Mar 1, 2027")
+    expect told(olga, () => tab.click("Save the stay")) == ([0, 0, 0], [0, 0])
+    expect tab.count(css("dialog")) == 0
   })
 }
 

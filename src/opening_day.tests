@@ -5,6 +5,7 @@ import ./answers
 import ./decisions
 import ./main { play }
 import ./offer_page
+import ./rooms
 import ./samples {
   change_stay, day, days_later, officer, palm_court_opening, place, remove_stay, seen,
   seen_household, set_opening, stays_of, two_agreements,
@@ -55,6 +56,25 @@ test "while a request waits, a stay has to fit both the old nights and the new" 
     ann.send(Server.answers.agree_opening(shown_to_ann))
     change_stay(olga, :joseph, "04-01", "09-30")
     expect stays_of(olga, :joseph) == ["Palm Court 2027-04-01 2027-09-30"]
+  })
+}
+
+test "tonight's beds count as free while a request waits, though nobody can be given them" {
+  play(() => {
+    _ = two_agreements()
+    (ann, olga) = days_later(9)
+    set_opening(olga, "2027-04-01")
+    tab = olga.open_tab("/shelter")
+    expect tab.texts(css(".stats dd"))[..4] == ["8", "0", "8", "5"]
+    expect olga.send(Server.rooms.find(1, day("03-10"))).is_empty()
+
+    ann.send(Server.answers.agree_opening(seen(ann, 1)))
+    tab.reload()
+    expect tab.texts(css(".stats dd"))[..4] == ["0", "0", "0", "13"]
+
+    // The new day isn't over, so it moves without a request.
+    set_opening(olga, "2027-04-05")
+    expect agreed_nights(olga, 1) == Nights { first: day("04-05"), last: day("10-04") }
   })
 }
 

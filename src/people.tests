@@ -132,6 +132,17 @@ test "only the unused invitations that someone sent last end, and not if they're
   })
 }
 
+test "an invitation stays its sender's when an admin raises its role" with scenarios {
+  play(() => {
+    ((olga, olga_id), (eve, eve_id)) = (invited("olga", :officer), invited("eve", :admin))
+    (admin, link) = (signed_in("admin"), send_invitation(olga, "cy"))
+    eve.send(Server.people.set_role(id_of(eve, "cy"), :officer))
+    (leaver_id, role) = each<(Text, Role?)>((eve_id, :officer), (olga_id, none))
+    admin.send(Server.people.set_disabled(leaver_id, true))
+    expect takes_up(link) == (role is not none) and role_of(admin, "cy") == role
+  })
+}
+
 test "an invitation that's sent as its sender is disabled or demoted doesn't last" with scenarios {
   play(() => {
     ((eve, eve_id), admin) = (invited("eve", :admin), signed_in("admin"))

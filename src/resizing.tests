@@ -1,18 +1,17 @@
 import calls { Edit }
 import tasks
 import test_tabs { css, open_blank_tab }
-import server/scenarios { TestClient, checkpoint, wait }
+import server/scenarios { TestClient, wait }
 import ../share/profile { People, Profile }
 import ./account { signed_in }
 import ./household_page
 import ./households
 import ./main { play }
-import ./offer_page
 import ./rooms
 import ./shelter
 import ./samples {
-  Family, change_stay, day, days_later, joseph, officer, place, promoted, remove_stay,
-  seen_household, two_agreements,
+  Family, change_stay, day, days_later, joseph, last_entry, officer, place, promoted, remove_stay,
+  seen_household, told, two_agreements,
 }
 
 with scenarios, test_tabs
@@ -33,32 +32,6 @@ fn sized_stays(reader: TestClient, who: Family) -> List<Text> {
   reader.send(Server.household_page.get(who.number())).stays.map(
     it => "{it.property} {it.nights.first} {it.nights.last} for {it.people}".replace("2027-", "")
   )
-}
-
-// How many entries each history gains from `act`, which is Joseph's and then each offer's, and how
-// many mails Ann and Bo get.
-fn told(reader: TestClient, act: fn()) -> (List<Int>, List<Int>) {
-  wait(1m)
-  (before, since) = (entries(reader), checkpoint())
-  act()
-  wait(1m)
-  after = entries(reader)
-  (
-    List.filled_by(3, i => after[i] - before[i]),
-    ["ann", "bo"].map(name => since.outgoing_calls("MAIL {name}@example.com").size),
-  )
-}
-
-fn entries(reader: TestClient) -> List<Int> {
-  [reader.send(Server.household_page.get(1)).history.size]
-    + [1, 2].map(number => reader.send(Server.offer_page.get(number)).history.size)
-}
-
-fn last_entry(reader: TestClient, address: Str) -> Text {
-  tab = reader.open_tab(address)
-  text = copy tab.texts(css(".timeline > li:last-child p"))[0]
-  tab.close()
-  text
 }
 
 test "an officer makes a household larger from tonight, and every screen shows each stay's size" {

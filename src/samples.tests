@@ -1,8 +1,9 @@
 // Offers and people for the tests to share.
 import calls { Edit, Seen }
 import codec
+import test_tabs { css }
 import time
-import server/scenarios { TestClient, wait }
+import server/scenarios { TestClient, checkpoint, wait }
 import ../share/fund { Budget }
 import ../share/profile { People, Profile }
 import ../share/terms { Address, Beds, Contact, Cost, Details, Months, Name, Terms }
@@ -169,6 +170,32 @@ pub fn resize(sender: TestClient, who: Family, size: People, first: Str) {
 pub fn stays_of(reader: TestClient, who: Family) -> List<Text> {
   reader.send(Server.household_page.get(who.number())).stays
     .map(it => "{it.property} {it.nights.first} {it.nights.last}")
+}
+
+// How many entries each history gains from `act`, which is Joseph's and then each offer's, and how
+// many mails Ann and Bo get.
+pub fn told(reader: TestClient, act: fn()) -> (List<Int>, List<Int>) {
+  wait(1m)
+  (before, since) = (history_sizes(reader), checkpoint())
+  act()
+  wait(1m)
+  after = history_sizes(reader)
+  (
+    List.filled_by(3, i => after[i] - before[i]),
+    ["ann", "bo"].map(name => since.outgoing_calls("MAIL {name}@example.com").size),
+  )
+}
+
+fn history_sizes(reader: TestClient) -> List<Int> {
+  [reader.send(Server.household_page.get(1)).history.size]
+    + [1, 2].map(number => reader.send(Server.offer_page.get(number)).history.size)
+}
+
+pub fn last_entry(reader: TestClient, address: Str) -> Text {
+  tab = reader.open_tab(address)
+  text = copy tab.texts(css(".timeline > li:last-child p"))[0]
+  tab.close()
+  text
 }
 
 // A PNG of one pixel.
