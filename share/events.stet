@@ -15,7 +15,9 @@ pub type Happening =
   | photo_removed
   | stays(StayNews)
 
-// The nights of `resized` are just those that took the new size.
+// What became of one stay. An offer's history saves it with the stay's size, as a `SizedChange`,
+// and a household's with the offer's number, as a `Move`. The nights of `resized` are just those
+// that took the new size.
 pub type StayChange =
   | added(Nights)
   | changed(was: Nights, now: Nights)

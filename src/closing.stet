@@ -3,13 +3,12 @@ import calls { Seen }
 import time
 import server/backend { Staff, Tx }
 import ../share/events { SizedChange, going_home }
-import ./history
-import ./household { Household, Move }
+import ./household { Household }
 import ./household_history { HouseholdVersion }
 import ./lodging { Stay }
 import ./state { State }
-import ./stay_news { Alteration }
-import ./stay_rules
+import ./stay_history
+import ./stays
 
 // If any stay after that night is final, or at the officer's own property, nothing is saved.
 export mutation close(
@@ -21,51 +20,43 @@ export mutation close(
 ) {
   (number, household) = (seen.value.number, household_history.as_seen(db, tx, seen))
   if household.last_night is not none { fail calls.invalid("{household.name} is closed already.") }
-  spec before = db
-  altered = free_nights(edit db, number, last_night)
-  all_news = stay_news.by_offer(household.name, altered)
-  stay_news.tell_owners(edit db, edit tx, all_news)
-  moves = altered.map(it => it.as_move())
-
-  // Each stay that has changed is in its offer's new entry, and among the household's moves.
-  prove every stay_key: (Int, Text) {
-    (was, now) = (before.stays.row(stay_key), db.stays.row(stay_key))
-    end = before.history.count_in(:under(stay_key.0))
-    was == now
-      or ((now else was) is some(stay)
-        and stay.household == number
-        and stay_rules.as_recorded(was, now) is some(what)
-        and moves.has(Move { offer: stay_key.0, what })
-        and all_news.get(stay_key.0) is some(news)
-        and news.changes.has(SizedChange { people: stay.people, what })
-        and news.name == household.name
-        and end <= 1 << 50
-        and before.history.row((stay_key.0, end)) is none
-        and db.offers.row(stay_key.0) is some(offer)
-        and db.history.row((stay_key.0, end)) == history.new_entry(tx, offer, :stays(news), ""))
-  }
-
+  changes = free_nights(edit db, tx, number, last_night)
   db.households.put(number, Household { ..household, last_night })
-  household_history.record(edit db, tx, number, :closed(last_night), moves: moves)
+  stay_history.record(edit db, edit tx, number, household.name, :closed(last_night), changes)
 }
 
 // Returns what became of each stay that ran past that night, earliest first.
-fn free_nights(edit db: State, household: Int, last_night: time.Date) -> List<Alteration> {
+fn free_nights(
+  edit db: State,
+  tx: Tx,
+  household: Int,
+  last_night: time.Date,
+) -> List<(Int, SizedChange)> {
   claim identical(db, State { ..old db, stays: db.stays })
-  claim every stay_key: (Int, Text) {
-    if old db.stays.row(stay_key) is some(stay)
-        and stay.household == household
-        and stay.nights.last > last_night {
-      db.stays.row(stay_key) == cut(stay, last_night)
-        and result.has(alteration(stay_key.0, stay, last_night))
-    } else {
-      db.stays.row(stay_key) == old db.stays.row(stay_key)
+  claim if succeeds {
+    every (offer_number, _) in result { stays.may_change_at(db, tx, offer_number) }
+  }
+
+  claim if succeeds {
+    every stay_key: (Int, Text) {
+      if old db.stays.row(stay_key) is some(stay)
+          and stay.household == household
+          and stay.nights.last > last_night {
+        db.stays.row(stay_key) == cut(stay, last_night)
+          and result.has((stay_key.0, as_change(stay, last_night)))
+      } else {
+        db.stays.row(stay_key) == old db.stays.row(stay_key)
+      }
     }
   }
 
   late = db.stays_of(household)
     .filter(row => row.1.nights.last > last_night)
     .sorted_by(row => row.1.nights.first)
+
+  // No stay is cut at a final agreement, or at the officer's own property.
+  for ((offer_number, _), _) in late { _ = stays.offer_to_change(db, tx, offer_number) }
+
   spec before = db
   for done, (stay_key, stay) in late {
     invariant every other: (Int, Text) {
@@ -83,12 +74,11 @@ fn free_nights(edit db: State, household: Int, last_night: time.Date) -> List<Al
     }
   }
 
-  late.map((((offer, _), stay)) => alteration(offer, stay, last_night))
+  late.map((((offer_number, _), stay)) => (offer_number, as_change(stay, last_night)))
 }
 
-fn alteration(offer: Int, stay: Stay, last_night: time.Date) -> Alteration {
-  change = SizedChange { people: stay.people, what: going_home(stay.nights, last_night) }
-  Alteration { offer, change }
+fn as_change(stay: Stay, last_night: time.Date) -> SizedChange {
+  SizedChange { people: stay.people, what: going_home(stay.nights, last_night) }
 }
 
 fn cut(stay: Stay, last_night: time.Date) -> Stay? {

@@ -26,6 +26,7 @@ pub type Milestone =
   | reopened
   | resized(was: People, now: People, first: time.Date)
 
+// A change to a stay, as its household's history saves it. `offer` is the offer's number.
 pub data Move { offer: Int, what: StayChange }
 
 // Something that happened to a household, and what that did to its stays.

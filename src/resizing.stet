@@ -5,12 +5,11 @@ import server/backend { Staff, Tx }
 import ../share/events { SizedChange }
 import ../share/nights { Nights, has_begun }
 import ../share/profile { People }
-import ./history
-import ./household { Household, Move }
+import ./household { Household }
 import ./household_history { HouseholdVersion }
 import ./lodging { Stay }
 import ./state { State }
-import ./stay_news { Alteration }
+import ./stay_history
 import ./stay_rules { sleeps_at }
 import ./stays
 
@@ -35,34 +34,11 @@ export mutation resize(
 
   spec before = db
   household = Household { ..was, size }
-  altered = resize_stays(edit db, edit tx, number, household, first)
-  if size == was.size and altered.is_empty() { return }
+  changes = resize_stays(edit db, edit tx, number, household, first)
+  if size == was.size and changes.is_empty() { return }
 
-  all_news = stay_news.by_offer(was.name, altered)
-  stay_news.tell_owners(edit db, edit tx, all_news)
-  moves = altered.map(it => it.as_move())
   db.households.put(number, household)
-  household_history.record(edit db, tx, number, :resized(was.size, size, first), moves: moves)
-
-  // Each stay that has changed is in its offer's new entry, and among the household's moves.
-  prove db.households.row(number)?.name == was.name
-  prove every stay_key: (Int, Text) {
-    (earlier, later) = (before.stays.row(stay_key), db.stays.row(stay_key))
-    end = before.history.count_in(:under(stay_key.0))
-    earlier == later
-      or (later?.household == number
-        and if earlier is some(stay) {
-          change = stay_rules.as_resized(stay, size, first)
-          moves.has(Move { offer: stay_key.0, what: change.what })
-            and all_news.get(stay_key.0) is some(news)
-            and news.changes.has(change)
-            and news.name == was.name
-            and end <= 1 << 50
-            and before.history.row((stay_key.0, end)) is none
-            and db.offers.row(stay_key.0) is some(offer)
-            and db.history.row((stay_key.0, end)) == history.new_entry(tx, offer, :stays(news), "")
-        })
-  }
+  stay_history.record(edit db, edit tx, number, was.name, :resized(was.size, size, first), changes)
 
   // The household sleeps on each night of those stays, both before and after.
   prove every stay_key: (Int, Text), night: time.Date {
@@ -82,7 +58,7 @@ fn resize_stays(
   number: Int,
   household: Household,
   first: time.Date,
-) -> List<Alteration> {
+) -> List<(Int, SizedChange)> {
   claim identical(db, State { ..old db, stays: db.stays })
   claim tx.now == old tx.now and tx.user_id == old tx.user_id and tx.role == old tx.role
   claim if succeeds {
@@ -100,13 +76,16 @@ fn resize_stays(
       was == now
         or (now?.household == number
           and not result.is_empty()
-          and db.offers.row(stay_key.0) is some(offer)
-          and stays.may_change_stays(offer, tx)
+          and stays.may_change_at(db, tx, stay_key.0)
           and if was is some(stay) {
             change = stay_rules.as_resized(stay, household.size, first)
-            stay.household == number and result.has(Alteration { offer: stay_key.0, change })
+            stay.household == number and result.has((stay_key.0, change))
           })
     }
+  }
+
+  claim if succeeds {
+    every (offer_number, _) in result { stays.may_change_at(db, tx, offer_number) }
   }
 
   // Each stay that takes the new size fits its agreement.
@@ -156,9 +135,7 @@ fn resize_stays(
         })
   }
 
-  prove every ((number_of_offer, _), _) in affected {
-    db.offers.row(number_of_offer) is some(offer) and stays.may_change_stays(offer, tx)
-  }
+  prove every ((offer_number, _), _) in affected { stays.may_change_at(db, tx, offer_number) }
 
   // No night is gained. None is lost either, since it stays under its key or is in a later part.
   prove every offer: Int, night: time.Date {
@@ -186,7 +163,7 @@ fn resize_stays(
     }
   }
 
-  affected.map((((offer, _), stay)) => alteration(offer, stay, size, first))
+  affected.map((((offer_number, _), stay)) => (offer_number, as_change(stay, size, first)))
 }
 
 // Returns the stays that it gave the new size, with their keys. One that began earlier keeps its
@@ -294,10 +271,7 @@ fn later_part(stay: Stay, size: People, first: time.Date) -> Stay {
   }
 }
 
-fn alteration(offer: Int, stay: Stay, size: People, first: time.Date) -> Alteration {
+fn as_change(stay: Stay, size: People, first: time.Date) -> SizedChange {
   nights = later_part(stay, size, first).nights
-  Alteration {
-    offer,
-    change: SizedChange { people: size, what: :resized(nights, stay.people, size) },
-  }
+  SizedChange { people: size, what: :resized(nights, stay.people, size) }
 }

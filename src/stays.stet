@@ -3,16 +3,16 @@
 import calls { Seen }
 import time
 import server/backend { Staff, Tx }
-import ../share/events { SizedChange, StayChange, StayNews }
+import ../share/events { SizedChange }
 import ../share/nights { Nights, in_words }
 import ./access
-import ./history
-import ./household { Household, Move }
+import ./household { Household }
 import ./household_history { HouseholdVersion }
 import ./lodging { Lodging, Stay }
 import ./offer { Offer }
 import ./roles { Role }
 import ./state { State }
+import ./stay_history
 import ./stay_refusals
 import ./stay_rules
 
@@ -37,7 +37,8 @@ export mutation place(
   id = tx.new_id()
   db.stays.insert((number, id), stay)
   check_fits(db, number, id, stay, offer, household)
-  record(edit db, edit tx, number, offer, stay, household, :added(stay.nights))
+  change = SizedChange { people: stay.people, what: :added(stay.nights) }
+  stay_history.record(edit db, edit tx, stay.household, household.name, :moved, [(number, change)])
 }
 
 export mutation change(
@@ -64,7 +65,8 @@ export mutation change(
 
   db.stays.put((number, id), stay)
   check_fits(db, number, id, stay, offer, household)
-  record(edit db, edit tx, number, offer, stay, household, :changed(was.nights, stay.nights))
+  change = SizedChange { people: stay.people, what: :changed(was.nights, stay.nights) }
+  stay_history.record(edit db, edit tx, stay.household, household.name, :moved, [(number, change)])
 }
 
 export mutation remove(
@@ -76,12 +78,14 @@ export mutation remove(
   id: Text,
 ) {
   household = household_history.as_seen(db, tx, seen)
-  offer = offer_to_change(db, tx, number)
+  _ = offer_to_change(db, tx, number)
   was = saved_stay(db, seen.value.number, number, id)
   db.stays.remove((number, id))
-  record(edit db, edit tx, number, offer, was, household, :removed(was.nights))
+  change = SizedChange { people: was.people, what: :removed(was.nights) }
+  stay_history.record(edit db, edit tx, was.household, household.name, :moved, [(number, change)])
 }
 
+// Refuses if the offer is final, or is the officer's own.
 pub fn offer_to_change(db: State, tx: Tx, number: Int) -> Offer {
   claim if succeeds {
     db.offers.row(number) == result and may_change_stays(result, tx)
@@ -101,6 +105,10 @@ pub spec fn may_change_stays(offer: Offer, tx: Tx) -> Bool {
   tx.role >= Role.officer.rank()
     and tx.user_id != offer.owner_id
     and not stay_rules.is_final(offer, tx.now)
+}
+
+pub spec fn may_change_at(db: State, tx: Tx, offer_number: Int) -> Bool {
+  db.offers.row(offer_number) is some(offer) and may_change_stays(offer, tx)
 }
 
 fn saved_stay(db: State, household: Int, number: Int, id: Str) -> Stay {
@@ -152,20 +160,4 @@ pub spec fn fits(db: State, number: Int, id: Str, stay: Stay, offer: Offer) -> B
         other_key == (number, id) or stay_rules.are_apart(other, stay)
       }
     }
-}
-
-fn record(
-  edit db: State,
-  edit tx: Tx,
-  number: Int,
-  offer: Offer,
-  stay: Stay,
-  household: Household,
-  what: StayChange,
-) {
-  news = StayNews { name: household.name, changes: [SizedChange { people: stay.people, what }] }
-  history.record(edit db, edit tx, number, offer, :stays(news))
-  moves: List<Move> = [Move { offer: number, what }]
-  prove moves.has(Move { offer: number, what })
-  household_history.record(edit db, tx, stay.household, :moved, moves: moves)
 }
