@@ -10,10 +10,8 @@ import ./account
 import ./allowance
 import ./notices
 import ./offer { Offer }
-import ./state { Event, State, max_unread_per_owner }
-
-// An owner's further messages about an offer wait until the office has read these.
-const max_unread_per_offer = 10
+import ./owner_limits { max_unread_per_offer, max_unread_per_owner, unread_from }
+import ./state { Event, State }
 
 // An event as it's shown. Anyone can choose any name, so only `side` says whose it is. `terms`,
 // `stage` and `paid` are as the event left them.
@@ -66,7 +64,7 @@ pub fn new_entry(tx: Tx, offer: Offer, what: Happening, note: Note) -> Private<E
 }
 
 fn check_room_on_board(db: State, owner_id: Str, what: Happening) {
-  if db.unread_from(owner_id) < max_unread_per_owner { return }
+  if unread_from(db, owner_id) < max_unread_per_owner { return }
   advice = if what is :message { "Wait for its answer." } else { "Leave out the note to go ahead." }
   fail calls.invalid(
     "The office has {max_unread_per_owner} of your messages still to read. {advice}"

@@ -5,6 +5,7 @@ import calls
 import cores
 import settings
 import system
+import server/attachments
 import server/backend
 import server/built_page
 import server/compression
@@ -18,6 +19,7 @@ import ./access
 import ./offer
 import ./people
 import ./privacy
+import ./roles { Role }
 import ./routes
 import ./state { database }
 import ./steps
@@ -34,13 +36,26 @@ claim never uses calls.Seen.of
 claim never uses members.disable except [people.set_disabled]
 claim never uses members.set_role except [people.set_role, people.Invitation.save]
 
+// Users sign in with an email address that they've shown is theirs. Their session is in a cookie.
+const store_options: saved_state.Options = saved_state.Options {
+  members: members.Options {
+    token_transport: :cookie,
+    names: :confirmed_emails,
+    // So that an admin who leaves can be removed by another.
+    top_role: Role.admin.rank(),
+  },
+
+  // Anyone can join, so nobody may be able to fill the disk alone.
+  files: attachments.Options { max_bytes_per_owner: 500_000_000, max_files_per_owner: 200 },
+}
+
 fn main() {
   system.private_file_modes()  // so that this machine's other users can't read what it saves
   host = settings.host("HOST") else "127.0.0.1"
   port = settings.port("PORT") else 8080
   routes.config().validate(host)  // so that a bad setting stops it before it upgrades the data
   var page = built_page.load()
-  with saved_state.Store = database.open(state.store_options) {
+  with saved_state.Store = database.open(store_options) {
     // After a deploy, a returning visitor then downloads only what has changed in the scripts.
     earlier_pages.remember(edit page, database.upload_folder().path)
     people.add_first_admin()

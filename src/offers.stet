@@ -8,11 +8,9 @@ import ./allowance
 import ./history
 import ./listing { Listed, listed }
 import ./offer { Offer }
+import ./owner_limits { max_unchecked }
 import ./state { State }
 import ./steps
-
-// Anyone can join, so one person mustn't be able to bury the officers in estimates.
-const max_unchecked = 20
 
 // Gives the newest first.
 export query mine(user: User, db: State) -> List<Listed> {

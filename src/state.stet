@@ -1,9 +1,7 @@
 // What the server saves, and the rules that it follows. Rows are held in memory, and each change is
 // synced to a log on disk before the reply is sent.
 import time
-import server/attachments
 import server/backend_uploads { SavedFile }
-import server/members
 import server/private_rows { Private }
 import server/saved_state
 import server/store
@@ -16,6 +14,7 @@ import ./household { Household, HouseholdEvent, Move, Particulars, the_office }
 import ./lodging { Stay }
 import ./offer { Offer }
 import ./offer_rules { Author }
+import ./owner_limits { max_daily_changes, max_unread_per_owner, next_tally, unread_from }
 import ./record_rules
 import ./roles { Role }
 import ./stay_rules { grown }
@@ -97,32 +96,6 @@ pub type State {
 
 pub State is store.Tables
 
-// The record is kept for good, so this limits how fast one person can add to it. It leaves room to
-// make twenty offers in a day, each with all its photos.
-pub const max_daily_changes = 300
-
-// What the owner's tally would be after one more change.
-pub fn State.next_tally(self, owner_id: Str, now: Moment) -> Tally {
-  claim result.day == time.date(now)
-  claim if @tallies.row(owner_id) is some(last) and last.day == time.date(now) {
-    result.changes == last.changes + 1
-  } else {
-    result.changes == 1
-  }
-
-  day = time.date(now)
-  earlier = if @tallies.get(owner_id) is some(last) and last.day == day { last.changes } else { 0 }
-  Tally { day, changes: earlier + 1 }
-}
-
-// The board sends every unread note, so this limits what one person can add to it.
-pub const max_unread_per_owner = 50
-
-// Counts the notes on all of the owner's offers, including those that are closed.
-pub fn State.unread_from(self, owner_id: Str) -> Int {
-  @offers.all_with_key(it => it.owner, owner_id).keys().sum(number => @unread.count_under(number))
-}
-
 pub fn State.stays_at(self, offer: Int) -> List<Stay> {
   // The rules count the beds by this, so they'd all pass if it lost a stay.
   claim every stay_key: (Int, Text) {
@@ -153,19 +126,6 @@ pub fn State.stays_of(self, household: Int) -> List<((Int, Text), Stay)> {
 }
 
 pub const database = saved_state.Database<State>.new()
-
-// Users sign in with an email address that they've shown is theirs. Their session is in a cookie.
-pub const store_options: saved_state.Options = saved_state.Options {
-  members: members.Options {
-    token_transport: :cookie,
-    names: :confirmed_emails,
-    // So that an admin who leaves can be removed by another.
-    top_role: Role.admin.rank(),
-  },
-
-  // Anyone can join, so nobody may be able to fill the disk alone.
-  files: attachments.Options { max_bytes_per_owner: 500_000_000, max_files_per_owner: 200 },
-}
 
 pub State is saved_state.Stored {
   keeps_members = true
@@ -502,7 +462,7 @@ fn guard_limits(before: State, after: State, edit tx: saved_state.Tx) {
         and (stored.owner != tx.user_id
           or inside(stored).what
             is :step(:agree | :decline | :agree_opening | :decline_opening | :withdraw)
-          or tallies.get(tx.user_id) == before.next_tally(tx.user_id, tx.now))
+          or tallies.get(tx.user_id) == next_tally(before, tx.user_id, tx.now))
     }),
   )
   proved require kept_counting
@@ -510,7 +470,7 @@ fn guard_limits(before: State, after: State, edit tx: saved_state.Tx) {
   kept_daily_limit = tx.keeps_rule(
     "an owner's tally only goes up, and stops at the day's limit",
     tallies.all_changes(before.tallies, (owner_id, _, now) => {
-      next = before.next_tally(owner_id, tx.now)
+      next = next_tally(before, owner_id, tx.now)
       owner_id == tx.user_id and now == next and next.changes <= max_daily_changes
     }),
   )
@@ -519,7 +479,7 @@ fn guard_limits(before: State, after: State, edit tx: saved_state.Tx) {
   has_room = unread.all_changes(before.unread, ((number, _), _, now) => {
     now is none
       or (offers.get(number) is some(offer)
-        and after.unread_from(offer.owner_id) <= max_unread_per_owner)
+        and unread_from(after, offer.owner_id) <= max_unread_per_owner)
   })
 
   tx.guard_rule("one owner has only so many notes on the board", has_room)

@@ -2,6 +2,7 @@
 // would notice if a rule were weakened or removed. Each names the rule that has to refuse the
 // change, so that one rule can't cover for another.
 import time
+import server/attachments
 import ../share/stage { Action, DayRequest, Deal, Stage }
 import ../share/terms { Cost, Months, Paid, Terms }
 import ./samples { details }
@@ -76,7 +77,7 @@ fn true_event(db: State, person: Person, what: Happening, number: Int = 1) -> Ev
 
 // Adds the entry, and counts it if it's Ann's.
 fn record(edit db: State, event: Event, number: Int = 1) {
-  if event.author_id == "ann" { db.tallies.put("ann", db.next_tally("ann", Moment.epoch())) }
+  if event.author_id == "ann" { db.tallies.put("ann", next_tally(db, "ann", Moment.epoch())) }
   db.history.put((number, db.history.count_under(number)), Private("ann", event))
 }
 
