@@ -2,12 +2,8 @@
 // access.stet, so they're written apart from it and don't call it.
 import time
 import ../share/terms { Months, Terms }
+import ./common_rules { Author }
 import ./offer { Offer }
-
-pub data Author { id: Text, is_officer: Bool }
-
-pub fn Author.owns(self, offer: Offer) -> Bool { @id == offer.owner_id }
-pub fn Author.may_judge(self, offer: Offer) -> Bool { @is_officer and @id != offer.owner_id }
 
 // Whether the offer went from a counter to a deal on just what the counter asked.
 fn is_agreement(was: Offer, now: Offer) -> Bool {

@@ -1,8 +1,8 @@
 // What `State.rules` asks of each new entry in an offer's history. These judge the code in
 // history.stet and offer.stet, so they're written apart from it and don't call it.
 import ../share/stage { Action, Deal, Stage }
+import ./common_rules { Author }
 import ./offer { Offer }
-import ./offer_rules { Author }
 import ./state { Event, State }
 
 // Whether the entry has this change's author and time, and the figures that it left.

@@ -10,10 +10,11 @@ import ../share/fund { Budget, Fund }
 import ../share/profile { People }
 import ../share/stage { Stage }
 import ../share/terms { Address, Contact, Paid, Terms }
+import ./common_rules { Author, added_entry, inside }
 import ./household { Household, HouseholdEvent, Move, Particulars, the_office }
 import ./lodging { Stay }
 import ./offer { Offer }
-import ./offer_rules { Author }
+import ./offer_rules
 import ./owner_limits { max_daily_changes, max_unread_per_owner, next_tally, unread_from }
 import ./record_rules
 import ./roles { Role }
@@ -407,10 +408,11 @@ fn guard_record(before: State, after: State, edit tx: saved_state.Tx, author: Au
   kept_side_recording = tx.keeps_rule(
     "every change to an offer's address, phone number or photos is recorded as that",
     contacts.all_changes(before.contacts, (number, _, _) => {
-      newly_recorded(before, after, number) is some(:made | :new_phone | :step(:revise))
+      added_entry(before.history, after.history, number)?.what
+        is some(:made | :new_phone | :step(:revise))
     })
       and photos.all_changes(before.photos, ((number, _), _, now) => {
-        newly_recorded(before, after, number)
+        added_entry(before.history, after.history, number)?.what
           == if now is none { :photo_removed } else { :photo_added }
       }),
   )
@@ -505,14 +507,12 @@ fn guard_households(before: State, after: State, edit tx: saved_state.Tx, author
 
   kept_recording = tx.keeps_rule(
     "every change to a household is recorded",
-    households.all_changes(
-      before.households,
-      (number, _, _) => has_new_entry(before, after, number),
-    )
-      and particulars.all_changes(
-        before.particulars,
-        (number, _, _) => has_new_entry(before, after, number),
-      ),
+    households.all_changes(before.households, (number, _, _) => {
+      added_entry(before.household_history, household_history, number) is not none
+    })
+      and particulars.all_changes(before.particulars, (number, _, _) => {
+        added_entry(before.household_history, household_history, number) is not none
+      }),
   )
   proved require kept_recording
 
@@ -572,7 +572,7 @@ fn guard_stays(before: State, after: State, edit tx: saved_state.Tx, author: Aut
   kept_news = tx.keeps_rule(
     "every change to a stay is in its offer's record",
     all_listed(before, after, (number, household, change) => {
-      newly_recorded(before, after, number) is some(:stays(news))
+      added_entry(before.history, after.history, number)?.what is some(:stays(news))
         and news.changes.has(change)
         and households.get(household)?.name == news.name
     }),
@@ -582,7 +582,7 @@ fn guard_stays(before: State, after: State, edit tx: saved_state.Tx, author: Aut
   kept_moves = tx.keeps_rule(
     "every change to a stay is in its household's record",
     all_listed(before, after, (number, household, change) => {
-      new_household_event(before, after, household) is some(event)
+      added_entry(before.household_history, after.household_history, household) is some(event)
         and event.moves.has(Move { offer: number, what: change.what })
     }),
   )
@@ -700,15 +700,9 @@ fn guard_beds(before: State, after: State, edit tx: saved_state.Tx) {
   proved require kept_apart
 }
 
-// What this change added to a household's history, if anything.
-fn new_household_event(before: State, after: State, household: Int) -> HouseholdEvent? {
-  key = (household, before.household_history.count_under(household))
-  if before.household_history.has(key) { return none }
-  inside(try after.household_history.get(key))
-}
-
 fn is_resized(before: State, after: State, household: Int) -> Bool {
-  new_household_event(before, after, household)?.what is some(:resized(_, _, _))
+  added_entry(before.household_history, after.household_history, household)?.what
+    is some(:resized(_, _, _))
 }
 
 // Whether `rule` allows each change of size that this change recorded. It's given the household,
@@ -723,10 +717,6 @@ fn all_resizings(
     :resized(old_size, size, first) = inside(stored).what else return true
     rule(household, old_size, size, first)
   })
-}
-
-fn has_new_entry(before: State, after: State, household: Int) -> Bool {
-  after.household_history.count_under(household) > before.household_history.count_under(household)
 }
 
 spec fn State.is_numbered_from_one(self) -> Bool {
@@ -755,16 +745,4 @@ fn all_edits(before: State, after: State, rule: fn(Offer, Offer) -> Bool) -> Boo
   })
 }
 
-// Only `rules` may call this, as the claim in main.stet says.
-fn inside<T: Copy + Owned>(stored: Private<T>) -> T {
-  stored.read(private_rows.read_as(stored.owner)) else panic("that's its owner's reader")
-}
-
 fn address_in(stored: Private<Contact>?) -> Address? { inside(try stored).address }
-
-// What this change added to an offer's history, if anything.
-fn newly_recorded(before: State, after: State, number: Int) -> Happening? {
-  key = (number, before.history.count_under(number))
-  if before.history.has(key) { return none }
-  inside(try after.history.get(key)).what
-}
