@@ -1,169 +1,65 @@
-// These tests break each rule in `State.rules` on purpose. The mutations never do, so nothing else
-// would notice if a rule were weakened or removed. Each names the rule that has to refuse the
-// change, so that one rule can't cover for another.
 import time
-import server/attachments
-import ../share/stage { Action, DayRequest, Deal, Stage }
-import ../share/terms { Cost, Months, Paid, Terms }
+import ../share/stage { Action, Deal, Stage }
+import ../share/terms { Months, Terms }
+import ./rule_samples {
+  Person, accepted, ann, anns_offer, anns_terms, asking, bo, editing_offer, make_offer, move, olga,
+  opening_on, pay, photo, promoted_ann, put_offer, record, saved, set_budget, true_event,
+  usual_step, verdict,
+}
 import ./samples { details }
 
-const anns_terms = Terms { ..samples.palm_court, estimate: 900 }
-
-data Person { id: Text, role: Role }
-
-const ann = Person { id: "ann", role: :owner }
-const promoted_ann = Person { id: "ann", role: :officer }
-const bo = Person { id: "bo", role: :owner }
-const olga = Person { id: "olga", role: :officer }
-
-const saved = "saved"
-
-// Returns `saved`, or the name of the first rule that refuses this edit. It starts from a State in
-// which Ann has one offer at the stage `from`. If there's a `what`, it's added to that offer's
-// record. If there's a `tally`, Ann starts with that.
-fn verdict(
-  person: Person,
-  from: Stage = :submitted,
-  what: Happening? = none,
-  tally: Tally? = none,
-  make_edit: fn(edit State),
-) -> Text {
-  var before = State {}
-  set_budget(edit before, 20_000)
-  put_offer(edit before, from)
-  before.contacts.put(1, Private("ann", details().contact))
-  before.photos.put((1, "wall"), photo("ann"))
-  record(edit before, true_event(before, ann, :made))
-  if tally is some(counted) { before.tallies.put("ann", counted) }
-
-  var after = copy before, tx = saved_state.fake_tx(person.id, Moment.epoch(), person.role.rank())
-  make_edit(edit after)
-  if what is some(happening) { record(edit after, true_event(after, person, happening)) }
-  saved_state.run_rules(before, after, edit tx)
-  if tx.broken_rule is some(rule) { "{rule.text()}" } else { saved }
-}
-
-// The verdict on taking Ann's offer from one stage to another, and leaving it with `months`. It's
-// recorded as the step that does that, unless `called` names another.
-fn move(
-  person: Person,
-  from: Stage,
-  to: Stage,
-  months: Months = 6,
-  called: Action? = none,
-) -> Text {
-  action = called else usual_step(from, to, person.role)
-  verdict(person, from: from, what: :step(action), db => put_offer(edit db, to, months: months))
-}
-
-table usual_step(from: Stage, to: Stage, role: Role) -> Action {
-  _                | :submitted       | _      => :revise
-  :countered(_, _) | :checked(_)      | :owner => :decline
-  :countered(_, _) | :checked(_)      | _      => :take_back
-  _                | :checked(_)      | _      => :check_estimate
-  _                | :countered(_, _) | _      => :counter
-  :countered(_, _) | :accepted(_)     | _      => :agree
-  :accepted(_)     | :accepted(_)     | _      => :set_opening
-  _                | :accepted(_)     | _      => :accept
-  _                | :withdrawn       | _      => :withdraw
-  _                | :turned_down     | _      => :turn_down
-  _                | :canceled        | _      => :cancel
-}
-
-fn true_event(db: State, person: Person, what: Happening, number: Int = 1) -> Event {
-  Offer { terms, stage, paid, .. } = (db.offers.get(number) else anns_offer())
-  Event { at: Moment.epoch(), author_id: person.id, what, note: "A reason.", terms, stage, paid }
-}
-
-// Adds the entry, and counts it if it's Ann's.
-fn record(edit db: State, event: Event, number: Int = 1) {
-  if event.author_id == "ann" { db.tallies.put("ann", next_tally(db, "ann", Moment.epoch())) }
-  db.history.put((number, db.history.count_under(number)), Private("ann", event))
-}
-
-// Sets the budget, and records that Olga did.
-fn set_budget(edit db: State, budget: Budget) {
-  db.fund.budget = budget
-  change = BudgetChange { at: Moment.epoch(), author_id: "olga", budget }
-  db.budget_changes.put(db.budget_changes.size(), change)
-}
-
-// Saves a new offer, and records that Ann made it.
-fn make_offer(edit db: State, offer: Offer, number: Int = 2) {
-  db.offers.put(number, offer)
-  record(edit db, true_event(db, ann, :made, number: number), number: number)
-}
-
-fn anns_offer() -> Offer {
-  Offer { owner_id: "ann", terms: anns_terms, made_at: Moment.epoch() }
-}
-
-// Saves Ann's offer at this stage, with a new revision and totals to match.
-fn put_offer(edit db: State, stage: Stage, months: Months = 6) {
-  revision = (db.offers.get(1)?.revision else 0) + 1
-  db.offers.put(1, Offer { ..anns_offer(), terms: Terms { ..anns_terms, months }, stage, revision })
-  (db.fund.accepted, db.fund.held) = (stage.accepted_cost(), stage.held_cost())
-}
-
-fn accepted(cost: Cost) -> Stage { :accepted(Deal { cost, made_at: Moment.epoch() }) }
-
 test "only an officer can set someone else's name" {
-  expect verdict(each(ann, olga), db => db.names.put("ann", "Ann")) == saved
-  expect verdict(bo, db => db.names.put("ann", "Ann"))
+  expect editing_offer(each(ann, olga), db => db.names.put("ann", "Ann")) == saved
+  expect editing_offer(bo, db => db.names.put("ann", "Ann"))
     == "only an officer can set someone else's name"
 }
 
 test "an offer is made by its owner, and stays theirs" {
   rule = "an offer is made by its owner, and stays theirs"
-  expect verdict(ann, db => make_offer(edit db, anns_offer())) == saved
-  expect verdict(olga, db => make_offer(edit db, anns_offer())) == rule
-  expect verdict(ann, db => make_offer(edit db, Offer { ..anns_offer(), stage: :checked(1) }))
+  expect editing_offer(ann, db => make_offer(edit db, anns_offer())) == saved
+  expect editing_offer(olga, db => make_offer(edit db, anns_offer())) == rule
+  expect editing_offer(ann, db => make_offer(edit db, Offer { ..anns_offer(), stage: :checked(1) }))
     == rule
-  expect verdict(ann, db => db.offers.put(1, Offer { ..anns_offer(), owner_id: "bo" })) == rule
-  expect verdict(ann, db => db.offers.remove(1)) == rule
-  expect verdict(ann, db => make_offer(edit db, Offer { ..anns_offer(), paid: 1 })) == rule
+  expect editing_offer(ann, db => db.offers.put(1, Offer { ..anns_offer(), owner_id: "bo" }))
+    == rule
+  expect editing_offer(ann, db => db.offers.remove(1)) == rule
+  expect editing_offer(ann, db => make_offer(edit db, Offer { ..anns_offer(), paid: 1 })) == rule
 }
 
 test "an officer makes no offers" {
-  expect verdict(promoted_ann, db => make_offer(edit db, anns_offer()))
+  expect editing_offer(promoted_ann, db => make_offer(edit db, anns_offer()))
     == "an officer makes no offers"
 }
 
 test "a new offer takes the next number, and keeps the time that it was made" {
   rule = "a new offer takes the next number, and keeps the time that it was made"
-  expect verdict(ann, db => make_offer(edit db, anns_offer(), number: each(-1, 0, 3))) == rule
+  expect editing_offer(ann, db => make_offer(edit db, anns_offer(), number: each(-1, 0, 3))) == rule
   backdated = Offer { ..anns_offer(), made_at: Moment.epoch() - 1h }
-  expect verdict(ann, db => make_offer(edit db, backdated)) == rule
-  expect verdict(ann, db => db.offers.put(1, backdated)) == rule
+  expect editing_offer(ann, db => make_offer(edit db, backdated)) == rule
+  expect editing_offer(ann, db => db.offers.put(1, backdated)) == rule
 }
 
 test "only its owner changes an offer's address or phone number" {
   contact = Contact { ..details().contact, phone: "555 0199" }
-  expect verdict(ann, what: :new_phone, db => db.contacts.put(1, Private("ann", contact))) == saved
-  expect verdict(olga, db => db.contacts.put(1, Private(each("ann", "olga"), contact)))
+  expect editing_offer(ann, what: :new_phone, db => db.contacts.put(1, Private("ann", contact)))
+    == saved
+  expect editing_offer(olga, db => db.contacts.put(1, Private(each("ann", "olga"), contact)))
     == "only its owner changes an offer's address or phone number"
-}
-
-fn photo(owner_id: Str) -> Private<SavedFile> {
-  Private(owner_id, SavedFile {
-    file: attachments.fake_file(),
-    name: "a.png",
-    media_type: "image/png",
-  })
 }
 
 test "only its owner changes an offer's photos" {
   rule = "only its owner changes an offer's photos"
-  expect verdict(ann, what: :photo_added, db => db.photos.put((1, "roof"), photo("ann"))) == saved
-  expect verdict(each(bo, olga), db => db.photos.put((1, "roof"), photo("ann"))) == rule
+  expect editing_offer(ann, what: :photo_added, db => db.photos.put((1, "roof"), photo("ann")))
+    == saved
+  expect editing_offer(each(bo, olga), db => db.photos.put((1, "roof"), photo("ann"))) == rule
 
   // Bo could open a photo that was saved under his name.
-  expect verdict(ann, db => db.photos.put((1, "roof"), photo("bo"))) == rule
+  expect editing_offer(ann, db => db.photos.put((1, "roof"), photo("bo"))) == rule
 }
 
 test "only an officer sets the budget" {
-  expect verdict(olga, db => set_budget(edit db, 5)) == saved
-  expect verdict(ann, db => db.fund.budget = 5) == "only an officer sets the budget"
+  expect editing_offer(olga, db => set_budget(edit db, 5)) == saved
+  expect editing_offer(ann, db => db.fund.budget = 5) == "only an officer sets the budget"
 }
 
 test "only its owner changes an offer's terms" {
@@ -240,10 +136,6 @@ test "only a deal with no opening day is canceled" {
   expect move(each(olga, bo), :checked(900), :canceled) == closing
 }
 
-fn opening_on(day: Str) -> Stage {
-  :accepted(Deal { cost: 900, made_at: Moment.epoch(), opens: time.Date.parse(day) })
-}
-
 const owners_yes = "once an opening day is over, the nights change only by the owner's yes"
 
 // It's the first moment of 1970 in UTC, so the far west is still on December 31.
@@ -251,12 +143,6 @@ test "once an opening day is over, the nights change only by the owner's yes" {
   changed = each(opening_on("1970-02-01"), accepted(900))
   expect move(olga, opening_on("1969-12-31"), changed) == saved
   expect move(olga, opening_on("1969-12-30"), changed) == owners_yes
-}
-
-// A deal that opens on `day`, whose owner has been asked for `asked`.
-fn asking(day: Str, asked: Str) -> Stage {
-  request = DayRequest { opens: time.Date.parse(asked) }
-  :accepted(Deal { cost: 900, made_at: Moment.epoch(), opens: time.Date.parse(day), request })
 }
 
 test "only its owner says yes to a request, and only to the day that it asks for" {
@@ -319,9 +205,13 @@ test "only its owner takes an offer's check away, and only the two sides end a c
 test "an offer's revision goes up whenever it changes" {
   rule = "an offer's revision goes up whenever it changes"
   (revision, longer) = (each(0, 1), Terms { ..anns_terms, months: 9 })
-  expect verdict(ann, db => db.offers.put(1, Offer { ..anns_offer(), revision, terms: longer }))
-    == rule
-  expect verdict(olga, db => db.offers.put(1, Offer {
+  expect editing_offer(ann, db => db.offers.put(1, Offer {
+    ..anns_offer(),
+    revision,
+    terms: longer,
+  })) == rule
+
+  expect editing_offer(olga, db => db.offers.put(1, Offer {
     ..anns_offer(),
     revision,
     stage: :checked(1),
@@ -330,7 +220,7 @@ test "an offer's revision goes up whenever it changes" {
 
 // Gives Ann's offer a new address, and takes it to the stage `to`, or leaves it alone for none.
 fn move_house(from: Stage, to: Stage?) -> Text {
-  verdict(ann, from: from, what: :step(:revise), db => {
+  editing_offer(ann, from: from, what: :step(:revise), db => {
     db.contacts.put(1, Private("ann", details(address: "9 Hill Street").contact))
     if to is some(stage) { put_offer(edit db, stage) }
   })
@@ -350,14 +240,14 @@ test "an officer changes no offer's terms or address, except by agreeing to a co
     "an officer changes no offer's terms or address, except by agreeing to a counter on their own"
   expect move(promoted_ann, :countered(900, 9), accepted(900), months: 9) == saved
   expect move(promoted_ann, :submitted, :submitted, months: 9) == rule
-  expect verdict(promoted_ann, what: :step(:revise), db => {
+  expect editing_offer(promoted_ann, what: :step(:revise), db => {
     db.contacts.put(1, Private("ann", details(address: "9 Hill Street").contact))
     put_offer(edit db, :submitted)
   }) == rule
 }
 
 fn remove_photo(from: Stage, raises_revision: Bool = true) -> Text {
-  verdict(ann, from: from, what: :photo_removed, db => {
+  editing_offer(ann, from: from, what: :photo_removed, db => {
     db.photos.remove((1, "wall"))
     if raises_revision { put_offer(edit db, from) }
   })
@@ -375,35 +265,30 @@ test "nothing takes the fund over its budget, or out of step with the offers" {
   expect move(olga, :checked(20_000), accepted(20_000)) == saved
   expect move(olga, :checked(20_000.01), each(accepted(20_000.01), Stage.countered(20_000.01, 7)))
     == rule
-  expect verdict(olga, from: accepted(900), db => set_budget(edit db, 899.99)) == rule
-  expect verdict(olga, from: accepted(900), db => db.fund.accepted = 0)
+  expect editing_offer(olga, from: accepted(900), db => set_budget(edit db, 899.99)) == rule
+  expect editing_offer(olga, from: accepted(900), db => db.fund.accepted = 0)
     == "the fund's total of accepted repairs is right"
-  expect verdict(olga, from: :countered(900, 7), db => db.fund.held = 0)
+  expect editing_offer(olga, from: :countered(900, 7), db => db.fund.held = 0)
     == "the fund's total of held money is right"
-}
-
-// Takes Ann's offer to this stage with `paid` paid out, and gives the fund `counted` as its total.
-fn pay(edit db: State, stage: Stage, paid: Paid, counted: Budget) {
-  put_offer(edit db, stage)
-  _ = db.offers.update(1, offer => { offer.paid = paid })
-  db.fund.paid = counted
 }
 
 test "what was paid is given once, on canceling, and is at most the repair's cost" {
   rule = "what was paid is given once, on canceling, and is at most the repair's cost"
   (from, what) = (accepted(900), Happening.step(:cancel))
-  expect verdict(olga, from: from, what: what, db => pay(edit db, :canceled, 900, 900)) == saved
-  expect verdict(olga, from: from, what: what, db => pay(edit db, :canceled, 900.01, 900.01))
+  expect editing_offer(olga, from: from, what: what, db => pay(edit db, :canceled, 900, 900))
+    == saved
+  expect editing_offer(olga, from: from, what: what, db => pay(edit db, :canceled, 900.01, 900.01))
     == rule
-  expect verdict(olga, from: from, what: what, db => pay(edit db, from, 1, 1)) == rule
-  expect verdict(olga, from: :canceled, what: what, db => pay(edit db, :canceled, 1, 1)) == rule
+  expect editing_offer(olga, from: from, what: what, db => pay(edit db, from, 1, 1)) == rule
+  expect editing_offer(olga, from: :canceled, what: what, db => pay(edit db, :canceled, 1, 1))
+    == rule
 }
 
 test "what was paid on a canceled repair counts against the budget" {
   (from, what) = (accepted(900), Happening.step(:cancel))
-  expect verdict(olga, from: from, what: what, db => pay(edit db, :canceled, 500, 0))
+  expect editing_offer(olga, from: from, what: what, db => pay(edit db, :canceled, 500, 0))
     == "the fund's total of what was paid on canceled repairs is right"
-  expect verdict(olga, from: from, what: what, db => {
+  expect editing_offer(olga, from: from, what: what, db => {
     pay(edit db, :canceled, 500, 500)
     set_budget(edit db, 499.99)
   }) == "accepted, held and paid money never together exceed the budget"
@@ -411,22 +296,22 @@ test "what was paid on a canceled repair counts against the budget" {
 
 test "every change is recorded" {
   rule = "every change to an offer or the budget is recorded"
-  expect verdict(olga, db => put_offer(edit db, :checked(900))) == rule
-  expect verdict(olga, db => db.fund.budget = 5) == rule
+  expect editing_offer(olga, db => put_offer(edit db, :checked(900))) == rule
+  expect editing_offer(olga, db => db.fund.budget = 5) == rule
 }
 
 test "the record is never rewritten" {
   rule = "the record is never rewritten"
-  expect verdict(olga, db => db.history.remove((1, 0))) == rule
-  expect verdict(olga, db => db.budget_changes.remove(0)) == rule
+  expect editing_offer(olga, db => db.history.remove((1, 0))) == rule
+  expect editing_offer(olga, db => db.budget_changes.remove(0)) == rule
 }
 
 test "every change to an offer's address, phone number or photos is recorded as that" {
   rule = "every change to an offer's address, phone number or photos is recorded as that"
   (what, contact) =
     (each(none, some(Happening.message)), Contact { ..details().contact, phone: "1" })
-  expect verdict(ann, what: what, db => db.contacts.put(1, Private("ann", contact))) == rule
-  expect verdict(ann, what: what, db => db.photos.put((1, "roof"), photo("ann"))) == rule
+  expect editing_offer(ann, what: what, db => db.contacts.put(1, Private("ann", contact))) == rule
+  expect editing_offer(ann, what: what, db => db.photos.put((1, "roof"), photo("ann"))) == rule
 }
 
 const true_facts =
@@ -438,7 +323,7 @@ fn check_recorded(
   owner_id: Str = "ann",
   falsify: fn(edit Event),
 ) -> Text {
-  verdict(olga, db => {
+  editing_offer(olga, db => {
     put_offer(edit db, :checked(900))
     var event = true_event(db, olga, :step(:check_estimate))
     falsify(edit event)
@@ -455,7 +340,8 @@ test "an offer's entry has the true author, time and figures" {
   expect check_recorded(event => event.paid = 1) == true_facts
   expect check_recorded(key: (1, each(-1, 2)), _ => {}) == true_facts
   expect check_recorded(owner_id: "olga", _ => {}) == true_facts
-  expect verdict(ann, db => record(edit db, true_event(db, ann, :message), number: 2)) == true_facts
+  expect editing_offer(ann, db => record(edit db, true_event(db, ann, :message), number: 2))
+    == true_facts
 }
 
 test "the budget's entry has the true author, time and amount" {
@@ -468,13 +354,13 @@ test "the budget's entry has the true author, time and amount" {
   ]
 
   for (position, entry) in entries {
-    expect verdict(olga, db => {
+    expect editing_offer(olga, db => {
       db.fund.budget = 5
       db.budget_changes.put(position, entry)
     }) == true_facts
   }
 
-  expect verdict(olga, db => set_budget(edit db, 20_000)) == true_facts
+  expect editing_offer(olga, db => set_budget(edit db, 20_000)) == true_facts
 }
 
 const true_name = "an entry names what happened, and is by the side that may do that"
@@ -514,13 +400,14 @@ test "each step is recorded under its own name, and no other" {
 
 test "a step can't be recorded as something less, and nor can nothing be recorded as something" {
   lesser = each(Happening.made, :message, :new_phone, :photo_added, :photo_removed)
-  expect verdict(ann, what: lesser, db => put_offer(edit db, :withdrawn)) == true_name
-  expect verdict(ann, what: lesser, _ => {}) == if lesser is :message { saved } else { true_name }
+  expect editing_offer(ann, what: lesser, db => put_offer(edit db, :withdrawn)) == true_name
+  expect editing_offer(ann, what: lesser, _ => {})
+    == if lesser is :message { saved } else { true_name }
 }
 
 test "only its owner and the office write on an offer" {
-  expect verdict(each(ann, olga), what: :message, _ => {}) == saved
-  expect verdict(bo, what: :message, _ => {}) == true_name
+  expect editing_offer(each(ann, olga), what: :message, _ => {}) == saved
+  expect editing_offer(bo, what: :message, _ => {}) == true_name
 }
 
 test "a deal has the time that it was made" {
@@ -531,7 +418,7 @@ test "a deal has the time that it was made" {
 
 test "turning down and canceling need a reason" {
   (from, to) = each((Stage.submitted, Stage.turned_down), (accepted(900), Stage.canceled))
-  expect verdict(olga, from: from, db => {
+  expect editing_offer(olga, from: from, db => {
     put_offer(edit db, to)
     record(edit db, Event {
       ..true_event(db, olga, :step(usual_step(from, to, :officer))),
@@ -547,8 +434,8 @@ fn leave_notes(edit db: State, count: Int) {
 }
 
 test "one owner has only so many notes on the board" {
-  expect verdict(ann, db => leave_notes(edit db, 50)) == saved
-  expect verdict(ann, db => leave_notes(edit db, 51))
+  expect editing_offer(ann, db => leave_notes(edit db, 50)) == saved
+  expect editing_offer(ann, db => leave_notes(edit db, 51))
     == "one owner has only so many notes on the board"
 }
 
@@ -557,12 +444,12 @@ fn tally_of(changes: Int, at: Moment = Moment.epoch()) -> Tally {
 }
 
 test "each entry by an owner counts toward their day's limit, unless it's an answer" {
-  expect verdict(ann, tally: tally_of(5), db => {
+  expect editing_offer(ann, tally: tally_of(5), db => {
     record(edit db, true_event(db, ann, :message))
     db.tallies.put("ann", tally_of(5))
   }) == "each entry by an owner counts toward their day's limit, unless it's an answer"
 
-  expect verdict(ann, tally: tally_of(300), db => {
+  expect editing_offer(ann, tally: tally_of(300), db => {
     put_offer(edit db, :withdrawn)
     record(edit db, true_event(db, ann, :step(:withdraw)))
     db.tallies.put("ann", tally_of(300))
@@ -572,11 +459,12 @@ test "each entry by an owner counts toward their day's limit, unless it's an ans
 test "an owner's tally only goes up, and stops at the day's limit" {
   rule = "an owner's tally only goes up, and stops at the day's limit"
   yesterdays = tally_of(300, at: Moment.epoch() - 24h)
-  expect verdict(ann, what: :message, tally: each(tally_of(299), yesterdays), _ => {}) == saved
-  expect verdict(ann, what: :message, tally: tally_of(300), _ => {}) == rule
-  expect verdict(ann, tally: tally_of(5), db => db.tallies.put("ann", tally_of(1))) == rule
-  expect verdict(ann, db => db.tallies.remove("ann")) == rule
-  expect verdict(bo, tally: tally_of(5), db => db.tallies.put("ann", tally_of(6))) == rule
+  expect editing_offer(ann, what: :message, tally: each(tally_of(299), yesterdays), _ => {})
+    == saved
+  expect editing_offer(ann, what: :message, tally: tally_of(300), _ => {}) == rule
+  expect editing_offer(ann, tally: tally_of(5), db => db.tallies.put("ann", tally_of(1))) == rule
+  expect editing_offer(ann, db => db.tallies.remove("ann")) == rule
+  expect editing_offer(bo, tally: tally_of(5), db => db.tallies.put("ann", tally_of(6))) == rule
 }
 
 // ## Households
@@ -589,54 +477,52 @@ fn note_household(edit db: State, person: Person, number: Int = 1, at: Moment = 
   db.household_history.put((number, position), Private(the_office, event))
 }
 
-// Like `verdict`, from a State in which Joseph is household 1. Unless `is_noted` is false, the edit
-// gets an entry in his record.
-fn household_verdict(person: Person, is_noted: Bool = true, make_edit: fn(edit State)) -> Text {
+// The verdict on an edit to a State in which Joseph is household 1. Unless `is_noted` is false, the
+// edit gets an entry in his record.
+fn editing_household(person: Person, is_noted: Bool = true, make_edit: fn(edit State)) -> Text {
   var before = State {}
   before.households.put(1, josephs)
   note_household(edit before, olga)
-
-  var after = copy before, tx = saved_state.fake_tx(person.id, Moment.epoch(), person.role.rank())
-  make_edit(edit after)
-  if is_noted { note_household(edit after, person) }
-  saved_state.run_rules(before, after, edit tx)
-  if tx.broken_rule is some(rule) { "{rule.text()}" } else { saved }
+  verdict(before, person, db => {
+    make_edit(edit db)
+    if is_noted { note_household(edit db, person) }
+  })
 }
 
 test "a new household takes the next number, and none is deleted" {
   rule = "a new household takes the next number, and none is deleted"
-  expect household_verdict(olga, db => {
+  expect editing_household(olga, db => {
     db.households.put(2, josephs)
     note_household(edit db, olga, number: 2)
   }) == saved
 
-  expect household_verdict(olga, db => db.households.put(each(0, 3), josephs)) == rule
-  expect household_verdict(olga, db => db.households.remove(1)) == rule
+  expect editing_household(olga, db => db.households.put(each(0, 3), josephs)) == rule
+  expect editing_household(olga, db => db.households.remove(1)) == rule
 }
 
 test "a household's phone number and note belong to the office" {
   noted = Particulars { phone: none, note: "Needs insulin." }
-  expect household_verdict(olga, db => db.particulars.put(1, Private(the_office, noted))) == saved
-  expect household_verdict(olga, db => db.particulars.put(1, Private("ann", noted)))
+  expect editing_household(olga, db => db.particulars.put(1, Private(the_office, noted))) == saved
+  expect editing_household(olga, db => db.particulars.put(1, Private("ann", noted)))
     == "a household's phone number and note belong to the office"
 }
 
 test "every change to a household is recorded" {
   rule = "every change to a household is recorded"
   renamed = Household { ..josephs, name: "Josef" }
-  expect household_verdict(olga, db => db.households.put(1, renamed)) == saved
-  expect household_verdict(olga, is_noted: false, db => db.households.put(1, renamed)) == rule
+  expect editing_household(olga, db => db.households.put(1, renamed)) == saved
+  expect editing_household(olga, is_noted: false, db => db.households.put(1, renamed)) == rule
   noted = Private(the_office, Particulars { phone: none, note: "" })
-  expect household_verdict(olga, is_noted: false, db => db.particulars.put(1, noted)) == rule
+  expect editing_household(olga, is_noted: false, db => db.particulars.put(1, noted)) == rule
 }
 
 test "a household's record is only added to, by an officer, with the true author and time" {
   rule = "a household's record is only added to, by an officer, with the true author and time"
-  expect household_verdict(ann, db => db.households.put(1, Household { ..josephs, size: 1 }))
+  expect editing_household(ann, db => db.households.put(1, Household { ..josephs, size: 1 }))
     == rule
-  expect household_verdict(olga, is_noted: false, db => db.household_history.remove((1, 0))) == rule
-  expect household_verdict(olga, is_noted: false, db => note_household(edit db, ann)) == rule
+  expect editing_household(olga, is_noted: false, db => db.household_history.remove((1, 0))) == rule
+  expect editing_household(olga, is_noted: false, db => note_household(edit db, ann)) == rule
   earlier = Moment.epoch() - 1h
-  expect household_verdict(olga, is_noted: false, db => note_household(edit db, olga, at: earlier))
+  expect editing_household(olga, is_noted: false, db => note_household(edit db, olga, at: earlier))
     == rule
 }
