@@ -3,6 +3,7 @@
 import server/private_rows { Private }
 import server/store
 import ./offer { Offer }
+import ./state { State }
 
 // Whoever made the change.
 pub data Author { id: Text, is_officer: Bool }
@@ -23,4 +24,12 @@ pub fn added_entry<T: store.Row + Copy + Owned>(
   key = (number, before.count_under(number))
   if before.has(key) { return none }
   inside(try after.get(key))
+}
+
+// Whether `rule` allows each edit to an offer that was already there.
+pub fn all_edits(before: State, after: State, rule: fn(Offer, Offer) -> Bool) -> Bool {
+  after.offers.all_changes(before.offers, (_, was, now) => match (was, now) {
+    (some(earlier), some(later)) => rule(earlier, later)
+    else => true
+  })
 }

@@ -9,13 +9,16 @@ import ../share/events { Happening, Note, SizedChange }
 import ../share/fund { Budget, Fund }
 import ../share/profile { People }
 import ../share/stage { Stage }
-import ../share/terms { Address, Contact, Paid, Terms }
+import ../share/terms { Contact, Paid, Terms }
 import ./common_rules { Author, added_entry, inside }
+import ./evidence_rules
 import ./household { Household, HouseholdEvent, Move, Particulars, the_office }
 import ./lodging { Stay }
+import ./money_rules
 import ./offer { Offer }
 import ./offer_rules
 import ./owner_limits { max_daily_changes, max_unread_per_owner, next_tally, unread_from }
+import ./ownership_rules
 import ./record_rules
 import ./roles { Role }
 import ./stay_rules { grown }
@@ -139,13 +142,13 @@ pub State is saved_state.Stored {
   fn rules(before: State, after: State, edit tx: saved_state.Tx) {
     State {
       names,
-      fund,
       inviters: _,
       offers: _,
       contacts: _,
       history: _,
       photos: _,
       unread: _,
+      fund: _,
       budget_changes: _,
       tallies: _,
       households: _,
@@ -154,20 +157,15 @@ pub State is saved_state.Stored {
       stays: _,
     } = after
 
-    is_officer = tx.role >= Role.officer.rank()
+    author = Author { id: tx.user_id, is_officer: tx.role >= Role.officer.rank() }
 
     only_own_name = names.all_changes(before.names, (member_id, _, _) => member_id == tx.user_id)
-    tx.guard_rule("only an officer can set someone else's name", only_own_name or is_officer)
+    tx.guard_rule("only an officer can set someone else's name", only_own_name or author.is_officer)
 
-    kept_budget = tx.keeps_rule(
-      "only an officer sets the budget",
-      is_officer or fund.budget == before.fund.budget,
-    )
-    proved require kept_budget
-
-    author = Author { id: tx.user_id, is_officer }
-    guard_ownership(before, after, edit tx, author)
-    guard_steps(before, after, edit tx, author)
+    money_rules.guard(before, after, edit tx, author)
+    ownership_rules.guard(before, after, edit tx, author)
+    offer_rules.guard(before, after, edit tx, author)
+    evidence_rules.guard(before, after, edit tx, author)
     guard_record(before, after, edit tx, author)
     guard_limits(before, after, edit tx)
     guard_households(before, after, edit tx, author)
@@ -178,210 +176,9 @@ pub State is saved_state.Stored {
 
   // These are proved too, and a release tests them on the rows that it starts with.
   fn invariants(before: State, after: State, edit checks: saved_state.Checks) {
-    State { offers, fund, .. } = after
-
-    kept_accepted = checks.keeps_rule(
-      "the fund's total of accepted repairs is right",
-      offers.total_change(before.offers, offer => offer.stage.accepted_cost().units)
-        == i128(fund.accepted.units) - i128(before.fund.accepted.units),
-    )
-    proved require kept_accepted
-
-    kept_held = checks.keeps_rule(
-      "the fund's total of held money is right",
-      offers.total_change(before.offers, offer => offer.stage.held_cost().units)
-        == i128(fund.held.units) - i128(before.fund.held.units),
-    )
-    proved require kept_held
-
-    kept_paid = checks.keeps_rule(
-      "the fund's total of what was paid on canceled repairs is right",
-      offers.total_change(before.offers, offer => offer.paid.units)
-        == i128(fund.paid.units) - i128(before.fund.paid.units),
-    )
-    proved require kept_paid
-
-    kept_within_budget = checks.keeps_rule(
-      "accepted, held and paid money never together exceed the budget",
-      fund == before.fund or fund.accepted + fund.held + fund.paid <= fund.budget,
-    )
-    proved require kept_within_budget
-
-    has_no_gaps = offers.all_changes(before.offers, (number, was, _) => {
-      was is not none or 1 <= number <= offers.size()
-    })
-
-    kept_numbering = checks.keeps_rule("offers are numbered from 1, with no gaps", has_no_gaps)
-    proved require kept_numbering
-
-    // The first of these is a step toward the second, which isn't proved of a start without it.
-    proved require if checks.have_passed() { has_no_gaps }
-    proved require if before.is_numbered_from_one() and checks.have_passed() {
-      after.is_numbered_from_one()
-    }
+    money_rules.guard_totals(before, after, edit checks)
+    ownership_rules.guard_numbering(before, after, edit checks)
   }
-}
-
-// Who makes an offer, and what stays theirs.
-fn guard_ownership(before: State, after: State, edit tx: saved_state.Tx, author: Author) {
-  State { offers, contacts, photos, .. } = after
-
-  kept_owner = tx.keeps_rule(
-    "an offer is made by its owner, and stays theirs",
-    offers.all_changes(before.offers, (_, was, now) => match (was, now) {
-      (none, some(made)) =>
-        made.owner_id == tx.user_id and made.stage is :submitted and made.paid == 0
-      (some(earlier), some(later)) => later.owner_id == earlier.owner_id
-      (_, none) => false
-    }),
-  )
-  proved require kept_owner
-
-  kept_bidders = tx.keeps_rule(
-    "an officer makes no offers",
-    not author.is_officer or offers.all_changes(before.offers, (_, was, _) => was is not none),
-  )
-  proved require kept_bidders
-
-  kept_numbers = tx.keeps_rule(
-    "a new offer takes the next number, and keeps the time that it was made",
-    offers.all_changes(before.offers, (number, was, now) => match was {
-      none => number == before.offers.size() + 1 and now?.made_at == tx.now
-      some(earlier) => now?.made_at == earlier.made_at
-    }),
-  )
-  proved require kept_numbers
-
-  // Ties are settled by number, so a later offer must never get ahead of an earlier one.
-  if not tx.skips_proof {
-    proved require if before.is_numbered_from_one() { new_offers_come_last(before, after) }
-  }
-
-  kept_contacts = tx.keeps_rule(
-    "only its owner changes an offer's address or phone number",
-    contacts.all_changes(before.contacts, (number, _, now) => {
-      now?.owner == tx.user_id and offers.get(number)?.owner_id == tx.user_id
-    }),
-  )
-  proved require kept_contacts
-
-  kept_photos = tx.keeps_rule(
-    "only its owner changes an offer's photos",
-    photos.all_changes(before.photos, ((number, _), _, now) => {
-      offers.get(number)?.owner_id == tx.user_id and (now is none or now?.owner == tx.user_id)
-    }),
-  )
-  proved require kept_photos
-}
-
-// How an offer that's already there may change.
-fn guard_steps(before: State, after: State, edit tx: saved_state.Tx, author: Author) {
-  State { offers, contacts, photos, .. } = after
-
-  kept_terms = tx.keeps_rule(
-    "only its owner changes an offer's terms, or adds months to it",
-    all_edits(before, after, (was, now) => offer_rules.respects_terms(was, now, author)),
-  )
-  proved require kept_terms
-
-  kept_checks = tx.keeps_rule(
-    "a checked estimate comes from another officer, and is for the offer as they checked it",
-    all_edits(before, after, (was, now) => offer_rules.respects_check(was, now, author)),
-  )
-  proved require kept_checks
-
-  kept_consent = tx.keeps_rule(
-    "a deal needs both the office and the owner",
-    all_edits(before, after, (was, now) => offer_rules.has_consent(was, now, author)),
-  )
-  proved require kept_consent
-
-  kept_estimates = tx.keeps_rule(
-    "no new deal is below its owner's estimate, unless they agreed to that figure",
-    all_edits(before, after, (was, now) => offer_rules.respects_estimate(was, now, author)),
-  )
-  proved require kept_estimates
-
-  kept_deals = tx.keeps_rule(
-    "what was accepted can only be canceled whole, by an officer",
-    all_edits(before, after, (was, now) => offer_rules.respects_deal(was, now, author)),
-  )
-  proved require kept_deals
-
-  kept_months_given = tx.keeps_rule(
-    "a deal whose months are over is never reopened",
-    all_edits(before, after, (was, now) => offer_rules.respects_months_given(was, now, tx.now)),
-  )
-  proved require kept_months_given
-
-  kept_nights = tx.keeps_rule(
-    "once an opening day is over, the nights change only by the owner's yes",
-    all_edits(before, after, (was, now) => offer_rules.respects_nights(was, now, author, tx.now)),
-  )
-  proved require kept_nights
-
-  kept_a_night = tx.keeps_rule(
-    "no officer sets or asks for an opening day whose months are already over",
-    all_edits(before, after, (was, now) => offer_rules.leaves_a_night(was, now, author, tx.now)),
-  )
-  proved require kept_a_night
-
-  kept_payments = tx.keeps_rule(
-    "what was paid is given once, on canceling, and is at most the repair's cost",
-    all_edits(before, after, (was, now) => offer_rules.respects_payment(was, now)),
-  )
-  proved require kept_payments
-
-  kept_closing = tx.keeps_rule(
-    "only its owner withdraws an offer, only another officer turns it down, and closing is final",
-    all_edits(before, after, (was, now) => offer_rules.respects_closing(was, now, author)),
-  )
-  proved require kept_closing
-
-  kept_progress = tx.keeps_rule(
-    "only its owner takes an offer's check away, and only the two sides end a counter",
-    all_edits(before, after, (was, now) => offer_rules.respects_progress(was, now, author)),
-  )
-  proved require kept_progress
-
-  kept_revisions = tx.keeps_rule(
-    "an offer's revision goes up whenever it changes",
-    all_edits(before, after, (was, now) => now.revision > was.revision),
-  )
-  proved require kept_revisions
-
-  kept_addresses = tx.keeps_rule(
-    "a new address has to be checked again, and is refused from a counter on",
-    contacts.all_changes(before.contacts, (number, was, now) => {
-      earlier = before.offers.get(number) else return true
-      address_in(now) == address_in(was)
-        or (offers.get(number) is some(later) and offer_rules.starts_over(earlier, later))
-    }),
-  )
-  proved require kept_addresses
-
-  kept_bids = tx.keeps_rule(
-    "an officer changes no offer's terms or address, except by agreeing to a counter on their own",
-    not author.is_officer
-      or (all_edits(before, after, (was, now) => offer_rules.keeps_bid(was, now))
-        and contacts.all_changes(
-          before.contacts,
-          (_, was, now) => address_in(now) == address_in(was),
-        )),
-  )
-  proved require kept_bids
-
-  kept_evidence = tx.keeps_rule(
-    "a photo is removed only before the check, and that raises the revision",
-    photos.all_changes(before.photos, ((number, _), was, _) => {
-      was is none
-        or (before.offers.get(number) is some(earlier)
-          and earlier.stage is :submitted
-          and offers.get(number) is some(later)
-          and later.revision > earlier.revision)
-    }),
-  )
-  proved require kept_evidence
 }
 
 // What each change has to add to the record.
@@ -718,31 +515,3 @@ fn all_resizings(
     rule(household, old_size, size, first)
   })
 }
-
-spec fn State.is_numbered_from_one(self) -> Bool {
-  every number: Int {
-    if @offers.row(number) is not none { 1 <= number <= @offers.size() }
-  }
-}
-
-pub proof fn a_new_state_is_numbered() { claim State {}.is_numbered_from_one() }
-
-spec fn new_offers_come_last(before: State, after: State) -> Bool {
-  every earlier: Int, later: Int {
-    if before.offers.row(earlier) is not none
-        and before.offers.row(later) is none
-        and after.offers.row(later) is not none {
-      earlier < later
-    }
-  }
-}
-
-// Whether `rule` allows each edit to an offer that was already there.
-fn all_edits(before: State, after: State, rule: fn(Offer, Offer) -> Bool) -> Bool {
-  after.offers.all_changes(before.offers, (_, was, now) => match (was, now) {
-    (some(earlier), some(later)) => rule(earlier, later)
-    else => true
-  })
-}
-
-fn address_in(stored: Private<Contact>?) -> Address? { inside(try stored).address }
