@@ -1,12 +1,81 @@
-// What `State.rules` asks of each new entry in an offer's history. These judge the code in
-// history.stet and offer.stet, so they're written apart from it and don't call it.
+// The saved rules for what each change has to add to an offer's history, or the budget's. These
+// judge the code in history.stet and offer.stet, so they're written apart from it and don't call
+// it.
+import server/saved_state
 import ../share/stage { Action, Deal, Stage }
-import ./common_rules { Author }
+import ./common_rules { Author, added_entry, inside }
 import ./offer { Offer }
-import ./state { Event, State }
+import ./state { BudgetChange, Event, State }
+
+pub fn guard(before: State, after: State, edit tx: saved_state.Tx, author: Author) {
+  State { offers, contacts, history, photos, fund, budget_changes, .. } = after
+
+  kept_recording = tx.keeps_rule(
+    "every change to an offer or the budget is recorded",
+    offers.all_changes(before.offers, (number, _, _) => {
+      history.count_under(number) > before.history.count_under(number)
+    })
+      and (fund.budget == before.fund.budget
+        or budget_changes.size() > before.budget_changes.size()),
+  )
+  proved require kept_recording
+
+  kept_record = tx.keeps_rule(
+    "the record is never rewritten",
+    history.all_old_rows(before.history, _ => false)
+      and budget_changes.all_old_rows(before.budget_changes, _ => false),
+  )
+  proved require kept_record
+
+  kept_side_recording = tx.keeps_rule(
+    "every change to an offer's address, phone number or photos is recorded as that",
+    contacts.all_changes(before.contacts, (number, _, _) => {
+      added_entry(before.history, after.history, number)?.what
+        is some(:made | :new_phone | :step(:revise))
+    })
+      and photos.all_changes(before.photos, ((number, _), _, now) => {
+        added_entry(before.history, after.history, number)?.what
+          == if now is none { :photo_removed } else { :photo_added }
+      }),
+  )
+  proved require kept_side_recording
+
+  kept_facts = tx.keeps_rule(
+    "an entry goes at the end of its owner's record, with the true author, time and figures",
+    history.all_changes(before.history, ((number, position), _, now) => {
+      now is some(stored)
+        and offers.get(number) is some(offer)
+        and stored.owner == offer.owner_id
+        and position == before.history.count_under(number)
+        and has_true_facts(inside(stored), offer, author, tx.now)
+    })
+      and budget_changes.all_changes(before.budget_changes, (position, _, now) => {
+        position == before.budget_changes.size()
+          and now == BudgetChange { at: tx.now, author_id: tx.user_id, budget: fund.budget }
+          and fund.budget != before.fund.budget
+      }),
+  )
+  proved require kept_facts
+
+  kept_naming = tx.keeps_rule(
+    "an entry names what happened, and is by the side that may do that",
+    history.all_changes(before.history, ((number, _), _, now) => {
+      now is some(stored) and names_the_change(inside(stored), number, before, after, author)
+    }),
+  )
+  proved require kept_naming
+
+  kept_reasons = tx.keeps_rule(
+    "turning down and canceling need a reason",
+    history.all_changes(before.history, (_, _, now) => {
+      now is some(stored) and gives_any_reason_due(inside(stored))
+    }),
+  )
+  proved require kept_reasons
+}
 
 // Whether the entry has this change's author and time, and the figures that it left.
-pub fn has_true_facts(event: Event, offer: Offer, author: Author, at: Moment) -> Bool {
+fn has_true_facts(event: Event, offer: Offer, author: Author, at: Moment) -> Bool {
   event.author_id == author.id
     and event.at == at
     and event.terms == offer.terms
@@ -15,7 +84,7 @@ pub fn has_true_facts(event: Event, offer: Offer, author: Author, at: Moment) ->
 }
 
 // Whether the entry names what this change did to the offer, and its author may do that.
-pub fn names_the_change(
+fn names_the_change(
   event: Event,
   number: Int,
   before: State,
@@ -77,6 +146,6 @@ fn may_take(action: Action, offer: Offer, author: Author) -> Bool {
   }
 }
 
-pub fn gives_any_reason_due(event: Event) -> Bool {
+fn gives_any_reason_due(event: Event) -> Bool {
   event.what is not :step(:turn_down | :cancel) or not event.note.is_blank()
 }

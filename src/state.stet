@@ -12,12 +12,13 @@ import ../share/stage { Stage }
 import ../share/terms { Contact, Paid, Terms }
 import ./common_rules { Author, added_entry, inside }
 import ./evidence_rules
-import ./household { Household, HouseholdEvent, Move, Particulars, the_office }
+import ./household { Household, HouseholdEvent, Move, Particulars }
+import ./household_rules
+import ./limit_rules
 import ./lodging { Stay }
 import ./money_rules
 import ./offer { Offer }
 import ./offer_rules
-import ./owner_limits { max_daily_changes, max_unread_per_owner, next_tally, unread_from }
 import ./ownership_rules
 import ./record_rules
 import ./roles { Role }
@@ -166,9 +167,9 @@ pub State is saved_state.Stored {
     ownership_rules.guard(before, after, edit tx, author)
     offer_rules.guard(before, after, edit tx, author)
     evidence_rules.guard(before, after, edit tx, author)
-    guard_record(before, after, edit tx, author)
-    guard_limits(before, after, edit tx)
-    guard_households(before, after, edit tx, author)
+    record_rules.guard(before, after, edit tx, author)
+    limit_rules.guard(before, after, edit tx)
+    household_rules.guard(before, after, edit tx, author)
     guard_stays(before, after, edit tx, author)
     guard_sizes(before, after, edit tx)
     guard_beds(before, after, edit tx)
@@ -179,153 +180,6 @@ pub State is saved_state.Stored {
     money_rules.guard_totals(before, after, edit checks)
     ownership_rules.guard_numbering(before, after, edit checks)
   }
-}
-
-// What each change has to add to the record.
-fn guard_record(before: State, after: State, edit tx: saved_state.Tx, author: Author) {
-  State { offers, contacts, history, photos, fund, budget_changes, .. } = after
-
-  kept_recording = tx.keeps_rule(
-    "every change to an offer or the budget is recorded",
-    offers.all_changes(before.offers, (number, _, _) => {
-      history.count_under(number) > before.history.count_under(number)
-    })
-      and (fund.budget == before.fund.budget
-        or budget_changes.size() > before.budget_changes.size()),
-  )
-  proved require kept_recording
-
-  kept_record = tx.keeps_rule(
-    "the record is never rewritten",
-    history.all_old_rows(before.history, _ => false)
-      and budget_changes.all_old_rows(before.budget_changes, _ => false),
-  )
-  proved require kept_record
-
-  kept_side_recording = tx.keeps_rule(
-    "every change to an offer's address, phone number or photos is recorded as that",
-    contacts.all_changes(before.contacts, (number, _, _) => {
-      added_entry(before.history, after.history, number)?.what
-        is some(:made | :new_phone | :step(:revise))
-    })
-      and photos.all_changes(before.photos, ((number, _), _, now) => {
-        added_entry(before.history, after.history, number)?.what
-          == if now is none { :photo_removed } else { :photo_added }
-      }),
-  )
-  proved require kept_side_recording
-
-  kept_facts = tx.keeps_rule(
-    "an entry goes at the end of its owner's record, with the true author, time and figures",
-    history.all_changes(before.history, ((number, position), _, now) => {
-      now is some(stored)
-        and offers.get(number) is some(offer)
-        and stored.owner == offer.owner_id
-        and position == before.history.count_under(number)
-        and record_rules.has_true_facts(inside(stored), offer, author, tx.now)
-    })
-      and budget_changes.all_changes(before.budget_changes, (position, _, now) => {
-        position == before.budget_changes.size()
-          and now == BudgetChange { at: tx.now, author_id: tx.user_id, budget: fund.budget }
-          and fund.budget != before.fund.budget
-      }),
-  )
-  proved require kept_facts
-
-  kept_naming = tx.keeps_rule(
-    "an entry names what happened, and is by the side that may do that",
-    history.all_changes(before.history, ((number, _), _, now) => {
-      now is some(stored)
-        and record_rules.names_the_change(inside(stored), number, before, after, author)
-    }),
-  )
-  proved require kept_naming
-
-  kept_reasons = tx.keeps_rule(
-    "turning down and canceling need a reason",
-    history.all_changes(before.history, (_, _, now) => {
-      now is some(stored) and record_rules.gives_any_reason_due(inside(stored))
-    }),
-  )
-  proved require kept_reasons
-}
-
-// Anyone can join, so one person mustn't be able to crowd out the rest.
-fn guard_limits(before: State, after: State, edit tx: saved_state.Tx) {
-  State { offers, history, unread, tallies, .. } = after
-
-  kept_counting = tx.keeps_rule(
-    "each entry by an owner counts toward their day's limit, unless it's an answer",
-    history.all_changes(before.history, (_, _, now) => {
-      now is some(stored)
-        and (stored.owner != tx.user_id
-          or inside(stored).what
-            is :step(:agree | :decline | :agree_opening | :decline_opening | :withdraw)
-          or tallies.get(tx.user_id) == next_tally(before, tx.user_id, tx.now))
-    }),
-  )
-  proved require kept_counting
-
-  kept_daily_limit = tx.keeps_rule(
-    "an owner's tally only goes up, and stops at the day's limit",
-    tallies.all_changes(before.tallies, (owner_id, _, now) => {
-      next = next_tally(before, owner_id, tx.now)
-      owner_id == tx.user_id and now == next and next.changes <= max_daily_changes
-    }),
-  )
-  proved require kept_daily_limit
-
-  has_room = unread.all_changes(before.unread, ((number, _), _, now) => {
-    now is none
-      or (offers.get(number) is some(offer)
-        and unread_from(after, offer.owner_id) <= max_unread_per_owner)
-  })
-
-  tx.guard_rule("one owner has only so many notes on the board", has_room)
-}
-
-// How a household may change, and what that has to add to its record.
-fn guard_households(before: State, after: State, edit tx: saved_state.Tx, author: Author) {
-  State { households, particulars, household_history, .. } = after
-
-  kept_households = tx.keeps_rule(
-    "a new household takes the next number, and none is deleted",
-    households.all_changes(before.households, (number, was, now) => {
-      now is not none and (was is not none or number == before.households.size() + 1)
-    }),
-  )
-  proved require kept_households
-
-  kept_particulars = tx.keeps_rule(
-    "a household's phone number and note belong to the office",
-    particulars.all_changes(before.particulars, (_, _, now) => now?.owner == the_office),
-  )
-  proved require kept_particulars
-
-  kept_recording = tx.keeps_rule(
-    "every change to a household is recorded",
-    households.all_changes(before.households, (number, _, _) => {
-      added_entry(before.household_history, household_history, number) is not none
-    })
-      and particulars.all_changes(before.particulars, (number, _, _) => {
-        added_entry(before.household_history, household_history, number) is not none
-      }),
-  )
-  proved require kept_recording
-
-  kept_record = tx.keeps_rule(
-    "a household's record is only added to, by an officer, with the true author and time",
-    household_history.all_changes(before.household_history, ((number, position), was, now) => {
-      author.is_officer
-        and was is none
-        and position == before.household_history.count_under(number)
-        and now is some(stored)
-        and stored.owner == the_office
-        and inside(stored).author_id == author.id
-        and inside(stored).at == tx.now
-    }),
-  )
-  proved require kept_record
 }
 
 // Who may change a stay, whose it is, and what that has to add to the record.
