@@ -4,8 +4,8 @@ import time
 import ../share/nights { Nights }
 import ../share/terms { Months }
 import ./access { Caller }
+import ./bed_rules
 import ./state { State }
-import ./stay_rules
 
 // This is for when the office sets the day or asks to. Stays then have to fit the nights that it
 // asked for, so an owner's yes needs no check.
@@ -17,7 +17,7 @@ pub fn check_keeps_stays(
   months: Months,
 ) {
   claim if succeeds {
-    every stay in db.stays_at(number) { stay_rules.is_in_months(stay, opens, months) }
+    every stay in db.stays_at(number) { bed_rules.is_in_months(stay, opens, months) }
   }
 
   nights = opens.map(day => Nights(day, months))

@@ -8,9 +8,10 @@ import ../share/profile { People }
 import ./household { Household }
 import ./household_history { HouseholdVersion }
 import ./lodging { Stay }
+import ./size_rules { sleeps_at }
 import ./state { State }
 import ./stay_history
-import ./stay_rules { sleeps_at }
+import ./stay_rules
 import ./stays
 
 // If any stay that would change is short of beds, final, or at the officer's own property, nothing
@@ -44,7 +45,7 @@ export mutation resize(
   prove every stay_key: (Int, Text), night: time.Date {
     (earlier, later) = (before.stays.row(stay_key), db.stays.row(stay_key))
     if earlier != later
-        and stay_rules.people_in(earlier, night) + stay_rules.people_in(later, night) > 0 {
+        and size_rules.people_in(earlier, night) + size_rules.people_in(later, night) > 0 {
       sleeps_at(before, number, stay_key.0, night) and sleeps_at(db, number, stay_key.0, night)
     }
   }
@@ -78,7 +79,7 @@ fn resize_stays(
           and not result.is_empty()
           and stays.may_change_at(db, tx, stay_key.0)
           and if was is some(stay) {
-            change = stay_rules.as_resized(stay, household.size, first)
+            change = size_rules.as_resized(stay, household.size, first)
             stay.household == number and result.has((stay_key.0, change))
           })
     }
@@ -109,7 +110,7 @@ fn resize_stays(
   claim if succeeds {
     every stay_key: (Int, Text), night: time.Date {
       (was, now) = (old db.stays.row(stay_key), db.stays.row(stay_key))
-      night >= first or stay_rules.people_in(now, night) == stay_rules.people_in(was, night)
+      night >= first or size_rules.people_in(now, night) == size_rules.people_in(was, night)
     }
   }
 

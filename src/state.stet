@@ -1,18 +1,18 @@
-// What the server saves, and the rules that it follows. Rows are held in memory, and each change is
-// synced to a log on disk before the reply is sent.
+// What the server saves, and the list of the rules that each change has to pass. Rows are held in
+// memory, and each change is synced to a log on disk before the reply is sent.
 import time
 import server/backend_uploads { SavedFile }
 import server/private_rows { Private }
 import server/saved_state
 import server/store
-import ../share/events { Happening, Note, SizedChange }
+import ../share/events { Happening, Note }
 import ../share/fund { Budget, Fund }
-import ../share/profile { People }
 import ../share/stage { Stage }
 import ../share/terms { Contact, Paid, Terms }
-import ./common_rules { Author, added_entry, inside }
+import ./bed_rules
+import ./common_rules { Author }
 import ./evidence_rules
-import ./household { Household, HouseholdEvent, Move, Particulars }
+import ./household { Household, HouseholdEvent, Particulars }
 import ./household_rules
 import ./limit_rules
 import ./lodging { Stay }
@@ -22,7 +22,8 @@ import ./offer_rules
 import ./ownership_rules
 import ./record_rules
 import ./roles { Role }
-import ./stay_rules { grown }
+import ./size_rules
+import ./stay_rules
 
 // A form shows the message that follows each `where`.
 pub type UserName = Text
@@ -170,9 +171,9 @@ pub State is saved_state.Stored {
     record_rules.guard(before, after, edit tx, author)
     limit_rules.guard(before, after, edit tx)
     household_rules.guard(before, after, edit tx, author)
-    guard_stays(before, after, edit tx, author)
-    guard_sizes(before, after, edit tx)
-    guard_beds(before, after, edit tx)
+    stay_rules.guard(before, after, edit tx, author)
+    size_rules.guard(before, after, edit tx)
+    bed_rules.guard(before, after, edit tx)
   }
 
   // These are proved too, and a release tests them on the rows that it starts with.
@@ -180,192 +181,4 @@ pub State is saved_state.Stored {
     money_rules.guard_totals(before, after, edit checks)
     ownership_rules.guard_numbering(before, after, edit checks)
   }
-}
-
-// Who may change a stay, whose it is, and what that has to add to the record.
-fn guard_stays(before: State, after: State, edit tx: saved_state.Tx, author: Author) {
-  State { offers, households, stays, .. } = after
-
-  kept_placers = tx.keeps_rule(
-    "only an officer who isn't its owner changes an offer's stays, and not once it's final",
-    stays.all_changes(before.stays, ((number, _), _, _) => {
-      offers.get(number) is some(offer)
-        and author.may_judge(offer)
-        and not stay_rules.is_final(offer, tx.now)
-    }),
-  )
-  proved require kept_placers
-
-  kept_sizes = tx.keeps_rule(
-    "a stay is for one household, and has its present size if it's added, resized or given nights",
-    stays.all_changes(before.stays, (_, was, now) => {
-      stay = grown(was, now) else return true
-      (was is none or was?.household == stay.household)
-        and households.get(stay.household)?.size == stay.people
-    }),
-  )
-  proved require kept_sizes
-
-  kept_closed = tx.keeps_rule(
-    "a closed household has no stay after its last night",
-    stays.all_changes(before.stays, (_, was, now) => {
-      stay = grown(was, now) else return true
-      households.get(stay.household) is some(household) and stay_rules.ends_in_time(stay, household)
-    })
-      and households.all_changes(before.households, (number, was, now) => {
-        household = now else return true
-        household.last_night == was?.last_night
-          or after.stays_of(number).all(row => stay_rules.ends_in_time(row.1, household))
-      }),
-  )
-  proved require kept_closed
-
-  kept_news = tx.keeps_rule(
-    "every change to a stay is in its offer's record",
-    all_listed(before, after, (number, household, change) => {
-      added_entry(before.history, after.history, number)?.what is some(:stays(news))
-        and news.changes.has(change)
-        and households.get(household)?.name == news.name
-    }),
-  )
-  proved require kept_news
-
-  kept_moves = tx.keeps_rule(
-    "every change to a stay is in its household's record",
-    all_listed(before, after, (number, household, change) => {
-      added_entry(before.household_history, after.household_history, household) is some(event)
-        and event.moves.has(Move { offer: number, what: change.what })
-    }),
-  )
-  proved require kept_moves
-}
-
-// Whether `is_listed` is true of each change to a stay, with its offer and its household. The later
-// part of a stay that's divided is listed as that stay's change.
-fn all_listed(before: State, after: State, is_listed: fn(Int, Int, SizedChange) -> Bool) -> Bool {
-  after.stays.all_changes(before.stays, ((number, _), was, now) => {
-    stay = (now else was) else return false
-    is_resized(before, after, stay.household)
-      or (stay_rules.as_recorded(was, now) is some(what)
-        and is_listed(number, stay.household, SizedChange { people: stay.people, what }))
-  })
-    and all_resizings(before, after, (household, _, size, first) => {
-      after.stays.all_changes(before.stays, ((number, _), was, _) => {
-        stay = was else return true
-        is_listed(number, household, stay_rules.as_resized(stay, size, first))
-      })
-    })
-}
-
-// What a change of size has to do, and what it has to leave alone.
-fn guard_sizes(before: State, after: State, edit tx: saved_state.Tx) {
-  State { households, stays, .. } = after
-
-  kept_resizing = tx.keeps_rule(
-    "a stay's size, or a placed household's, changes only by a recorded change of size",
-    stays.all_changes(before.stays, (_, was, now) => {
-      (some(earlier), some(later)) = (was, now) else return true
-      later.people == earlier.people or is_resized(before, after, later.household)
-    })
-      and households.all_changes(before.households, (number, was, now) => {
-        (some(earlier), some(later)) = (was, now) else return true
-        later.size == earlier.size
-          or after.stays_of(number).is_empty()
-          or is_resized(before, after, number)
-      }),
-  )
-  proved require kept_resizing
-
-  kept_new_size = tx.keeps_rule(
-    "a change of size is recorded with both sizes, and holds for every stay from its first night",
-    all_resizings(before, after, (household, old_size, size, first) => {
-      before.households.get(household)?.size == old_size
-        and households.get(household)?.size == size
-        and after.stays_of(household).all(row => row.1.nights.last < first or row.1.people == size)
-    }),
-  )
-  proved require kept_new_size
-
-  kept_places = tx.keeps_rule(
-    "a change of size never changes where a household sleeps, or on which nights",
-    all_resizings(before, after, (household, _, _, _) => {
-      stays.all_changes(before.stays, ((number, _), was, now) => {
-        (now else was)?.household == household
-          and stay_rules.has_nights_of(was, after, household, number)
-          and stay_rules.has_nights_of(now, before, household, number)
-      })
-    }),
-  )
-  proved require kept_places
-
-  kept_earlier_counts = tx.keeps_rule(
-    "a change of size never changes how many people are counted on an earlier night",
-    all_resizings(before, after, (_, _, _, first) => {
-      stays.all_changes(before.stays, (_, was, now) => {
-        stay_rules.counts_the_same_before(first, was, now)
-          and stay_rules.counts_the_same_before(first, now, was)
-      })
-    }),
-  )
-  proved require kept_earlier_counts
-}
-
-// Each stay that's added, resized or given more nights has to fit. An agreement's beds never
-// change, as `guard_steps` says, but its nights may.
-fn guard_beds(before: State, after: State, edit tx: saved_state.Tx) {
-  State { offers, stays, .. } = after
-
-  kept_nights = tx.keeps_rule(
-    "no stay is outside the agreed nights, or those that its owner is asked for",
-    stays.all_changes(before.stays, ((number, _), was, now) => {
-      stay = grown(was, now) else return true
-      offers.get(number) is some(offer) and stay_rules.is_in_agreed_nights(stay, offer)
-    })
-      and offers.all_changes(before.offers, (number, was, now) => {
-        (some(earlier), some(later)) = (was, now) else return true
-        after.stays_at(number).all(stay => {
-          stay_rules.is_in_agreed_nights(stay, later)
-            or not stay_rules.is_in_agreed_nights(stay, earlier)
-        })
-      }),
-  )
-  proved require kept_nights
-
-  kept_beds = tx.keeps_rule(
-    "on no night does an agreement hold more people than its beds",
-    stays.all_changes(before.stays, ((number, _), was, now) => {
-      stay = grown(was, now) else return true
-      offers.get(number) is some(offer) and stay_rules.has_beds(stay, after.stays_at(number), offer)
-    }),
-  )
-  proved require kept_beds
-
-  kept_apart = tx.keeps_rule(
-    "no household has two stays on one night",
-    stays.all_changes(before.stays, (stay_key, was, now) => {
-      stay = grown(was, now) else return true
-      after.stays_of(stay.household)
-        .all(row => row.0 == stay_key or stay_rules.are_apart(row.1, stay))
-    }),
-  )
-  proved require kept_apart
-}
-
-fn is_resized(before: State, after: State, household: Int) -> Bool {
-  added_entry(before.household_history, after.household_history, household)?.what
-    is some(:resized(_, _, _))
-}
-
-// Whether `rule` allows each change of size that this change recorded. It's given the household,
-// its old and new sizes and the first night.
-fn all_resizings(
-  before: State,
-  after: State,
-  rule: fn(Int, People, People, time.Date) -> Bool,
-) -> Bool {
-  after.household_history.all_changes(before.household_history, ((household, _), _, now) => {
-    stored = now else return true
-    :resized(old_size, size, first) = inside(stored).what else return true
-    rule(household, old_size, size, first)
-  })
 }

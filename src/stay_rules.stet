@@ -1,14 +1,87 @@
-// What `State.rules` asks of each change to a stay. These judge the code in lodging.stet,
-// stays.stet, closing.stet and resizing.stet, so they're written apart from it and don't call it.
+// The saved rules for who may change a stay, whose it is, and what that has to add to the record.
+// These judge the code in stays.stet, closing.stet, resizing.stet and stay_history.stet, so they're
+// written apart from it and don't call it.
 import time
+import server/saved_state
 import ../share/events { SizedChange, StayChange }
-import ../share/nights { Nights }
-import ../share/profile { People }
-import ../share/terms { Months }
-import ./household { Household }
+import ./common_rules { Author, added_entry }
+import ./household { Household, Move }
 import ./lodging { Stay }
 import ./offer { Offer }
+import ./size_rules { all_resizings, is_resized }
 import ./state { State }
+
+pub fn guard(before: State, after: State, edit tx: saved_state.Tx, author: Author) {
+  State { offers, households, stays, .. } = after
+
+  kept_placers = tx.keeps_rule(
+    "only an officer who isn't its owner changes an offer's stays, and not once it's final",
+    stays.all_changes(before.stays, ((number, _), _, _) => {
+      offers.get(number) is some(offer) and author.may_judge(offer) and not is_final(offer, tx.now)
+    }),
+  )
+  proved require kept_placers
+
+  kept_sizes = tx.keeps_rule(
+    "a stay is for one household, and has its present size if it's added, resized or given nights",
+    stays.all_changes(before.stays, (_, was, now) => {
+      stay = grown(was, now) else return true
+      (was is none or was?.household == stay.household)
+        and households.get(stay.household)?.size == stay.people
+    }),
+  )
+  proved require kept_sizes
+
+  kept_closed = tx.keeps_rule(
+    "a closed household has no stay after its last night",
+    stays.all_changes(before.stays, (_, was, now) => {
+      stay = grown(was, now) else return true
+      households.get(stay.household) is some(household) and ends_in_time(stay, household)
+    })
+      and households.all_changes(before.households, (number, was, now) => {
+        household = now else return true
+        household.last_night == was?.last_night
+          or after.stays_of(number).all(row => ends_in_time(row.1, household))
+      }),
+  )
+  proved require kept_closed
+
+  kept_news = tx.keeps_rule(
+    "every change to a stay is in its offer's record",
+    all_listed(before, after, (number, household, change) => {
+      added_entry(before.history, after.history, number)?.what is some(:stays(news))
+        and news.changes.has(change)
+        and households.get(household)?.name == news.name
+    }),
+  )
+  proved require kept_news
+
+  kept_moves = tx.keeps_rule(
+    "every change to a stay is in its household's record",
+    all_listed(before, after, (number, household, change) => {
+      added_entry(before.household_history, after.household_history, household) is some(event)
+        and event.moves.has(Move { offer: number, what: change.what })
+    }),
+  )
+  proved require kept_moves
+}
+
+// Whether `is_listed` is true of each change to a stay, with its offer and its household. The later
+// part of a stay that's divided is listed as that stay's change.
+fn all_listed(before: State, after: State, is_listed: fn(Int, Int, SizedChange) -> Bool) -> Bool {
+  after.stays.all_changes(before.stays, ((number, _), was, now) => {
+    stay = (now else was) else return false
+    is_resized(before, after, stay.household)
+      or (as_recorded(was, now) is some(what)
+        and is_listed(number, stay.household, SizedChange { people: stay.people, what }))
+  })
+    and all_resizings(before, after, (household, _, size, first) => {
+      after.stays.all_changes(before.stays, ((number, _), was, _) => {
+        stay = was else return true
+        is_listed(number, household, size_rules.as_resized(stay, size, first))
+      })
+    })
+}
 
 // The stay that a change leaves, unless it only gave up nights, which can crowd nobody.
 pub fn grown(was: Stay?, now: Stay?) -> Stay? {
@@ -30,79 +103,9 @@ pub fn is_final(offer: Offer, at: Moment) -> Bool {
   free_from <= time.date(at - 12h)
 }
 
-// Whether the stay is within the agreed nights, whatever the owner answers to a waiting request.
-pub fn is_in_agreed_nights(stay: Stay, offer: Offer) -> Bool {
-  offer.stage is :accepted(deal)
-    and is_in_months(stay, deal.opens, offer.terms.months)
-    and (deal.request is none or is_in_months(stay, deal.request?.opens, offer.terms.months))
-}
-
-pub fn is_in_months(stay: Stay, opens: time.Date?, months: Months) -> Bool {
-  opens is some(day)
-    and day <= stay.nights.first
-    and day.plus_months(months) is some(free_from)
-    and stay.nights.last < free_from
-}
-
-// Counts everyone at the offer, on each of the stay's nights.
-pub fn has_beds(stay: Stay, everyone: [Stay], offer: Offer) -> Bool {
-  stay.nights.first.through(stay.nights.last)
-    .all(night => people_on(night, everyone) <= offer.terms.beds)
-}
-
-fn people_on(night: time.Date, stays: [Stay]) -> Int {
-  stays.sum(stay => if stay.nights.first <= night <= stay.nights.last { stay.people } else { 0 })
-}
-
-pub fn are_apart(a: Stay, b: Stay) -> Bool {
-  a.nights.last < b.nights.first or b.nights.last < a.nights.first
-}
-
-pub fn ends_in_time(stay: Stay, household: Household) -> Bool {
+fn ends_in_time(stay: Stay, household: Household) -> Bool {
   last_night = household.last_night else return true
   stay.nights.last <= last_night
-}
-
-// Whether the household sleeps at that offer on each of the stay's nights.
-pub fn has_nights_of(stay: Stay?, db: State, household: Int, offer: Int) -> Bool {
-  claim result == every night: time.Date {
-    if people_in(stay, night) > 0 { sleeps_at(db, household, offer, night) }
-  }
-
-  nights = stay?.nights else return true
-  theirs = db.stays_at(offer).filter(other => other.household == household)
-  nights.first.through(nights.last)
-    .all(night => theirs.any(other => other.nights.first <= night <= other.nights.last))
-}
-
-pub spec fn sleeps_at(db: State, household: Int, offer: Int, night: time.Date) -> Bool {
-  opaque
-
-  any stay_key: (Int, Text) {
-    stay_key.0 == offer
-      and db.stays.row(stay_key) is some(stay)
-      and stay.household == household
-      and stay.nights.first <= night <= stay.nights.last
-  }
-}
-
-// Whether `other` has as many people as `stay`, on each of its nights before `first`.
-pub fn counts_the_same_before(first: time.Date, stay: Stay?, other: Stay?) -> Bool {
-  claim result == every night: time.Date {
-    if night < first and people_in(stay, night) > 0 {
-      people_in(other, night) == people_in(stay, night)
-    }
-  }
-
-  Stay { people, nights, .. } = stay else return true
-  nights.first.through(nights.last).all(night => {
-    night >= first
-      or (other is some(it) and it.people == people and it.nights.first <= night <= it.nights.last)
-  })
-}
-
-pub spec fn people_in(stay: Stay?, night: time.Date) -> Int {
-  if stay is some(it) and it.nights.first <= night <= it.nights.last { it.people } else { 0 }
 }
 
 // What the record has to say of the change.
@@ -113,17 +116,4 @@ pub fn as_recorded(was: Stay?, now: Stay?) -> StayChange? {
     (some(earlier), none) => :removed(earlier.nights)
     (none, none) => none
   }
-}
-
-// The same, for a stay that takes a new size from the night of `first`.
-pub fn as_resized(was: Stay, size: People, first: time.Date) -> SizedChange {
-  claim never panics
-
-  nights = if was.nights.first < first {
-    Nights { first, last: was.nights.last }
-  } else {
-    was.nights
-  }
-
-  SizedChange { people: size, what: :resized(nights, was.people, size) }
 }

@@ -6,6 +6,7 @@ import server/backend { Staff, Tx }
 import ../share/events { SizedChange }
 import ../share/nights { Nights, in_words }
 import ./access
+import ./bed_rules
 import ./household { Household }
 import ./household_history { HouseholdVersion }
 import ./lodging { Lodging, Stay }
@@ -146,18 +147,18 @@ pub fn check_fits(db: State, number: Int, id: Str, stay: Stay, offer: Offer, hou
     fail calls.invalid(stay_refusals.explain(obstacle, lodging, guests, offer, household))
   }
 
-  prove stay_rules.has_beds(stay, guests, offer)
+  prove bed_rules.has_beds(stay, guests, offer)
 }
 
 // What the saved rules ask of it.
 pub spec fn fits(db: State, number: Int, id: Str, stay: Stay, offer: Offer) -> Bool {
   opaque
 
-  stay_rules.is_in_agreed_nights(stay, offer)
-    and stay_rules.has_beds(stay, db.stays_at(number), offer)
+  bed_rules.is_in_agreed_nights(stay, offer)
+    and bed_rules.has_beds(stay, db.stays_at(number), offer)
     and every other_key: (Int, Text) {
       if db.stays.row(other_key) is some(other) and other.household == stay.household {
-        other_key == (number, id) or stay_rules.are_apart(other, stay)
+        other_key == (number, id) or bed_rules.are_apart(other, stay)
       }
     }
 }
