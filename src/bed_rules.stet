@@ -14,12 +14,12 @@ pub fn guard(before: State, after: State, edit tx: saved_state.Tx) {
 
   kept_nights = tx.keeps_rule(
     "no stay is outside the agreed nights, or those that its owner is asked for",
-    stays.all_changes(before.stays, ((number, _), was, now) => {
-      stay = grown(was, now) else return true
+    stays.all_changes(before.stays, ((number, _), was, next) => {
+      stay = grown(was, next) else return true
       offers.get(number) is some(offer) and is_in_agreed_nights(stay, offer)
     })
-      and offers.all_changes(before.offers, (number, was, now) => {
-        (some(earlier), some(later)) = (was, now) else return true
+      and offers.all_changes(before.offers, (number, was, next) => {
+        (some(earlier), some(later)) = (was, next) else return true
         after.stays_at(number).all(stay => {
           is_in_agreed_nights(stay, later) or not is_in_agreed_nights(stay, earlier)
         })
@@ -29,8 +29,8 @@ pub fn guard(before: State, after: State, edit tx: saved_state.Tx) {
 
   kept_beds = tx.keeps_rule(
     "on no night does an agreement hold more people than its beds",
-    stays.all_changes(before.stays, ((number, _), was, now) => {
-      stay = grown(was, now) else return true
+    stays.all_changes(before.stays, ((number, _), was, next) => {
+      stay = grown(was, next) else return true
       offers.get(number) is some(offer) and has_beds(stay, after.stays_at(number), offer)
     }),
   )
@@ -38,8 +38,8 @@ pub fn guard(before: State, after: State, edit tx: saved_state.Tx) {
 
   kept_apart = tx.keeps_rule(
     "no household has two stays on one night",
-    stays.all_changes(before.stays, (stay_key, was, now) => {
-      stay = grown(was, now) else return true
+    stays.all_changes(before.stays, (stay_key, was, next) => {
+      stay = grown(was, next) else return true
       after.stays_of(stay.household).all(row => row.0 == stay_key or are_apart(row.1, stay))
     }),
   )

@@ -28,7 +28,7 @@ pub fn added_entry<T: store.Row + Copy + Owned>(
 
 // Whether `rule` allows each edit to an offer that was already there.
 pub fn all_edits(before: State, after: State, rule: fn(Offer, Offer) -> Bool) -> Bool {
-  after.offers.all_changes(before.offers, (_, was, now) => match (was, now) {
+  after.offers.all_changes(before.offers, (_, was, next) => match (was, next) {
     (some(earlier), some(later)) => rule(earlier, later)
     else => true
   })

@@ -283,11 +283,11 @@ fn take_step(owner: TestClient, colleague: TestClient, number: Int, action: Acti
   match action {
     :revise => {
       was = owner.send(Server.offer_page.get(number)).details
-      now = details(
+      next = details(
         terms: terms.Terms { ..was.terms, beds: fresh, months: fresh },
         address: was.contact.address,
       )
-      _ = owner.send(Server.offers.revise(number, calls.Edit.of(was, now)))
+      _ = owner.send(Server.offers.revise(number, calls.Edit.of(was, next)))
     }
     :check_estimate =>
       colleague.send(Server.decisions.check_estimate(version, Money.units(100_000 * fresh)))

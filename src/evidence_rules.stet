@@ -13,9 +13,9 @@ pub fn guard(before: State, after: State, edit tx: saved_state.Tx, author: Autho
 
   kept_addresses = tx.keeps_rule(
     "a new address has to be checked again, and is refused from a counter on",
-    contacts.all_changes(before.contacts, (number, was, now) => {
+    contacts.all_changes(before.contacts, (number, was, next) => {
       earlier = before.offers.get(number) else return true
-      address_in(now) == address_in(was)
+      address_in(next) == address_in(was)
         or (offers.get(number) is some(later) and starts_over(earlier, later))
     }),
   )
@@ -24,10 +24,10 @@ pub fn guard(before: State, after: State, edit tx: saved_state.Tx, author: Autho
   kept_bids = tx.keeps_rule(
     "an officer changes no offer's terms or address, except by agreeing to a counter on their own",
     not author.is_officer
-      or (all_edits(before, after, (was, now) => offer_rules.keeps_bid(was, now))
+      or (all_edits(before, after, (was, next) => offer_rules.keeps_bid(was, next))
         and contacts.all_changes(
           before.contacts,
-          (_, was, now) => address_in(now) == address_in(was),
+          (_, was, next) => address_in(next) == address_in(was),
         )),
   )
   proved require kept_bids
@@ -46,8 +46,10 @@ pub fn guard(before: State, after: State, edit tx: saved_state.Tx, author: Autho
 }
 
 // What a new address has to do to the offer, since the check was of another building.
-fn starts_over(was: Offer, now: Offer) -> Bool {
-  was.stage is :submitted | :checked(_) and now.stage is :submitted and now.revision > was.revision
+fn starts_over(was: Offer, next: Offer) -> Bool {
+  was.stage is :submitted | :checked(_)
+    and next.stage is :submitted
+    and next.revision > was.revision
 }
 
 fn address_in(stored: Private<Contact>?) -> Address? { inside(try stored).address }

@@ -9,15 +9,15 @@ pub fn guard(before: State, after: State, edit tx: saved_state.Tx, author: Autho
 
   kept_households = tx.keeps_rule(
     "a new household takes the next number, and none is deleted",
-    households.all_changes(before.households, (number, was, now) => {
-      now is not none and (was is not none or number == before.households.size() + 1)
+    households.all_changes(before.households, (number, was, next) => {
+      next is not none and (was is not none or number == before.households.size() + 1)
     }),
   )
   proved require kept_households
 
   kept_particulars = tx.keeps_rule(
     "a household's phone number and note belong to the office",
-    particulars.all_changes(before.particulars, (_, _, now) => now?.owner == the_office),
+    particulars.all_changes(before.particulars, (_, _, next) => next?.owner == the_office),
   )
   proved require kept_particulars
 
@@ -34,11 +34,11 @@ pub fn guard(before: State, after: State, edit tx: saved_state.Tx, author: Autho
 
   kept_record = tx.keeps_rule(
     "a household's record is only added to, by an officer, with the true author and time",
-    household_history.all_changes(before.household_history, ((number, position), was, now) => {
+    household_history.all_changes(before.household_history, ((number, position), was, next) => {
       author.is_officer
         and was is none
         and position == before.household_history.count_under(number)
-        and now is some(stored)
+        and next is some(stored)
         and stored.owner == the_office
         and inside(stored).author_id == author.id
         and inside(stored).at == tx.now

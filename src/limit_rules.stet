@@ -9,8 +9,8 @@ pub fn guard(before: State, after: State, edit tx: saved_state.Tx) {
 
   kept_counting = tx.keeps_rule(
     "each entry by an owner counts toward their day's limit, unless it's an answer",
-    history.all_changes(before.history, (_, _, now) => {
-      now is some(stored)
+    history.all_changes(before.history, (_, _, next) => {
+      next is some(stored)
         and (stored.owner != tx.user_id
           or inside(stored).what
             is :step(:agree | :decline | :agree_opening | :decline_opening | :withdraw)
@@ -21,15 +21,15 @@ pub fn guard(before: State, after: State, edit tx: saved_state.Tx) {
 
   kept_daily_limit = tx.keeps_rule(
     "an owner's tally only goes up, and stops at the day's limit",
-    tallies.all_changes(before.tallies, (owner_id, _, now) => {
-      next = next_tally(before, owner_id, tx.now)
-      owner_id == tx.user_id and now == next and next.changes <= max_daily_changes
+    tallies.all_changes(before.tallies, (owner_id, _, next) => {
+      expected = next_tally(before, owner_id, tx.now)
+      owner_id == tx.user_id and next == expected and expected.changes <= max_daily_changes
     }),
   )
   proved require kept_daily_limit
 
-  has_room = unread.all_changes(before.unread, ((number, _), _, now) => {
-    now is none
+  has_room = unread.all_changes(before.unread, ((number, _), _, next) => {
+    next is none
       or (offers.get(number) is some(offer)
         and unread_from(after, offer.owner_id) <= max_unread_per_owner)
   })

@@ -96,8 +96,8 @@ test "only its owner says yes to a request, and only to the day that it asks for
   from = asking("1969-12-01", asked)
   expect move(each(ann, promoted_ann), from, opening_on(asked), called: :agree_opening) == saved
   expect move(olga, from, opening_on(asked), called: :agree_opening) == owners_yes
-  for (was, now) in [(from, opening_on("1970-03-01")), (opening_on("1969-12-01"), from)] {
-    expect move(ann, was, now) == "what was accepted can only be canceled whole, by an officer"
+  for (was, next) in [(from, opening_on("1970-03-01")), (opening_on("1969-12-01"), from)] {
+    expect move(ann, was, next) == "what was accepted can only be canceled whole, by an officer"
   }
 }
 

@@ -8,7 +8,7 @@ pub fn guard(before: State, after: State, edit tx: saved_state.Tx, author: Autho
 
   kept_owner = tx.keeps_rule(
     "an offer is made by its owner, and stays theirs",
-    offers.all_changes(before.offers, (_, was, now) => match (was, now) {
+    offers.all_changes(before.offers, (_, was, next) => match (was, next) {
       (none, some(made)) =>
         made.owner_id == tx.user_id and made.stage is :submitted and made.paid == 0
       (some(earlier), some(later)) => later.owner_id == earlier.owner_id
@@ -25,9 +25,9 @@ pub fn guard(before: State, after: State, edit tx: saved_state.Tx, author: Autho
 
   kept_numbers = tx.keeps_rule(
     "a new offer takes the next number, and keeps the time that it was made",
-    offers.all_changes(before.offers, (number, was, now) => match was {
-      none => number == before.offers.size() + 1 and now?.made_at == tx.now
-      some(earlier) => now?.made_at == earlier.made_at
+    offers.all_changes(before.offers, (number, was, next) => match was {
+      none => number == before.offers.size() + 1 and next?.made_at == tx.now
+      some(earlier) => next?.made_at == earlier.made_at
     }),
   )
   proved require kept_numbers
@@ -39,16 +39,16 @@ pub fn guard(before: State, after: State, edit tx: saved_state.Tx, author: Autho
 
   kept_contacts = tx.keeps_rule(
     "only its owner changes an offer's address or phone number",
-    contacts.all_changes(before.contacts, (number, _, now) => {
-      now?.owner == tx.user_id and offers.get(number)?.owner_id == tx.user_id
+    contacts.all_changes(before.contacts, (number, _, next) => {
+      next?.owner == tx.user_id and offers.get(number)?.owner_id == tx.user_id
     }),
   )
   proved require kept_contacts
 
   kept_photos = tx.keeps_rule(
     "only its owner changes an offer's photos",
-    photos.all_changes(before.photos, ((number, _), _, now) => {
-      offers.get(number)?.owner_id == tx.user_id and (now is none or now?.owner == tx.user_id)
+    photos.all_changes(before.photos, ((number, _), _, next) => {
+      offers.get(number)?.owner_id == tx.user_id and (next is none or next?.owner == tx.user_id)
     }),
   )
   proved require kept_photos

@@ -33,25 +33,25 @@ pub fn guard(before: State, after: State, edit tx: saved_state.Tx, author: Autho
       added_entry(before.history, after.history, number)?.what
         is some(:made | :new_phone | :step(:revise))
     })
-      and photos.all_changes(before.photos, ((number, _), _, now) => {
+      and photos.all_changes(before.photos, ((number, _), _, next) => {
         added_entry(before.history, after.history, number)?.what
-          == if now is none { :photo_removed } else { :photo_added }
+          == if next is none { :photo_removed } else { :photo_added }
       }),
   )
   proved require kept_side_recording
 
   kept_facts = tx.keeps_rule(
     "an entry goes at the end of its owner's record, with the true author, time and figures",
-    history.all_changes(before.history, ((number, position), _, now) => {
-      now is some(stored)
+    history.all_changes(before.history, ((number, position), _, next) => {
+      next is some(stored)
         and offers.get(number) is some(offer)
         and stored.owner == offer.owner_id
         and position == before.history.count_under(number)
         and has_true_facts(inside(stored), offer, author, tx.now)
     })
-      and budget_changes.all_changes(before.budget_changes, (position, _, now) => {
+      and budget_changes.all_changes(before.budget_changes, (position, _, next) => {
         position == before.budget_changes.size()
-          and now == BudgetChange { at: tx.now, author_id: tx.user_id, budget: fund.budget }
+          and next == BudgetChange { at: tx.now, author_id: tx.user_id, budget: fund.budget }
           and fund.budget != before.fund.budget
       }),
   )
@@ -59,16 +59,16 @@ pub fn guard(before: State, after: State, edit tx: saved_state.Tx, author: Autho
 
   kept_naming = tx.keeps_rule(
     "an entry names what happened, and is by the side that may do that",
-    history.all_changes(before.history, ((number, _), _, now) => {
-      now is some(stored) and names_the_change(inside(stored), number, before, after, author)
+    history.all_changes(before.history, ((number, _), _, next) => {
+      next is some(stored) and names_the_change(inside(stored), number, before, after, author)
     }),
   )
   proved require kept_naming
 
   kept_reasons = tx.keeps_rule(
     "turning down and canceling need a reason",
-    history.all_changes(before.history, (_, _, now) => {
-      now is some(stored) and gives_any_reason_due(inside(stored))
+    history.all_changes(before.history, (_, _, next) => {
+      next is some(stored) and gives_any_reason_due(inside(stored))
     }),
   )
   proved require kept_reasons
@@ -91,47 +91,47 @@ fn names_the_change(
   after: State,
   author: Author,
 ) -> Bool {
-  now = after.offers.get(number) else return false
+  next = after.offers.get(number) else return false
   was = before.offers.get(number) else return event.what is :made
   (had_photos, photos) = (before.photos.count_under(number), after.photos.count_under(number))
   match event.what {
     :made => false
     :step(action) =>
-      is_step(action, was.stage, now.stage, event.at) and may_take(action, was, author)
-    :message => now == was and (author.owns(was) or author.may_judge(was))
-    :new_phone => now == was and after.contacts.get(number) != before.contacts.get(number)
-    :photo_added => now == was and photos > had_photos
-    :photo_removed => now.terms == was.terms and now.stage == was.stage and photos < had_photos
-    :stays(_) => now == was and author.may_judge(was)
+      is_step(action, was.stage, next.stage, event.at) and may_take(action, was, author)
+    :message => next == was and (author.owns(was) or author.may_judge(was))
+    :new_phone => next == was and after.contacts.get(number) != before.contacts.get(number)
+    :photo_added => next == was and photos > had_photos
+    :photo_removed => next.terms == was.terms and next.stage == was.stage and photos < had_photos
+    :stays(_) => next == was and author.may_judge(was)
   }
 }
 
-fn is_step(action: Action, was: Stage, now: Stage, at: Moment) -> Bool {
+fn is_step(action: Action, was: Stage, next: Stage, at: Moment) -> Bool {
   match action {
-    :revise => was is :submitted | :checked(_) and now is :submitted
-    :check_estimate => was is :submitted | :checked(_) and now is :checked(_)
-    :counter => was is :checked(_) and now is :countered(_, _)
-    :decline | :take_back => was is :countered(_, _) and now is :checked(_)
-    :accept => was is :checked(cost) and now == :accepted(Deal { cost, made_at: at })
-    :agree => was is :countered(cost, _) and now == :accepted(Deal { cost, made_at: at })
+    :revise => was is :submitted | :checked(_) and next is :submitted
+    :check_estimate => was is :submitted | :checked(_) and next is :checked(_)
+    :counter => was is :checked(_) and next is :countered(_, _)
+    :decline | :take_back => was is :countered(_, _) and next is :checked(_)
+    :accept => was is :checked(cost) and next == :accepted(Deal { cost, made_at: at })
+    :agree => was is :countered(cost, _) and next == :accepted(Deal { cost, made_at: at })
     :set_opening => was is :accepted(deal)
       and deal.request is none
-      and now is :accepted(kept)
+      and next is :accepted(kept)
       and kept == Deal { ..deal, opens: kept.opens }
     :request_opening => was is :accepted(deal)
       and deal.request is none
-      and now is :accepted(kept)
+      and next is :accepted(kept)
       and kept.request is not none
       and kept == Deal { ..deal, request: kept.request }
     :agree_opening => was is :accepted(deal)
       and deal.request is some(asked)
-      and now == :accepted(Deal { ..deal, opens: asked.opens, request: none })
+      and next == :accepted(Deal { ..deal, opens: asked.opens, request: none })
     :decline_opening | :take_back_opening => was is :accepted(deal)
       and deal.request is not none
-      and now == :accepted(Deal { ..deal, request: none })
-    :withdraw => now is :withdrawn and was != now
-    :turn_down => now is :turned_down and was != now
-    :cancel => now is :canceled and was != now
+      and next == :accepted(Deal { ..deal, request: none })
+    :withdraw => next is :withdrawn and was != next
+    :turn_down => next is :turned_down and was != next
+    :cancel => next is :canceled and was != next
   }
 }
 

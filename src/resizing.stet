@@ -73,9 +73,9 @@ fn resize_stays(
   // Only this household's stays change, where the officer may change them, and each is reported.
   claim if succeeds {
     every stay_key: (Int, Text) {
-      (was, now) = (old db.stays.row(stay_key), db.stays.row(stay_key))
-      was == now
-        or (now?.household == number
+      (was, next) = (old db.stays.row(stay_key), db.stays.row(stay_key))
+      was == next
+        or (next?.household == number
           and not result.is_empty()
           and stays.may_change_at(db, tx, stay_key.0)
           and if was is some(stay) {
@@ -109,8 +109,8 @@ fn resize_stays(
 
   claim if succeeds {
     every stay_key: (Int, Text), night: time.Date {
-      (was, now) = (old db.stays.row(stay_key), db.stays.row(stay_key))
-      night >= first or size_rules.people_in(now, night) == size_rules.people_in(was, night)
+      (was, next) = (old db.stays.row(stay_key), db.stays.row(stay_key))
+      night >= first or size_rules.people_in(next, night) == size_rules.people_in(was, night)
     }
   }
 
@@ -126,9 +126,9 @@ fn resize_stays(
   prove every (_, stay) in affected { stay.household == number }
   prove every (_, stay) in resized { stay.household == number and stay.people == size }
   prove every stay_key: (Int, Text) {
-    (was, now) = (before.stays.row(stay_key), db.stays.row(stay_key))
-    was == now
-      or (now is some(stay)
+    (was, next) = (before.stays.row(stay_key), db.stays.row(stay_key))
+    was == next
+      or (next is some(stay)
         and if was is some(whole) {
           affected.has((stay_key, whole)) and stay.household == whole.household
         } else {
@@ -158,9 +158,9 @@ fn resize_stays(
   prove every stay_key: (Int, Text), night: time.Date {
     if before.stays.row(stay_key) is some(was) and was.nights.has(night) {
       (affected.has((stay_key, was)) and first <= night)
-        or (db.stays.row(stay_key) is some(now)
-          and now.household == was.household
-          and now.nights.has(night))
+        or (db.stays.row(stay_key) is some(next)
+          and next.household == was.household
+          and next.nights.has(night))
     }
   }
 
@@ -218,11 +218,12 @@ spec fn has_resized(
   (every stay_key: (Int, Text) {
     match (before.stays.row(stay_key), after.stays.row(stay_key)) {
       (none, none) => true
-      (none, some(now)) => resized.has((stay_key, now))
+      (none, some(next)) => resized.has((stay_key, next))
       (some(_), none) => false
-      (some(was), some(now)) if not affected.has((stay_key, was)) => now == was
-      (some(was), some(now)) if was.nights.first < first => now == earlier_part(was, first)
-      (some(was), some(now)) => now == later_part(was, size, first) and resized.has((stay_key, now))
+      (some(was), some(next)) if not affected.has((stay_key, was)) => next == was
+      (some(was), some(next)) if was.nights.first < first => next == earlier_part(was, first)
+      (some(was), some(next)) =>
+        next == later_part(was, size, first) and resized.has((stay_key, next))
     }
   })
     and (every (stay_key, was) in affected {

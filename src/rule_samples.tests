@@ -219,12 +219,12 @@ pub fn Change.note(edit self, household: Int, what: Milestone = :moved, moves: L
 }
 
 // Saves or removes a stay, and records that truly.
-pub fn Change.set(edit self, number: Int, id: Str, now: Stay?) {
+pub fn Change.set(edit self, number: Int, id: Str, next: Stay?) {
   was = @db.stays.get((number, id))
-  what = stay_rules.as_recorded(was, now) else panic("there's a stay")
-  Stay { household, people, .. } = (now else was) else panic("there's a stay")
+  what = stay_rules.as_recorded(was, next) else panic("there's a stay")
+  Stay { household, people, .. } = (next else was) else panic("there's a stay")
   name = @db.households.get(household)?.name else panic("there are four")
-  if now is some(later) {
+  if next is some(later) {
     @db.stays.put((number, id), later)
   } else {
     @db.stays.remove((number, id))

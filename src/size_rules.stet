@@ -14,12 +14,12 @@ pub fn guard(before: State, after: State, edit tx: saved_state.Tx) {
 
   kept_resizing = tx.keeps_rule(
     "a stay's size, or a placed household's, changes only by a recorded change of size",
-    stays.all_changes(before.stays, (_, was, now) => {
-      (some(earlier), some(later)) = (was, now) else return true
+    stays.all_changes(before.stays, (_, was, next) => {
+      (some(earlier), some(later)) = (was, next) else return true
       later.people == earlier.people or is_resized(before, after, later.household)
     })
-      and households.all_changes(before.households, (number, was, now) => {
-        (some(earlier), some(later)) = (was, now) else return true
+      and households.all_changes(before.households, (number, was, next) => {
+        (some(earlier), some(later)) = (was, next) else return true
         later.size == earlier.size
           or after.stays_of(number).is_empty()
           or is_resized(before, after, number)
@@ -40,10 +40,10 @@ pub fn guard(before: State, after: State, edit tx: saved_state.Tx) {
   kept_places = tx.keeps_rule(
     "a change of size never changes where a household sleeps, or on which nights",
     all_resizings(before, after, (household, _, _, _) => {
-      stays.all_changes(before.stays, ((number, _), was, now) => {
-        (now else was)?.household == household
+      stays.all_changes(before.stays, ((number, _), was, next) => {
+        (next else was)?.household == household
           and has_nights_of(was, after, household, number)
-          and has_nights_of(now, before, household, number)
+          and has_nights_of(next, before, household, number)
       })
     }),
   )
@@ -52,8 +52,8 @@ pub fn guard(before: State, after: State, edit tx: saved_state.Tx) {
   kept_earlier_counts = tx.keeps_rule(
     "a change of size never changes how many people are counted on an earlier night",
     all_resizings(before, after, (_, _, _, first) => {
-      stays.all_changes(before.stays, (_, was, now) => {
-        counts_the_same_before(first, was, now) and counts_the_same_before(first, now, was)
+      stays.all_changes(before.stays, (_, was, next) => {
+        counts_the_same_before(first, was, next) and counts_the_same_before(first, next, was)
       })
     }),
   )
@@ -72,8 +72,8 @@ pub fn all_resizings(
   after: State,
   rule: fn(Int, People, People, time.Date) -> Bool,
 ) -> Bool {
-  after.household_history.all_changes(before.household_history, ((household, _), _, now) => {
-    stored = now else return true
+  after.household_history.all_changes(before.household_history, ((household, _), _, next) => {
+    stored = next else return true
     :resized(old_size, size, first) = inside(stored).what else return true
     rule(household, old_size, size, first)
   })

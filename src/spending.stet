@@ -4,20 +4,20 @@ import ../share/fund { Budget, Fund }
 import ../share/terms { dollars }
 import ./offer { Offer }
 
-// Returns the fund after one offer has changed from `was` to `now`.
-pub fn after_move(fund: Fund, was: Offer, now: Offer) -> Fund {
+// Returns the fund after one offer has changed from `was` to `next`.
+pub fn after_move(fund: Fund, was: Offer, next: Offer) -> Fund {
   // The rules would all hold if every step were refused, so this says exactly when one goes ahead.
   // An owner's yes only turns held money into accepted money, so it always does.
   claim succeeds
-    == (now.stage.accepted_cost() + now.stage.held_cost() + now.paid
+    == (next.stage.accepted_cost() + next.stage.held_cost() + next.paid
       <= was.stage.accepted_cost() + was.stage.held_cost() + was.paid + fund.remaining())
 
-  accepted = fund.accepted - was.stage.accepted_cost() + now.stage.accepted_cost()
-  held = fund.held - was.stage.held_cost() + now.stage.held_cost()
-  paid = fund.paid - was.paid + now.paid
+  accepted = fund.accepted - was.stage.accepted_cost() + next.stage.accepted_cost()
+  held = fund.held - was.stage.held_cost() + next.stage.held_cost()
+  paid = fund.paid - was.paid + next.paid
   if accepted + held + paid > fund.budget {
     fail calls.invalid(
-      "This repair costs {dollars(now.stage.accepted_cost() + now.stage.held_cost())}, but only {dollars(fund.remaining())} of the budget remains."
+      "This repair costs {dollars(next.stage.accepted_cost() + next.stage.held_cost())}, but only {dollars(fund.remaining())} of the budget remains."
     )
   }
 

@@ -24,8 +24,8 @@ pub fn guard(before: State, after: State, edit tx: saved_state.Tx, author: Autho
 
   kept_sizes = tx.keeps_rule(
     "a stay is for one household, and has its present size if it's added, resized or given nights",
-    stays.all_changes(before.stays, (_, was, now) => {
-      stay = grown(was, now) else return true
+    stays.all_changes(before.stays, (_, was, next) => {
+      stay = grown(was, next) else return true
       (was is none or was?.household == stay.household)
         and households.get(stay.household)?.size == stay.people
     }),
@@ -34,12 +34,12 @@ pub fn guard(before: State, after: State, edit tx: saved_state.Tx, author: Autho
 
   kept_closed = tx.keeps_rule(
     "a closed household has no stay after its last night",
-    stays.all_changes(before.stays, (_, was, now) => {
-      stay = grown(was, now) else return true
+    stays.all_changes(before.stays, (_, was, next) => {
+      stay = grown(was, next) else return true
       households.get(stay.household) is some(household) and ends_in_time(stay, household)
     })
-      and households.all_changes(before.households, (number, was, now) => {
-        household = now else return true
+      and households.all_changes(before.households, (number, was, next) => {
+        household = next else return true
         household.last_night == was?.last_night
           or after.stays_of(number).all(row => ends_in_time(row.1, household))
       }),
@@ -69,10 +69,10 @@ pub fn guard(before: State, after: State, edit tx: saved_state.Tx, author: Autho
 // Whether `is_listed` is true of each change to a stay, with its offer and its household. The later
 // part of a stay that's divided is listed as that stay's change.
 fn all_listed(before: State, after: State, is_listed: fn(Int, Int, SizedChange) -> Bool) -> Bool {
-  after.stays.all_changes(before.stays, ((number, _), was, now) => {
-    stay = (now else was) else return false
+  after.stays.all_changes(before.stays, ((number, _), was, next) => {
+    stay = (next else was) else return false
     is_resized(before, after, stay.household)
-      or (as_recorded(was, now) is some(what)
+      or (as_recorded(was, next) is some(what)
         and is_listed(number, stay.household, SizedChange { people: stay.people, what }))
   })
     and all_resizings(before, after, (household, _, size, first) => {
@@ -84,8 +84,8 @@ fn all_listed(before: State, after: State, is_listed: fn(Int, Int, SizedChange) 
 }
 
 // The stay that a change leaves, unless it only gave up nights, which can crowd nobody.
-pub fn grown(was: Stay?, now: Stay?) -> Stay? {
-  later = try now
+pub fn grown(was: Stay?, next: Stay?) -> Stay? {
+  later = try next
   earlier = was else return later
   is_within =
     earlier.nights.first <= later.nights.first and later.nights.last <= earlier.nights.last
@@ -109,8 +109,8 @@ fn ends_in_time(stay: Stay, household: Household) -> Bool {
 }
 
 // What the record has to say of the change.
-pub fn as_recorded(was: Stay?, now: Stay?) -> StayChange? {
-  match (was, now) {
+pub fn as_recorded(was: Stay?, next: Stay?) -> StayChange? {
+  match (was, next) {
     (none, some(later)) => :added(later.nights)
     (some(earlier), some(later)) => :changed(earlier.nights, later.nights)
     (some(earlier), none) => :removed(earlier.nights)

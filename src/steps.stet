@@ -63,8 +63,8 @@ pub fn raise_revision(edit db: State, number: Int, offer: Offer) {
 // The store runs one change at a time, so the money that this finds is still there when it saves.
 fn apply(edit db: State, edit tx: Tx, number: Int, step: Step, note: Note) {
   was = access.writer(tx).offer_to_change(db, number, step.action())
-  now = was.after(step, tx.now)
-  db.fund = spending.after_move(db.fund, was, now)
-  history.record(edit db, edit tx, number, now, :step(step.action()), note: note)
-  db.offers.put(number, now)
+  next = was.after(step, tx.now)
+  db.fund = spending.after_move(db.fund, was, next)
+  history.record(edit db, edit tx, number, next, :step(step.action()), note: note)
+  db.offers.put(number, next)
 }
