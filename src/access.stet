@@ -258,8 +258,8 @@ pub fn Caller.profile(self, db: State, number: Int) -> Profile {
 
 pub fn Office.all_stays(self, db: State) -> List<((Int, Text), Stay)> { db.stays.all().to_list() }
 
-pub fn Office.stays_of(self, db: State, household: Int) -> List<((Int, Text), Stay)> {
-  db.stays_of(household)
+pub fn Office.stays_of(self, db: State, household_number: Int) -> List<((Int, Text), Stay)> {
+  db.stays_of(household_number)
 }
 
 pub fn Caller.household_events(self, db: State, number: Int) -> List<HouseholdEvent> {

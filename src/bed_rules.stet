@@ -14,13 +14,13 @@ pub fn guard(before: State, after: State, edit tx: saved_state.Tx) {
 
   kept_nights = tx.keeps_rule(
     "no stay is outside the agreed nights, or those that its owner is asked for",
-    stays.all_changes(before.stays, ((number, _), was, next) => {
+    stays.all_changes(before.stays, ((offer_number, _), was, next) => {
       stay = grown(was, next) else return true
-      offers.get(number) is some(offer) and is_in_agreed_nights(stay, offer)
+      offers.get(offer_number) is some(offer) and is_in_agreed_nights(stay, offer)
     })
-      and offers.all_changes(before.offers, (number, was, next) => {
+      and offers.all_changes(before.offers, (offer_number, was, next) => {
         (some(earlier), some(later)) = (was, next) else return true
-        after.stays_at(number).all(stay => {
+        after.stays_at(offer_number).all(stay => {
           is_in_agreed_nights(stay, later) or not is_in_agreed_nights(stay, earlier)
         })
       }),
@@ -29,9 +29,10 @@ pub fn guard(before: State, after: State, edit tx: saved_state.Tx) {
 
   kept_beds = tx.keeps_rule(
     "on no night does an agreement hold more people than its beds",
-    stays.all_changes(before.stays, ((number, _), was, next) => {
+    stays.all_changes(before.stays, ((offer_number, _), was, next) => {
       stay = grown(was, next) else return true
-      offers.get(number) is some(offer) and has_beds(stay, after.stays_at(number), offer)
+      offers.get(offer_number) is some(offer)
+        and has_beds(stay, after.stays_at(offer_number), offer)
     }),
   )
   proved require kept_beds

@@ -18,18 +18,25 @@ export mutation close(
   seen: Seen<HouseholdVersion>,
   last_night: time.Date,
 ) {
-  (number, household) = (seen.value.number, household_history.as_seen(db, tx, seen))
+  (household_number, household) = (seen.value.number, household_history.as_seen(db, tx, seen))
   if household.last_night is not none { fail calls.invalid("{household.name} is closed already.") }
-  changes = free_nights(edit db, tx, number, last_night)
-  db.households.put(number, Household { ..household, last_night })
-  stay_history.record(edit db, edit tx, number, household.name, :closed(last_night), changes)
+  changes = free_nights(edit db, tx, household_number, last_night)
+  db.households.put(household_number, Household { ..household, last_night })
+  stay_history.record(
+    edit db,
+    edit tx,
+    household_number,
+    household.name,
+    :closed(last_night),
+    changes,
+  )
 }
 
 // Returns what became of each stay that ran past that night, earliest first.
 fn free_nights(
   edit db: State,
   tx: Tx,
-  household: Int,
+  household_number: Int,
   last_night: time.Date,
 ) -> List<(Int, SizedChange)> {
   claim identical(db, State { ..old db, stays: db.stays })
@@ -40,7 +47,7 @@ fn free_nights(
   claim if succeeds {
     every stay_key: (Int, Text) {
       if old db.stays.row(stay_key) is some(stay)
-          and stay.household == household
+          and stay.household == household_number
           and stay.nights.last > last_night {
         db.stays.row(stay_key) == cut(stay, last_night)
           and result.has((stay_key.0, as_change(stay, last_night)))
@@ -50,7 +57,7 @@ fn free_nights(
     }
   }
 
-  late = db.stays_of(household)
+  late = db.stays_of(household_number)
     .filter(row => row.1.nights.last > last_night)
     .sorted_by(row => row.1.nights.first)
 
@@ -87,8 +94,8 @@ fn cut(stay: Stay, last_night: time.Date) -> Stay? {
 }
 
 export mutation reopen(_: Staff, edit db: State, edit tx: Tx, seen: Seen<HouseholdVersion>) {
-  (number, household) = (seen.value.number, household_history.as_seen(db, tx, seen))
+  (household_number, household) = (seen.value.number, household_history.as_seen(db, tx, seen))
   if household.last_night is none { fail calls.invalid("{household.name} is open already.") }
-  db.households.put(number, Household { ..household, last_night: none })
-  household_history.record(edit db, tx, number, :reopened)
+  db.households.put(household_number, Household { ..household, last_night: none })
+  household_history.record(edit db, tx, household_number, :reopened)
 }

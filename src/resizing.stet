@@ -24,7 +24,7 @@ export mutation resize(
   size: People,
   first: time.Date,
 ) {
-  (number, was) = (seen.value.number, household_history.as_seen(db, tx, seen))
+  (household_number, was) = (seen.value.number, household_history.as_seen(db, tx, seen))
   if was.last_night is not none {
     fail calls.invalid("{was.name} is closed, and keeps its size unless it's reopened.")
   }
@@ -35,18 +35,26 @@ export mutation resize(
 
   spec before = db
   household = Household { ..was, size }
-  changes = resize_stays(edit db, edit tx, number, household, first)
+  changes = resize_stays(edit db, edit tx, household_number, household, first)
   if size == was.size and changes.is_empty() { return }
 
-  db.households.put(number, household)
-  stay_history.record(edit db, edit tx, number, was.name, :resized(was.size, size, first), changes)
+  db.households.put(household_number, household)
+  stay_history.record(
+    edit db,
+    edit tx,
+    household_number,
+    was.name,
+    :resized(was.size, size, first),
+    changes,
+  )
 
   // The household sleeps on each night of those stays, both before and after.
   prove every stay_key: (Int, Text), night: time.Date {
     (earlier, later) = (before.stays.row(stay_key), db.stays.row(stay_key))
     if earlier != later
         and size_rules.people_in(earlier, night) + size_rules.people_in(later, night) > 0 {
-      sleeps_at(before, number, stay_key.0, night) and sleeps_at(db, number, stay_key.0, night)
+      sleeps_at(before, household_number, stay_key.0, night)
+        and sleeps_at(db, household_number, stay_key.0, night)
     }
   }
 }
@@ -56,7 +64,7 @@ export mutation resize(
 fn resize_stays(
   edit db: State,
   edit tx: Tx,
-  number: Int,
+  household_number: Int,
   household: Household,
   first: time.Date,
 ) -> List<(Int, SizedChange)> {
@@ -64,7 +72,7 @@ fn resize_stays(
   claim tx.now == old tx.now and tx.user_id == old tx.user_id and tx.role == old tx.role
   claim if succeeds {
     every stay_key: (Int, Text) {
-      if db.stays.row(stay_key) is some(stay) and stay.household == number {
+      if db.stays.row(stay_key) is some(stay) and stay.household == household_number {
         stay.nights.last < first or stay.people == household.size
       }
     }
@@ -75,12 +83,12 @@ fn resize_stays(
     every stay_key: (Int, Text) {
       (was, next) = (old db.stays.row(stay_key), db.stays.row(stay_key))
       was == next
-        or (next?.household == number
+        or (next?.household == household_number
           and not result.is_empty()
           and stays.may_change_at(db, tx, stay_key.0)
           and if was is some(stay) {
             change = size_rules.as_resized(stay, household.size, first)
-            stay.household == number and result.has((stay_key.0, change))
+            stay.household == household_number and result.has((stay_key.0, change))
           })
     }
   }
@@ -102,8 +110,9 @@ fn resize_stays(
 
   // The household sleeps where it did, and is counted as it was on each earlier night.
   claim if succeeds {
-    every offer: Int, night: time.Date {
-      sleeps_at(db, number, offer, night) == sleeps_at(old db, number, offer, night)
+    every offer_number: Int, night: time.Date {
+      sleeps_at(db, household_number, offer_number, night)
+        == sleeps_at(old db, household_number, offer_number, night)
     }
   }
 
@@ -115,7 +124,7 @@ fn resize_stays(
   }
 
   size = household.size
-  affected = db.stays_of(number)
+  affected = db.stays_of(household_number)
     .filter(row => row.1.nights.last >= first and row.1.people != size)
     .sorted_by(row => row.1.nights.first)
   spec before = db
@@ -123,8 +132,8 @@ fn resize_stays(
   check_all_fit(db, tx, resized, household)
 
   // Each stay that has changed is in one of those two lists.
-  prove every (_, stay) in affected { stay.household == number }
-  prove every (_, stay) in resized { stay.household == number and stay.people == size }
+  prove every (_, stay) in affected { stay.household == household_number }
+  prove every (_, stay) in resized { stay.household == household_number and stay.people == size }
   prove every stay_key: (Int, Text) {
     (was, next) = (before.stays.row(stay_key), db.stays.row(stay_key))
     was == next
@@ -139,19 +148,23 @@ fn resize_stays(
   prove every ((offer_number, _), _) in affected { stays.may_change_at(db, tx, offer_number) }
 
   // No night is gained. None is lost either, since it stays under its key or is in a later part.
-  prove every offer: Int, night: time.Date {
-    if sleeps_at(db, number, offer, night) { sleeps_at(before, number, offer, night) }
-  }
-
-  prove every ((offer, _), stay) in resized {
-    every night: time.Date {
-      if stay.nights.has(night) { sleeps_at(db, number, offer, night) }
+  prove every offer_number: Int, night: time.Date {
+    if sleeps_at(db, household_number, offer_number, night) {
+      sleeps_at(before, household_number, offer_number, night)
     }
   }
 
-  prove every ((offer, _), stay) in affected {
+  prove every ((offer_number, _), stay) in resized {
     every night: time.Date {
-      if stay.nights.has(night) and first <= night { sleeps_at(db, number, offer, night) }
+      if stay.nights.has(night) { sleeps_at(db, household_number, offer_number, night) }
+    }
+  }
+
+  prove every ((offer_number, _), stay) in affected {
+    every night: time.Date {
+      if stay.nights.has(night) and first <= night {
+        sleeps_at(db, household_number, offer_number, night)
+      }
     }
   }
 
@@ -243,15 +256,22 @@ spec fn has_resized(
 // They're in order, so a refusal names the earliest night that's short of beds.
 fn check_all_fit(db: State, tx: Tx, resized: [((Int, Text), Stay)], household: Household) {
   claim if succeeds {
-    every ((number, id), stay) in resized {
-      db.offers.row(number) is some(offer)
+    every ((offer_number, id), stay) in resized {
+      db.offers.row(offer_number) is some(offer)
         and stays.may_change_stays(offer, tx)
-        and stays.fits(db, number, id, stay, offer)
+        and stays.fits(db, offer_number, id, stay, offer)
     }
   }
 
-  for ((number, id), stay) in resized {
-    stays.check_fits(db, number, id, stay, stays.offer_to_change(db, tx, number), household)
+  for ((offer_number, id), stay) in resized {
+    stays.check_fits(
+      db,
+      offer_number,
+      id,
+      stay,
+      stays.offer_to_change(db, tx, offer_number),
+      household,
+    )
   }
 }
 

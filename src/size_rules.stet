@@ -18,32 +18,33 @@ pub fn guard(before: State, after: State, edit tx: saved_state.Tx) {
       (some(earlier), some(later)) = (was, next) else return true
       later.people == earlier.people or is_resized(before, after, later.household)
     })
-      and households.all_changes(before.households, (number, was, next) => {
+      and households.all_changes(before.households, (household_number, was, next) => {
         (some(earlier), some(later)) = (was, next) else return true
         later.size == earlier.size
-          or after.stays_of(number).is_empty()
-          or is_resized(before, after, number)
+          or after.stays_of(household_number).is_empty()
+          or is_resized(before, after, household_number)
       }),
   )
   proved require kept_resizing
 
   kept_new_size = tx.keeps_rule(
     "a change of size is recorded with both sizes, and holds for every stay from its first night",
-    all_resizings(before, after, (household, old_size, size, first) => {
-      before.households.get(household)?.size == old_size
-        and households.get(household)?.size == size
-        and after.stays_of(household).all(row => row.1.nights.last < first or row.1.people == size)
+    all_resizings(before, after, (household_number, old_size, size, first) => {
+      before.households.get(household_number)?.size == old_size
+        and households.get(household_number)?.size == size
+        and after.stays_of(household_number)
+          .all(row => row.1.nights.last < first or row.1.people == size)
     }),
   )
   proved require kept_new_size
 
   kept_places = tx.keeps_rule(
     "a change of size never changes where a household sleeps, or on which nights",
-    all_resizings(before, after, (household, _, _, _) => {
-      stays.all_changes(before.stays, ((number, _), was, next) => {
-        (next else was)?.household == household
-          and has_nights_of(was, after, household, number)
-          and has_nights_of(next, before, household, number)
+    all_resizings(before, after, (household_number, _, _, _) => {
+      stays.all_changes(before.stays, ((offer_number, _), was, next) => {
+        (next else was)?.household == household_number
+          and has_nights_of(was, after, household_number, offer_number)
+          and has_nights_of(next, before, household_number, offer_number)
       })
     }),
   )
@@ -60,8 +61,8 @@ pub fn guard(before: State, after: State, edit tx: saved_state.Tx) {
   proved require kept_earlier_counts
 }
 
-pub fn is_resized(before: State, after: State, household: Int) -> Bool {
-  added_entry(before.household_history, after.household_history, household)?.what
+pub fn is_resized(before: State, after: State, household_number: Int) -> Bool {
+  added_entry(before.household_history, after.household_history, household_number)?.what
     is some(:resized(_, _, _))
 }
 
@@ -72,32 +73,40 @@ pub fn all_resizings(
   after: State,
   rule: fn(Int, People, People, time.Date) -> Bool,
 ) -> Bool {
-  after.household_history.all_changes(before.household_history, ((household, _), _, next) => {
-    stored = next else return true
-    :resized(old_size, size, first) = inside(stored).what else return true
-    rule(household, old_size, size, first)
-  })
+  after.household_history.all_changes(
+    before.household_history,
+    ((household_number, _), _, next) => {
+      stored = next else return true
+      :resized(old_size, size, first) = inside(stored).what else return true
+      rule(household_number, old_size, size, first)
+    },
+  )
 }
 
 // Whether the household sleeps at that offer on each of the stay's nights.
-fn has_nights_of(stay: Stay?, db: State, household: Int, offer: Int) -> Bool {
+fn has_nights_of(stay: Stay?, db: State, household_number: Int, offer_number: Int) -> Bool {
   claim result == every night: time.Date {
-    if people_in(stay, night) > 0 { sleeps_at(db, household, offer, night) }
+    if people_in(stay, night) > 0 { sleeps_at(db, household_number, offer_number, night) }
   }
 
   nights = stay?.nights else return true
-  theirs = db.stays_at(offer).filter(other => other.household == household)
+  theirs = db.stays_at(offer_number).filter(other => other.household == household_number)
   nights.first.through(nights.last)
     .all(night => theirs.any(other => other.nights.first <= night <= other.nights.last))
 }
 
-pub spec fn sleeps_at(db: State, household: Int, offer: Int, night: time.Date) -> Bool {
+pub spec fn sleeps_at(
+  db: State,
+  household_number: Int,
+  offer_number: Int,
+  night: time.Date,
+) -> Bool {
   opaque
 
   any stay_key: (Int, Text) {
-    stay_key.0 == offer
+    stay_key.0 == offer_number
       and db.stays.row(stay_key) is some(stay)
-      and stay.household == household
+      and stay.household == household_number
       and stay.nights.first <= night <= stay.nights.last
   }
 }

@@ -102,33 +102,33 @@ pub type State {
 
 pub State is store.Tables
 
-pub fn State.stays_at(self, offer: Int) -> List<Stay> {
+pub fn State.stays_at(self, offer_number: Int) -> List<Stay> {
   // The rules count the beds by this, so they'd all pass if it lost a stay.
   claim every stay_key: (Int, Text) {
-    if stay_key.0 == offer and @stays.row(stay_key) is some(stay) { result.has(stay) }
+    if stay_key.0 == offer_number and @stays.row(stay_key) is some(stay) { result.has(stay) }
   }
 
-  claim result.size == @stays.count_under(offer)
+  claim result.size == @stays.count_under(offer_number)
   claim every stay in result {
-    any stay_key: (Int, Text) { stay_key.0 == offer and @stays.row(stay_key) == stay }
+    any stay_key: (Int, Text) { stay_key.0 == offer_number and @stays.row(stay_key) == stay }
   }
 
-  @stays.all().under(offer).values()
+  @stays.all().under(offer_number).values()
 }
 
 // Each has its key in `stays`.
-pub fn State.stays_of(self, household: Int) -> List<((Int, Text), Stay)> {
+pub fn State.stays_of(self, household_number: Int) -> List<((Int, Text), Stay)> {
   claim every (stay_key, stay) in result {
-    @stays.row(stay_key) == stay and stay.household == household
+    @stays.row(stay_key) == stay and stay.household == household_number
   }
 
   claim every stay_key: (Int, Text) {
-    if @stays.row(stay_key) is some(stay) and stay.household == household {
+    if @stays.row(stay_key) is some(stay) and stay.household == household_number {
       result.has((stay_key, stay))
     }
   }
 
-  @stays.all_with_key(it => it.household, household).to_list()
+  @stays.all_with_key(it => it.household, household_number).to_list()
 }
 
 pub const database = saved_state.Database<State>.new()

@@ -23,8 +23,11 @@ pub fn record(
   proved require every (offer_number, _) in changes { stays.may_change_at(db, tx, offer_number) }
 
   tell_owners(edit db, edit tx, by_offer(name, changes))
-  moves = changes.map(((offer, change)) => Move { offer, what: change.what })
-  prove every (offer, change) in changes { moves.has(Move { offer, what: change.what }) }
+  moves = changes.map(((offer_number, change)) => Move { offer: offer_number, what: change.what })
+  prove every (offer_number, change) in changes {
+    moves.has(Move { offer: offer_number, what: change.what })
+  }
+
   household_history.record(edit db, tx, household_number, what, moves: moves)
 }
 

@@ -16,8 +16,10 @@ pub fn guard(before: State, after: State, edit tx: saved_state.Tx, author: Autho
 
   kept_placers = tx.keeps_rule(
     "only an officer who isn't its owner changes an offer's stays, and not once it's final",
-    stays.all_changes(before.stays, ((number, _), _, _) => {
-      offers.get(number) is some(offer) and author.may_judge(offer) and not is_final(offer, tx.now)
+    stays.all_changes(before.stays, ((offer_number, _), _, _) => {
+      offers.get(offer_number) is some(offer)
+        and author.may_judge(offer)
+        and not is_final(offer, tx.now)
     }),
   )
   proved require kept_placers
@@ -38,29 +40,30 @@ pub fn guard(before: State, after: State, edit tx: saved_state.Tx, author: Autho
       stay = grown(was, next) else return true
       households.get(stay.household) is some(household) and ends_in_time(stay, household)
     })
-      and households.all_changes(before.households, (number, was, next) => {
+      and households.all_changes(before.households, (household_number, was, next) => {
         household = next else return true
         household.last_night == was?.last_night
-          or after.stays_of(number).all(row => ends_in_time(row.1, household))
+          or after.stays_of(household_number).all(row => ends_in_time(row.1, household))
       }),
   )
   proved require kept_closed
 
   kept_news = tx.keeps_rule(
     "every change to a stay is in its offer's record",
-    all_listed(before, after, (number, household, change) => {
-      added_entry(before.history, after.history, number)?.what is some(:stays(news))
+    all_listed(before, after, (offer_number, household_number, change) => {
+      added_entry(before.history, after.history, offer_number)?.what is some(:stays(news))
         and news.changes.has(change)
-        and households.get(household)?.name == news.name
+        and households.get(household_number)?.name == news.name
     }),
   )
   proved require kept_news
 
   kept_moves = tx.keeps_rule(
     "every change to a stay is in its household's record",
-    all_listed(before, after, (number, household, change) => {
-      added_entry(before.household_history, after.household_history, household) is some(event)
-        and event.moves.has(Move { offer: number, what: change.what })
+    all_listed(before, after, (offer_number, household_number, change) => {
+      added_entry(before.household_history, after.household_history, household_number)
+          is some(event)
+        and event.moves.has(Move { offer: offer_number, what: change.what })
     }),
   )
   proved require kept_moves
@@ -69,16 +72,16 @@ pub fn guard(before: State, after: State, edit tx: saved_state.Tx, author: Autho
 // Whether `is_listed` is true of each change to a stay, with its offer and its household. The later
 // part of a stay that's divided is listed as that stay's change.
 fn all_listed(before: State, after: State, is_listed: fn(Int, Int, SizedChange) -> Bool) -> Bool {
-  after.stays.all_changes(before.stays, ((number, _), was, next) => {
+  after.stays.all_changes(before.stays, ((offer_number, _), was, next) => {
     stay = (next else was) else return false
     is_resized(before, after, stay.household)
       or (as_recorded(was, next) is some(what)
-        and is_listed(number, stay.household, SizedChange { people: stay.people, what }))
+        and is_listed(offer_number, stay.household, SizedChange { people: stay.people, what }))
   })
-    and all_resizings(before, after, (household, _, size, first) => {
-      after.stays.all_changes(before.stays, ((number, _), was, _) => {
+    and all_resizings(before, after, (household_number, _, size, first) => {
+      after.stays.all_changes(before.stays, ((offer_number, _), was, _) => {
         stay = was else return true
-        is_listed(number, household, size_rules.as_resized(stay, size, first))
+        is_listed(offer_number, household_number, size_rules.as_resized(stay, size, first))
       })
     })
 }

@@ -1,5 +1,7 @@
 // Placing a household at an agreement, and changing or removing its stay. No stay raises its
 // offer's revision, since that would refuse an owner's yes to a request.
+//
+// In each call `number` is the offer's, and the household's number is in `seen`.
 import calls { Seen }
 import time
 import server/backend { Staff, Tx }
@@ -87,12 +89,12 @@ export mutation remove(
 }
 
 // Refuses if the offer is final, or is the officer's own.
-pub fn offer_to_change(db: State, tx: Tx, number: Int) -> Offer {
+pub fn offer_to_change(db: State, tx: Tx, offer_number: Int) -> Offer {
   claim if succeeds {
-    db.offers.row(number) == result and may_change_stays(result, tx)
+    db.offers.row(offer_number) == result and may_change_stays(result, tx)
   }
 
-  offer = access.writer(tx).offer_to_place_at(db, number)
+  offer = access.writer(tx).offer_to_place_at(db, offer_number)
   if offer.is_final(tx.now) {
     fail calls.invalid(
       "The agreed months at {offer.terms.property} are over, so its stays are final."
@@ -112,8 +114,11 @@ pub spec fn may_change_at(db: State, tx: Tx, offer_number: Int) -> Bool {
   db.offers.row(offer_number) is some(offer) and may_change_stays(offer, tx)
 }
 
-fn saved_stay(db: State, household: Int, number: Int, id: Str) -> Stay {
-  if db.stays.get((number, id)) is some(stay) and stay.household == household { return stay }
+fn saved_stay(db: State, household_number: Int, offer_number: Int, id: Str) -> Stay {
+  if db.stays.get((offer_number, id)) is some(stay) and stay.household == household_number {
+    return stay
+  }
+
   fail calls.not_found("We can't find that stay.")
 }
 
@@ -136,13 +141,20 @@ fn check_ends_in_time(stay: Stay, household: Household) {
 
 // The stay is already in the table, and a refusal takes it out again. The store runs one change at
 // a time, so the beds that this finds free are still free when it saves.
-pub fn check_fits(db: State, number: Int, id: Str, stay: Stay, offer: Offer, household: Household) {
-  claim if succeeds { fits(db, number, id, stay, offer) }
+pub fn check_fits(
+  db: State,
+  offer_number: Int,
+  id: Str,
+  stay: Stay,
+  offer: Offer,
+  household: Household,
+) {
+  claim if succeeds { fits(db, offer_number, id, stay, offer) }
 
   lodging = Lodging.of(offer)
     else fail calls.invalid("{offer.terms.property} isn't an agreement with an opening day.")
-  guests = db.stays_at(number)
-  others = db.stays_of(stay.household).filter(row => row.0 != (number, id)).map(row => row.1)
+  guests = db.stays_at(offer_number)
+  others = db.stays_of(stay.household).filter(row => row.0 != (offer_number, id)).map(row => row.1)
   if lodging.first_obstacle(stay.nights, guests, others) is some(obstacle) {
     fail calls.invalid(stay_refusals.explain(obstacle, lodging, guests, offer, household))
   }
@@ -151,14 +163,14 @@ pub fn check_fits(db: State, number: Int, id: Str, stay: Stay, offer: Offer, hou
 }
 
 // What the saved rules ask of it.
-pub spec fn fits(db: State, number: Int, id: Str, stay: Stay, offer: Offer) -> Bool {
+pub spec fn fits(db: State, offer_number: Int, id: Str, stay: Stay, offer: Offer) -> Bool {
   opaque
 
   bed_rules.is_in_agreed_nights(stay, offer)
-    and bed_rules.has_beds(stay, db.stays_at(number), offer)
+    and bed_rules.has_beds(stay, db.stays_at(offer_number), offer)
     and every other_key: (Int, Text) {
       if db.stays.row(other_key) is some(other) and other.household == stay.household {
-        other_key == (number, id) or bed_rules.are_apart(other, stay)
+        other_key == (offer_number, id) or bed_rules.are_apart(other, stay)
       }
     }
 }
