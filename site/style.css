@@ -46,7 +46,7 @@ blockquote.written { margin: 0.4rem 0 0; padding: 0.5rem 0.75rem; width: fit-con
 .two-lines > small { color: var(--muted-foreground); font-weight: normal }
 a.property { color: inherit; font-weight: 600; text-decoration: none; overflow-wrap: anywhere }
 a.property:hover { text-decoration: underline }
-.placed { display: flex; align-items: center; gap: 0.75rem }
+.ranked-offer { display: flex; align-items: center; gap: 0.75rem }
 .place { flex: none; display: grid; place-items: center; min-width: 1.9rem; height: 1.9rem; border-radius: 999px; font-weight: 600; background: var(--muted); color: var(--muted-foreground) }
 .place.fits { background: var(--fits); color: var(--background) }
 .checked-cost > small { white-space: normal }

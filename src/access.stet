@@ -69,7 +69,7 @@ pub fn Caller.own_offer(self, db: State, number: Int) -> Offer {
   offer
 }
 
-pub fn Caller.offer_to_change(self, db: State, number: Int, action: Action) -> Offer {
+pub fn Caller.offer_to_act_on(self, db: State, number: Int, action: Action) -> Offer {
   offer = @offer(db, number)
   if @refusal(offer, action) is some(why) { fail calls.forbidden(why) }
   offer
@@ -99,7 +99,7 @@ fn Caller.refusal(self, offer: Offer, action: Action) -> Text? {
   }
 }
 
-// The page offers these, so it shows only what `offer_to_change` and the offer would allow.
+// The page offers these, so it shows only what `offer_to_act_on` and the offer would allow.
 pub fn Caller.actions(self, offer: Offer, now: Moment) -> List<Action> {
   Action.all.filter(
     action => @refusal(offer, action) is none and offer.obstacle(action, now) is none

@@ -1,6 +1,6 @@
-// Plays random moves against both the real server and a plain model that's written from the
-// tickets, and goes night by night. The saved rules would all hold on a server that refused every
-// stay, so this is what shows that a fair one is saved, and that the lists are right.
+// Plays random moves against both the real server and a plain model that's written from NOTES.md,
+// and goes night by night. The saved rules would all hold on a server that refused every stay,
+// so this is what shows that a fair one is saved, and that the lists are right.
 import random { Rng }
 import time
 import extra/data_table { Query }

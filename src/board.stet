@@ -11,7 +11,7 @@ import ./roles { Role }
 import ./state { State }
 
 // `money_left` is what the marked offers above this one leave for it.
-pub data Placed {
+pub data RankingRow {
   place: Int,
   offer: Listed,
   cost: Cost,
@@ -20,10 +20,10 @@ pub data Placed {
   money_left: Money,
 }
 
-pub Placed is fields.Fields
+pub RankingRow is fields.Fields
 
 // The row as someone who reads the board would take it.
-spec fn as_ranked(row: Placed) -> Ranked {
+spec fn as_ranked(row: RankingRow) -> Ranked {
   Listed { number, beds, months, stage, .. } = row.offer
   bid = Bid { number, cost: row.cost, beds, months, is_held: stage is :countered(_, _) }
   Ranked { bid, mark: row.mark, money_left: row.money_left }
@@ -32,7 +32,12 @@ spec fn as_ranked(row: Placed) -> Ranked {
 // An owner's note, and its position in the offer's history.
 pub data Unread { offer: Listed, position: Int, at: Moment, text: Text }
 
-pub data Board { fund: Fund, ranking: List<Placed>, to_check: List<Listed>, unread: List<Unread> }
+pub data Board {
+  fund: Fund,
+  ranking: List<RankingRow>,
+  to_check: List<Listed>,
+  unread: List<Unread>,
+}
 
 // Everyone's first screen asks for this, and an owner gets none.
 export query overview(user: User, db: State) -> Board? {
@@ -48,7 +53,7 @@ export query overview(user: User, db: State) -> Board? {
   ranking = office.ranking(db)
   Board {
     fund: db.fund,
-    ranking: List.filled_by(ranking.size, i => placed(db, caller, i + 1, ranking[i])),
+    ranking: List.filled_by(ranking.size, i => ranking_row(db, caller, i + 1, ranking[i])),
     to_check: office.unchecked(db).map(((number, offer)) => listed(db, caller, number, offer)),
     unread: office.unread(db)
       .map(((number, position)) => unread(db, caller, number, position))
@@ -56,9 +61,9 @@ export query overview(user: User, db: State) -> Board? {
   }
 }
 
-fn placed(db: State, caller: Caller, place: Int, row: Ranked) -> Placed {
+fn ranking_row(db: State, caller: Caller, place: Int, row: Ranked) -> RankingRow {
   Bid { number, cost, beds, months, .. } = row.bid
-  Placed {
+  RankingRow {
     place,
     offer: listed(db, caller, number, caller.offer(db, number)),
     cost,

@@ -62,7 +62,7 @@ fn free_nights(
     .sorted_by(row => row.1.nights.first)
 
   // No stay is cut at a final agreement, or at the officer's own property.
-  for ((offer_number, _), _) in late { _ = stays.offer_to_change(db, tx, offer_number) }
+  for ((offer_number, _), _) in late { _ = stays.offer_for_stays(db, tx, offer_number) }
 
   spec before = db
   for done, (stay_key, stay) in late {

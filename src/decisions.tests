@@ -363,7 +363,7 @@ const departures: List<(List<Action>, Text)> = [
 
 test "a dialog on the board says where its offer has gone, just as on the offer's own page" {
   set_time_limit(2m)
-  (steps, standing) = copy departures[each(0..departures.size)]
+  (steps, news) = copy departures[each(0..departures.size)]
   opener = each("Accept", "Counter")
   play(() => {
     (ann, olga, omar) = (joined("ann"), officer_with(30_000), officer("omar"))
@@ -379,7 +379,7 @@ test "a dialog on the board says where its offer has gone, just as on the offer'
     before_press = seen(ann, number).value
     expect board.texts(css("dialog")) == page.texts(css("dialog"))
     expect board.texts(css("dialog"))
-      == ["This offer has changed Palm Court {standing} Look at it again"]
+      == ["This offer has changed Palm Court {news} Look at it again"]
     press_main_button(board)
     expect board.count(css("dialog")) == 0 and seen(ann, number).value == before_press
   })

@@ -30,7 +30,7 @@ pub type Trouble = not_agreed | not_asked_for | other_stay | too_few_beds
 
 pub data Obstacle { night: time.Date, trouble: Trouble }
 
-// What the ticket refuses a night for, written apart from the code that looks for one.
+// What a night is refused for, written apart from the code that looks for one.
 pub spec fn has_trouble(
   lodging: Lodging,
   night: time.Date,

@@ -163,7 +163,7 @@ pub fn Offer.obstacle(self, action: Action, now: Moment) -> Text? {
     return "The agreed months are over, so this agreement is final."
   }
 
-  if not @stage.allows(action) { return Text(standing(@stage)) }
+  if not @stage.allows(action) { return Text(stage_in_words(@stage)) }
   match (action, @stage) {
     (:accept, _) if @stage.is_below(@terms.estimate) =>
       "This offer is checked below its owner's estimate, so it needs a counter that they agree to."
@@ -175,7 +175,7 @@ pub fn Offer.obstacle(self, action: Action, now: Moment) -> Text? {
   }
 }
 
-fn standing(stage: Stage) -> Str {
+fn stage_in_words(stage: Stage) -> Str {
   match stage {
     :submitted => "This offer's estimate hasn't been checked yet."
     :checked(_) => "This offer is waiting for the office to decide."

@@ -269,7 +269,7 @@ fn check_all_fit(db: State, tx: Tx, resized: [((Int, Text), Stay)], household: H
       offer_number,
       id,
       stay,
-      stays.offer_to_change(db, tx, offer_number),
+      stays.offer_for_stays(db, tx, offer_number),
       household,
     )
   }

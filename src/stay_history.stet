@@ -11,7 +11,7 @@ import ./stays
 // Each change comes with its offer's number. The household gets one entry, and so does each of
 // those offers, however many of its stays have changed. An offer's entry mails its owner.
 //
-// This refuses nothing, so first ask `stays.offer_to_change` for each offer.
+// This refuses nothing, so first ask `stays.offer_for_stays` for each offer.
 pub fn record(
   edit db: State,
   edit tx: Tx,

@@ -29,7 +29,7 @@ export mutation place(
   last: time.Date,
 ) {
   household = household_history.as_seen(db, tx, seen)
-  offer = offer_to_change(db, tx, number)
+  offer = offer_for_stays(db, tx, number)
   stay = Stay {
     household: seen.value.number,
     people: household.size,
@@ -55,7 +55,7 @@ export mutation change(
   last: time.Date,
 ) {
   household = household_history.as_seen(db, tx, seen)
-  offer = offer_to_change(db, tx, number)
+  offer = offer_for_stays(db, tx, number)
   was = saved_stay(db, seen.value.number, number, id)
   stay = Stay { ..was, nights: in_order(first, last) }
   if stay == was { return }
@@ -81,15 +81,15 @@ export mutation remove(
   id: Text,
 ) {
   household = household_history.as_seen(db, tx, seen)
-  _ = offer_to_change(db, tx, number)
+  _ = offer_for_stays(db, tx, number)
   was = saved_stay(db, seen.value.number, number, id)
   db.stays.remove((number, id))
   change = SizedChange { people: was.people, what: :removed(was.nights) }
   stay_history.record(edit db, edit tx, was.household, household.name, :moved, [(number, change)])
 }
 
-// Refuses if the offer is final, or is the officer's own.
-pub fn offer_to_change(db: State, tx: Tx, offer_number: Int) -> Offer {
+// Returns the offer if its stays may be changed, and refuses if it's final or the officer's own.
+pub fn offer_for_stays(db: State, tx: Tx, offer_number: Int) -> Offer {
   claim if succeeds {
     db.offers.row(offer_number) == result and may_change_stays(result, tx)
   }

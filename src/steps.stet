@@ -35,7 +35,7 @@ pub fn decide(
   claim db.offers.differs_only_at(old db.offers, seen.value.number)
 
   number = seen.value.number
-  offer = access.writer(tx).offer_to_change(db, number, step.action())
+  offer = access.writer(tx).offer_to_act_on(db, number, step.action())
   seen.check_unchanged(
     Version { number, revision: offer.revision },
     message: "This offer has changed since you saw it. Look at it again before you decide.",
@@ -62,7 +62,7 @@ pub fn raise_revision(edit db: State, number: Int, offer: Offer) {
 
 // The store runs one change at a time, so the money that this finds is still there when it saves.
 fn apply(edit db: State, edit tx: Tx, number: Int, step: Step, note: Note) {
-  was = access.writer(tx).offer_to_change(db, number, step.action())
+  was = access.writer(tx).offer_to_act_on(db, number, step.action())
   next = was.after(step, tx.now)
   db.fund = spending.after_move(db.fund, was, next)
   history.record(edit db, edit tx, number, next, :step(step.action()), note: note)

@@ -3,7 +3,7 @@ import icons { Icon }
 import extra/data_table { column }
 import ../../share/stage { Action }
 import ../../share/terms { dollars }
-import ../../src/board { Placed }
+import ../../src/board { RankingRow }
 import ../../src/listing { Listed }
 import ../../src/offer_page
 import ./action_buttons { ActionButtons, ActionDialogs }
@@ -14,7 +14,7 @@ import ./wording
 // A dialog that's open. `offer` stands in for its row once that has left the ranking.
 data Opened { offer: Listed, action: Action }
 
-pub view RankingTable(rows: List<Placed>) {
+pub view RankingTable(rows: List<RankingRow>) {
   var opened: Opened? = none
   live columns = [
     column("offer.property", "Offer", sortable: false, cell_class: "wrap"),
@@ -40,7 +40,7 @@ pub view RankingTable(rows: List<Placed>) {
     view cell(row, field) {
       match field {
         "offer.property" => {
-          <div class="placed">
+          <div class="ranked-offer">
             <span class="place" class.fits={row.mark is :fits}>{row.place}</span>
             <div>
               <PropertyCell offer={row.offer}/><DisabledOwnerBadge number={row.offer.number}/>
@@ -85,7 +85,7 @@ view FollowOffer(number: Int, on.news: Listed) {
   }
 }
 
-view CostCell(row: Placed) {
+view CostCell(row: RankingRow) {
   <div class="two-lines checked-cost">
     <span class="cost">{dollars(row.cost)}</span>
     if row.offer.stage.is_below(row.offer.estimate) {
@@ -95,7 +95,7 @@ view CostCell(row: Placed) {
   </div>
 }
 
-view MarkCell(row: Placed) {
+view MarkCell(row: RankingRow) {
   <div class="two-lines mark">
     match row.mark {
       :fits => {
@@ -116,7 +116,7 @@ view MarkCell(row: Placed) {
   </div>
 }
 
-view DecideCell(row: Placed, on.open: Action) {
+view DecideCell(row: RankingRow, on.open: Action) {
   if row.offer.is_own {
     <small class="muted">"Your own offer"</small>
   } else {

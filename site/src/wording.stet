@@ -1,4 +1,4 @@
-// How amounts are written, so that every screen writes them alike.
+// How amounts, counts, nights and changes are put into words, so that every screen has them alike.
 import locale
 import time
 import ../../share/events { StayChange }
