@@ -1,4 +1,4 @@
-// The nights that an agreement covers.
+// Nights and days: those that an agreement or a stay covers, and those that are over.
 import time
 import ./terms { Months }
 
@@ -15,6 +15,12 @@ pub fn is_over(day: time.Date, now: Moment) -> Bool { day < time.date(now - 12h)
 
 // Whether it has begun in any time zone.
 pub fn has_begun(day: time.Date, now: Moment) -> Bool { day <= time.date(now + 14h) }
+
+// Whether a household has gone home by that night. It has a `last_night` only while it's closed,
+// and until then it needs beds as an open one does.
+pub fn has_left_by(last_night: time.Date?, night: time.Date) -> Bool {
+  last_night is some(last) and last < night
+}
 
 // A day as the server writes it in a refusal.
 pub fn in_words(day: time.Date) -> Text {

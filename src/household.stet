@@ -7,11 +7,6 @@ import ../share/terms { Name, Phone }
 // It has a `last_night` while it's closed.
 pub data Household { name: Name, size: People, last_night: time.Date? = none }
 
-// Until then, a closed household needs beds as an open one does.
-pub fn Household.has_left_by(self, night: time.Date) -> Bool {
-  @last_night is some(last) and last < night
-}
-
 // The part that no owner may see, which is saved apart.
 pub data Particulars { phone: Phone?, note: Note }
 

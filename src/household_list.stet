@@ -5,6 +5,7 @@ import text_search
 import time
 import extra/data_table { Query, ServerPage }
 import server/backend { User }
+import ../share/nights { has_left_by }
 import ../share/profile { People }
 import ./access { Office }
 import ./household { Household }
@@ -72,7 +73,7 @@ fn listed(
     size: household.size,
     is_closed: household.last_night is not none,
     needs_beds: ahead.first_where(night => {
-      not household.has_left_by(night) and not stays.any(row => row.1.nights.has(night))
+      not has_left_by(household.last_night, night) and not stays.any(row => row.1.nights.has(night))
     }),
   }
 }

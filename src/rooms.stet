@@ -2,7 +2,7 @@
 import fields
 import time
 import server/backend { Now, User }
-import ../share/nights { Nights }
+import ../share/nights { Nights, has_left_by }
 import ./access
 import ./lodging { Lodging, Stay }
 import ./state { State }
@@ -17,7 +17,7 @@ export query find(user: User, db: State, now: Now, household: Int, first: time.D
   caller = access.reader(user)
   office = caller.as_office()
   guest = office.household(db, household)
-  if guest.has_left_by(first) { return [] }
+  if has_left_by(guest.last_night, first) { return [] }
 
   others = office.stays_of(db, household).map(row => row.1)
   rooms = office.promised(db).filter_map(number => {

@@ -6,7 +6,7 @@ import calls { Seen }
 import time
 import server/backend { Staff, Tx }
 import ../share/events { SizedChange }
-import ../share/nights { Nights, in_words }
+import ../share/nights { Nights, has_left_by, in_words }
 import ./access
 import ./bed_rules
 import ./household { Household }
@@ -131,7 +131,7 @@ fn in_order(first: time.Date, last: time.Date) -> Nights {
 }
 
 fn check_ends_in_time(stay: Stay, household: Household) {
-  if household.last_night is some(night) and stay.nights.last > night {
+  if household.last_night is some(night) and has_left_by(night, stay.nights.last) {
     fail calls.invalid(
       "{household.name} is closed, and has no nights after {in_words(night)} unless it's reopened.",
       field: "last",

@@ -34,7 +34,7 @@ pub view MyOffers(offers: List<Listed>) {
 // What the office is waiting for the owner to answer, if anything.
 fn question(offer: Listed, now: Moment) -> Text? {
   match offer.stage {
-    :countered(cost, longer) if cost < offer.estimate =>
+    :countered(cost, longer) if offer.stage.is_below(offer.estimate) =>
       "The office offers {lower_figure(cost, offer.estimate, "your")}, for {months(longer)}."
     :countered(_, longer) => "The office asks for {months(longer)}."
     :accepted(deal) if deal.request is some(asked) and not deal.has_ended(offer.months, now) =>

@@ -44,10 +44,10 @@ fn main_action(offer: OfferPage) -> Action? {
 }
 
 fn for_office(offer: OfferPage, standing: Standing?) -> Text {
-  estimate = offer.listed.estimate
-  match offer.listed.stage {
+  (stage, estimate) = (offer.listed.stage, offer.listed.estimate)
+  match stage {
     :submitted => "This offer joins the ranking once its estimate is checked."
-    :checked(cost) if cost < estimate => "This offer is {ranked(standing)}. It's checked at {lower_figure(cost, estimate, "the owner's")}, so it needs a counter that they agree to."
+    :checked(cost) if stage.is_below(estimate) => "This offer is {ranked(standing)}. It's checked at {lower_figure(cost, estimate, "the owner's")}, so it needs a counter that they agree to."
     :checked(_) => "This offer is {ranked(standing)}."
     :countered(cost, longer) =>
       "The owner has been asked for {months(longer)}. {dollars(cost)} is held until they answer."
@@ -59,11 +59,11 @@ fn for_office(offer: OfferPage, standing: Standing?) -> Text {
 }
 
 fn for_owner(offer: OfferPage, standing: Standing?) -> Text {
-  terms = offer.details.terms
-  match offer.listed.stage {
+  (stage, terms) = (offer.listed.stage, offer.details.terms)
+  match stage {
     :submitted => "The office has your offer. An officer will check your estimate next."
     :checked(_) => "Your offer is {ranked(standing)}. That can change until the office decides."
-    :countered(cost, longer) if cost < terms.estimate => {
+    :countered(cost, longer) if stage.is_below(terms.estimate) => {
       length = if longer == terms.months {
         "the {months(longer)} that you offered"
       } else {

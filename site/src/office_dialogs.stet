@@ -71,7 +71,7 @@ pub view AcceptDialog(offer: Listed, cost: Cost, seen: Seen<Version>, on.close) 
 }
 
 pub view CounterDialog(offer: Listed, cost: Cost, seen: Seen<Version>, on.close) {
-  live is_lower = cost < offer.estimate
+  live is_lower = offer.stage.is_below(offer.estimate)
   live fewest = if @is_lower { offer.months } else { offer.months + 1 }
   var months: Months? = Months.of(@fewest)
   live asked = @months else offer.months

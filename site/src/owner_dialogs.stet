@@ -10,7 +10,7 @@ import ./decision_dialog { DecisionDialog }
 import ./wording { day_change, lodging, lower_figure, months, nights_from }
 
 pub view AgreeDialog(offer: Listed, cost: Cost, longer: Months, seen: Seen<Version>, on.close) {
-  live is_lower = cost < offer.estimate
+  live is_lower = offer.stage.is_below(offer.estimate)
   live asked = if @is_lower { "{months(longer)} for {dollars(cost)}" } else { months(longer) }
 
   <DecisionDialog

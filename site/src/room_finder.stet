@@ -4,6 +4,7 @@ import icons { Icon }
 import locale
 import time
 import extra/data_table { actions_column, column }
+import ../../share/nights { has_left_by }
 import ../../src/household_history { HouseholdVersion }
 import ../../src/household_page { HouseholdPage, ListedStay }
 import ../../src/rooms { Room }
@@ -29,7 +30,7 @@ pub view RoomFinder(household: HouseholdPage, seen: Seen<HouseholdVersion>) {
         <p class="muted">
           "{household.profile.name} is at {stay.property} that night, and until {locale.date(until)}."
         </p>
-      } else if household.last_night is some(last) and last < night {
+      } else if household.last_night is some(last) and has_left_by(last, night) {
         <p class="muted">
           "{household.profile.name} is closed, and has no nights after {locale.date(last)}."
         </p>
