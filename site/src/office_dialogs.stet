@@ -1,7 +1,6 @@
 // The dialogs in which an officer checks, accepts or counters an offer, says when its beds open, or
 // cancels it.
 import calls { Seen }
-import locale
 import time
 import widgets/toasts
 import ../../share/ranking { nearest_rate }
@@ -9,12 +8,12 @@ import ../../share/stage { Deal }
 import ../../share/terms { Cost, Months, dollars }
 import ../../src/decisions
 import ../../src/listing { Listed }
-import ../../src/outlook { Outlook, Promised }
+import ../../src/outlook
 import ../../src/steps { Version }
 import ./decision_dialog { DecisionDialog, NoteField }
-import ./disabled_owners { DisabledOwnerAlert, disabled_owners }
+import ./disabled_owners { disabled_owners }
 import ./layout { Field }
-import ./stage_badge { StageBadge }
+import ./spending_dialog { SpendingDialog, named }
 import ./today { today }
 import ./wording { lodging, lower_figure, rate }
 
@@ -48,12 +47,13 @@ pub view CheckDialog(offer: Listed, seen: Seen<Version>, on.close) {
 pub view AcceptDialog(offer: Listed, cost: Cost, seen: Seen<Version>, on.close) {
   live ahead = Server.outlook.of_offer(offer.number, offer.months)
   live outlook = @ahead else none
-  live disabled = disabled_owners()
 
-  <DecisionDialog
+  <SpendingDialog
     title="Accept {offer.property}?"
     confirm="Accept for {dollars(cost)}"
-    is_blocked={not (is_known_to_fit(cost, @outlook) and @disabled.is_known)}
+    offer={offer}
+    cost={cost}
+    outlook={@outlook}
     on.close={on.close()}
     on.submit={
       await Server.decisions.accept(seen, named: named(@outlook))
@@ -64,10 +64,7 @@ pub view AcceptDialog(offer: Listed, cost: Cost, seen: Seen<Version>, on.close) 
     <p>
       "The office pays for the repair, and gets {lodging(offer.beds, offer.months)}. That's {rate(nearest_rate(cost, offer.beds, offer.months))} per bed per month."
     </p>
-    <DisabledOwnerAlert number={offer.number} property={offer.property}/>
-    <SameAddress others={@outlook?.same_address else []}/>
-    <MoneyOutlook cost={cost} outlook={@outlook}/>
-  </DecisionDialog>
+  </SpendingDialog>
 }
 
 pub view CounterDialog(offer: Listed, cost: Cost, seen: Seen<Version>, on.close) {
@@ -80,7 +77,7 @@ pub view CounterDialog(offer: Listed, cost: Cost, seen: Seen<Version>, on.close)
   live outlook = @ahead.value else none
   live disabled = disabled_owners()
 
-  <DecisionDialog
+  <SpendingDialog
     title={
       if @is_lower {
         "Counter {offer.property} at {dollars(cost)}"
@@ -89,7 +86,10 @@ pub view CounterDialog(offer: Listed, cost: Cost, seen: Seen<Version>, on.close)
       }
     }
     confirm="Send the counter"
-    is_blocked={not (is_known_to_fit(cost, @outlook) and @disabled.is_known)}
+    has_note={true}
+    offer={offer}
+    cost={cost}
+    outlook={@outlook}
     on.close={on.close()}
     on.submit={
       await Server.decisions.counter(seen, form, named: named(@outlook))
@@ -120,11 +120,7 @@ pub view CounterDialog(offer: Listed, cost: Cost, seen: Seen<Version>, on.close)
         "That would be {rate(nearest_rate(cost, offer.beds, @asked))} per bed per month, which ranks number {outlook.place}."
       </p>
     }
-    <DisabledOwnerAlert number={offer.number} property={offer.property}/>
-    <SameAddress others={@outlook?.same_address else []}/>
-    <MoneyOutlook cost={cost} outlook={@outlook}/>
-    <NoteField label="Note for the owner (optional)"/>
-  </DecisionDialog>
+  </SpendingDialog>
 }
 
 pub view OpeningDialog(offer: Listed, deal: Deal, is_request: Bool, seen: Seen<Version>, on.close) {
@@ -186,54 +182,4 @@ pub view CancelDialog(deal: Deal, seen: Seen<Version>, on.close) {
     />
     <NoteField label="Reason, for the owner" required/>
   </DecisionDialog>
-}
-
-// A decision waits for its outlook, so that the officer is told first what it would push out, and
-// what else is promised at its address.
-fn is_known_to_fit(cost: Cost, outlook: Outlook?) -> Bool {
-  outlook is some(known) and cost <= known.remaining
-}
-
-fn named(outlook: Outlook?) -> List<Int> {
-  outlook?.same_address.map(other => other.number) else []
-}
-
-view SameAddress(others: List<Promised>) {
-  if not others.is_empty() {
-    <div class="alert warning same-address" role="alert">
-      <p>
-        <strong>"Money is already promised at this address."</strong>
-        " Go ahead only if this is another repair."
-      </p>
-      <ul>
-        for other in others {
-          <li>
-            "{other.property} (offer {other.number}) " <StageBadge stage={other.stage}/>
-            <p class="written">{other.repair}</p>
-          </li>
-        }
-      </ul>
-    </div>
-  }
-}
-
-view MoneyOutlook(cost: Cost, outlook: Outlook?) {
-  match outlook {
-    none => <p class="muted">"Working out what this leaves of the budget…"</p>
-    some(known) => <MoneyLeft cost={cost} outlook={known}/>
-  }
-}
-
-view MoneyLeft(cost: Cost, outlook: Outlook) {
-  if cost > outlook.remaining {
-    <p class="alert danger">
-      "This repair costs {dollars(cost)}, but only {dollars(outlook.remaining)} of the budget remains."
-    </p>
-  } else if outlook.pushed_out.is_empty() {
-    <p class="muted">"This leaves {dollars(outlook.remaining - cost)} of the budget."</p>
-  } else {
-    <p class="alert warning">
-      "This leaves {dollars(outlook.remaining - cost)} of the budget, so {locale.list(outlook.pushed_out)} would no longer fit."
-    </p>
-  }
 }
