@@ -22,14 +22,7 @@ export mutation close(
   if household.last_night is not none { fail calls.invalid("{household.name} is closed already.") }
   changes = free_nights(edit db, tx, household_number, last_night)
   db.households.put(household_number, Household { ..household, last_night })
-  stay_history.record(
-    edit db,
-    edit tx,
-    household_number,
-    household.name,
-    :closed(last_night),
-    changes,
-  )
+  stay_history.record(edit db, edit tx, household_number, :closed(last_night), changes)
 }
 
 // Returns what became of each stay that ran past that night, earliest first.
@@ -41,7 +34,7 @@ fn free_nights(
 ) -> List<(Int, SizedChange)> {
   claim identical(db, State { ..old db, stays: db.stays })
   claim if succeeds {
-    every (offer_number, _) in result { stays.may_change_at(db, tx, offer_number) }
+    every (offer_number, _) in result { stays.may_change_stays(db, tx, offer_number) }
   }
 
   claim if succeeds {

@@ -39,14 +39,7 @@ export mutation resize(
   if size == was.size and changes.is_empty() { return }
 
   db.households.put(household_number, household)
-  stay_history.record(
-    edit db,
-    edit tx,
-    household_number,
-    was.name,
-    :resized(was.size, size, first),
-    changes,
-  )
+  stay_history.record(edit db, edit tx, household_number, :resized(was.size, size, first), changes)
 
   // The household sleeps on each night of those stays, both before and after.
   prove every stay_key: (Int, Text), night: time.Date {
@@ -85,7 +78,7 @@ fn resize_stays(
       was == next
         or (next?.household == household_number
           and not result.is_empty()
-          and stays.may_change_at(db, tx, stay_key.0)
+          and stays.may_change_stays(db, tx, stay_key.0)
           and if was is some(stay) {
             change = size_rules.as_resized(stay, household.size, first)
             stay.household == household_number and result.has((stay_key.0, change))
@@ -94,7 +87,7 @@ fn resize_stays(
   }
 
   claim if succeeds {
-    every (offer_number, _) in result { stays.may_change_at(db, tx, offer_number) }
+    every (offer_number, _) in result { stays.may_change_stays(db, tx, offer_number) }
   }
 
   // Each stay that takes the new size fits its agreement.
@@ -145,7 +138,7 @@ fn resize_stays(
         })
   }
 
-  prove every ((offer_number, _), _) in affected { stays.may_change_at(db, tx, offer_number) }
+  prove every ((offer_number, _), _) in affected { stays.may_change_stays(db, tx, offer_number) }
 
   // No night is gained. None is lost either, since it stays under its key or is in a later part.
   prove every offer_number: Int, night: time.Date {
@@ -258,7 +251,7 @@ fn check_all_fit(db: State, tx: Tx, resized: [((Int, Text), Stay)], household: H
   claim if succeeds {
     every ((offer_number, id), stay) in resized {
       db.offers.row(offer_number) is some(offer)
-        and stays.may_change_stays(offer, tx)
+        and stays.may_change_stays(db, tx, offer_number)
         and stays.fits(db, offer_number, id, stay, offer)
     }
   }

@@ -16,19 +16,30 @@ pub fn record(
   edit db: State,
   edit tx: Tx,
   household_number: Int,
-  name: Name,
   what: Milestone,
   changes: [(Int, SizedChange)],
 ) {
-  proved require every (offer_number, _) in changes { stays.may_change_at(db, tx, offer_number) }
+  proved require every (offer_number, _) in changes { stays.may_change_stays(db, tx, offer_number) }
 
-  tell_owners(edit db, edit tx, by_offer(name, changes))
+  name = db.households.get(household_number)?.name else panic("no household is deleted")
+  spec before = db
+  all_news = by_offer(name, changes)
+  tell_owners(edit db, edit tx, all_news)
   moves = changes.map(((offer_number, change)) => Move { offer: offer_number, what: change.what })
-  prove every (offer_number, change) in changes {
-    moves.has(Move { offer: offer_number, what: change.what })
-  }
-
   household_history.record(edit db, tx, household_number, what, moves: moves)
+
+  // Each change is in its offer's new entry, and among the household's moves.
+  prove every (offer_number, change) in changes {
+    end = before.history.count_in(:under(offer_number))
+    moves.has(Move { offer: offer_number, what: change.what })
+      and all_news.get(offer_number) is some(news)
+      and news.changes.has(change)
+      and news.name == name
+      and end <= max_counted_rows
+      and before.history.row((offer_number, end)) is none
+      and db.offers.row(offer_number) is some(offer)
+      and db.history.row((offer_number, end)) == history.new_entry(tx, offer, :stays(news), "")
+  }
 }
 
 fn by_offer(name: Name, changes: [(Int, SizedChange)]) -> Map<Int, StayNews> {
@@ -47,7 +58,7 @@ fn by_offer(name: Name, changes: [(Int, SizedChange)]) -> Map<Int, StayNews> {
 }
 
 fn tell_owners(edit db: State, edit tx: Tx, all_news: Map<Int, StayNews>) {
-  proved require every offer_number, _ in all_news { stays.may_change_at(db, tx, offer_number) }
+  proved require every offer_number, _ in all_news { stays.may_change_stays(db, tx, offer_number) }
   claim identical(db, State { ..old db, history: db.history })
   claim if succeeds {
     has_told(old db, db, old tx, all_news, SpecMap<Int, StayNews>())
@@ -85,7 +96,6 @@ spec fn has_told(
     waiting.has(offer_number)
       or (end <= max_counted_rows
         and before.offers.row(offer_number) is some(offer)
-        and stays.may_change_stays(offer, tx)
         and before.history.row((offer_number, end)) is none
         and after.history.row((offer_number, end))
           == history.new_entry(tx, offer, :stays(news), ""))

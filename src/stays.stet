@@ -41,7 +41,7 @@ export mutation place(
   db.stays.insert((number, id), stay)
   check_fits(db, number, id, stay, offer, household)
   change = SizedChange { people: stay.people, what: :added(stay.nights) }
-  stay_history.record(edit db, edit tx, stay.household, household.name, :moved, [(number, change)])
+  stay_history.record(edit db, edit tx, stay.household, :moved, [(number, change)])
 }
 
 export mutation change(
@@ -69,7 +69,7 @@ export mutation change(
   db.stays.put((number, id), stay)
   check_fits(db, number, id, stay, offer, household)
   change = SizedChange { people: stay.people, what: :changed(was.nights, stay.nights) }
-  stay_history.record(edit db, edit tx, stay.household, household.name, :moved, [(number, change)])
+  stay_history.record(edit db, edit tx, stay.household, :moved, [(number, change)])
 }
 
 export mutation remove(
@@ -80,18 +80,18 @@ export mutation remove(
   number: Int,
   id: Text,
 ) {
-  household = household_history.as_seen(db, tx, seen)
+  _ = household_history.as_seen(db, tx, seen)
   _ = offer_for_stays(db, tx, number)
   was = saved_stay(db, seen.value.number, number, id)
   db.stays.remove((number, id))
   change = SizedChange { people: was.people, what: :removed(was.nights) }
-  stay_history.record(edit db, edit tx, was.household, household.name, :moved, [(number, change)])
+  stay_history.record(edit db, edit tx, was.household, :moved, [(number, change)])
 }
 
 // Returns the offer if its stays may be changed, and refuses if it's final or the officer's own.
 pub fn offer_for_stays(db: State, tx: Tx, offer_number: Int) -> Offer {
   claim if succeeds {
-    db.offers.row(offer_number) == result and may_change_stays(result, tx)
+    db.offers.row(offer_number) == result and may_change_stays(db, tx, offer_number)
   }
 
   offer = access.writer(tx).offer_to_place_at(db, offer_number)
@@ -104,14 +104,11 @@ pub fn offer_for_stays(db: State, tx: Tx, offer_number: Int) -> Offer {
   offer
 }
 
-pub spec fn may_change_stays(offer: Offer, tx: Tx) -> Bool {
-  tx.role >= Role.officer.rank()
+pub spec fn may_change_stays(db: State, tx: Tx, offer_number: Int) -> Bool {
+  db.offers.row(offer_number) is some(offer)
+    and tx.role >= Role.officer.rank()
     and tx.user_id != offer.owner_id
     and not stay_rules.is_final(offer, tx.now)
-}
-
-pub spec fn may_change_at(db: State, tx: Tx, offer_number: Int) -> Bool {
-  db.offers.row(offer_number) is some(offer) and may_change_stays(offer, tx)
 }
 
 fn saved_stay(db: State, household_number: Int, offer_number: Int, id: Str) -> Stay {
