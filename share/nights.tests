@@ -1,4 +1,4 @@
-fn day(text: Str) -> time.Date { time.Date.parse(text) else panic("that's a date") }
+import ../src/samples { day }
 
 test "the first night and the last are covered, and no others" {
   covered = Nights(day("2027-03-05"), 6)

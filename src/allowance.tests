@@ -63,14 +63,14 @@ test "an owner who has made 300 changes can only answer, until the next day" {
 
 test "an owner who has made 300 changes can still answer a request for another day" {
   play(() => {
-    palm_court_opening("2027-03-01")
+    palm_court_opening("03-01")
     (ann, olga) = days_later(2)
     unchanged = Server.offers.revise(1, Edit.of(details(), details()))
     for _ in 0..300 { _ = ann.send(unchanged) }
     expect ann.send(unchanged) fails e and is_over_limit(e)
-    set_opening(olga, "2027-04-01")
+    set_opening(olga, "04-01")
     ann.send(Server.answers.decline_opening(seen(ann, 1)))
-    set_opening(olga, "2027-05-01")
+    set_opening(olga, "05-01")
     ann.send(Server.answers.agree_opening(seen(ann, 1)))
   })
 }

@@ -223,7 +223,7 @@ fn expect_nights(ann: TestClient, olga: TestClient, shown: Str, in_sheet: Str) {
 
 test "an opening day that's over moves only when its owner agrees" {
   play(() => {
-    palm_court_opening("2027-03-01")
+    palm_court_opening("03-01")
     ((ann, olga), since) = (days_later(150), checkpoint())
     office = olga.open_tab("/offers/1")
     office.click("Ask to change the opening day")
@@ -245,7 +245,7 @@ test "an opening day that's over moves only when its owner agrees" {
     home.click("Decline the request")
     expect_nights(ann, olga, "Mar 1, 2027 to Aug 31, 2027", "2027-03-01,2027-08-31")
 
-    set_opening(olga, "2027-08-01")
+    set_opening(olga, "08-01")
     expect olga.send(Server.answers.agree_opening(seen(olga, 1))) fails e and e.kind is :forbidden
     kill()
     start([])
@@ -267,13 +267,13 @@ test "an opening day that's over moves only when its owner agrees" {
 
 test "a day that's moved in time needs no yes, and an unanswered request lapses" {
   play(() => {
-    palm_court_opening("2027-04-01")
+    palm_court_opening("04-01")
     var (ann, olga) = days_later(19)  // March 20
-    set_opening(olga, "2027-04-10")
+    set_opening(olga, "04-10")
     expect_nights(ann, olga, "Apr 10, 2027 to Oct 9, 2027", "2027-04-10,2027-10-09")
 
     (ann, olga) = days_later(23)  // April 12
-    set_opening(olga, "")
+    set_opening(olga, none)
     expect olga.send(Server.decisions.cancel(seen(olga, 1), 0, "Sold.")) fails e
       and e.kind is :invalid
 
@@ -295,11 +295,11 @@ test "a day that's moved in time needs no yes, and an unanswered request lapses"
 
 test "a deal has one request at a time, which an officer can take back" {
   play(() => {
-    palm_court_opening("2027-03-01")
+    palm_court_opening("03-01")
     ((ann, olga), since) = (days_later(2), checkpoint())
-    set_opening(olga, "2027-04-01")
+    set_opening(olga, "04-01")
     first = seen(ann, 1)
-    expect set_opening(olga, "2027-05-01") fails e and e.message.contains("hasn't answered")
+    expect set_opening(olga, "05-01") fails e and e.message.contains("hasn't answered")
     tab = olga.open_tab("/offers/1")
     tab.click("Take back the request")
     tab.click("Take it back")
@@ -309,7 +309,7 @@ test "a deal has one request at a time, which an officer can take back" {
       .contains("offer 1: the office no longer asks to change the opening day")
 
     // Her yes to the first request isn't a yes to the next.
-    set_opening(olga, "")
+    set_opening(olga, none)
     expect ann.send(Server.answers.agree_opening(first)) fails e and e.code == "changed_elsewhere"
     home = ann.open_tab("/offers/1")
     home.click("Agree")

@@ -1,11 +1,12 @@
 import tasks
 import test_tabs { css }
 import server/scenarios { checkpoint, wait }
+import ./account { signed_in }
 import ./household_page
 import ./main { play }
+import ./people { promote }
 import ./samples {
-  House, change_stay, day, days_later, officer, place, promoted, remove_stay, seen_household,
-  stays_of, two_agreements,
+  House, change_stay, day, days_later, officer, place, seen_household, stays_of, two_agreements,
 }
 import ./rooms
 import ./stays
@@ -91,7 +92,8 @@ test "closing can't cut a stay at the officer's own property, or at a final agre
     place(olga, :joseph, :palm, "03-01", "08-31")
     place(olga, :joseph, :hill, "09-01", "12-31")
     both = stays_of(olga, :joseph)
-    expect samples.close(promoted("ann"), :joseph, "08-30") fails e
+    promote("ann")
+    expect samples.close(signed_in("ann"), :joseph, "08-30") fails e
       and e.message.starts_with("Palm Court is your own")
 
     (ann, later) = days_later(185)
@@ -115,7 +117,8 @@ test "when two stays are in the way of a closing, the refusal names the earlier"
     place(olga, :joseph, earlier, "04-01", "04-30")
     place(olga, :joseph, earlier, "06-01", "06-30")
     _ = days_later(185)
-    expect samples.close(promoted("bo"), :joseph, "04-10") fails e
+    promote("bo")
+    expect samples.close(signed_in("bo"), :joseph, "04-10") fails e
       and e.message.starts_with(refusal)
   })
 }

@@ -1,11 +1,12 @@
 // Scenes run the real main on a simulated network, disk and clock.
 import test_tabs { css }
-import time
 import server/scenarios { TestClient, anonymous, wait }
 import ../share/profile { Profile }
 import ../share/terms { Beds, Cost, Months, Name, Terms }
 import ./account { joined, signed_in }
-import ./samples { checked_offer, day, details, officer_with, palm_court, seen, seen_household }
+import ./samples {
+  checked_offer, day, details, officer_with, palm_court, seen, seen_household, set_opening,
+}
 import ./decisions
 import ./history
 import ./households
@@ -56,8 +57,8 @@ pub fn busy_island() -> (TestClient, TestClient) {
   }
 
   for number in 1..=3 { olga.send(Server.decisions.accept(seen(olga, number))) }
-  olga.send(Server.decisions.set_opening(seen(olga, 1), time.Date.parse("2027-03-01")))
-  olga.send(Server.decisions.set_opening(seen(olga, 2), time.Date.parse("2027-04-10")))
+  set_opening(olga, "03-01")
+  set_opening(olga, "04-10", number: 2)
   owners[3].send(Server.history.write(4, "The builder can start on Monday, if the timber comes."))
   olga.send(
     Server.decisions.counter(seen(olga, 4), 9, "Could you keep them until the school year ends?")

@@ -1,7 +1,7 @@
 import server/scenarios { checkpoint, last_as_reply, wait }
 import ./account { joined }
 import ./main { play }
-import ./samples { checked_offer, officer_with, seen }
+import ./samples { checked_offer, officer_with, seen, set_opening }
 import ./decisions
 import ./answers
 import ./history
@@ -34,7 +34,7 @@ test "each thing that the office does is mailed, and no mail has a figure or a n
     olga.send(Server.decisions.counter(seen(olga, first), 9, "Private."))
     olga.send(Server.decisions.take_back(seen(olga, first)))
     olga.send(Server.decisions.accept(seen(olga, first)))
-    olga.send(Server.decisions.set_opening(seen(olga, first), none))
+    set_opening(olga, none, number: first)
     olga.send(Server.decisions.cancel(seen(olga, first), 0, "Private."))
     olga.send(Server.history.write(second, "Private."))
     olga.send(Server.decisions.turn_down(seen(olga, second), "Private."))

@@ -1,7 +1,6 @@
-import ./samples { estimated_at, palm_court }
+import ./samples { day, estimated_at, palm_court }
 
 fn moment(text: Str) -> Moment { time.parse(text) else panic("that's a time") }
-fn day(text: Str) -> time.Date { time.Date.parse(text) else panic("that's a date") }
 fn noon() -> Moment { moment("2027-03-01T12:00:00Z") }
 
 fn offer_after(steps: [Step]) -> Offer {

@@ -92,7 +92,7 @@ test "once an opening day is over, the nights change only by the owner's yes" {
 }
 
 test "only its owner says yes to a request, and only to the day that it asks for" {
-  asked = each("1970-02-01", "")
+  asked = each<Str?>("1970-02-01", none)
   from = asking("1969-12-01", asked)
   expect move(each(ann, promoted_ann), from, opening_on(asked), called: :agree_opening) == saved
   expect move(olga, from, opening_on(asked), called: :agree_opening) == owners_yes
@@ -102,8 +102,8 @@ test "only its owner says yes to a request, and only to the day that it asks for
 }
 
 test "a deal whose months are over is never reopened" {
-  expect move(ann, asking("1969-07-01", ""), accepted(900), called: :agree_opening) == saved
-  expect move(ann, asking("1969-06-30", ""), accepted(900), called: :agree_opening)
+  expect move(ann, asking("1969-07-01", none), accepted(900), called: :agree_opening) == saved
+  expect move(ann, asking("1969-06-30", none), accepted(900), called: :agree_opening)
     == "a deal whose months are over is never reopened"
 
   changed = each(opening_on("1970-02-01"), accepted(900))

@@ -43,7 +43,7 @@ test "while a request waits, a stay has to fit both the old nights and the new" 
   play(() => {
     _ = two_agreements()
     (ann, olga) = days_later(9)
-    set_opening(olga, "2027-04-01")
+    set_opening(olga, "04-01")
     shown_to_ann = seen(ann, 1)
     expect place(olga, :joseph, :palm, "03-15", "04-30") fails e
       and e.message
@@ -63,7 +63,7 @@ test "tonight's beds count as free while a request waits, though nobody can be g
   play(() => {
     _ = two_agreements()
     (ann, olga) = days_later(9)
-    set_opening(olga, "2027-04-01")
+    set_opening(olga, "04-01")
     tab = olga.open_tab("/shelter")
     expect tab.texts(css(".stats dd"))[..4] == ["8", "0", "8", "5"]
     expect olga.send(Server.rooms.find(1, day("03-10"))).is_empty()
@@ -73,7 +73,7 @@ test "tonight's beds count as free while a request waits, though nobody can be g
     expect tab.texts(css(".stats dd"))[..4] == ["0", "0", "0", "13"]
 
     // The new day isn't over, so it moves without a request.
-    set_opening(olga, "2027-04-05")
+    set_opening(olga, "04-05")
     expect agreed_nights(olga, 1) == Nights { first: day("04-05"), last: day("10-04") }
   })
 }
@@ -86,8 +86,8 @@ test "a request that would strand stays is refused, and names each of their hous
     place(olga, :charles, :palm, "03-03", "03-03")
     place(olga, :joseph, :palm, "03-05", "04-30")
     place(olga, :baptiste, :palm, "04-01", "04-30")
-    expect set_opening(olga, "2027-04-01") fails e and e.message.ends_with("of Joseph, Charles.")
-    expect set_opening(olga, "") fails e and e.message.ends_with("of Joseph, Baptiste, Charles.")
+    expect set_opening(olga, "04-01") fails e and e.message.ends_with("of Joseph, Charles.")
+    expect set_opening(olga, none) fails e and e.message.ends_with("of Joseph, Baptiste, Charles.")
   })
 }
 
@@ -95,7 +95,7 @@ test "while the owner is asked to clear the day, the agreement takes no stays" {
   play(() => {
     _ = two_agreements()
     (ann, olga) = days_later(9)
-    set_opening(olga, "")
+    set_opening(olga, none)
     expect place(olga, :joseph, :palm, "04-01", "04-30") fails e
       and e.message.ends_with("is being asked to clear the opening day.")
     ann.send(Server.answers.decline_opening(seen(ann, 1)))
@@ -125,7 +125,7 @@ fn warnings(tab: BrowserTab) -> List<Text> { tab.texts(css("dialog .past-nights"
 
 test "a day whose months are over is refused, and the agreement is left as it was" {
   play(() => {
-    palm_court_opening("")
+    palm_court_opening(none)
     (_, olga) = days_later(314)  // January 9, 2028.
     (before, since) = (olga.send(Server.offer_page.get(1)), checkpoint())
     tab = olga.open_tab("/offers/1")
@@ -148,9 +148,9 @@ test "a day whose months are over is refused, and the agreement is left as it wa
 
 test "any other day before today is saved, after a warning with its first and last night" {
   play(() => {
-    palm_court_opening("")
+    palm_court_opening(none)
     (_, olga) = days_later(200)  // September 17.
-    expect set_opening(olga, "2027-03-16") fails e and e.message.contains("September 15, 2027")
+    expect set_opening(olga, "03-16") fails e and e.message.contains("September 15, 2027")
     tab = olga.open_tab("/offers/1")
     tab.click("Set the opening day")
     tab.type("First night", "2027-03-18")
@@ -164,9 +164,9 @@ test "any other day before today is saved, after a warning with its first and la
 
 test "a request has the same limit and warning, but one that's waiting can still be agreed to" {
   play(() => {
-    palm_court_opening("2027-09-01")
+    palm_court_opening("09-01")
     (_, olga) = days_later(200)
-    expect set_opening(olga, "2027-03-16") fails e and e.message.contains("September 15, 2027")
+    expect set_opening(olga, "03-16") fails e and e.message.contains("September 15, 2027")
     tab = olga.open_tab("/offers/1")
     tab.click("Ask to change the opening day")
     expect warnings(tab).is_empty()
@@ -183,7 +183,7 @@ test "a request has the same limit and warning, but one that's waiting can still
 
 test "the warning goes by the date on the officer's device" {
   play(() => {
-    palm_court_opening("")
+    palm_court_opening(none)
     days_later(200).1.open_tab("/", browser: "olga's").close()
     (zone, yesterday, today) =
       each(("UTC", "2027-09-16", "2027-09-17"), ("Pacific/Honolulu", "2027-09-15", "2027-09-16"))

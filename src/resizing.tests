@@ -7,10 +7,11 @@ import ./account { signed_in }
 import ./household_page
 import ./households
 import ./main { play }
+import ./people { promote }
 import ./rooms
 import ./shelter
 import ./samples {
-  Family, change_stay, day, days_later, joseph, last_entry, officer, place, promoted, remove_stay,
+  Family, change_stay, day, days_later, joseph, last_entry, officer, place, remove_stay,
   seen_household, told, two_agreements,
 }
 
@@ -254,7 +255,8 @@ test "a change of size can't reach a stay at the officer's own property, or at a
   play(() => {
     (_, olga) = april_tenth()
     before = sized_stays(olga, :joseph)
-    expect samples.resize(promoted("ann"), :joseph, 3, "04-10") fails e
+    promote("ann")
+    expect samples.resize(signed_in("ann"), :joseph, 3, "04-10") fails e
       and e.message.starts_with("Palm Court is your own")
 
     (ann, later) = days_later(145)

@@ -1,11 +1,13 @@
 import random
 import test_tabs { BrowserTab, css }
 import server/scenarios { TestClient, wait }
+import ./account { signed_in }
 import ./decisions
 import ./main { play }
+import ./people { promote }
 import ./samples {
-  Family, checked_offer, day, days_later, officer, place, promoted, seen, seen_household,
-  set_opening, stays_of, two_agreements,
+  Family, checked_offer, day, days_later, officer, place, seen, seen_household, set_opening,
+  stays_of, two_agreements,
 }
 import ./stays
 
@@ -33,7 +35,7 @@ test "no room is shown outside a waiting request, at a final agreement or after 
   play(() => {
     _ = two_agreements()
     (_, olga) = days_later(9)
-    set_opening(olga, "2027-03-05")
+    set_opening(olga, "03-05")
     expect rooms_for(olga, :charles, "03-04").is_empty()
     expect rooms_for(olga, :charles, "03-05") == ["Palm Court 2027-08-31"]
 
@@ -81,7 +83,8 @@ test "if a colleague takes the beds under an open dialog, it stays and says why 
 test "an officer sees the room and the stays at her own property, but has no buttons for them" {
   play(() => {
     place(two_agreements().1, :baptiste, :palm, "06-01", "06-30")
-    tab = promoted("ann").open_tab("/households/2")
+    promote("ann")
+    tab = signed_in("ann").open_tab("/households/2")
     expect tab.texts(css("td .badge")) == ["Your own", "Your own"]
     expect tab.count(css("td button")) == 0
   })
@@ -127,7 +130,7 @@ test "on any night, a household is there until it next sleeps anywhere else" (se
     // Offer 3 is another agreement that's called Palm Court.
     (ann, olga) = two_agreements()
     olga.send(Server.decisions.accept(seen(olga, checked_offer(ann, olga, 9_000))))
-    olga.send(Server.decisions.set_opening(seen(olga, 3), april(1)))
+    set_opening(olga, "04-01", number: 3)
 
     // `beds` has the offer for each night of April, by its number, or 0 if there's none.
     var rng = random.new(seed), beds = List.filled(31, 0), booked = List<(Int, Int, Int)>()

@@ -1,7 +1,6 @@
 // Saved States for the tests of `State.rules` to share. Those tests break each rule on purpose. The
 // mutations never do, so nothing else would notice if a rule were weakened or removed. Each names
 // the rule that has to refuse the change, so that one rule can't cover for another.
-import time
 import server/attachments
 import server/backend_uploads { SavedFile }
 import server/private_rows { Private }
@@ -138,14 +137,14 @@ pub fn put_offer(edit db: State, stage: Stage, months: Months = 6) {
 
 pub fn accepted(cost: Cost) -> Stage { :accepted(Deal { cost, made_at: Moment.epoch() }) }
 
-pub fn opening_on(day: Str) -> Stage {
-  :accepted(Deal { cost: 900, made_at: Moment.epoch(), opens: time.Date.parse(day) })
+pub fn opening_on(opens: Str?) -> Stage {
+  :accepted(Deal { cost: 900, made_at: Moment.epoch(), opens: opens.map(day) })
 }
 
-// A deal that opens on `day`, whose owner has been asked for `asked`.
-pub fn asking(day: Str, asked: Str) -> Stage {
-  request = DayRequest { opens: time.Date.parse(asked) }
-  :accepted(Deal { cost: 900, made_at: Moment.epoch(), opens: time.Date.parse(day), request })
+// A deal with that opening day, whose owner has been asked for `asked`, or to clear it for none.
+pub fn asking(opens: Str, asked: Str?) -> Stage {
+  request = DayRequest { opens: asked.map(day) }
+  :accepted(Deal { cost: 900, made_at: Moment.epoch(), opens: day(opens), request })
 }
 
 // Takes Ann's offer to this stage with `paid` paid out, and gives the fund `counted` as its total.

@@ -76,16 +76,16 @@ pub fn days_later(days: Int) -> (TestClient, TestClient) {
   (signed_in("ann"), signed_in("olga"))
 }
 
-// Ann's Palm Court is accepted, to open on `day`. A scene starts on March 1, 2027.
-pub fn palm_court_opening(day: Str) {
+// Ann's Palm Court is accepted, and `set_opening` is called with `opens`.
+pub fn palm_court_opening(opens: Str?) {
   (ann, olga) = (joined("ann"), officer_with(30_000))
   olga.send(Server.decisions.accept(seen(olga, checked_offer(ann, olga, 12_000))))
-  set_opening(olga, day)
+  set_opening(olga, opens)
 }
 
-// Sets or asks for offer 1's opening day. A blank one clears it.
-pub fn set_opening(sender: TestClient, day: Str) {
-  sender.send(Server.decisions.set_opening(seen(sender, 1), time.Date.parse(day)))
+// Sets or asks for an offer's opening day, which is written as for `day`. None clears it.
+pub fn set_opening(sender: TestClient, opens: Str?, number: Int = 1) {
+  sender.send(Server.decisions.set_opening(seen(sender, number), opens.map(day)))
 }
 
 // These come to $500, $250, $100 and $250 per bed per month, so they rank 3, 2, 4, 1.
@@ -121,7 +121,7 @@ pub fn two_agreements() -> (TestClient, TestClient) {
   _ = checked_offer(bo, olga, 12_000, terms: hill_house, address: "9 Hill Street")
   for (number, opens) in [(1, "03-01"), (2, "04-01")] {
     olga.send(Server.decisions.accept(seen(olga, number)))
-    olga.send(Server.decisions.set_opening(seen(olga, number), day(opens)))
+    set_opening(olga, opens, number: number)
   }
 
   _ = olga.send(Server.households.record(joseph))
@@ -130,7 +130,7 @@ pub fn two_agreements() -> (TestClient, TestClient) {
   (ann, olga)
 }
 
-// A day such as "03-01", which is in 2027 unless it has a year.
+// A day such as "03-01", which is in 2027 unless it has a year. A scene starts on March 1, 2027.
 pub fn day(text: Str) -> time.Date {
   (time.Date.parse(text) else time.Date.parse("2027-{text}")) else panic("that's a date")
 }
@@ -204,13 +204,4 @@ pub fn picture() -> calls.Upload<12_000_000> {
     "iVBORw0KGgoAAAANSUhEUgAAAAEAAAABCAIAAACQd1PeAAAADElEQVR4nGNQqTgCAAIkAWEm0HwyAAAAAElFTkSuQmCC"
   ) else panic("that's base64")
   calls.Upload { client_file_name: "roof.png", client_content_type: "image/png", bytes }
-}
-
-// Makes an owner an officer, and signs them in again.
-pub fn promoted(name: Str) -> TestClient {
-  admin = signed_in("admin")
-  person =
-    admin.send(Server.people.list()).first_where(it => it.name == name) else panic("they joined")
-  admin.send(Server.people.set_role(person.id, :officer))
-  signed_in(name)
 }

@@ -1,11 +1,11 @@
 import test_tabs { css }
-import time
 import server/scenarios { TestClient, wait }
 import ../share/profile { Profile }
 import ./account { joined, signed_in }
 import ./main { play }
 import ./samples {
-  checked_offer, days_later, four_offers, officer_with, palm_court, place, seen, two_agreements,
+  checked_offer, days_later, four_offers, officer_with, palm_court, place, seen, set_opening,
+  two_agreements,
 }
 import ./decisions
 import ./answers
@@ -22,8 +22,8 @@ pub fn three_agreements() -> TestClient {
   olga.send(Server.decisions.counter(seen(olga, 1), 4))
   ann.send(Server.answers.agree(seen(ann, 1)))
   for number in [2, 3] { olga.send(Server.decisions.accept(seen(olga, number))) }
-  olga.send(Server.decisions.set_opening(seen(olga, 1), time.Date.parse("2027-03-01")))
-  olga.send(Server.decisions.set_opening(seen(olga, 2), time.Date.parse("2027-04-15")))
+  set_opening(olga, "03-01")
+  set_opening(olga, "04-15", number: 2)
   olga
 }
 
@@ -72,12 +72,11 @@ test "an owner who has given all their months isn't bound to more, and the money
     (ann, olga) = (joined("ann"), officer_with(30_000))
     month = terms.Terms { ..palm_court, estimate: 9_000, months: 1 }
     olga.send(Server.decisions.accept(seen(olga, checked_offer(ann, olga, 9_000, terms: month))))
-    olga.send(Server.decisions.set_opening(seen(olga, 1), time.Date.parse("2027-03-01")))
+    set_opening(olga, "03-01")
     wait(24h * 40)
 
     officer = signed_in("olga")
-    day = time.Date.parse(each("2027-05-01", ""))
-    expect officer.send(Server.decisions.set_opening(seen(officer, 1), day)) fails e
+    expect set_opening(officer, each<Str?>("05-01", none)) fails e
       and e.message.contains("The agreed months are over")
     tab = officer.open_tab("/offers/1")
     expect tab.has_text(css(".next-step"), "Mar 1, 2027 to Mar 31, 2027")
@@ -105,12 +104,11 @@ test "an owner who has given five months of six isn't bound to six more without 
   play(() => {
     (ann, olga) = (joined("ann"), officer_with(30_000))
     olga.send(Server.decisions.accept(seen(olga, checked_offer(ann, olga, 12_000))))
-    olga.send(Server.decisions.set_opening(seen(olga, 1), time.Date.parse("2027-03-01")))
+    set_opening(olga, "03-01")
     wait(24h * 150)
 
     officer = signed_in("olga")
-    day = time.Date.parse(each("2027-08-01", ""))
-    officer.send(Server.decisions.set_opening(seen(officer, 1), day))
+    set_opening(officer, each<Str?>("08-01", none))
     expect officer.open_tab("/shelter").texts(css(".nights")) == ["Mar 1, 2027 to Aug 31, 2027"]
   })
 }

@@ -2,12 +2,14 @@ import calls { Edit }
 import tasks
 import server/scenarios
 import ../share/profile { Profile }
+import ./account { signed_in }
 import ./decisions
 import ./household_page
 import ./households
 import ./main { play }
+import ./people { promote }
 import ./samples {
-  Family, House, change_stay, checked_offer, day, days_later, joseph, officer, remove_stay, seen,
+  House, change_stay, checked_offer, day, days_later, joseph, officer, remove_stay, seen,
   seen_household, stays_of, two_agreements,
 }
 
@@ -144,7 +146,8 @@ test "an owner places nobody, and as an officer she does so only at another's pr
     call = Server.stays.place(seen_household(olga, 2), each(1, 2), day("04-01"), day("04-30"))
     expect owner.send(call) fails e and e.kind is :forbidden
 
-    ann = samples.promoted("ann")
+    promote("ann")
+    ann = signed_in("ann")
     samples.place(ann, :baptiste, :hill, "04-01", "04-30")
     own = "Palm Court is your own, so another officer has to change its stays."
     expect samples.place(ann, :charles, :palm, "06-01", "06-30") fails e and e.message == own

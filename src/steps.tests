@@ -1,6 +1,5 @@
 import calls { Edit }
 import tasks
-import time
 import server/scenarios
 import ../share/fund { Fund }
 import ./account { joined }
@@ -11,7 +10,7 @@ import ./main { play }
 import ./offer_page
 import ./offers
 import ./samples {
-  checked_offer, days_later, details, officer_with, palm_court_opening, seen, set_opening,
+  checked_offer, day, days_later, details, officer_with, palm_court_opening, seen, set_opening,
 }
 
 with scenarios
@@ -115,9 +114,9 @@ test "an owner agrees as an officer takes the counter back, and just one succeed
 
 test "an owner agrees to a new day as an officer takes the request back, and just one succeeds" {
   play(() => {
-    palm_court_opening("2027-03-01")
+    palm_court_opening("03-01")
     (ann, olga) = days_later(2)
-    set_opening(olga, "2027-04-01")
+    set_opening(olga, "04-01")
     version = seen(ann, 1)
     statuses = simulate(only: [], () => {
       tasks.map_index(2, i => {
@@ -132,7 +131,6 @@ test "an owner agrees to a new day as an officer takes the request back, and jus
     expect statuses.count(status => status == 200) == 1 and statuses.all(status => status < 500)
     expect ann.send(Server.offer_page.get(1)).listed.stage is :accepted(deal)
       and deal.request is none
-      and deal.opens
-        == time.Date.parse(if statuses[0] == 200 { "2027-04-01" } else { "2027-03-01" })
+      and deal.opens == day(if statuses[0] == 200 { "04-01" } else { "03-01" })
   })
 }
