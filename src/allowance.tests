@@ -10,7 +10,8 @@ import ./offer_page
 import ./offers
 import ./photos
 import ./samples {
-  checked_offer, days_later, details, officer_with, palm_court_opening, picture, seen, set_opening,
+  counter_new_offer, days_later, details, officer_with, palm_court_opening, picture, seen,
+  set_opening,
 }
 
 with scenarios
@@ -21,9 +22,7 @@ test "an owner who has made 300 changes can only answer, until the next day" {
   set_time_limit(2m)
   play(() => {
     (ann, bo, olga) = (joined("ann"), joined("bo"), officer_with(50_000))
-    for _ in 0..3 {
-      olga.send(Server.decisions.counter(seen(olga, checked_offer(ann, olga, 12_000)), 9))
-    }
+    for _ in 0..3 { counter_new_offer(ann, olga, 12_000, 9) }
 
     unchecked = ann.send(Server.offers.make(details()))
     ann.send(Server.photos.add(unchecked, picture()))

@@ -4,8 +4,8 @@ import ../share/fund { Fund }
 import ./account { joined }
 import ./main { play }
 import ./samples {
-  checked_offer, days_later, estimated_at, officer_with, palm_court, palm_court_opening, seen,
-  set_opening,
+  checked_offer, counter_new_offer, days_later, estimated_at, officer_with, palm_court,
+  palm_court_opening, seen, set_opening,
 }
 import ./decisions
 import ./offer_page
@@ -17,7 +17,7 @@ with scenarios, test_tabs
 test "an owner agrees to a counter, and only then has the extra months" {
   play(() => {
     (ann, olga) = (joined("ann"), officer_with(30_000))
-    olga.send(Server.decisions.counter(seen(olga, checked_offer(ann, olga, 9_000)), 9))
+    counter_new_offer(ann, olga, 9_000, 9)
     tab = ann.open_tab("/")
     expect tab.is_visible("The office asks for 9 months. Please answer.")
     tab.click("Palm Court")
@@ -40,7 +40,7 @@ test "an owner agrees to a counter, and only then has the extra months" {
 test "an owner declines, and the offer can still be accepted as they made it" {
   play(() => {
     (ann, olga) = (joined("ann"), officer_with(30_000))
-    olga.send(Server.decisions.counter(seen(olga, checked_offer(ann, olga, 9_000)), 9))
+    counter_new_offer(ann, olga, 9_000, 9)
     tab = ann.open_tab("/offers/1")
     tab.click("Decline")
     tab.type("Note (optional)", "I need the rooms by fall.")
@@ -54,7 +54,7 @@ test "an owner declines, and the offer can still be accepted as they made it" {
 test "an owner's yes to 9 months doesn't bind them to a later counter for 24" {
   play(() => {
     (ann, olga) = (joined("ann"), officer_with(30_000))
-    olga.send(Server.decisions.counter(seen(olga, checked_offer(ann, olga, 9_000)), 9))
+    counter_new_offer(ann, olga, 9_000, 9)
     tab = ann.open_tab("/offers/1")
     tab.click("Agree")
     tab.set_network(:late_request(2s))
@@ -70,7 +70,7 @@ test "an owner's yes to 9 months doesn't bind them to a later counter for 24" {
 test "an owner who opened the dialog for 9 months isn't bound to 120 by their next press" {
   play(() => {
     (ann, olga) = (joined("ann"), officer_with(30_000))
-    olga.send(Server.decisions.counter(seen(olga, checked_offer(ann, olga, 9_000)), 9))
+    counter_new_offer(ann, olga, 9_000, 9)
     tab = ann.open_tab("/offers/1")
     tab.click("Agree")
     olga.send(Server.decisions.take_back(seen(olga, 1)))
@@ -154,8 +154,7 @@ test "an offer that's checked below its estimate becomes a deal only when its ow
 test "an owner agrees to a counter that has both a lower figure and more months" {
   play(() => {
     (ann, olga) = (joined("ann"), officer_with(30_000))
-    number = checked_offer(ann, olga, 9_600, terms: palm_court)
-    olga.send(Server.decisions.counter(seen(olga, number), 9))
+    counter_new_offer(ann, olga, 9_600, 9, terms: palm_court)
     tab = ann.open_tab("/offers/1")
     expect tab.has_text(
       css(".next-step"),
@@ -183,7 +182,7 @@ test "an offer that's checked at its estimate or above is accepted outright, or 
 test "nobody answers for an owner" {
   play(() => {
     (ann, bo, olga) = (joined("ann"), joined("bo"), officer_with(30_000))
-    olga.send(Server.decisions.counter(seen(olga, checked_offer(ann, olga, 9_000)), 9))
+    counter_new_offer(ann, olga, 9_000, 9)
     version = seen(ann, 1)
     for call in [
       Server.answers.agree(version),
@@ -199,7 +198,7 @@ test "nobody answers for an owner" {
 test "withdrawing a countered offer frees its money" {
   play(() => {
     (ann, olga) = (joined("ann"), officer_with(30_000))
-    olga.send(Server.decisions.counter(seen(olga, checked_offer(ann, olga, 9_000)), 9))
+    counter_new_offer(ann, olga, 9_000, 9)
     tab = ann.open_tab("/offers/1")
     tab.click("Withdraw")
     tab.click("Withdraw the offer")

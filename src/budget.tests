@@ -1,9 +1,8 @@
 import test_tabs { css }
 import server/scenarios
 import ./account { joined }
-import ./decisions
 import ./main { play }
-import ./samples { checked_offer, officer, officer_with, seen }
+import ./samples { accept_new_offer, checked_offer, counter_new_offer, officer, officer_with }
 
 with scenarios
 
@@ -14,8 +13,8 @@ test "an officer sets the budget, and sees where it has gone" with test_tabs {
     expect tab.is_visible("Nobody has set the budget yet.")
     tab.type("Total budget in dollars", "40,000")
     tab.click("Save the budget")
-    olga.send(Server.decisions.accept(seen(olga, checked_offer(ann, olga, 10_000))))
-    olga.send(Server.decisions.counter(seen(olga, checked_offer(ann, olga, 5_000.25)), 9))
+    accept_new_offer(ann, olga, 10_000)
+    counter_new_offer(ann, olga, 5_000.25, 9)
     tab.reload()
     expect tab.texts(css(".stats dd")) == ["$40,000", "$10,000", "$5,000.25", "$24,999.75"]
     expect tab.attribute(css(".fund-bar .accepted"), "style") == "width: 25%;"
@@ -46,7 +45,7 @@ test "an owner's screens are sent no budget, past or present, and nothing that o
     (ann, bo, olga) = (joined("ann"), joined("bo"), officer_with(61_111))
     _ = olga.send(Server.budget.set(Edit.of(61_111, 72_222)))
     _ = checked_offer(ann, olga, 12_000)
-    olga.send(Server.decisions.accept(seen(olga, checked_offer(bo, olga, 13_579))))
+    accept_new_offer(bo, olga, 13_579)
     expect olga.send(Server.budget.current()).remaining() == 58_643
 
     tab = ann.open_tab("/")

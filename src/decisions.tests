@@ -5,7 +5,10 @@ import ../share/terms { Money }
 import ./account { joined, signed_in }
 import ./main { play }
 import ./people { invited }
-import ./samples { checked_offer, details, estimated_at, four_offers, officer, officer_with, seen }
+import ./samples {
+  accept_new_offer, checked_offer, counter_new_offer, details, estimated_at, four_offers, officer,
+  officer_with, seen,
+}
 import ./offers
 import ./budget
 import ./answers
@@ -178,7 +181,7 @@ test "an owner who becomes an officer can't decide their own offer" {
 test "an officer takes back a counter, and turns the offer down with a reason" {
   play(() => {
     (ann, olga) = (joined("ann"), officer_with(30_000))
-    olga.send(Server.decisions.counter(seen(olga, checked_offer(ann, olga, 9_000)), 9))
+    counter_new_offer(ann, olga, 9_000, 9)
     tab = olga.open_tab("/offers/1")
     tab.click("Take back the counter")
     tab.click("Take it back")
@@ -196,7 +199,7 @@ test "an officer takes back a counter, and turns the offer down with a reason" {
 test "canceling an agreement before anything is paid puts its money back" {
   play(() => {
     (ann, olga) = (joined("ann"), officer_with(30_000))
-    olga.send(Server.decisions.accept(seen(olga, checked_offer(ann, olga, 9_000))))
+    accept_new_offer(ann, olga, 9_000)
     tab = olga.open_tab("/offers/1")
     tab.click("Cancel the agreement")
     tab.type("Paid out so far in dollars", "0")
@@ -209,7 +212,7 @@ test "canceling an agreement before anything is paid puts its money back" {
 test "what the builder was paid can't be spent again by canceling" {
   play(() => {
     (ann, olga) = (joined("ann"), officer_with(30_000))
-    olga.send(Server.decisions.accept(seen(olga, checked_offer(ann, olga, 12_000))))
+    accept_new_offer(ann, olga, 12_000)
     tab = olga.open_tab("/offers/1")
     tab.click("Cancel the agreement")
     tab.type("Reason, for the owner", "The builder left, with $5,000.")

@@ -2,7 +2,10 @@ import test_tabs { BrowserTab, css, open_tab }
 import server/scenarios { anonymous, kill, start, wait }
 import ./account { join_by_form, joined }
 import ./main { play }
-import ./samples { checked_offer, details, officer, officer_with, palm_court, picture, seen }
+import ./samples {
+  accept_new_offer, checked_offer, counter_new_offer, details, officer, officer_with, palm_court,
+  picture, seen,
+}
 import ./decisions
 import ./offer_page
 import ./photos
@@ -105,7 +108,7 @@ test "an edit sends an offer back to be checked, unless it's only a new phone nu
 test "once an offer is accepted, only its phone number can be changed" with test_tabs {
   play(() => {
     (ann, olga) = (joined("ann"), officer_with(30_000))
-    olga.send(Server.decisions.accept(seen(olga, checked_offer(ann, olga, 12_000))))
+    accept_new_offer(ann, olga, 12_000)
     (shorter, moved) =
       (details(terms: terms.Terms { ..palm_court, months: 1 }), details(address: "Elsewhere"))
     for changed in [shorter, moved] {
@@ -177,8 +180,8 @@ test "an owner whose offer is countered while they edit it is told so" with test
 test "an owner's list shows each offer's price and progress, with a counter first" with test_tabs {
   play(() => {
     (ann, olga) = (joined("ann"), officer_with(30_000))
-    olga.send(Server.decisions.counter(seen(olga, checked_offer(ann, olga, 9_000)), 9))
-    olga.send(Server.decisions.accept(seen(olga, checked_offer(ann, olga, 7_000))))
+    counter_new_offer(ann, olga, 9_000, 9)
+    accept_new_offer(ann, olga, 7_000)
     _ = ann.send(Server.offers.make(details()))
     tab = ann.open_tab("/")
     expect tab.texts(css(".bargain")) == [

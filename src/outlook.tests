@@ -8,7 +8,7 @@ import ./answers
 import ./budget
 import ./decisions
 import ./main { play }
-import ./samples { checked_offer, officer, officer_with, palm_court, seen }
+import ./samples { accept_new_offer, checked_offer, officer, officer_with, palm_court, seen }
 
 with scenarios, test_tabs
 
@@ -17,7 +17,7 @@ const sea_view = Terms { ..palm_court, property: "Sea View", repair: "Rewire it.
 test "an officer is told before paying for a second repair at one address" {
   play(() => {
     (ann, bo, olga) = (joined("ann"), joined("bo"), officer_with(30_000))
-    olga.send(Server.decisions.accept(seen(olga, checked_offer(ann, olga, 12_000))))
+    accept_new_offer(ann, olga, 12_000)
     _ = checked_offer(bo, olga, 12_000, terms: sea_view, address: "14, bay road.")
     tab = olga.open_tab("/")
     tab.click(each("Accept Sea View", "Counter Sea View"))
@@ -36,7 +36,7 @@ test "an officer is told before paying for a second repair at one address" {
 test "another spelling, or a canceled repair, brings no warning" {
   play(() => {
     (ann, bo, olga) = (joined("ann"), joined("bo"), officer_with(30_000))
-    olga.send(Server.decisions.accept(seen(olga, checked_offer(ann, olga, 12_000))))
+    accept_new_offer(ann, olga, 12_000)
     is_canceled = each(true, false)
     if is_canceled {
       olga.send(Server.decisions.cancel(seen(olga, 1), 5_000, "Sold."))

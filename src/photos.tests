@@ -2,7 +2,7 @@ import test_tabs { css }
 import server/scenarios { anonymous, kill, start }
 import ./account { joined }
 import ./main { play }
-import ./samples { checked_offer, details, officer, officer_with, picture, seen }
+import ./samples { checked_offer, counter_new_offer, details, officer, officer_with, picture, seen }
 import ./offers
 import ./offer_page
 import ./answers
@@ -59,7 +59,7 @@ test "an offer has up to eight photos, which stay once it's checked" {
 test "a photo can be added to a counter or a deal, and leaves it as it was" {
   play(() => {
     (ann, olga) = (joined("ann"), officer_with(30_000))
-    olga.send(Server.decisions.counter(seen(olga, checked_offer(ann, olga, 9_000)), 9))
+    counter_new_offer(ann, olga, 9_000, 9)
     countered = seen(ann, 1)
     ann.send(Server.photos.add(1, picture()))
     ann.send(Server.answers.agree(countered))

@@ -2,12 +2,11 @@ import random
 import test_tabs { BrowserTab, css }
 import server/scenarios { TestClient, wait }
 import ./account { signed_in }
-import ./decisions
 import ./main { play }
 import ./people { promote }
 import ./samples {
-  Family, checked_offer, day, days_later, officer, place, seen, seen_household, set_opening,
-  stays_of, two_agreements,
+  Family, accept_new_offer, day, days_later, officer, place, seen_household, set_opening, stays_of,
+  two_agreements,
 }
 import ./stays
 
@@ -129,7 +128,7 @@ test "on any night, a household is there until it next sleeps anywhere else" (se
   play(() => {
     // Offer 3 is another agreement that's called Palm Court.
     (ann, olga) = two_agreements()
-    olga.send(Server.decisions.accept(seen(olga, checked_offer(ann, olga, 9_000))))
+    accept_new_offer(ann, olga, 9_000)
     set_opening(olga, "04-01", number: 3)
 
     // `beds` has the offer for each night of April, by its number, or 0 if there's none.

@@ -70,6 +70,23 @@ pub fn checked_offer(
   number
 }
 
+// This and the next make an offer as `checked_offer` does, and have its checker decide on it.
+pub fn accept_new_offer(owner: TestClient, checker: TestClient, cost: Cost, terms: Terms? = none) {
+  number = checked_offer(owner, checker, cost, terms: terms)
+  checker.send(Server.decisions.accept(seen(checker, number)))
+}
+
+pub fn counter_new_offer(
+  owner: TestClient,
+  checker: TestClient,
+  cost: Cost,
+  months: Months,
+  terms: Terms? = none,
+) {
+  number = checked_offer(owner, checker, cost, terms: terms)
+  checker.send(Server.decisions.counter(seen(checker, number), months))
+}
+
 // Lets time pass, and signs Ann and Olga in again.
 pub fn days_later(days: Int) -> (TestClient, TestClient) {
   wait(24h * days)
@@ -79,7 +96,7 @@ pub fn days_later(days: Int) -> (TestClient, TestClient) {
 // Ann's Palm Court is accepted, and `set_opening` is called with `opens`.
 pub fn palm_court_opening(opens: Str?) {
   (ann, olga) = (joined("ann"), officer_with(30_000))
-  olga.send(Server.decisions.accept(seen(olga, checked_offer(ann, olga, 12_000))))
+  accept_new_offer(ann, olga, 12_000)
   set_opening(olga, opens)
 }
 

@@ -4,7 +4,7 @@ import ../share/profile { Profile }
 import ./account { joined, signed_in }
 import ./main { play }
 import ./samples {
-  checked_offer, days_later, four_offers, officer_with, palm_court, place, seen, set_opening,
+  accept_new_offer, days_later, four_offers, officer_with, palm_court, place, seen, set_opening,
   two_agreements,
 }
 import ./decisions
@@ -52,7 +52,7 @@ test "with no agreements, the shelter screen says so" {
 test "an officer sets the opening day, but not to before the deal" {
   play(() => {
     (ann, olga) = (joined("ann"), officer_with(30_000))
-    olga.send(Server.decisions.accept(seen(olga, checked_offer(ann, olga, 9_000))))
+    accept_new_offer(ann, olga, 9_000)
     tab = olga.open_tab("/offers/1")
     tab.click("Set the opening day")
     tab.type("First night", "2027-02-01")
@@ -71,7 +71,7 @@ test "an owner who has given all their months isn't bound to more, and the money
   play(() => {
     (ann, olga) = (joined("ann"), officer_with(30_000))
     month = terms.Terms { ..palm_court, estimate: 9_000, months: 1 }
-    olga.send(Server.decisions.accept(seen(olga, checked_offer(ann, olga, 9_000, terms: month))))
+    accept_new_offer(ann, olga, 9_000, terms: month)
     set_opening(olga, "03-01")
     wait(24h * 40)
 
@@ -103,7 +103,7 @@ test "the agreements download as a spreadsheet" {
 test "an owner who has given five months of six isn't bound to six more without agreeing" {
   play(() => {
     (ann, olga) = (joined("ann"), officer_with(30_000))
-    olga.send(Server.decisions.accept(seen(olga, checked_offer(ann, olga, 12_000))))
+    accept_new_offer(ann, olga, 12_000)
     set_opening(olga, "03-01")
     wait(24h * 150)
 

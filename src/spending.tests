@@ -3,7 +3,7 @@ import tasks
 import server/scenarios { kill, start, wait }
 import ./account { joined }
 import ./main { play }
-import ./samples { checked_offer, officer, officer_with, seen }
+import ./samples { accept_new_offer, checked_offer, officer, officer_with, seen }
 import ./decisions
 import ./budget
 import ./answers
@@ -52,7 +52,7 @@ test "a counter that's declined frees its money" {
 test "what was paid on a canceled repair is gone for good, from the budget and from the marks" {
   play(() => {
     (ann, olga) = (joined("ann"), officer_with(30_000))
-    olga.send(Server.decisions.accept(seen(olga, checked_offer(ann, olga, 12_000))))
+    accept_new_offer(ann, olga, 12_000)
     olga.send(Server.decisions.cancel(seen(olga, 1), 5_000, "The builder left."))
     kill()
     start([])

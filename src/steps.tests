@@ -10,7 +10,8 @@ import ./main { play }
 import ./offer_page
 import ./offers
 import ./samples {
-  checked_offer, day, days_later, details, officer_with, palm_court_opening, seen, set_opening,
+  checked_offer, counter_new_offer, day, days_later, details, officer_with, palm_court_opening,
+  seen, set_opening,
 }
 
 with scenarios
@@ -92,7 +93,7 @@ test "an owner changes the address as an officer accepts, and just one succeeds"
 test "an owner agrees as an officer takes the counter back, and just one succeeds" {
   play(() => {
     (ann, olga) = (joined("ann"), officer_with(30_000))
-    olga.send(Server.decisions.counter(seen(olga, checked_offer(ann, olga, 9_000)), 9))
+    counter_new_offer(ann, olga, 9_000, 9)
     version = seen(ann, 1)
     statuses = simulate(only: [], () => {
       tasks.map_index(2, i => {
