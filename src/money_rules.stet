@@ -1,15 +1,7 @@
-// The saved rules for the budget, and for the totals that count against it.
+// The saved rules that the fund's totals agree with the offers. state.stet holds those totals to
+// the budget.
 import server/saved_state
-import ./common_rules { Author }
 import ./state { State }
-
-pub fn guard(before: State, after: State, edit tx: saved_state.Tx, author: Author) {
-  kept_budget = tx.keeps_rule(
-    "only an officer sets the budget",
-    author.is_officer or after.fund.budget == before.fund.budget,
-  )
-  proved require kept_budget
-}
 
 pub fn guard_totals(before: State, after: State, edit checks: saved_state.Checks) {
   State { offers, fund, .. } = after
@@ -34,10 +26,4 @@ pub fn guard_totals(before: State, after: State, edit checks: saved_state.Checks
       == i128(fund.paid.units) - i128(before.fund.paid.units),
   )
   proved require kept_paid
-
-  kept_within_budget = checks.keeps_rule(
-    "accepted, held and paid money never together exceed the budget",
-    fund == before.fund or fund.accepted + fund.held + fund.paid <= fund.budget,
-  )
-  proved require kept_within_budget
 }

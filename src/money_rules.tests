@@ -1,11 +1,6 @@
 import ../share/events { Happening }
 import ../share/stage { Stage }
-import ./rule_samples { accepted, ann, editing_offer, move, olga, pay, saved, set_budget }
-
-test "only an officer sets the budget" {
-  expect editing_offer(olga, db => set_budget(edit db, 5)) == saved
-  expect editing_offer(ann, db => db.fund.budget = 5) == "only an officer sets the budget"
-}
+import ./rule_samples { accepted, editing_offer, move, olga, pay, saved, set_budget }
 
 test "nothing takes the fund over its budget, or out of step with the offers" {
   rule = "accepted, held and paid money never together exceed the budget"

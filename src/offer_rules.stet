@@ -11,6 +11,13 @@ pub fn guard(before: State, after: State, edit tx: saved_state.Tx, author: Autho
   guard_deals(before, after, edit tx, author)
   guard_opening_days(before, after, edit tx, author)
   guard_stages(before, after, edit tx, author)
+
+  // This function needs a rule of its own, as `State.rules` does.
+  kept_revisions = tx.keeps_rule(
+    "an offer's revision goes up whenever it changes",
+    all_edits(before, after, (was, next) => next.revision > was.revision),
+  )
+  proved require kept_revisions
 }
 
 // How an offer becomes a deal, and what then stays as it is.
@@ -66,7 +73,7 @@ fn guard_opening_days(before: State, after: State, edit tx: saved_state.Tx, auth
   proved require kept_a_night
 }
 
-// How an offer is closed or goes back a stage, and that every change shows in its revision.
+// How an offer is closed, or goes back a stage.
 fn guard_stages(before: State, after: State, edit tx: saved_state.Tx, author: Author) {
   kept_payments = tx.keeps_rule(
     "what was paid is given once, on canceling, and is at most the repair's cost",
@@ -85,12 +92,6 @@ fn guard_stages(before: State, after: State, edit tx: saved_state.Tx, author: Au
     all_edits(before, after, (was, next) => respects_progress(was, next, author)),
   )
   proved require kept_progress
-
-  kept_revisions = tx.keeps_rule(
-    "an offer's revision goes up whenever it changes",
-    all_edits(before, after, (was, next) => next.revision > was.revision),
-  )
-  proved require kept_revisions
 }
 
 // Whether the offer went from a counter to a deal on just what the counter asked.

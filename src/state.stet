@@ -164,7 +164,14 @@ pub State is saved_state.Stored {
     only_own_name = names.all_changes(before.names, (member_id, _, _) => member_id == tx.user_id)
     tx.guard_rule("only an officer can set someone else's name", only_own_name or author.is_officer)
 
-    money_rules.guard(before, after, edit tx, author)
+    // The proofs of the rules below are left to each change only if their caller has a
+    // `proved require` of its own. So keep one here, and one in `invariants`.
+    kept_budget = tx.keeps_rule(
+      "only an officer sets the budget",
+      author.is_officer or after.fund.budget == before.fund.budget,
+    )
+    proved require kept_budget
+
     ownership_rules.guard(before, after, edit tx, author)
     offer_rules.guard(before, after, edit tx, author)
     evidence_rules.guard(before, after, edit tx, author)
@@ -179,6 +186,14 @@ pub State is saved_state.Stored {
   // These are proved too, and a release tests them on the rows that it starts with.
   fn invariants(before: State, after: State, edit checks: saved_state.Checks) {
     money_rules.guard_totals(before, after, edit checks)
+
+    fund = after.fund
+    kept_within_budget = checks.keeps_rule(
+      "accepted, held and paid money never together exceed the budget",
+      fund == before.fund or fund.accepted + fund.held + fund.paid <= fund.budget,
+    )
+    proved require kept_within_budget
+
     ownership_rules.guard_numbering(before, after, edit checks)
   }
 }
