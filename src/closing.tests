@@ -1,4 +1,3 @@
-import tasks
 import test_tabs { css }
 import server/scenarios { checkpoint, wait }
 import ./account { signed_in }
@@ -6,7 +5,8 @@ import ./household_page
 import ./main { play }
 import ./people { promote }
 import ./samples {
-  House, change_stay, day, days_later, officer, place, seen_household, stays_of, two_agreements,
+  House, change_stay, day, days_later, officer, place, race_statuses, seen_household, stays_of,
+  two_agreements,
 }
 import ./rooms
 import ./stays
@@ -127,13 +127,10 @@ test "one officer closes a household as another places it, and just one succeeds
   play(() => {
     (olga, omar) = (two_agreements().1, officer("omar"))
     version = seen_household(olga, 1)
-    statuses = simulate(only: [], () => tasks.map_index(2, i => {
-      if i == 0 {
-        return omar.post_call(Server.closing.close(version, day("03-01"))).status()
-      }
-
-      olga.post_call(Server.stays.place(version, 1, day("04-01"), day("04-30"))).status()
-    }))
+    statuses = race_statuses([
+      omar.new_call(Server.closing.close(version, day("03-01"))),
+      olga.new_call(Server.stays.place(version, 1, day("04-01"), day("04-30"))),
+    ])
 
     expect statuses.sorted() == [200, 400]
     page = olga.send(Server.household_page.get(1))

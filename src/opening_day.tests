@@ -1,4 +1,3 @@
-import tasks
 import test_tabs { BrowserTab, css, open_blank_tab }
 import server/scenarios { TestClient, checkpoint, wait }
 import ./answers
@@ -7,7 +6,7 @@ import ./main { play }
 import ./offer_page
 import ./rooms
 import ./samples {
-  change_stay, day, days_later, officer, palm_court_opening, place, remove_stay, seen,
+  change_stay, day, days_later, officer, palm_court_opening, place, race_statuses, seen,
   seen_household, set_opening, stays_of, two_agreements,
 }
 import ./shelter
@@ -107,13 +106,10 @@ test "one officer places a household as another moves the opening day, and just 
   play(() => {
     (olga, omar) = (two_agreements().1, officer("omar"))
     (household, offer) = (seen_household(olga, 3), seen(omar, 2))
-    statuses = simulate(only: [], () => tasks.map_index(2, i => {
-      if i == 0 {
-        return omar.post_call(Server.decisions.set_opening(offer, day("05-01"))).status()
-      }
-
-      olga.post_call(Server.stays.place(household, 2, day("04-01"), day("04-30"))).status()
-    }))
+    statuses = race_statuses([
+      omar.new_call(Server.decisions.set_opening(offer, day("05-01"))),
+      olga.new_call(Server.stays.place(household, 2, day("04-01"), day("04-30"))),
+    ])
 
     expect statuses.sorted() == [200, 400]
     expect (agreed_nights(olga, 2)?.first, stays_of(olga, :charles).size)

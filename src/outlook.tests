@@ -1,5 +1,4 @@
 import random
-import tasks
 import test_tabs { css }
 import server/scenarios { wait }
 import ../share/terms { Address, Terms }
@@ -8,7 +7,7 @@ import ./answers
 import ./budget
 import ./decisions
 import ./main { play }
-import ./samples { accept_new_offer, checked_offer, officer, officer_with, palm_court, seen }
+import ./samples { accept_new_offer, checked_offer, officer, officer_with, palm_court, race, seen }
 
 with scenarios, test_tabs
 
@@ -58,7 +57,7 @@ test "two officers promise repairs at one address at once, and the second is sto
       Server.decisions.accept(versions[0]),
       each(Server.decisions.accept(versions[1]), Server.decisions.counter(versions[1], 9)),
     ]
-    replies = simulate(only: [], () => tasks.map_index(2, i => officers[i].post_call(calls[i])))
+    replies = race([officers[0].new_call(calls[0]), officers[1].new_call(calls[1])])
     expect replies.count(reply => reply.status() == 200) == 1
     expect replies.count(reply => reply.contains("Another offer at this address")) == 1
     expect officers[0].send(Server.budget.current()).remaining() == 18_000

@@ -1,11 +1,11 @@
-import tasks
-import test_tabs { open_tab }
+import test_tabs
 import server/scenarios { TestClient, anonymous, checkpoint, kill, start, wait }
 import ./account { mailed_code, signed_in }
 import ./main { play }
 import ./people
 import ./reset
 import ./roles { Role }
+import ./samples { race, race_statuses }
 
 // Returns someone whom the admin has invited, and their account's id.
 pub fn invited(name: Str, role: Role = :owner) -> (TestClient, Text) {
@@ -71,10 +71,12 @@ fn send_invitation(sender: TestClient, name: Str, role: Role = :owner) -> Text {
   mailed_code(name, since)
 }
 
+const used_link = "This link has been used or has expired."
+
 // Follows the link, and returns whether it worked.
 pub fn takes_up(code: Str) -> Bool {
   anonymous().send(Server.reset.set_password(code, "a-password")) catch e {
-    expect e.message == "This link has been used or has expired."
+    expect e.message == used_link
     return false
   }
 
@@ -149,9 +151,7 @@ test "an invitation that's sent as its sender is disabled or demoted doesn't las
     removal =
       each(Server.people.set_disabled(eve_id, true), Server.people.set_role(eve_id, :officer))
     inviting = Server.people.invite("eva", "eva@example.com", :admin)
-    statuses = simulate(only: [], () => tasks.map_index(2, i => {
-      if i == 0 { admin.post_call(removal).status() } else { eve.post_call(inviting).status() }
-    }))
+    statuses = race_statuses([admin.new_call(removal), eve.new_call(inviting)])
 
     expect statuses[0] == 200 and role_of(admin, "eva") is none
   })
@@ -162,11 +162,13 @@ test "a link that's followed as its sender is disabled either makes an account o
   play(() => {
     ((eve, eve_id), admin) = (invited("eve", :admin), signed_in("admin"))
     link = send_invitation(eve, "eva")
-    went_ahead = simulate(only: [], () => tasks.map_index(2, i => {
-      if i == 0 { return takes_up(link) }
-      admin.post_call(Server.people.set_disabled(eve_id, true)).status() == 200
-    }))
+    replies = race([
+      anonymous().new_call(Server.reset.set_password(link, "a-password")),
+      admin.new_call(Server.people.set_disabled(eve_id, true)),
+    ])
 
-    expect went_ahead[1] and (role_of(admin, "eva") is not none) == went_ahead[0]
+    is_taken_up = replies[0].status() == 200
+    expect is_taken_up or replies[0].text_at("message") == used_link
+    expect replies[1].status() == 200 and (role_of(admin, "eva") is not none) == is_taken_up
   })
 }

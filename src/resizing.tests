@@ -1,8 +1,7 @@
 import calls { Edit }
-import tasks
 import test_tabs { css, open_blank_tab }
 import server/scenarios { TestClient, wait }
-import ../share/profile { People, Profile }
+import ../share/profile { Profile }
 import ./account { signed_in }
 import ./household_page
 import ./households
@@ -11,8 +10,8 @@ import ./people { promote }
 import ./rooms
 import ./shelter
 import ./samples {
-  Family, change_stay, day, days_later, joseph, last_entry, officer, place, remove_stay,
-  seen_household, told, two_agreements,
+  Family, change_stay, day, days_later, joseph, last_entry, officer, place, race_statuses,
+  remove_stay, seen_household, told, two_agreements,
 }
 
 with scenarios, test_tabs
@@ -279,10 +278,10 @@ test "two officers give the last bed to two households at once, and just one gro
     place(officers[0], :baptiste, :palm, "03-01", "03-31")
     place(officers[0], :charles, :palm, "03-01", "03-31")
     versions = [seen_household(officers[0], 2), seen_household(officers[1], 3)]
-    statuses = simulate(only: [], () => tasks.map_index(2, i => {
-      size: People = if i == 0 { 4 } else { 5 }
-      officers[i].post_call(Server.resizing.resize(versions[i], size, day("03-01"))).status()
-    }))
+    statuses = race_statuses([
+      officers[0].new_call(Server.resizing.resize(versions[0], 4, day("03-01"))),
+      officers[1].new_call(Server.resizing.resize(versions[1], 5, day("03-01"))),
+    ])
 
     expect statuses.sorted() == [200, 400]
     expect officers[0].send(Server.shelter.taken(day("03-01"))).get(1) == 8

@@ -1,9 +1,10 @@
 // Offers and people for the tests to share.
 import calls { Edit, Seen }
 import codec
+import tasks
 import test_tabs { css }
 import time
-import server/scenarios { TestClient, checkpoint, wait }
+import server/scenarios { Call, Reply, TestClient, checkpoint, wait }
 import ../share/fund { Budget }
 import ../share/profile { People, Profile }
 import ../share/terms { Address, Beds, Contact, Cost, Details, Months, Name, Terms }
@@ -214,6 +215,14 @@ pub fn last_entry(reader: TestClient, address: Str) -> Text {
   tab.close()
   text
 }
+
+// Sends the calls at the same moment, in each order in which the server might take them. Returns
+// their replies, in the order of the calls.
+pub fn race(racers: [Call]) -> List<Reply> {
+  simulate(only: [], () => tasks.map(racers, call => call.send()))
+}
+
+pub fn race_statuses(racers: [Call]) -> List<Int> { race(racers).map(reply => reply.status()) }
 
 // A PNG of one pixel.
 pub fn picture() -> calls.Upload<12_000_000> {

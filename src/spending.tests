@@ -3,7 +3,7 @@ import tasks
 import server/scenarios { kill, start, wait }
 import ./account { joined }
 import ./main { play }
-import ./samples { accept_new_offer, checked_offer, officer, officer_with, seen }
+import ./samples { accept_new_offer, checked_offer, officer, officer_with, race, seen }
 import ./decisions
 import ./budget
 import ./answers
@@ -78,15 +78,12 @@ test "four officers accept or counter at once, with money for two, and just two 
     ann = joined("ann")
     officers = [officer_with(10_000), officer("omar"), officer("opal"), officer("otis")]
     versions = officers.map(it => seen(ann, checked_offer(ann, it, 4_000)))
-    replies = simulate(only: [], () => {
-      tasks.map_index(4, i => {
-        if i % 2 == 0 {
-          return officers[i].post_call(Server.decisions.accept(versions[i]))
-        }
-
-        officers[i].post_call(Server.decisions.counter(versions[i], 9))
-      })
-    })
+    replies = race([
+      officers[0].new_call(Server.decisions.accept(versions[0])),
+      officers[1].new_call(Server.decisions.counter(versions[1], 9)),
+      officers[2].new_call(Server.decisions.accept(versions[2])),
+      officers[3].new_call(Server.decisions.counter(versions[3], 9)),
+    ])
 
     expect replies.count(reply => reply.status() == 200) == 2
     expect replies.count(reply => reply.contains("only $2,000 of the budget remains")) == 2
@@ -98,12 +95,10 @@ test "one officer cuts the budget as another accepts, and just one succeeds" {
   play(() => {
     (ann, olga, omar) = (joined("ann"), officer_with(10_000), officer("omar"))
     version = seen(ann, checked_offer(ann, olga, 8_000))
-    replies = simulate(only: [], () => {
-      tasks.map_index(2, i => {
-        if i == 0 { return olga.post_call(Server.decisions.accept(version)) }
-        omar.post_call(Server.budget.set(Edit.of(10_000, 5_000)))
-      })
-    })
+    replies = race([
+      olga.new_call(Server.decisions.accept(version)),
+      omar.new_call(Server.budget.set(Edit.of(10_000, 5_000))),
+    ])
 
     expect replies.count(reply => reply.status() == 200) == 1
     fund = olga.send(Server.budget.current())
@@ -115,9 +110,7 @@ test "two officers accept the same offer at once, and it's paid for once" {
   play(() => {
     (ann, officers) = (joined("ann"), [officer_with(10_000), officer("omar")])
     version = seen(ann, checked_offer(ann, officers[0], 4_000))
-    replies = simulate(only: [], () => {
-      tasks.map_index(2, i => officers[i].post_call(Server.decisions.accept(version)))
-    })
+    replies = race(officers.map(it => it.new_call(Server.decisions.accept(version))))
 
     expect replies.count(reply => reply.status() == 200) == 1
     expect officers[0].send(Server.budget.current()).accepted == 4_000

@@ -1,5 +1,4 @@
 import calls { Edit }
-import tasks
 import server/scenarios
 import ../share/profile { Profile }
 import ./account { signed_in }
@@ -9,8 +8,8 @@ import ./households
 import ./main { play }
 import ./people { promote }
 import ./samples {
-  House, change_stay, checked_offer, day, days_later, joseph, officer, remove_stay, seen,
-  seen_household, stays_of, two_agreements,
+  House, change_stay, checked_offer, day, days_later, joseph, officer, race_statuses, remove_stay,
+  seen, seen_household, stays_of, two_agreements,
 }
 
 with scenarios
@@ -73,9 +72,10 @@ test "two officers fill the same beds at once, and just one stay is saved" {
   play(() => {
     officers = [two_agreements().1, officer("omar")]
     versions = [seen_household(officers[0], 1), seen_household(officers[1], 3)]
-    statuses = simulate(only: [], () => tasks.map_index(2, i => {
-      officers[i].post_call(Server.stays.place(versions[i], 1, day("03-01"), day("03-31"))).status()
-    }))
+    statuses = race_statuses([
+      officers[0].new_call(Server.stays.place(versions[0], 1, day("03-01"), day("03-31"))),
+      officers[1].new_call(Server.stays.place(versions[1], 1, day("03-01"), day("03-31"))),
+    ])
 
     expect statuses.sorted() == [200, 400]
     expect [stays_of(officers[0], :joseph).size, stays_of(officers[0], :charles).size]
@@ -87,9 +87,10 @@ test "two officers place one household at once, and just one stay is saved" {
   play(() => {
     officers = [two_agreements().1, officer("omar")]
     version = seen_household(officers[0], 2)
-    statuses = simulate(only: [], () => tasks.map_index(2, i => {
-      officers[i].post_call(Server.stays.place(version, i + 1, day("04-01"), day("04-30"))).status()
-    }))
+    statuses = race_statuses([
+      officers[0].new_call(Server.stays.place(version, 1, day("04-01"), day("04-30"))),
+      officers[1].new_call(Server.stays.place(version, 2, day("04-01"), day("04-30"))),
+    ])
 
     expect statuses.sorted() == [200, 400]
     winner = if statuses[0] == 200 { "Palm Court" } else { "Hill House" }

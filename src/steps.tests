@@ -1,5 +1,4 @@
 import calls { Edit }
-import tasks
 import server/scenarios
 import ../share/fund { Fund }
 import ./account { joined }
@@ -11,7 +10,7 @@ import ./offer_page
 import ./offers
 import ./samples {
   checked_offer, counter_new_offer, day, days_later, details, officer_with, palm_court_opening,
-  seen, set_opening,
+  race_statuses, seen, set_opening,
 }
 
 with scenarios
@@ -70,15 +69,10 @@ test "an owner changes the address as an officer accepts, and just one succeeds"
   play(() => {
     (ann, olga) = (joined("ann"), officer_with(30_000))
     (version, moved) = (seen(olga, checked_offer(ann, olga, 12_000)), details(address: "Elsewhere"))
-    statuses = simulate(only: [], () => {
-      tasks.map_index(2, i => {
-        if i == 0 {
-          return olga.post_call(Server.decisions.accept(version)).status()
-        }
-
-        ann.post_call(Server.offers.revise(1, Edit.of(details(), moved))).status()
-      })
-    })
+    statuses = race_statuses([
+      olga.new_call(Server.decisions.accept(version)),
+      ann.new_call(Server.offers.revise(1, Edit.of(details(), moved))),
+    ])
 
     expect statuses.count(status => status == 200) == 1 and statuses.all(status => status < 500)
     page = ann.send(Server.offer_page.get(1))
@@ -95,12 +89,10 @@ test "an owner agrees as an officer takes the counter back, and just one succeed
     (ann, olga) = (joined("ann"), officer_with(30_000))
     counter_new_offer(ann, olga, 9_000, 9)
     version = seen(ann, 1)
-    statuses = simulate(only: [], () => {
-      tasks.map_index(2, i => {
-        if i == 0 { return ann.post_call(Server.answers.agree(version)).status() }
-        olga.post_call(Server.decisions.take_back(version)).status()
-      })
-    })
+    statuses = race_statuses([
+      ann.new_call(Server.answers.agree(version)),
+      olga.new_call(Server.decisions.take_back(version)),
+    ])
 
     expect statuses.count(status => status == 200) == 1 and statuses.all(status => status < 500)
     (months, fund) =
@@ -119,15 +111,10 @@ test "an owner agrees to a new day as an officer takes the request back, and jus
     (ann, olga) = days_later(2)
     set_opening(olga, "04-01")
     version = seen(ann, 1)
-    statuses = simulate(only: [], () => {
-      tasks.map_index(2, i => {
-        if i == 0 {
-          return ann.post_call(Server.answers.agree_opening(version)).status()
-        }
-
-        olga.post_call(Server.decisions.take_back_opening(version)).status()
-      })
-    })
+    statuses = race_statuses([
+      ann.new_call(Server.answers.agree_opening(version)),
+      olga.new_call(Server.decisions.take_back_opening(version)),
+    ])
 
     expect statuses.count(status => status == 200) == 1 and statuses.all(status => status < 500)
     expect ann.send(Server.offer_page.get(1)).listed.stage is :accepted(deal)
