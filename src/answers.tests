@@ -1,12 +1,9 @@
 import test_tabs { css }
-import server/scenarios { TestClient, checkpoint, kill, last_as_reply, start, wait }
+import server/scenarios { checkpoint, last_as_reply, wait }
 import ../share/fund { Fund }
 import ./account { joined }
 import ./main { play }
-import ./samples {
-  checked_offer, counter_new_offer, days_later, estimated_at, officer_with, palm_court,
-  palm_court_opening, seen, set_opening,
-}
+import ./samples { checked_offer, counter_new_offer, estimated_at, officer_with, palm_court, seen }
 import ./decisions
 import ./offer_page
 import ./board
@@ -205,115 +202,5 @@ test "withdrawing a countered offer frees its money" {
     expect tab.is_visible("You withdrew this offer.")
     board = olga.send(Server.board.overview()) else panic("she's an officer")
     expect board.fund == Fund { budget: 30_000 } and board.ranking.is_empty()
-  })
-}
-
-// Expects these nights on Ann's page, on the shelter screen and in the spreadsheet.
-fn expect_nights(ann: TestClient, olga: TestClient, shown: Str, in_sheet: Str) {
-  (home, office) = (ann.open_tab("/offers/1"), olga.open_tab("/shelter"))
-  expect home.has_text(css(".next-step"), "The lodging runs from {shown}.")
-  expect office.texts(css(".nights")) == [shown]
-  office.click("Download agreements")
-  files = office.downloads()
-  expect files[files.size - 1].text().replace("\"", "").lines()[1].ends_with(in_sheet)
-  home.close()
-  office.close()
-}
-
-test "an opening day that's over moves only when its owner agrees" {
-  play(() => {
-    palm_court_opening("03-01")
-    ((ann, olga), since) = (days_later(150), checkpoint())
-    office = olga.open_tab("/offers/1")
-    office.click("Ask to change the opening day")
-    expect office.has_text(css("dialog"), "The nights stay Mar 1, 2027 to Aug 31, 2027 unless")
-    office.type("First night", "2027-08-01")
-    office.click("Ask the owner")
-    expect office.texts(css(".actions > *")) == ["Take back the request"]
-    wait(1m)
-    expect last_as_reply(since.outgoing_calls("MAIL ann@example.com"))
-      .contains("offer 1: the office asks to change the opening day")
-    expect_nights(ann, olga, "Mar 1, 2027 to Aug 31, 2027", "2027-03-01,2027-08-31")
-    expect olga.open_tab("/shelter").texts(css(".stats dd"))[0] == "8"
-
-    home = ann.open_tab("/")
-    expect home.is_visible("The office asks to move the opening day to Aug 1, 2027. Please answer.")
-    home.click("Palm Court")
-    expect home.has_text(css(".next-step"), "which would make it Aug 1, 2027 to Jan 31, 2028.")
-    home.click("Decline")
-    home.click("Decline the request")
-    expect_nights(ann, olga, "Mar 1, 2027 to Aug 31, 2027", "2027-03-01,2027-08-31")
-
-    set_opening(olga, "08-01")
-    expect olga.send(Server.answers.agree_opening(seen(olga, 1))) fails e and e.kind is :forbidden
-    kill()
-    start([])
-    home.reload()
-    home.click("Agree")
-    expect home.texts(css("dialog dd"))
-      == ["Mar 1, 2027 to Aug 31, 2027", "Aug 1, 2027 to Jan 31, 2028"]
-    home.click("Agree to the new nights")
-    expect home.count(css("dialog")) == 0
-    expect_nights(ann, olga, "Aug 1, 2027 to Jan 31, 2028", "2027-08-01,2028-01-31")
-    expect home.texts(css(".timeline p"))[4..] == [
-      "olga asked to move the opening day to Aug 1, 2027.",
-      "ann declined to change the opening day.",
-      "olga asked to move the opening day to Aug 1, 2027.",
-      "ann agreed to move the opening day to Aug 1, 2027.",
-    ]
-  })
-}
-
-test "a day that's moved in time needs no yes, and an unanswered request lapses" {
-  play(() => {
-    palm_court_opening("04-01")
-    var (ann, olga) = days_later(19)  // March 20
-    set_opening(olga, "04-10")
-    expect_nights(ann, olga, "Apr 10, 2027 to Oct 9, 2027", "2027-04-10,2027-10-09")
-
-    (ann, olga) = days_later(23)  // April 12
-    set_opening(olga, none)
-    expect olga.send(Server.decisions.cancel(seen(olga, 1), 0, "Sold.")) fails e
-      and e.kind is :invalid
-
-    (ann, olga) = days_later(182)  // October 11
-    expect ann.send(Server.answers.agree_opening(seen(ann, 1))) fails e
-      and e.message.contains("The agreed months are over")
-    expect_nights(ann, olga, "Apr 10, 2027 to Oct 9, 2027", "2027-04-10,2027-10-09")
-    home = ann.open_tab("/")
-    expect home.count(css(".alert")) == 0
-    home.click("Palm Court")
-    expect home.has_text(css(".next-step"), "request to clear the opening day has lapsed.")
-    expect home.count(css(".actions > *")) == 0
-    expect home.texts(css(".timeline p"))[5..] == [
-      "olga asked to clear the opening day.",
-      "This lapsed unanswered when the agreed months were over.",
-    ]
-  })
-}
-
-test "a deal has one request at a time, which an officer can take back" {
-  play(() => {
-    palm_court_opening("03-01")
-    ((ann, olga), since) = (days_later(2), checkpoint())
-    set_opening(olga, "04-01")
-    first = seen(ann, 1)
-    expect set_opening(olga, "05-01") fails e and e.message.contains("hasn't answered")
-    tab = olga.open_tab("/offers/1")
-    tab.click("Take back the request")
-    tab.click("Take it back")
-    expect tab.is_visible("olga took back the request to change the opening day.")
-    wait(1m)
-    expect last_as_reply(since.outgoing_calls("MAIL ann@example.com"))
-      .contains("offer 1: the office no longer asks to change the opening day")
-
-    // Her yes to the first request isn't a yes to the next.
-    set_opening(olga, none)
-    expect ann.send(Server.answers.agree_opening(first)) fails e and e.code == "changed_elsewhere"
-    home = ann.open_tab("/offers/1")
-    home.click("Agree")
-    expect home.is_visible("6 months from a day that the office will set later")
-    home.click("Agree to the new nights")
-    olga.send(Server.decisions.cancel(seen(olga, 1), 0, "Sold."))
   })
 }

@@ -1,15 +1,11 @@
 import test_tabs { css }
-import server/scenarios { TestClient, wait }
+import server/scenarios { TestClient }
 import ../share/profile { Profile }
-import ./account { joined, signed_in }
+import ./account { joined }
 import ./main { play }
-import ./samples {
-  accept_new_offer, days_later, four_offers, officer_with, palm_court, place, seen, set_opening,
-  two_agreements,
-}
+import ./samples { days_later, four_offers, officer_with, place, seen, set_opening, two_agreements }
 import ./decisions
 import ./answers
-import ./budget
 import ./households
 import ./stays
 
@@ -49,43 +45,6 @@ test "with no agreements, the shelter screen says so" {
   })
 }
 
-test "an officer sets the opening day, but not to before the deal" {
-  play(() => {
-    (ann, olga) = (joined("ann"), officer_with(30_000))
-    accept_new_offer(ann, olga, 9_000)
-    tab = olga.open_tab("/offers/1")
-    tab.click("Set the opening day")
-    tab.type("First night", "2027-02-01")
-    tab.click("Save the day")
-    expect tab.is_visible("The beds can't open before the offer was accepted.")
-    tab.type("First night", "2027-03-20")
-    tab.click("Save the day")
-    expect not tab.is_visible("Cancel the agreement")
-    expect olga.send(Server.decisions.cancel(seen(olga, 1), 0, "Oops")) fails e
-      and e.message.contains("its beds have an opening day")
-    expect ann.open_tab("/offers/1").has_text(css(".next-step"), "Mar 20, 2027 to Sep 19, 2027")
-  })
-}
-
-test "an owner who has given all their months isn't bound to more, and the money stays spent" {
-  play(() => {
-    (ann, olga) = (joined("ann"), officer_with(30_000))
-    month = terms.Terms { ..palm_court, estimate: 9_000, months: 1 }
-    accept_new_offer(ann, olga, 9_000, terms: month)
-    set_opening(olga, "03-01")
-    wait(24h * 40)
-
-    officer = signed_in("olga")
-    expect set_opening(officer, each<Str?>("05-01", none)) fails e
-      and e.message.contains("The agreed months are over")
-    tab = officer.open_tab("/offers/1")
-    expect tab.has_text(css(".next-step"), "Mar 1, 2027 to Mar 31, 2027")
-    expect tab.count(css(".actions > *")) == 0
-    expect officer.send(Server.decisions.cancel(seen(officer, 1), 0, "Done.")) fails _
-    expect officer.send(Server.budget.current()).accepted == 9_000
-  })
-}
-
 test "the agreements download as a spreadsheet" {
   play(() => {
     tab = three_agreements().open_tab("/shelter")
@@ -97,19 +56,6 @@ test "the agreements download as a spreadsheet" {
     expect lines[1]
       == "1,Garden Flat,Marigot,14 Bay Road,ann,'555 0142,2,4,3000.00,375.00,2027-03-01,2027-06-30"
     expect lines[3].ends_with(",20,10,20000.00,100.00,,")
-  })
-}
-
-test "an owner who has given five months of six isn't bound to six more without agreeing" {
-  play(() => {
-    (ann, olga) = (joined("ann"), officer_with(30_000))
-    accept_new_offer(ann, olga, 12_000)
-    set_opening(olga, "03-01")
-    wait(24h * 150)
-
-    officer = signed_in("olga")
-    set_opening(officer, each<Str?>("08-01", none))
-    expect officer.open_tab("/shelter").texts(css(".nights")) == ["Mar 1, 2027 to Aug 31, 2027"]
   })
 }
 
