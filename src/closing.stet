@@ -53,10 +53,7 @@ fn free_nights(
   late = db.stays_of(household_number)
     .filter(row => row.1.nights.last > last_night)
     .sorted_by(row => row.1.nights.first)
-
-  // No stay is cut at a final agreement, or at the officer's own property.
-  for ((offer_number, _), _) in late { _ = stays.offer_for_stays(db, tx, offer_number) }
-
+  check_may_cut(db, tx, late)
   spec before = db
   for done, (stay_key, stay) in late {
     invariant every other: (Int, Text) {
@@ -75,6 +72,16 @@ fn free_nights(
   }
 
   late.map((((offer_number, _), stay)) => (offer_number, as_change(stay, last_night)))
+}
+
+// No stay is cut at a final agreement, or at the officer's own property. They're in order, so a
+// refusal names the earliest that's in the way.
+fn check_may_cut(db: State, tx: Tx, late: [((Int, Text), Stay)]) {
+  claim if succeeds {
+    every ((offer_number, _), _) in late { stays.may_change_stays(db, tx, offer_number) }
+  }
+
+  for ((offer_number, _), _) in late { _ = stays.offer_for_stays(db, tx, offer_number) }
 }
 
 fn as_change(stay: Stay, last_night: time.Date) -> SizedChange {

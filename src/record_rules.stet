@@ -75,7 +75,7 @@ pub fn guard(before: State, after: State, edit tx: saved_state.Tx, author: Autho
 }
 
 // Whether the entry has this change's author and time, and the figures that it left.
-fn has_true_facts(event: Event, offer: Offer, author: Author, at: Moment) -> Bool {
+pub fn has_true_facts(event: Event, offer: Offer, author: Author, at: Moment) -> Bool {
   event.author_id == author.id
     and event.at == at
     and event.terms == offer.terms

@@ -2,9 +2,11 @@
 import server/backend { Tx }
 import ../share/events { SizedChange, StayNews }
 import ../share/terms { Name }
+import ./common_rules { Author, added_entry, inside }
 import ./history
-import ./household { Milestone, Move }
+import ./household { Milestone, Move, the_office }
 import ./household_history
+import ./record_rules { has_true_facts }
 import ./state { State }
 import ./stays
 
@@ -21,25 +23,43 @@ pub fn record(
 ) {
   proved require every (offer_number, _) in changes { stays.may_change_stays(db, tx, offer_number) }
 
-  name = db.households.get(household_number)?.name else panic("no household is deleted")
-  spec before = db
-  all_news = by_offer(name, changes)
-  tell_owners(edit db, edit tx, all_news)
-  moves = changes.map(((offer_number, change)) => Move { offer: offer_number, what: change.what })
-  household_history.record(edit db, tx, household_number, what, moves: moves)
+  // The saved rules are proved of each caller from these claims alone, so they have to say all that
+  // it saves.
+  claim identical(db, State {
+    ..old db,
+    history: db.history,
+    household_history: db.household_history,
+  })
 
-  // Each change is in its offer's new entry, and among the household's moves.
-  prove every (offer_number, change) in changes {
-    end = before.history.count_in(:under(offer_number))
-    moves.has(Move { offer: offer_number, what: change.what })
-      and all_news.get(offer_number) is some(news)
-      and news.changes.has(change)
-      and news.name == name
-      and end <= max_counted_rows
-      and before.history.row((offer_number, end)) is none
-      and db.offers.row(offer_number) is some(offer)
-      and db.history.row((offer_number, end)) == history.new_entry(tx, offer, :stays(news), "")
+  claim tx.now == old tx.now and tx.user_id == old tx.user_id and tx.role == old tx.role
+  claim if succeeds { adds_only_news(old db, db, old tx) }
+  claim if succeeds { adds_one_event(old db, db, old tx, household_number, what) }
+
+  // Each change is in its offer's new entry, and among the moves in the household's.
+  claim if succeeds {
+    every (offer_number, change) in changes {
+      added_entry(old db.history, db.history, offer_number)?.what is some(:stays(news))
+        and news.changes.has(change)
+        and db.households.row(household_number)?.name == news.name
+    }
   }
+
+  claim if succeeds {
+    added_entry(old db.household_history, db.household_history, household_number) is some(event)
+      and event.what == what
+      and every (offer_number, change) in changes {
+        event.moves.has(Move { offer: offer_number, what: change.what })
+      }
+  }
+
+  name = db.households.get(household_number)?.name else panic("no household is deleted")
+  tell_owners(edit db, edit tx, by_offer(name, changes))
+  moves = changes.map(((offer_number, change)) => Move { offer: offer_number, what: change.what })
+  prove every (offer_number, change) in changes {
+    moves.has(Move { offer: offer_number, what: change.what })
+  }
+
+  household_history.record(edit db, tx, household_number, what, moves: moves)
 }
 
 fn by_offer(name: Name, changes: [(Int, SizedChange)]) -> Map<Int, StayNews> {
@@ -60,6 +80,7 @@ fn by_offer(name: Name, changes: [(Int, SizedChange)]) -> Map<Int, StayNews> {
 fn tell_owners(edit db: State, edit tx: Tx, all_news: Map<Int, StayNews>) {
   proved require every offer_number, _ in all_news { stays.may_change_stays(db, tx, offer_number) }
   claim identical(db, State { ..old db, history: db.history })
+  claim tx.now == old tx.now and tx.user_id == old tx.user_id and tx.role == old tx.role
   claim if succeeds {
     has_told(old db, db, old tx, all_news, SpecMap<Int, StayNews>())
   }
@@ -79,11 +100,8 @@ fn tell_owners(edit db: State, edit tx: Tx, all_news: Map<Int, StayNews>) {
   }
 }
 
-// The saved rules find a new entry by the store's `count_under`, which a proof knows to return only
-// for this many rows. It isn't a limit of this app, and no table could get near it.
-const max_counted_rows = 1 << 50
-
-// Whether each offer with news has just that added to its history, unless it's still `waiting`.
+// Whether each offer with news has just that added to its history, unless it's still `waiting`. A
+// proof's counts have no limit, so this has to say that `end` fits in a key.
 spec fn has_told(
   before: State,
   after: State,
@@ -94,8 +112,9 @@ spec fn has_told(
   (every offer_number, news in all_news {
     end = before.history.count_in(:under(offer_number))
     waiting.has(offer_number)
-      or (end <= max_counted_rows
+      or (end <= Int.max_value()
         and before.offers.row(offer_number) is some(offer)
+        and stays.may_change_stays(before, tx, offer_number)
         and before.history.row((offer_number, end)) is none
         and after.history.row((offer_number, end))
           == history.new_entry(tx, offer, :stays(news), ""))
@@ -106,4 +125,43 @@ spec fn has_told(
           and not waiting.has(offer_number)
           and position == before.history.count_in(:under(offer_number)))
     }
+}
+
+// Whether the offers' histories have gained only news, where the officer may change the stays.
+spec fn adds_only_news(before: State, after: State, tx: Tx) -> Bool {
+  every offer_number: Int, position: Int {
+    key = (offer_number, position)
+    after.history.row(key) == before.history.row(key)
+      or (before.history.row(key) is none
+        and position == before.history.count_in(:under(offer_number))
+        and stays.may_change_stays(before, tx, offer_number)
+        and before.offers.row(offer_number) is some(offer)
+        and after.history.row(key) is some(stored)
+        and stored.owner == offer.owner_id
+        and inside(stored).what is :stays(_)
+        and has_true_facts(
+          inside(stored),
+          offer,
+          Author { id: tx.user_id, is_officer: true },
+          tx.now,
+        ))
+  }
+}
+
+// Whether the households' histories have gained just that one entry.
+spec fn adds_one_event(
+  before: State,
+  after: State,
+  tx: Tx,
+  household_number: Int,
+  what: Milestone,
+) -> Bool {
+  key = (household_number, before.household_history.count_in(:under(household_number)))
+  after.household_history.differs_only_at(before.household_history, key)
+    and before.household_history.row(key) is none
+    and after.household_history.row(key) is some(stored)
+    and stored.owner == the_office
+    and inside(stored).what == what
+    and inside(stored).author_id == tx.user_id
+    and inside(stored).at == tx.now
 }
