@@ -1,133 +1,106 @@
 # A Roof for a Room
 
-A hurricane recovery board. Owners of damaged guesthouses and spare apartments offer months of lodging in return for a repair. Officers set the budget and check each estimate, and the board ranks the offers by cost per bed per month and marks those that fit the remaining money. An officer accepts an offer or counters with more months, and the owner agrees or declines. An offer that's checked below its owner's estimate always needs a counter. The office can then see how many beds will be open, month by month.
+This is a web app for a hurricane recovery office. Owners of damaged guesthouses and spare apartments offer beds for some months if the office pays for a repair. Officers check each estimate, and the app ranks the offers by cost per bed per month and marks those that fit the budget. An officer accepts an offer, or sends a counter that binds the owner only if they agree. Officers then place households in those beds, and each owner sees who is staying with them.
 
-Officers then place households in those beds. The Households screen opens on those who lack a bed in the next 30 nights. A household's own screen finds it room, changes its stays or its size, and closes it when it goes home. Up to its last night, a closed household is still listed, found room and placed, but "Change the size" is refused. Shelter shows the beds that are taken and free tonight, and downloads the stays. An owner sees the name, size and nights of each household at their property, and is mailed when a stay changes.
+## An example
 
-When a household grows or shrinks, "Change the size" gives its stays the new size from tonight or an earlier night, and a stay that began before then becomes two. It's refused whole if one of those stays would be short of beds, is final or is at the officer's own property. Each stay keeps its own size, but **finding room and new stays use the household's present size, even for past nights.** A stay of any other size can be shortened or removed, but not given more nights.
-
-**If a repair is late, the office must move its opening day in time, or get the owner's yes.** Once that day is over in every time zone, moving or clearing it is only a request, which the owner may decline. Either is refused while a stay would fall outside the new nights.
-
-**An opening day can't be set or asked for if its last night is already over in every time zone,** and the refusal names that night. For any other day before today, the dialog shows the first and last night, and warns that the past nights will count as given. A request that's already waiting can still be agreed to.
-
-Before accepting or countering, an officer is told of any other repair that's promised at the same address. Only letters and digits are compared, ignoring case, so **other spellings aren't caught**: "14, bay road." matches "14 Bay Road", but "14 Bay Rd" doesn't.
-
-If an owner is disabled, officers are told so in the ranking, on the offer's page, under "Find room", and in the dialogs that accept, counter or change a stay. They may still go ahead.
-
-NOTES.md has the rules, and the choices that were made where the brief is silent.
-
-## Starting it
+Build the server and start it. It saves in the folder data/, so begin without one.
 
     stet build
-    SMTP=log ADMIN_EMAIL=you@example.com ADMIN_PASSWORD=… tmp/main
+    SMTP=log ADMIN_EMAIL=admin@example.com ADMIN_PASSWORD=a-long-password tmp/main
 
-Open http://127.0.0.1:8080, sign in as that admin, set the budget, and invite officers on the People screen. Owners join by themselves, with a code that's mailed to them. `SMTP=log` prints each mail instead of sending it. The server also starts with no settings, but then nobody can join. Admins give out roles, and can demote or disable each other.
+1. **Set the budget.** Open http://127.0.0.1:8080 and sign in as that admin, who can do all that an officer can. Under Budget, enter 25000 and press "Save the budget".
+2. **Join as an owner.** Open the same address in a private window, and press "Create an account". Enter ann@example.com, a name and a long password, and press Join. `SMTP=log` prints mail instead of sending it, so the code is in the server's terminal, on the line after "Your code to join". It looks like `vkaj-z6ih-nvpz`. Enter it, and press Join again.
+3. **Make three offers.** As the owner, use "New offer" for each row below. Any kind, town, phone number and repair will do.
 
-Disabling someone, or lowering their role, ends their unused invitations for good, and those addresses can be invited again. An invitation belongs to whoever sent it last. **Afterwards, check People for two things that stay:** accounts that were already taken up from their invitations, and invitations that were sent before the app recorded senders, which work until they run out, a week after they were sent. People doesn't say who invited whom, so disable or delete any that you don't recognize.
+   | Property name | Street address | Estimate | Beds | Months |
+   |-|-|-|-|-|
+   | Garden Flat | 2 Hill Street | 3000 | 2 | 3 |
+   | Palm Court | 14 Bay Road | 12000 | 8 | 6 |
+   | Sea View | 7 Shore Lane | 20000 | 20 | 10 |
 
-To work on it, use `stet run --watch`, `stet test` and `stet prove`. The first two need Node 22.15 or later, some tests need Chromium, and one script needs Python 3.9.
+4. **Check the estimates.** As the admin, go to Board and then "To check". For each offer press Review, "Check the estimate" and "Save the check", which keeps the owner's figure. The Board then shows this ranking. Palm Court is passed over, since Sea View leaves too little for it.
+
+   | | Offer | Per bed per month | Money |
+   |-|-|-|-|
+   | 1 | Sea View | $100.00 | Fits, and leaves $5,000 |
+   | 2 | Palm Court | $250.00 | Doesn't fit, and is $7,000 short |
+   | 3 | Garden Flat | $500.00 | Fits, and leaves $2,000 |
+
+5. **Accept an offer.** Press Accept beside Sea View, and then "Accept for $20,000". The Board shows $20,000 accepted and $5,000 remaining.
+6. **Open its beds.** Under Shelter, open Sea View. Press "Set the opening day", enter today's date, and press "Save the day".
+7. **Place a household.** Under Households, press "Record a household", and save Joseph with 5 people. Under "Find room", press Choose beside Sea View, and then "Save the stay". The stay runs for all ten months. Shelter now shows 20 beds open tonight, 5 taken and 15 free, and the owner sees Joseph on Sea View's page.
+
+In a real office, the admin invites the officers on the People screen. NOTES.md has the full rules.
 
 ## What's proved
 
-An offer's *terms* are its property's name, kind and area, and its repair, estimate, beds and months. A *deal*, or agreement, is an offer that has been accepted. A day or a night is *over* once it's over in every time zone.
+An *agreement* is an offer that has been accepted. A day is *over* once it's over in every time zone, and an agreement is *final* once its last night is over. `stet prove` shows that these hold for every change that the server can save.
 
-For every change that the server can save to an offer or the budget:
-- Accepted repairs, the money that's held for counters and what was paid on canceled repairs never together exceed the budget. Only an officer sets the budget.
-- What was paid is given once, on canceling, and is at most the repair's cost. The app takes the officer's word for it.
-- Only its owner makes an offer, or changes its terms, address, phone number or photos.
-- An officer makes no offers. If they made one as an owner, they can't change its terms or address, except by agreeing to a counter.
-- A new offer gets a higher number than every earlier one.
-- Only an officer who isn't the owner checks, accepts or counters an offer, and it's accepted only at its checked estimate.
-- Editing an offer's terms or address takes its check away, and only its owner can take a check away.
-- A counter asks for more months, or for the same months at a figure below the owner's estimate. It becomes a deal only when the owner agrees, on just those months and that figure.
-- No new deal is below its owner's estimate, unless the owner agreed to a counter at that figure.
-- A deal's terms, address and cost never change. It can be canceled only while it has no opening day. Once its last night is over, the deal is final and never changes.
-- Once a deal's opening day is over, its nights change only when its owner agrees, and to just the day that an officer asked for. A deal has one such request at a time.
-- No officer sets or asks for an opening day whose last night is already over. An owner's yes to a request that has waited isn't held to that.
-- Only its owner withdraws an offer or declines a counter. Only an officer who isn't the owner takes back a counter, turns an offer down or cancels it, and the last two need a reason.
-- An offer that's withdrawn, turned down or canceled stays so, with the same terms and address.
-- A photo is removed only from an offer that's waiting for a check.
-- An owner makes at most 300 recorded changes in a day, apart from agreeing, declining and withdrawing.
-- No offer is deleted. Each change to an offer, its contact details, its photos or the budget adds an entry to its history, and no entry is ever changed. The entry has the true author and time, says what happened, and has the figures as they then stood. It doesn't keep an old address or phone number, or a photo that was removed.
+- **Money.** Accepted repairs, the money held for counters and what was paid on canceled repairs never together exceed the budget, which only an officer sets. What was paid is given once, on canceling, and is at most the repair's cost.
+- **Offers.** Only its owner makes, edits or withdraws an offer. An officer makes none, and changes the terms of an earlier one of their own only by agreeing to a counter. New terms or a new address have to be checked again, and a photo is removed only while its offer waits for a check. An owner makes at most 300 recorded changes a day, apart from agreeing, declining and withdrawing.
+- **Decisions.** Only an officer who isn't the owner checks, accepts, counters, turns down or cancels an offer. It's accepted only at its checked estimate. More months, or a figure below the owner's estimate, bind the owner only once they agree to just that counter. An offer that's withdrawn, turned down or canceled stays so.
+- **Agreements.** An agreement's beds, months, repair, address and cost never change, and it's canceled only while it has no opening day. Once that day is over, it moves only by the owner's yes to the day that was asked for. No officer sets or asks for a day whose months are over. A final agreement's nights and stays never change.
+- **Stays.** A stay is added, resized or lengthened only at its household's present size, within the agreed nights and any that are being asked for, with beds for everyone, and on nights when the household has no other stay. No change to an offer leaves a stay outside those nights, and a closed household has none after its last night. Only an officer changes a household or a stay, and never a stay at their own property.
+- **Sizes.** A change of size holds for all of a household's stays from its first night. It never changes where or when the household sleeps, or how many people are counted on an earlier night.
+- **The record.** No offer or household is deleted. Each change to one, or to the budget, adds an entry with the true author and time, and no entry is ever changed. An offer's entry says what happened, with the figures as they then stood. Each change to a stay is in both the household's history and the offer's.
 
-For every change that the server can save to a household or a stay:
-- A stay is added, resized or given more nights only if the agreement has beds for everyone on each of those nights, and the household has no other stay on any of them.
-- A stay is within the agreed nights, and within those that a waiting request asks for. No change to an offer leaves one outside them.
-- A stay is for one household, and has that household's present size whenever it's added, resized or given more nights.
-- Only "Change the size" changes the size of a stay, or of a household that has stays. The household's history then gives both sizes and the first night, and all of its stays have the new size from that night on.
-- A change of size never changes where a household sleeps, or on which nights, and touches no other household's stay.
-- A change of size never changes how many people are counted on an earlier night.
-- A closed household has no stay after its last night.
-- Only an officer changes a household. Only an officer who isn't its owner changes an agreement's stays, and not once it's final.
-- No household is deleted. Each change to one adds an entry to its history, with the true author and time, and no entry is ever changed.
-- Each change to a stay is in both the household's history and the offer's, with its old and new nights or sizes. The offer's history gives the stay's own size.
+These are proved of the functions that the server uses today, so new code could go around them.
 
-For a stay that doesn't fit:
-- The check finds the earliest night that's outside the agreed or requested nights, short of beds or in another stay, with a reason that's true of that night. If there's no such night, it finds none. Wording the refusal, and using that check to find room, are only tested.
+- The officers' ranking has each checked or countered offer once, in exact order of cost per bed per month, and a tie goes to the earlier offer. Going down it, an offer is marked just if it fits the money that's still left. Countered offers are passed over, since their money is held. An owner's own place and mark come from the same ranking.
+- A decision is saved only if it names the offer's latest version, and it changes no other offer. It's refused for lack of money only if too little remains, and an owner's answer never is.
+- The check on a stay finds the earliest night that's wrong, with a true reason, and finds none if there's none.
+- A household is marked as needing beds just if it lacks one on a night ahead, up to any last night that it has. That those are the 30 nights from tonight is only tested.
+- Only an officer is sent the board, and only an officer or its owner can open an offer's address, phone number, history or photos.
+- In the queries that src/privacy.stet lists, the budget's present totals make no difference to an owner's replies, apart from their own mark. Nor do the households, apart from the name, size and nights of each stay at their own property.
 
-For "Who needs beds":
-- A household is marked as needing beds just if it has no stay on one of the nights ahead, up to any last night that it has. The night that's named is one of those. That the nights ahead are the 30 from tonight, that the earliest is named, and that the list has just the marked households are only tested.
-
-For decisions on an offer:
-- Each decision names a version of the offer, and is saved only if that's still the latest. What's saved is then just that decision, and no other offer changes. This is proved of the function that every decision uses today, and wouldn't cover new code that went around it.
-- An offer gets a new version whenever its terms, status or address change, or a photo is removed.
-- A decision is refused for lack of money only if the remaining money doesn't cover it. An owner's answer never is.
-
-For the ranking that an officer is sent:
-- It has every checked or countered offer once, and no other, on its checked estimate and its owner's beds and months.
-- It's in exact order of cost per bed per month. A tie goes to the offer that was made first, however it has been edited since.
-- Going down the ranking, an offer is marked just if it fits the money that's still left. That starts at the budget, less what's accepted, held or paid, so the marked offers together never cost more. Countered offers are passed over, since their money is already held.
-- An owner's own place and mark come from that same ranking.
-
-For what's private:
-- Only an officer is sent the board. Only an officer or its owner can open an offer's address, phone number, history or photos.
-- The running totals of the budget, and of what's accepted, held or paid, make no difference to what an owner can look up, apart from their own mark. That they can't learn the budget from its history is only tested. That they can't learn what's spent from other people's deals is neither proved nor tested.
-- The saved households and stays make no difference to what an owner can look up, apart from the list of stays on their own offer. That gives just each stay's name, size and nights. That the offer's history and the mail tell them no more is only tested.
-- Those last two cover the queries that src/privacy.stet lists. Today that's every one that an owner can call and that reads the offers, the money or the households. They don't cover the reply to a change, or how long a reply takes.
-
-Where all of these stop:
-- They're about the server. What the page shows and sends, including which version a person was looking at, is only tested.
-- They limit what can be saved. That a fair change goes ahead, with the very figures, dates and words that were typed, is only tested. So are the details in a household's history, and that an entry lists no change to a stay that didn't happen.
-- They rest on Stet's store, which runs one change at a time, and on its sign-in. They say nothing of a call that panics, which saves nothing.
-- A rule doesn't judge what was saved before it was added. But a new release won't start unless the money's totals and the offers' numbers are right.
-
-## What's checked as it runs
-
-- Only an officer can set someone else's name.
-- A note is added to the board only if its owner then has at most 50 there.
+The proofs are about the server, and rest on Stet's store and its sign-in. They limit what can be saved, and don't show that a fair change goes ahead. They say nothing of a call that panics, which saves nothing, or of rows that were saved before a rule was added. Two more rules are checked on every change instead: only an officer sets someone else's name, and an owner has at most 50 notes on the board.
 
 ## What's only tested
 
-- That a fair move goes ahead, and that each route takes the step that it's named for. Random moves are played against both the server and a plain model.
-- That a stay which fits is saved, that an owner's yes goes ahead whatever the stays, and that closing frees just the later nights. Random placements and changes of size are played against a model that goes night by night, which also judges finding room, who needs beds and the beds that are taken.
-- That a change of size which fits is saved, divides a stay only at its first night, joins none and leaves alone those that have the size. That it's refused for a night after tonight or a closed household, records nothing if nothing would change, and tells just the owners whose stays change, once for each offer.
-- People acting at the same moment, screens and edit forms that are out of date, lost replies, and a server that's killed.
-- That an owner is sent nothing of what's in another's offer, and nothing of the budget by a mutation. The access test prints "Not tested" for board/overview, since an owner gets nothing from it to compare. That they get nothing is proved. It also says that it didn't try every search of the households, none of which an owner may make.
-- The figures and lists that the page shows, including the previews in its dialogs, the end of a household's unbroken run, the shelter figures and the spreadsheets.
-- That Accept and Counter name the other repairs at an address, even when two officers act together.
-- That each entry in a history is shown as the owner's or the office's, and that a dialog says where its offer has gone.
-- That disabling or demoting someone ends just their unused invitations, even one that's being sent or taken up. Random invitations and changes of role are played against a plain model.
-- That officers are told which owners are disabled, and that no dialog says that such an owner is mailed.
-- That an owner's note reaches the board, and stays until an officer has been shown it.
-- Accounts and roles, mail, the warning for a past opening day, and the other limits on opening days, offers, messages and photos.
+- Fair moves go ahead, with the figures, dates and words that were typed. Random offers, stays and invitations are played against plain models, which also judge finding room and who needs beds.
+- The page shows the right figures, lists, warnings and spreadsheets, and sends the version that a person was looking at. The example above is one of these tests.
+- The rules hold when people act at the same moment, a screen is out of date, a reply is lost or the server is killed.
+- An owner is sent nothing of what's in another's offer or of earlier budgets, and learns no more of a household from a history, a mail or the reply to a change. That they can't learn what other agreements cost is tested in one case only, and how long a reply takes isn't tested.
+- Accounts, roles, invitations, mail and messages work as NOTES.md says, and a history lists no change to a stay that didn't happen.
+- The other limits below hold. The 500 MB of photos is left to Stet's store, and isn't tested here.
 
-test/many_households.py times the built server with 2,000 households and 4,000 stays. No call took over 50 ms here, including disabling an officer with 2,000 unused invitations, and a change of size for a household with 200 stays. That last grows with the square of their number: by hand, 1,000 stays took half a second, and 3,650 took seven, while other changes waited. An offer's page has its whole history, so with all 2,000 at one agreement it took two seconds to draw at a phone's speed.
+## Limits
 
-The limit of 500 MB on one owner's photos is left to Stet's store, and isn't tested here.
+- Amounts are in US dollars. A budget is up to $10,000,000,000, and a repair costs up to $100,000,000, for up to 1,000 beds and 120 months. A household has 1 to 30 people.
+- Anyone may join, under any name. An owner with 20 offers waiting for a check can't make another, but can still edit. They can make 300 changes a day, by UTC, and have 10 unread messages on an offer and 50 unread notes in all.
+- An offer has up to 8 photos of 12 MB each, and an owner up to 200 photos or 500 MB.
+- An opening day is between the day of the agreement and a year from now. **If a repair is late, move that day before it's over.** After that, the office can only ask, and the owner may decline. A day in the past counts its past nights as given.
+- test/many_households.py times 2,000 households with 4,000 stays, and no call took over 50 ms here. An offer's page with 2,000 stays took two seconds to draw at a phone's speed. A change of size took half a second for a household with 1,000 stays and seven for 3,650, and other changes wait meanwhile.
 
-## Reading the code
+### Known bugs
+- If an offer is accepted while its owner is changing its terms, their form offers to save just a phone number, and then refuses to. They have to cancel it and open it again.
+- Saving an opening day that hasn't changed still mails the owner that it has, and adds to the history.
 
-- share/ has the types that both sides use, and the ranking.
-- src/ is the server. Start with offer.stet for an offer's steps, lodging.stet, stays.stet and resizing.stet for placing households, state.stet for the data and its rules, and access.stet for who may see and do what. The files that end in _rules.stet judge that code, and are written apart from it. The .tests files beside them play several people against the real page.
-- site/src/ is the page, which starts in app.stet.
-
-The page uses Stet's look, data_table, dialog, tabs, toasts, uploads, zoomable, relative_time, avatar and icons. It leaves `dialog.confirm` for `dialog.Dialog`, since each decision has a field or live figures. The budget's bar and the chart of beds are drawn by hand, since Stet has no part for charts.
+### Cautions
+- **Roles that an admin gave stay after that admin is disabled.** Disabling or demoting someone ends their unused invitations, but not accounts that were already taken up. Invitations from before the app recorded senders also work until their week is up. People doesn't say who invited whom, so look it over afterwards.
+- An offer shows only its owner's name, so two owners with one name can't be told apart. A household can be recorded twice with no warning.
+- Accept and Counter name other repairs promised at the same address, but compare only letters and digits, so "14 Bay Rd" doesn't match "14 Bay Road". They don't name a canceled repair, even one that was paid for, or point out a check far above the owner's estimate.
+- An owner who agrees to clear the opening day isn't told that the office can then cancel.
+- A photo can't be removed from an accepted offer, even one that was added by mistake.
+- "Change the size" has no preview, so a wrong date rewrites past counts. It's refused whole if any later stay is short of beds, even for a birth.
+- Finding room and new stays use the household's present size, even for past nights. So nights that are cut from an earlier stay can't be put back at its old size.
+- Once an agreement is final, a household's earlier departure from it can't be recorded.
 
 ## Putting it online
-For a hosting service, run `stet release --verify --target x86_64-linux-gnu` and then `stet deploy docker`, which adds a Dockerfile and out/backup. Ship everything in out/, and give it these settings. `stet doc DEPLOY BACKUPS` has the rest.
-- HOST=0.0.0.0 serves other machines, and PORT is 8080 by default. HOSTS lists the names that people call it by, separated by commas, such as notes.example.com or a router's nas.lan or nas.fritz.box. The server refuses any other, apart from an address or a local name such as localhost.
-- STET_BEHIND_PROXY=https says that a proxy in front of it handles TLS. With no proxy, as on a local network, set it to `none`. Passwords and cookies then travel unencrypted.
-- DATA is the folder that it saves in, which has to be on a disk that lasts. After the first start, set DATA_THERE=1, so that it won't start empty if that disk is missing. Back it up with `out/backup --from FOLDER --to NEW_FOLDER`, and never with cp.
-- Back up before deploying over a release that doesn't record who sent each invitation. Its data opens, but that release can't read what this one saves.
+
+Run `stet release --verify --target x86_64-linux-gnu` and then `stet deploy docker`, which adds a Dockerfile and out/backup. Those two files haven't been tried with this app. Ship everything in out/, and give it these settings. `stet doc DEPLOY BACKUPS` has the rest.
+
+- HOST=0.0.0.0 serves other machines, and PORT is 8080 by default. HOSTS lists the names that people call it by, separated by commas. The server refuses any other, apart from an address or a local name such as localhost.
+- STET_BEHIND_PROXY=https says that a proxy in front of it handles TLS. With no proxy, set it to `none`. Passwords and cookies then travel unencrypted.
+- DATA is the folder that it saves in, which has to be on a disk that lasts. After the first start, set DATA_THERE=1, so that it won't start empty if that disk is missing.
 - ADMIN_EMAIL and ADMIN_PASSWORD add an admin. Use an address that's yours, since its mail can reset the password. If no admin can sign in, a new address adds another.
-- SMTP is the mail relay's HOST:PORT, and SMTP_LOGIN is user:password@HOST if it needs a login. MAIL_FROM is the sender's address, and SITE_URL is where a mail's links lead.
+- SMTP is the mail relay's HOST:PORT, and SMTP_LOGIN is user:password@HOST if it needs a login. MAIL_FROM is the sender's address, and SITE_URL is where a mail's links lead. Without mail, nobody can join or be invited.
+
+Back up with `out/backup --from FOLDER --to NEW_FOLDER`, and never with cp. Do that before each upgrade, since an older release may not read what a newer one saves.
+
+## Working on the code
+
+The server is in src/, the page is in site/src/, and share/ has what both use. AGENTS.md says where each kind of change goes. Use `stet run --watch`, `stet test` and `stet prove`. The first two need Node 22.15 or later, some tests need Chromium, and one script needs Python 3.9.
+
+The page uses Stet's look, data_table, dialog, tabs, toasts, uploads, zoomable, relative_time, avatar and icons. It leaves `dialog.confirm` for `dialog.Dialog`, since each decision has a field or live figures. The budget's bar and the chart of beds are drawn by hand, since Stet has no part for charts.
