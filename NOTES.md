@@ -8,7 +8,8 @@ property's name, kind and area, and its repair, estimate, beds and months.
 ### Money and offers
 - Accepted repairs, the money that's held for counters and what was paid on canceled repairs never
   together exceed the budget, even when two officers act together. So the budget can't be cut below them.
-- Only an officer sets the budget. Only an officer who isn't its owner checks an offer or decides on it.
+- Only an officer sets the budget. Only an officer who isn't its owner checks, accepts, counters,
+  turns down or cancels an offer.
 - Nobody but its owner makes an offer or changes its terms. An officer makes none, and can't change
   the terms or address of one that they made as an owner.
 - A check is for the offer as it was checked. If the owner changes anything but their phone number

@@ -37,13 +37,13 @@ In a real office, the admin invites the officers on the People screen. NOTES.md 
 
 An *agreement* is an offer that has been accepted. A day is *over* once it's over in every time zone, and an agreement is *final* once its last night is over. `stet prove` shows that these hold for every change that the server can save.
 
-- **Money.** Accepted repairs, the money held for counters and what was paid on canceled repairs never together exceed the budget, which only an officer sets. What was paid is given once, on canceling, and is at most the repair's cost.
-- **Offers.** Only its owner makes, edits or withdraws an offer. An officer makes none, and changes the terms of an earlier one of their own only by agreeing to a counter. New terms or a new address have to be checked again, and a photo is removed only while its offer waits for a check. An owner makes at most 300 recorded changes a day, apart from agreeing, declining and withdrawing.
+- **Money.** Accepted repairs, the money held for counters and what was paid on canceled repairs never together exceed the budget, which only an officer sets. What was paid is given once, on canceling, and is at most the repair's cost. The app takes the officer's word for it.
+- **Offers.** Only its owner makes, edits or withdraws an offer. An officer makes none, and changes the terms of an earlier one of their own only by agreeing to a counter. Editing an offer's terms or address takes its check away, and a photo is removed only while its offer waits for a check. An owner makes at most 300 recorded changes a day, apart from agreeing, declining and withdrawing.
 - **Decisions.** Only an officer who isn't the owner checks, accepts, counters, turns down or cancels an offer. It's accepted only at its checked estimate. More months, or a figure below the owner's estimate, bind the owner only once they agree to just that counter. An offer that's withdrawn, turned down or canceled stays so.
 - **Agreements.** An agreement's beds, months, repair, address and cost never change, and it's canceled only while it has no opening day. Once that day is over, it moves only by the owner's yes to the day that was asked for. No officer sets or asks for a day whose months are over. A final agreement's nights and stays never change.
 - **Stays.** A stay is added, resized or lengthened only at its household's present size, within the agreed nights and any that are being asked for, with beds for everyone, and on nights when the household has no other stay. No change to an offer leaves a stay outside those nights, and a closed household has none after its last night. Only an officer changes a household or a stay, and never a stay at their own property.
 - **Sizes.** A change of size holds for all of a household's stays from its first night. It never changes where or when the household sleeps, or how many people are counted on an earlier night.
-- **The record.** No offer or household is deleted. Each change to one, or to the budget, adds an entry with the true author and time, and no entry is ever changed. An offer's entry says what happened, with the figures as they then stood. Each change to a stay is in both the household's history and the offer's.
+- **The record.** No offer or household is deleted. Each change to one, or to the budget, adds an entry with the true author and time, and no entry is ever changed. An offer's entry says what happened, with the figures as they then stood, but keeps no old address, phone number or photo. Each change to a stay is in both the household's history and the offer's.
 
 These are proved of the functions that the server uses today, so new code could go around them.
 
@@ -63,7 +63,7 @@ The proofs are about the server, and rest on Stet's store and its sign-in. They 
 - The rules hold when people act at the same moment, a screen is out of date, a reply is lost or the server is killed.
 - An owner is sent nothing of what's in another's offer or of earlier budgets, and learns no more of a household from a history, a mail or the reply to a change. That they can't learn what other agreements cost is tested in one case only, and how long a reply takes isn't tested.
 - Accounts, roles, invitations, mail and messages work as NOTES.md says, and a history lists no change to a stay that didn't happen.
-- The other limits below hold. The 500 MB of photos is left to Stet's store, and isn't tested here.
+- The other limits on offers, opening days, messages and photos hold. The 500 MB of photos is left to Stet's store, and isn't tested here.
 
 ## Limits
 
@@ -71,7 +71,7 @@ The proofs are about the server, and rest on Stet's store and its sign-in. They 
 - Anyone may join, under any name. An owner with 20 offers waiting for a check can't make another, but can still edit. They can make 300 changes a day, by UTC, and have 10 unread messages on an offer and 50 unread notes in all.
 - An offer has up to 8 photos of 12 MB each, and an owner up to 200 photos or 500 MB.
 - An opening day is between the day of the agreement and a year from now. **If a repair is late, move that day before it's over.** After that, the office can only ask, and the owner may decline. A day in the past counts its past nights as given.
-- test/many_households.py times 2,000 households with 4,000 stays, and no call took over 50 ms here. An offer's page with 2,000 stays took two seconds to draw at a phone's speed. A change of size took half a second for a household with 1,000 stays and seven for 3,650, and other changes wait meanwhile.
+- test/many_households.py times 2,000 households with 4,000 stays, and the slowest call took about 50 ms here. An offer's page with 2,000 stays took two seconds to draw at a phone's speed. A change of size took half a second for a household with 1,000 stays and seven for 3,650, and other changes wait meanwhile.
 
 ### Known bugs
 - If an offer is accepted while its owner is changing its terms, their form offers to save just a phone number, and then refuses to. They have to cancel it and open it again.
@@ -80,11 +80,11 @@ The proofs are about the server, and rest on Stet's store and its sign-in. They 
 ### Cautions
 - **Roles that an admin gave stay after that admin is disabled.** Disabling or demoting someone ends their unused invitations, but not accounts that were already taken up. Invitations from before the app recorded senders also work until their week is up. People doesn't say who invited whom, so look it over afterwards.
 - An offer shows only its owner's name, so two owners with one name can't be told apart. A household can be recorded twice with no warning.
-- Accept and Counter name other repairs promised at the same address, but compare only letters and digits, so "14 Bay Rd" doesn't match "14 Bay Road". They don't name a canceled repair, even one that was paid for, or point out a check far above the owner's estimate.
+- Accept and Counter name other repairs promised at the same address, but compare only letters and digits, ignoring case, so "14 Bay Rd" doesn't match "14 Bay Road". They don't name a canceled repair, even one that was paid for, or point out a check far above the owner's estimate.
 - An owner who agrees to clear the opening day isn't told that the office can then cancel.
 - A photo can't be removed from an accepted offer, even one that was added by mistake.
 - "Change the size" has no preview, so a wrong date rewrites past counts. It's refused whole if any later stay is short of beds, even for a birth.
-- Finding room and new stays use the household's present size, even for past nights. So nights that are cut from an earlier stay can't be put back at its old size.
+- Finding room and new stays use the household's present size, even for past nights. A stay of another size can be shortened or removed, but not moved or lengthened, so nights that are cut from it can't be put back at that size.
 - Once an agreement is final, a household's earlier departure from it can't be recorded.
 
 ## Putting it online
